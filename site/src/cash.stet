@@ -1,0 +1,45 @@
+// South Africa's notes and coins, and a pile of them.
+import json { Json }
+import ./money { Rand }
+
+// These run from the largest to the smallest, as they do in a drawer and on a deposit slip.
+pub table Denomination | label: Str | value: Rand | is_note: Bool {
+  r200                 | "R200"     | 200         | true
+  r100                 | "R100"     | 100         | true
+  r50                  | "R50"      | 50          | true
+  r20                  | "R20"      | 20          | true
+  r10                  | "R10"      | 10          | true
+  r5                   | "R5"       | 5           | false
+  r2                   | "R2"       | 2           | false
+  r1                   | "R1"       | 1           | false
+  c50                  | "50c"      | 0.50        | false
+  c20                  | "20c"      | 0.20        | false
+  c10                  | "10c"      | 0.10        | false
+}
+
+pub Denomination is Json
+
+pub fn Denomination.plural(self) -> Text { "{@label} {if @is_note { "notes" } else { "coins" }}" }
+
+// How many of one denomination a drawer holds.
+pub type Count = Int where 0 <= it <= 9_999
+
+// `pieces` has a count for each denomination, in their order.
+pub data Cash { pieces: [Count; 11] = [0; 11] }
+pub Cash is Json
+
+pub fn Cash.count(self, denomination: Denomination) -> Count { @pieces[Int(denomination)] }
+
+pub fn Cash.set(edit self, denomination: Denomination, count: Count) {
+  @pieces[Int(denomination)] = count
+}
+
+pub fn Cash.value_of(self, denomination: Denomination) -> Rand {
+  denomination.value * @count(denomination)
+}
+
+pub fn Cash.value(self) -> Rand { Denomination.all.sum(it => @value_of(it)) }
+
+expect Cash {}.value() == 0
+expect Cash { pieces: [1; 11] }.value() == 388.80
+expect Cash { pieces: [1, 2, 3, 4, 5, 6, 7, 8, 9, 10, 11] }.value() == 739.60
