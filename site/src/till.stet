@@ -1,0 +1,96 @@
+// One till's day: what should be in its drawer, and what is.
+import json { Json }
+import ./cash { Cash }
+import ./money { Amount, Rand }
+
+// The totals that the clerk copies from the till's report and the card machine. Those that
+// `adds_cash` put money into the drawer, and the rest never reached it or took money out.
+pub table Figure | label: Str      | adds_cash: Bool | hint: Str {
+  opening_float  | "Opening float" | true            | "The change that the day began with"
+  sales          | "Sales"         | true            | "The Z report's total, cash and card"
+  card           | "Card total"    | false           | "Goods paid by card, without cash back"
+  cash_back      | "Cash back"     | false           | "Cash handed to shoppers"
+  refunds        | "Cash refunds"  | false           | "Only those paid from the drawer"
+  rounding       | "Cash rounding" | false           | "Cents given up by rounding to 10c"
+}
+
+pub Figure is Json
+
+pub data Figures {
+  opening_float: Amount = 0,
+  sales: Amount = 0,
+  card: Amount = 0,
+  cash_back: Amount = 0,
+  refunds: Amount = 0,
+  rounding: Amount = 0,
+}
+
+pub Figures is Json
+
+pub fn Figures.get(self, figure: Figure) -> Amount {
+  match figure {
+    :opening_float => @opening_float
+    :sales => @sales
+    :card => @card
+    :cash_back => @cash_back
+    :refunds => @refunds
+    :rounding => @rounding
+  }
+}
+
+pub fn Figures.set(edit self, figure: Figure, amount: Amount) {
+  claim every other: Figure {
+    @get(other) == if other == figure { amount } else { old @get(other) }
+  }
+
+  match figure {
+    :opening_float => @opening_float = amount
+    :sales => @sales = amount
+    :card => @card = amount
+    :cash_back => @cash_back = amount
+    :refunds => @refunds = amount
+    :rounding => @rounding = amount
+  }
+}
+
+// Cash that went from the drawer to the safe during the day. `bag` is the number on its seal.
+pub data Transfer { bag: Text = "", amount: Amount = 0 }
+pub Transfer is Json
+
+pub data Till {
+  cashier: Text = "",
+  figures: Figures = Figures {},
+  transfers: List<Transfer> = [],
+  counted: Cash = Cash {},
+  // What the clerk has to say about a difference that's left.
+  remark: Text = "",
+}
+
+pub Till is Json
+
+pub fn Till.transferred(self) -> Rand { @transfers.sum(transfer => transfer.amount) }
+
+pub fn Till.expected(self) -> Rand {
+  taken_in = @figures.opening_float + @figures.sales - @figures.card - @figures.rounding
+  taken_in - @figures.cash_back - @figures.refunds - @transferred()
+}
+
+// This is negative for a shortage, and positive for a surplus.
+pub fn Till.difference(self) -> Rand { @counted.value() - @expected() }
+
+pub fn Till.shortage(self) -> Rand { max(-@difference(), 0) }
+
+pub fn Till.surplus(self) -> Rand { max(@difference(), 0) }
+
+// A till that has no count or no sales is probably only half entered.
+pub type Status = unused | uncounted | without_sales | balanced | short | over
+
+pub fn Till.status(self) -> Status {
+  claim if result is :unused | :balanced { @difference() == 0 }
+
+  if @counted == Cash {} and @figures == Figures {} and @transferred() == 0 { return :unused }
+  if @difference() == 0 { return :balanced }
+  if @counted == Cash {} { return :uncounted }
+  if @figures.sales == 0 { return :without_sales }
+  if @difference() < 0 { :short } else { :over }
+}

@@ -1,0 +1,42 @@
+// Every figure is different, so a wrong sign on any of them changes the answer.
+fn busy_till() -> Till {
+  Till {
+    figures: Figures {
+      opening_float: 1_000,
+      sales: 9_500.45,
+      card: 4_000,
+      cash_back: 600,
+      refunds: 80,
+      rounding: 0.45,
+    },
+    transfers: [Transfer { amount: 2_000 }, Transfer { amount: 1_500 }],
+    counted: Cash { pieces: [10, 3, 0, 1, 0, 0, 0, 0, 0, 0, 0] },
+  }
+}
+
+test "a drawer should hold its float and its cash sales, less all that was paid out" {
+  expect busy_till().expected() == 2_320
+  expect busy_till().status() == :balanced
+}
+
+test "a missing note is a shortage, and an extra coin is a surplus" {
+  var till = busy_till()
+  till.counted.set(:r20, 0)
+  expect (till.status(), till.shortage(), till.surplus()) == (:short, 20, 0)
+
+  till = busy_till()
+  till.counted.set(:c10, 1)
+  expect (till.status(), till.shortage(), till.surplus()) == (:over, 0, 0.10)
+}
+
+test "a half-entered till says which half is missing" {
+  expect Till {}.status() == :unused
+  expect Till { ..busy_till(), counted: Cash {} }.status() == :uncounted
+  expect Till { counted: busy_till().counted }.status() == :without_sales
+}
+
+test "each figure moves what's expected in the way that its row says" (figure: Figure) {
+  var till = Till {}
+  till.figures.set(figure, 7)
+  expect till.expected() == if figure.adds_cash { 7 } else { -7 }
+}
