@@ -31,6 +31,8 @@ pub Cash is Json
 pub fn Cash.count(self, denomination: Denomination) -> Count { @pieces[Int(denomination)] }
 
 pub fn Cash.set(edit self, denomination: Denomination, count: Count) {
+  claim @value() == old @value() + denomination.value * (count - old @count(denomination))
+
   @pieces[Int(denomination)] = count
 }
 
@@ -39,6 +41,10 @@ pub fn Cash.value_of(self, denomination: Denomination) -> Rand {
 }
 
 pub fn Cash.value(self) -> Rand { Denomination.all.sum(it => @value_of(it)) }
+
+pub spec fn Cash.is_part_of(self, whole: Cash) -> Bool {
+  every denomination: Denomination { @count(denomination) <= whole.count(denomination) }
+}
 
 expect Cash {}.value() == 0
 expect Cash { pieces: [1; 11] }.value() == 388.80

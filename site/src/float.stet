@@ -1,0 +1,109 @@
+// Chooses the notes and coins that stay in a drawer for the morning.
+import json { Json }
+import ./cash { Cash, Count, Denomination }
+import ./money { Rand }
+import ./reach { Pile }
+
+// The search takes longer for a larger float, so there's a limit, well above what a drawer holds.
+pub const max_target: Rand = 20_000
+
+pub type Target = Rand where 0 <= it <= max_target
+
+type Share = Int where 0 <= it <= 1_000
+
+// `shares` is the part of the float that each denomination should make up, in thousandths.
+pub table Mix | label: Str   | hint: Str                           | shares: [Share; 11] {
+  everyday    | "Everyday"   | "A spread of small notes and coins" | [0, 100, 200, 240, 200, 125, 80, 35, 12, 5, 3]
+  coins       | "More coins" | "For bread, milk and taxi fare"     | [0, 0, 100, 200, 250, 225, 130, 60, 22, 9, 4]
+  payday      | "Payday"     | "For breaking R200 notes on paydays and grant days" | [0, 300, 300, 180, 110, 60, 30, 12, 5, 2, 1]
+}
+
+pub Mix is Json
+
+claim every mix: Mix { mix.shares.sum() == 1_000 }
+
+// The float that the store wants in each drawer.
+pub data Plan { target: Target = 1_000, mix: Mix = :everyday }
+pub Plan is Json
+
+// How many of a denomination the mix asks for.
+pub fn Plan.wanted(self, denomination: Denomination) -> Int {
+  @target.units * @mix.shares[Int(denomination)] / 1_000 / denomination.value.units
+}
+
+// Makes the target exactly if any choice of the counted pieces does, and otherwise comes as close
+// as it can from below. It starts with the smallest coins. Where they run out, the next size up
+// makes good the lack, so large notes are the last resort.
+pub fn Plan.choose(self, counted: Cash) -> Cash {
+  claim never panics
+  claim result.is_part_of(counted)
+  claim result.value() <= @target
+  claim every other: Cash {
+    if other.is_part_of(counted) and other.value() <= @target { other.value() <= result.value() }
+  }
+
+  piles = piles_of(counted)
+  rows = reach.tabulate(piles, @target.units / 10)
+  total = rows[piles.size].find_last_where(is_made => is_made) else panic("0 can always be made")
+
+  prove every other: Cash {
+    if other.is_part_of(counted) {
+      reach.can_make(piles, 11, other.value().units / 10) and other.value().units % 10 == 0
+    }
+  } by {
+    any_part_can_be_made(other, counted)
+  }
+
+  var kept = Cash {}, left = total, share = 0
+  for place, denomination in reverse Denomination.all {
+    invariant 0 <= left <= total and reach.can_make(piles, place, left)
+    invariant kept.is_part_of(counted) and kept.value().units == (total - left) * 10
+    invariant every larger in 0..place { kept.pieces[larger] == 0 }
+    invariant 0 <= share <= (11 - place) * 1_000
+
+    share += @mix.shares[place]
+    wish = total * share / 1_000 - (total - left)
+    taken = nearest_count(piles[place], wish, left, rows[place])
+    kept.set(denomination, taken)
+    left -= taken * piles[place].value
+  }
+
+  kept
+}
+
+fn piles_of(cash: Cash) -> List<Pile> {
+  Denomination.all.map(it => Pile { value: it.value.units / 10, count: cash.count(it) })
+}
+
+proof fn any_part_can_be_made(part: Cash, whole: Cash) {
+  require part.is_part_of(whole)
+  claim reach.can_make(piles_of(whole), 11, part.value().units / 10)
+  claim part.value().units % 10 == 0
+
+  reach.can_make_any_part(piles_of(whole), piles_of(part))
+}
+
+// Returns how many pieces to take from a pile to come nearest to the `wish`, while leaving an
+// amount that the larger denominations can make.
+fn nearest_count(pile: Pile, wish: Int, left: Size, larger_can_make: [Bool]) -> Count {
+  proved require left < larger_can_make.size and wish.abs() <= 10_000_000
+  proved require any taken in 0..=pile.count {
+    taken * pile.value <= left and larger_can_make[left - taken * pile.value]
+  }
+
+  claim result <= pile.count and result * pile.value <= left
+  claim larger_can_make[left - result * pile.value]
+
+  var best: Count? = none
+  for taken in 0..=min(pile.count, left / pile.value) {
+    invariant best is not none
+      or every fewer in 0..taken { not larger_can_make[left - fewer * pile.value] }
+
+    if not larger_can_make[left - taken * pile.value] { continue }
+    miss = (taken * pile.value - wish).abs()
+    if best is some(other) and (other * pile.value - wish).abs() <= miss { continue }
+    best = taken
+  }
+
+  best else panic("this pile and the larger ones can make what's left")
+}

@@ -1,0 +1,45 @@
+fn pile_of(pieces: [(Denomination, Count)]) -> Cash {
+  var cash = Cash {}
+  for (denomination, count) in pieces { cash.set(denomination, count) }
+
+  cash
+}
+
+const plenty = Cash { pieces: [100; 11] }
+
+test "a full drawer gives the everyday mix, and banks its R200 notes" {
+  expect Plan {}.choose(plenty).pieces == [0, 1, 4, 12, 20, 25, 40, 35, 24, 25, 30]
+}
+
+test "each mix leans the way that its name says" {
+  everyday = Plan {}.choose(plenty)
+  expect Plan { mix: :coins }.choose(plenty).count(:r5) > everyday.count(:r5)
+  expect Plan { mix: :payday }.choose(plenty).count(:r100) > everyday.count(:r100)
+}
+
+test "R60 is made from three R20 notes, though an R50 would fit" {
+  expect Plan { target: 60 }.choose(pile_of([(:r50, 1), (:r20, 3)])) == pile_of([(:r20, 3)])
+}
+
+test "when the R5 coins run out, R10 notes take their place" {
+  var counted = plenty
+  counted.set(:r5, 5)
+  expect Plan {}.choose(counted).pieces == [0, 1, 4, 12, 30, 5, 40, 35, 24, 25, 30]
+}
+
+test "a float that can't be made exactly is as close as it can be, and never more" {
+  counted = pile_of([(:r200, 6), (:r50, 1), (:c20, 2)])
+  expect Plan { target: 900 }.choose(counted) == pile_of([(:r200, 4), (:r50, 1), (:c20, 2)])
+  expect Plan { target: 100.05 }.choose(plenty).value() == 100
+}
+
+test "a drawer with less than the float keeps it all" {
+  counted = pile_of([(:r100, 2), (:r1, 3)])
+  expect Plan {}.choose(counted) == counted
+  expect Plan {}.choose(Cash {}) == Cash {}
+  expect Plan { target: 0 }.choose(plenty) == Cash {}
+}
+
+test "the largest float comes from the fullest drawer" {
+  expect Plan { target: max_target }.choose(Cash { pieces: [9_999; 11] }).value() == max_target
+}
