@@ -1,9 +1,4 @@
-fn pile_of(pieces: [(Denomination, Count)]) -> Cash {
-  var cash = Cash {}
-  for (denomination, count) in pieces { cash.set(denomination, count) }
-
-  cash
-}
+import ./helpers { cash_of }
 
 const plenty = Cash { pieces: [100; 11] }
 
@@ -18,7 +13,7 @@ test "each mix leans the way that its name says" {
 }
 
 test "R60 is made from three R20 notes, though an R50 would fit" {
-  expect Plan { target: 60 }.choose(pile_of([(:r50, 1), (:r20, 3)])) == pile_of([(:r20, 3)])
+  expect Plan { target: 60 }.choose(cash_of([(:r50, 1), (:r20, 3)])) == cash_of([(:r20, 3)])
 }
 
 test "when the R5 coins run out, R10 notes take their place" {
@@ -28,13 +23,13 @@ test "when the R5 coins run out, R10 notes take their place" {
 }
 
 test "a float that can't be made exactly is as close as it can be, and never more" {
-  counted = pile_of([(:r200, 6), (:r50, 1), (:c20, 2)])
-  expect Plan { target: 900 }.choose(counted) == pile_of([(:r200, 4), (:r50, 1), (:c20, 2)])
+  counted = cash_of([(:r200, 6), (:r50, 1), (:c20, 2)])
+  expect Plan { target: 900 }.choose(counted) == cash_of([(:r200, 4), (:r50, 1), (:c20, 2)])
   expect Plan { target: 100.05 }.choose(plenty).value() == 100
 }
 
 test "a drawer with less than the float keeps it all" {
-  counted = pile_of([(:r100, 2), (:r1, 3)])
+  counted = cash_of([(:r100, 2), (:r1, 3)])
   expect Plan {}.choose(counted) == counted
   expect Plan {}.choose(Cash {}) == Cash {}
   expect Plan { target: 0 }.choose(plenty) == Cash {}

@@ -57,6 +57,8 @@ pub fn Figures.set(edit self, figure: Figure, amount: Amount) {
 pub data Transfer { bag: Text = "", amount: Amount = 0 }
 pub Transfer is Json
 
+pub const max_transfers = 99
+
 pub data Till {
   cashier: Text = "",
   figures: Figures = Figures {},
@@ -64,7 +66,7 @@ pub data Till {
   counted: Cash = Cash {},
   // What the clerk has to say about a difference that's left.
   remark: Text = "",
-}
+} where transfers.size <= max_transfers
 
 pub Till is Json
 
@@ -76,7 +78,12 @@ pub fn Till.expected(self) -> Rand {
 }
 
 // This is negative for a shortage, and positive for a surplus.
-pub fn Till.difference(self) -> Rand { @counted.value() - @expected() }
+pub fn Till.difference(self) -> Rand {
+  claim never panics
+  claim result.abs() <= 2_000_000_000
+
+  @counted.value() - @expected()
+}
 
 pub fn Till.shortage(self) -> Rand { max(-@difference(), 0) }
 

@@ -1,0 +1,118 @@
+// A correction is a description of a change to some tills. It's only data, so finding one and
+// showing it can't alter a figure.
+import json { Json }
+import ./cash { Cash }
+import ./money { Amount, Rand }
+import ./till { Figure, Till, Transfer, max_transfers }
+
+// The mistakes that the form looks for, with the likeliest first. `needs_exact_match` marks those
+// that could be made to fit almost any difference if they were allowed to leave a little over.
+pub table Cause      | title: Str                                 | needs_exact_match: Bool {
+  wrong_till         | "Transfer recorded against the wrong till" | false
+  entered_twice      | "Transfer entered twice"                   | false
+  swapped_totals     | "Two tills' totals swapped"                | false
+  cash_back_twice    | "Cash back is also in the card total"      | false
+  forgotten_float    | "Opening float left out"                   | false
+  card_refunds       | "Refunds went back to a card"              | true
+  swapped_digits     | "Two digits swapped"                       | true
+  slipped_point      | "Decimal point in the wrong place"         | true
+  swapped_counts     | "Two counts in each other's place"         | true
+  stray_piece        | "A note or coin in the wrong slot"         | true
+  miscounted         | "Count out by one"                         | true
+  forgotten_rounding | "Cash rounding left out"                   | true
+  unlisted_transfer  | "Transfer not written down"                | true
+}
+
+pub Cause is Json
+
+// Each edit says what it expects to find, so it can't be made to a figure that has since changed.
+// A transfer that's added has no `from`, and one that's removed has no `to`.
+pub type Edit =
+  | figure(figure: Figure, from: Amount, to: Amount)
+  | count(from: Cash, to: Cash)
+  | transfer(from: Transfer?, to: Transfer?)
+
+pub Edit is Json
+
+pub fn Edit.fits(self, till: Till) -> Bool {
+  match self {
+    :figure(figure, from, _) => till.figures.get(figure) == from
+    :count(from, _) => till.counted == from
+    :transfer(some(from), _) => till.transfers.has(from)
+    :transfer(none, _) => till.transfers.size < max_transfers
+  }
+}
+
+// What the edit adds to a till's difference.
+pub fn Edit.effect(self) -> Rand {
+  match self {
+    :figure(figure, from, to) => if figure.adds_cash { from - to } else { to - from }
+    :count(from, to) => to.value() - from.value()
+    :transfer(from, to) => (to?.amount else 0) - (from?.amount else 0)
+  }
+}
+
+pub fn Edit.apply(self, edit till: Till) {
+  require @fits(till)
+  claim till.difference() == old till.difference() + @effect()
+
+  match self {
+    :figure(figure, _, to) => till.figures.set(figure, to)
+    :count(_, to) => till.counted = to
+    :transfer(from, to) => {
+      position = till.transfers.find_where(transfer => transfer == from) else till.transfers.size
+      if from is not none { _ = till.transfers.remove(position) }
+      if to is some(transfer) { till.transfers.insert(position, transfer) }
+    }
+  }
+}
+
+pub fn Edit.reversed(self) -> Edit {
+  claim result.effect() == -@effect()
+
+  match self {
+    :figure(figure, from, to) => :figure(figure, to, from)
+    :count(from, to) => :count(to, from)
+    :transfer(from, to) => :transfer(to, from)
+  }
+}
+
+// `till` is a position in the sheet's list.
+pub data Fix { till: Size, change: Edit }
+pub Fix is Json
+
+pub fn Fix.fits(self, tills: [Till]) -> Bool { @till < tills.size and @change.fits(tills[@till]) }
+
+// Whether it brings its own till nearer to balancing, whatever happens to the others.
+pub fn Fix.helps(self, tills: [Till]) -> Bool {
+  @fits(tills) and @left_over(tills).abs() < tills[@till].difference().abs()
+}
+
+// The difference that the till would be left with.
+pub fn Fix.left_over(self, tills: [Till]) -> Rand { tills[@till].difference() + @change.effect() }
+
+// A mistake is either in one till or between two.
+pub data Correction { cause: Cause, fixes: List<Fix> }
+  where fixes.size == 1 or (fixes.size == 2 and fixes[0].till != fixes[1].till)
+
+pub Correction is Json
+
+pub fn Correction.fits(self, tills: [Till]) -> Bool { @fixes.all(fix => fix.fits(tills)) }
+
+pub fn Correction.helps(self, tills: [Till]) -> Bool { @fixes.all(fix => fix.helps(tills)) }
+
+pub fn Correction.apply(self, edit tills: List<Till>) {
+  require @fits(tills)
+  claim tills.size == old tills.size
+  claim every fix in @fixes { tills[fix.till].difference() == fix.left_over(old tills) }
+  claim every position, till in old tills {
+    @fixes.any(fix => fix.till == position) or identical(tills[position], till)
+  }
+
+  @fixes[0].change.apply(edit tills[@fixes[0].till])
+  if @fixes.get(1) is some(fix) { fix.change.apply(edit tills[fix.till]) }
+}
+
+pub fn Correction.reversed(self) -> Correction {
+  Correction { ..self, fixes: @fixes.map(fix => Fix { ..fix, change: fix.change.reversed() }) }
+}

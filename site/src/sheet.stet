@@ -1,0 +1,55 @@
+// Everything that the clerk has entered and decided for one day.
+import json { Json }
+import time
+import ./correction { Correction }
+import ./float
+import ./till { Till }
+
+pub const max_tills = 99
+
+pub data Sheet {
+  date: time.Date,
+  tills: List<Till> = [Till {}],
+  plan: float.Plan = float.Plan {},
+  // The suggestions that the clerk has accepted, oldest first, and those that they've ruled out.
+  accepted: List<Correction> = [],
+  ruled_out: List<Correction> = [],
+} where 1 <= tills.size <= max_tills
+
+pub Sheet is Json
+
+// Returns false, and changes nothing, if the figures have moved on since it was suggested.
+pub fn Sheet.accept(edit self, correction: Correction) -> Bool {
+  claim result == correction.helps(old @tills)
+  claim if not result { identical(self, old self) }
+
+  // It goes on the record, and it leaves each till with the difference that was promised.
+  claim if result { @accepted == old @accepted + [correction] }
+  claim if result {
+    every fix in correction.fixes { @tills[fix.till].difference() == fix.left_over(old @tills) }
+  }
+
+  // No drawer is made to look worse so that another can look better.
+  claim @tills.size == old @tills.size
+  claim every position, till in old @tills {
+    identical(@tills[position], till)
+      or @tills[position].difference().abs() < till.difference().abs()
+  }
+
+  if not correction.helps(@tills) { return false }
+  correction.apply(edit @tills)
+  @accepted.push(correction)
+  true
+}
+
+// Puts back the figures that a correction replaced. Returns false, and changes nothing, if they've
+// been changed again since.
+pub fn Sheet.take_back(edit self, correction: Correction) -> Bool {
+  claim if not result { identical(self, old self) }
+
+  position = @accepted.find_last_where(it => it == correction) else return false
+  if not correction.reversed().fits(@tills) { return false }
+  correction.reversed().apply(edit @tills)
+  _ = @accepted.remove(position)
+  true
+}

@@ -1,0 +1,60 @@
+import ./correction { Fix }
+import ./helpers { cash_of, sheet_of }
+import ./till { Figures, Transfer }
+
+const bag = Transfer { bag: "41", amount: 500 }
+
+const move_bag = Correction {
+  cause: :wrong_till,
+  fixes: [
+    Fix { till: 0, change: :transfer(bag, none) },
+    Fix { till: 1, change: :transfer(none, bag) },
+  ],
+}
+
+// The first till is R500 over and the second is R520 short.
+fn misfiled_day() -> Sheet {
+  sheet_of([
+    Till { figures: Figures { sales: 800 }, transfers: [bag], counted: cash_of([(:r200, 4)]) },
+    Till { figures: Figures { sales: 620 }, counted: cash_of([(:r100, 1)]) },
+  ])
+}
+
+test "accepting a correction moves the transfer, and leaves the rest of the shortage" {
+  var sheet = misfiled_day()
+  expect sheet.accept(move_bag)
+  expect sheet.tills.map(till => till.transfers) == [[], [bag]]
+  expect sheet.tills.map(till => till.difference()) == [0, -20]
+  expect sheet.accepted == [move_bag]
+}
+
+test "a correction can't be accepted twice, or once its figure has changed" {
+  var sheet = misfiled_day()
+  expect sheet.accept(move_bag) and not sheet.accept(move_bag)
+
+  sheet = misfiled_day()
+  sheet.tills[0].transfers[0].amount = 400
+  expect not sheet.accept(move_bag)
+}
+
+test "a correction is refused if it would push a balanced till into surplus" {
+  var sheet = misfiled_day()
+  sheet.tills[1].figures.sales = 100
+  expect not sheet.accept(move_bag)
+}
+
+test "taking a correction back restores the day, and works only once" {
+  var sheet = misfiled_day()
+  expect sheet.accept(move_bag) and sheet.take_back(move_bag)
+  expect sheet == misfiled_day()
+  expect not sheet.take_back(move_bag)
+}
+
+test "a correction isn't taken back over a later entry, or from a till that has gone" {
+  var sheet = misfiled_day()
+  expect sheet.accept(move_bag)
+  sheet.tills[1].transfers[0].amount = 520
+  expect not sheet.take_back(move_bag)
+  sheet.tills.truncate(1)
+  expect not sheet.take_back(move_bag)
+}
