@@ -1,0 +1,68 @@
+// Decides which guesses are worth the clerk's time. The sheet is only read here.
+import ./correction { Correction, Fix }
+import ./guesses
+import ./money { Rand }
+import ./sheet { Sheet }
+import ./till { Till }
+
+// Returns the corrections that would explain a difference, with the likeliest first.
+pub fn suggestions(sheet: Sheet) -> List<Correction> {
+  claim every suggestion in result { suggestion.helps(sheet.tills) }
+  claim every suggestion in result { not sheet.ruled_out.has(suggestion) }
+
+  var found = List<Correction>()
+  for guess in all_guesses(sheet) {
+    if not guess.helps(sheet.tills) or not is_convincing(guess, sheet.tills) { continue }
+    if not sheet.ruled_out.has(guess) and not found.has(guess) { found.push(guess) }
+  }
+
+  found.sorted_by(
+    it => (
+      it.cause.needs_exact_match,
+      it.fixes.sum(fix => fix.left_over(sheet.tills).abs()).units,
+      Int(it.cause),
+    )
+  )
+}
+
+// A till that's only half entered is left out, since its difference means nothing yet.
+fn all_guesses(sheet: Sheet) -> List<Correction> {
+  var found = List<Correction>()
+  for position, till in sheet.tills {
+    if not is_out(till) { continue }
+    for (cause, change) in guesses.at_one_till(till, sheet.plan.target) {
+      found.push(Correction { cause, fixes: [Fix { till: position, change }] })
+    }
+
+    for other_position, other in sheet.tills {
+      if other_position != position and is_out(other) {
+        found.append(guesses.between(sheet.tills, position, other_position))
+      }
+    }
+  }
+
+  found
+}
+
+fn is_out(till: Till) -> Bool { till.status() is :short | :over }
+
+fn is_convincing(guess: Correction, tills: [Till]) -> Bool {
+  if guess.cause.needs_exact_match { return guess.fixes.all(fix => fix.left_over(tills) == 0) }
+  guess.fixes.any(fix => is_slight(fix.left_over(tills), tills[fix.till].difference()))
+    or (guess.cause == :wrong_till and has_other_misfiled_bags(guess.fixes[0], tills))
+}
+
+// Drawers are often a few rand out as well, so a likely mistake needn't account for every cent.
+fn is_slight(left_over: Rand, difference: Rand) -> Bool {
+  left_over.abs() <= 100 and left_over.abs() * 10 <= difference.abs()
+}
+
+// Someone who writes the wrong till on one bag may do it again. So moving a bag also counts if one
+// more of that till's bags, or all of them, would account for the rest of its surplus.
+fn has_other_misfiled_bags(removal: Fix, tills: [Till]) -> Bool {
+  :transfer(some(bag), _) = removal.change else return false
+  till = tills[removal.till]
+  others = till.transfers.filter(other => other != bag).map(other => other.amount)
+  is_slight(till.difference() - till.transferred(), till.difference())
+    or others.any(amount => is_slight(removal.left_over(tills) - amount, till.difference()))
+}

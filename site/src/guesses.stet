@@ -1,0 +1,150 @@
+// Lists the mistakes that could have been made at a till or between two. These are only guesses,
+// and explain.stet decides which of them fit the differences.
+import ./cash { Cash, Count, Denomination }
+import ./correction { Cause, Correction, Edit, Fix }
+import ./money { Amount, Rand }
+import ./till { Figure, Till, Transfer }
+
+pub type Guess = (Cause, Edit)
+
+// `usual_float` is what a drawer normally begins the day with.
+pub fn at_one_till(till: Till, usual_float: Amount) -> List<Guess> {
+  misread_totals(till, usual_float)
+    + typing_slips(till)
+    + counting_slips(till.counted)
+    + transfer_slips(till)
+}
+
+pub fn between(tills: [Till], first: Size, second: Size) -> List<Correction> {
+  var found = List<Correction>()
+  for transfer in tills[first].transfers {
+    taken = Fix { till: first, change: :transfer(transfer, none) }
+    given = Fix { till: second, change: :transfer(none, transfer) }
+    found.push(Correction { cause: :wrong_till, fixes: [taken, given] })
+  }
+
+  // A swap is the same from either side, so it's only listed once.
+  if first > second { return found }
+  for figure in Figure.all {
+    (a, b) = (tills[first].figures.get(figure), tills[second].figures.get(figure))
+    fixes = [
+      Fix { till: first, change: :figure(figure, a, b) },
+      Fix { till: second, change: :figure(figure, b, a) },
+    ]
+    found.push(Correction { cause: :swapped_totals, fixes })
+  }
+
+  found
+}
+
+// Rounding gives up at most 9c a sale, so it can't explain much more than this in a day.
+const most_rounding: Rand = 20
+
+fn misread_totals(till: Till, usual_float: Amount) -> List<Guess> {
+  figures = till.figures
+  var found: List<Guess> = [(:card_refunds, :figure(:refunds, figures.refunds, 0))]
+  if Amount.of(figures.card - figures.cash_back) is some(goods_only) {
+    found.push((:cash_back_twice, :figure(:card, figures.card, goods_only)))
+  }
+
+  if figures.opening_float == 0 {
+    found.push((:forgotten_float, :figure(:opening_float, 0, usual_float)))
+  }
+
+  // Odd cents are the sign of this, since no drawer can hold them.
+  has_odd_cents = till.expected().units % 10 != 0
+  if figures.rounding == 0 and has_odd_cents and till.shortage() <= most_rounding {
+    found.push((:forgotten_rounding, :figure(:rounding, 0, till.shortage())))
+  }
+
+  found
+}
+
+fn typing_slips(till: Till) -> List<Guess> {
+  var found = List<Guess>()
+  for figure in Figure.all {
+    typed = till.figures.get(figure)
+    for (cause, meant) in mistyped(typed) { found.push((cause, :figure(figure, typed, meant))) }
+  }
+
+  for transfer in till.transfers {
+    for (cause, meant) in mistyped(transfer.amount) {
+      found.push((cause, :transfer(transfer, Transfer { ..transfer, amount: meant })))
+    }
+  }
+
+  found
+}
+
+// The amounts that might have been meant by this one.
+fn mistyped(typed: Amount) -> List<(Cause, Amount)> {
+  cents = typed.units
+  var meant = List<(Cause, Int)>()
+  var place = 1
+  while place * 10 <= cents {
+    (right, left) = (cents / place % 10, cents / (place * 10) % 10)
+    meant.push((:swapped_digits, cents + (right - left) * 9 * place))
+    place *= 10
+  }
+
+  for factor in [10, 100] {
+    meant.push((:slipped_point, cents * factor))
+    if cents % factor == 0 { meant.push((:slipped_point, cents / factor)) }
+  }
+
+  meant.filter_map(((cause, units)) => (cause, try Amount.of(Rand.units(units))))
+}
+
+fn counting_slips(counted: Cash) -> List<Guess> {
+  var recounts = List<(Cause, Cash?)>()
+  for position, slot in Denomination.all {
+    for step in [-1, 1] { recounts.push((:miscounted, added(counted, slot, step))) }
+
+    neighbor = Denomination.all.get(position + 1) else continue
+    gap = counted.count(slot) - counted.count(neighbor)
+    recounts.push((:swapped_counts, moved(counted, slot, neighbor, gap)))
+    for step in [-1, 1] {
+      if step != gap {
+        recounts.push((:stray_piece, moved(counted, slot, neighbor, step)))
+      }
+    }
+  }
+
+  recounts.filter_map(((cause, recount)) => (cause, Edit.count(counted, try recount)))
+}
+
+fn added(take cash: Cash, slot: Denomination, pieces: Int) -> Cash? {
+  cash.set(slot, try Count.of(cash.count(slot) + pieces))
+  cash
+}
+
+fn moved(cash: Cash, from: Denomination, to: Denomination, pieces: Int) -> Cash? {
+  added(try added(cash, from, -pieces), to, pieces)
+}
+
+// Cash goes to the safe as a bundle of notes, in round hundreds.
+const smallest_transfer: Rand = 500
+
+fn transfer_slips(till: Till) -> List<Guess> {
+  var found = List<Guess>()
+  for position, transfer in till.transfers {
+    for earlier in till.transfers[..position] {
+      if not could_be_one_bag(earlier, transfer) { continue }
+
+      // The entry that has the bag's number is the one to keep.
+      spare = if earlier.bag.is_empty() { earlier } else { transfer }
+      found.push((:entered_twice, :transfer(spare, none)))
+    }
+  }
+
+  amount = Amount.of(till.shortage()) else return found
+  if amount >= smallest_transfer and amount.units % 10_000 == 0 {
+    found.push((:unlisted_transfer, :transfer(none, Transfer { amount })))
+  }
+
+  found
+}
+
+fn could_be_one_bag(a: Transfer, b: Transfer) -> Bool {
+  a.amount == b.amount and (a.bag == b.bag or a.bag.is_empty() or b.bag.is_empty())
+}
