@@ -3,12 +3,18 @@ import json { Json }
 import time
 import ./correction { Correction }
 import ./float
+import ./money { Rand }
 import ./till { Till }
 
 pub const max_tills = 99
 
+// What goes at the head of the deposit slip. `seal` is the number on the bag for the bank.
+pub data Heading { store: Text = "", account: Text = "", clerk: Text = "", seal: Text = "" }
+pub Heading is Json
+
 pub data Sheet {
   date: time.Date,
+  heading: Heading = Heading {},
   tills: List<Till> = [Till {}],
   plan: float.Plan = float.Plan {},
   // The suggestions that the clerk has accepted, oldest first, and those that they've ruled out.
@@ -52,4 +58,26 @@ pub fn Sheet.take_back(edit self, correction: Correction) -> Bool {
   correction.reversed().apply(edit @tills)
   _ = @accepted.remove(position)
   true
+}
+
+// Shortages and surpluses are added up apart. There's no net figure, here or anywhere else.
+pub data Unexplained { short: Rand, over: Rand }
+
+pub fn Sheet.unexplained(self) -> Unexplained {
+  claim result.short == -@tills.filter(till => till.difference() < 0).sum(till => till.difference())
+  claim result.over == @tills.filter(till => till.difference() > 0).sum(till => till.difference())
+
+  // No drawer's difference can be hidden, whatever the others hold.
+  claim every till in @tills { -result.short <= till.difference() <= result.over }
+
+  Unexplained {
+    short: @tills.sum(till => till.shortage()),
+    over: @tills.sum(till => till.surplus()),
+  }
+}
+
+pub fn Sheet.is_balanced(self) -> Bool {
+  claim result == every till in @tills { till.counted.value() == till.expected() }
+
+  @unexplained() == Unexplained { short: 0, over: 0 }
 }

@@ -58,3 +58,11 @@ test "a correction isn't taken back over a later entry, or from a till that has 
   sheet.tills.truncate(1)
   expect not sheet.take_back(move_bag)
 }
+
+test "a surplus doesn't cancel an equal shortage" {
+  var sheet = misfiled_day()
+  sheet.tills[1].figures.sales = 600
+  expect sheet.unexplained() == Unexplained { short: 500, over: 500 }
+  expect not sheet.is_balanced()
+  expect sheet.accept(move_bag) and sheet.is_balanced()
+}

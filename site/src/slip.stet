@@ -1,0 +1,110 @@
+// The deposit slip: where each counted note and coin goes, and what's still unexplained.
+import json { Json }
+import ./cash { Cash, Denomination }
+import ./float
+import ./money { Amount, Rand }
+import ./sheet { Heading, Sheet }
+import ./till { Figures, Till }
+
+// A till, with its count divided between the morning's float and the bank.
+pub type Drawer {
+  pub readonly till: Till,
+  pub readonly retained: Cash,
+  pub readonly deposited: Cash,
+}
+  claim Denomination.all.all(
+    it => @deposited.count(it) + @retained.count(it) == @till.counted.count(it)
+  )
+
+pub Drawer is Json
+
+pub fn Drawer.new(take till: Till, plan: float.Plan) -> Drawer {
+  claim result.till == till
+  claim result.retained == plan.choose(till.counted)
+
+  retained = plan.choose(till.counted)
+  var deposited = Cash {}
+  for denomination in Denomination.all {
+    deposited.set(denomination, till.counted.count(denomination) - retained.count(denomination))
+  }
+
+  Drawer { till, retained, deposited }
+}
+
+// A slip keeps its floats, so one from a past day always shows what was really left in the drawers.
+pub type Slip { pub readonly sheet: Sheet, pub readonly drawers: List<Drawer> }
+  claim @drawers.map(drawer => drawer.till) == @sheet.tills
+
+pub Slip is Json
+
+pub fn Slip.new(take sheet: Sheet) -> Slip {
+  claim result.sheet == sheet
+
+  drawers = sheet.tills.map(till => Drawer(till, sheet.plan))
+  Slip { sheet, drawers }
+}
+
+// The pieces of one denomination, over all the drawers.
+pub data Line { counted: Int, retained: Int, deposited: Int }
+
+pub fn Slip.line(self, denomination: Denomination) -> Line {
+  claim result.deposited + result.retained == result.counted
+  claim result.counted == @sheet.tills.sum(till => till.counted.count(denomination))
+  claim result.deposited >= 0 and result.retained >= 0
+
+  proof pieces_add_up(@drawers, denomination)
+  Line {
+    counted: @drawers.sum(drawer => drawer.till.counted.count(denomination)),
+    retained: @drawers.sum(drawer => drawer.retained.count(denomination)),
+    deposited: @drawers.sum(drawer => drawer.deposited.count(denomination)),
+  }
+}
+
+pub fn Slip.counted(self) -> Rand { @drawers.sum(drawer => drawer.till.counted.value()) }
+
+pub fn Slip.retained(self) -> Rand { @drawers.sum(drawer => drawer.retained.value()) }
+
+pub fn Slip.from_drawers(self) -> Rand {
+  claim result + @retained() == @counted()
+
+  proof values_add_up(@drawers)
+  @drawers.sum(drawer => drawer.deposited.value())
+}
+
+// The bags in the safe are sealed, so they go to the bank without being counted again.
+pub fn Slip.from_safe(self) -> Rand { @sheet.tills.sum(till => till.transferred()) }
+
+pub fn Slip.deposit(self) -> Rand { @from_drawers() + @from_safe() }
+
+// Each till begins the next day with what was left in it.
+pub fn Slip.next_day(self) -> Sheet {
+  claim result.tills.size == @drawers.size
+  claim every position, till in result.tills {
+    till.expected() == @drawers[position].retained.value()
+  }
+
+  Sheet {
+    date: @sheet.date.plus_days(1) else @sheet.date,
+    heading: Heading { store: @sheet.heading.store, account: @sheet.heading.account },
+    tills: @drawers.map(drawer => Till {
+      figures: Figures { opening_float: drawer.retained.value() },
+    }),
+    plan: @sheet.plan,
+  }
+}
+
+// What's true of each drawer is true of them all, by taking away one drawer at a time.
+proof fn pieces_add_up(drawers: [Drawer], denomination: Denomination) {
+  claim drawers.sum(it => it.deposited.count(denomination))
+      + drawers.sum(it => it.retained.count(denomination))
+    == drawers.sum(it => it.till.counted.count(denomination))
+
+  if drawers.size > 0 { pieces_add_up(drawers[..drawers.size - 1], denomination) }
+}
+
+proof fn values_add_up(drawers: [Drawer]) {
+  claim drawers.sum(it => it.deposited.value().units) + drawers.sum(it => it.retained.value().units)
+    == drawers.sum(it => it.till.counted.value().units)
+
+  if drawers.size > 0 { values_add_up(drawers[..drawers.size - 1]) }
+}
