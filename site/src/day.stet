@@ -1,0 +1,64 @@
+// The day that's being cashed up, which is saved in the browser at each change. Other files can
+// read it, and can change it only through the functions here.
+import locale
+import storage
+import time
+import ./cash { Count, Denomination }
+import ./money { Amount }
+import ./sheet { Sheet, max_tills }
+import ./till { Figure, Till, Transfer, max_transfers }
+
+var first_sheet = Sheet { date: today() }
+
+// The area :unsent keeps the latest saves through a power cut.
+live store = storage.slot("cash-up", @first_sheet, area: :unsent)
+
+pub live sheet = @store.value
+
+fn today() -> time.Date { locale.local_date(Clock.now()) else time.date(Clock.now()) }
+
+fn change(make_change: pure fn(edit Sheet)) { @store.change(make_change) }
+
+// Another tab may have removed the till, and then there's nothing to change.
+fn change_till(position: Size, make_change: pure fn(edit Till)) {
+  change(sheet => if position < sheet.tills.size { make_change(edit sheet.tills[position]) })
+}
+
+pub fn add_till() {
+  change(sheet => if sheet.tills.size < max_tills { sheet.tills.push(Till {}) })
+}
+
+// Tills are known by their positions, so only the last can go.
+pub fn remove_last_till(position: Size) {
+  change(sheet => if position > 0 and position == sheet.tills.size - 1 {
+    sheet.tills.truncate(position)
+  })
+}
+
+pub fn set_cashier(position: Size, name: Str) {
+  change_till(position, till => till.cashier = name.trim())
+}
+
+pub fn set_figure(position: Size, figure: Figure, amount: Amount) {
+  change_till(position, till => till.figures.set(figure, amount))
+}
+
+pub fn set_count(position: Size, denomination: Denomination, count: Count) {
+  change_till(position, till => till.counted.set(denomination, count))
+}
+
+pub fn add_transfer(position: Size) {
+  change_till(position, till => if till.transfers.size < max_transfers {
+    till.transfers.push(Transfer {})
+  })
+}
+
+pub fn set_transfer(position: Size, row: Size, transfer: Transfer) {
+  change_till(position, till => if row < till.transfers.size { till.transfers[row] = transfer })
+}
+
+pub fn remove_transfer(position: Size, row: Size, transfer: Transfer) {
+  change_till(position, till => if till.transfers.get(row) == transfer {
+    _ = till.transfers.remove(row)
+  })
+}

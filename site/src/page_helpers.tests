@@ -1,0 +1,16 @@
+// Steps and questions that the page tests share.
+import test_tabs { BrowserTab, css }
+
+pub fn enter(tab: BrowserTab, label: Str, text: Str) {
+  tab.type(label, text)
+  tab.press("enter")
+}
+
+// The texts of all that a selector matches, with ordinary spaces between the thousands.
+pub fn shown(tab: BrowserTab, selector: Str) -> List<Text> {
+  tab.texts(css(selector)).map(text => text.replace("\u{a0}", " "))
+}
+
+pub fn open_till(tab: BrowserTab, number: Int) {
+  tab.click(css(".till-picker [role=tab]:nth-of-type({number})"))
+}

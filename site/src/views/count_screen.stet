@@ -1,0 +1,82 @@
+// The first step, where each drawer is counted and its figures are entered.
+import icons { Icon }
+import widgets/dialog
+import widgets/tabs
+import ../day
+import ../sheet { max_tills }
+import ../till { Till }
+import ./drawer { Drawer }
+import ./labels { Status, till_name }
+import ./till_roll { TillRoll }
+
+var chosen: Size = 0
+
+live tills = day.sheet.tills
+live position = min(@chosen, @tills.size - 1)
+
+pub view CountScreen() {
+  <div class="till-picker">
+    <tabs.Tabs
+      id="tills"
+      aria-label="Tills"
+      items={List.filled_by(@tills.size, it => Size(it))}
+      selected={@position}
+      on.select={@chosen = value}
+    >
+      view label(position) {
+        till = @tills.get(position) else return
+        <strong>{till_name(position)} " " <small>{till.cashier}</small></strong>
+        <Status till={till}/>
+      }
+    </tabs.Tabs>
+    <button class="ghost" disabled={@tills.size >= max_tills} on.click={add_till()}>
+      <Icon name={icons.plus}/>
+      "Add a till"
+    </button>
+  </div>
+  <tabs.Panel id="tills">
+    <TillForm key={@position} position={@position} till={@tills[@position]}/>
+  </tabs.Panel>
+}
+
+view TillForm(position: Size, till: Till) {
+  <div class="till-form">
+    <div class="stack">
+      <Drawer position={position} counted={till.counted}/>
+      <div class="row">
+        <label class="cashier">
+          "Cashier"
+          <input
+            autocomplete="off"
+            value={till.cashier}
+            on.change={day.set_cashier(position, value)}
+          />
+        </label>
+        if position > 0 and position == @tills.size - 1 {
+          <button class="ghost" on.click={remove_till(position)}>
+            "Remove {till_name(position)}"
+          </button>
+        }
+      </div>
+    </div>
+    <TillRoll position={position} till={till}/>
+  </div>
+}
+
+fn add_till() {
+  @chosen = @tills.size
+  day.add_till()
+}
+
+action remove_till(position: Size) {
+  skip if running
+
+  is_sure = await dialog.confirm(
+    "Remove {till_name(position)}?",
+    detail: "Its count and its figures will be left off the deposit slip.",
+    accept: "Remove",
+    is_destructive: true,
+  )
+
+  if is_sure { day.remove_last_till(position) }
+}

@@ -1,0 +1,106 @@
+import test_tabs { BrowserTab, css, open_tab }
+import ../page_helpers { enter, open_till, shown }
+
+with test_tabs
+
+fn open_blank_form() -> BrowserTab { open_tab("/") }
+
+test "a drawer is counted and set against its figures" {
+  tab = open_blank_form()
+  expect shown(tab, ".verdict") == ["Nothing entered"]
+  enter(tab, "R200 notes", "6")
+  enter(tab, "R20 notes", "10+5")
+  enter(tab, "20c coins", "3")
+  expect shown(tab, ".worth") == [
+    "R1 200.00", "R0.00", "R0.00", "R300.00", "R0.00", "R0.00", "R0.00", "R0.00", "R0.00", "R0.60",
+    "R0.00",
+  ]
+  expect shown(tab, ".drawer output") == ["R1 500.60"]
+  expect shown(tab, ".verdict") == ["No sales entered"]
+
+  enter(tab, "Opening float", "1000")
+  enter(tab, "Sales", "R4 210,85")
+  enter(tab, "Card total", "2400")
+  enter(tab, "Cash back", "250")
+  enter(tab, "Cash refunds", "40")
+  enter(tab, "Cash rounding", ".25")
+  tab.click("Add a transfer")
+  enter(tab, "Transfer 1", "1000")
+  expect shown(tab, ".reckoning dd") == ["R1 520.60", "R1 500.60", "R20.00 short"]
+
+  enter(tab, "R20 notes", "16")
+  expect shown(tab, ".verdict") == ["Balanced"]
+  tab.reload()
+  expect shown(tab, ".reckoning dd") == ["R1 520.60", "R1 520.60", "Balanced"]
+}
+
+test "Enter walks from the largest note to the smallest coin, and on through the figures" {
+  tab = open_blank_form()
+  tab.focus("R200 notes")
+  for _ in 0..10 { tab.press("enter") }
+
+  expect tab.is_focused("10c coins")
+  for _ in 0..7 { tab.press("enter") }
+
+  expect tab.is_focused("Add a transfer")
+  tab.press("enter")
+  expect tab.is_focused("Bag number of transfer 1")
+}
+
+test "an entry that can't be read is refused, and the field shows the figure that stands" {
+  tab = open_blank_form()
+  enter(tab, "Sales", "120")
+  enter(tab, "Sales", "1,234")
+  expect tab.value("Sales") == "120.00" and tab.attribute("Sales", "aria-invalid") == "true"
+  expect tab.has_text(css(".toasts"), "“1,234” wasn't entered for Sales.")
+  enter(tab, "R5 coins", "2.5")
+  expect tab.value("R5 coins") == ""
+  expect shown(tab, ".reckoning dd") == ["R120.00", "R0.00", "R120.00 short"]
+
+  enter(tab, "Sales", "")
+  expect tab.attribute("Sales", "aria-invalid") == "false"
+  expect shown(tab, ".verdict") == ["Nothing entered"]
+}
+
+test "an entry stays with its till when the clerk moves on without pressing Enter" {
+  tab = open_blank_form()
+  tab.type("Sales", "75")
+  tab.click("Add a till")
+  expect tab.value("Sales") == ""
+  tab.type("Cashier", "Lerato")
+  open_till(tab, 1)
+  expect tab.value("Sales") == "75.00"
+  expect shown(tab, ".till-picker strong") == ["Till 1", "Till 2 Lerato"]
+  expect shown(tab, ".verdict") == ["Not counted yet", "Nothing entered"]
+}
+
+test "a transfer or a till is only removed once the clerk agrees" {
+  tab = open_blank_form()
+  tab.click("Add a till")
+  for number, amount in ["500", "700"] {
+    tab.click("Add a transfer")
+    enter(tab, "Transfer {number + 1}", amount)
+  }
+
+  tab.click("Remove transfer 1")
+  tab.click("Cancel")
+  expect shown(tab, ".reckoning dd")[0] == "−R1 200.00"
+  tab.click("Remove transfer 1")
+  tab.click("Remove")
+  expect tab.value("Transfer 1") == "700.00" and tab.count(css(".transfer")) == 1
+
+  tab.click("Remove Till 2")
+  tab.click("Remove")
+  expect shown(tab, ".till-picker strong") == ["Till 1"]
+}
+
+test "two tabs can count different drawers at once" {
+  (first, second) = (open_blank_form(), open_tab("/"))
+  second.click("Add a till")
+  first.type("R100 notes", "3")
+  enter(second, "R100 notes", "8")
+  first.press("enter")
+  expect shown(second, ".drawer output") == ["R800.00"]
+  open_till(second, 1)
+  expect shown(second, ".drawer output") == ["R300.00"]
+}

@@ -1,0 +1,95 @@
+// A till's figures, laid out like its printed report, with the reckoning at the foot.
+import icons { Icon }
+import widgets/dialog
+import ../day
+import ../money { rand }
+import ../till { Figure, Till, Transfer, max_transfers }
+import ./fields { AmountField }
+
+pub view TillRoll(position: Size, till: Till) {
+  <section class="roll" aria-label="Figures">
+    <h2>"What should be there"</h2>
+    for row, figure in Figure.all key row {
+      <label class="figure">
+        <span class="sign" aria-hidden="true">
+          if figure.adds_cash { "+" } else { "−" }
+        </span>
+        <span>{figure.label} <small>{figure.hint}</small></span>
+        <AmountField
+          id="figure-{row}"
+          next="figure-{row + 1}"
+          label={figure.label}
+          amount={till.figures.get(figure)}
+          on.enter={day.set_figure(position, figure, value)}
+        />
+      </label>
+    }
+    <Transfers position={position} transfers={till.transfers}/>
+    <dl class="reckoning">
+      <div><dt>"Expected"</dt> <dd>{rand(till.expected())}</dd></div>
+      <div><dt>"Counted"</dt> <dd>{rand(till.counted.value())}</dd></div>
+      <div class="outcome" data-status={till.status()} role="status">
+        <dt>"Difference"</dt>
+        <dd>{money.difference_text(till.difference())}</dd>
+      </div>
+    </dl>
+  </section>
+}
+
+view Transfers(position: Size, transfers: [Transfer]) {
+  fn add() {
+    Window.focus("bag-{transfers.size}")
+    day.add_transfer(position)
+  }
+
+  <div class="figure">
+    <span class="sign" aria-hidden="true">"−"</span>
+    <span>"Transfers to the safe" <small>"Each sealed bag, by its number"</small></span>
+    <button
+      id="figure-{Figure.all.size}"
+      class="small"
+      disabled={transfers.size >= max_transfers}
+      on.click={add()}
+    >
+      <Icon name={icons.plus}/>
+      "Add a transfer"
+    </button>
+  </div>
+  for row, transfer in transfers key row {
+    <div class="transfer">
+      <input
+        id="bag-{row}"
+        aria-label="Bag number of transfer {row + 1}"
+        placeholder="Bag no."
+        autocomplete="off"
+        value={transfer.bag}
+        on.change={day.set_transfer(position, row, Transfer { ..transfer, bag: value.trim() })}
+        on.keydown.enter={Window.focus("transfer-{row}")}
+      />
+      <button
+        class="ghost icon small"
+        aria-label="Remove transfer {row + 1}"
+        on.click={remove(position, row, transfer)}
+      >
+        <Icon name={icons.x}/>
+      </button>
+      <AmountField
+        id="transfer-{row}"
+        next="figure-{Figure.all.size}"
+        label="Transfer {row + 1}"
+        amount={transfer.amount}
+        on.enter={day.set_transfer(position, row, Transfer { ..transfer, amount: value })}
+      />
+    </div>
+  }
+}
+
+action remove(position: Size, row: Size, transfer: Transfer) {
+  skip if running
+
+  question = "Remove the transfer of {rand(transfer.amount)}?"
+  if transfer.amount == 0
+      or await dialog.confirm(question, accept: "Remove", is_destructive: true) {
+    day.remove_transfer(position, row, transfer)
+  }
+}
