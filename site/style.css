@@ -16,7 +16,7 @@ body { background: var(--counter); font-variant-numeric: tabular-nums }
 
 h2 { margin: 0; font-size: 1.1rem }
 
-.app > main, .masthead { padding-inline: max(1rem, 50% - 37rem) }
+.app > main, .masthead, .example-notice { padding-inline: max(1rem, 50% - 37rem) }
 .app > main { max-width: none; padding-block: 1.25rem 3rem }
 
 .masthead {
@@ -31,6 +31,21 @@ h2 { margin: 0; font-size: 1.1rem }
 
 .masthead h1 { display: flex; align-items: center; gap: 0.5rem; margin: 0; font-size: 1.3rem }
 .masthead h1 svg { color: var(--gold) }
+
+.tools { display: flex; gap: 0.25rem; margin-inline-start: auto; background: none }
+
+.example-notice {
+  display: flex;
+  flex-wrap: wrap;
+  align-items: center;
+  justify-content: space-between;
+  gap: 0.4rem 1rem;
+  padding-block: 0.45rem;
+  background: light-dark(#fbe5ad, #45370f);
+}
+
+.example-notice p { margin: 0 }
+.example-notice button { background: var(--paper) }
 
 /* A till's status has the same colour wherever it shows. */
 [data-status] { --tone: var(--muted-foreground); --tone-soft: var(--secondary) }

@@ -3,21 +3,51 @@
 import locale
 import storage
 import time
+import extra/undo
 import ./cash { Count, Denomination }
+import ./example { example_day }
 import ./money { Amount }
 import ./sheet { Sheet, max_tills }
 import ./till { Figure, Till, Transfer, max_transfers }
 
-var first_sheet = Sheet { date: today() }
+var first_sheet = example_day(today())
+var history = undo.History<Sheet>.new()
 
-// The area :unsent keeps the latest saves through a power cut.
-live store = storage.slot("cash-up", @first_sheet, area: :unsent)
+// The area :unsent keeps the latest saves through a power cut. Undo is forgotten when another
+// tab saves, since it would erase that tab's work.
+live store =
+  storage.slot("cash-up", @first_sheet, area: :unsent, on.outside_change: @history.clear())
 
 pub live sheet = @store.value
+pub live can_undo = @history.can_undo()
+pub live can_redo = @history.can_redo()
 
 fn today() -> time.Date { locale.local_date(Clock.now()) else time.date(Clock.now()) }
 
-fn change(make_change: pure fn(edit Sheet)) { @store.change(make_change) }
+fn change(make_change: pure fn(edit Sheet)) {
+  before = @store.change(sheet => {
+    unchanged = copy sheet
+    make_change(edit sheet)
+    unchanged
+  })
+
+  if before != @sheet { @history.record(before) }
+}
+
+pub fn undo_change() {
+  var restored = copy @sheet
+  if @history.undo(edit restored) { @store.set(restored) }
+}
+
+pub fn redo_change() {
+  var restored = copy @sheet
+  if @history.redo(edit restored) { @store.set(restored) }
+}
+
+pub fn start_blank() {
+  date = today()
+  change(sheet => sheet = Sheet { date })
+}
 
 // Another tab may have removed the till, and then there's nothing to change.
 fn change_till(position: Size, make_change: pure fn(edit Till)) {

@@ -1,5 +1,11 @@
 // Steps and questions that the page tests share.
-import test_tabs { BrowserTab, css }
+import test_tabs { BrowserTab, css, open_tab }
+
+pub fn open_blank_form() -> BrowserTab {
+  tab = open_tab("/")
+  tab.click("Start my own cash-up")
+  tab
+}
 
 pub fn enter(tab: BrowserTab, label: Str, text: Str) {
   tab.type(label, text)

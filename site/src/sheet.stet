@@ -20,6 +20,7 @@ pub data Sheet {
   // The suggestions that the clerk has accepted, oldest first, and those that they've ruled out.
   accepted: List<Correction> = [],
   ruled_out: List<Correction> = [],
+  is_example: Bool = false,
 } where 1 <= tills.size <= max_tills
 
 pub Sheet is Json

@@ -90,6 +90,7 @@ pub fn Slip.next_day(self) -> Sheet {
       figures: Figures { opening_float: drawer.retained.value() },
     }),
     plan: @sheet.plan,
+    is_example: @sheet.is_example,
   }
 }
 

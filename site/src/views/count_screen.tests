@@ -1,9 +1,7 @@
-import test_tabs { BrowserTab, css, open_tab }
-import ../page_helpers { enter, open_till, shown }
+import test_tabs { css, open_tab }
+import ../page_helpers { enter, open_blank_form, open_till, shown }
 
 with test_tabs
-
-fn open_blank_form() -> BrowserTab { open_tab("/") }
 
 test "a drawer is counted and set against its figures" {
   tab = open_blank_form()

@@ -1,0 +1,37 @@
+import test_tabs { css, open_tab }
+import ./page_helpers { enter, open_blank_form, shown }
+
+with test_tabs
+
+test "the first visit shows an example day, which gives way to a blank form for good" {
+  tab = open_tab("/")
+  expect shown(tab, ".verdict")
+    == ["R2 000.00 over", "R2 000.00 short", "R180.00 short", "R13.70 short"]
+  expect tab.is_visible("This is an example day.")
+  tab.click("Start my own cash-up")
+  tab.reload()
+  expect shown(tab, ".verdict") == ["Nothing entered"]
+  expect not tab.is_visible("This is an example day.")
+}
+
+test "Undo takes back one entry at a time, and Redo makes it again" {
+  tab = open_blank_form()
+  enter(tab, "R50 notes", "4")
+  enter(tab, "R50 notes", "40")
+  enter(tab, "R50 notes", "20+20")
+  tab.click("Undo")
+  expect tab.value("R50 notes") == "4"
+  tab.click("Undo")
+  expect tab.value("R50 notes") == ""
+  tab.click("Redo")
+  tab.reload()
+  expect tab.value("R50 notes") == "4"
+}
+
+test "Undo can't erase what another tab has entered" {
+  (first, second) = (open_blank_form(), open_tab("/"))
+  enter(first, "R50 notes", "4")
+  expect not first.is_disabled("Undo")
+  enter(second, "Sales", "200")
+  expect first.is_disabled("Undo") and shown(first, ".verdict") == ["Balanced"]
+}
