@@ -47,6 +47,15 @@ h2 { margin: 0; font-size: 1.1rem }
 .example-notice p { margin: 0 }
 .example-notice button { background: var(--paper) }
 
+.panel {
+  display: grid;
+  gap: 0.75rem;
+  padding: 1.1rem 1.25rem;
+  border-radius: var(--radius);
+  background: var(--paper);
+  box-shadow: var(--paper-shadow);
+}
+
 /* A till's status has the same colour wherever it shows. */
 [data-status] { --tone: var(--muted-foreground); --tone-soft: var(--secondary) }
 [data-status="balanced"] { --tone: var(--success); --tone-soft: var(--success-soft) }

@@ -1,23 +1,44 @@
 // A grocer's closing form. This file has the frame round its screens.
 import icons { Icon }
 import widgets/dialog
+import widgets/tabs
 import widgets/toasts
 import widgets/tooltips
+import ./correction
 import ./day
+import ./sheet
 import ./views/count_screen { CountScreen }
+import ./views/explain_screen { ExplainScreen }
+import ./views/steps { NextStep, StepTabs }
+
+// A suggestion alters a figure only after the clerk has said yes to it. The second claim stops any
+// other code from making a correction's edits.
+claim before sheet.Sheet.accept { dialog.confirm returned true }
+claim never uses correction.Edit.apply except [sheet.Sheet.accept, sheet.Sheet.take_back]
 
 view Page() {
   <div class="app">
-    <header class="masthead">
+    <header class="masthead" id="top">
       <h1><Icon name={icons.coins}/> "Cash-Up"</h1>
+      <StepTabs/>
       <Tools/>
     </header>
     if day.sheet.is_example { <ExampleNotice/> }
-    <main><CountScreen/></main>
+    <main><tabs.Panel id="steps"><Screen/></tabs.Panel></main>
     <dialog.ConfirmDialog/>
     <toasts.ToastList/>
     <tooltips.Tooltips/>
   </div>
+}
+
+view Screen() {
+  match steps.current {
+    :count => {
+      <CountScreen/>
+      <NextStep step={:explain}/>
+    }
+    :explain => <ExplainScreen/>
+  }
 }
 
 view Tools() {

@@ -4,8 +4,11 @@ import locale
 import storage
 import time
 import extra/undo
+import widgets/toasts
 import ./cash { Count, Denomination }
+import ./correction { Correction }
 import ./example { example_day }
+import ./explain
 import ./money { Amount }
 import ./sheet { Sheet, max_tills }
 import ./till { Figure, Till, Transfer, max_transfers }
@@ -19,19 +22,20 @@ live store =
   storage.slot("cash-up", @first_sheet, area: :unsent, on.outside_change: @history.clear())
 
 pub live sheet = @store.value
+pub live suggestions = explain.suggestions(@sheet)
 pub live can_undo = @history.can_undo()
 pub live can_redo = @history.can_redo()
 
 fn today() -> time.Date { locale.local_date(Clock.now()) else time.date(Clock.now()) }
 
-fn change(make_change: pure fn(edit Sheet)) {
-  before = @store.change(sheet => {
+fn change<R: Owned>(make_change: pure fn(edit Sheet) -> R) -> R {
+  (before, outcome) = @store.change(sheet => {
     unchanged = copy sheet
-    make_change(edit sheet)
-    unchanged
+    (unchanged, make_change(edit sheet))
   })
 
   if before != @sheet { @history.record(before) }
+  outcome
 }
 
 pub fn undo_change() {
@@ -91,4 +95,34 @@ pub fn remove_transfer(position: Size, row: Size, transfer: Transfer) {
   change_till(position, till => if till.transfers.get(row) == transfer {
     _ = till.transfers.remove(row)
   })
+}
+
+pub fn set_remark(position: Size, remark: Str) {
+  change_till(position, till => till.remark = remark.trim())
+}
+
+pub fn accept(suggestion: Correction) {
+  if not change(sheet => sheet.accept(suggestion)) {
+    toasts.show(
+      "Nothing was changed, because the figures have moved on since that was suggested.",
+      kind: :warning,
+    )
+  }
+}
+
+pub fn take_back(correction: Correction) {
+  if not change(sheet => sheet.take_back(correction)) {
+    toasts.show(
+      "That can't be taken back, because its figures have been changed again since.",
+      kind: :warning,
+    )
+  }
+}
+
+pub fn rule_out(suggestion: Correction) {
+  change(sheet => if not sheet.ruled_out.has(suggestion) { sheet.ruled_out.push(suggestion) })
+}
+
+pub fn reconsider(suggestion: Correction) {
+  change(sheet => sheet.ruled_out.retain(other => other != suggestion))
 }

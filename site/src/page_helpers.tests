@@ -1,5 +1,5 @@
 // Steps and questions that the page tests share.
-import test_tabs { BrowserTab, css, open_tab }
+import test_tabs { BrowserTab, css, open_tab, role }
 
 pub fn open_blank_form() -> BrowserTab {
   tab = open_tab("/")
@@ -19,4 +19,12 @@ pub fn shown(tab: BrowserTab, selector: Str) -> List<Text> {
 
 pub fn open_till(tab: BrowserTab, number: Int) {
   tab.click(css(".till-picker [role=tab]:nth-of-type({number})"))
+}
+
+pub fn open_step(tab: BrowserTab, label: Str) { tab.click(role(:tab, label)) }
+
+// Accepts the suggestion that's at the top of the list.
+pub fn accept_first(tab: BrowserTab) {
+  tab.click(css(".suggestion:first-of-type .accept"))
+  tab.click("Yes, make the change")
 }

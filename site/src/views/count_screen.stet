@@ -5,8 +5,8 @@ import widgets/tabs
 import ../day
 import ../sheet { max_tills }
 import ../till { Till }
+import ../wording { status_text, till_name }
 import ./drawer { Drawer }
-import ./labels { Status, till_name }
 import ./till_roll { TillRoll }
 
 var chosen: Size = 0
@@ -26,7 +26,7 @@ pub view CountScreen() {
       view label(position) {
         till = @tills.get(position) else return
         <strong>{till_name(position)} " " <small>{till.cashier}</small></strong>
-        <Status till={till}/>
+        <span class="verdict" data-status={till.status()}>{status_text(till)}</span>
       }
     </tabs.Tabs>
     <button class="ghost" disabled={@tills.size >= max_tills} on.click={add_till()}>

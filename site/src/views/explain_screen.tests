@@ -1,0 +1,100 @@
+import test_tabs { BrowserTab, css, open_tab }
+import ../page_helpers { accept_first, enter, open_blank_form, open_step, open_till, shown }
+
+with test_tabs
+
+fn open_example() -> BrowserTab {
+  tab = open_tab("/")
+  open_step(tab, "Explain")
+  tab
+}
+
+fn verdicts(tab: BrowserTab) -> List<Text> { shown(tab, ".standing .verdict") }
+
+const as_entered: List<Text> = [
+  "R2 000.00 over", "R2 000.00 short", "R180.00 short", "R13.70 short",
+]
+
+test "shortages and surpluses are totalled and drawn apart" {
+  tab = open_example()
+  expect shown(tab, ".totals dd") == ["R2 193.70", "R2 000.00"]
+  expect tab.attribute(css(".standing li:nth-of-type(1) .to-right"), "style") == "width: 50%;"
+  expect tab.attribute(css(".standing li:nth-of-type(2) .to-left"), "style") == "width: 50%;"
+  expect tab.attribute(css(".standing li:nth-of-type(3) .to-left"), "style") == "width: 4%;"
+}
+
+test "each suggestion says what it would change, and what that would leave" {
+  tab = open_example()
+  expect shown(tab, ".suggestion h3") == [
+    "Transfer recorded against the wrong till",
+    "Two digits swapped",
+    "Transfer not written down",
+  ]
+  expect shown(tab, ".leads-count") == ["3"]
+  expect shown(tab, ".fix") == [
+    "Till 1 Remove bag 4473, R2 000.00 R2 000.00 over → Balanced",
+    "Till 2 Add bag 4473, R2 000.00 R2 000.00 short → Balanced",
+    "Till 3 Card total: R6 138.75 → R6 318.75 R180.00 short → Balanced",
+    "Till 2 Add unnumbered bag, R2 000.00 R2 000.00 short → Balanced",
+  ]
+}
+
+test "nothing changes when a suggestion is declined, escaped from or ruled out" {
+  tab = open_example()
+  tab.click(css(".suggestion:first-of-type .accept"))
+  tab.click("Not yet")
+  tab.click(css(".suggestion:first-of-type .accept"))
+  tab.press("escape")
+  expect verdicts(tab) == as_entered and tab.is_disabled("Undo")
+
+  tab.click(css(".suggestion:first-of-type .ghost"))
+  expect verdicts(tab) == as_entered and tab.count(css(".suggestion")) == 2
+  expect shown(tab, ".ruled-out strong") == ["Transfer recorded against the wrong till"]
+  tab.click("Reconsider")
+  expect tab.count(css(".suggestion")) == 3
+}
+
+test "accepting changes the tills' own figures, and leaves a true shortage standing" {
+  tab = open_example()
+  accept_first(tab)
+  accept_first(tab)
+  expect verdicts(tab) == ["Balanced", "Balanced", "Balanced", "R13.70 short"]
+  expect shown(tab, ".totals dd") == ["R13.70", "R0.00"]
+  expect tab.is_visible("No other mistake fits")
+
+  open_step(tab, "Count")
+  open_till(tab, 2)
+  expect tab.value("Bag number of transfer 2") == "4473"
+}
+
+test "an accepted correction can be taken back, even after a reload" {
+  tab = open_example()
+  accept_first(tab)
+  tab.reload()
+  open_step(tab, "Explain")
+  expect shown(tab, ".accepted small")
+    == ["Till 1 – Remove bag 4473, R2 000.00. Till 2 – Add bag 4473, R2 000.00."]
+  tab.click("Take back")
+  expect verdicts(tab) == as_entered and tab.count(css(".accepted")) == 0
+}
+
+test "a suggestion isn't made if another tab changes its figures while the clerk is checking" {
+  (tab, other) = (open_example(), open_tab("/"))
+  tab.click(css(".suggestion:first-of-type .accept"))
+  enter(other, "Transfer 2", "1500")
+  tab.click("Yes, make the change")
+  expect verdicts(tab)[..2] == ["R1 500.00 over", "R2 000.00 short"]
+  expect tab.has_text(css(".toasts"), "Nothing was changed")
+}
+
+test "the form doesn't say that the drawers balance before they've been counted" {
+  tab = open_blank_form()
+  open_step(tab, "Explain")
+  expect tab.is_visible("Finish the count first")
+
+  open_step(tab, "Count")
+  enter(tab, "Sales", "50")
+  enter(tab, "R50 notes", "1")
+  tab.click("Explain the differences")
+  expect tab.is_visible("Every drawer balances")
+}

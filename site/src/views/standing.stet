@@ -1,0 +1,57 @@
+// How far out each drawer is, with room to say why.
+import ../day
+import ../money { Rand, rand }
+import ../sheet { Sheet }
+import ../till { Till }
+import ../wording { status_text, till_name }
+
+pub view Standing(sheet: Sheet) {
+  live unexplained = sheet.unexplained()
+  live largest = sheet.tills.map(till => till.difference().abs()).max() else 0
+
+  <section class="standing panel">
+    <h2>"Still unexplained"</h2>
+    <dl class="totals">
+      <div data-status={if @unexplained.short > 0 { "short" } else { "unused" }}>
+        <dt>"Short"</dt>
+        <dd>{rand(@unexplained.short)}</dd>
+      </div>
+      <div data-status={if @unexplained.over > 0 { "over" } else { "unused" }}>
+        <dt>"Over"</dt>
+        <dd>{rand(@unexplained.over)}</dd>
+      </div>
+    </dl>
+    <p class="muted">"One drawer's surplus doesn't make up for another's shortage."</p>
+    <ul>
+      for position, till in sheet.tills key position {
+        <TillBar position={position} till={till} largest={@largest}/>
+      }
+    </ul>
+  </section>
+}
+
+view TillBar(position: Size, till: Till, largest: Rand) {
+  <li data-status={till.status()}>
+    <p>
+      <strong>{till_name(position)} " " <small>{till.cashier}</small></strong>
+      <span class="verdict">{status_text(till)}</span>
+    </p>
+    <div class="track" aria-hidden="true">
+      if till.difference() != 0 {
+        <div
+          class={if till.difference() < 0 { "bar to-left" } else { "bar to-right" }}
+          style.width="{till.difference().abs().units * 50 / largest.units}%"
+        ></div>
+      }
+    </div>
+    if till.difference() != 0 or not till.remark.is_empty() {
+      <input
+        aria-label="Remark on {till_name(position)}"
+        placeholder="Add a remark for the slip"
+        autocomplete="off"
+        value={till.remark}
+        on.change={day.set_remark(position, value)}
+      />
+    }
+  </li>
+}

@@ -1,0 +1,25 @@
+.steps { align-self: stretch; gap: 0.25rem; border: 0; background: none; box-shadow: none }
+
+.steps :global([role="tab"]) {
+  height: auto;
+  min-height: 3rem;
+  padding-inline: 0.8rem;
+  border: 0;
+  border-radius: 0;
+  color: #c5dbd0;
+  font-size: 1rem;
+}
+
+.steps :global([role="tab"][aria-selected="true"]) { box-shadow: inset 0 -3px var(--gold); color: white }
+
+.leads-count {
+  min-width: 1.25rem;
+  border-radius: 1rem;
+  background: var(--gold);
+  color: #2b1e00;
+  font-size: 0.78rem;
+  font-weight: 700;
+  line-height: 1.25rem;
+}
+
+.next-step { display: flex; justify-content: end; margin-top: 1.25rem }

@@ -1,0 +1,75 @@
+// The corrections that are on offer, and those that the clerk has decided on.
+import icons { Icon }
+import widgets/dialog
+import ../correction { Correction }
+import ../day
+import ../money { Rand, difference_text }
+import ../till { Till }
+import ../wording { edit_text, how_to_check, till_name }
+
+pub view Suggestion(suggestion: Correction, tills: [Till]) {
+  <li class="suggestion">
+    <header>
+      <h3>{suggestion.cause.title}</h3>
+      if suggestion.cause.needs_exact_match {
+        <span class="badge">"Possible"</span>
+      } else {
+        <span class="badge success">"Likely"</span>
+      }
+    </header>
+    for fix in suggestion.fixes key fix.till {
+      till = tills.get(fix.till) else continue
+      <p class="fix">
+        <strong>{till_name(fix.till)}</strong>
+        " "
+        <span>{edit_text(fix.change)}</span>
+        " "
+        <span class="shift">
+          <Difference amount={till.difference()}/>
+          " → "
+          <Difference amount={fix.left_over(tills)}/>
+        </span>
+      </p>
+    }
+    <footer>
+      <p><Icon name={icons.search}/> {how_to_check(suggestion.cause)}</p>
+      <button class="ghost" on.click={day.rule_out(suggestion)}>"Rule out"</button>
+      <button class="accept" on.click={ask_to_accept(suggestion)}>"Accept…"</button>
+    </footer>
+  </li>
+}
+
+view Difference(amount: Rand) {
+  <span
+    class="verdict"
+    data-status={if amount == 0 { "balanced" } else if amount < 0 { "short" } else { "over" }}
+  >
+    {difference_text(amount)}
+  </span>
+}
+
+// Asking first also stops a double click from accepting the card that moves up into this one's
+// place.
+action ask_to_accept(suggestion: Correction) {
+  skip if running
+
+  is_sure = await dialog.confirm(
+    "Have you checked?",
+    detail: "{how_to_check(suggestion.cause)} {summary(suggestion)} This will be listed on the deposit slip.",
+    accept: "Yes, make the change",
+    decline: "Not yet",
+  )
+
+  if is_sure { day.accept(suggestion) }
+}
+
+pub fn summary(correction: Correction) -> Text {
+  correction.fixes.map(fix => "{till_name(fix.till)} – {edit_text(fix.change)}.").join(" ")
+}
+
+pub view Decided(correction: Correction, button: Str, on.reverse) {
+  <li class="decided">
+    <p><strong>{correction.cause.title}</strong> " " <small>{summary(correction)}</small></p>
+    <button class="small" on.click={on.reverse()}>{button}</button>
+  </li>
+}

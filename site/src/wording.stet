@@ -1,0 +1,63 @@
+// Puts tills and corrections into words, for the screens and the slip alike.
+import ./cash { Denomination }
+import ./correction { Cause, Edit }
+import ./money { rand }
+import ./till { Till, Transfer }
+
+pub fn till_name(position: Size) -> Text { "Till {position + 1}" }
+
+pub fn status_text(till: Till) -> Text {
+  match till.status() {
+    :unused => "Nothing entered"
+    :uncounted => "Not counted yet"
+    :without_sales => "No sales entered"
+    :balanced | :short | :over => money.difference_text(till.difference())
+  }
+}
+
+pub fn bag_name(transfer: Transfer) -> Text {
+  if transfer.bag.is_empty() { "unnumbered bag" } else { "bag {transfer.bag}" }
+}
+
+// Names every figure that the edit would alter.
+pub fn edit_text(change: Edit) -> Text {
+  match change {
+    :figure(figure, from, to) => "{figure.label}: {rand(from)} → {rand(to)}"
+    :count(from, to) => Denomination.all
+      .filter(it => from.count(it) != to.count(it))
+      .map(it => "{it.plural()}: {from.count(it)} → {to.count(it)}")
+      .join(", ")
+    :transfer(some(from), some(to)) =>
+      "Change {bag_name(from)}: {rand(from.amount)} → {rand(to.amount)}"
+    :transfer(some(from), none) => "Remove {bag_name(from)}, {rand(from.amount)}"
+    :transfer(none, some(to)) => "Add {bag_name(to)}, {rand(to.amount)}"
+    :transfer(none, none) => "No change"
+  }
+}
+
+// The sums can only show that a mistake is possible. This is how the clerk can tell if it was made.
+pub table how_to_check(cause: Cause) -> Str {
+  :wrong_till                       => "Find the bag in the safe, and see which cashier signed it."
+  :entered_twice                    => "Count this till's bags in the safe. There should be one fewer than is listed."
+  :swapped_totals                   => "See which till's number is printed on each report."
+  :cash_back_twice                  => "See whether the card machine's total includes the cash back."
+  :forgotten_float                  => "Look up what was left in this drawer on the last deposit slip."
+  :card_refunds                     => "See on the refund slips whether the money went back to a card."
+  :swapped_digits or :slipped_point => "Read the figure again from its printed report or its bag."
+  :swapped_counts or :stray_piece   => "Count both slots again."
+  :miscounted                       => "Count that slot again."
+  :forgotten_rounding               => "Look for this amount on the Z report's line for rounding."
+  :unlisted_transfer                => "Look in the safe for a bag of this amount that isn't on any till's list."
+}
+
+expect edit_text(:figure(:card, 81, 18)) == "Card total: R81.00 → R18.00"
+
+expect edit_text(:transfer(Transfer { amount: 5 }, Transfer { amount: 50 }))
+  == "Change unnumbered bag: R5.00 → R50.00"
+
+expect edit_text(
+  :count(
+    cash.Cash { pieces: [1, 2, 3, 0, 0, 0, 0, 0, 0, 0, 0] },
+    cash.Cash { pieces: [2, 1, 3, 0, 0, 0, 0, 0, 0, 0, 0] },
+  )
+) == "R200 notes: 1 → 2, R100 notes: 2 → 1"
