@@ -9,6 +9,7 @@ import ./day
 import ./sheet
 import ./views/count_screen { CountScreen }
 import ./views/explain_screen { ExplainScreen }
+import ./views/float_screen { FloatScreen }
 import ./views/steps { NextStep, StepTabs }
 
 // A suggestion alters a figure only after the clerk has said yes to it. The second claim stops any
@@ -37,7 +38,11 @@ view Screen() {
       <CountScreen/>
       <NextStep step={:explain}/>
     }
-    :explain => <ExplainScreen/>
+    :explain => {
+      <ExplainScreen/>
+      <NextStep step={:float}/>
+    }
+    :float => <FloatScreen/>
   }
 }
 

@@ -9,6 +9,7 @@ import ./cash { Count, Denomination }
 import ./correction { Correction }
 import ./example { example_day }
 import ./explain
+import ./float
 import ./money { Amount }
 import ./sheet { Sheet, max_tills }
 import ./till { Figure, Till, Transfer, max_transfers }
@@ -126,3 +127,7 @@ pub fn rule_out(suggestion: Correction) {
 pub fn reconsider(suggestion: Correction) {
   change(sheet => sheet.ruled_out.retain(other => other != suggestion))
 }
+
+pub fn set_float_target(target: float.Target) { change(sheet => sheet.plan.target = target) }
+
+pub fn set_float_mix(mix: float.Mix) { change(sheet => sheet.plan.mix = mix) }

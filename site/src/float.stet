@@ -26,9 +26,12 @@ claim every mix: Mix { mix.shares.sum() == 1_000 }
 pub data Plan { target: Target = 1_000, mix: Mix = :everyday }
 pub Plan is Json
 
-// How many of a denomination the mix asks for.
-pub fn Plan.wanted(self, denomination: Denomination) -> Int {
-  @target.units * @mix.shares[Int(denomination)] / 1_000 / denomination.value.units
+// The denominations of which a drawer has less than half of what the mix asks for.
+pub fn Plan.scarce_in(self, counted: Cash) -> List<Denomination> {
+  Denomination.all.filter(it => {
+    wanted = @target.units * @mix.shares[Int(it)] / 1_000 / it.value.units
+    counted.count(it) * 2 < wanted
+  })
 }
 
 // Makes the target exactly if any choice of the counted pieces does, and otherwise comes as close

@@ -6,6 +6,7 @@ import ../day
 pub table Step | label: Str | invitation: Str {
   count        | "Count"    | "Count the drawers"
   explain      | "Explain"  | "Explain the differences"
+  float        | "Float"    | "Make up tomorrow's change"
 }
 
 pub var current = Step.count

@@ -1,0 +1,111 @@
+// The third step, which shows what to leave in each drawer and what to take out for the bank.
+import icons { Icon }
+import locale
+import widgets/toasts
+import ../cash { Denomination }
+import ../day
+import ../float { Mix, Plan, Target }
+import ../money { Amount, rand }
+import ../slip { Drawer, Slip }
+import ../wording { till_name }
+import ./fields { AmountField }
+import ./pieces { Piece }
+
+pub view FloatScreen() {
+  live slip = Slip(day.sheet)
+
+  <div class="floats">
+    <PlanForm plan={day.sheet.plan}/>
+    for position, drawer in @slip.drawers key position {
+      <DrawerFloat position={position} drawer={drawer} plan={day.sheet.plan}/>
+    }
+  </div>
+}
+
+view PlanForm(plan: Plan) {
+  fn set_target(amount: Amount) {
+    if Target.of(amount) is some(target) { return day.set_float_target(target) }
+    toasts.show("A float can be {rand(float.max_target)} at most.", kind: :warning)
+  }
+
+  <header class="plan">
+    <hgroup>
+      <h2>"Tomorrow's change"</h2>
+      <p class="muted">
+        "Each float is made from the notes and coins that were counted in its own drawer."
+      </p>
+    </hgroup>
+    <label>
+      "Float for each till"
+      <AmountField
+        label="Float for each till"
+        next="mix-everyday"
+        amount={plan.target}
+        on.enter={set_target(value)}
+      />
+    </label>
+    <div class="mix">
+      <span id="mix-label">"Mix"</span>
+      <div class="segmented" role="group" aria-labelledby="mix-label">
+        for mix in Mix.all {
+          <button
+            id="mix-{mix.name}"
+            data-tip={mix.hint}
+            aria-pressed={mix == plan.mix}
+            on.click={day.set_float_mix(mix)}
+          >
+            {mix.label}
+          </button>
+        }
+      </div>
+    </div>
+  </header>
+}
+
+view DrawerFloat(position: Size, drawer: Drawer, plan: Plan) {
+  live lack = plan.target - drawer.retained.value()
+  live scarce = plan.scarce_in(drawer.till.counted)
+
+  <section class="float panel" aria-label="Float for {till_name(position)}">
+    <header>
+      <h3>{till_name(position)} " " <small>{drawer.till.cashier}</small></h3>
+      <p class="division">
+        "Leave " <strong>{rand(drawer.retained.value())}</strong>
+        " and bank " <strong>{rand(drawer.deposited.value())}</strong>
+      </p>
+    </header>
+    if drawer.till.counted.value() == 0 {
+      <p class="muted">"Nothing has been counted in this drawer."</p>
+      return
+    }
+    <ul>
+      for denomination in Denomination.all { <Share drawer={drawer} denomination={denomination}/> }
+    </ul>
+    if @lack > 0 {
+      <Caution>
+        "This is {rand(@lack)} under the float, which is as close as this drawer can come."
+      </Caution>
+    }
+    if not @scarce.is_empty() {
+      <Caution>
+        "Running low on {locale.list(@scarce.map(it => it.label))}. Get change before opening."
+      </Caution>
+    }
+  </section>
+}
+
+view Share(drawer: Drawer, denomination: Denomination) {
+  live kept = drawer.retained.count(denomination)
+
+  <li class.all-banked={@kept == 0}>
+    <span class="sample" role="img" aria-label={denomination.plural()}>
+      <Piece denomination={denomination}/>
+    </span>
+    <span class="leave">"Leave " <b>{@kept}</b></span>
+    <span class="bank">"Bank " <b>{drawer.deposited.count(denomination)}</b></span>
+  </li>
+}
+
+view Caution(children: view()) {
+  <p class="caution"><Icon name={icons.triangle_alert}/> <span>children()</span></p>
+}

@@ -1,0 +1,48 @@
+import test_tabs { BrowserTab, open_tab }
+import ../page_helpers { enter, open_blank_form, open_step, shown }
+
+with test_tabs
+
+fn counts(tab: BrowserTab, till: Int, kind: Str) -> Text {
+  shown(tab, ".float:nth-of-type({till}) .{kind} b").join(" ")
+}
+
+test "each drawer is divided into a float and a deposit" {
+  tab = open_tab("/")
+  open_step(tab, "Float")
+  expect shown(tab, ".float header p") == [
+    "Leave R1 000.00 and bank R4 639.30",
+    "Leave R1 000.00 and bank R2 882.60",
+    "Leave R1 000.00 and bank R2 838.80",
+    "Leave R1 000.00 and bank R2 569.60",
+  ]
+
+  expect counts(tab, 1, "leave") == "0 1 4 12 20 25 40 35 24 25 30"
+  expect counts(tab, 1, "bank") == "12 14 10 10 7 9 6 6 9 6 6"
+  expect shown(tab, ".caution") == ["Running low on R5, R2, and 10c. Get change before opening."]
+}
+
+test "the float follows the amount and the mix that the clerk chooses" {
+  tab = open_tab("/")
+  open_step(tab, "Float")
+  tab.click("Payday")
+  expect counts(tab, 1, "leave") == "0 3 6 9 11 12 15 12 10 10 10"
+
+  enter(tab, "Float for each till", "1500")
+  enter(tab, "Float for each till", "20000.10")
+  expect tab.is_visible("A float can be R20\u{a0}000.00 at most.")
+  expect shown(tab, ".float header p")[0] == "Leave R1 500.00 and bank R4 139.30"
+}
+
+test "a drawer that can't make the float says how far off it is" {
+  tab = open_blank_form()
+  enter(tab, "R200 notes", "7")
+  enter(tab, "R50 notes", "1")
+  tab.click("Add a till")
+  open_step(tab, "Float")
+  enter(tab, "Float for each till", "900")
+  expect shown(tab, ".float header p")[0] == "Leave R850.00 and bank R600.00"
+  expect shown(tab, ".caution")[0]
+    == "This is R50.00 under the float, which is as close as this drawer can come."
+  expect tab.is_visible("Nothing has been counted in this drawer.")
+}
