@@ -12,7 +12,7 @@
   --gold: #f4b832;
 }
 
-body { background: var(--counter); font-variant-numeric: tabular-nums }
+html, body { background: var(--counter); font-variant-numeric: tabular-nums }
 
 h2 { margin: 0; font-size: 1.1rem }
 

@@ -22,8 +22,9 @@ li {
   font-size: 0.82rem;
 }
 
-.sample { display: grid; place-items: center; height: 4.6em; font-size: 0.68rem; --note-height: 4.4em }
-.sample :global(i) { font-size: 1.6em }
+.sample { display: grid; place-items: center; height: 4.2em; font-size: 0.68rem }
+.sample :global(.note) { display: flex; justify-content: space-evenly; width: 6.5em; height: 3.4em }
+.sample :global(.note i) { font-size: 1.6em }
 .leave b { color: var(--foreground); font-size: 1.3rem }
 .all-banked { background: var(--muted) }
 .all-banked .leave b { color: inherit }

@@ -17,11 +17,12 @@ h2 { padding-bottom: 0.6rem; border-bottom: 1px dashed var(--input) }
 .sign { color: var(--muted-foreground) }
 
 .transfer { grid-template-columns: minmax(0, 1fr) auto 9.25rem; padding-inline-start: 1.2rem }
-.transfer > input { width: 100% }
+.transfer input { min-width: 0 }
+.transfer button { color: var(--muted-foreground) }
 
 .reckoning { display: grid; gap: 0.25rem; margin: 0.3rem 0 0; padding-top: 0.7rem; border-top: 1px dashed var(--input) }
-.reckoning div { display: flex; justify-content: space-between; padding-inline: 0.75rem }
-.reckoning dt { color: inherit }
+.reckoning div { display: flex; align-items: baseline; justify-content: space-between; padding-inline: 0.75rem }
+.reckoning dt { color: inherit; font: inherit }
 .reckoning dd { margin: 0 }
 
 .outcome {

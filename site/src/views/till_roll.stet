@@ -57,21 +57,24 @@ view Transfers(position: Size, transfers: [Transfer]) {
   </div>
   for row, transfer in transfers key row {
     <div class="transfer">
-      <input
-        id="bag-{row}"
-        aria-label="Bag number of transfer {row + 1}"
-        placeholder="Bag no."
-        autocomplete="off"
-        value={transfer.bag}
-        on.change={day.set_transfer(position, row, Transfer { ..transfer, bag: value.trim() })}
-        on.keydown.enter={Window.focus("transfer-{row}")}
-      />
+      <span class="input">
+        <span aria-hidden="true">"Bag"</span>
+        <input
+          id="bag-{row}"
+          aria-label="Bag number of transfer {row + 1}"
+          placeholder="Number"
+          autocomplete="off"
+          value={transfer.bag}
+          on.change={day.set_transfer(position, row, Transfer { ..transfer, bag: value.trim() })}
+          on.keydown.enter={Window.focus("transfer-{row}")}
+        />
+      </span>
       <button
         class="ghost icon small"
         aria-label="Remove transfer {row + 1}"
         on.click={remove(position, row, transfer)}
       >
-        <Icon name={icons.x}/>
+        <Icon name={icons.trash_2}/>
       </button>
       <AmountField
         id="transfer-{row}"
