@@ -65,3 +65,16 @@ h2 { margin: 0; font-size: 1.1rem }
 .verdict { color: var(--tone); font-weight: 600; white-space: nowrap }
 
 .amount input { min-width: 0; text-align: end }
+
+.slip-screen { display: grid; grid-template-columns: minmax(0, 1fr) 19rem; align-items: start; gap: 1.5rem }
+
+@media (max-width: 60rem) {
+  .slip-screen { grid-template-columns: minmax(0, 1fr) }
+}
+
+@media print {
+  html, body { background: white }
+  .masthead, .example-notice, .screen-only { display: none }
+  .app > main { padding: 0 }
+  .slip-screen { display: block }
+}

@@ -10,6 +10,7 @@ import ./sheet
 import ./views/count_screen { CountScreen }
 import ./views/explain_screen { ExplainScreen }
 import ./views/float_screen { FloatScreen }
+import ./views/slip_screen { SlipScreen }
 import ./views/steps { NextStep, StepTabs }
 
 // A suggestion alters a figure only after the clerk has said yes to it. The second claim stops any
@@ -42,7 +43,11 @@ view Screen() {
       <ExplainScreen/>
       <NextStep step={:float}/>
     }
-    :float => <FloatScreen/>
+    :float => {
+      <FloatScreen/>
+      <NextStep step={:slip}/>
+    }
+    :slip => <SlipScreen/>
   }
 }
 

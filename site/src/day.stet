@@ -11,7 +11,7 @@ import ./example { example_day }
 import ./explain
 import ./float
 import ./money { Amount }
-import ./sheet { Sheet, max_tills }
+import ./sheet { Heading, Sheet, max_tills }
 import ./till { Figure, Till, Transfer, max_transfers }
 
 var first_sheet = example_day(today())
@@ -131,3 +131,7 @@ pub fn reconsider(suggestion: Correction) {
 pub fn set_float_target(target: float.Target) { change(sheet => sheet.plan.target = target) }
 
 pub fn set_float_mix(mix: float.Mix) { change(sheet => sheet.plan.mix = mix) }
+
+pub fn set_date(date: time.Date) { change(sheet => sheet.date = date) }
+
+pub fn set_heading(heading: Heading) { change(sheet => sheet.heading = heading) }

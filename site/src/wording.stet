@@ -1,10 +1,19 @@
 // Puts tills and corrections into words, for the screens and the slip alike.
+import time
 import ./cash { Denomination }
-import ./correction { Cause, Edit }
+import ./correction { Cause, Correction, Edit }
 import ./money { rand }
 import ./till { Till, Transfer }
 
 pub fn till_name(position: Size) -> Text { "Till {position + 1}" }
+
+// South Africans put the day first, whatever language the browser happens to be set to.
+pub fn date_text(date: time.Date) -> Text { "{date.day} {months[date.month - 1]} {date.year}" }
+
+const months: List<Text> = [
+  "January", "February", "March", "April", "May", "June", "July", "August", "September", "October",
+  "November", "December",
+]
 
 pub fn status_text(till: Till) -> Text {
   match till.status() {
@@ -33,6 +42,10 @@ pub fn edit_text(change: Edit) -> Text {
     :transfer(none, some(to)) => "Add {bag_name(to)}, {rand(to.amount)}"
     :transfer(none, none) => "No change"
   }
+}
+
+pub fn correction_text(correction: Correction) -> Text {
+  correction.fixes.map(fix => "{till_name(fix.till)} – {edit_text(fix.change)}.").join(" ")
 }
 
 // The sums can only show that a mistake is possible. This is how the clerk can tell if it was made.

@@ -1,6 +1,5 @@
 // The third step, which shows what to leave in each drawer and what to take out for the bank.
 import icons { Icon }
-import locale
 import widgets/toasts
 import ../cash { Denomination }
 import ../day
@@ -88,7 +87,7 @@ view DrawerFloat(position: Size, drawer: Drawer, plan: Plan) {
     }
     if not @scarce.is_empty() {
       <Caution>
-        "Running low on {locale.list(@scarce.map(it => it.label))}. Get change before opening."
+        "Running low on {@scarce.map(it => it.label).join(", ")}. Get change before opening."
       </Caution>
     }
   </section>

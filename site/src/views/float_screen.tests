@@ -19,7 +19,7 @@ test "each drawer is divided into a float and a deposit" {
 
   expect counts(tab, 1, "leave") == "0 1 4 12 20 25 40 35 24 25 30"
   expect counts(tab, 1, "bank") == "12 14 10 10 7 9 6 6 9 6 6"
-  expect shown(tab, ".caution") == ["Running low on R5, R2, and 10c. Get change before opening."]
+  expect shown(tab, ".caution") == ["Running low on R5, R2, 10c. Get change before opening."]
 }
 
 test "the float follows the amount and the mix that the clerk chooses" {

@@ -7,6 +7,7 @@ pub table Step | label: Str | invitation: Str {
   count        | "Count"    | "Count the drawers"
   explain      | "Explain"  | "Explain the differences"
   float        | "Float"    | "Make up tomorrow's change"
+  slip         | "Slip"     | "See the deposit slip"
 }
 
 pub var current = Step.count

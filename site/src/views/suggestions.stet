@@ -5,7 +5,7 @@ import ../correction { Correction }
 import ../day
 import ../money { Rand, difference_text }
 import ../till { Till }
-import ../wording { edit_text, how_to_check, till_name }
+import ../wording { correction_text, edit_text, how_to_check, till_name }
 
 pub view Suggestion(suggestion: Correction, tills: [Till]) {
   <li class="suggestion">
@@ -55,7 +55,7 @@ action ask_to_accept(suggestion: Correction) {
 
   is_sure = await dialog.confirm(
     "Have you checked?",
-    detail: "{how_to_check(suggestion.cause)} {summary(suggestion)} This will be listed on the deposit slip.",
+    detail: "{how_to_check(suggestion.cause)} {correction_text(suggestion)} This will be listed on the deposit slip.",
     accept: "Yes, make the change",
     decline: "Not yet",
   )
@@ -63,13 +63,11 @@ action ask_to_accept(suggestion: Correction) {
   if is_sure { day.accept(suggestion) }
 }
 
-pub fn summary(correction: Correction) -> Text {
-  correction.fixes.map(fix => "{till_name(fix.till)} – {edit_text(fix.change)}.").join(" ")
-}
-
 pub view Decided(correction: Correction, button: Str, on.reverse) {
   <li class="decided">
-    <p><strong>{correction.cause.title}</strong> " " <small>{summary(correction)}</small></p>
+    <p>
+      <strong>{correction.cause.title}</strong> " " <small>{correction_text(correction)}</small>
+    </p>
     <button class="small" on.click={on.reverse()}>{button}</button>
   </li>
 }

@@ -1,0 +1,93 @@
+import test_tabs { BrowserTab, css, open_tab }
+import ../page_helpers { accept_first, enter, open_blank_form, open_step, shown }
+
+with test_tabs
+
+fn column(tab: BrowserTab, table: Str, number: Int) -> Text {
+  shown(tab, ".{table} tbody tr > :nth-child({number})").join(" | ")
+}
+
+test "the slip divides every denomination between the floats and the bank" {
+  tab = open_tab("/")
+  open_step(tab, "Slip")
+  expect column(tab, "pieces", 1)
+    == "R200 | R100 | R50 | R20 | R10 | R5 | R2 | R1 | 50c | 20c | 10c"
+  expect column(tab, "pieces", 2) == "33 | 45 | 50 | 72 | 90 | 97 | 145 | 131 | 104 | 113 | 97"
+  expect column(tab, "pieces", 3) == "0 | 4 | 20 | 48 | 79 | 80 | 128 | 122 | 88 | 95 | 90"
+  expect column(tab, "pieces", 4) == "33 | 41 | 30 | 24 | 11 | 17 | 17 | 9 | 16 | 18 | 7"
+  expect column(tab, "pieces", 5)
+    == "R6 600.00 | R4 100.00 | R1 500.00 | R480.00 | R110.00 | R85.00 | R34.00 | R9.00 | R8.00 | R3.60 | R0.70"
+}
+
+test "the deposit is the spare notes and coins and the safe's bags, in figures and in words" {
+  tab = open_tab("/")
+  open_step(tab, "Slip")
+  expect shown(tab, ".deposit dd") == [
+    "R16 930.30", "R4 000.00", "R12 930.30", "R3 000.00", "R2 000.00", "R2 500.00", "R2 000.00",
+    "R9 500.00", "R22 430.30",
+  ]
+  expect shown(tab, ".deposit dt")[4] == "Till 1, bag 4473"
+  expect shown(tab, ".in-words")
+    == ["Twenty-two thousand four hundred and thirty rand and thirty cents"]
+}
+
+test "the slip states each drawer's difference, and doesn't net one against another" {
+  tab = open_tab("/")
+  open_step(tab, "Slip")
+  expect column(tab, "drawers", 3) == "R3 639.30 | R5 882.60 | R4 018.80 | R3 583.30"
+  expect column(tab, "drawers", 4) == "R5 639.30 | R3 882.60 | R3 838.80 | R3 569.60"
+  expect column(tab, "drawers", 5) == "R1 000.00 | R1 000.00 | R1 000.00 | R1 000.00"
+  expect column(tab, "drawers", 6)
+    == "R2 000.00 over | R2 000.00 short | R180.00 short | R13.70 short"
+  expect shown(tab, ".statement > *")
+    == ["Unexplained shortage: R2 193.70", "Unexplained surplus: R2 000.00"]
+}
+
+test "accepted corrections and the clerk's remarks are on the slip" {
+  tab = open_tab("/")
+  open_step(tab, "Explain")
+  accept_first(tab)
+  accept_first(tab)
+  enter(tab, "Remark on Till 4", "Counted twice")
+  open_step(tab, "Slip")
+  expect shown(tab, ".statement > *") == ["Unexplained shortage: R13.70", "Till 4: “Counted twice”"]
+  expect shown(tab, ".corrections li") == [
+    "Transfer recorded against the wrong till. Till 1 – Remove bag 4473, R2 000.00. Till 2 – Add bag 4473, R2 000.00.",
+    "Two digits swapped. Till 3 – Card total: R6 138.75 → R6 318.75.",
+  ]
+}
+
+test "a drawer that wasn't counted is stated as short, and as not counted" {
+  tab = open_blank_form()
+  open_step(tab, "Slip")
+  expect shown(tab, ".statement > *")
+    == ["There is no unexplained difference in any drawer.", "Till 1: Nothing entered."]
+
+  open_step(tab, "Count")
+  enter(tab, "Sales", "300")
+  open_step(tab, "Slip")
+  expect shown(tab, ".statement > *")
+    == ["Unexplained shortage: R300.00", "Till 1: Not counted yet."]
+}
+
+test "a store with many tills has them all on the slip" {
+  tab = open_blank_form()
+  for _ in 1..30 { tab.click("Add a till") }
+
+  open_step(tab, "Slip")
+  expect tab.count(css(".drawers tbody tr")) == 30
+}
+
+test "the heading shows what the clerk fills in" {
+  tab = open_blank_form()
+  open_step(tab, "Slip")
+  for (label, text) in [
+    ("Trading day", "2027-03-09"), ("Store", "Corner Shop"), ("Bank account", "62 001"),
+    ("Deposit bag's seal", "A7"), ("Cash clerk", "Zanele"),
+  ] {
+    enter(tab, label, text)
+  }
+
+  expect shown(tab, ".slip header :is(p, dd)") == ["Corner Shop", "9 March 2027", "62 001", "A7"]
+  expect tab.is_visible("Cashed up by Zanele")
+}
