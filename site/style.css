@@ -32,7 +32,8 @@ h2 { margin: 0; font-size: 1.1rem }
 .masthead h1 { display: flex; align-items: center; gap: 0.5rem; margin: 0; font-size: 1.3rem }
 .masthead h1 svg { color: var(--gold) }
 
-.tools { display: flex; gap: 0.25rem; margin-inline-start: auto; background: none }
+.tools { display: flex; align-items: center; gap: 0.25rem; margin-inline-start: auto; background: none }
+.tools span { margin-inline-end: 0.75rem }
 
 .example-notice {
   display: flex;
@@ -46,6 +47,8 @@ h2 { margin: 0; font-size: 1.1rem }
 
 .example-notice p { margin: 0 }
 .example-notice button { background: var(--paper) }
+
+.panel > p { margin: 0 }
 
 .panel {
   display: grid;

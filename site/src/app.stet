@@ -4,14 +4,17 @@ import widgets/dialog
 import widgets/tabs
 import widgets/toasts
 import widgets/tooltips
+import ./closed_days
 import ./correction
 import ./day
 import ./sheet
 import ./views/count_screen { CountScreen }
 import ./views/explain_screen { ExplainScreen }
 import ./views/float_screen { FloatScreen }
+import ./views/past_screen { PastScreen }
 import ./views/slip_screen { SlipScreen }
 import ./views/steps { NextStep, StepTabs }
+import ./wording { date_text }
 
 // A suggestion alters a figure only after the clerk has said yes to it. The second claim stops any
 // other code from making a correction's edits.
@@ -48,11 +51,13 @@ view Screen() {
       <NextStep step={:slip}/>
     }
     :slip => <SlipScreen/>
+    :past => <PastScreen/>
   }
 }
 
 view Tools() {
   <div class="tools dark">
+    <span class="wide-only">{date_text(day.sheet.date)}</span>
     <button
       class="ghost icon"
       aria-label="Undo"
@@ -80,6 +85,12 @@ view ExampleNotice() {
       <strong>"This is an example day. "</strong>
       "It has a few mistakes in it for the form to find."
     </p>
-    <button class="small" on.click={day.start_blank()}>"Start my own cash-up"</button>
+    <button class="small" on.click={leave_example()}>"Start my own cash-up"</button>
   </aside>
+}
+
+fn leave_example() {
+  day.start_blank()
+  closed_days.forget_examples()
+  steps.go_to(:count)
 }

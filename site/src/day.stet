@@ -12,6 +12,7 @@ import ./explain
 import ./float
 import ./money { Amount }
 import ./sheet { Heading, Sheet, max_tills }
+import ./slip { Slip }
 import ./till { Figure, Till, Transfer, max_transfers }
 
 var first_sheet = example_day(today())
@@ -135,3 +136,22 @@ pub fn set_float_mix(mix: float.Mix) { change(sheet => sheet.plan.mix = mix) }
 pub fn set_date(date: time.Date) { change(sheet => sheet.date = date) }
 
 pub fn set_heading(heading: Heading) { change(sheet => sheet.heading = heading) }
+
+// Begins the day after the slip's. Returns false if the form no longer matches the slip.
+pub fn move_on(slip: Slip) -> Bool {
+  has_moved = @store.change(sheet => {
+    is_current = sheet == slip.sheet
+    if is_current { sheet = slip.next_day() }
+    is_current
+  })
+
+  if has_moved { @history.clear() }
+  has_moved
+}
+
+// Returns false if it couldn't be saved.
+pub fn go_back_to(earlier: Sheet) -> Bool {
+  @store.set(earlier)
+  @history.clear()
+  not @store.has_failed
+}

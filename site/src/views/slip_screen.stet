@@ -1,9 +1,14 @@
 // The last step, where the slip is filled in and printed.
 import icons { Icon }
+import widgets/dialog
+import widgets/toasts
+import ../closed_days
 import ../day
-import ../sheet { Heading }
+import ../sheet { Heading, Sheet }
 import ../slip { Slip }
+import ../wording { date_text, status_text, till_name }
 import ./slip_paper { SlipPaper }
+import ./steps
 
 pub view SlipScreen() {
   live slip = Slip(day.sheet)
@@ -12,6 +17,15 @@ pub view SlipScreen() {
     <SlipPaper slip={@slip}/>
     <aside class="stack screen-only">
       <HeadingForm heading={day.sheet.heading}/>
+      <section class="panel">
+        <h2>"All done?"</h2>
+        <p class="muted">
+          "Closing files this slip under Past days, and starts the next day with the floats that you've left."
+        </p>
+        <button disabled={ask_to_close.running} on.click={ask_to_close(@slip)}>
+          "Close the day…"
+        </button>
+      </section>
     </aside>
   </div>
 }
@@ -55,4 +69,25 @@ view HeadingForm(heading: Heading) {
       <Icon name={icons.printer}/> "Print the slip"
     </button>
   </section>
+}
+
+action ask_to_close(slip: Slip) {
+  skip if running
+
+  date = date_text(slip.sheet.date)
+  is_sure =
+    await dialog.confirm("Close {date}?", detail: loose_ends(slip.sheet), accept: "Close the day")
+  if is_sure and await closed_days.close(slip) {
+    toasts.show("{date} is closed. Its slip is under Past days.", kind: :success)
+    steps.go_to(:count)
+  }
+}
+
+fn loose_ends(sheet: Sheet) -> Text {
+  var ends = List<Text>()
+  for position, till in sheet.tills {
+    if till.status() != :balanced { ends.push("{till_name(position)}: {status_text(till)}.") }
+  }
+
+  if ends.is_empty() { "Every drawer balances." } else { ends.join(" ") }
 }

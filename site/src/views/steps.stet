@@ -3,11 +3,12 @@ import icons { Icon }
 import widgets/tabs
 import ../day
 
-pub table Step | label: Str | invitation: Str {
-  count        | "Count"    | "Count the drawers"
-  explain      | "Explain"  | "Explain the differences"
-  float        | "Float"    | "Make up tomorrow's change"
-  slip         | "Slip"     | "See the deposit slip"
+pub table Step | label: Str  | invitation: Str {
+  count        | "Count"     | "Count the drawers"
+  explain      | "Explain"   | "Explain the differences"
+  float        | "Float"     | "Make up tomorrow's change"
+  slip         | "Slip"      | "See the deposit slip"
+  past         | "Past days" | "See past days"
 }
 
 pub var current = Step.count

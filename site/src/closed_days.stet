@@ -1,0 +1,38 @@
+// The slips of the days that have been closed, which are kept in the browser.
+import page
+import storage
+import widgets/toasts
+import ./day
+import ./slip { Slip }
+
+// A key begins with a serial number, so the keys sort in the order of closing. Its random end keeps
+// two tabs from choosing the same one.
+live records = storage.records<Slip>("closed days")
+
+pub live slips = @records.all
+pub live is_loading = @records.is_loading
+pub live latest = @slips.keys().max()
+
+// The form only moves on once the slip is safely stored, so a full disk can't lose a day.
+pub fn close(slip: Slip) -> Bool {
+  await until not @records.is_loading
+  filed_as = "{@slips.size.zero_pad(6)}-{page.uuid()}"
+  @records.set(filed_as, slip)
+  await until @records.is_saved or @records.has_failed
+  if not @records.has_failed and day.move_on(slip) { return true }
+
+  @records.remove(filed_as)
+  toasts.show("The day wasn't closed. Check the slip, and try again.", kind: :warning)
+  false
+}
+
+pub fn reopen(filed_as: Str) {
+  slip = copy (@slips.get(filed_as) else return)
+  if day.go_back_to(slip.sheet) { @records.remove(filed_as) }
+}
+
+pub fn forget_examples() {
+  for filed_as, slip in copy @slips {
+    if slip.sheet.is_example { @records.remove(filed_as) }
+  }
+}

@@ -1,0 +1,106 @@
+import test_tabs { BrowserTab, becomes_true, css, open_tab }
+import ../page_helpers { enter, open_blank_form, open_step, shown }
+
+with test_tabs
+
+fn ask_to_close(tab: BrowserTab) {
+  open_step(tab, "Slip")
+  tab.click("Close the day…")
+}
+
+fn close_day(tab: BrowserTab) {
+  ask_to_close(tab)
+  tab.click("Close the day")
+  expect becomes_true(5s, () => tab.is_visible("What's in the drawer"))
+}
+
+// The drawer is R50 short, and can only make R850 of its R900 float.
+fn open_small_day() -> BrowserTab {
+  tab = open_blank_form()
+  enter(tab, "R200 notes", "7")
+  enter(tab, "R50 notes", "1")
+  enter(tab, "Sales", "1500")
+  open_step(tab, "Float")
+  enter(tab, "Float for each till", "900")
+  open_step(tab, "Slip")
+  enter(tab, "Trading day", "2027-02-28")
+  enter(tab, "Cash clerk", "Zanele")
+  tab
+}
+
+test "closing files the slip, and opens the next day with what was left in the drawer" {
+  tab = open_small_day()
+  close_day(tab)
+  expect tab.value("Opening float") == "850.00" and tab.value("R200 notes") == ""
+  expect tab.is_visible("1 March 2027") and tab.is_disabled("Undo")
+
+  tab.reload()
+  open_step(tab, "Past days")
+  expect becomes_true(5s, () => tab.is_visible("28 February 2027"))
+  expect shown(tab, ".past-days tbody tr > *")
+    == ["28 February 2027", "Zanele", "R600.00", "R50.00", "–"]
+  tab.click("28 February 2027")
+  expect shown(tab, ".statement > *") == ["Unexplained shortage: R50.00"]
+}
+
+test "the clerk is told what's unexplained or uncounted before closing, and can decline" {
+  tab = open_small_day()
+  ask_to_close(tab)
+  expect tab.has_text(css("dialog"), "Till 1: R50.00 short.")
+  tab.click("Cancel")
+  open_step(tab, "Past days")
+  expect tab.is_visible("When you close a day, its slip is kept here.")
+
+  close_day(tab)
+  ask_to_close(tab)
+  expect tab.has_text(css("dialog"), "Till 1: Not counted yet.")
+}
+
+test "only the latest day can be reopened, and it comes back as it was" {
+  tab = open_small_day()
+  close_day(tab)
+  enter(tab, "R10 notes", "85")
+  close_day(tab)
+  open_step(tab, "Past days")
+  expect shown(tab, ".past-days .link") == ["1 March 2027", "28 February 2027"]
+  tab.click("28 February 2027")
+  expect not tab.is_visible("Reopen this day")
+
+  tab.click("All past days")
+  tab.click("1 March 2027")
+  tab.click("Reopen this day")
+  tab.click("Reopen")
+  expect tab.value("R10 notes") == "85"
+  open_step(tab, "Past days")
+  expect shown(tab, ".past-days .link") == ["28 February 2027"]
+}
+
+test "two tabs that close the same day file it once" {
+  (first, second) = (open_small_day(), open_tab("/"))
+  ask_to_close(second)
+  close_day(first)
+  second.click("Close the day")
+  expect becomes_true(5s, () => second.has_text(css(".toasts"), "The day wasn't closed."))
+  open_step(second, "Past days")
+  expect shown(second, ".past-days .link") == ["28 February 2027"]
+  expect first.is_visible("1 March 2027")
+}
+
+test "a day that can't be stored stays open" {
+  tab = open_small_day()
+  ask_to_close(tab)
+  tab.set_storage_full(true)
+  tab.click("Close the day")
+  expect becomes_true(5s, () => tab.has_text(css(".toasts"), "The day wasn't closed."))
+  expect shown(tab, ".total dd") == ["R600.00"]
+}
+
+test "example days don't stay among the store's own" {
+  tab = open_tab("/")
+  close_day(tab)
+  open_step(tab, "Past days")
+  expect tab.count(css(".past-days .link")) == 1
+  tab.click("Start my own cash-up")
+  open_step(tab, "Past days")
+  expect tab.count(css(".past-days .link")) == 0
+}
