@@ -14,7 +14,8 @@
 
 html, body { background: var(--counter); font-variant-numeric: tabular-nums }
 
-h2 { margin: 0; font-size: 1.1rem }
+main h2 { margin: 0; font-size: 1.1rem }
+dialog.confirm p { white-space: pre-line }
 
 .app > main, .masthead, .example-notice { padding-inline: max(1rem, 50% - 37rem) }
 .app > main { max-width: none; padding-block: 1.25rem 3rem }
@@ -70,6 +71,17 @@ h2 { margin: 0; font-size: 1.1rem }
 .amount input { min-width: 0; text-align: end }
 
 .slip-screen { display: grid; grid-template-columns: minmax(0, 1fr) 19rem; align-items: start; gap: 1.5rem }
+
+.app tr { --row-background: transparent }
+
+@media screen and (max-width: 44rem) {
+  .masthead { padding-top: 0.5rem }
+  .example-notice { font-size: 0.9rem }
+  .past-days.panel { padding-inline: 0.5rem }
+  .past-days .link { height: auto; white-space: normal; text-align: start }
+  .past-days tr > :nth-child(2) { display: none }
+  .past-days :is(th, td) { padding-inline: 0.3rem; font-size: 0.8rem }
+}
 
 @media (max-width: 60rem) {
   .slip-screen { grid-template-columns: minmax(0, 1fr) }

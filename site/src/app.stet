@@ -83,7 +83,7 @@ view ExampleNotice() {
   <aside class="example-notice">
     <p>
       <strong>"This is an example day. "</strong>
-      "It has a few mistakes in it for the form to find."
+      "Its figures are made up, so try anything you like."
     </p>
     <button class="small" on.click={leave_example()}>"Start my own cash-up"</button>
   </aside>

@@ -1,5 +1,5 @@
 import test_tabs { css, open_tab }
-import ./page_helpers { enter, open_blank_form, shown }
+import ./page_helpers { enter, open_blank_form, open_step, shown }
 
 with test_tabs
 
@@ -34,4 +34,14 @@ test "Undo can't erase what another tab has entered" {
   expect not first.is_disabled("Undo")
   enter(second, "Sales", "200")
   expect first.is_disabled("Undo") and shown(first, ".verdict") == ["Balanced"]
+}
+
+test "every screen fits a phone" {
+  tab = open_tab("/")
+  tab.resize(360, 740)
+  for step in ["Count", "Explain", "Float", "Slip", "Past days"] {
+    open_step(tab, step)
+    expect not tab.overflows_horizontally(css("html"))
+    expect not tab.overflows_horizontally(css(".steps"))
+  }
 }

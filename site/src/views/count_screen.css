@@ -1,7 +1,8 @@
-.till-picker { display: flex; align-items: center; gap: 0.75rem; margin-bottom: 1rem }
+.till-picker { display: flex; flex-wrap: wrap; align-items: center; gap: 0.75rem; margin-bottom: 1rem }
 
 .till-picker :global([role="tablist"]) {
   flex: 0 1 auto;
+  flex-wrap: wrap;
   gap: 0.75rem;
   padding: 3px;
   margin: -3px;
@@ -41,4 +42,10 @@
 
 @media (max-width: 64rem) {
   .till-form { grid-template-columns: minmax(0, 1fr) }
+}
+
+@media (max-width: 44rem) {
+  .till-picker { gap: 0.4rem; margin-bottom: 0.5rem }
+  .till-picker :global([role="tablist"]) { flex: 1 0 100%; display: grid; grid-template-columns: 1fr 1fr; gap: 0.5rem }
+  .till-picker :global([role="tab"]) { min-width: 0; overflow: hidden }
 }

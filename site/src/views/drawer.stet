@@ -16,7 +16,9 @@ pub view Drawer(position: Size, counted: Cash) {
         <Slot position={position} denomination={denomination} counted={counted}/>
       }
     </div>
-    <p>"Enter moves to the next slot. Add up piles as you go by typing 20+20+7."</p>
+    <p class="wide-only">
+      "Enter moves to the next slot. Add up piles as you go by typing 20+20+7."
+    </p>
   </section>
 }
 

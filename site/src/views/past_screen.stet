@@ -31,7 +31,7 @@ view DayList(on.open: Text) {
     if closed_days.is_loading { none } else { @rows },
     row => row.filed_as,
     [
-      data_table.column("date", "Trading day"),
+      data_table.column("date", "Day"),
       data_table.column("clerk", "Cash clerk"),
       data_table.column("deposit", "Deposit"),
       data_table.column("short", "Short"),
@@ -45,6 +45,7 @@ view DayList(on.open: Text) {
     <data_table.Table
       table={@table}
       label="Past days"
+      cards={false}
       empty="When you close a day, its slip is kept here."
     >
       view cell(row, field) {

@@ -14,7 +14,7 @@
 }
 
 p, dl, dd, ul, li { margin: 0 }
-h2 { font-size: 1.5rem }
+.slip h2 { font-size: 1.5rem }
 h3 { margin: 0 0 0.35rem; color: var(--primary-text); font-size: 0.75rem; letter-spacing: 0.08em; text-transform: uppercase }
 
 header { display: flex; flex-wrap: wrap; align-items: center; justify-content: space-between; gap: 0.75rem 1.5rem }
@@ -54,6 +54,9 @@ footer p { padding-top: 0.2rem; border-top: 1px solid; color: var(--muted-foregr
 @container (max-width: 38rem) {
   .halves { grid-template-columns: minmax(0, 1fr) }
   .slip :global(:is(th, td)) { padding-inline: 0.3rem; font-size: 0.8rem }
+
+  /* The cashier and the float give way, so that the difference is never out of sight. */
+  .drawers :global(tr > :is(:nth-child(2), :nth-child(5))) { display: none }
 }
 
 @media print {

@@ -148,7 +148,7 @@ view Drawers(slip: Slip) {
     data_table.Query { page_size: sheet.max_tills },
   )
 
-  <data_table.Table class="drawers" table={@table} label="Drawers"/>
+  <data_table.Table class="drawers" table={@table} label="Drawers" cards={false}/>
 }
 
 view Statement(sheet: Sheet) {

@@ -89,5 +89,5 @@ fn loose_ends(sheet: Sheet) -> Text {
     if till.status() != :balanced { ends.push("{till_name(position)}: {status_text(till)}.") }
   }
 
-  if ends.is_empty() { "Every drawer balances." } else { ends.join(" ") }
+  if ends.is_empty() { "Every drawer balances." } else { ends.join("\n") }
 }

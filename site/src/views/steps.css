@@ -23,3 +23,8 @@
 }
 
 .next-step { display: flex; justify-content: end; margin-top: 1.25rem }
+
+@media (max-width: 44rem) {
+  .steps { order: 1; width: 100%; justify-content: space-between; gap: 0 }
+  .steps :global([role="tab"]) { min-height: 2.75rem; padding-inline: 0.35rem; font-size: 0.95rem }
+}

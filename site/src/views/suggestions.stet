@@ -55,7 +55,7 @@ action ask_to_accept(suggestion: Correction) {
 
   is_sure = await dialog.confirm(
     "Have you checked?",
-    detail: "{how_to_check(suggestion.cause)} {correction_text(suggestion)} This will be listed on the deposit slip.",
+    detail: "{how_to_check(suggestion.cause)}\n\n{correction_text(suggestion)}\n\nThis will be listed on the deposit slip.",
     accept: "Yes, make the change",
     decline: "Not yet",
   )
