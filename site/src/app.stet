@@ -28,6 +28,11 @@ view Page() {
       <StepTabs/>
       <Tools/>
     </header>
+    if day.is_unreadable {
+      <p class="alert danger" role="alert">
+        "The cash-up that was saved in this browser couldn't be read, so the example is showing in its place."
+      </p>
+    }
     if day.sheet.is_example { <ExampleNotice/> }
     <main><tabs.Panel id="steps"><Screen/></tabs.Panel></main>
     <dialog.ConfirmDialog/>

@@ -45,3 +45,18 @@ test "every screen fits a phone" {
     expect not tab.overflows_horizontally(css(".steps"))
   }
 }
+
+test "a saved day that can't be read isn't passed over in silence" {
+  tab = open_blank_form()
+  tab.store(:unsent, "cash-up", `{"tills": []}`)
+  tab.reload()
+  expect tab.has_text(css(".alert"), "couldn't be read")
+}
+
+test "no run of clicks and entries breaks the page" {
+  set_time_limit(120s)
+  tab = open_tab("/")
+  tab.run_random_steps(150)
+  open_step(tab, "Slip")
+  expect tab.is_visible("Total deposit")
+}

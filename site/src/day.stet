@@ -25,10 +25,11 @@ live store =
 
 pub live sheet = @store.value
 pub live suggestions = explain.suggestions(@sheet)
+pub live is_unreadable = @store.is_unreadable
 pub live can_undo = @history.can_undo()
 pub live can_redo = @history.can_redo()
 
-fn today() -> time.Date { locale.local_date(Clock.now()) else time.date(Clock.now()) }
+pub fn today() -> time.Date { locale.local_date(Clock.now()) else time.date(Clock.now()) }
 
 fn change<R: Owned>(make_change: pure fn(edit Sheet) -> R) -> R {
   (before, outcome) = @store.change(sheet => {

@@ -38,6 +38,7 @@
   gap: 1.5rem;
 }
 
+.next-till { background: var(--paper); box-shadow: 0 0 0 1px var(--border) }
 .cashier { display: flex; align-items: center; gap: 0.75rem; margin-inline-end: auto }
 
 @media (max-width: 64rem) {

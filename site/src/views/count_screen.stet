@@ -52,7 +52,11 @@ view TillForm(position: Size, till: Till) {
             on.change={day.set_cashier(position, value)}
           />
         </label>
-        if position > 0 and position == @tills.size - 1 {
+        if position + 1 < @tills.size {
+          <button class="next-till" on.click={count_till(position + 1)}>
+            "Count {till_name(position + 1)}"
+          </button>
+        } else if position > 0 {
           <button class="ghost" on.click={remove_till(position)}>
             "Remove {till_name(position)}"
           </button>
@@ -63,9 +67,14 @@ view TillForm(position: Size, till: Till) {
   </div>
 }
 
+fn count_till(position: Size) {
+  @chosen = position
+  Window.focus("count-r200")
+}
+
 fn add_till() {
-  @chosen = @tills.size
   day.add_till()
+  count_till(@tills.size - 1)
 }
 
 action remove_till(position: Size) {

@@ -102,3 +102,9 @@ test "two tabs can count different drawers at once" {
   open_till(second, 1)
   expect shown(second, ".drawer output") == ["R300.00"]
 }
+
+test "moving on to the next till puts the cursor in its first slot" {
+  tab = open_tab("/")
+  tab.click("Count Till 2")
+  expect tab.is_focused("R200 notes") and tab.value("Cashier") == "Sipho"
+}

@@ -98,3 +98,29 @@ test "the form doesn't say that the drawers balance before they've been counted"
   tab.click("Explain the differences")
   expect tab.is_visible("Every drawer balances")
 }
+
+test "a double click decides only one suggestion" {
+  tab = open_example()
+  tab.double_click(css(".suggestion:first-of-type .accept"))
+  expect verdicts(tab) == as_entered
+  if tab.is_visible("Not yet") { tab.click("Not yet") }
+
+  accept_first(tab)
+  accept_first(tab)
+  tab.double_click(css(".accepted li:first-of-type button"))
+  expect tab.count(css(".accepted li")) == 1
+  tab.double_click(css(".suggestion:first-of-type .ghost"))
+  expect tab.count(css(".ruled-out li")) == 1
+}
+
+test "a correction isn't taken back over a figure that has been entered again" {
+  tab = open_example()
+  accept_first(tab)
+  open_step(tab, "Count")
+  open_till(tab, 2)
+  enter(tab, "Transfer 2", "1990")
+  open_step(tab, "Explain")
+  tab.click("Take back")
+  expect tab.has_text(css(".toasts"), "That can't be taken back")
+  expect verdicts(tab)[..2] == ["Balanced", "R10.00 short"]
+}

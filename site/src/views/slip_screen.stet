@@ -31,12 +31,17 @@ pub view SlipScreen() {
 }
 
 view HeadingForm(heading: Heading) {
+  var today = day.today()
+
   <section class="panel">
     <h2>"On the slip"</h2>
     <label>
       "Trading day"
       <input type="date" required value={day.sheet.date} on.change={day.set_date(value)}/>
     </label>
+    if day.sheet.date != @today {
+      <button class="link" on.click={day.set_date(@today)}>"Use today, {date_text(@today)}"</button>
+    }
     <label>
       "Store"
       <input

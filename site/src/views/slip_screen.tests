@@ -91,3 +91,21 @@ test "the heading shows what the clerk fills in" {
   expect shown(tab, ".slip header :is(p, dd)") == ["Corner Shop", "9 March 2027", "62 001", "A7"]
   expect tab.is_visible("Cashed up by Zanele")
 }
+
+test "a trading day that's out of date can be brought up to today" {
+  tab = open_blank_form()
+  open_step(tab, "Slip")
+  today = tab.value("Trading day")
+  enter(tab, "Trading day", "2020-05-01")
+  tab.click(css("aside .link"))
+  expect tab.value("Trading day") == today and tab.count(css("aside .link")) == 0
+}
+
+test "only the slip is printed" {
+  tab = open_tab("/")
+  open_step(tab, "Slip")
+  expect tab.is_visible("Print the slip") and tab.is_visible(css(".masthead"))
+  tab.set_printing(true)
+  expect not tab.is_visible("Print the slip") and not tab.is_visible(css(".masthead"))
+  expect tab.is_visible("Total deposit") and tab.is_visible(css(".stamp"))
+}
