@@ -26,7 +26,9 @@ pub fn close(slip: Slip) -> Bool {
   false
 }
 
+// An earlier day stays closed, since the days after it began with its floats.
 pub fn reopen(filed_as: Str) {
+  if @latest != filed_as { return }
   slip = copy (@slips.get(filed_as) else return)
   if day.go_back_to(slip.sheet) { @records.remove(filed_as) }
 }

@@ -39,6 +39,7 @@ pub Slip is Json
 
 pub fn Slip.new(take sheet: Sheet) -> Slip {
   claim result.sheet == sheet
+  claim every drawer in result.drawers { drawer.retained == sheet.plan.choose(drawer.till.counted) }
 
   drawers = sheet.tills.map(till => Drawer(till, sheet.plan))
   Slip { sheet, drawers }
@@ -74,7 +75,12 @@ pub fn Slip.from_drawers(self) -> Rand {
 // The bags in the safe are sealed, so they go to the bank without being counted again.
 pub fn Slip.from_safe(self) -> Rand { @sheet.tills.sum(till => till.transferred()) }
 
-pub fn Slip.deposit(self) -> Rand { @from_drawers() + @from_safe() }
+pub fn Slip.deposit(self) -> Rand {
+  // All the cash in the store is either banked or left in a drawer.
+  claim result + @retained() == @counted() + @from_safe()
+
+  @from_drawers() + @from_safe()
+}
 
 // Each till begins the next day with what was left in it.
 pub fn Slip.next_day(self) -> Sheet {
