@@ -86,6 +86,12 @@ test "a round shortage may be a transfer that nobody wrote down, but an odd one 
   expect causes(sheet).is_empty()
 }
 
+test "a small shortage isn't put down to rounding if the sales had no odd cents" {
+  var sheet = true_day()
+  sheet.tills[1].figures.sales += 13.70
+  expect causes(sheet).is_empty()
+}
+
 test "two bags with their own numbers aren't taken for one" {
   var sheet = true_day()
   sheet.tills[1].transfers.push(Transfer { bag: "44", amount: 1_500 })

@@ -108,3 +108,10 @@ test "moving on to the next till puts the cursor in its first slot" {
   tab.click("Count Till 2")
   expect tab.is_focused("R200 notes") and tab.value("Cashier") == "Sipho"
 }
+
+test "a slot's pile grows with its count" {
+  tab = open_blank_form()
+  expect tab.count(css(".vacant")) == 11
+  enter(tab, "R100 notes", "9")
+  expect tab.count(css(".vacant")) == 10 and tab.count(css(".piece-r100")) == 3
+}

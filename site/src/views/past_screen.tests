@@ -40,6 +40,8 @@ test "closing files the slip, and opens the next day with what was left in the d
   expect shown(tab, ".past-days tbody tr > *")
     == ["28 February 2027", "Zanele", "R600.00", "R50.00", "–"]
   tab.click("28 February 2027")
+  expect shown(tab, ".drawers tbody tr > *")
+    == ["Till 1", "", "R1 500.00", "R1 450.00", "R850.00", "R50.00 short"]
   expect shown(tab, ".statement > *") == ["Unexplained shortage: R50.00"]
 }
 
@@ -93,6 +95,13 @@ test "a day that can't be stored stays open" {
   tab.click("Close the day")
   expect becomes_true(5s, () => tab.has_text(css(".toasts"), "The day wasn't closed."))
   expect shown(tab, ".total dd") == ["R600.00"]
+}
+
+test "a past day is listed with its whole deposit, and with its shortage and surplus apart" {
+  tab = open_tab("/")
+  close_day(tab)
+  open_step(tab, "Past days")
+  expect shown(tab, ".past-days tbody tr > *")[2..] == ["R22 430.30", "R2 193.70", "R2 000.00"]
 }
 
 test "example days don't stay among the store's own" {

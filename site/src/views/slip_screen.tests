@@ -34,6 +34,7 @@ test "the deposit is the spare notes and coins and the safe's bags, in figures a
 test "the slip states each drawer's difference, and doesn't net one against another" {
   tab = open_tab("/")
   open_step(tab, "Slip")
+  expect column(tab, "drawers", 2) == "Thandi | Sipho | Fatima | Pieter"
   expect column(tab, "drawers", 3) == "R3 639.30 | R5 882.60 | R4 018.80 | R3 583.30"
   expect column(tab, "drawers", 4) == "R5 639.30 | R3 882.60 | R3 838.80 | R3 569.60"
   expect column(tab, "drawers", 5) == "R1 000.00 | R1 000.00 | R1 000.00 | R1 000.00"
