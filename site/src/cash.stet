@@ -19,6 +19,12 @@ pub table Denomination | label: Str | value: Rand | is_note: Bool {
 
 pub Denomination is Json
 
+// A note or coin is worth what its slot's label says.
+claim every piece: Denomination {
+  cents = piece.value.units
+  piece.label == if cents % 100 == 0 { "R{cents / 100}" } else { "{cents}c" }
+}
+
 pub fn Denomination.plural(self) -> Text { "{@label} {if @is_note { "notes" } else { "coins" }}" }
 
 // How many of one denomination a drawer holds.
@@ -40,7 +46,23 @@ pub fn Cash.value_of(self, denomination: Denomination) -> Rand {
   denomination.value * @count(denomination)
 }
 
-pub fn Cash.value(self) -> Rand { Denomination.all.sum(it => @value_of(it)) }
+pub fn Cash.value(self) -> Rand {
+  // The values are written out again here, in cents, so that a slip in the table can't hide.
+  spec notes = 20_000 * @count(:r200)
+    + 10_000 * @count(:r100)
+    + 5_000 * @count(:r50)
+    + 2_000 * @count(:r20)
+    + 1_000 * @count(:r10)
+  spec coins = 500 * @count(:r5)
+    + 200 * @count(:r2)
+    + 100 * @count(:r1)
+    + 50 * @count(:c50)
+    + 20 * @count(:c20)
+    + 10 * @count(:c10)
+  claim result.units == notes + coins
+
+  Denomination.all.sum(it => @value_of(it))
+}
 
 pub spec fn Cash.is_part_of(self, whole: Cash) -> Bool {
   every denomination: Denomination { @count(denomination) <= whole.count(denomination) }

@@ -73,6 +73,16 @@ pub Till is Json
 pub fn Till.transferred(self) -> Rand { @transfers.sum(transfer => transfer.amount) }
 
 pub fn Till.expected(self) -> Rand {
+  spec in_bags = @transfers.sum(bag => bag.amount)
+
+  // Every rand of the float and the sales is either accounted for or expected in the drawer.
+  claim @figures.opening_float + @figures.sales
+    == result + @figures.card + @figures.cash_back + @figures.refunds + @figures.rounding + in_bags
+
+  // Each figure counts once, with the sign that the form shows beside it.
+  claim result + in_bags
+    == Figure.all.sum(it => if it.adds_cash { @figures.get(it) } else { -@figures.get(it) })
+
   taken_in = @figures.opening_float + @figures.sales - @figures.card - @figures.rounding
   taken_in - @figures.cash_back - @figures.refunds - @transferred()
 }
@@ -81,6 +91,7 @@ pub fn Till.expected(self) -> Rand {
 pub fn Till.difference(self) -> Rand {
   claim never panics
   claim result.abs() <= 2_000_000_000
+  claim @expected() + result == @counted.value()
 
   @counted.value() - @expected()
 }
@@ -93,11 +104,44 @@ pub fn Till.surplus(self) -> Rand { max(@difference(), 0) }
 pub type Status = unused | uncounted | without_sales | balanced | short | over
 
 pub fn Till.status(self) -> Status {
-  claim if result is :unused | :balanced { @difference() == 0 }
+  claim (result is :unused | :balanced) == (@difference() == 0)
+  claim if result == :short { @counted.value() < @expected() }
+  claim if result == :over { @counted.value() > @expected() }
 
   if @counted == Cash {} and @figures == Figures {} and @transferred() == 0 { return :unused }
   if @difference() == 0 { return :balanced }
   if @counted == Cash {} { return :uncounted }
   if @figures.sales == 0 { return :without_sales }
   if @difference() < 0 { :short } else { :over }
+}
+
+// An honest cashier is never blamed, and nothing hides a loss. Whatever is sold, refunded or sent
+// to the safe between two counts, the difference moves by just the cash that went missing.
+pub proof fn only_a_loss_shows(earlier: Till, later: Till, bags: [Transfer], trade: Trade) {
+  spec was = earlier.figures
+  spec now = later.figures
+
+  require now.opening_float == was.opening_float
+  require now.sales == was.sales + trade.paid_in_cash + trade.rounded_off + trade.paid_by_card
+  require now.card == was.card + trade.paid_by_card
+  require now.rounding == was.rounding + trade.rounded_off
+  require now.cash_back == was.cash_back + trade.handed_over
+  require now.refunds == was.refunds + trade.refunded
+  require later.transfers == earlier.transfers + bags
+
+  spec taken_out = trade.handed_over + trade.refunded + bags.sum(bag => bag.amount) + trade.lost
+
+  require later.counted.value() == earlier.counted.value() + trade.paid_in_cash - taken_out
+
+  claim later.difference() == earlier.difference() - trade.lost
+}
+
+// What really happened at a till, whatever its report says.
+pub spec data Trade {
+  paid_in_cash: Amount,
+  rounded_off: Amount,
+  paid_by_card: Amount,
+  handed_over: Amount,
+  refunded: Amount,
+  lost: Amount,
 }
