@@ -45,25 +45,38 @@ pub fn Slip.new(take sheet: Sheet) -> Slip {
   Slip { sheet, drawers }
 }
 
-// The pieces of one denomination, over all the drawers.
-pub data Line { counted: Int, retained: Int, deposited: Int }
+// The pieces of one denomination, over all the drawers. `amount` is what those deposited are worth.
+pub data Line { counted: Int, retained: Int, deposited: Int, amount: Rand }
 
 pub fn Slip.line(self, denomination: Denomination) -> Line {
   claim result.deposited + result.retained == result.counted
   claim result.counted == @sheet.tills.sum(till => till.counted.count(denomination))
+  claim result.retained == @drawers.sum(drawer => drawer.retained.count(denomination))
   claim result.deposited >= 0 and result.retained >= 0
+  claim result.amount == denomination.value * result.deposited
 
   proof pieces_add_up(@drawers, denomination)
+  deposited = @drawers.sum(drawer => drawer.deposited.count(denomination))
   Line {
     counted: @drawers.sum(drawer => drawer.till.counted.count(denomination)),
     retained: @drawers.sum(drawer => drawer.retained.count(denomination)),
-    deposited: @drawers.sum(drawer => drawer.deposited.count(denomination)),
+    deposited,
+    amount: denomination.value * deposited,
   }
 }
 
-pub fn Slip.counted(self) -> Rand { @drawers.sum(drawer => drawer.till.counted.value()) }
+pub fn Slip.counted(self) -> Rand {
+  claim never panics
+  claim result == @sheet.tills.sum(till => till.counted.value())
 
-pub fn Slip.retained(self) -> Rand { @drawers.sum(drawer => drawer.retained.value()) }
+  @drawers.sum(drawer => drawer.till.counted.value())
+}
+
+pub fn Slip.retained(self) -> Rand {
+  claim never panics
+
+  @drawers.sum(drawer => drawer.retained.value())
+}
 
 pub fn Slip.from_drawers(self) -> Rand {
   claim result + @retained() == @counted()
@@ -78,8 +91,18 @@ pub fn Slip.from_safe(self) -> Rand { @sheet.tills.sum(till => till.transferred(
 pub fn Slip.deposit(self) -> Rand {
   // All the cash in the store is either banked or left in a drawer.
   claim result + @retained() == @counted() + @from_safe()
+  claim result - @from_drawers() == @sheet.tills.sum(till => till.transfers.sum(bag => bag.amount))
 
   @from_drawers() + @from_safe()
+}
+
+// A teller who adds up the slip's lines gets the totals that are printed beside them.
+pub proof fn lines_make_the_totals(slip: Slip) {
+  claim Denomination.all.sum(it => slip.line(it).amount) == slip.from_drawers()
+  claim Denomination.all.sum(it => it.value * slip.line(it).retained) == slip.retained()
+  claim Denomination.all.sum(it => it.value * slip.line(it).counted) == slip.counted()
+
+  values_add_up(slip.drawers)
 }
 
 // Each till begins the next day with what was left in it.

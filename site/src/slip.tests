@@ -16,9 +16,9 @@ fn small_slip() -> Slip {
 
 test "each denomination is divided between the floats and the bank" {
   slip = small_slip()
-  expect slip.line(:r200) == Line { counted: 4, retained: 0, deposited: 4 }
-  expect slip.line(:r20) == Line { counted: 8, retained: 7, deposited: 1 }
-  expect slip.line(:r5) == Line { counted: 3, retained: 3, deposited: 0 }
+  expect slip.line(:r200) == Line { counted: 4, retained: 0, deposited: 4, amount: 800 }
+  expect slip.line(:r20) == Line { counted: 8, retained: 7, deposited: 1, amount: 20 }
+  expect slip.line(:r5) == Line { counted: 3, retained: 3, deposited: 0, amount: 0 }
 }
 
 test "the deposit is the drawers' spare cash and the safe's bags" {

@@ -69,7 +69,7 @@ view Pieces(slip: Slip) {
       counted: line.counted,
       retained: line.retained,
       deposited: line.deposited,
-      amount: rand(it.value * line.deposited),
+      amount: rand(line.amount),
     }
   })
 
