@@ -52,8 +52,33 @@ pub fn Edit.effect(self) -> Rand {
   }
 }
 
+// Whether the edit is the whole difference between the two tills, apart from the order of the bags.
+pub spec fn Edit.turns(self, earlier: Till, later: Till) -> Bool {
+  if later.cashier != earlier.cashier or later.remark != earlier.remark { return false }
+  match self {
+    :figure(figure, from, to) => later.counted == earlier.counted
+      and later.transfers == earlier.transfers
+      and earlier.figures.get(figure) == from
+      and later.figures.get(figure) == to
+      and every other: Figure {
+        other == figure or later.figures.get(other) == earlier.figures.get(other)
+      }
+    :count(from, to) => later.figures == earlier.figures
+      and later.transfers == earlier.transfers
+      and earlier.counted == from
+      and later.counted == to
+    :transfer(from, to) => later.figures == earlier.figures
+      and later.counted == earlier.counted
+      and every bag: Transfer {
+        later.transfers.count_of(bag) - earlier.transfers.count_of(bag)
+          == (if to == bag { 1 } else { 0 }) - (if from == bag { 1 } else { 0 })
+      }
+  }
+}
+
 pub fn Edit.apply(self, edit till: Till) {
   require @fits(till)
+  claim @turns(old till, till)
   claim till.difference() == old till.difference() + @effect()
 
   match self {
@@ -89,7 +114,12 @@ pub fn Fix.helps(self, tills: [Till]) -> Bool {
 }
 
 // The difference that the till would be left with.
-pub fn Fix.left_over(self, tills: [Till]) -> Rand { tills[@till].difference() + @change.effect() }
+pub fn Fix.left_over(self, tills: [Till]) -> Rand {
+  require @till < tills.size
+  claim never panics
+
+  tills[@till].difference() + @change.effect()
+}
 
 // A mistake is either in one till or between two.
 pub data Correction { cause: Cause, fixes: List<Fix> }
@@ -101,13 +131,21 @@ pub fn Correction.fits(self, tills: [Till]) -> Bool { @fixes.all(fix => fix.fits
 
 pub fn Correction.helps(self, tills: [Till]) -> Bool { @fixes.all(fix => fix.helps(tills)) }
 
+// Whether each fix has been made to its own till, and no other till has been touched.
+pub spec fn Correction.turns(self, earlier: [Till], later: [Till]) -> Bool {
+  later.size == earlier.size
+    and every fix in @fixes {
+      fix.till < earlier.size and fix.change.turns(earlier[fix.till], later[fix.till])
+    }
+    and every position, till in earlier {
+      @fixes.any(fix => fix.till == position) or identical(later[position], till)
+    }
+}
+
 pub fn Correction.apply(self, edit tills: List<Till>) {
   require @fits(tills)
-  claim tills.size == old tills.size
+  claim @turns(old tills, tills)
   claim every fix in @fixes { tills[fix.till].difference() == fix.left_over(old tills) }
-  claim every position, till in old tills {
-    @fixes.any(fix => fix.till == position) or identical(tills[position], till)
-  }
 
   @fixes[0].change.apply(edit tills[@fixes[0].till])
   if @fixes.get(1) is some(fix) { fix.change.apply(edit tills[fix.till]) }

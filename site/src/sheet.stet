@@ -30,6 +30,10 @@ pub fn Sheet.accept(edit self, correction: Correction) -> Bool {
   claim result == correction.helps(old @tills)
   claim if not result { identical(self, old self) }
 
+  // The figures that it names change as it says, and nothing else on the sheet does.
+  claim if result { correction.turns(old @tills, @tills) }
+  claim identical(self, Sheet { ..old self, tills: @tills, accepted: @accepted })
+
   // It goes on the record, and it leaves each till with the difference that was promised.
   claim if result { @accepted == old @accepted + [correction] }
   claim if result {
