@@ -69,6 +69,7 @@ pub spec fn Edit.turns(self, earlier: Till, later: Till) -> Bool {
       and later.counted == to
     :transfer(from, to) => later.figures == earlier.figures
       and later.counted == earlier.counted
+      and later.transferred() - earlier.transferred() == (to?.amount else 0) - (from?.amount else 0)
       and every bag: Transfer {
         later.transfers.count_of(bag) - earlier.transfers.count_of(bag)
           == (if to == bag { 1 } else { 0 }) - (if from == bag { 1 } else { 0 })
@@ -126,6 +127,17 @@ pub data Correction { cause: Cause, fixes: List<Fix> }
   where fixes.size == 1 or (fixes.size == 2 and fixes[0].till != fixes[1].till)
 
 pub Correction is Json
+
+// Whether one till gets just what another gives up: the same bag, or its amount for one figure.
+pub spec fn Correction.is_exchange(self) -> Bool {
+  if @fixes.size != 2 { return false }
+  match (@cause, @fixes[0].change, @fixes[1].change) {
+    (:wrong_till, :transfer(some(bag), none), second) => second == Edit.transfer(none, bag)
+    (:wrong_till, :transfer(none, some(bag)), second) => second == Edit.transfer(bag, none)
+    (:swapped_totals, :figure(figure, a, b), second) => second == Edit.figure(figure, b, a)
+    else => false
+  }
+}
 
 pub fn Correction.fits(self, tills: [Till]) -> Bool { @fixes.all(fix => fix.fits(tills)) }
 

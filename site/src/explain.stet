@@ -10,6 +10,9 @@ pub fn suggestions(sheet: Sheet) -> List<Correction> {
   claim every suggestion in result { suggestion.helps(sheet.tills) }
   claim every suggestion in result { not sheet.ruled_out.has(suggestion) }
 
+  // A difference only passes between tills with a bag or a figure that the clerk can go and check.
+  claim every suggestion in result { suggestion.fixes.size == 1 or suggestion.is_exchange() }
+
   var found = List<Correction>()
   for guess in all_guesses(sheet) {
     if not guess.helps(sheet.tills) or not is_convincing(guess, sheet.tills) { continue }
@@ -27,6 +30,8 @@ pub fn suggestions(sheet: Sheet) -> List<Correction> {
 
 // A till that's only half entered is left out, since its difference means nothing yet.
 fn all_guesses(sheet: Sheet) -> List<Correction> {
+  claim every guess in result { guess.fixes.size == 1 or guess.is_exchange() }
+
   var found = List<Correction>()
   for position, till in sheet.tills {
     if not is_out(till) { continue }

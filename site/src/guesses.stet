@@ -16,6 +16,8 @@ pub fn at_one_till(till: Till, usual_float: Amount) -> List<Guess> {
 }
 
 pub fn between(tills: [Till], first: Size, second: Size) -> List<Correction> {
+  claim every guess in result { guess.is_exchange() }
+
   var found = List<Correction>()
   for transfer in tills[first].transfers {
     taken = Fix { till: first, change: :transfer(transfer, none) }

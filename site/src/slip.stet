@@ -1,6 +1,7 @@
 // The deposit slip: where each counted note and coin goes, and what's still unexplained.
 import json { Json }
 import ./cash { Cash, Denomination }
+import ./correction { Correction }
 import ./float
 import ./money { Amount, Rand }
 import ./sheet { Heading, Sheet }
@@ -103,6 +104,18 @@ pub proof fn lines_make_the_totals(slip: Slip) {
   claim Denomination.all.sum(it => it.value * slip.line(it).counted) == slip.counted()
 
   values_add_up(slip.drawers)
+}
+
+// Moving a bag or swapping a figure between tills doesn't change what goes to the bank.
+// `Sheet.accept` claims what the first two lines require.
+pub proof fn an_exchange_keeps_the_deposit(earlier: Sheet, later: Sheet, correction: Correction) {
+  require correction.turns(earlier.tills, later.tills)
+  require later.plan == earlier.plan
+  require correction.is_exchange()
+  claim Slip(later).from_safe() == Slip(earlier).from_safe()
+  claim Slip(later).deposit() == Slip(earlier).deposit()
+
+  prove Slip(later).drawers.map(it => it.deposited) == Slip(earlier).drawers.map(it => it.deposited)
 }
 
 // Each till begins the next day with what was left in it.

@@ -58,6 +58,16 @@ test "accepted corrections and the clerk's remarks are on the slip" {
   ]
 }
 
+test "a bag that's moved to another till is still banked, and only once" {
+  tab = open_tab("/")
+  open_step(tab, "Explain")
+  accept_first(tab)
+  open_step(tab, "Slip")
+  expect shown(tab, ".deposit dt")[3..7]
+    == ["Till 1, bag 4471", "Till 2, bag 4472", "Till 2, bag 4473", "Till 3, bag 4474"]
+  expect shown(tab, ".deposit dd")[7..] == ["R9 500.00", "R22 430.30"]
+}
+
 test "a drawer that wasn't counted is stated as short, and as not counted" {
   tab = open_blank_form()
   open_step(tab, "Slip")
