@@ -163,6 +163,20 @@ pub fn Correction.apply(self, edit tills: List<Till>) {
   if @fixes.get(1) is some(fix) { fix.change.apply(edit tills[fix.till]) }
 }
 
+// Whether the tills still hold what the correction put in them.
+pub fn Correction.is_in_force(self, tills: [Till]) -> Bool {
+  claim result == every fix in @fixes {
+    tills.get(fix.till) is some(till) and match fix.change {
+      :figure(figure, _, to) => till.figures.get(figure) == to
+      :count(_, to) => till.counted == to
+      :transfer(_, some(to)) => till.transfers.has(to)
+      :transfer(_, none) => till.transfers.size < max_transfers
+    }
+  }
+
+  @reversed().fits(tills)
+}
+
 pub fn Correction.reversed(self) -> Correction {
   Correction { ..self, fixes: @fixes.map(fix => Fix { ..fix, change: fix.change.reversed() }) }
 }

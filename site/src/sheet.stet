@@ -4,7 +4,7 @@ import time
 import ./correction { Correction }
 import ./float
 import ./money { Rand }
-import ./till { Till }
+import ./till { Figure, Till, Transfer }
 
 pub const max_tills = 99
 
@@ -35,7 +35,10 @@ pub fn Sheet.accept(edit self, correction: Correction) -> Bool {
   claim identical(self, Sheet { ..old self, tills: @tills, accepted: @accepted })
 
   // It goes on the record, and it leaves each till with the difference that was promised.
-  claim if result { @accepted == old @accepted + [correction] }
+  claim if result {
+    @accepted == old @accepted + [correction] and correction.is_in_force(@tills)
+  }
+
   claim if result {
     every fix in correction.fixes { @tills[fix.till].difference() == fix.left_over(old @tills) }
   }
@@ -56,13 +59,50 @@ pub fn Sheet.accept(edit self, correction: Correction) -> Bool {
 // Puts back the figures that a correction replaced. Returns false, and changes nothing, if they've
 // been changed again since.
 pub fn Sheet.take_back(edit self, correction: Correction) -> Bool {
+  claim result == (old @accepted.has(correction) and correction.is_in_force(old @tills))
   claim if not result { identical(self, old self) }
 
+  // It's the exact reverse of accepting, so each till has its difference back.
+  claim if result { correction.turns(@tills, old @tills) }
+  claim identical(self, Sheet { ..old self, tills: @tills, accepted: @accepted })
+  claim if result {
+    every fix in correction.fixes { fix.left_over(@tills) == (old @tills)[fix.till].difference() }
+  }
+
+  // It comes off the record once, and the others stay.
+  claim if result {
+    any position, entry in old @accepted {
+      entry == correction and @accepted == (old @accepted).without(position)
+    }
+  }
+
   position = @accepted.find_last_where(it => it == correction) else return false
-  if not correction.reversed().fits(@tills) { return false }
+  if not correction.is_in_force(@tills) { return false }
   correction.reversed().apply(edit @tills)
   _ = @accepted.remove(position)
   true
+}
+
+// A clerk who accepts a suggestion by mistake can always take it straight back, and then has the
+// figures that they entered, though a bag may have moved down its list.
+pub fn nothing_is_lost_by_accepting(sheet: Sheet, correction: Correction) -> ProofOnly<Bool> {
+  claim result
+
+  var changed = copy sheet
+  if not changed.accept(correction) { return proof_only(true) }
+  is_taken_back = changed.take_back(correction)
+  proof_only(
+    is_taken_back
+      and changed.accepted == sheet.accepted
+      and changed.tills.size == sheet.tills.size
+      and every position,
+    till in changed.tills {
+      was = sheet.tills[position]
+      till.counted == was.counted
+        and (every figure: Figure { till.figures.get(figure) == was.figures.get(figure) })
+        and every bag: Transfer { till.transfers.count_of(bag) == was.transfers.count_of(bag) }
+    },
+  )
 }
 
 // Shortages and surpluses are added up apart. There's no net figure, here or anywhere else.

@@ -1,6 +1,6 @@
 import ./correction { Fix }
 import ./helpers { cash_of, sheet_of }
-import ./till { Figures, Transfer }
+import ./till { Figures }
 
 const bag = Transfer { bag: "41", amount: 500 }
 
