@@ -14,11 +14,15 @@ import ./views/float_screen { FloatScreen }
 import ./views/past_screen { PastScreen }
 import ./views/slip_screen { SlipScreen }
 import ./views/steps { NextStep, StepTabs }
-import ./wording { date_text }
+import ./wording { confirmation_text, date_text }
 
-// A suggestion alters a figure only after the clerk has said yes to it. The second claim stops any
-// other code from making a correction's edits.
-claim before sheet.Sheet.accept { dialog.confirm returned true }
+// A suggestion alters a figure only after the clerk has said yes to a question that describes that
+// very suggestion.
+claim before sheet.Sheet.accept(_, suggestion) {
+  dialog.confirm(detail: confirmation_text(suggestion)) returned true
+}
+
+// No other code makes a correction's edits.
 claim never uses correction.Edit.apply except [sheet.Sheet.accept, sheet.Sheet.take_back]
 
 view Page() {

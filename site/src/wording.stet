@@ -30,14 +30,33 @@ pub fn bag_name(transfer: Transfer) -> Text {
 
 // Names every figure that the edit would alter.
 pub fn edit_text(change: Edit) -> Text {
+  claim match change {
+    :figure(figure, from, to) => result.contains("{figure.label}: {rand(from)} → {rand(to)}")
+    :count(from, to) => every it: Denomination {
+      from.count(it) == to.count(it)
+        or result.contains("{it.plural()}: {from.count(it)} → {to.count(it)}")
+    }
+    :transfer(some(from), some(to)) => result.starts_with("Change {bag_name(from)}")
+      and result.contains("{rand(from.amount)} → ")
+      and result.ends_with(rand(to.amount))
+      and (to.bag == from.bag or result.ends_with("{bag_name(to)}, {rand(to.amount)}"))
+    :transfer(some(bag), none) =>
+      result.starts_with("Remove {bag_name(bag)}") and result.ends_with(rand(bag.amount))
+    :transfer(none, some(bag)) =>
+      result.starts_with("Add {bag_name(bag)}") and result.ends_with(rand(bag.amount))
+    :transfer(none, none) => true
+  }
+
   match change {
     :figure(figure, from, to) => "{figure.label}: {rand(from)} → {rand(to)}"
     :count(from, to) => Denomination.all
       .filter(it => from.count(it) != to.count(it))
       .map(it => "{it.plural()}: {from.count(it)} → {to.count(it)}")
       .join(", ")
-    :transfer(some(from), some(to)) =>
+    :transfer(some(from), some(to)) if from.bag == to.bag =>
       "Change {bag_name(from)}: {rand(from.amount)} → {rand(to.amount)}"
+    :transfer(some(from), some(to)) =>
+      "Change {bag_name(from)}, {rand(from.amount)} → {bag_name(to)}, {rand(to.amount)}"
     :transfer(some(from), none) => "Remove {bag_name(from)}, {rand(from.amount)}"
     :transfer(none, some(to)) => "Add {bag_name(to)}, {rand(to.amount)}"
     :transfer(none, none) => "No change"
@@ -46,6 +65,15 @@ pub fn edit_text(change: Edit) -> Text {
 
 pub fn correction_text(correction: Correction) -> Text {
   correction.fixes.map(fix => "{till_name(fix.till)} – {edit_text(fix.change)}.").join(" ")
+}
+
+// What the clerk reads before saying yes to a suggestion.
+pub fn confirmation_text(suggestion: Correction) -> Text {
+  claim every fix in suggestion.fixes {
+    result.contains("{till_name(fix.till)} – {edit_text(fix.change)}.")
+  }
+
+  "{how_to_check(suggestion.cause)}\n\n{correction_text(suggestion)}\n\nThis will be listed on the deposit slip."
 }
 
 // The sums can only show that a mistake is possible. This is how the clerk can tell if it was made.
@@ -67,6 +95,9 @@ expect edit_text(:figure(:card, 81, 18)) == "Card total: R81.00 → R18.00"
 
 expect edit_text(:transfer(Transfer { amount: 5 }, Transfer { amount: 50 }))
   == "Change unnumbered bag: R5.00 → R50.00"
+
+expect edit_text(:transfer(Transfer { bag: "7", amount: 5 }, Transfer { amount: 5 }))
+  == "Change bag 7, R5.00 → unnumbered bag, R5.00"
 
 expect edit_text(
   :count(

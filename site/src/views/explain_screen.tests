@@ -39,6 +39,26 @@ test "each suggestion says what it would change, and what that would leave" {
   ]
 }
 
+test "the question describes the suggestion that was chosen, and a yes accepts that one alone" {
+  tab = open_example()
+  tab.click(css(".suggestion:nth-of-type(2) .accept"))
+  question = shown(tab, "dialog")[0]
+  expect question.contains("Till 3 – Card total: R6 138.75 → R6 318.75.")
+  expect not question.contains("bag 4473")
+
+  tab.click("Yes, make the change")
+  expect shown(tab, ".accepted small") == ["Till 3 – Card total: R6 138.75 → R6 318.75."]
+  expect verdicts(tab) == ["R2 000.00 over", "R2 000.00 short", "Balanced", "R13.70 short"]
+}
+
+test "a yes goes to the suggestion that was asked about, though another tab has reordered the list" {
+  (tab, other) = (open_example(), open_example())
+  tab.click(css(".suggestion:nth-of-type(2) .accept"))
+  other.click(css(".suggestion:first-of-type .ghost"))
+  tab.click("Yes, make the change")
+  expect shown(other, ".accepted small") == ["Till 3 – Card total: R6 138.75 → R6 318.75."]
+}
+
 test "nothing changes when a suggestion is declined, escaped from or ruled out" {
   tab = open_example()
   tab.click(css(".suggestion:first-of-type .accept"))

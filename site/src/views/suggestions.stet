@@ -5,7 +5,7 @@ import ../correction { Correction }
 import ../day
 import ../money { Rand, difference_text }
 import ../till { Till }
-import ../wording { correction_text, edit_text, how_to_check, till_name }
+import ../wording { confirmation_text, correction_text, edit_text, how_to_check, till_name }
 
 pub view Suggestion(suggestion: Correction, tills: [Till]) {
   <li class="suggestion">
@@ -55,7 +55,7 @@ action ask_to_accept(suggestion: Correction) {
 
   is_sure = await dialog.confirm(
     "Have you checked?",
-    detail: "{how_to_check(suggestion.cause)}\n\n{correction_text(suggestion)}\n\nThis will be listed on the deposit slip.",
+    detail: confirmation_text(suggestion),
     accept: "Yes, make the change",
     decline: "Not yet",
   )
