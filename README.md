@@ -43,7 +43,8 @@ These are only tested:
 - Every till has the same float, of up to R20 000, and drawers don't swap coins. The form says which coins are running low.
 - A likely mistake may leave a little unexplained: up to R100, and a tenth of the difference, on one of its tills. A misfiled bag is also suggested if the till's other bags would account for the rest. Mistakes that are only possible have to match to the cent.
 - A drawer that hasn't been counted gets no suggestions. The slip states it as short, and as not counted.
-- Tills are numbered in order, up to 99, and only the last can be removed. Only the latest closed day can be reopened.
+- Tills are numbered in order, up to 99, and only the last can be removed. Its own corrections go with it. If it shares an accepted correction with another till, that has to be taken back first.
+- Only the latest closed day can be reopened.
 
 ## The code
 

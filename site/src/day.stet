@@ -65,12 +65,8 @@ pub fn add_till() {
   change(sheet => if sheet.tills.size < max_tills { sheet.tills.push(Till {}) })
 }
 
-// Tills are known by their positions, so only the last can go.
-pub fn remove_last_till(position: Size) {
-  change(sheet => if position > 0 and position == sheet.tills.size - 1 {
-    sheet.tills.truncate(position)
-  })
-}
+// Returns false if the till has to stay, or has already gone.
+pub fn remove_till(position: Size) -> Bool { change(sheet => sheet.remove_till(position)) }
 
 pub fn set_cashier(position: Size, name: Str) {
   change_till(position, till => till.cashier = name.trim())

@@ -12,6 +12,21 @@ pub fn enter(tab: BrowserTab, label: Str, text: Str) {
   tab.press("enter")
 }
 
+// Till 1 lists bag 41, which came from Till 2. So the first is R500 over, and the second R500
+// short.
+pub fn open_misfiled_day() -> BrowserTab {
+  tab = open_blank_form()
+  enter(tab, "R200 notes", "4")
+  enter(tab, "Sales", "800")
+  tab.click("Add a transfer")
+  enter(tab, "Bag number of transfer 1", "41")
+  enter(tab, "Transfer 1", "500")
+  tab.click("Add a till")
+  enter(tab, "R100 notes", "1")
+  enter(tab, "Sales", "600")
+  tab
+}
+
 // The texts of all that a selector matches, with ordinary spaces between the thousands.
 pub fn shown(tab: BrowserTab, selector: Str) -> List<Text> {
   tab.texts(css(selector)).map(text => text.replace("\u{a0}", " "))

@@ -105,6 +105,46 @@ pub fn nothing_is_lost_by_accepting(sheet: Sheet, correction: Correction) -> Pro
   )
 }
 
+// Whether an accepted correction is between this till and another.
+pub fn Sheet.shares_a_correction(self, position: Size) -> Bool {
+  claim result == any entry in @accepted {
+    entry.fixes.any(fix => fix.till == position) and entry.fixes.any(fix => fix.till != position)
+  }
+
+  @accepted.any(it => it.fixes.size > 1 and it.changes(position))
+}
+
+// Tills are known by their positions, so only the last can go, and its own corrections go with it.
+// One that shares a correction has to stay, or the other till would keep half of an exchange, and
+// look balanced because of a bag that's no longer anywhere.
+pub fn Sheet.remove_till(edit self, position: Size) -> Bool {
+  claim result == (0 < position == old @tills.size - 1 and not old @shares_a_correction(position))
+  claim if not result { identical(self, old self) }
+  claim if result { @tills == (old @tills)[..position] }
+  claim identical(self, Sheet {
+    ..old self,
+    tills: @tills,
+    accepted: @accepted,
+    ruled_out: @ruled_out,
+  })
+
+  // No decision outlives its till, and no correction to a till that stays is dropped.
+  claim if result {
+    @accepted == old @accepted.filter(entry => not entry.changes(position))
+      and @ruled_out == old @ruled_out.filter(entry => not entry.changes(position))
+  }
+
+  claim every entry in old @accepted {
+    if entry.fixes.any(fix => fix.till != position) { @accepted.has(entry) }
+  }
+
+  if position == 0 or position != @tills.size - 1 or @shares_a_correction(position) { return false }
+  @tills.truncate(position)
+  @accepted.retain(entry => not entry.changes(position))
+  @ruled_out.retain(entry => not entry.changes(position))
+  true
+}
+
 // Shortages and surpluses are added up apart. There's no net figure, here or anywhere else.
 pub data Unexplained { short: Rand, over: Rand }
 

@@ -1,5 +1,6 @@
 import ./correction { Fix }
 import ./helpers { cash_of, sheet_of }
+import ./money { Amount }
 import ./till { Figures }
 
 const bag = Transfer { bag: "41", amount: 500 }
@@ -57,6 +58,34 @@ test "a correction isn't taken back over a later entry, or from a till that has 
   expect not sheet.take_back(move_bag)
   sheet.tills.truncate(1)
   expect not sheet.take_back(move_bag)
+}
+
+test "neither till of a moved bag can be removed until the move is taken back" {
+  for (from, to) in [(0, 1), (1, 0)] {
+    var sheet = misfiled_day()
+    sheet.tills.swap(0, from)
+    move = Correction {
+      ..move_bag,
+      fixes: [Fix { ..move_bag.fixes[0], till: from }, Fix { ..move_bag.fixes[1], till: to }],
+    }
+
+    expect sheet.accept(move) and not sheet.remove_till(1)
+    expect sheet.take_back(move) and sheet.remove_till(1)
+  }
+}
+
+fn fix_sales(till: Size, from: Amount, to: Amount) -> Correction {
+  Correction { cause: :swapped_digits, fixes: [Fix { till, change: :figure(:sales, from, to) }] }
+}
+
+test "a till's own corrections go with it, so a new till in its place doesn't inherit them" {
+  var sheet = misfiled_day()
+  expect sheet.accept(fix_sales(0, 800, 1_300)) and sheet.accept(fix_sales(1, 620, 260))
+  sheet.ruled_out = [move_bag, fix_sales(0, 800, 80)]
+  expect sheet.remove_till(1)
+  expect sheet.accepted == [fix_sales(0, 800, 1_300)]
+  expect sheet.ruled_out == [fix_sales(0, 800, 80)]
+  expect not sheet.remove_till(0)
 }
 
 test "a surplus doesn't cancel an equal shortage" {

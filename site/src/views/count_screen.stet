@@ -2,6 +2,7 @@
 import icons { Icon }
 import widgets/dialog
 import widgets/tabs
+import widgets/toasts
 import ../day
 import ../sheet { max_tills }
 import ../till { Till }
@@ -80,12 +81,23 @@ fn add_till() {
 action remove_till(position: Size) {
   skip if running
 
+  if day.sheet.shares_a_correction(position) { return say_why_it_stays(position) }
   is_sure = await dialog.confirm(
     "Remove {till_name(position)}?",
-    detail: "Its count and its figures will be left off the deposit slip.",
+    detail: "Its count, figures, transfers and corrections will be left off the deposit slip.",
     accept: "Remove",
     is_destructive: true,
   )
 
-  if is_sure { day.remove_last_till(position) }
+  if is_sure and not day.remove_till(position) { say_why_it_stays(position) }
+}
+
+fn say_why_it_stays(position: Size) {
+  reason = if day.sheet.shares_a_correction(position) {
+    "while it shares a correction with another till. Take that back first, under Explain."
+  } else {
+    "now, because the tills have been changed in another tab."
+  }
+
+  toasts.show("{till_name(position)} can't be removed {reason}", kind: :warning, duration: 10s)
 }

@@ -1,5 +1,7 @@
-import test_tabs { css, open_tab }
-import ../page_helpers { enter, open_blank_form, open_till, shown }
+import test_tabs { BrowserTab, css, open_tab }
+import ../page_helpers {
+  accept_first, enter, open_blank_form, open_misfiled_day, open_step, open_till, shown,
+}
 
 with test_tabs
 
@@ -90,6 +92,47 @@ test "a transfer or a till is only removed once the clerk agrees" {
   tab.click("Remove Till 2")
   tab.click("Remove")
   expect shown(tab, ".till-picker strong") == ["Till 1"]
+}
+
+fn till_names(tab: BrowserTab) -> List<Text> { shown(tab, ".till-picker strong") }
+
+test "a till that was given a bag by a suggestion stays until that's taken back" {
+  tab = open_misfiled_day()
+  open_step(tab, "Explain")
+  accept_first(tab)
+  open_step(tab, "Count")
+  tab.click("Remove Till 2")
+  expect tab.has_text(css(".toasts"), "Till 2 can't be removed")
+  expect not tab.is_visible("Remove Till 2?") and till_names(tab) == ["Till 1", "Till 2"]
+
+  open_step(tab, "Explain")
+  tab.click("Take back")
+  open_step(tab, "Count")
+  tab.click("Remove Till 2")
+  tab.click("Remove")
+  open_step(tab, "Slip")
+  expect shown(tab, ".deposit dt")[3] == "Till 1, bag 41" and shown(tab, ".total dd") == ["R500.00"]
+  expect shown(tab, ".statement > *") == ["Unexplained surplus: R500.00"]
+  expect tab.count(css(".corrections")) == 0
+}
+
+test "a till isn't removed if another tab gives it a bag while the clerk is being asked" {
+  (tab, other) = (open_misfiled_day(), open_tab("/"))
+  tab.click("Remove Till 2")
+  open_step(other, "Explain")
+  accept_first(other)
+  tab.click("Remove")
+  expect tab.has_text(css(".toasts"), "Till 2 can't be removed")
+  expect shown(tab, ".verdict") == ["Balanced", "Balanced"]
+}
+
+test "a till isn't removed if another tab adds one after it while the clerk is being asked" {
+  (tab, other) = (open_misfiled_day(), open_tab("/"))
+  tab.click("Remove Till 2")
+  other.click("Add a till")
+  tab.click("Remove")
+  expect tab.has_text(css(".toasts"), "the tills have been changed in another tab")
+  expect till_names(tab) == ["Till 1", "Till 2", "Till 3"]
 }
 
 test "two tabs can count different drawers at once" {
