@@ -67,6 +67,18 @@ pub fn correction_text(correction: Correction) -> Text {
   correction.fixes.map(fix => "{till_name(fix.till)} – {edit_text(fix.change)}.").join(" ")
 }
 
+const changed_since = "Its figures have been changed again since."
+
+// An accepted correction stays on the record when the clerk enters its figures again, but it's not
+// passed off as what the tills now hold.
+pub fn record_text(correction: Correction, tills: [Till]) -> Text {
+  claim result.starts_with(correction_text(correction))
+  claim correction.is_in_force(tills) or result.ends_with(changed_since)
+
+  text = correction_text(correction)
+  if correction.is_in_force(tills) { text } else { "{text} {changed_since}" }
+}
+
 // What the clerk reads before saying yes to a suggestion.
 pub fn confirmation_text(suggestion: Correction) -> Text {
   claim every fix in suggestion.fixes {

@@ -3,6 +3,7 @@ import icons { Icon }
 import json
 import ../day
 import ../sheet { Sheet }
+import ../wording { correction_text, record_text }
 import ./standing { Standing }
 import ./suggestions { Decided, Suggestion }
 
@@ -25,7 +26,8 @@ pub view ExplainScreen() {
         <ul class="accepted">
           for row, correction in day.sheet.accepted key row {
             <Decided
-              correction={correction}
+              title={correction.cause.title}
+              text={record_text(correction, day.sheet.tills)}
               button="Take back"
               on.reverse={day.take_back(correction)}
             />
@@ -37,7 +39,8 @@ pub view ExplainScreen() {
         <ul class="ruled-out">
           for row, correction in day.sheet.ruled_out key row {
             <Decided
-              correction={correction}
+              title={correction.cause.title}
+              text={correction_text(correction)}
               button="Reconsider"
               on.reverse={day.reconsider(correction)}
             />

@@ -70,6 +70,8 @@ test "nothing changes when a suggestion is declined, escaped from or ruled out" 
   tab.click(css(".suggestion:first-of-type .ghost"))
   expect verdicts(tab) == as_entered and tab.count(css(".suggestion")) == 2
   expect shown(tab, ".ruled-out strong") == ["Transfer recorded against the wrong till"]
+  expect shown(tab, ".ruled-out small")
+    == ["Till 1 – Remove bag 4473, R2 000.00. Till 2 – Add bag 4473, R2 000.00."]
   tab.click("Reconsider")
   expect tab.count(css(".suggestion")) == 3
 }
@@ -140,6 +142,7 @@ test "a correction isn't taken back over a figure that has been entered again" {
   open_till(tab, 2)
   enter(tab, "Transfer 2", "1990")
   open_step(tab, "Explain")
+  expect tab.has_text(css(".accepted small"), "Its figures have been changed again since.")
   tab.click("Take back")
   expect tab.has_text(css(".toasts"), "That can't be taken back")
   expect verdicts(tab)[..2] == ["Balanced", "R10.00 short"]

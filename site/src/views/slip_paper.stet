@@ -6,7 +6,7 @@ import ../in_words { in_words }
 import ../money { difference_text, rand }
 import ../sheet { Sheet }
 import ../slip { Slip }
-import ../wording { bag_name, correction_text, date_text, status_text, till_name }
+import ../wording { bag_name, date_text, record_text, status_text, till_name }
 
 pub view SlipPaper(slip: Slip) {
   <article class="slip light" aria-label="Deposit slip">
@@ -31,7 +31,11 @@ pub view SlipPaper(slip: Slip) {
         <h3>"Corrections that the clerk accepted"</h3>
         <ul class="corrections">
           for row, correction in slip.sheet.accepted key row {
-            <li><strong>"{correction.cause.title}. "</strong> {correction_text(correction)}</li>
+            <li>
+              <strong>"{correction.cause.title}. "</strong> {record_text(
+                correction, slip.sheet.tills,
+              )}
+            </li>
           }
         </ul>
       </section>

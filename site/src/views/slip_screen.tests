@@ -1,5 +1,9 @@
+import json
 import test_tabs { BrowserTab, css, open_tab }
-import ../page_helpers { accept_first, enter, open_blank_form, open_step, shown }
+import time
+import ../example { example_day }
+import ../explain
+import ../page_helpers { accept_first, enter, open_blank_form, open_misfiled_day, open_step, shown }
 
 with test_tabs
 
@@ -66,6 +70,37 @@ test "a bag that's moved to another till is still banked, and only once" {
   expect shown(tab, ".deposit dt")[3..7]
     == ["Till 1, bag 4471", "Till 2, bag 4472", "Till 2, bag 4473", "Till 3, bag 4474"]
   expect shown(tab, ".deposit dd")[7..] == ["R9 500.00", "R22 430.30"]
+}
+
+test "the slip says so if a moved bag has since been removed by hand, until that's undone" {
+  move = "Transfer recorded against the wrong till. Till 1 – Remove bag 41, R500.00. Till 2 – Add bag 41, R500.00."
+  tab = open_misfiled_day()
+  open_step(tab, "Explain")
+  accept_first(tab)
+  open_step(tab, "Count")
+  tab.click("Remove transfer 1")
+  tab.click("Remove")
+  open_step(tab, "Slip")
+  expect shown(tab, ".corrections li") == ["{move} Its figures have been changed again since."]
+  expect shown(tab, ".statement > *") == ["Unexplained shortage: R500.00"]
+
+  tab.click("Undo")
+  expect shown(tab, ".corrections li") == [move]
+}
+
+// An earlier version of the page let the till be removed, so such a day may be in someone's
+// browser.
+test "a saved day whose correction has lost its till still opens, and its slip says so" {
+  var saved = example_day(time.Date.of(2027, 1, 8) else panic("that's a date"))
+  expect saved.accept(explain.suggestions(saved)[0])
+  saved.tills.truncate(1)
+
+  tab = open_tab("/")
+  tab.store(:unsent, "cash-up", json.encode(saved))
+  tab.reload()
+  open_step(tab, "Slip")
+  expect column(tab, "drawers", 2) == "Thandi"
+  expect tab.has_text(css(".corrections li"), "Its figures have been changed again since.")
 }
 
 test "a drawer that wasn't counted is stated as short, and as not counted" {

@@ -5,7 +5,7 @@ import ../correction { Correction }
 import ../day
 import ../money { Rand, difference_text }
 import ../till { Till }
-import ../wording { confirmation_text, correction_text, edit_text, how_to_check, till_name }
+import ../wording { confirmation_text, edit_text, how_to_check, till_name }
 
 pub view Suggestion(suggestion: Correction, tills: [Till]) {
   <li class="suggestion">
@@ -63,10 +63,10 @@ action ask_to_accept(suggestion: Correction) {
   if is_sure { day.accept(suggestion) }
 }
 
-pub view Decided(correction: Correction, button: Str, on.reverse) {
+pub view Decided(title: Str, text: Str, button: Str, on.reverse) {
   <li class="decided">
     <p>
-      <strong>{correction.cause.title}</strong> " " <small>{correction_text(correction)}</small>
+      <strong>{title}</strong> " " <small>{text}</small>
     </p>
     <button class="small" on.click={on.reverse()}>{button}</button>
   </li>
