@@ -25,6 +25,14 @@ claim before sheet.Sheet.accept(_, suggestion) {
 // No other code makes a correction's edits.
 claim never uses correction.Edit.apply except [sheet.Sheet.accept, sheet.Sheet.take_back]
 
+// Figures are only typed in on the Count screen.
+claim never uses day.change_till except [CountScreen, day.set_remark]
+
+// No entry or decision, on any screen, leaves a correction on the record without its tills.
+claim before day.undo_step(was, now) {
+  if was.has_each_corrected_till() { now.has_each_corrected_till() }
+}
+
 view Page() {
   <div class="app">
     <header class="masthead" id="top">

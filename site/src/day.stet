@@ -34,11 +34,18 @@ pub fn today() -> time.Date { locale.local_date(Clock.now()) else time.date(Cloc
 fn change<R: Owned>(make_change: pure fn(edit Sheet) -> R) -> R {
   (before, outcome) = @store.change(sheet => {
     unchanged = copy sheet
-    (unchanged, make_change(edit sheet))
+    answer = make_change(edit sheet)
+    (undo_step(unchanged, sheet), answer)
   })
 
-  if before != @sheet { @history.record(before) }
+  if before is some(earlier) { @history.record(earlier) }
   outcome
+}
+
+// What Undo should go back to, if anything changed. Every entry and decision passes through here,
+// so app.stet puts its rule about all of them on this call.
+fn undo_step(take was: Sheet, now: Sheet) -> Sheet? {
+  if was == now { none } else { was }
 }
 
 pub fn undo_change() {
@@ -118,13 +125,9 @@ pub fn take_back(correction: Correction) {
   }
 }
 
-pub fn rule_out(suggestion: Correction) {
-  change(sheet => if not sheet.ruled_out.has(suggestion) { sheet.ruled_out.push(suggestion) })
-}
+pub fn rule_out(suggestion: Correction) { change(sheet => sheet.rule_out(suggestion)) }
 
-pub fn reconsider(suggestion: Correction) {
-  change(sheet => sheet.ruled_out.retain(other => other != suggestion))
-}
+pub fn reconsider(suggestion: Correction) { change(sheet => sheet.reconsider(suggestion)) }
 
 pub fn set_float_target(target: float.Target) { change(sheet => sheet.plan.target = target) }
 

@@ -105,6 +105,31 @@ pub fn nothing_is_lost_by_accepting(sheet: Sheet, correction: Correction) -> Pro
   )
 }
 
+// Ruling a suggestion out, or thinking again, alters no figure.
+pub fn Sheet.rule_out(edit self, suggestion: Correction) {
+  claim identical(self, Sheet { ..old self, ruled_out: @ruled_out })
+  claim every other: Correction {
+    @ruled_out.has(other) == (other == suggestion or old @ruled_out.has(other))
+  }
+
+  if not @ruled_out.has(suggestion) { @ruled_out.push(suggestion) }
+}
+
+pub fn Sheet.reconsider(edit self, suggestion: Correction) {
+  claim identical(self, Sheet { ..old self, ruled_out: @ruled_out })
+  claim every other: Correction {
+    @ruled_out.has(other) == (other != suggestion and old @ruled_out.has(other))
+  }
+
+  @ruled_out.retain(other => other != suggestion)
+}
+
+pub spec fn Sheet.has_each_corrected_till(self) -> Bool {
+  every entry in @accepted {
+    every fix in entry.fixes { fix.till < @tills.size }
+  }
+}
+
 // Whether an accepted correction is between this till and another.
 pub fn Sheet.shares_a_correction(self, position: Size) -> Bool {
   claim result == any entry in @accepted {
