@@ -41,7 +41,7 @@ These are only tested:
 - A comma or a point can mark the cents. `1,234` could mean two things, so it's refused.
 - Bags in the safe go to the bank sealed. The slip lists them by amount, apart from the counted denominations.
 - Every till has the same float, of up to R20 000, and drawers don't swap coins. The form says which coins are running low.
-- A likely mistake may leave a little unexplained: up to R100, and a tenth of the difference, on one of its tills. A misfiled bag is also suggested if the till's other bags would account for the rest. Mistakes that are only possible have to match to the cent.
+- A likely mistake may leave a little unexplained: up to R100, and a tenth of the difference, on one of its tills. A misfiled bag is also suggested if one more of the till's bags, or all of them, would account for the rest. Mistakes that are only possible have to match to the cent.
 - A drawer that hasn't been counted gets no suggestions. The slip states it as short, and as not counted.
 - Tills are numbered in order, up to 99, and only the last can be removed. Its own corrections go with it. If it shares an accepted correction with another till, that has to be taken back first.
 - A figure can be entered again after a correction has changed it. The correction then can't be taken back, and the slip lists it as changed again since. That isn't noticed of a bag that a correction removed and the clerk adds again, which shows only in the till's difference.

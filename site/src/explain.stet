@@ -67,7 +67,10 @@ fn is_slight(left_over: Rand, difference: Rand) -> Bool {
 fn has_other_misfiled_bags(removal: Fix, tills: [Till]) -> Bool {
   :transfer(some(bag), _) = removal.change else return false
   till = tills[removal.till]
-  others = till.transfers.filter(other => other != bag).map(other => other.amount)
+
+  // Another bag may look just like this one, so only one entry is left out.
+  row = till.transfers.find(bag) else return false
+  others = till.transfers[..row] + till.transfers[row + 1..]
   is_slight(till.difference() - till.transferred(), till.difference())
-    or others.any(amount => is_slight(removal.left_over(tills) - amount, till.difference()))
+    or others.any(other => is_slight(removal.left_over(tills) - other.amount, till.difference()))
 }

@@ -125,6 +125,18 @@ test "a till whose bags are all misfiled has them found" {
   expect causes(sheet).has(:wrong_till)
 }
 
+test "two misfiled bags that look alike are found among a till's own" {
+  var sheet = true_day()
+  sheet.tills[1].transfers.extend([Transfer { amount: 500 }, Transfer { amount: 500 }])
+  sheet.tills[0].figures.sales += 1_000
+  for _ in 0..2 {
+    expect causes(sheet).first() == Cause.wrong_till
+    expect sheet.accept(suggestions(sheet)[0])
+  }
+
+  expect sheet.is_balanced()
+}
+
 test "a surplus and a shortage that merely match aren't set against each other" {
   var sheet = true_day()
   sheet.tills[0].figures.sales += 137
