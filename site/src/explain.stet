@@ -1,4 +1,5 @@
 // Decides which guesses are worth the clerk's time. The sheet is only read here.
+import ./cash { Cash }
 import ./correction { Correction, Fix }
 import ./guesses
 import ./money { Rand }
@@ -9,6 +10,16 @@ import ./till { Till }
 pub fn suggestions(sheet: Sheet) -> List<Correction> {
   claim every suggestion in result { suggestion.helps(sheet.tills) }
   claim every suggestion in result { not sheet.ruled_out.has(suggestion) }
+
+  // A drawer that hasn't been counted, or has no sales, is left alone.
+  claim every suggestion in result { is_about_finished_tills(suggestion, sheet.tills) }
+
+  // A mistake that's only possible has to match to the cent.
+  claim every suggestion in result {
+    if suggestion.cause.needs_exact_match {
+      every fix in suggestion.fixes { fix.left_over(sheet.tills) == 0 }
+    }
+  }
 
   // A difference only passes between tills with a bag or a figure that the clerk can go and check.
   claim every suggestion in result { suggestion.fixes.size == 1 or suggestion.is_exchange() }
@@ -28,9 +39,16 @@ pub fn suggestions(sheet: Sheet) -> List<Correction> {
   )
 }
 
+spec fn is_about_finished_tills(correction: Correction, tills: [Till]) -> Bool {
+  every fix in correction.fixes {
+    tills.get(fix.till) is some(till) and till.counted != Cash {} and till.figures.sales > 0
+  }
+}
+
 // A till that's only half entered is left out, since its difference means nothing yet.
 fn all_guesses(sheet: Sheet) -> List<Correction> {
   claim every guess in result { guess.fixes.size == 1 or guess.is_exchange() }
+  claim every guess in result { is_about_finished_tills(guess, sheet.tills) }
 
   var found = List<Correction>()
   for position, till in sheet.tills {

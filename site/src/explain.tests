@@ -1,7 +1,8 @@
-import ./cash { Cash }
+import ./cash { Count, Denomination }
 import ./correction { Cause }
 import ./helpers { cash_of, sheet_of }
-import ./till { Figures, Transfer }
+import ./money { Amount }
+import ./till { Figure, Figures, Transfer }
 
 // Two tills that balance. Each test makes a mistake in them, and expects to have it found.
 fn true_day() -> Sheet {
@@ -172,4 +173,122 @@ test "a misfiled bag of any size is found, and all that's suggested can be taken
     expect changed.accept(suggestion) and changed.take_back(suggestion)
     expect changed.tills.map(till => till.difference()) == [-amount, amount]
   }
+}
+
+// Whether accepting one of the suggestions would give the true figures back.
+fn can_restore(truth: Sheet, entered: Sheet) -> Bool {
+  suggestions(entered).any(suggestion => {
+    var changed = copy entered
+    changed.accept(suggestion) and changed.tills == truth.tills
+  })
+}
+
+test "any two neighbouring digits that are swapped in any figure are found" {
+  var truth = true_day()
+  truth.tills[0].figures = Figures {
+    opening_float: 1_203.45,
+    sales: 12_480.45,
+    card: 5_310.67,
+    cash_back: 652.13,
+    refunds: 84.90,
+    rounding: 3.65,
+  }
+
+  truth.tills[0].figures.sales += truth.tills[0].difference()
+  for figure in Figure.all {
+    digits = "{truth.tills[0].figures.get(figure).units}"
+    for at in 1..digits.size {
+      var typed = List.filled_by(digits.size, it => digits[it])
+      typed.swap(at - 1, at)
+      cents = typed.utf8()?.to_int() else panic("those are digits")
+      var entered = copy truth
+      entered.tills[0].figures.set(figure, Rand.units(cents))
+      expect entered == truth or can_restore(truth, entered)
+    }
+  }
+}
+
+fn recounted(sheet: Sheet, steps: [(Denomination, Int)]) -> Sheet {
+  var entered = copy sheet
+  edit counted = entered.tills[0].counted
+  for (slot, step) in steps { counted.set(slot, Count(counted.count(slot) + step)) }
+
+  entered
+}
+
+test "a slip in counting is found in any slot, whichever way it goes" {
+  counted = Cash { pieces: [2, 5, 8, 11, 14, 17, 20, 23, 26, 29, 32] }
+  truth = sheet_of([Till { figures: Figures { sales: counted.value() }, counted }])
+  for position, slot in Denomination.all {
+    for step in [-1, 1] { expect can_restore(truth, recounted(truth, [(slot, step)])) }
+
+    // Moving three pieces swaps the two counts.
+    next = Denomination.all.get(position + 1) else continue
+    for step in [-1, 1, 3] {
+      expect can_restore(truth, recounted(truth, [(slot, step), (next, -step)]))
+    }
+  }
+}
+
+// A bag from the second till is listed on the first. The first drawer is over besides, and the
+// second is short.
+fn is_move_suggested(amount: Amount, first_extra: Rand, second_loss: Rand) -> Bool {
+  var sheet = true_day()
+  sheet.tills[0].transfers.push(Transfer { bag: "99", amount })
+  sheet.tills[0].figures.sales -= first_extra
+  sheet.tills[1].figures.sales += amount + second_loss
+  causes(sheet).has(:wrong_till)
+}
+
+test "a likely mistake may leave up to R100, and a tenth of the difference, on one of its tills" {
+  expect is_move_suggested(9_000, 100, 700) and is_move_suggested(9_000, 700, 100)
+  expect not is_move_suggested(9_000, 100.01, 100.01)
+  expect is_move_suggested(450, 50, 50)
+  expect not is_move_suggested(450, 50.01, 50.01)
+}
+
+test "of two likely mistakes, the one that leaves less unexplained comes first" {
+  var sheet = true_day()
+  sheet.tills[0].transfers.push(Transfer { bag: "98", amount: 4_000 })
+  sheet.tills[0].figures.sales += 7
+  sheet.tills[1].figures.sales += 4_000
+  sheet.tills.push(true_day().tills[1])
+  sheet.tills[2].figures.card += 200
+  expect causes(sheet)[..2] == [:cash_back_twice, :wrong_till]
+}
+
+test "a suggestion is listed once, though it can be reached twice" {
+  var sheet = true_day()
+  sheet.tills[0].figures.card = 3_965
+  sheet.tills[1].figures.card = 5_310
+  expect causes(sheet).count(cause => cause == :swapped_totals) == 1
+
+  sheet = true_day()
+  sheet.tills[1].transfers.extend([Transfer { amount: 500 }, Transfer { amount: 500 }])
+  sheet.tills[0].figures.sales += 1_000
+  expect causes(sheet).count(cause => cause == :wrong_till) == 1
+}
+
+test "a float that was left out is taken to be the store's own" {
+  var truth = true_day()
+  truth.plan.target = 750
+  truth.tills[0].figures.opening_float = 750
+  truth.tills[0].figures.sales += 250
+  var entered = copy truth
+  entered.tills[0].figures.opening_float = 0
+  expect can_restore(truth, entered)
+}
+
+fn explains_shortage(cause: Cause, shortage: Amount) -> Bool {
+  var sheet = true_day()
+  sheet.tills[1].figures.sales += shortage
+  causes(sheet).has(cause)
+}
+
+test "a shortage isn't put down to more than R20 of rounding, or to a bag of less than R500" {
+  expect explains_shortage(:forgotten_rounding, 19.99)
+  expect not explains_shortage(:forgotten_rounding, 20.01)
+  expect explains_shortage(:unlisted_transfer, 500)
+  expect not explains_shortage(:unlisted_transfer, 400)
+  expect not explains_shortage(:unlisted_transfer, 550)
 }
