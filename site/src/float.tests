@@ -6,6 +6,19 @@ test "a full drawer gives the everyday mix, and banks its R200 notes" {
   expect Plan {}.choose(plenty).pieces == [0, 1, 4, 12, 20, 25, 40, 35, 24, 25, 30]
 }
 
+test "a full drawer gives the other mixes too" {
+  expect Plan { mix: :coins }.choose(plenty).pieces == [0, 0, 2, 10, 25, 45, 65, 60, 44, 45, 40]
+  expect Plan { mix: :payday }.choose(plenty).pieces == [0, 3, 6, 9, 11, 12, 15, 12, 10, 10, 10]
+}
+
+test "a denomination is running low once the drawer has under half of what the mix asks for" {
+  var counted = plenty
+  counted.set(:r2, 20)
+  expect Plan {}.scarce_in(counted).is_empty()
+  counted.set(:r2, 19)
+  expect Plan {}.scarce_in(counted) == [:r2]
+}
+
 test "each mix leans the way that its name says" {
   everyday = Plan {}.choose(plenty)
   expect Plan { mix: :coins }.choose(plenty).count(:r5) > everyday.count(:r5)
