@@ -33,6 +33,11 @@ claim before day.undo_step(was, now) {
   if was.has_each_corrected_till() { now.has_each_corrected_till() }
 }
 
+// A till is only removed, and a day only closed or reopened, after a yes.
+claim before day.remove_till { dialog.confirm returned true }
+claim before day.move_on { dialog.confirm returned true }
+claim before day.go_back_to { dialog.confirm returned true }
+
 view Page() {
   <div class="app">
     <header class="masthead" id="top">

@@ -17,7 +17,9 @@ pub fn at_one_till(till: Till, usual_float: Amount) -> List<Guess> {
 
 pub fn between(tills: [Till], first: Size, second: Size) -> List<Correction> {
   claim every guess in result { guess.is_exchange() }
-  claim every guess in result { every fix in guess.fixes { fix.till == first or fix.till == second } }
+  claim every guess in result {
+    every fix in guess.fixes { fix.till == first or fix.till == second }
+  }
 
   var found = List<Correction>()
   for transfer in tills[first].transfers {

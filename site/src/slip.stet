@@ -125,6 +125,10 @@ pub fn Slip.next_day(self) -> Sheet {
     till.expected() == @drawers[position].retained.value()
   }
 
+  // Nothing that was counted, banked or decided today is carried over.
+  claim result.accepted.is_empty() and result.ruled_out.is_empty()
+  claim every till in result.tills { till.counted == Cash {} and till.transfers.is_empty() }
+
   Sheet {
     date: @sheet.date.plus_days(1) else @sheet.date,
     heading: Heading { store: @sheet.heading.store, account: @sheet.heading.account },

@@ -135,6 +135,15 @@ test "a till isn't removed if another tab adds one after it while the clerk is b
   expect till_names(tab) == ["Till 1", "Till 2", "Till 3"]
 }
 
+test "removing a transfer doesn't take the next one, if another tab has removed it first" {
+  (tab, other) = (open_tab("/"), open_tab("/"))
+  tab.click("Remove transfer 1")
+  other.click("Remove transfer 1")
+  other.click("Remove")
+  tab.click("Remove")
+  expect tab.count(css(".transfer")) == 1 and tab.value("Bag number of transfer 1") == "4473"
+}
+
 test "two tabs can count different drawers at once" {
   (first, second) = (open_blank_form(), open_tab("/"))
   second.click("Add a till")

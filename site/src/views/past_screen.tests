@@ -97,6 +97,51 @@ test "a day that can't be stored stays open" {
   expect shown(tab, ".total dd") == ["R600.00"]
 }
 
+fn begin_reopening(tab: BrowserTab, date: Str) {
+  open_step(tab, "Past days")
+  expect becomes_true(5s, () => tab.is_visible(date))
+  tab.click(date)
+  tab.click("Reopen this day")
+}
+
+fn past_days(tab: BrowserTab) -> List<Text> {
+  tab.reload()
+  open_step(tab, "Past days")
+  expect becomes_true(5s, () => tab.count(css(".past-days .link")) > 0)
+  shown(tab, ".past-days .link")
+}
+
+test "a day isn't reopened if another tab closes the next one while the clerk is being asked" {
+  (tab, other) = (open_small_day(), open_tab("/"))
+  close_day(tab)
+  begin_reopening(tab, "28 February 2027")
+  close_day(other)
+  tab.click("Reopen")
+  expect tab.is_visible("2 March 2027")
+  expect past_days(tab) == ["1 March 2027", "28 February 2027"]
+}
+
+test "a day keeps its slip if it's reopened and the form can't be saved" {
+  tab = open_small_day()
+  close_day(tab)
+  begin_reopening(tab, "28 February 2027")
+  tab.set_storage_full(true)
+  tab.click("Reopen")
+  tab.set_storage_full(false)
+  expect past_days(tab) == ["28 February 2027"]
+}
+
+test "leaving the example keeps the store's own past days" {
+  tab = open_small_day()
+  close_day(tab)
+
+  // The example comes back when the saved form can't be read.
+  tab.store(:unsent, "cash-up", "damaged")
+  expect past_days(tab) == ["28 February 2027"]
+  tab.click("Start my own cash-up")
+  expect past_days(tab) == ["28 February 2027"]
+}
+
 test "a past day is listed with its whole deposit, and with its shortage and surplus apart" {
   tab = open_tab("/")
   close_day(tab)
