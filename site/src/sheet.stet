@@ -94,15 +94,19 @@ pub fn nothing_is_lost_by_accepting(sheet: Sheet, correction: Correction) -> Pro
   proof_only(
     is_taken_back
       and changed.accepted == sheet.accepted
-      and changed.tills.size == sheet.tills.size
-      and every position,
-    till in changed.tills {
-      was = sheet.tills[position]
-      till.counted == was.counted
-        and (every figure: Figure { till.figures.get(figure) == was.figures.get(figure) })
-        and every bag: Transfer { till.transfers.count_of(bag) == was.transfers.count_of(bag) }
-    },
+      and have_the_same_figures(changed.tills, sheet.tills)
   )
+}
+
+spec fn have_the_same_figures(tills: [Till], others: [Till]) -> Bool {
+  tills.size == others.size and every position, till in tills {
+    other = others[position]
+    till.counted == other.counted
+      and (every figure: Figure { till.figures.get(figure) == other.figures.get(figure) })
+      and every bag: Transfer {
+        till.transfers.count_of(bag) == other.transfers.count_of(bag)
+      }
+  }
 }
 
 // Ruling a suggestion out, or thinking again, alters no figure.

@@ -56,7 +56,6 @@ pub fn Slip.line(self, denomination: Denomination) -> Line {
   claim result.deposited >= 0 and result.retained >= 0
   claim result.amount == denomination.value * result.deposited
 
-  proof pieces_add_up(@drawers, denomination)
   deposited = @drawers.sum(drawer => drawer.deposited.count(denomination))
   Line {
     counted: @drawers.sum(drawer => drawer.till.counted.count(denomination)),
@@ -82,6 +81,7 @@ pub fn Slip.retained(self) -> Rand {
 pub fn Slip.from_drawers(self) -> Rand {
   claim result + @retained() == @counted()
 
+  // What's true of each drawer is true of them all, by taking away one drawer at a time.
   proof values_add_up(@drawers)
   @drawers.sum(drawer => drawer.deposited.value())
 }
@@ -138,15 +138,6 @@ pub fn Slip.next_day(self) -> Sheet {
     plan: @sheet.plan,
     is_example: @sheet.is_example,
   }
-}
-
-// What's true of each drawer is true of them all, by taking away one drawer at a time.
-proof fn pieces_add_up(drawers: [Drawer], denomination: Denomination) {
-  claim drawers.sum(it => it.deposited.count(denomination))
-      + drawers.sum(it => it.retained.count(denomination))
-    == drawers.sum(it => it.till.counted.count(denomination))
-
-  if drawers.size > 0 { pieces_add_up(drawers[..drawers.size - 1], denomination) }
 }
 
 proof fn values_add_up(drawers: [Drawer]) {
