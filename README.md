@@ -19,20 +19,45 @@ The first visit opens on an example day. Choose **Start my own cash-up** for a b
 
 ## Its rules
 
-**For every denomination, the deposit plus the cash retained equals what was counted.** This is proved for each drawer and for the slip's lines, and so is that neither part is negative. It's also proved that the total deposit is all the counted cash and safe bags, less the floats (`slip.stet`).
+A proof here is about calls that return. Those about the whole page (`app.stet`) also rest on Stet's experimental model of pages. No proof says what a screen draws, so page tests read the figures back.
 
-**A suggestion never alters a figure until the clerk accepts it.** Suggestions are found by a function that can only read the form. It's proved that the page accepts one only after a confirmation was answered yes, and that nothing else makes its edits but taking one back (`app.stet`). That the question describes the right suggestion is only tested. Redo can restore one that was accepted and then undone.
+**For every denomination, the deposit plus the cash retained equals what was counted.** These are proved (`slip.stet`):
 
-**One drawer's surplus never silently cancels another's shortage.** It's proved that shortages and surpluses are totalled apart, and that the day balances only if every drawer does. It's also proved that accepting a suggestion puts it on the day's record, brings each till that it changes nearer to balancing, leaves that till with the difference that was promised, and touches no other (`sheet.stet`).
+- It holds for each drawer and for the slip's lines, and neither part is negative.
+- The lines add up to the slip's totals for what was counted, what's retained, and notes and coins.
+- The total deposit is all the counted cash and safe bags, less the floats.
 
-**The float is exact whenever it can be.** It's proved that the float comes from the drawer's own pieces, is never over the amount asked for, and that no other choice of them comes closer (`float.stet`). It's proved too that the next day expects just that much in the drawer (`slip.stet`).
+A past day's slip is checked against the first of those whenever it's read from the browser.
+
+**Each shortage or surplus is the count less the expected cash.** It's proved that expected cash is the sum under "What the brief left open", with the signs that the form's table of figures gives, and that each note and coin is worth what its label says. So is that sales, refunds and transfers which are truly recorded never move a till's difference, while a loss moves it by just that much (`till.stet`, `cash.stet`).
+
+**A suggestion never alters a figure until the clerk accepts it.** Suggestions are found by a function that can only read the form. These are proved:
+
+- The page accepts a suggestion only after a yes to a question that describes that same suggestion. No other code makes a correction's edits, apart from taking one back (`app.stet`).
+- That question names each till, and each figure, count or bag that would change, with what it is and what it would become (`wording.stet`). How an amount, a bag's name or a till's number is spelled is only tested.
+- Accepting changes just those figures, as it says, and adds the correction to the record. Nothing else changes, except perhaps the order of a till's bags. Ruling one out changes no figure (`sheet.stet`).
+- Taking a correction back works just when it's on the record and the tills still hold what it put there, which is always so straight after accepting. It reverses those changes exactly, and takes that one entry off the record (`sheet.stet`).
+
+Redo can restore a correction that was accepted and then undone, without asking again. The compiler keeps the functions that enter typed figures to the Count screen, but a new function in `day.stet` could write one directly.
+
+**One drawer's surplus never silently cancels another's shortage.** These are proved:
+
+- Shortages and surpluses are totalled apart, and the day balances only if every drawer does (`sheet.stet`).
+- Accepting a suggestion brings each till that it changes nearer to balancing, by just what its edit is worth (`sheet.stet`).
+- A suggestion that involves two tills either moves one bag unchanged or swaps one figure (`explain.stet`). Accepting it, or taking it back, leaves the total deposit as it was (`slip.stet`).
+- A till that shares an accepted correction can't be removed. No entry or decision on any screen leaves a correction on the record without its tills (`sheet.stet`, `app.stet`). Undo, Redo and reopening are outside that proof, since they put back a whole earlier form.
+- The words for an accepted correction say so if the tills no longer hold what it put there (`wording.stet`). That the slip prints those words is only tested. This also marks a correction that lost its till in an earlier version of the page.
+
+**The float is exact whenever it can be.** It's proved that the float comes from the drawer's own pieces, is never over the amount asked for, and that no other choice of them comes closer (`float.stet`). It's proved too that the next day expects just that much in the drawer, and begins with no count, bags or corrections (`slip.stet`).
+
+It's also proved that a till is removed, or a day closed or reopened, only after a confirmation was answered yes. What those confirmations say isn't proved.
 
 These are only tested:
 
-- The sum that gives a drawer's expected cash, and the value of each note and coin. The proofs above take both as given.
-- Which mistakes are found, their order, and taking a correction back.
-- How closely a float follows its mix.
-- Reading what's typed, the total in words, saving, Undo, closing and reopening a day, and everything that the screens and the slip show.
+- That any mistake is found at all, which ones, their order, and how much a likely one may leave over. What's proved is that a half-entered till gets no suggestions, and that one which is only possible matches to the cent.
+- That one yes accepts its suggestion only once.
+- How closely a float follows its mix, and which coins are running low.
+- Reading what's typed, the total in words, saving, two tabs at once, Undo, filing and reopening a day, and everything that the screens and the slip show.
 
 ## What the brief left open
 
@@ -42,13 +67,13 @@ These are only tested:
 - Bags in the safe go to the bank sealed. The slip lists them by amount, apart from the counted denominations.
 - Every till has the same float, of up to R20 000, and drawers don't swap coins. The form says which coins are running low.
 - A likely mistake may leave a little unexplained: up to R100, and a tenth of the difference, on one of its tills. A misfiled bag is also suggested if one more of the till's bags, or all of them, would account for the rest. Mistakes that are only possible have to match to the cent.
-- A drawer that hasn't been counted gets no suggestions. The slip states it as short, and as not counted.
+- A till that has no count or no sales gets no suggestions. The slip states its difference, and which of those it lacks.
 - Tills are numbered in order, up to 99, and only the last can be removed. Its own corrections go with it. If it shares an accepted correction with another till, that has to be taken back first.
-- A figure can be entered again after a correction has changed it. The correction then can't be taken back, and the slip lists it as changed again since. That isn't noticed of a bag that a correction removed and the clerk adds again, which shows only in the till's difference.
+- A figure can be entered again after a correction has changed it. Until it's put back, the correction can't be taken back, and the slip lists it as changed again since. That isn't noticed of a bag that a correction removed and the clerk adds again, which shows only in the till's difference.
 - Only the latest closed day can be reopened.
 
 ## The code
 
-It's all in `site/src`. The rules have no state or views: `money`, `cash`, `typing`, `till`, `sheet`, `correction`, `guesses`, `explain`, `reach`, `float` and `slip`. `day` and `closed_days` hold what's saved, `app` is the frame, and `views/` has the screens.
+It's all in `site/src`. The rules have no state or views: `money`, `cash`, `typing`, `till`, `sheet`, `correction`, `guesses`, `explain`, `reach`, `float`, `slip` and `wording`. `day` and `closed_days` hold what's saved, `app` is the frame, and `views/` has the screens.
 
 The page uses Stet's look, tabs, dialog, toasts, tooltips, icons, undo and data_table. It leaves two parts that might have fitted. data_table's grid isn't used for the count, which is laid out as the drawer in front of the clerk and takes sums. widgets/shortcuts isn't used because Enter is the only key, and the focus is nearly always in a field.
