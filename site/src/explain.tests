@@ -99,6 +99,17 @@ test "two bags with their own numbers aren't taken for one" {
   expect causes(sheet).is_empty()
 }
 
+// The second drawer has really lost as much as is in the bag, which either till may have sent.
+test "a bag that's listed twice isn't moved to cover another drawer's loss" {
+  var sheet = true_day()
+  bag = copy sheet.tills[each(0, 1)].transfers[0]
+  sheet.tills[0].transfers.push(bag)
+  sheet.tills[1].figures.sales += bag.amount
+  expect causes(sheet) == [:entered_twice, :unlisted_transfer]
+  expect sheet.accept(suggestions(sheet)[0])
+  expect sheet.tills.map(till => till.difference()) == [0, -bag.amount]
+}
+
 test "a misfiled transfer is still found when both drawers are a few rand out" {
   var sheet = true_day()
   sheet.tills[0].transfers.push(sheet.tills[1].transfers.remove(0))
