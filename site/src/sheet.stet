@@ -50,6 +50,16 @@ pub fn Sheet.accept(edit self, correction: Correction) -> Bool {
       or @tills[position].difference().abs() < till.difference().abs()
   }
 
+  // A seal's number belongs to one bag, so no till is credited with a bag that's also listed
+  // somewhere else.
+  claim if result {
+    every fix in correction.fixes {
+      if fix.change is :transfer(_, some(given)) and not given.bag.is_empty() {
+        @tills.sum(till => till.transfers.count_of(given)) == 1
+      }
+    }
+  }
+
   if not correction.helps(@tills) { return false }
   correction.apply(edit @tills)
   @accepted.push(correction)
