@@ -3,7 +3,7 @@
 import json { Json }
 import ./cash { Cash }
 import ./money { Amount, Rand }
-import ./till { Figure, Till, Transfer, max_transfers }
+import ./till { Figure, Till, Transfer, max_transfers, times_listed }
 
 // The mistakes that the form looks for, with the likeliest first. `needs_exact_match` marks those
 // that could be made to fit almost any difference if they were allowed to leave a little over.
@@ -52,6 +52,12 @@ pub fn Edit.effect(self) -> Rand {
   }
 }
 
+// What the edit adds to the number of times that a till lists this bag.
+fn Edit.listings_added(self, bag: Transfer) -> Int {
+  :transfer(from, to) = self else return 0
+  (if to == bag { 1 } else { 0 }) - (if from == bag { 1 } else { 0 })
+}
+
 // Whether the edit is the whole difference between the two tills, apart from the order of the bags.
 pub spec fn Edit.turns(self, earlier: Till, later: Till) -> Bool {
   if later.cashier != earlier.cashier or later.remark != earlier.remark { return false }
@@ -81,6 +87,9 @@ pub fn Edit.apply(self, edit till: Till) {
   require @fits(till)
   claim @turns(old till, till)
   claim till.difference() == old till.difference() + @effect()
+  claim every bag: Transfer {
+    till.transfers.count_of(bag) == old till.transfers.count_of(bag) + @listings_added(bag)
+  }
 
   match self {
     :figure(figure, _, to) => till.figures.set(figure, to)
@@ -143,7 +152,16 @@ pub fn Correction.changes(self, position: Size) -> Bool { @fixes.any(fix => fix.
 
 pub fn Correction.fits(self, tills: [Till]) -> Bool { @fixes.all(fix => fix.fits(tills)) }
 
-pub fn Correction.helps(self, tills: [Till]) -> Bool { @fixes.all(fix => fix.helps(tills)) }
+pub fn Correction.helps(self, tills: [Till]) -> Bool {
+  @fixes.all(fix => fix.helps(tills) and not @would_repeat_a_bag(fix, tills))
+}
+
+// A drawer that's credited with a second entry for one bag only seems nearer to balancing.
+fn Correction.would_repeat_a_bag(self, fix: Fix, tills: [Till]) -> Bool {
+  :transfer(_, some(given)) = fix.change else return false
+  not given.bag.is_empty()
+    and times_listed(tills, given) + @fixes.sum(it => it.change.listings_added(given)) > 1
+}
 
 // Whether each fix has been made to its own till, and no other till has been touched.
 pub spec fn Correction.turns(self, earlier: [Till], later: [Till]) -> Bool {
@@ -160,6 +178,10 @@ pub fn Correction.apply(self, edit tills: List<Till>) {
   require @fits(tills)
   claim @turns(old tills, tills)
   claim every fix in @fixes { tills[fix.till].difference() == fix.left_over(old tills) }
+  claim every bag: Transfer {
+    times_listed(tills, bag)
+      == times_listed(old tills, bag) + @fixes.sum(fix => fix.change.listings_added(bag))
+  }
 
   @fixes[0].change.apply(edit tills[@fixes[0].till])
   if @fixes.get(1) is some(fix) { fix.change.apply(edit tills[fix.till]) }

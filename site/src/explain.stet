@@ -53,7 +53,7 @@ fn all_guesses(sheet: Sheet) -> List<Correction> {
   var found = List<Correction>()
   for position, till in sheet.tills {
     if not is_out(till) { continue }
-    for (cause, change) in guesses.at_one_till(till, sheet.plan.target) {
+    for (cause, change) in guesses.at_one_till(sheet.tills, position, sheet.plan.target) {
       found.push(Correction { cause, fixes: [Fix { till: position, change }] })
     }
 

@@ -50,6 +50,7 @@ test "mistakes with transfers are found" {
     amount: 1_500,
   }))
 
+  expect_found(:entered_twice, tills => tills[0].transfers.extend(true_day().tills[1].transfers))
   expect_found(:entered_twice, tills => tills[1].transfers.push(Transfer { amount: 1_500 }))
   expect_found(:entered_twice, tills => tills[1].transfers.insert(0, Transfer { amount: 1_500 }))
   expect_found(:swapped_digits, tills => tills[0].transfers[1].amount = 1_300)
@@ -96,6 +97,13 @@ test "a small shortage isn't put down to rounding if the sales had no odd cents"
 test "two bags with their own numbers aren't taken for one" {
   var sheet = true_day()
   sheet.tills[1].transfers.push(Transfer { bag: "44", amount: 1_500 })
+  expect causes(sheet).is_empty()
+}
+
+test "two tills' unnumbered bags of one amount aren't taken for one" {
+  var sheet = true_day()
+  sheet.tills[1].transfers[0].bag = ""
+  sheet.tills[0].transfers.push(Transfer { amount: 1_500 })
   expect causes(sheet).is_empty()
 }
 

@@ -3,16 +3,17 @@
 import ./cash { Cash, Count, Denomination }
 import ./correction { Cause, Correction, Edit, Fix }
 import ./money { Amount, Rand }
-import ./till { Figure, Till, Transfer }
+import ./till { Figure, Till, Transfer, times_listed }
 
 pub type Guess = (Cause, Edit)
 
 // `usual_float` is what a drawer normally begins the day with.
-pub fn at_one_till(till: Till, usual_float: Amount) -> List<Guess> {
+pub fn at_one_till(tills: [Till], position: Size, usual_float: Amount) -> List<Guess> {
+  till = tills[position]
   misread_totals(till, usual_float)
     + typing_slips(till)
     + counting_slips(till.counted)
-    + transfer_slips(till)
+    + transfer_slips(till, tills)
 }
 
 pub fn between(tills: [Till], first: Size, second: Size) -> List<Correction> {
@@ -130,9 +131,14 @@ fn moved(cash: Cash, from: Denomination, to: Denomination, pieces: Int) -> Cash?
 // Cash goes to the safe as a bundle of notes, in round hundreds.
 const smallest_transfer: Rand = 500
 
-fn transfer_slips(till: Till) -> List<Guess> {
+fn transfer_slips(till: Till, tills: [Till]) -> List<Guess> {
   var found = List<Guess>()
   for position, transfer in till.transfers {
+    // Only its number shows that a bag is also on another till's list.
+    if not transfer.bag.is_empty() and times_listed(tills, transfer) > 1 {
+      found.push((:entered_twice, :transfer(transfer, none)))
+    }
+
     for earlier in till.transfers[..position] {
       if not could_be_one_bag(earlier, transfer) { continue }
 

@@ -72,6 +72,12 @@ pub Till is Json
 
 pub fn Till.transferred(self) -> Rand { @transfers.sum(transfer => transfer.amount) }
 
+pub fn times_listed(tills: [Till], bag: Transfer) -> Int {
+  claim result == tills.sum(till => till.transfers.count_of(bag))
+
+  tills.sum(till => till.transfers.count(it => it == bag))
+}
+
 pub fn Till.expected(self) -> Rand {
   spec in_bags = @transfers.sum(bag => bag.amount)
 
