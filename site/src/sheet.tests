@@ -5,12 +5,16 @@ import ./till { Figures }
 
 const bag = Transfer { bag: "41", amount: 500 }
 
-const move_bag = Correction {
-  cause: :wrong_till,
-  fixes: [
-    Fix { till: 0, change: :transfer(bag, none) },
-    Fix { till: 1, change: :transfer(none, bag) },
-  ],
+const move_bag = move_of(bag)
+
+fn move_of(moved: Transfer) -> Correction {
+  Correction {
+    cause: :wrong_till,
+    fixes: [
+      Fix { till: 0, change: :transfer(moved, none) },
+      Fix { till: 1, change: :transfer(none, moved) },
+    ],
+  }
 }
 
 // The first till is R500 over and the second is R520 short.
@@ -58,6 +62,17 @@ test "a correction isn't taken back over a later entry, or from a till that has 
   expect not sheet.take_back(move_bag)
   sheet.tills.truncate(1)
   expect not sheet.take_back(move_bag)
+}
+
+test "taking a move back doesn't take a till's own bag in place of one that has been removed" {
+  var sheet = misfiled_day()
+  plain = Transfer { amount: 500 }
+  sheet.tills[0].transfers = [plain]
+  sheet.tills[1].transfers = [plain]
+  sheet.tills[1].figures.sales += 500
+  expect sheet.accept(move_of(plain))
+  sheet.tills[1].transfers.truncate(1)
+  expect not sheet.take_back(sheet.accepted[0])
 }
 
 test "neither till of a moved bag can be removed until the move is taken back" {

@@ -1,5 +1,7 @@
 import test_tabs { BrowserTab, css, open_tab }
-import ../page_helpers { accept_first, enter, open_blank_form, open_step, open_till, shown }
+import ../page_helpers {
+  accept_first, enter, open_blank_form, open_misfiled_day, open_step, open_till, shown,
+}
 
 with test_tabs
 
@@ -146,4 +148,23 @@ test "a correction isn't taken back over a figure that has been entered again" {
   tab.click("Take back")
   expect tab.has_text(css(".toasts"), "That can't be taken back")
   expect verdicts(tab)[..2] == ["Balanced", "R10.00 short"]
+}
+
+test "a moved bag that's added to its old till again marks the move, and isn't taken back twice" {
+  tab = open_misfiled_day()
+  open_step(tab, "Explain")
+  accept_first(tab)
+  open_step(tab, "Count")
+  open_till(tab, 1)
+  tab.click("Add a transfer")
+  enter(tab, "Bag number of transfer 1", "41")
+  enter(tab, "Transfer 1", "500")
+  open_step(tab, "Explain")
+  tab.click("Take back")
+  expect verdicts(tab) == ["R500.00 over", "Balanced"]
+  expect tab.has_text(css(".toasts"), "That can't be taken back")
+
+  tab.reload()
+  open_step(tab, "Slip")
+  expect tab.has_text(css(".corrections li"), "Its figures have been changed again since.")
 }
