@@ -108,6 +108,31 @@ pub fn nothing_is_lost_by_accepting(sheet: Sheet, correction: Correction) -> Pro
   )
 }
 
+// Whatever the clerk enters after accepting a correction, taking it back neither loses nor repeats
+// one of its bags. It's refused unless each would be listed as often as it was before.
+pub fn taking_back_restores_each_bag(
+  sheet: Sheet,
+  correction: Correction,
+  entered: Sheet,
+) -> ProofOnly<Bool> {
+  claim result
+
+  var changed = copy sheet
+  if not changed.accept(correction) { return proof_only(true) }
+  changed.tills = entered.tills
+  if not changed.take_back(copy changed.accepted[sheet.accepted.size]) { return proof_only(true) }
+  proof_only(
+    every fix in correction.fixes {
+      every bag: Transfer {
+        if fix.change is :transfer(from, to) and (from == bag or to == bag) {
+          changed.tills[fix.till].transfers.count_of(bag)
+            == sheet.tills[fix.till].transfers.count_of(bag)
+        }
+      }
+    }
+  )
+}
+
 spec fn have_the_same_figures(tills: [Till], others: [Till]) -> Bool {
   tills.size == others.size and every position, till in tills {
     other = others[position]
