@@ -52,6 +52,14 @@ pub fn Edit.effect(self) -> Rand {
   }
 }
 
+pub fn Edit.bags(self) -> List<Transfer> {
+  match self {
+    :transfer(some(from), some(to)) => [from, to]
+    :transfer(some(bag), none) | :transfer(none, some(bag)) => [bag]
+    else => []
+  }
+}
+
 // What the edit adds to the number of times that a till lists this bag.
 fn Edit.listings_added(self, bag: Transfer) -> Int {
   :transfer(from, to) = self else return 0
@@ -178,6 +186,13 @@ pub fn Correction.apply(self, edit tills: List<Till>) {
   require @fits(tills)
   claim @turns(old tills, tills)
   claim every fix in @fixes { tills[fix.till].difference() == fix.left_over(old tills) }
+  claim every position, till in tills {
+    every bag: Transfer {
+      till.transfers.count_of(bag)
+        == (old tills)[position].transfers.count_of(bag) + @listings_added(position, bag)
+    }
+  }
+
   claim every bag: Transfer {
     times_listed(tills, bag)
       == times_listed(old tills, bag) + @fixes.sum(fix => fix.change.listings_added(bag))
@@ -187,8 +202,13 @@ pub fn Correction.apply(self, edit tills: List<Till>) {
   if @fixes.get(1) is some(fix) { fix.change.apply(edit tills[fix.till]) }
 }
 
-// Whether the tills still hold what the correction put in them.
-pub fn Correction.is_in_force(self, tills: [Till]) -> Bool {
+// What the correction adds to the number of times that one till lists this bag.
+pub fn Correction.listings_added(self, position: Size, bag: Transfer) -> Int {
+  @fixes.sum(fix => if fix.till == position { fix.change.listings_added(bag) } else { 0 })
+}
+
+// Whether the tills have the figures and bags that the correction put in them.
+pub fn Correction.is_reversible(self, tills: [Till]) -> Bool {
   claim result == every fix in @fixes {
     tills.get(fix.till) is some(till) and match fix.change {
       :figure(figure, _, to) => till.figures.get(figure) == to

@@ -11,7 +11,7 @@ import ./example { example_day }
 import ./explain
 import ./float
 import ./money { Amount }
-import ./sheet { Heading, Sheet, max_tills }
+import ./sheet { Accepted, Heading, Sheet, max_tills }
 import ./slip { Slip }
 import ./till { Figure, Till, Transfer, max_transfers }
 
@@ -116,8 +116,8 @@ pub fn accept(suggestion: Correction) {
   }
 }
 
-pub fn take_back(correction: Correction) {
-  if not change(sheet => sheet.take_back(correction)) {
+pub fn take_back(entry: Accepted) {
+  if not change(sheet => sheet.take_back(entry)) {
     toasts.show(
       "That can't be taken back, because its figures have been changed again since.",
       kind: :warning,

@@ -189,7 +189,7 @@ test "a misfiled bag of any size is found, and all that's suggested can be taken
 
   for suggestion in suggestions(sheet) {
     var changed = copy sheet
-    expect changed.accept(suggestion) and changed.take_back(suggestion)
+    expect changed.accept(suggestion) and changed.take_back(changed.accepted[0])
     expect changed.tills.map(till => till.difference()) == [-amount, amount]
   }
 }

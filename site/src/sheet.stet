@@ -1,4 +1,5 @@
 // Everything that the clerk has entered and decided for one day.
+import format
 import json { Json }
 import time
 import ./correction { Correction }
@@ -12,18 +13,62 @@ pub const max_tills = 99
 pub data Heading { store: Text = "", account: Text = "", clerk: Text = "", seal: Text = "" }
 pub Heading is Json
 
+// How many times the clerk had entered a bag on a till's list.
+pub data Tally { till: Size, bag: Transfer, entries: Int }
+pub Tally is Json
+
+// A correction that's on the record. Bags can look alike, so only a tally of each one that it names
+// can show that one has since been added or removed by hand. Earlier versions saved no tallies.
+pub data Accepted { suggestion: format.Flat<Correction>, tallies: List<Tally> = [] }
+pub Accepted is Json
+
+pub fn Accepted.correction(self) -> read Correction { @suggestion.value }
+
 pub data Sheet {
   date: time.Date,
   heading: Heading = Heading {},
   tills: List<Till> = [Till {}],
   plan: float.Plan = float.Plan {},
   // The suggestions that the clerk has accepted, oldest first, and those that they've ruled out.
-  accepted: List<Correction> = [],
+  accepted: List<Accepted> = [],
   ruled_out: List<Correction> = [],
   is_example: Bool = false,
 } where 1 <= tills.size <= max_tills
 
 pub Sheet is Json
+
+// How many times the till would list the bag if no correction had been accepted. So only the
+// clerk's own entries change this.
+fn Sheet.entries_of(self, position: Size, bag: Transfer) -> Int {
+  claim result
+    == @tills[position].transfers.count_of(bag)
+      - @accepted.sum(it => it.correction().listings_added(position, bag))
+
+  @tills[position].transfers.count(it => it == bag)
+    - @accepted.sum(it => it.correction().listings_added(position, bag))
+}
+
+fn Sheet.matches(self, tally: Tally) -> Bool {
+  tally.till < @tills.size and @entries_of(tally.till, tally.bag) == tally.entries
+}
+
+fn Sheet.tallies_for(self, correction: Correction) -> List<Tally> {
+  require correction.fits(@tills)
+  claim every tally in result { @matches(tally) }
+  claim every fix in correction.fixes {
+    every bag in fix.change.bags() {
+      result.has(Tally { till: fix.till, bag, entries: @entries_of(fix.till, bag) })
+    }
+  }
+
+  correction.fixes.flat_map(fix => fix.change.bags()
+    .map(bag => Tally { till: fix.till, bag, entries: @entries_of(fix.till, bag) }))
+}
+
+// Whether the tills still hold what an accepted correction left in them.
+pub fn Sheet.is_in_force(self, entry: Accepted) -> Bool {
+  entry.correction().is_reversible(@tills) and entry.tallies.all(tally => @matches(tally))
+}
 
 // Returns false, and changes nothing, if the figures have moved on since it was suggested.
 pub fn Sheet.accept(edit self, correction: Correction) -> Bool {
@@ -34,9 +79,17 @@ pub fn Sheet.accept(edit self, correction: Correction) -> Bool {
   claim if result { correction.turns(old @tills, @tills) }
   claim identical(self, Sheet { ..old self, tills: @tills, accepted: @accepted })
 
+  claim every position in 0..@tills.size {
+    every bag: Transfer { @entries_of(position, bag) == old @entries_of(position, bag) }
+  }
+
   // It goes on the record, and it leaves each till with the difference that was promised.
   claim if result {
-    @accepted == old @accepted + [correction] and correction.is_in_force(@tills)
+    entry = @accepted[old @accepted.size]
+    @accepted == old @accepted + [entry]
+      and entry.correction() == correction
+      and entry.tallies == old @tallies_for(correction)
+      and @is_in_force(entry)
   }
 
   claim if result {
@@ -61,15 +114,18 @@ pub fn Sheet.accept(edit self, correction: Correction) -> Bool {
   }
 
   if not correction.helps(@tills) { return false }
+  entry = Accepted { suggestion: format.Flat(correction), tallies: @tallies_for(correction) }
   correction.apply(edit @tills)
-  @accepted.push(correction)
+  @accepted.push(entry)
   true
 }
 
 // Puts back the figures that a correction replaced. Returns false, and changes nothing, if they've
 // been changed again since.
-pub fn Sheet.take_back(edit self, correction: Correction) -> Bool {
-  claim result == (old @accepted.has(correction) and correction.is_in_force(old @tills))
+pub fn Sheet.take_back(edit self, entry: Accepted) -> Bool {
+  spec correction = entry.correction()
+
+  claim result == (old @accepted.has(entry) and old @is_in_force(entry))
   claim if not result { identical(self, old self) }
 
   // It's the exact reverse of accepting, so each till has its difference back.
@@ -81,14 +137,14 @@ pub fn Sheet.take_back(edit self, correction: Correction) -> Bool {
 
   // It comes off the record once, and the others stay.
   claim if result {
-    any position, entry in old @accepted {
-      entry == correction and @accepted == (old @accepted).without(position)
+    any position, other in old @accepted {
+      other == entry and @accepted == (old @accepted).without(position)
     }
   }
 
-  position = @accepted.find_last_where(it => it == correction) else return false
-  if not correction.is_in_force(@tills) { return false }
-  correction.reversed().apply(edit @tills)
+  position = @accepted.find_last_where(it => it == entry) else return false
+  if not @is_in_force(entry) { return false }
+  entry.correction().reversed().apply(edit @tills)
   _ = @accepted.remove(position)
   true
 }
@@ -100,7 +156,7 @@ pub fn nothing_is_lost_by_accepting(sheet: Sheet, correction: Correction) -> Pro
 
   var changed = copy sheet
   if not changed.accept(correction) { return proof_only(true) }
-  is_taken_back = changed.take_back(correction)
+  is_taken_back = changed.take_back(copy changed.accepted[sheet.accepted.size])
   proof_only(
     is_taken_back
       and changed.accepted == sheet.accepted
@@ -119,8 +175,24 @@ pub fn taking_back_restores_each_bag(
 
   var changed = copy sheet
   if not changed.accept(correction) { return proof_only(true) }
+  entry = copy changed.accepted[sheet.accepted.size]
+  prove entry.tallies == sheet.tallies_for(correction)
   changed.tills = entered.tills
-  if not changed.take_back(copy changed.accepted[sheet.accepted.size]) { return proof_only(true) }
+  spec before = changed
+  if not changed.take_back(entry) { return proof_only(true) }
+  prove every fix in correction.fixes {
+    every bag in fix.change.bags() {
+      before.entries_of(fix.till, bag) == sheet.entries_of(fix.till, bag)
+    }
+  }
+
+  prove every fix in correction.fixes {
+    every bag in fix.change.bags() {
+      before.tills[fix.till].transfers.count_of(bag)
+        == sheet.tills[fix.till].transfers.count_of(bag) + correction.listings_added(fix.till, bag)
+    }
+  }
+
   proof_only(
     every fix in correction.fixes {
       every bag: Transfer {
@@ -165,17 +237,18 @@ pub fn Sheet.reconsider(edit self, suggestion: Correction) {
 
 pub spec fn Sheet.has_each_corrected_till(self) -> Bool {
   every entry in @accepted {
-    every fix in entry.fixes { fix.till < @tills.size }
+    every fix in entry.correction().fixes { fix.till < @tills.size }
   }
 }
 
 // Whether an accepted correction is between this till and another.
 pub fn Sheet.shares_a_correction(self, position: Size) -> Bool {
   claim result == any entry in @accepted {
-    entry.fixes.any(fix => fix.till == position) and entry.fixes.any(fix => fix.till != position)
+    entry.correction().fixes.any(fix => fix.till == position)
+      and entry.correction().fixes.any(fix => fix.till != position)
   }
 
-  @accepted.any(it => it.fixes.size > 1 and it.changes(position))
+  @accepted.any(it => it.correction().fixes.size > 1 and it.correction().changes(position))
 }
 
 // Tills are known by their positions, so only the last can go, and its own corrections go with it.
@@ -194,17 +267,17 @@ pub fn Sheet.remove_till(edit self, position: Size) -> Bool {
 
   // No decision outlives its till, and no correction to a till that stays is dropped.
   claim if result {
-    @accepted == old @accepted.filter(entry => not entry.changes(position))
+    @accepted == old @accepted.filter(entry => not entry.correction().changes(position))
       and @ruled_out == old @ruled_out.filter(entry => not entry.changes(position))
   }
 
   claim every entry in old @accepted {
-    if entry.fixes.any(fix => fix.till != position) { @accepted.has(entry) }
+    if entry.correction().fixes.any(fix => fix.till != position) { @accepted.has(entry) }
   }
 
   if position == 0 or position != @tills.size - 1 or @shares_a_correction(position) { return false }
   @tills.truncate(position)
-  @accepted.retain(entry => not entry.changes(position))
+  @accepted.retain(entry => not entry.correction().changes(position))
   @ruled_out.retain(entry => not entry.changes(position))
   true
 }

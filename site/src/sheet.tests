@@ -1,3 +1,4 @@
+import json
 import ./correction { Fix }
 import ./helpers { cash_of, sheet_of }
 import ./money { Amount }
@@ -30,7 +31,7 @@ test "accepting a correction moves the transfer, and leaves the rest of the shor
   expect sheet.accept(move_bag)
   expect sheet.tills.map(till => till.transfers) == [[], [bag]]
   expect sheet.tills.map(till => till.difference()) == [0, -20]
-  expect sheet.accepted == [move_bag]
+  expect sheet.accepted.map(it => it.correction()) == [move_bag]
 }
 
 test "a correction can't be accepted twice, or once its figure has changed" {
@@ -50,18 +51,20 @@ test "a correction is refused if it would push a balanced till into surplus" {
 
 test "taking a correction back restores the day, and works only once" {
   var sheet = misfiled_day()
-  expect sheet.accept(move_bag) and sheet.take_back(move_bag)
+  expect sheet.accept(move_bag)
+  entry = copy sheet.accepted[0]
+  expect sheet.take_back(entry)
   expect sheet == misfiled_day()
-  expect not sheet.take_back(move_bag)
+  expect not sheet.take_back(entry)
 }
 
 test "a correction isn't taken back over a later entry, or from a till that has gone" {
   var sheet = misfiled_day()
   expect sheet.accept(move_bag)
   sheet.tills[1].transfers[0].amount = 520
-  expect not sheet.take_back(move_bag)
+  expect not sheet.take_back(sheet.accepted[0])
   sheet.tills.truncate(1)
-  expect not sheet.take_back(move_bag)
+  expect not sheet.take_back(sheet.accepted[0])
 }
 
 test "taking a move back doesn't take a till's own bag in place of one that has been removed" {
@@ -75,6 +78,33 @@ test "taking a move back doesn't take a till's own bag in place of one that has 
   expect not sheet.take_back(sheet.accepted[0])
 }
 
+test "a bag that's added again only holds up its correction until it's removed again" {
+  var sheet = misfiled_day()
+  expect sheet.accept(move_bag)
+  sheet.tills[0].transfers = [bag, Transfer { bag: "42", amount: 500 }]
+  expect not sheet.is_in_force(sheet.accepted[0])
+  _ = sheet.tills[0].transfers.remove(0)
+  expect sheet.take_back(sheet.accepted[0])
+}
+
+test "two moves of bags that look alike both stand, and are taken back in either order" {
+  var sheet = misfiled_day()
+  plain = Transfer { amount: 250 }
+  sheet.tills[0].transfers = [plain, plain]
+  entered = copy sheet
+  expect sheet.accept(move_of(plain)) and sheet.accept(move_of(plain))
+  expect sheet.accepted.all(it => sheet.is_in_force(it))
+  expect sheet.take_back(sheet.accepted[each(0, 1)]) and sheet.take_back(sheet.accepted[0])
+  expect sheet == entered
+}
+
+test "a correction that an earlier version saved, with no tallies, can still be taken back" {
+  var sheet = misfiled_day()
+  expect sheet.accept(move_bag)
+  sheet.accepted = [json.decode<Accepted>(json.encode(move_bag))]
+  expect sheet.take_back(sheet.accepted[0]) and sheet == misfiled_day()
+}
+
 test "neither till of a moved bag can be removed until the move is taken back" {
   for (from, to) in [(0, 1), (1, 0)] {
     var sheet = misfiled_day()
@@ -85,7 +115,7 @@ test "neither till of a moved bag can be removed until the move is taken back" {
     }
 
     expect sheet.accept(move) and not sheet.remove_till(1)
-    expect sheet.take_back(move) and sheet.remove_till(1)
+    expect sheet.take_back(sheet.accepted[0]) and sheet.remove_till(1)
   }
 }
 
@@ -98,7 +128,7 @@ test "a till's own corrections go with it, so a new till in its place doesn't in
   expect sheet.accept(fix_sales(0, 800, 1_300)) and sheet.accept(fix_sales(1, 620, 260))
   sheet.ruled_out = [move_bag, fix_sales(0, 800, 80)]
   expect sheet.remove_till(1)
-  expect sheet.accepted == [fix_sales(0, 800, 1_300)]
+  expect sheet.accepted.map(it => it.correction()) == [fix_sales(0, 800, 1_300)]
   expect sheet.ruled_out == [fix_sales(0, 800, 80)]
   expect not sheet.remove_till(0)
 }

@@ -3,6 +3,7 @@ import time
 import ./cash { Denomination }
 import ./correction { Cause, Correction, Edit }
 import ./money { rand }
+import ./sheet { Accepted, Sheet }
 import ./till { Till, Transfer }
 
 pub fn till_name(position: Size) -> Text { "Till {position + 1}" }
@@ -71,12 +72,12 @@ const changed_since = "Its figures have been changed again since."
 
 // An accepted correction stays on the record when the clerk enters its figures again, but it's not
 // passed off as what the tills now hold.
-pub fn record_text(correction: Correction, tills: [Till]) -> Text {
-  claim result.starts_with(correction_text(correction))
-  claim correction.is_in_force(tills) or result.ends_with(changed_since)
+pub fn record_text(entry: Accepted, sheet: Sheet) -> Text {
+  claim result.starts_with(correction_text(entry.correction()))
+  claim sheet.is_in_force(entry) or result.ends_with(changed_since)
 
-  text = correction_text(correction)
-  if correction.is_in_force(tills) { text } else { "{text} {changed_since}" }
+  text = correction_text(entry.correction())
+  if sheet.is_in_force(entry) { text } else { "{text} {changed_since}" }
 }
 
 // What the clerk reads before saying yes to a suggestion.

@@ -24,12 +24,12 @@ pub view ExplainScreen() {
       if not day.sheet.accepted.is_empty() {
         <h2>"Accepted"</h2>
         <ul class="accepted">
-          for row, correction in day.sheet.accepted key row {
+          for row, entry in day.sheet.accepted key row {
             <Decided
-              title={correction.cause.title}
-              text={record_text(correction, day.sheet.tills)}
+              title={entry.correction().cause.title}
+              text={record_text(entry, day.sheet)}
               button="Take back"
-              on.reverse={day.take_back(correction)}
+              on.reverse={day.take_back(entry)}
             />
           }
         </ul>

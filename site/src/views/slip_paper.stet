@@ -30,11 +30,10 @@ pub view SlipPaper(slip: Slip) {
       <section>
         <h3>"Corrections that the clerk accepted"</h3>
         <ul class="corrections">
-          for row, correction in slip.sheet.accepted key row {
+          for row, entry in slip.sheet.accepted key row {
             <li>
-              <strong>"{correction.cause.title}. "</strong> {record_text(
-                correction, slip.sheet.tills,
-              )}
+              <strong>"{entry.correction().cause.title}. "</strong>
+              {record_text(entry, slip.sheet)}
             </li>
           }
         </ul>
