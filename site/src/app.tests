@@ -36,6 +36,18 @@ test "Undo can't erase what another tab has entered" {
   expect first.is_disabled("Undo") and shown(first, ".verdict") == ["Balanced"]
 }
 
+// After a save fails, a tab stops hearing the others until it has saved again.
+test "Undo can't erase another tab's entry that this one never heard of" {
+  (first, second) = (open_blank_form(), open_tab("/"))
+  first.set_storage_full(true)
+  enter(first, "R50 notes", "4")
+  first.set_storage_full(false)
+  enter(second, "Sales", "200")
+  first.click("Undo")
+  second.reload()
+  expect second.value("Sales") == "200.00"
+}
+
 test "every screen fits a phone" {
   tab = open_tab("/")
   tab.resize(360, 740)

@@ -135,6 +135,17 @@ test "a till isn't removed if another tab adds one after it while the clerk is b
   expect till_names(tab) == ["Till 1", "Till 2", "Till 3"]
 }
 
+test "a till isn't removed if another tab enters its figures while the clerk is being asked" {
+  (tab, other) = (open_blank_form(), open_tab("/"))
+  tab.click("Add a till")
+  tab.click("Remove Till 2")
+  open_till(other, 2)
+  enter(other, "Sales", "600")
+  tab.click("Remove")
+  expect shown(tab, ".verdict") == ["Nothing entered", "Not counted yet"]
+  expect tab.has_text(css(".toasts"), "the tills have been changed in another tab")
+}
+
 test "removing a transfer doesn't take the next one, if another tab has removed it first" {
   (tab, other) = (open_tab("/"), open_tab("/"))
   tab.click("Remove transfer 1")
