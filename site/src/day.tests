@@ -1,0 +1,74 @@
+import json
+import test_tabs { BrowserTab, open_tab }
+import ./page_helpers { enter, open_step, open_till }
+
+with test_tabs
+
+// The controls that put a whole form, till, bag or heading in the place of the one that's showing.
+type Control =
+  | undo
+  | redo
+  | start_own
+  | remove_till
+  | remove_bag
+  | bag_number
+  | bag_amount
+  | heading
+  | close
+  | reopen
+
+fn operate(tab: BrowserTab, control: Control) {
+  match control {
+    :undo => tab.click("Undo")
+    :redo => tab.click("Redo")
+    :start_own => tab.click("Start my own cash-up")
+    :remove_till => {
+      open_till(tab, 4)
+      tab.click("Remove Till 4")
+      tab.click("Remove")
+    }
+    :remove_bag => tab.click("Remove transfer 1")
+    :bag_number => enter(tab, "Bag number of transfer 1", "7")
+    :bag_amount => enter(tab, "Transfer 1", "70")
+    :heading => {
+      open_step(tab, "Slip")
+      enter(tab, "Store", "Corner Shop")
+    }
+    :close => close_day(tab)
+    :reopen => {
+      open_step(tab, "Past days")
+      tab.click("1 March 2027")
+      tab.click("Reopen this day")
+      tab.click("Reopen")
+    }
+  }
+}
+
+fn close_day(tab: BrowserTab) {
+  open_step(tab, "Slip")
+  tab.click("Close the day…")
+  tab.click("Close the day")
+}
+
+fn saved_form(tab: BrowserTab) -> Sheet {
+  json.decode<Sheet>(tab.stored(:unsent, "cash-up") else panic("the form has been saved"))
+}
+
+test "no control in a tab that has fallen behind erases what another tab has saved" {
+  set_time_limit(120s)
+  control = each(Control.all)
+  tab = open_tab("/")
+  close_day(tab)
+  tab.click("Add a transfer")
+  enter(tab, "Sales", "10")
+  tab.click("Undo")
+
+  var newer = saved_form(tab)
+  newer.heading.seal = "A7"
+  newer.tills[0].transfers[0] = Transfer { bag: "88", amount: 800 }
+  newer.tills[3].figures.sales = 600
+  tab.store(:unsent, "cash-up", json.encode(newer), is_heard: false)
+
+  operate(tab, control)
+  expect saved_form(tab).tills == newer.tills and saved_form(tab).heading.seal == "A7"
+}
