@@ -112,7 +112,7 @@ view ExampleNotice() {
 }
 
 fn leave_example() {
-  day.start_blank()
+  if not day.start_blank(copy day.sheet) { return }
   closed_days.forget_examples()
   steps.go_to(:count)
 }

@@ -3,6 +3,7 @@ import page
 import storage
 import widgets/toasts
 import ./day
+import ./sheet { Sheet }
 import ./slip { Slip }
 
 // A key begins with a serial number, so the keys sort in the order of closing. Its random end keeps
@@ -27,10 +28,10 @@ pub fn close(slip: Slip) -> Bool {
 }
 
 // An earlier day stays closed, since the days after it began with its floats.
-pub fn reopen(filed_as: Str) {
+pub fn reopen(filed_as: Str, seen: Sheet) {
   if @latest != filed_as { return }
   slip = copy (@slips.get(filed_as) else return)
-  if day.go_back_to(slip.sheet) { @records.remove(filed_as) }
+  if day.go_back_to(slip.sheet, seen) { @records.remove(filed_as) }
 }
 
 pub fn forget_examples() {

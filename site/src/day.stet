@@ -48,19 +48,42 @@ fn undo_step(take was: Sheet, now: Sheet) -> Sheet? {
   if was == now { none } else { was }
 }
 
+// Puts another form in the place of the one that the clerk has seen. Returns false, and changes
+// nothing, if that's no longer the one that's saved. The slot's `set` would erase it regardless.
+fn replace_form(seen: Sheet, wanted: Sheet) -> Bool {
+  @store.change(sheet => {
+    is_current = sheet == seen
+    if is_current { sheet = wanted }
+    is_current
+  })
+}
+
+fn say_it_has_changed() {
+  toasts.show(
+    "Nothing was changed, because the form has been changed in another tab.",
+    kind: :warning,
+  )
+}
+
 pub fn undo_change() {
   var restored = copy @sheet
-  if @history.undo(edit restored) { @store.set(restored) }
+  if @history.undo(edit restored) and not replace_form(copy @sheet, restored) {
+    say_it_has_changed()
+  }
 }
 
 pub fn redo_change() {
   var restored = copy @sheet
-  if @history.redo(edit restored) { @store.set(restored) }
+  if @history.redo(edit restored) and not replace_form(copy @sheet, restored) {
+    say_it_has_changed()
+  }
 }
 
-pub fn start_blank() {
-  date = today()
-  change(sheet => sheet = Sheet { date })
+// Returns false if the form is no longer the one that was seen.
+pub fn start_blank(seen: Sheet) -> Bool {
+  has_started = replace_form(seen, Sheet { date: today() })
+  if has_started { @history.record(seen) } else { say_it_has_changed() }
+  has_started
 }
 
 // Another tab may have removed the till, and then there's nothing to change.
@@ -72,8 +95,10 @@ pub fn add_till() {
   change(sheet => if sheet.tills.size < max_tills { sheet.tills.push(Till {}) })
 }
 
-// Returns false if the till has to stay, or has already gone.
-pub fn remove_till(position: Size) -> Bool { change(sheet => sheet.remove_till(position)) }
+// Returns false if the till has to stay, or is no longer as it was seen.
+pub fn remove_till(position: Size, seen: Till) -> Bool {
+  change(sheet => sheet.tills.get(position) == seen and sheet.remove_till(position))
+}
 
 pub fn set_cashier(position: Size, name: Str) {
   change_till(position, till => till.cashier = name.trim())
@@ -93,8 +118,10 @@ pub fn add_transfer(position: Size) {
   })
 }
 
-pub fn set_transfer(position: Size, row: Size, transfer: Transfer) {
-  change_till(position, till => if row < till.transfers.size { till.transfers[row] = transfer })
+pub fn set_transfer(position: Size, row: Size, seen: Transfer, transfer: Transfer) {
+  change_till(position, till => if till.transfers.get(row) == seen {
+    till.transfers[row] = transfer
+  })
 }
 
 pub fn remove_transfer(position: Size, row: Size, transfer: Transfer) {
@@ -135,23 +162,20 @@ pub fn set_float_mix(mix: float.Mix) { change(sheet => sheet.plan.mix = mix) }
 
 pub fn set_date(date: time.Date) { change(sheet => sheet.date = date) }
 
-pub fn set_heading(heading: Heading) { change(sheet => sheet.heading = heading) }
+pub fn change_heading(make_change: pure fn(edit Heading)) {
+  change(sheet => make_change(edit sheet.heading))
+}
 
 // Begins the day after the slip's. Returns false if the form no longer matches the slip.
 pub fn move_on(slip: Slip) -> Bool {
-  has_moved = @store.change(sheet => {
-    is_current = sheet == slip.sheet
-    if is_current { sheet = slip.next_day() }
-    is_current
-  })
-
+  has_moved = replace_form(slip.sheet, slip.next_day())
   if has_moved { @history.clear() }
   has_moved
 }
 
-// Returns false if it couldn't be saved.
-pub fn go_back_to(earlier: Sheet) -> Bool {
-  @store.set(earlier)
+// Returns false if the form is no longer the one that was seen, or couldn't be saved.
+pub fn go_back_to(earlier: Sheet, seen: Sheet) -> Bool {
+  if not replace_form(seen, earlier) { return false }
   @history.clear()
   not @store.has_failed
 }

@@ -71,4 +71,8 @@ test "no control in a tab that has fallen behind erases what another tab has sav
 
   operate(tab, control)
   expect saved_form(tab).tills == newer.tills and saved_form(tab).heading.seal == "A7"
+
+  // Nor can Undo then go back to a form from before the tab caught up.
+  if tab.is_enabled("Undo") { tab.click("Undo") }
+  expect saved_form(tab) == newer
 }

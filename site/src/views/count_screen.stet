@@ -58,7 +58,7 @@ view TillForm(position: Size, till: Till) {
             "Count {till_name(position + 1)}"
           </button>
         } else if position > 0 {
-          <button class="ghost" on.click={remove_till(position)}>
+          <button class="ghost" on.click={remove_till(position, till)}>
             "Remove {till_name(position)}"
           </button>
         }
@@ -78,7 +78,7 @@ fn add_till() {
   count_till(@tills.size - 1)
 }
 
-action remove_till(position: Size) {
+action remove_till(position: Size, till: Till) {
   skip if running
 
   if day.sheet.shares_a_correction(position) { return say_why_it_stays(position) }
@@ -89,7 +89,7 @@ action remove_till(position: Size) {
     is_destructive: true,
   )
 
-  if is_sure and not day.remove_till(position) { say_why_it_stays(position) }
+  if is_sure and not day.remove_till(position, till) { say_why_it_stays(position) }
 }
 
 fn say_why_it_stays(position: Size) {

@@ -103,14 +103,15 @@ view PastSlip(filed_as: Str, slip: Slip, on.close) {
 action ask_to_reopen(filed_as: Text) {
   skip if running
 
+  seen = copy day.sheet
   is_sure = await dialog.confirm(
     "Reopen this day?",
-    detail: "It will replace the form for {date_text(day.sheet.date)}, and anything that has been entered there will be lost.",
+    detail: "It will replace the form for {date_text(seen.date)}, and anything that has been entered there will be lost.",
     accept: "Reopen",
     is_destructive: true,
   )
 
   if not is_sure { return }
-  closed_days.reopen(filed_as)
+  closed_days.reopen(filed_as, seen)
   steps.go_to(:count)
 }

@@ -44,31 +44,22 @@ view HeadingForm(heading: Heading) {
     }
     <label>
       "Store"
-      <input
-        value={heading.store}
-        on.change={day.set_heading(Heading { ..heading, store: value.trim() })}
-      />
+      <input value={heading.store} on.change={day.change_heading(it => it.store = value.trim())}/>
     </label>
     <label>
       "Bank account"
       <input
         value={heading.account}
-        on.change={day.set_heading(Heading { ..heading, account: value.trim() })}
+        on.change={day.change_heading(it => it.account = value.trim())}
       />
     </label>
     <label>
       "Deposit bag's seal"
-      <input
-        value={heading.seal}
-        on.change={day.set_heading(Heading { ..heading, seal: value.trim() })}
-      />
+      <input value={heading.seal} on.change={day.change_heading(it => it.seal = value.trim())}/>
     </label>
     <label>
       "Cash clerk"
-      <input
-        value={heading.clerk}
-        on.change={day.set_heading(Heading { ..heading, clerk: value.trim() })}
-      />
+      <input value={heading.clerk} on.change={day.change_heading(it => it.clerk = value.trim())}/>
     </label>
     <button class="primary" on.click={Window.print()}>
       <Icon name={icons.printer}/> "Print the slip"

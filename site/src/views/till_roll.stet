@@ -65,7 +65,10 @@ view Transfers(position: Size, transfers: [Transfer]) {
           placeholder="Number"
           autocomplete="off"
           value={transfer.bag}
-          on.change={day.set_transfer(position, row, Transfer { ..transfer, bag: value.trim() })}
+          on.change={day.set_transfer(position, row, transfer, Transfer {
+            ..transfer,
+            bag: value.trim(),
+          })}
           on.keydown.enter={Window.focus("transfer-{row}")}
         />
       </span>
@@ -81,7 +84,7 @@ view Transfers(position: Size, transfers: [Transfer]) {
         next="figure-{Figure.all.size}"
         label="Transfer {row + 1}"
         amount={transfer.amount}
-        on.enter={day.set_transfer(position, row, Transfer { ..transfer, amount: value })}
+        on.enter={day.set_transfer(position, row, transfer, Transfer { ..transfer, amount: value })}
       />
     </div>
   }
