@@ -131,6 +131,20 @@ test "a day keeps its slip if it's reopened and the form can't be saved" {
   expect past_days(tab) == ["28 February 2027"]
 }
 
+test "a reopening that can't be saved leaves the form as it was, so the day isn't filed twice" {
+  tab = open_small_day()
+  close_day(tab)
+  enter(tab, "R10 notes", "85")
+  begin_reopening(tab, "28 February 2027")
+  tab.set_storage_full(true)
+  tab.click("Reopen")
+  tab.set_storage_full(false)
+  close_day(tab)
+  expect past_days(tab) == ["1 March 2027", "28 February 2027"]
+  tab.click("1 March 2027")
+  expect shown(tab, ".deposit dd")[0] == "R850.00"
+}
+
 test "leaving the example keeps the store's own past days" {
   tab = open_small_day()
   close_day(tab)
