@@ -1,4 +1,4 @@
-import test_tabs { BrowserTab, becomes_true, css, open_tab }
+import test_tabs { BrowserTab, becomes_true, css, open_tab, wait }
 import ../page_helpers { enter, open_blank_form, open_step, shown }
 
 with test_tabs
@@ -143,6 +143,46 @@ test "a reopening that can't be saved leaves the form as it was, so the day isn'
   expect past_days(tab) == ["1 March 2027", "28 February 2027"]
   tab.click("1 March 2027")
   expect shown(tab, ".deposit dd")[0] == "R850.00"
+}
+
+// The form and the slips are saved apart, so closing or reopening can be left half done.
+type Mishap = full_disk | form_is_not_saved | tab_is_killed
+
+test "whatever goes wrong in closing or reopening, each day ends up filed just once" {
+  set_time_limit(120s)
+  (is_reopening, mishap) = (each(false, true), each(Mishap.all))
+  tab = open_tab("/")
+  enter(tab, "Cashier", "Lerato")
+  first_day = tab.stored(:unsent, "cash-up")
+  close_day(tab)
+  second_day = tab.stored(:unsent, "cash-up") else panic("closing saves the form")
+
+  // Once a save has failed, the form isn't saved over another tab's until the page is reloaded.
+  if mishap == :form_is_not_saved {
+    tab.set_storage_full(true)
+    enter(tab, "Sales", "10")
+    tab.set_storage_full(false)
+    tab.store(:unsent, "cash-up", second_day.replace("Protea", "Aloe"))
+  }
+
+  if is_reopening { begin_reopening(tab, "1 March 2027") } else { ask_to_close(tab) }
+  tab.set_storage_full(mishap == :full_disk)
+
+  // Killed half way, either one leaves the day both filed and on the form.
+  is_killed = mishap == :tab_is_killed
+  tab.click(
+    if not is_reopening { "Close the day" } else if is_killed { "Cancel" } else { "Reopen" }
+  )
+  wait(1s)
+  if is_killed {
+    tab.store(:unsent, "cash-up", if is_reopening { first_day } else { second_day })
+  }
+
+  tab.set_storage_full(false)
+  if mishap != :full_disk { tab.reload() }
+  while not tab.is_visible("3 March 2027") { close_day(tab) }
+
+  expect past_days(tab) == ["2 March 2027", "1 March 2027"]
 }
 
 test "leaving the example keeps the store's own past days" {
