@@ -20,7 +20,14 @@ pub fn close(slip: Slip) -> Bool {
   filed_as = "{@slips.size.zero_pad(6)}-{page.uuid()}"
   @records.set(filed_as, slip)
   await until @records.is_saved or @records.has_failed
-  if not @records.has_failed and day.move_on(slip) { return true }
+  if not @records.has_failed and day.move_on(slip) {
+    // A closing that was cut short may have filed this very form already.
+    for other_key, other in copy @slips {
+      if other_key != filed_as and other.sheet == slip.sheet { @records.remove(other_key) }
+    }
+
+    return true
+  }
 
   @records.remove(filed_as)
   toasts.show("The day wasn't closed. Check the slip, and try again.", kind: :warning)
@@ -28,10 +35,12 @@ pub fn close(slip: Slip) -> Bool {
 }
 
 // An earlier day stays closed, since the days after it began with its floats.
-pub fn reopen(filed_as: Str, seen: Sheet) {
-  if @latest != filed_as { return }
-  slip = copy (@slips.get(filed_as) else return)
-  if day.go_back_to(slip.sheet, seen) { @records.remove(filed_as) }
+pub fn reopen(filed_as: Str, seen: Sheet) -> Bool {
+  if @latest != filed_as { return false }
+  slip = copy (@slips.get(filed_as) else return false)
+  if not day.go_back_to(slip.sheet, seen) { return false }
+  @records.remove(filed_as)
+  true
 }
 
 pub fn forget_examples() {

@@ -166,16 +166,21 @@ pub fn change_heading(make_change: pure fn(edit Heading)) {
   change(sheet => make_change(edit sheet.heading))
 }
 
-// Begins the day after the slip's. Returns false if the form no longer matches the slip.
-pub fn move_on(slip: Slip) -> Bool {
-  has_moved = replace_form(slip.sheet, slip.next_day())
-  if has_moved { @history.clear() }
-  has_moved
-}
+pub fn move_on(slip: Slip) -> Bool { change_day(slip.sheet, slip.next_day()) }
 
-// Returns false if the form is no longer the one that was seen, or couldn't be saved.
-pub fn go_back_to(earlier: Sheet, seen: Sheet) -> Bool {
-  if not replace_form(seen, earlier) { return false }
+pub fn go_back_to(earlier: Sheet, seen: Sheet) -> Bool { change_day(seen, earlier) }
+
+// Returns false, with the form as it was, if that isn't the one that was seen or the new day can't
+// be saved.
+fn change_day(seen: Sheet, wanted: Sheet) -> Bool {
+  if not replace_form(seen, wanted) { return false }
+
+  // The slot keeps a change that it couldn't save, and would save it with the next entry.
+  if @store.has_failed {
+    _ = replace_form(wanted, seen)
+    return false
+  }
+
   @history.clear()
-  not @store.has_failed
+  true
 }

@@ -4,6 +4,7 @@ import icons { Icon }
 import time
 import extra/data_table
 import widgets/dialog
+import widgets/toasts
 import ../closed_days
 import ../day
 import ../money { Rand, rand }
@@ -112,6 +113,6 @@ action ask_to_reopen(filed_as: Text) {
   )
 
   if not is_sure { return }
-  closed_days.reopen(filed_as, seen)
-  steps.go_to(:count)
+  if closed_days.reopen(filed_as, seen) { return steps.go_to(:count) }
+  toasts.show("The day wasn't reopened, and the form is as it was.", kind: :warning)
 }

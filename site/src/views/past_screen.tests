@@ -58,6 +58,21 @@ test "the clerk is told what's unexplained or uncounted before closing, and can 
   expect tab.has_text(css("dialog"), "Till 1: Not counted yet.")
 }
 
+test "the clerk is told before a second slip is filed for one date" {
+  warning = "Past days already has a slip for this date"
+  tab = open_small_day()
+  close_day(tab)
+  ask_to_close(tab)
+  expect not tab.has_text(css("dialog"), warning)
+  tab.click("Cancel")
+  enter(tab, "Trading day", "2027-02-28")
+  ask_to_close(tab)
+  expect tab.has_text(css("dialog"), warning)
+  tab.click("Close the day")
+  expect becomes_true(5s, () => tab.is_visible("What's in the drawer"))
+  expect past_days(tab) == ["28 February 2027", "28 February 2027"]
+}
+
 test "only the latest day can be reopened, and it comes back as it was" {
   tab = open_small_day()
   close_day(tab)
@@ -138,6 +153,7 @@ test "a reopening that can't be saved leaves the form as it was, so the day isn'
   begin_reopening(tab, "28 February 2027")
   tab.set_storage_full(true)
   tab.click("Reopen")
+  expect tab.has_text(css(".toasts"), "The day wasn't reopened")
   tab.set_storage_full(false)
   close_day(tab)
   expect past_days(tab) == ["1 March 2027", "28 February 2027"]

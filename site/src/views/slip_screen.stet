@@ -85,5 +85,10 @@ fn loose_ends(sheet: Sheet) -> Text {
     if till.status() != :balanced { ends.push("{till_name(position)}: {status_text(till)}.") }
   }
 
-  if ends.is_empty() { "Every drawer balances." } else { ends.join("\n") }
+  if ends.is_empty() { ends.push("Every drawer balances.") }
+  if closed_days.slips.any((_, filed) => filed.sheet.date == sheet.date and filed.sheet != sheet) {
+    ends.push("Past days already has a slip for this date, and will have two.")
+  }
+
+  ends.join("\n")
 }
