@@ -201,6 +201,21 @@ test "whatever goes wrong in closing or reopening, each day ends up filed just o
   expect past_days(tab) == ["2 March 2027", "1 March 2027"]
 }
 
+test "slips that can't be read aren't passed over in silence, and don't upset the order" {
+  tab = open_small_day()
+  close_day(tab)
+  for key in ["000001-a", "000002-b"] { tab.store_file("closed days/{key}", "damaged".bytes) }
+
+  expect past_days(tab) == ["28 February 2027"]
+  expect tab.has_text(css(".past-days"), "2 closed days couldn't be read")
+  tab.click("28 February 2027")
+  expect not tab.is_visible("Reopen this day")
+
+  close_day(tab)
+  begin_reopening(tab, "1 March 2027")
+  expect tab.is_visible("Reopen this day?")
+}
+
 test "leaving the example keeps the store's own past days" {
   tab = open_small_day()
   close_day(tab)
