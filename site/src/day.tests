@@ -1,6 +1,6 @@
 import json
 import test_tabs { BrowserTab, open_tab }
-import ./page_helpers { enter, open_step, open_till }
+import ./page_helpers { ask_to_close, close_day, enter, open_step, open_till }
 
 with test_tabs
 
@@ -34,7 +34,10 @@ fn operate(tab: BrowserTab, control: Control) {
       open_step(tab, "Slip")
       enter(tab, "Store", "Corner Shop")
     }
-    :close => close_day(tab)
+    :close => {
+      ask_to_close(tab)
+      tab.click("Close the day")
+    }
     :reopen => {
       open_step(tab, "Past days")
       tab.click("1 March 2027")
@@ -42,12 +45,6 @@ fn operate(tab: BrowserTab, control: Control) {
       tab.click("Reopen")
     }
   }
-}
-
-fn close_day(tab: BrowserTab) {
-  open_step(tab, "Slip")
-  tab.click("Close the day…")
-  tab.click("Close the day")
 }
 
 fn saved_form(tab: BrowserTab) -> Sheet {

@@ -1,5 +1,5 @@
 // Steps and questions that the page tests share.
-import test_tabs { BrowserTab, css, open_tab, role }
+import test_tabs { BrowserTab, becomes_true, css, open_tab, role }
 
 pub fn open_blank_form() -> BrowserTab {
   tab = open_tab("/")
@@ -42,4 +42,15 @@ pub fn open_step(tab: BrowserTab, label: Str) { tab.click(role(:tab, label)) }
 pub fn accept_first(tab: BrowserTab) {
   tab.click(css(".suggestion:first-of-type .accept"))
   tab.click("Yes, make the change")
+}
+
+pub fn ask_to_close(tab: BrowserTab) {
+  open_step(tab, "Slip")
+  tab.click("Close the day…")
+}
+
+pub fn close_day(tab: BrowserTab) {
+  ask_to_close(tab)
+  tab.click("Close the day")
+  expect becomes_true(5s, () => tab.is_visible("What's in the drawer"))
 }

@@ -1,18 +1,7 @@
 import test_tabs { BrowserTab, becomes_true, css, open_tab, wait }
-import ../page_helpers { enter, open_blank_form, open_step, shown }
+import ../page_helpers { ask_to_close, close_day, enter, open_blank_form, open_step, shown }
 
 with test_tabs
-
-fn ask_to_close(tab: BrowserTab) {
-  open_step(tab, "Slip")
-  tab.click("Close the day…")
-}
-
-fn close_day(tab: BrowserTab) {
-  ask_to_close(tab)
-  tab.click("Close the day")
-  expect becomes_true(5s, () => tab.is_visible("What's in the drawer"))
-}
 
 // The drawer is R50 short, and can only make R850 of its R900 float.
 fn open_small_day() -> BrowserTab {
