@@ -12,12 +12,20 @@ live records = storage.records<Slip>("closed days")
 
 pub live slips = @records.all
 pub live is_loading = @records.is_loading
-pub live latest = @slips.keys().max()
+pub live unreadable = @records.unreadable
+
+// A slip that can't be read still has its place in the order.
+pub live latest = (@slips.keys() + @unreadable).max()
+live next_serial = (@latest.map(key => serial_of(key) + 1)) else 0
+
+fn serial_of(filed_as: Str) -> Int {
+  filed_as.cut('-').0.to_int() else panic("every key begins with a serial number")
+}
 
 // The form only moves on once the slip is safely stored, so a full disk can't lose a day.
 pub fn close(slip: Slip) -> Bool {
   await until not @records.is_loading
-  filed_as = "{@slips.size.zero_pad(6)}-{page.uuid()}"
+  filed_as = "{@next_serial.zero_pad(6)}-{page.uuid()}"
   @records.set(filed_as, slip)
   await until @records.is_saved or @records.has_failed
   if not @records.has_failed and day.move_on(slip) {

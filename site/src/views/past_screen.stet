@@ -43,6 +43,11 @@ view DayList(on.open: Text) {
 
   <section class="past-days panel">
     <h2>"Past days"</h2>
+    if not closed_days.unreadable.is_empty() {
+      <p class="alert danger" role="alert">
+        "{closed_days.unreadable.size.with_noun("closed day", "closed days")} couldn't be read from this browser, and can't be listed."
+      </p>
+    }
     <data_table.Table
       table={@table}
       label="Past days"
