@@ -223,6 +223,15 @@ test "a past day is listed with its whole deposit, and with its shortage and sur
   expect shown(tab, ".past-days tbody tr > *")[2..] == ["R22 430.30", "R2 193.70", "R2 000.00"]
 }
 
+test "days that were entered over the example and closed aren't deleted by one click" {
+  tab = open_tab("/")
+  enter(tab, "Sales", "4000")
+  close_day(tab)
+  tab.click("Start my own cash-up")
+  expect past_days(tab) == ["1 March 2027"]
+  expect tab.is_visible("2 March 2027")
+}
+
 test "example days don't stay among the store's own" {
   tab = open_tab("/")
   close_day(tab)
