@@ -7,6 +7,7 @@ import widgets/tooltips
 import ./closed_days
 import ./correction
 import ./day
+import ./example { example_day }
 import ./sheet
 import ./views/count_screen { CountScreen }
 import ./views/explain_screen { ExplainScreen }
@@ -37,6 +38,21 @@ claim before day.undo_step(was, now) {
 claim before day.remove_till { dialog.confirm returned true }
 claim before day.move_on { dialog.confirm returned true }
 claim before day.go_back_to { dialog.confirm returned true }
+
+// A filed slip is only deleted after a yes, and so is any form but the example as it came.
+claim before closed_days.discard { dialog.confirm returned true }
+
+claim before day.start_blank(seen) {
+  dialog.confirm returned true or seen == example_day(seen.date)
+}
+
+claim never uses day.replace_form except [
+  day.undo_change,
+  day.redo_change,
+  day.start_blank,
+  day.move_on,
+  day.go_back_to,
+]
 
 view Page() {
   <div class="app">

@@ -31,13 +31,13 @@ pub fn close(slip: Slip) -> Bool {
   if not @records.has_failed and day.move_on(slip) {
     // A closing that was cut short may have filed this very form already.
     for other_key, other in copy @slips {
-      if other_key != filed_as and other.sheet == slip.sheet { @records.remove(other_key) }
+      if other_key != filed_as and other.sheet == slip.sheet { discard(other_key) }
     }
 
     return true
   }
 
-  @records.remove(filed_as)
+  discard(filed_as)
   toasts.show("The day wasn't closed. Check the slip, and try again.", kind: :warning)
   false
 }
@@ -47,12 +47,15 @@ pub fn reopen(filed_as: Str, seen: Sheet) -> Bool {
   if @latest != filed_as { return false }
   slip = copy (@slips.get(filed_as) else return false)
   if not day.go_back_to(slip.sheet, seen) { return false }
-  @records.remove(filed_as)
+  discard(filed_as)
   true
 }
 
 pub fn forget_examples() {
   for filed_as, slip in copy @slips {
-    if slip.sheet.is_example { @records.remove(filed_as) }
+    if slip.sheet.is_example { discard(filed_as) }
   }
 }
+
+// Every slip that's deleted goes through here, so app.stet puts its rule on this call.
+fn discard(filed_as: Str) { @records.remove(filed_as) }
