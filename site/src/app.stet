@@ -127,8 +127,25 @@ view ExampleNotice() {
   </aside>
 }
 
-fn leave_example() {
-  if not day.start_blank(copy day.sheet) { return }
-  closed_days.forget_examples()
+// A clerk may have typed the store's own figures over the example, and even closed days that way.
+action leave_example() {
+  skip if running
+
+  seen = copy day.sheet
+  is_as_it_came = seen == example_day(seen.date) and not closed_days.has_examples
+  if is_as_it_came {
+    if not day.start_blank(seen) { return }
+  } else {
+    is_sure = await dialog.confirm(
+      "Clear the example?",
+      detail: "Whatever has been entered in it will be lost, and so will any days that were closed from it.",
+      accept: "Clear it",
+      is_destructive: true,
+    )
+
+    if not is_sure or not day.start_blank(seen) { return }
+    closed_days.forget_examples()
+  }
+
   steps.go_to(:count)
 }

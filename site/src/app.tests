@@ -14,6 +14,19 @@ test "the first visit shows an example day, which gives way to a blank form for 
   expect not tab.is_visible("This is an example day.")
 }
 
+test "an example that has been typed over is only cleared once the clerk agrees" {
+  tab = open_tab("/")
+  enter(tab, "Sales", "400")
+  tab.click("Start my own cash-up")
+  tab.click("Cancel")
+  expect tab.value("Sales") == "400.00"
+  tab.click("Start my own cash-up")
+  tab.click("Clear it")
+  expect shown(tab, ".verdict") == ["Nothing entered"]
+  tab.click("Undo")
+  expect tab.value("Sales") == "400.00"
+}
+
 test "Undo takes back one entry at a time, and Redo makes it again" {
   tab = open_blank_form()
   enter(tab, "R50 notes", "4")

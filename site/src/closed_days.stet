@@ -12,6 +12,7 @@ live records = storage.records<Slip>("closed days")
 
 pub live slips = @records.all
 pub live is_loading = @records.is_loading
+pub live has_examples = @slips.any((_, slip) => slip.sheet.is_example)
 pub live unreadable = @records.unreadable
 
 // A slip that can't be read still has its place in the order.

@@ -21,7 +21,10 @@ fn operate(tab: BrowserTab, control: Control) {
   match control {
     :undo => tab.click("Undo")
     :redo => tab.click("Redo")
-    :start_own => tab.click("Start my own cash-up")
+    :start_own => {
+      tab.click("Start my own cash-up")
+      tab.click("Clear it")
+    }
     :remove_till => {
       open_till(tab, 4)
       tab.click("Remove Till 4")

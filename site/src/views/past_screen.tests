@@ -212,7 +212,10 @@ test "leaving the example keeps the store's own past days" {
   // The example comes back when the saved form can't be read.
   tab.store(:unsent, "cash-up", "damaged")
   expect past_days(tab) == ["28 February 2027"]
+  open_step(tab, "Slip")
+  enter(tab, "Store", "Corner Shop")
   tab.click("Start my own cash-up")
+  tab.click("Clear it")
   expect past_days(tab) == ["28 February 2027"]
 }
 
@@ -228,6 +231,7 @@ test "days that were entered over the example and closed aren't deleted by one c
   enter(tab, "Sales", "4000")
   close_day(tab)
   tab.click("Start my own cash-up")
+  tab.click("Cancel")
   expect past_days(tab) == ["1 March 2027"]
   expect tab.is_visible("2 March 2027")
 }
@@ -238,6 +242,7 @@ test "example days don't stay among the store's own" {
   open_step(tab, "Past days")
   expect tab.count(css(".past-days .link")) == 1
   tab.click("Start my own cash-up")
+  tab.click("Clear it")
   open_step(tab, "Past days")
   expect tab.count(css(".past-days .link")) == 0
 }
