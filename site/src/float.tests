@@ -35,6 +35,12 @@ test "when the R5 coins run out, R10 notes take their place" {
   expect Plan {}.choose(counted).pieces == [0, 1, 4, 12, 30, 5, 40, 35, 24, 25, 30]
 }
 
+test "when the R100 notes run out, R50 notes take their place and no R200 is left as change" {
+  var counted = plenty
+  counted.set(:r100, 0)
+  expect Plan {}.choose(counted).pieces == [0, 0, 6, 12, 20, 25, 40, 35, 24, 25, 30]
+}
+
 test "a float that can't be made exactly is as close as it can be, and never more" {
   counted = cash_of([(:r200, 6), (:r50, 1), (:c20, 2)])
   expect Plan { target: 900 }.choose(counted) == cash_of([(:r200, 4), (:r50, 1), (:c20, 2)])
