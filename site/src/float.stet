@@ -45,6 +45,13 @@ pub fn Plan.choose(self, counted: Cash) -> Cash {
     if other.is_part_of(counted) and other.value() <= @target { other.value() <= result.value() }
   }
 
+  // An R200 note is no change for anything, so one stays only if the amount needs it.
+  claim every other: Cash {
+    if other.is_part_of(counted) and other.value() == result.value() {
+      result.count(:r200) <= other.count(:r200)
+    }
+  }
+
   piles = piles_of(counted)
   rows = reach.tabulate(piles, @target.units / 10)
   total = rows[piles.size].find_last_where(is_made => is_made) else panic("0 can always be made")
