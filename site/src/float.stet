@@ -35,8 +35,7 @@ pub fn Plan.scarce_in(self, counted: Cash) -> List<Denomination> {
 }
 
 // Makes the target exactly if any choice of the counted pieces does, and otherwise comes as close
-// as it can from below. It starts with the smallest coins. Where they run out, the next size up
-// makes good the lack, so large notes are the last resort.
+// as it can from below.
 pub fn Plan.choose(self, counted: Cash) -> Cash {
   claim never panics
   claim result.is_part_of(counted)
@@ -50,6 +49,34 @@ pub fn Plan.choose(self, counted: Cash) -> Cash {
     if other.is_part_of(counted) and other.value() == result.value() {
       result.count(:r200) <= other.count(:r200)
     }
+  }
+
+  closest = @follow_mix(counted)
+  var allowed = copy counted
+  allowed.set(:r200, 0)
+  fewest = (closest.value() - allowed.value()).units.ceil_div(Denomination.r200.value.units)
+  for notes in max(fewest, 0)..closest.count(:r200) {
+    invariant every it: Denomination { it == :r200 or allowed.count(it) == counted.count(it) }
+    invariant every other: Cash {
+      if other.is_part_of(counted) and other.count(:r200) < notes {
+        other.value() != closest.value()
+      }
+    }
+
+    allowed.set(:r200, notes)
+    kept = @follow_mix(allowed)
+    if kept.value() == closest.value() { return kept }
+  }
+
+  closest
+}
+
+// Starts with the smallest coins. Where they run out, the larger ones make good the lack.
+fn Plan.follow_mix(self, counted: Cash) -> Cash {
+  claim never panics
+  claim result.is_part_of(counted) and result.value() <= @target
+  claim every other: Cash {
+    if other.is_part_of(counted) and other.value() <= @target { other.value() <= result.value() }
   }
 
   piles = piles_of(counted)

@@ -41,6 +41,11 @@ test "when the R100 notes run out, R50 notes take their place and no R200 is lef
   expect Plan {}.choose(counted).pieces == [0, 0, 6, 12, 20, 25, 40, 35, 24, 25, 30]
 }
 
+test "R200 notes make up only what the smaller money can't" {
+  counted = cash_of([(:r200, 9), (:r20, 21), (:r10, 20)])
+  expect Plan {}.choose(counted) == cash_of([(:r200, 2), (:r20, 20), (:r10, 20)])
+}
+
 test "a float that can't be made exactly is as close as it can be, and never more" {
   counted = cash_of([(:r200, 6), (:r50, 1), (:c20, 2)])
   expect Plan { target: 900 }.choose(counted) == cash_of([(:r200, 4), (:r50, 1), (:c20, 2)])
