@@ -29,6 +29,9 @@ claim never uses correction.Edit.apply except [sheet.Sheet.accept, sheet.Sheet.t
 // Figures are only typed in on the Count screen.
 claim never uses day.change_till except [CountScreen, day.set_remark]
 
+// A new function that changes the form has to be added here, where it will be noticed.
+claim never uses day.change except [day.change_till, day.add_till, day.remove_till, day.accept, day.take_back, day.rule_out, day.reconsider, day.set_float_target, day.set_float_mix, day.set_date, day.change_heading]
+
 // No entry or decision, on any screen, leaves a correction on the record without its tills.
 claim before day.undo_step(was, now) {
   if was.has_each_corrected_till() { now.has_each_corrected_till() }

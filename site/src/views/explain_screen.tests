@@ -53,6 +53,20 @@ test "the question describes the suggestion that was chosen, and a yes accepts t
   expect verdicts(tab) == ["R2 000.00 over", "R2 000.00 short", "Balanced", "R13.70 short"]
 }
 
+test "one yes moves one bag, though a second like it could follow" {
+  tab = open_misfiled_day()
+  open_till(tab, 1)
+  enter(tab, "Bag number of transfer 1", "")
+  enter(tab, "Transfer 1", "250")
+  tab.click("Add a transfer")
+  enter(tab, "Transfer 2", "250")
+  open_step(tab, "Explain")
+  accept_first(tab)
+  expect verdicts(tab) == ["R250.00 over", "R250.00 short"]
+  accept_first(tab)
+  expect verdicts(tab) == ["Balanced", "Balanced"]
+}
+
 test "a yes goes to the suggestion that was asked about, though another tab has reordered the list" {
   (tab, other) = (open_example(), open_example())
   tab.click(css(".suggestion:nth-of-type(2) .accept"))
