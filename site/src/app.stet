@@ -30,7 +30,27 @@ claim never uses correction.Edit.apply except [sheet.Sheet.accept, sheet.Sheet.t
 claim never uses day.change_till except [CountScreen, day.set_remark]
 
 // A new function that changes the form has to be added here, where it will be noticed.
-claim never uses day.change except [day.change_till, day.add_till, day.remove_till, day.accept, day.take_back, day.rule_out, day.reconsider, day.set_float_target, day.set_float_mix, day.set_date, day.change_heading]
+claim never uses day.change except [
+  day.change_till,
+  day.add_till,
+  day.remove_till,
+  day.accept,
+  day.take_back,
+  day.rule_out,
+  day.reconsider,
+  day.set_float_target,
+  day.set_float_mix,
+  day.set_date,
+  day.change_heading,
+]
+
+claim never uses day.replace_form except [
+  day.undo_change,
+  day.redo_change,
+  day.start_blank,
+  day.move_on,
+  day.go_back_to,
+]
 
 // No entry or decision, on any screen, leaves a correction on the record without its tills.
 claim before day.undo_step(was, now) {
@@ -48,14 +68,6 @@ claim before closed_days.discard { dialog.confirm returned true }
 claim before day.start_blank(seen) {
   dialog.confirm returned true or seen == example_day(seen.date)
 }
-
-claim never uses day.replace_form except [
-  day.undo_change,
-  day.redo_change,
-  day.start_blank,
-  day.move_on,
-  day.go_back_to,
-]
 
 view Page() {
   <div class="app">

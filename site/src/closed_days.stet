@@ -17,7 +17,7 @@ pub live unreadable = @records.unreadable
 
 // A slip that can't be read still has its place in the order.
 pub live latest = (@slips.keys() + @unreadable).max()
-live next_serial = (@latest.map(key => serial_of(key) + 1)) else 0
+live next_serial = @latest.map(key => serial_of(key) + 1) else 0
 
 fn serial_of(filed_as: Str) -> Int {
   filed_as.cut('-').0.to_int() else panic("every key begins with a serial number")

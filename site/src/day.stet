@@ -81,9 +81,14 @@ pub fn redo_change() {
 
 // Returns false if the form is no longer the one that was seen.
 pub fn start_blank(seen: Sheet) -> Bool {
-  has_started = replace_form(seen, Sheet { date: today() })
-  if has_started { @history.record(seen) } else { say_it_has_changed() }
-  has_started
+  blank = Sheet { date: today() }
+  if not replace_form(seen, blank) {
+    say_it_has_changed()
+    return false
+  }
+
+  if undo_step(seen, blank) is some(earlier) { @history.record(earlier) }
+  true
 }
 
 // Another tab may have removed the till, and then there's nothing to change.

@@ -180,6 +180,8 @@ pub fn taking_back_restores_each_bag(
   changed.tills = entered.tills
   spec before = changed
   if not changed.take_back(entry) { return proof_only(true) }
+
+  // The tallies matched, so the bags were just as accepting had left them.
   prove every fix in correction.fixes {
     every bag in fix.change.bags() {
       before.entries_of(fix.till, bag) == sheet.entries_of(fix.till, bag)
