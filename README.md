@@ -8,9 +8,18 @@ It's written in Stet, whose pages are experimental. It has only been tried in Ch
     stet test
     stet prove
 
+## Questions for the owner
+
+- **Should a float be exact even if it then holds no change?** It's exact whenever it can be. So a drawer with five R200 notes and R100 in small money leaves the five notes and banks every coin, with a warning to get change. It could instead leave R900 that includes the small money.
+- **Is a bag's number always its own?** Two entries with the same number and amount are taken to be one bag, even at different tills. That only affects suggestions: if both tills balance, the slip banks both entries and says nothing. It could warn, or refuse to close.
+- **Should numbering a bag count as changing its correction?** If the clerk accepts "Transfer not written down" and then types the bag's number, the slip says that its figures have been changed since. The number could be ignored there.
+- **Should Redo ask again?** It restores a correction that was accepted and then undone, with no second question.
+- **May one date have two slips?** It may, and the clerk is told before closing. It could be refused.
+- **Should removing a till take back the corrections that it shares?** It's refused until the clerk has taken them back.
+
 ## Using it
 
-The first visit opens on an example day. Choose **Start my own cash-up** for a blank form.
+The first visit opens on an example day. Choose **Start my own cash-up** for a blank form. That asks first if anything has been entered in the example, since it's cleared along with any days closed from it.
 
 1. **Count** each drawer, and enter its float, sales, card total, cash back, refunds, rounding and transfers to the safe. Enter moves to the next field, and a number can be a sum such as `20+20+7`.
 2. **Explain.** The form knows thirteen kinds of mistake, such as a transfer on the wrong till, cash back that's also in the card total, or two swapped digits. Each suggestion shows what it would change and how to check it. Accept it or rule it out. Both can be reversed.
@@ -27,7 +36,7 @@ A proof here is about calls that return. Those about the whole page (`app.stet`)
 - The lines add up to the slip's totals for what was counted, what's retained, and notes and coins.
 - The total deposit is all the counted cash and safe bags, less the floats.
 
-A past day's slip is checked against the first of those whenever it's read from the browser.
+A past day's slip is checked against the first of those whenever it's read from the browser. **Past days** says how many slips couldn't be read.
 
 **Each shortage or surplus is the count less the expected cash.** It's proved that expected cash is the sum under "What the brief left open", with the signs that the form's table of figures gives, and that each note and coin is worth what its label says. So is that sales, refunds and transfers which are truly recorded never move a till's difference, while a loss moves it by just that much (`till.stet`, `cash.stet`).
 
@@ -36,28 +45,29 @@ A past day's slip is checked against the first of those whenever it's read from 
 - The page accepts a suggestion only after a yes to a question that describes that same suggestion. No other code makes a correction's edits, apart from taking one back (`app.stet`).
 - That question names each till, and each figure, count or bag that would change, with what it is and what it would become (`wording.stet`). How an amount, a bag's name or a till's number is spelled is only tested.
 - Accepting changes just those figures, as it says, and adds the correction to the record. Nothing else changes, except perhaps the order of a till's bags. Ruling one out changes no figure (`sheet.stet`).
-- Taking a correction back works just when it's on the record and the tills still hold what it put there, which is always so straight after accepting. It reverses those changes exactly, and takes that one entry off the record (`sheet.stet`).
+- Taking a correction back works just when it's on the record and the tills still hold what it put there, which is always so straight after accepting. It reverses those changes exactly, and takes that one entry off the record. Whatever was typed after accepting it, each of its bags is then on that till's list as often as it was before (`sheet.stet`).
 
-Redo can restore a correction that was accepted and then undone, without asking again. The compiler keeps the functions that enter typed figures to the Count screen, but a new function in `day.stet` could write one directly.
+The compiler keeps the functions that enter typed figures to the Count screen, and `app.stet` lists those that may change the form at all. A claim can't name the browser's storage, so new code in `day.stet` or `closed_days.stet` that went straight to it would get round these claims.
 
 **One drawer's surplus never silently cancels another's shortage.** These are proved:
 
 - Shortages and surpluses are totalled apart, and the day balances only if every drawer does (`sheet.stet`).
 - Accepting a suggestion brings each till that it changes nearer to balancing, by just what its edit is worth (`sheet.stet`).
 - A suggestion that involves two tills either moves one bag unchanged or swaps one figure (`explain.stet`). Accepting it, or taking it back, leaves the total deposit as it was (`slip.stet`).
+- No correction gives a till a numbered bag that's also listed somewhere else with that amount (`sheet.stet`). Bags with no number can't be told apart, so that leaves them out.
 - A till that shares an accepted correction can't be removed. No entry or decision on any screen leaves a correction on the record without its tills (`sheet.stet`, `app.stet`). Undo, Redo and reopening are outside that proof, since they put back a whole earlier form.
 - The words for an accepted correction say so if the tills no longer hold what it put there (`wording.stet`). That the slip prints those words is only tested. This also marks a correction that lost its till in an earlier version of the page.
 
-**The float is exact whenever it can be.** It's proved that the float comes from the drawer's own pieces, is never over the amount asked for, and that no other choice of them comes closer (`float.stet`). It's proved too that the next day expects just that much in the drawer, and begins with no count, bags or corrections (`slip.stet`).
+**The float is exact whenever it can be.** It's proved that the float comes from the drawer's own pieces, is never over the amount asked for, that no other choice of them comes closer, and that none of the same amount has fewer R200 notes (`float.stet`). It's proved too that the next day expects just that much in the drawer, and begins with no count, bags or corrections (`slip.stet`).
 
-It's also proved that a till is removed, or a day closed or reopened, only after a confirmation was answered yes. What those confirmations say isn't proved.
+It's also proved that a till is removed, a day closed or reopened, a slip deleted or a changed example cleared only after a confirmation was answered yes. Undo and Redo don't ask. What those confirmations say isn't proved.
 
 These are only tested:
 
 - That any mistake is found at all, which ones, their order, and how much a likely one may leave over. What's proved is that a half-entered till gets no suggestions, and that one which is only possible matches to the cent.
 - That one yes accepts its suggestion only once.
 - How closely a float follows its mix, and which coins are running low.
-- Reading what's typed, the total in words, saving, two tabs at once, Undo, filing and reopening a day, and everything that the screens and the slip show.
+- Reading what's typed, the total in words, saving, that one tab doesn't erase another's work, Undo, that closing and reopening file each day once and in order, and everything that the screens and the slip show.
 
 ## What the brief left open
 
@@ -69,8 +79,9 @@ These are only tested:
 - A likely mistake may leave a little unexplained: up to R100, and a tenth of the difference, on one of its tills. A misfiled bag is also suggested if one more of the till's bags, or all of them, would account for the rest. Mistakes that are only possible have to match to the cent.
 - A till that has no count or no sales gets no suggestions. The slip states its difference, and which of those it lacks.
 - Tills are numbered in order, up to 99, and only the last can be removed. Its own corrections go with it. If it shares an accepted correction with another till, that has to be taken back first.
-- A figure can be entered again after a correction has changed it. Until it's put back, the correction can't be taken back, and the slip lists it as changed again since. That isn't noticed of a bag that a correction removed and the clerk adds again, which shows only in the till's difference.
-- Only the latest closed day can be reopened.
+- A figure can be entered again after a correction has changed it. Until it's put back, the correction can't be taken back, and the slip lists it as changed again since. The same goes for adding or removing a bag just like one of the correction's, unless it was accepted in a version of the page that kept no tally of them.
+- Only the latest closed day can be reopened, and not if its slip can't be read.
+- A field is saved at Enter, or when the cursor leaves it. Until then, a reload loses what's in it.
 
 ## The code
 
