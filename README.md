@@ -54,7 +54,7 @@ The compiler keeps the functions that enter typed figures to the Count screen, a
 - Shortages and surpluses are totalled apart, and the day balances only if every drawer does (`sheet.stet`).
 - Accepting a suggestion brings each till that it changes nearer to balancing, by just what its edit is worth (`sheet.stet`).
 - A suggestion that involves two tills either moves one bag unchanged or swaps one figure (`explain.stet`). Accepting it, or taking it back, leaves the total deposit as it was (`slip.stet`).
-- No correction gives a till a numbered bag that's also listed somewhere else with that amount (`sheet.stet`). Bags with no number can't be told apart, so that leaves them out.
+- Accepting never gives a till a numbered bag that's also listed somewhere else with that amount (`sheet.stet`). Bags with no number can't be told apart, so that leaves them out.
 - A till that shares an accepted correction can't be removed. No entry or decision on any screen leaves a correction on the record without its tills (`sheet.stet`, `app.stet`). Undo, Redo and reopening are outside that proof, since they put back a whole earlier form.
 - The words for an accepted correction say so if the tills no longer hold what it put there (`wording.stet`). That the slip prints those words is only tested. This also marks a correction that lost its till in an earlier version of the page.
 
