@@ -13,9 +13,6 @@ It's written in Stet, whose pages are experimental. It has only been tried in Ch
 - **Should a float be exact even if it then holds no change?** It's exact whenever it can be. So a drawer with five R200 notes and R100 in small money leaves the five notes and banks every coin, with a warning to get change. It could instead leave R900 that includes the small money.
 - **Is a bag's number always its own?** Two entries with the same number and amount are taken to be one bag, even at different tills. That only affects suggestions: if both tills balance, the slip banks both entries and says nothing. It could warn, or refuse to close.
 - **Should numbering a bag count as changing its correction?** If the clerk accepts "Transfer not written down" and then types the bag's number, the slip says that its figures have been changed since. The number could be ignored there.
-- **Should Redo ask again?** It restores a correction that was accepted and then undone, with no second question.
-- **May one date have two slips?** It may, and the clerk is told before closing. It could be refused.
-- **Should removing a till take back the corrections that it shares?** It's refused until the clerk has taken them back.
 
 ## Using it
 
@@ -78,8 +75,10 @@ These are only tested:
 - Every till has the same float, of up to R20 000, and drawers don't swap coins. The form says which coins are running low.
 - A likely mistake may leave a little unexplained: up to R100, and a tenth of the difference, on one of its tills. A misfiled bag is also suggested if one more of the till's bags, or all of them, would account for the rest. Mistakes that are only possible have to match to the cent.
 - A till that has no count or no sales gets no suggestions. The slip states its difference, and which of those it lacks.
-- Tills are numbered in order, up to 99, and only the last can be removed. Its own corrections go with it. If it shares an accepted correction with another till, that has to be taken back first.
+- Tills are numbered in order, up to 99, and only the last can be removed. Its own corrections go with it. A till that shares an accepted correction with another can't be removed until that's taken back.
 - A figure can be entered again after a correction has changed it. Until it's put back, the correction can't be taken back, and the slip lists it as changed again since. The same goes for adding or removing a bag just like one of the correction's, unless it was accepted in a version of the page that kept no tally of them.
+- Redo restores a correction that was accepted and then undone, without asking again.
+- A date may have two slips. The clerk is warned before closing the second.
 - Only the latest closed day can be reopened, and not if its slip can't be read.
 - A field is saved at Enter, or when the cursor leaves it. Until then, a reload loses what's in it.
 
