@@ -52,6 +52,26 @@ test "a float that can't be made exactly is as close as it can be, and never mor
   expect Plan { target: 100.05 }.choose(plenty).value() == 100
 }
 
+test "a float falls short sooner than bank the change that it's low on" {
+  fives = Cash { pieces: [5, 0, 0, 2, 3, 4, 3, 4, 0, 0, 0] }
+  expect Plan {}.choose(fives).pieces == [4, 0, 0, 2, 3, 4, 3, 4, 0, 0, 0]
+  expect Plan {}.choose(fives).value() == 900
+
+  tens = Cash { pieces: [0, 10, 0, 0, 3, 4, 3, 4, 0, 0, 0] }
+  expect Plan {}.choose(tens).pieces == [0, 9, 0, 0, 3, 4, 3, 4, 0, 0, 0]
+  expect Plan {}.choose(tens).value() == 960
+}
+
+test "only a coin under R1 is banked to make the amount exact" {
+  var counted = Cash { pieces: [0, 5, 6, 15, 25, 3, 4, 3, 9, 0, 0] }
+  expect Plan {}.choose(counted).value() == 1_000
+  expect Plan {}.choose(counted).pieces[5..] == [3, 4, 3, 8, 0, 0]
+
+  counted.set(:c50, 4)
+  expect Plan {}.choose(counted).value() == 998
+  expect Plan {}.choose(counted).pieces[5..] == [3, 4, 3, 4, 0, 0]
+}
+
 test "a drawer with less than the float keeps it all" {
   counted = cash_of([(:r100, 2), (:r1, 3)])
   expect Plan {}.choose(counted) == counted

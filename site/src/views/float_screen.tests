@@ -22,6 +22,13 @@ test "each drawer is divided into a float and a deposit" {
   expect shown(tab, ".caution") == ["Running low on R5, R2, 10c. Get change before opening."]
 }
 
+test "the example's Till 4 keeps the coins that it's running low on" {
+  tab = open_tab("/")
+  open_step(tab, "Float")
+  expect shown(tab, ".float:nth-of-type(4) .leave b")[5..7] == ["6", "14"]
+  expect shown(tab, ".float:nth-of-type(4) .leave b")[7] is "18" | "19"
+}
+
 test "the float follows the amount and the mix that the clerk chooses" {
   tab = open_tab("/")
   open_step(tab, "Float")
