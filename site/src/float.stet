@@ -26,12 +26,20 @@ claim every mix: Mix { mix.shares.sum() == 1_000 }
 pub data Plan { target: Target = 1_000, mix: Mix = :everyday }
 pub Plan is Json
 
-// The denominations of which a drawer has less than half of what the mix asks for.
-pub fn Plan.scarce_in(self, counted: Cash) -> List<Denomination> {
-  Denomination.all.filter(it => {
+// The fewest pieces with which a float isn't running low.
+fn Plan.enough(self, denomination: Denomination) -> Size {
+  wanted = @target.units * @mix.shares[Int(denomination)] / 1_000 / denomination.value.units
+  wanted.ceil_div(2)
+}
+
+// The denominations of which there's less than half of what the mix asks for.
+pub fn Plan.scarce_in(self, cash: Cash) -> List<Denomination> {
+  claim every it: Denomination {
     wanted = @target.units * @mix.shares[Int(it)] / 1_000 / it.value.units
-    counted.count(it) * 2 < wanted
-  })
+    result.has(it) == (cash.count(it) * 2 < wanted)
+  }
+
+  Denomination.all.filter(it => cash.count(it) < @enough(it))
 }
 
 // Makes the target exactly if any choice of the counted pieces does, and otherwise comes as close

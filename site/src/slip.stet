@@ -23,6 +23,11 @@ pub fn Drawer.new(take till: Till, plan: float.Plan) -> Drawer {
   claim result.till == till
   claim result.retained == plan.choose(till.counted)
 
+  // A note, or a coin of R1 or more, is never banked if that leaves the float running low on it.
+  claim every it in plan.scarce_in(result.retained) {
+    it.value < 1 or result.deposited.count(it) == 0
+  }
+
   retained = plan.choose(till.counted)
   var deposited = Cash {}
   for denomination in Denomination.all {
