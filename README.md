@@ -10,7 +10,7 @@ It's written in Stet, whose pages are experimental. It has only been tried in Ch
 
 ## Questions for the owner
 
-- **Should a float be exact even if it then holds no change?** It's exact whenever it can be. So a drawer with five R200 notes and R100 in small money leaves the five notes and banks every coin, with a warning to get change. It could instead leave R900 that includes the small money.
+- **Should the Float screen warn when the float, and not the drawer, is low on a coin under R1?** Those coins may be banked to make the amount exact, and the example's Till 4 banks all sixteen of its 50c coins that way. As before, the warning goes by what the drawer had, so it doesn't name 50c there.
 - **Is a bag's number always its own?** Two entries with the same number and amount are taken to be one bag, even at different tills. That only affects suggestions: if both tills balance, the slip banks both entries and says nothing. It could warn, or refuse to close.
 - **Should numbering a bag count as changing its correction?** If the clerk accepts "Transfer not written down" and then types the bag's number, the slip says that its figures have been changed since. The number could be ignored there.
 
@@ -55,7 +55,13 @@ The compiler keeps the functions that enter typed figures to the Count screen, a
 - A till that shares an accepted correction can't be removed. No entry or decision on any screen leaves a correction on the record without its tills (`sheet.stet`, `app.stet`). Undo, Redo and reopening are outside that proof, since they put back a whole earlier form.
 - The words for an accepted correction say so if the tills no longer hold what it put there (`wording.stet`). That the slip prints those words is only tested. This also marks a correction that lost its till in an earlier version of the page.
 
-**The float is exact whenever it can be.** It's proved that the float comes from the drawer's own pieces, is never over the amount asked for, that no other choice of them comes closer, and that none of the same amount has fewer R200 notes (`float.stet`). It's proved too that the next day expects just that much in the drawer, and begins with no count, bags or corrections (`slip.stet`).
+**A note, or a coin of R1 or more, is never banked if that leaves the float running low on it.** The float keeps enough of each, or all that the drawer has if that's fewer. Enough is half of what the mix asks for, rounded up: for an Everyday float of R1 000, 1 R100, 2 R50, 6 R20, 10 R10, 13 R5, 20 R2 and 18 R1. Coins under R1 may be banked to make the amount exact. These are proved (`float.stet`, `slip.stet`):
+
+- Each drawer of a new slip keeps that much, from its own pieces, and is never over the amount asked for.
+- No other choice that keeps that much comes closer, and none of the same amount has fewer R200 notes.
+- The next day expects just what was left in the drawer, and begins with no count, bags or corrections.
+
+A closed day keeps the floats that it had. If it's reopened, they're chosen afresh.
 
 It's also proved that a till is removed, a day closed or reopened, a slip deleted or a changed example cleared only after a confirmation was answered yes. Undo and Redo don't ask. What those confirmations say isn't proved.
 
@@ -63,7 +69,7 @@ These are only tested:
 
 - That any mistake is found at all, which ones, their order, and how much a likely one may leave over. What's proved is that a half-entered till gets no suggestions, and that one which is only possible matches to the cent.
 - That one yes accepts its suggestion only once.
-- How closely a float follows its mix, and which coins are running low.
+- How closely a float follows its mix.
 - Reading what's typed, the total in words, saving, that one tab doesn't erase another's work, Undo, that closing and reopening file each day once and in order, and everything that the screens and the slip show.
 
 ## What the brief left open

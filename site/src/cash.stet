@@ -68,6 +68,17 @@ pub spec fn Cash.is_part_of(self, whole: Cash) -> Bool {
   every denomination: Denomination { @count(denomination) <= whole.count(denomination) }
 }
 
+pub fn Cash.without(self, part: Cash) -> Cash {
+  proved require part.is_part_of(self)
+  claim every it: Denomination { result.count(it) == @count(it) - part.count(it) }
+  claim result.value() == @value() - part.value()
+
+  var rest = Cash {}
+  for it in Denomination.all { rest.set(it, @count(it) - part.count(it)) }
+
+  rest
+}
+
 expect Cash {}.value() == 0
 expect Cash { pieces: [1; 11] }.value() == 388.80
 expect Cash { pieces: [1, 2, 3, 4, 5, 6, 7, 8, 9, 10, 11] }.value() == 739.60

@@ -42,78 +42,143 @@ pub fn Plan.scarce_in(self, cash: Cash) -> List<Denomination> {
   Denomination.all.filter(it => cash.count(it) < @enough(it))
 }
 
-// Makes the target exactly if any choice of the counted pieces does, and otherwise comes as close
-// as it can from below.
+// Whether a drawer could be left with this much, which has to include the change that it needs.
+spec fn Plan.allows(self, kept: Cash, counted: Cash) -> Bool {
+  kept.is_part_of(counted) and kept.value() <= @target and every it: Denomination {
+    it.value < 1 or kept.count(it) == counted.count(it) or kept.count(it) >= @enough(it)
+  }
+}
+
+// The pieces that stay even if the float then falls short.
+fn Plan.change_in(self, counted: Cash) -> Cash {
+  claim never panics
+  claim every it: Denomination {
+    result.count(it) == if it.value < 1 { 0 } else { min(counted.count(it), @enough(it)) }
+  }
+
+  claim result.value() <= @target and result.count(:r200) == 0
+
+  var change = Cash {}
+  for it in Denomination.all {
+    if it.value >= 1 { change.set(it, min(counted.count(it), @enough(it))) }
+  }
+
+  change
+}
+
+// Keeps the change first, and then comes as close to the target as it can from below.
 pub fn Plan.choose(self, counted: Cash) -> Cash {
   claim never panics
-  claim result.is_part_of(counted)
-  claim result.value() <= @target
+  claim @allows(result, counted)
   claim every other: Cash {
-    if other.is_part_of(counted) and other.value() <= @target { other.value() <= result.value() }
+    if @allows(other, counted) { other.value() <= result.value() }
   }
 
   // An R200 note is no change for anything, so one stays only if the amount needs it.
   claim every other: Cash {
-    if other.is_part_of(counted) and other.value() == result.value() {
+    if @allows(other, counted) and other.value() == result.value() {
       result.count(:r200) <= other.count(:r200)
     }
   }
 
-  closest = @follow_mix(counted)
-  var allowed = copy counted
+  change = @change_in(counted)
+  spare = counted.without(change)
+  banked = spare.without(@top_up(change, spare))
+
+  prove every other: Cash {
+    if @allows(other, counted) {
+      change.is_part_of(other) and other.without(change).is_part_of(spare)
+    }
+  }
+
+  counted.without(banked)
+}
+
+// Chooses the spare pieces that bring the change closest to the target.
+fn Plan.top_up(self, change: Cash, spare: Cash) -> Cash {
+  proved require change.value() <= @target
+  spec room = @target - change.value()
+
+  claim never panics
+  claim result.is_part_of(spare) and result.value() <= room
+  claim every other: Cash {
+    if other.is_part_of(spare) and other.value() <= room { other.value() <= result.value() }
+  }
+
+  claim every other: Cash {
+    if other.is_part_of(spare) and other.value() == result.value() {
+      result.count(:r200) <= other.count(:r200)
+    }
+  }
+
+  closest = @follow_mix(change, spare)
+  var allowed = copy spare
   allowed.set(:r200, 0)
   fewest = (closest.value() - allowed.value()).units.ceil_div(Denomination.r200.value.units)
   for notes in max(fewest, 0)..closest.count(:r200) {
-    invariant every it: Denomination { it == :r200 or allowed.count(it) == counted.count(it) }
+    invariant every it: Denomination { it == :r200 or allowed.count(it) == spare.count(it) }
     invariant every other: Cash {
-      if other.is_part_of(counted) and other.count(:r200) < notes {
-        other.value() != closest.value()
-      }
+      if other.is_part_of(spare) and other.count(:r200) < notes { other.value() != closest.value() }
     }
 
     allowed.set(:r200, notes)
-    kept = @follow_mix(allowed)
-    if kept.value() == closest.value() { return kept }
+    added = @follow_mix(change, allowed)
+    if added.value() == closest.value() { return added }
   }
 
   closest
 }
 
 // Starts with the smallest coins. Where they run out, the larger ones make good the lack.
-fn Plan.follow_mix(self, counted: Cash) -> Cash {
+fn Plan.follow_mix(self, change: Cash, spare: Cash) -> Cash {
+  proved require change.value() <= @target
+  spec room = @target - change.value()
+
   claim never panics
-  claim result.is_part_of(counted) and result.value() <= @target
+  claim result.is_part_of(spare) and result.value() <= room
   claim every other: Cash {
-    if other.is_part_of(counted) and other.value() <= @target { other.value() <= result.value() }
+    if other.is_part_of(spare) and other.value() <= room { other.value() <= result.value() }
   }
 
-  piles = piles_of(counted)
-  rows = reach.tabulate(piles, @target.units / 10)
+  piles = piles_of(spare)
+  rows = reach.tabulate(piles, (@target - change.value()).units / 10)
+  proof any_part_can_be_made(Cash {}, spare)
+  prove rows[piles.size][0]
   total = rows[piles.size].find_last_where(is_made => is_made) else panic("0 can always be made")
 
   prove every other: Cash {
-    if other.is_part_of(counted) {
+    if other.is_part_of(spare) {
       reach.can_make(piles, 11, other.value().units / 10) and other.value().units % 10 == 0
     }
   } by {
-    any_part_can_be_made(other, counted)
+    any_part_can_be_made(other, spare)
   }
 
-  var kept = Cash {}, left = total, share = 0
+  var added = Cash {}, left = total
   for place, denomination in reverse Denomination.all {
     invariant 0 <= left <= total and reach.can_make(piles, place, left)
-    invariant kept.is_part_of(counted) and kept.value().units == (total - left) * 10
-    invariant every larger in 0..place { kept.pieces[larger] == 0 }
-    invariant 0 <= share <= (11 - place) * 1_000
+    invariant added.is_part_of(spare) and added.value().units == (total - left) * 10
+    invariant every larger in 0..place { added.pieces[larger] == 0 }
 
-    share += @mix.shares[place]
-    wish = total * share / 1_000 - (total - left)
+    wish = @mix.still_wanted(place, change, total) - (total - left)
     taken = nearest_count(piles[place], wish, left, rows[place])
-    kept.set(denomination, taken)
+    added.set(denomination, taken)
     left -= taken * piles[place].value
   }
 
-  kept
+  added
+}
+
+// How much of a top-up should be in the denomination at this place and the smaller ones. That's
+// their share of the whole float, less what the change has of them.
+fn Mix.still_wanted(self, place: Size, change: Cash, top_up: Size) -> Int {
+  proved require place < 11 and change.value() <= max_target and top_up <= 200_000
+  claim never panics
+  claim result.abs() <= 5_000_000
+
+  whole = change.value().units / 10 + top_up
+  in_change = Denomination.all[place..].sum(it => change.value_of(it)).units / 10
+  whole * @shares[place..].sum() / 1_000 - in_change
 }
 
 fn piles_of(cash: Cash) -> List<Pile> {

@@ -19,6 +19,10 @@ test "a denomination is running low once the drawer has under half of what the m
   expect Plan {}.scarce_in(counted) == [:r2]
 }
 
+test "enough is half of what the mix asks for, rounded up" {
+  expect Plan {}.change_in(plenty).pieces == [0, 1, 2, 6, 10, 13, 20, 18, 0, 0, 0]
+}
+
 test "each mix leans the way that its name says" {
   everyday = Plan {}.choose(plenty)
   expect Plan { mix: :coins }.choose(plenty).count(:r5) > everyday.count(:r5)

@@ -29,11 +29,7 @@ pub fn Drawer.new(take till: Till, plan: float.Plan) -> Drawer {
   }
 
   retained = plan.choose(till.counted)
-  var deposited = Cash {}
-  for denomination in Denomination.all {
-    deposited.set(denomination, till.counted.count(denomination) - retained.count(denomination))
-  }
-
+  deposited = till.counted.without(retained)
   Drawer { till, retained, deposited }
 }
 

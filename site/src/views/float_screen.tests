@@ -25,8 +25,7 @@ test "each drawer is divided into a float and a deposit" {
 test "the example's Till 4 keeps the coins that it's running low on" {
   tab = open_tab("/")
   open_step(tab, "Float")
-  expect shown(tab, ".float:nth-of-type(4) .leave b")[5..7] == ["6", "14"]
-  expect shown(tab, ".float:nth-of-type(4) .leave b")[7] is "18" | "19"
+  expect counts(tab, 4, "leave") == "0 1 8 12 18 6 14 18 0 20 0"
 }
 
 test "the float follows the amount and the mix that the clerk chooses" {

@@ -17,10 +17,10 @@ test "the slip divides every denomination between the floats and the bank" {
   expect column(tab, "pieces", 1)
     == "R200 | R100 | R50 | R20 | R10 | R5 | R2 | R1 | 50c | 20c | 10c"
   expect column(tab, "pieces", 2) == "33 | 45 | 50 | 72 | 90 | 97 | 145 | 131 | 104 | 113 | 97"
-  expect column(tab, "pieces", 3) == "0 | 4 | 20 | 48 | 79 | 80 | 128 | 122 | 88 | 95 | 90"
-  expect column(tab, "pieces", 4) == "33 | 41 | 30 | 24 | 11 | 17 | 17 | 9 | 16 | 18 | 7"
+  expect column(tab, "pieces", 3) == "0 | 4 | 20 | 48 | 79 | 81 | 130 | 121 | 72 | 95 | 90"
+  expect column(tab, "pieces", 4) == "33 | 41 | 30 | 24 | 11 | 16 | 15 | 10 | 32 | 18 | 7"
   expect column(tab, "pieces", 5)
-    == "R6 600.00 | R4 100.00 | R1 500.00 | R480.00 | R110.00 | R85.00 | R34.00 | R9.00 | R8.00 | R3.60 | R0.70"
+    == "R6 600.00 | R4 100.00 | R1 500.00 | R480.00 | R110.00 | R80.00 | R30.00 | R10.00 | R16.00 | R3.60 | R0.70"
 }
 
 test "the deposit is the spare notes and coins and the safe's bags, in figures and in words" {
