@@ -61,7 +61,7 @@ The compiler keeps the functions that enter typed figures to the Count screen, a
 - No other choice that keeps that much comes closer, and none of the same amount has fewer R200 notes.
 - The next day expects just what was left in the drawer, and begins with no count, bags or corrections.
 
-A closed day keeps the floats that it had. If it's reopened, they're chosen afresh.
+The Float screen says how far a float is under, and how much of that is to keep the change. It's proved that the amount which it compares with is the closest that the drawer could otherwise come. A closed day keeps the floats that it had. If it's reopened, they're chosen afresh.
 
 It's also proved that a till is removed, a day closed or reopened, a slip deleted or a changed example cleared only after a confirmation was answered yes. Undo and Redo don't ask. What those confirmations say isn't proved.
 

@@ -94,6 +94,18 @@ pub fn Plan.choose(self, counted: Cash) -> Cash {
   counted.without(banked)
 }
 
+// The most that a drawer could leave if it didn't have to keep the change.
+pub fn Plan.closest_amount(self, counted: Cash) -> Rand {
+  claim result <= @target
+  claim any part: Cash { part.is_part_of(counted) and part.value() == result }
+  claim every other: Cash {
+    if other.is_part_of(counted) and other.value() <= @target { other.value() <= result }
+  }
+
+  closest = if counted.value() <= @target { counted } else { @follow_mix(Cash {}, counted) }
+  closest.value()
+}
+
 // Chooses the spare pieces that bring the change closest to the target.
 fn Plan.top_up(self, change: Cash, spare: Cash) -> Cash {
   proved require change.value() <= @target

@@ -43,3 +43,11 @@ test "a saved slip reads back, unless it has been changed so as not to add up" {
     saved.replace(`"deposited":{"pieces":[3,`, `"deposited":{"pieces":[2,`)
   ) is none
 }
+
+test "a slip that was closed before floats kept their change reads back with the float that it had" {
+  slip = Slip(sheet_of([Till { counted: cash_of([(:r200, 5), (:r100, 1)]) }]))
+  saved = json.encode(slip)
+    .replace(`"retained":{"pieces":[4,1,`, `"retained":{"pieces":[5,0,`)
+    .replace(`"deposited":{"pieces":[1,0,`, `"deposited":{"pieces":[0,1,`)
+  expect slip.retained() == 900 and json.decode<Slip>(saved).retained() == 1_000
+}

@@ -62,7 +62,6 @@ view PlanForm(plan: Plan) {
 }
 
 view DrawerFloat(position: Size, drawer: Drawer, plan: Plan) {
-  live lack = plan.target - drawer.retained.value()
   live scarce = plan.scarce_in(drawer.till.counted)
 
   <section class="float panel" aria-label="Float for {till_name(position)}">
@@ -80,17 +79,23 @@ view DrawerFloat(position: Size, drawer: Drawer, plan: Plan) {
     <ul>
       for denomination in Denomination.all { <Share drawer={drawer} denomination={denomination}/> }
     </ul>
-    if @lack > 0 {
-      <Caution>
-        "This is {rand(@lack)} under the float, which is as close as this drawer can come."
-      </Caution>
-    }
+    if drawer.retained.value() < plan.target { <Caution>{lack_text(drawer, plan)}</Caution> }
     if not @scarce.is_empty() {
       <Caution>
         "Running low on {@scarce.map(it => it.label).join(", ")}. Get change before opening."
       </Caution>
     }
   </section>
+}
+
+// Keeping the change may be the reason for all of what a float lacks, for some or for none.
+fn lack_text(drawer: Drawer, plan: Plan) -> Text {
+  lack = plan.target - drawer.retained.value()
+  for_change = plan.closest_amount(drawer.till.counted) - drawer.retained.value()
+  under = "This is {rand(lack)} under the float"
+  if for_change == 0 { return "{under}, which is as close as this drawer can come." }
+  if for_change == lack { return "{under}, to keep the change." }
+  "{under}, and {rand(for_change)} of that is to keep the change."
 }
 
 view Share(drawer: Drawer, denomination: Denomination) {

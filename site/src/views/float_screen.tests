@@ -1,5 +1,5 @@
 import test_tabs { BrowserTab, open_tab }
-import ../page_helpers { enter, open_blank_form, open_step, shown }
+import ../page_helpers { close_day, enter, open_blank_form, open_step, shown }
 
 with test_tabs
 
@@ -51,4 +51,32 @@ test "a drawer that can't make the float says how far off it is" {
   expect shown(tab, ".caution")[0]
     == "This is R50.00 under the float, which is as close as this drawer can come."
   expect tab.is_visible("Nothing has been counted in this drawer.")
+}
+
+test "a float that's under to keep the change says so, and the next day opens with it" {
+  tab = open_blank_form()
+  for (label, count) in [
+    ("R200 notes", "5"), ("R20 notes", "2"), ("R10 notes", "3"), ("R5 coins", "4"),
+    ("R2 coins", "3"), ("R1 coins", "4"),
+  ] {
+    enter(tab, label, count)
+  }
+
+  open_step(tab, "Float")
+  expect shown(tab, ".float header p") == ["Leave R900.00 and bank R200.00"]
+  expect counts(tab, 1, "bank") == "1 0 0 0 0 0 0 0 0 0 0"
+  expect shown(tab, ".caution")[0] == "This is R100.00 under the float, to keep the change."
+  close_day(tab)
+  expect tab.value("Opening float") == "900.00"
+}
+
+test "a float that couldn't be exact anyway says how much of its lack is to keep the change" {
+  tab = open_blank_form()
+  enter(tab, "R200 notes", "5")
+  enter(tab, "R50 notes", "2")
+  open_step(tab, "Float")
+  enter(tab, "Float for each till", "1030")
+  expect shown(tab, ".float header p") == ["Leave R900.00 and bank R200.00"]
+  expect shown(tab, ".caution")[0]
+    == "This is R130.00 under the float, and R100.00 of that is to keep the change."
 }
