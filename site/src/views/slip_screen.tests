@@ -1,9 +1,12 @@
 import json
-import test_tabs { BrowserTab, css, open_tab }
+import test_tabs { BrowserTab, becomes_true, css, open_tab }
 import time
 import ../example { example_day }
 import ../explain
-import ../page_helpers { accept_first, enter, open_blank_form, open_misfiled_day, open_step, shown }
+import ../page_helpers {
+  accept_first, ask_to_close, close_day, enter, open_blank_form, open_misfiled_day, open_step,
+  open_till, shown,
+}
 
 with test_tabs
 
@@ -154,4 +157,62 @@ test "only the slip is printed" {
   tab.set_printing(true)
   expect not tab.is_visible("Print the slip") and not tab.is_visible(css(".masthead"))
   expect tab.is_visible("Total deposit") and tab.is_visible(css(".stamp"))
+}
+
+// Each till has twelve R100 notes, and is given as its sales and its one bag's number and amount.
+fn open_tills_with_bags(tills: [(Str, Str, Str)]) -> BrowserTab {
+  tab = open_blank_form()
+  for position, (sales, number, amount) in tills {
+    if position > 0 { tab.click("Add a till") }
+    enter(tab, "R100 notes", "12")
+    enter(tab, "Sales", sales)
+    tab.click("Add a transfer")
+    enter(tab, "Bag number of transfer 1", number)
+    enter(tab, "Transfer 1", amount)
+  }
+
+  tab
+}
+
+test "a bag that two balanced tills list is warned of everywhere, and the day can still be closed" {
+  warning = "Bag 43 is listed more than once: R1 500.00 on Till 1, R1 500.00 on Till 2."
+  tab = open_tills_with_bags([("2700", "43", "1500"), ("2700", "43", "1500")])
+  expect shown(tab, ".verdict") == ["Balanced", "Balanced"]
+  for number in [1, 2] {
+    open_till(tab, number)
+    expect shown(tab, ".repeated") == [warning]
+  }
+
+  open_step(tab, "Slip")
+  tab.set_printing(true)
+  expect shown(tab, ".slip .repeated") == [warning] and shown(tab, ".total dd") == ["R3 400.00"]
+  tab.set_printing(false)
+  ask_to_close(tab)
+  expect shown(tab, "dialog")[0].contains(warning)
+  tab.click("Cancel")
+
+  close_day(tab)
+  open_step(tab, "Past days")
+  expect becomes_true(5s, () => tab.is_visible(css(".past-days .link")))
+  tab.click(css(".past-days .link"))
+  expect shown(tab, ".slip .repeated") == [warning] and shown(tab, ".total dd") == ["R3 400.00"]
+}
+
+test "a number is repeated whatever its capitals and amounts, until it's changed or cleared" {
+  tab = open_tills_with_bags([("2700", "a7", "1500"), ("3200", "A7", "2000")])
+  open_step(tab, "Slip")
+  expect shown(tab, ".repeated")
+    == ["Bag a7 is listed more than once: R1 500.00 on Till 1, R2 000.00 on Till 2."]
+  expect shown(tab, ".total dd") == ["R3 900.00"]
+
+  open_step(tab, "Count")
+  for position, number in each(["a7", "A8"], ["", ""]) {
+    open_till(tab, position + 1)
+    enter(tab, "Bag number of transfer 1", number)
+  }
+
+  expect shown(tab, ".repeated").is_empty()
+  ask_to_close(tab)
+  expect shown(tab, ".repeated").is_empty() and shown(tab, ".total dd") == ["R3 900.00"]
+  expect not tab.has_text(css("dialog"), "more than once")
 }
