@@ -1,12 +1,17 @@
 import json
+import random
 import test_tabs { BrowserTab, becomes_true, css, open_tab }
 import time
+import unicode
 import ../example { example_day }
 import ../explain
+import ../helpers { sheet_of }
+import ../money { Amount }
 import ../page_helpers {
   accept_first, ask_to_close, close_day, enter, open_blank_form, open_misfiled_day, open_step,
   open_till, shown,
 }
+import ../till { Till, Transfer }
 
 with test_tabs
 
@@ -215,4 +220,41 @@ test "a number is repeated whatever its capitals and amounts, until it's changed
   ask_to_close(tab)
   expect shown(tab, ".repeated").is_empty() and shown(tab, ".total dd") == ["R3 900.00"]
   expect not tab.has_text(css("dialog"), "more than once")
+}
+
+const numbers: List<Text> = ["", "43", "043", "a7", "A7", "é1", "É1"]
+const amounts: List<Amount> = [0, 500, 500, 700]
+
+test "whatever bags a slip banks, it names every number that's among them twice, and no other" {
+  set_time_limit(120s)
+  var rng = random.new(1)
+  tab = open_tab("/")
+  for _ in 0..25 {
+    var tills = List.filled(3, Till {})
+    for _ in 0..rng.below(9) {
+      bag = Transfer { bag: numbers[rng.below(numbers.size)], amount: amounts[rng.below(4)] }
+      tills[rng.below(3)].transfers.push(bag)
+    }
+
+    tab.store(:unsent, "cash-up", json.encode(sheet_of(tills)))
+    open_step(tab, "Slip")
+
+    // The warnings are worked out from the slip's own lines, such as "Till 1, bag 43".
+    var banked = List<(Text, Text)>()
+    for row, line in shown(tab, ".deposit dt") {
+      (till, some(number)) = line.cut_text(", bag ") else continue
+      banked.push((number, "{shown(tab, ".deposit dd")[row]} on {till}"))
+    }
+
+    expect banked.size
+      == tills.sum(it => it.transfers.count(bag => bag.bag != "" and bag.amount > 0))
+    var wanted = List<Text>()
+    for entry in banked {
+      alike = banked.filter(it => unicode.equals_no_case(it.0, entry.0))
+      warning = "Bag {alike[0].0} is listed more than once: {alike.map(it => it.1).join(", ")}."
+      if alike.size > 1 and not wanted.has(warning) { wanted.push(warning) }
+    }
+
+    expect shown(tab, ".slip .repeated") == wanted
+  }
 }
