@@ -11,7 +11,6 @@ It's written in Stet, whose pages are experimental. It has only been tried in Ch
 ## Questions for the owner
 
 - **Should the Float screen warn when the float, and not the drawer, is low on a coin under R1?** Those coins may be banked to make the amount exact, and the example's Till 4 banks all sixteen of its 50c coins that way. As before, the warning goes by what the drawer had, so it doesn't name 50c there.
-- **Is a bag's number always its own?** Two entries with the same number and amount are taken to be one bag, even at different tills. That only affects suggestions: if both tills balance, the slip banks both entries and says nothing. It could warn, or refuse to close.
 - **Should numbering a bag count as changing its correction?** If the clerk accepts "Transfer not written down" and then types the bag's number, the slip says that its figures have been changed since. The number could be ignored there.
 
 ## Using it
@@ -63,6 +62,10 @@ The compiler keeps the functions that enter typed figures to the Count screen, a
 
 The Float screen says how far a float is under, and how much of that is to keep the change. It's proved that the amount which it compares with is the closest that the drawer could otherwise come. A closed day keeps the floats that it had. If it's reopened, they're chosen afresh.
 
+**No slip banks two entries with one bag number without saying so.** A number belongs to one bag, so one that's listed more than once gets a warning, on one till or several and whatever the amounts. Capitals are ignored, and entries with no number or no amount are left out. The warning is at each such entry on the Count screen, on the slip and in the question before closing. It changes no figure, and the day can still be closed.
+
+It's proved that just the repeated numbers are found, with all their entries (`repeats.stet`), and that the warning's words name the number and each entry's till and amount (`wording.stet`). That capitals are ignored, and that the screens and the slip show those words, is only tested.
+
 It's also proved that a till is removed, a day closed or reopened, a slip deleted or a changed example cleared only after a confirmation was answered yes. Undo and Redo don't ask. What those confirmations say isn't proved.
 
 These are only tested:
@@ -78,6 +81,7 @@ These are only tested:
 - The smallest coin is 10c. There's no slot for old 5c coins.
 - A comma or a point can mark the cents. `1,234` could mean two things, so it's refused.
 - Bags in the safe go to the bank sealed. The slip lists them by amount, apart from the counted denominations.
+- A suggestion only takes two numbered entries for one bag if their amounts and capitals match too. Otherwise the number may just be mistyped, so there's only the warning.
 - Every till has the same float, of up to R20 000, and drawers don't swap coins. The form says which coins are running low.
 - A likely mistake may leave a little unexplained: up to R100, and a tenth of the difference, on one of its tills. A misfiled bag is also suggested if one more of the till's bags, or all of them, would account for the rest. Mistakes that are only possible have to match to the cent.
 - A till that has no count or no sales gets no suggestions. The slip states its difference, and which of those it lacks.
@@ -90,6 +94,6 @@ These are only tested:
 
 ## The code
 
-It's all in `site/src`. The rules have no state or views: `money`, `cash`, `typing`, `till`, `sheet`, `correction`, `guesses`, `explain`, `reach`, `float`, `slip` and `wording`. `day` and `closed_days` hold what's saved, `app` is the frame, and `views/` has the screens.
+It's all in `site/src`. The rules have no state or views: `money`, `cash`, `typing`, `till`, `sheet`, `correction`, `guesses`, `explain`, `repeats`, `reach`, `float`, `slip` and `wording`. `day` and `closed_days` hold what's saved, `app` is the frame, and `views/` has the screens.
 
 The page uses Stet's look, tabs, dialog, toasts, tooltips, icons, undo and data_table. It leaves two parts that might have fitted. data_table's grid isn't used for the count, which is laid out as the drawer in front of the clerk and takes sums. widgets/shortcuts isn't used because Enter is the only key, and the focus is nearly always in a field.

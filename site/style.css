@@ -68,6 +68,15 @@ dialog.confirm p { white-space: pre-line }
 
 .verdict { color: var(--tone); font-weight: 600; white-space: nowrap }
 
+.repeated {
+  margin: 0;
+  padding: 0.5rem 0.8rem;
+  border-left: 4px solid var(--warning);
+  background: var(--warning-soft);
+  font-weight: 600;
+  overflow-wrap: anywhere;
+}
+
 .amount input { min-width: 0; text-align: end }
 
 .slip-screen { display: grid; grid-template-columns: minmax(0, 1fr) 19rem; align-items: start; gap: 1.5rem }

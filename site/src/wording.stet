@@ -3,6 +3,7 @@ import time
 import ./cash { Denomination }
 import ./correction { Cause, Correction, Edit }
 import ./money { rand }
+import ./repeats { Listing }
 import ./sheet { Accepted, Sheet }
 import ./till { Till, Transfer }
 
@@ -27,6 +28,18 @@ pub fn status_text(till: Till) -> Text {
 
 pub fn bag_name(transfer: Transfer) -> Text {
   if transfer.bag.is_empty() { "unnumbered bag" } else { "bag {transfer.bag}" }
+}
+
+// Warns of the entries that share a number, which is spelled as the first of them has it.
+pub fn repeat_text(listings: [Listing]) -> Text {
+  require not listings.is_empty()
+  claim result.starts_with("Bag {listings[0].bag.bag} ")
+  claim every it in listings {
+    result.contains("{rand(it.bag.amount)} on {till_name(it.till)}")
+  }
+
+  entries = listings.map(it => "{rand(it.bag.amount)} on {till_name(it.till)}")
+  "Bag {listings[0].bag.bag} is listed more than once: {entries.join(", ")}."
 }
 
 // Names every figure that the edit would alter.

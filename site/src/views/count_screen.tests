@@ -94,6 +94,21 @@ test "a transfer or a till is only removed once the clerk agrees" {
   expect shown(tab, ".till-picker strong") == ["Till 1"]
 }
 
+test "each entry of a number that one till repeats has a warning, once it has an amount" {
+  tab = open_blank_form()
+  for row, (number, amount) in [("7", "500"), ("8", "500"), ("7", "")] {
+    tab.click("Add a transfer")
+    enter(tab, "Bag number of transfer {row + 1}", number)
+    enter(tab, "Transfer {row + 1}", amount)
+  }
+
+  expect shown(tab, ".repeated").is_empty()
+  enter(tab, "Transfer 3", "900")
+  warning = "Bag 7 is listed more than once: R500.00 on Till 1, R900.00 on Till 1."
+  expect shown(tab, ".repeated") == [warning, warning]
+  expect shown(tab, ".transfer:has(#bag-0, #bag-2) + .repeated") == [warning, warning]
+}
+
 fn till_names(tab: BrowserTab) -> List<Text> { shown(tab, ".till-picker strong") }
 
 test "a till that was given a bag by a suggestion stays until that's taken back" {

@@ -4,9 +4,10 @@ import extra/data_table
 import ../cash { Denomination }
 import ../in_words { in_words }
 import ../money { difference_text, rand }
+import ../repeats
 import ../sheet { Sheet }
 import ../slip { Slip }
-import ../wording { bag_name, date_text, record_text, status_text, till_name }
+import ../wording { bag_name, date_text, record_text, repeat_text, status_text, till_name }
 
 pub view SlipPaper(slip: Slip) {
   <article class="slip light" aria-label="Deposit slip">
@@ -21,6 +22,9 @@ pub view SlipPaper(slip: Slip) {
         <Deposit slip={slip}/>
       </section>
     </div>
+    for number, listings in repeats.find(slip.sheet.tills) key number {
+      <p class="repeated">{repeat_text(listings)}</p>
+    }
     <section>
       <h3>"Drawers"</h3>
       <Drawers slip={slip}/>

@@ -4,9 +4,10 @@ import widgets/dialog
 import widgets/toasts
 import ../closed_days
 import ../day
+import ../repeats
 import ../sheet { Heading, Sheet }
 import ../slip { Slip }
-import ../wording { date_text, status_text, till_name }
+import ../wording { date_text, repeat_text, status_text, till_name }
 import ./slip_paper { SlipPaper }
 import ./steps
 
@@ -86,6 +87,8 @@ fn loose_ends(sheet: Sheet) -> Text {
   }
 
   if ends.is_empty() { ends.push("Every drawer balances.") }
+  for _, listings in repeats.find(sheet.tills) { ends.push(repeat_text(listings)) }
+
   if closed_days.slips.any((_, filed) => filed.sheet.date == sheet.date and filed.sheet != sheet) {
     ends.push("Past days already has a slip for this date, and will have two.")
   }

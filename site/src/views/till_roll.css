@@ -18,6 +18,7 @@ h2 { padding-bottom: 0.6rem; border-bottom: 1px dashed var(--input) }
 
 .transfer { grid-template-columns: minmax(0, 1fr) auto 9.25rem; padding-inline-start: 1.2rem }
 .transfer input { min-width: 0 }
+.repeated { margin-inline-start: 1.2rem; font-size: 0.85rem }
 .transfer button { color: var(--muted-foreground) }
 
 .reckoning { display: grid; gap: 0.25rem; margin: 0.3rem 0 0; padding-top: 0.7rem; border-top: 1px dashed var(--input) }

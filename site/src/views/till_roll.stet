@@ -3,7 +3,9 @@ import icons { Icon }
 import widgets/dialog
 import ../day
 import ../money { rand }
+import ../repeats
 import ../till { Figure, Till, Transfer, max_transfers }
+import ../wording { repeat_text }
 import ./fields { AmountField }
 
 pub view TillRoll(position: Size, till: Till) {
@@ -37,6 +39,8 @@ pub view TillRoll(position: Size, till: Till) {
 }
 
 view Transfers(position: Size, transfers: [Transfer]) {
+  live repeated = repeats.find(day.sheet.tills)
+
   fn add() {
     Window.focus("bag-{transfers.size}")
     day.add_transfer(position)
@@ -87,6 +91,9 @@ view Transfers(position: Size, transfers: [Transfer]) {
         on.enter={day.set_transfer(position, row, transfer, Transfer { ..transfer, amount: value })}
       />
     </div>
+    if repeats.key_of(transfer) is some(number) and @repeated.get(number) is some(listings) {
+      <p class="repeated" role="status">{repeat_text(listings)}</p>
+    }
   }
 }
 

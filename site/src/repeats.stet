@@ -1,0 +1,65 @@
+// Finds the bag numbers that are listed more than once, since a number belongs to one bag.
+import unicode
+import ./till { Till, Transfer }
+
+// One entry on a till's list. `till` is a position in the sheet's list.
+pub data Listing { till: Size, bag: Transfer }
+
+// What a bag's number is compared by. An entry with no number or no amount isn't compared.
+pub fn key_of(bag: Transfer) -> Text? {
+  claim (result is none) == (bag.bag.is_empty() or bag.amount == 0)
+
+  if bag.bag.is_empty() or bag.amount == 0 { none } else { unicode.name_key(bag.bag) }
+}
+
+// Returns all the entries of each repeated number, by its key.
+pub fn find(tills: [Till]) -> Map<Text, List<Listing>> {
+  // Two entries never share a number unnoticed, whether they're on one till or on two.
+  claim every key: Text {
+    result.has(key) == (tills.sum(till => till.transfers.count(bag => key_of(bag) == key)) > 1)
+  }
+
+  claim every key, listings in result {
+    listings == listings_of(tills).filter(it => key_of(it.bag) == key)
+  }
+
+  all = listings_of(tills)
+  var found = Map<Text, List<Listing>>()
+  for done, listing in all {
+    invariant every key: Text {
+      (found.get(key) else []) == all[..done].filter(it => key_of(it.bag) == key)
+    }
+
+    if key_of(listing.bag) is some(key) { found.get_or_insert(key, []).push(listing) }
+  }
+
+  found.retain((_, listings) => listings.size > 1)
+  found
+}
+
+fn listings_of(tills: [Till]) -> List<Listing> {
+  claim every it in result {
+    tills.get(it.till) is some(till) and till.transfers.has(it.bag)
+  }
+
+  claim every key: Text {
+    result.count(it => key_of(it.bag) == key)
+      == tills.sum(till => till.transfers.count(bag => key_of(bag) == key))
+  }
+
+  claim every position, till in tills {
+    every bag in till.transfers { result.has(Listing { till: position, bag }) }
+  }
+
+  var all = List<Listing>()
+  for position, till in tills {
+    invariant every key: Text {
+      all.count(it => key_of(it.bag) == key)
+        == tills[..position].sum(other => other.transfers.count(bag => key_of(bag) == key))
+    }
+
+    all.append(till.transfers.map(bag => Listing { till: position, bag }))
+  }
+
+  all
+}
