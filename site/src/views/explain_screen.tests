@@ -182,3 +182,67 @@ test "a moved bag that's added to its old till again marks the move, and isn't t
   open_step(tab, "Slip")
   expect tab.has_text(css(".corrections li"), "Its figures have been changed again since.")
 }
+
+// Accepts "Transfer not written down" for R1 500, and numbers that bag 58.
+fn open_numbered_addition() -> BrowserTab {
+  tab = open_blank_form()
+  enter(tab, "R100 notes", "12")
+  enter(tab, "Sales", "2700")
+  open_step(tab, "Explain")
+  accept_first(tab)
+  open_step(tab, "Count")
+  enter(tab, "Bag number of transfer 1", "58")
+  tab
+}
+
+// The slip's lines for sealed bags, each with its amount.
+fn banked_bags(tab: BrowserTab) -> List<Text> {
+  open_step(tab, "Slip")
+  (names, amounts) = (shown(tab, ".deposit dt"), shown(tab, ".deposit dd"))
+  List.filled_by(names.size, row => "{names[row]}: {amounts[row]}")[3..names.size - 2]
+}
+
+test "numbering a bag that a correction added is no change, and Take back removes it" {
+  tab = open_numbered_addition()
+  tab.reload()
+  expect banked_bags(tab) == ["Till 1, bag 58: R1 500.00"]
+  expect shown(tab, ".corrections li")
+    == ["Transfer not written down. Till 1 – Add unnumbered bag, R1 500.00."]
+
+  open_step(tab, "Explain")
+  tab.click("Take back")
+  expect verdicts(tab) == ["R1 500.00 short"] and banked_bags(tab).is_empty()
+}
+
+test "changing that bag's amount as well is a change" {
+  tab = open_numbered_addition()
+  enter(tab, "Transfer 1", "1400")
+  open_step(tab, "Explain")
+  tab.click("Take back")
+  expect tab.has_text(css(".toasts"), "That can't be taken back")
+  expect banked_bags(tab) == ["Till 1, bag 58: R1 400.00"]
+  expect tab.has_text(css(".corrections li"), "Its figures have been changed again since.")
+}
+
+test "numbering a bag that a correction moved is no change, and it goes back with its number" {
+  tab = open_blank_form()
+  enter(tab, "R200 notes", "10")
+  enter(tab, "Sales", "2000")
+  tab.click("Add a transfer")
+  enter(tab, "Transfer 1", "1500")
+  tab.click("Add a till")
+  enter(tab, "R100 notes", "12")
+  enter(tab, "Sales", "2700")
+  open_step(tab, "Explain")
+  accept_first(tab)
+  open_step(tab, "Count")
+  enter(tab, "Bag number of transfer 1", "58")
+  expect banked_bags(tab) == ["Till 2, bag 58: R1 500.00"]
+  expect shown(tab, ".corrections li") == [
+    "Transfer recorded against the wrong till. Till 1 – Remove unnumbered bag, R1 500.00. Till 2 – Add unnumbered bag, R1 500.00.",
+  ]
+
+  open_step(tab, "Explain")
+  tab.click("Take back")
+  expect banked_bags(tab) == ["Till 1, bag 58: R1 500.00"]
+}
