@@ -28,10 +28,12 @@ claim never uses correction.Edit.apply except [sheet.Sheet.accept, sheet.Sheet.t
 
 // Figures are only typed in on the Count screen.
 claim never uses day.change_till except [CountScreen, day.set_remark]
+claim never uses day.set_bag_number except [CountScreen]
 
 // A new function that changes the form has to be added here, where it will be noticed.
 claim never uses day.change except [
   day.change_till,
+  day.set_bag_number,
   day.add_till,
   day.remove_till,
   day.accept,

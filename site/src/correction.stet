@@ -158,6 +158,8 @@ pub spec fn Correction.is_exchange(self) -> Bool {
 
 pub fn Correction.changes(self, position: Size) -> Bool { @fixes.any(fix => fix.till == position) }
 
+pub fn Correction.bags(self) -> List<Transfer> { @fixes.flat_map(fix => fix.change.bags()) }
+
 pub fn Correction.fits(self, tills: [Till]) -> Bool { @fixes.all(fix => fix.fits(tills)) }
 
 pub fn Correction.helps(self, tills: [Till]) -> Bool {

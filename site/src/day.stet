@@ -11,6 +11,7 @@ import ./example { example_day }
 import ./explain
 import ./float
 import ./money { Amount }
+import ./numbering
 import ./sheet { Accepted, Heading, Sheet, max_tills }
 import ./slip { Slip }
 import ./till { Figure, Till, Transfer, max_transfers }
@@ -123,9 +124,15 @@ pub fn add_transfer(position: Size) {
   })
 }
 
-pub fn set_transfer(position: Size, row: Size, seen: Transfer, transfer: Transfer) {
+pub fn set_bag_number(position: Size, row: Size, seen: Transfer, number: Str) {
+  change(sheet => if sheet.tills.get(position) is some(till) and till.transfers.get(row) == seen {
+    numbering.set_number(edit sheet, position, row, number.trim())
+  })
+}
+
+pub fn set_bag_amount(position: Size, row: Size, seen: Transfer, amount: Amount) {
   change_till(position, till => if till.transfers.get(row) == seen {
-    till.transfers[row] = transfer
+    till.transfers[row].amount = amount
   })
 }
 

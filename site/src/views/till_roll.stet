@@ -69,10 +69,7 @@ view Transfers(position: Size, transfers: [Transfer]) {
           placeholder="Number"
           autocomplete="off"
           value={transfer.bag}
-          on.change={day.set_transfer(position, row, transfer, Transfer {
-            ..transfer,
-            bag: value.trim(),
-          })}
+          on.change={day.set_bag_number(position, row, transfer, value)}
           on.keydown.enter={Window.focus("transfer-{row}")}
         />
       </span>
@@ -88,7 +85,7 @@ view Transfers(position: Size, transfers: [Transfer]) {
         next="figure-{Figure.all.size}"
         label="Transfer {row + 1}"
         amount={transfer.amount}
-        on.enter={day.set_transfer(position, row, transfer, Transfer { ..transfer, amount: value })}
+        on.enter={day.set_bag_amount(position, row, transfer, value)}
       />
     </div>
     if repeats.key_of(transfer) is some(number) and @repeated.get(number) is some(listings) {
