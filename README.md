@@ -11,7 +11,6 @@ It's written in Stet, whose pages are experimental. It has only been tried in Ch
 ## Questions for the owner
 
 - **Should the Float screen warn when the float, and not the drawer, is low on a coin under R1?** Those coins may be banked to make the amount exact, and the example's Till 4 banks all sixteen of its 50c coins that way. As before, the warning goes by what the drawer had, so it doesn't name 50c there.
-- **Should numbering a bag count as changing its correction?** If the clerk accepts "Transfer not written down" and then types the bag's number, the slip says that its figures have been changed since. The number could be ignored there.
 
 ## Using it
 
@@ -44,6 +43,12 @@ A past day's slip is checked against the first of those whenever it's read from 
 - Taking a correction back works just when it's on the record and the tills still hold what it put there, which is always so straight after accepting. It reverses those changes exactly, and takes that one entry off the record. Whatever was typed after accepting it, each of its bags is then on that till's list as often as it was before (`sheet.stet`).
 
 The compiler keeps the functions that enter typed figures to the Count screen, and `app.stet` lists those that may change the form at all. A claim can't name the browser's storage, so new code in `day.stet` or `closed_days.stet` that went straight to it would get round these claims.
+
+**Giving an unnumbered bag its number doesn't change a correction.** The slip lists the correction as it was accepted, with no remark. Take back removes a bag that was added, and returns any other with its number. Such a number can be retyped or cleared too. Changing the bag's amount or removing it is still a change, and so is altering a number that the bag already had when the correction was accepted.
+
+Look-alike bags are told apart by their order: **each bag joins the bottom of its till's list**, so a correction's bag is the one below those that the till already had, and above any that came later.
+
+It's proved that entering a number changes nothing else in the tills, nor what the record says was accepted. It's proved too that numbering an unnumbered bag leaves a correction standing, unless a later correction names a bag just like its own, or the number makes a second bag just like its own (`numbering.stet`). Several corrections of look-alike bags, retyping a number, and which bag goes back are only tested.
 
 **One drawer's surplus never silently cancels another's shortage.** These are proved:
 
@@ -87,6 +92,7 @@ These are only tested:
 - A till that has no count or no sales gets no suggestions. The slip states its difference, and which of those it lacks.
 - Tills are numbered in order, up to 99, and only the last can be removed. Its own corrections go with it. A till that shares an accepted correction with another can't be removed until that's taken back.
 - A figure can be entered again after a correction has changed it. Until it's put back, the correction can't be taken back, and the slip lists it as changed again since. The same goes for adding or removing a bag just like one of the correction's, unless it was accepted in a version of the page that kept no tally of them.
+- A number only follows a correction's bag if it's typed while the bag has the correction's amount. If it was typed over a changed amount, or in a version of the page that counted it as a change, clearing it and typing it again removes the remark.
 - Redo restores a correction that was accepted and then undone, without asking again.
 - A date may have two slips. The clerk is warned before closing the second.
 - Only the latest closed day can be reopened, and not if its slip can't be read.
@@ -94,6 +100,6 @@ These are only tested:
 
 ## The code
 
-It's all in `site/src`. The rules have no state or views: `money`, `cash`, `typing`, `till`, `sheet`, `correction`, `guesses`, `explain`, `repeats`, `reach`, `float`, `slip` and `wording`. `day` and `closed_days` hold what's saved, `app` is the frame, and `views/` has the screens.
+It's all in `site/src`. The rules have no state or views: `money`, `cash`, `typing`, `till`, `sheet`, `correction`, `numbering`, `guesses`, `explain`, `repeats`, `reach`, `float`, `slip` and `wording`. `day` and `closed_days` hold what's saved, `app` is the frame, and `views/` has the screens.
 
 The page uses Stet's look, tabs, dialog, toasts, tooltips, icons, undo and data_table. It leaves two parts that might have fitted. data_table's grid isn't used for the count, which is laid out as the drawer in front of the clerk and takes sums. widgets/shortcuts isn't used because Enter is the only key, and the focus is nearly always in a field.

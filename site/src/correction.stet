@@ -120,6 +120,14 @@ pub fn Edit.reversed(self) -> Edit {
   }
 }
 
+fn Edit.numbered(self, number: Str) -> Edit {
+  :transfer(from, to) = self else return self
+  :transfer(
+    from.map(it => Transfer { ..it, bag: number }),
+    to.map(it => Transfer { ..it, bag: number }),
+  )
+}
+
 // `till` is a position in the sheet's list.
 pub data Fix { till: Size, change: Edit }
 pub Fix is Json
@@ -159,6 +167,28 @@ pub spec fn Correction.is_exchange(self) -> Bool {
 pub fn Correction.changes(self, position: Size) -> Bool { @fixes.any(fix => fix.till == position) }
 
 pub fn Correction.bags(self) -> List<Transfer> { @fixes.flat_map(fix => fix.change.bags()) }
+
+// Whether the correction puts such a bag on this till's list.
+pub fn Correction.gives(self, position: Size, bag: Transfer) -> Bool {
+  @fixes.any(fix => fix.till == position and fix.change is :transfer(_, some(to)) and to == bag)
+}
+
+// The bag that the correction takes off a list, with that list's till.
+pub fn Correction.taken(self) -> (Size, Transfer)? {
+  for fix in @fixes {
+    if fix.change is :transfer(some(bag), _) { return (fix.till, bag) }
+  }
+
+  none
+}
+
+// The same correction, as it would be if its bag had this number.
+pub fn Correction.numbered(self, number: Str) -> Correction {
+  Correction {
+    ..self,
+    fixes: @fixes.map(fix => Fix { ..fix, change: fix.change.numbered(number) }),
+  }
+}
 
 pub fn Correction.fits(self, tills: [Till]) -> Bool { @fixes.all(fix => fix.fits(tills)) }
 

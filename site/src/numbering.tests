@@ -1,4 +1,5 @@
-import ./correction { Edit, Fix }
+import json
+import ./correction { Correction, Edit, Fix }
 import ./helpers { sheet_of }
 import ./money { Amount }
 
@@ -30,6 +31,112 @@ fn sheet_with(bags: [Size]) -> Sheet {
 
 fn numbers(sheet: Sheet) -> List<List<Text>> {
   sheet.tills.map(till => till.transfers.map(it => it.bag).sorted())
+}
+
+fn all_stand(sheet: Sheet) -> Bool { sheet.accepted.all(it => sheet.is_in_force(it)) }
+
+// One of the first till's two bags has been moved to the second, which has one of its own above it.
+fn moved_day() -> Sheet {
+  var sheet = sheet_with([2, 1])
+  accept(edit sheet, move_of(plain, 0, 1))
+  sheet
+}
+
+test "numbering any look-alike leaves a move standing, and only the bottom one's number goes back" {
+  (till, row) = each((0, 0), (1, 0), (1, 1))
+  var sheet = moved_day()
+  set_number(edit sheet, till, row, "58")
+  expect sheet.take_back(sheet.accepted[0])
+  if (till, row) == (1, 0) {
+    expect numbers(sheet) == [["", ""], ["58"]]
+  } else {
+    expect numbers(sheet) == [["", "58"], [""]]
+  }
+}
+
+test "a number that was given since can be cleared again" {
+  (till, row) = each((0, 0), (1, 0), (1, 1))
+  var sheet = moved_day()
+  set_number(edit sheet, till, row, "58")
+  set_number(edit sheet, till, row, "")
+  expect sheet.take_back(sheet.accepted[0]) and numbers(sheet) == [["", ""], [""]]
+}
+
+test "a look-alike that's added by hand is told from the correction's, whichever is numbered first" {
+  var sheet = sheet_with([0])
+  accept(edit sheet, addition(0))
+  sheet.tills[0].transfers.push(plain)
+  expect not all_stand(sheet)
+  for row in each([0, 1], [1, 0]) { set_number(edit sheet, 0, row, "{58 + row}") }
+
+  expect sheet.take_back(sheet.accepted[0]) and numbers(sheet) == [["59"]]
+}
+
+test "a number that's typed on two bags by mistake marks no correction" {
+  var sheet = sheet_with([2, 1])
+  for _ in 0..2 { accept(edit sheet, move_of(plain, 0, 1)) }
+
+  for row in each([0, 1, 2], [2, 1, 0]) {
+    set_number(edit sheet, 1, row, "58")
+    expect all_stand(sheet)
+  }
+
+  for row in 0..3 { set_number(edit sheet, 1, row, "{row}") }
+
+  expect sheet.take_back(sheet.accepted[0]) and numbers(sheet) == [["1"], ["0", "2"]]
+}
+
+test "a numbered bag's amount counts as a change until it's put back" {
+  var sheet = moved_day()
+  set_number(edit sheet, 1, 1, "58")
+  sheet.tills[1].transfers[1].amount = 400
+  expect not all_stand(sheet)
+  sheet.tills[1].transfers[1].amount = 500
+  expect all_stand(sheet)
+}
+
+test "once a correction's bag is removed, numbering another doesn't stand in for it" {
+  var sheet = moved_day()
+  set_number(edit sheet, 1, 1, each("", "58"))
+  sheet.tills[1].transfers.truncate(1)
+  set_number(edit sheet, 1, 0, "60")
+  sheet.tills[1].transfers.push(Transfer { bag: "61", amount: 500 })
+  expect not sheet.take_back(sheet.accepted[0])
+}
+
+test "a moved bag that's listed on its old till again under its new number marks the move" {
+  var sheet = moved_day()
+  set_number(edit sheet, 1, 1, "58")
+  sheet.tills[0].transfers.push(plain)
+  expect all_stand(sheet)
+  set_number(edit sheet, 0, 1, "58")
+  expect not sheet.take_back(sheet.accepted[0])
+}
+
+test "changing the number that a bag had when it was moved is still a change" {
+  var sheet = sheet_with([1, 0])
+  set_number(edit sheet, 0, 0, "41")
+  accept(edit sheet, move_of(Transfer { ..plain, bag: "41" }, 0, 1))
+  set_number(edit sheet, 1, 0, each("42", ""))
+  expect not all_stand(sheet)
+  set_number(edit sheet, 1, 0, "41")
+  expect all_stand(sheet)
+}
+
+test "a bag whose amount was corrected can be numbered too" {
+  var sheet = sheet_with([1])
+  change = Edit.transfer(plain, Transfer { amount: 5_000 })
+  accept(edit sheet, Correction { cause: :slipped_point, fixes: [Fix { till: 0, change }] })
+  set_number(edit sheet, 0, 0, "58")
+  expect sheet.take_back(sheet.accepted[0])
+  expect sheet.tills[0].transfers == [Transfer { bag: "58", amount: 500 }]
+}
+
+test "a bag can be numbered though an earlier version saved its correction, with no tallies" {
+  var sheet = moved_day()
+  sheet.accepted = [json.decode<Accepted>(json.encode(move_of(plain, 0, 1)))]
+  set_number(edit sheet, 1, 1, "58")
+  expect sheet.take_back(sheet.accepted[0]) and numbers(sheet) == [["", "58"], [""]]
 }
 
 type Place = Size where it < 3

@@ -19,10 +19,20 @@ pub Tally is Json
 
 // A correction that's on the record. Bags can look alike, so only a tally of each one that it names
 // can show that one has since been added or removed by hand. Earlier versions saved no tallies.
-pub data Accepted { suggestion: format.Flat<Correction>, tallies: List<Tally> = [] }
+pub data Accepted {
+  suggestion: format.Flat<Correction>,
+  tallies: List<Tally> = [],
+  // If its bag has been numbered since, `suggestion` has that number, and this is how it was
+  // before.
+  before_numbering: Correction? = none,
+}
+
 pub Accepted is Json
 
 pub fn Accepted.correction(self) -> read Correction { @suggestion.value }
+
+// The correction that the clerk said yes to.
+pub fn Accepted.as_accepted(self) -> Correction { @before_numbering else @correction() }
 
 pub data Sheet {
   date: time.Date,
@@ -39,7 +49,7 @@ pub Sheet is Json
 
 // How many times the till would list the bag if no correction had been accepted. So only the
 // clerk's own entries change this.
-fn Sheet.entries_of(self, position: Size, bag: Transfer) -> Int {
+pub fn Sheet.entries_of(self, position: Size, bag: Transfer) -> Int {
   claim result
     == @tills[position].transfers.count_of(bag)
       - @accepted.sum(it => it.correction().listings_added(position, bag))
@@ -52,8 +62,8 @@ fn Sheet.matches(self, tally: Tally) -> Bool {
   tally.till < @tills.size and @entries_of(tally.till, tally.bag) == tally.entries
 }
 
-fn Sheet.tallies_for(self, correction: Correction) -> List<Tally> {
-  require correction.fits(@tills)
+pub fn Sheet.tallies_for(self, correction: Correction) -> List<Tally> {
+  require correction.fixes.all(fix => fix.till < @tills.size)
   claim every tally in result { @matches(tally) }
   claim every fix in correction.fixes {
     every bag in fix.change.bags() {
@@ -88,6 +98,7 @@ pub fn Sheet.accept(edit self, correction: Correction) -> Bool {
     entry = @accepted[old @accepted.size]
     @accepted == old @accepted + [entry]
       and entry.correction() == correction
+      and entry.as_accepted() == correction
       and entry.tallies == old @tallies_for(correction)
       and @is_in_force(entry)
   }

@@ -86,10 +86,10 @@ const changed_since = "Its figures have been changed again since."
 // An accepted correction stays on the record when the clerk enters its figures again, but it's not
 // passed off as what the tills now hold.
 pub fn record_text(entry: Accepted, sheet: Sheet) -> Text {
-  claim result.starts_with(correction_text(entry.correction()))
+  claim result.starts_with(correction_text(entry.as_accepted()))
   claim sheet.is_in_force(entry) or result.ends_with(changed_since)
 
-  text = correction_text(entry.correction())
+  text = correction_text(entry.as_accepted())
   if sheet.is_in_force(entry) { text } else { "{text} {changed_since}" }
 }
 
