@@ -116,7 +116,39 @@ pub proof fn an_exchange_keeps_the_deposit(earlier: Sheet, later: Sheet, correct
   claim Slip(later).from_safe() == Slip(earlier).from_safe()
   claim Slip(later).deposit() == Slip(earlier).deposit()
 
-  prove Slip(later).drawers.map(it => it.deposited) == Slip(earlier).drawers.map(it => it.deposited)
+  proof an_exchange_keeps_the_bags(earlier.tills, later.tills, correction)
+
+  (was, now) = (Slip(earlier), Slip(later))
+  prove every position, till in earlier.tills { later.tills[position].counted == till.counted }
+  prove now.drawers.size == was.drawers.size
+  prove every position, drawer in was.drawers {
+    now.drawers[position].till.counted == drawer.till.counted
+  }
+
+  prove every position, drawer in was.drawers { now.drawers[position].retained == drawer.retained }
+  prove every position, drawer in was.drawers {
+    now.drawers[position].deposited.value() == drawer.deposited.value()
+  }
+
+  prove now.drawers.sum(it => it.deposited.value()) == was.drawers.sum(it => it.deposited.value())
+  proof values_add_up(now.drawers)
+  proof values_add_up(was.drawers)
+  prove now.from_drawers() == now.drawers.sum(it => it.deposited.value())
+  prove was.from_drawers() == was.drawers.sum(it => it.deposited.value())
+  prove now.from_drawers() == was.from_drawers()
+}
+
+proof fn an_exchange_keeps_the_bags(earlier: [Till], later: [Till], correction: Correction) {
+  require correction.turns(earlier, later) and correction.is_exchange()
+  claim later.sum(till => till.transferred()) == earlier.sum(till => till.transferred())
+
+  (first, second) = (correction.fixes[0].till, correction.fixes[1].till)
+  prove every position, till in earlier {
+    position == first or position == second or identical(later[position], till)
+  }
+
+  prove later[first].transferred() + later[second].transferred()
+    == earlier[first].transferred() + earlier[second].transferred()
 }
 
 // Each till begins the next day with what was left in it.
