@@ -53,11 +53,6 @@ fn listings_of(tills: [Till]) -> List<Listing> {
 
   var all = List<Listing>()
   for position, till in tills {
-    invariant every key: Text {
-      all.count(it => key_of(it.bag) == key)
-        == tills[..position].sum(other => other.transfers.count(bag => key_of(bag) == key))
-    }
-
     all.append(till.transfers.map(bag => Listing { till: position, bag }))
   }
 

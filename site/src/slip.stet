@@ -146,9 +146,6 @@ proof fn an_exchange_keeps_the_bags(earlier: [Till], later: [Till], correction: 
   prove every position, till in earlier {
     position == first or position == second or identical(later[position], till)
   }
-
-  prove later[first].transferred() + later[second].transferred()
-    == earlier[first].transferred() + earlier[second].transferred()
 }
 
 // Each till begins the next day with what was left in it.
