@@ -56,9 +56,9 @@ pub fn set_number(edit sheet: Sheet, position: Size, row: Size, number: Str) {
       after.tallies_for(entry.correction())
     } else {
       entry.tallies.map(tally => {
-        is_kept = tally.till >= after.tills.size
+        stays = tally.till >= after.tills.size
           or (bringers.is_empty() and is_noticed(before, entry, tally, position, row, number))
-        if is_kept { tally } else { carried_over(tally, before, after) }
+        if stays { tally } else { carried_over(tally, before, after) }
       })
     }
 
@@ -105,25 +105,18 @@ fn carried_over(tally: Tally, earlier: Sheet, later: Sheet) -> Tally {
 }
 
 // Returns the places on the record of the corrections that brought an entry to its till as an
-// unnumbered bag, latest first. Each bag joins the bottom of a list, so look-alikes are told apart
-// by how many came after them.
+// unnumbered bag, latest first. There are several if one correction passed on another's bag.
 fn corrections_that_brought(sheet: Sheet, position: Size, row: Size) -> List<Size> {
   spec listed = sheet.tills[position].transfers[row]
+  spec below = listed_below(sheet.tills[position], row, listed)
 
-  claim every place in result {
-    place < sheet.accepted.size
-      and sheet.accepted[place].correction().fixes.all(fix => fix.till < sheet.tills.size)
+  claim every it in result {
+    it < sheet.accepted.size and has_its_tills(sheet, sheet.accepted[it])
   }
 
-  // The last correction to name a bag brought this entry only if it gave the till one like it, and
-  // did if that's the till's only one.
-  claim every place, entry in sheet.accepted {
+  claim every place in 0..sheet.accepted.size {
     if has_the_last_word(sheet.accepted, place) {
-      gives = entry.correction().gives(position, listed)
-      is_only_one = listed.bag.is_empty()
-        and sheet.is_in_force(entry)
-        and listed_below(sheet.tills[position], row, listed) == 0
-      if result.has(place) { gives } else { not (gives and is_only_one) }
+      result.has(place) == has_brought(sheet, place, position, listed, below)
     }
   }
 
@@ -132,69 +125,65 @@ fn corrections_that_brought(sheet: Sheet, position: Size, row: Size) -> List<Siz
   var came_after = listed_below(sheet.tills[position], row, bag)
   for place, entry in reverse sheet.accepted {
     invariant every it in found {
-      place <= it < sheet.accepted.size
-        and sheet.accepted[it].correction().fixes.all(fix => fix.till < sheet.tills.size)
+      place <= it < sheet.accepted.size and has_its_tills(sheet, sheet.accepted[it])
     }
 
     invariant if found.is_empty() {
-      till == position
-        and bag == listed
-        and came_after == listed_below(sheet.tills[position], row, listed)
+      till == position and bag == listed and came_after == below
     } else {
-      sheet.accepted[found[0]].correction().gives(position, listed)
+      sheet.accepted[found[0]].correction().bags().has(listed)
         and sheet.accepted[found[found.size - 1]].correction().bags().has(bag)
     }
 
     invariant every done in place..sheet.accepted.size {
       if has_the_last_word(sheet.accepted, done) {
-        gives = sheet.accepted[done].correction().gives(position, listed)
-        is_only_one = listed.bag.is_empty()
-          and sheet.is_in_force(sheet.accepted[done])
-          and listed_below(sheet.tills[position], row, listed) == 0
-        if found.has(done) { gives } else { not (gives and is_only_one) }
+        found.has(done) == has_brought(sheet, done, position, listed, below)
       }
     }
 
-    correction = entry.correction()
-    prove if has_the_last_word(sheet.accepted, place) and correction.gives(position, listed) {
-      correction.bags().has(listed)
-        and every it in sheet.accepted[place + 1..] { not it.correction().gives(position, listed) }
-    }
-
-    prove if has_the_last_word(sheet.accepted, place) and correction.gives(position, listed) {
-      found.is_empty()
-    }
-
-    prove if sheet.is_in_force(entry) { correction.fixes.all(fix => fix.till < sheet.tills.size) }
-    if not correction.gives(till, bag) or not was_unnumbered(entry, bag) { continue }
-    if correction.fixes.any(fix => fix.till >= sheet.tills.size) { continue }
-    later = sheet.accepted[place + 1..]
-    by_hand = entry.tallies
-        .first_where(tally => tally.till == till and tally.bag == bag)
-        .map(tally => entered_since(sheet, tally))
-      else 0
-    prove if sheet.is_in_force(entry) { by_hand == 0 }
-    prove if has_the_last_word(sheet.accepted, place) and correction.gives(position, listed) {
-      later.count(it => it.correction().gives(till, bag)) == 0
-    }
-
-    if came_after != by_hand + later.count(it => it.correction().gives(till, bag)) { continue }
+    if not has_brought(sheet, place, till, bag, came_after) { continue }
     found.push(place)
     prove sheet.accepted[found[0]].correction().bags().has(listed)
-    prove every earlier in 0..place {
-      if has_the_last_word(sheet.accepted, earlier) {
-        not sheet.accepted[earlier].correction().gives(position, listed)
-      }
-    }
 
     // A correction takes the top one of its look-alikes, so all the others came after it.
-    source = correction.taken() else break
+    source = entry.correction().taken() else break
     (till, bag) = source
     came_after = sheet.tills[till].transfers.count(it => it == bag)
-      + later.count(it => it.correction().taken() == source)
+      + sheet.accepted[place + 1..].count(it => it.correction().taken() == source)
   }
 
   found
+}
+
+// Each bag joins the bottom of its till's list, so a correction's is told from its look-alikes by
+// how many of them came after it.
+fn has_brought(sheet: Sheet, place: Size, till: Size, bag: Transfer, came_after: Int) -> Bool {
+  require place < sheet.accepted.size
+  spec correction = sheet.accepted[place].correction()
+
+  claim if result { correction.gives(till, bag) and correction.bags().has(bag) }
+  claim if bag.bag.is_empty()
+      and sheet.is_in_force(sheet.accepted[place])
+      and has_the_last_word(sheet.accepted, place) {
+    result == (correction.gives(till, bag) and came_after == 0)
+  }
+
+  entry = sheet.accepted[place]
+  if not entry.correction().gives(till, bag) { return false }
+  if not was_unnumbered(entry, bag) or not has_its_tills(sheet, entry) { return false }
+  tally = entry.tallies.first_where(it => it.till == till and it.bag == bag)
+  by_hand = tally.map(it => entered_since(sheet, it)) else 0
+  later = sheet.accepted[place + 1..]
+  prove if has_the_last_word(sheet.accepted, place) {
+    correction.bags().has(bag) and every it in later { not it.correction().gives(till, bag) }
+  }
+
+  came_after == by_hand + later.count(it => it.correction().gives(till, bag))
+}
+
+// An earlier version of the page could leave a correction without one of them.
+fn has_its_tills(sheet: Sheet, entry: Accepted) -> Bool {
+  entry.correction().fixes.all(fix => fix.till < sheet.tills.size)
 }
 
 // Whether a tally should count a new number, on a bag that no correction brought, as one of its
@@ -214,7 +203,8 @@ fn is_noticed(
   // A look-alike that was added by hand stops being one.
   if tally.bag == till.transfers[row] { return below < entered_since(sheet, tally) }
 
-  // A missing bag comes back, or the last entry for a number is one more than there was.
+  // The bag becomes a look-alike. It may be a missing one come back, or a second entry for one that
+  // has been numbered.
   entered_since(sheet, tally) != 0 or (not number.is_empty() and below == 0)
 }
 
