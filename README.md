@@ -40,7 +40,7 @@ A past day's slip is checked against the first of those whenever it's read from 
 - The page accepts a suggestion only after a yes to a question that describes that same suggestion. No other code makes a correction's edits, apart from taking one back (`app.stet`).
 - That question names each till, and each figure, count or bag that would change, with what it is and what it would become (`wording.stet`). How an amount, a bag's name or a till's number is spelled is only tested.
 - Accepting changes just those figures, as it says, and adds the correction to the record. Nothing else changes, except perhaps the order of a till's bags. Ruling one out changes no figure (`sheet.stet`).
-- Taking a correction back works just when it's on the record and the tills still hold what it put there, which is always so straight after accepting. It reverses those changes exactly, and takes that one entry off the record. Whatever was typed after accepting it, each of its bags is then on that till's list as often as it was before (`sheet.stet`).
+- Taking a correction back works just when it's on the record and the tills still hold what it put there, which is always so straight after accepting. It reverses those changes exactly, and takes that one entry off the record. Whatever was typed after accepting it, each of its bags is then on that till's list as often as it was before (`sheet.stet`). That last proof leaves out numbering one of its bags or a look-alike, which is described below.
 
 The compiler keeps the functions that enter typed figures to the Count screen, and `app.stet` lists those that may change the form at all. A claim can't name the browser's storage, so new code in `day.stet` or `closed_days.stet` that went straight to it would get round these claims.
 
@@ -65,7 +65,7 @@ It's proved that entering a number changes nothing else in the tills, nor what t
 - No other choice that keeps that much comes closer, and none of the same amount has fewer R200 notes.
 - The next day expects just what was left in the drawer, and begins with no count, bags or corrections.
 
-The Float screen says how far a float is under, and how much of that is to keep the change. It's proved that the amount which it compares with is the closest that the drawer could otherwise come. A closed day keeps the floats that it had. If it's reopened, they're chosen afresh.
+The Float screen says how far a float is under, and how much of that is to keep the change. The closest that the drawer could otherwise come is proved, and the words are only tested. A closed day keeps the floats that it had. If it's reopened, they're chosen afresh.
 
 **No slip banks two entries with one bag number without saying so.** A number belongs to one bag, so one that's listed more than once gets a warning, on one till or several and whatever the amounts. Capitals are ignored, and entries with no number or no amount are left out. The warning is at each such entry on the Count screen, on the slip and in the question before closing. It changes no figure, and the day can still be closed.
 
@@ -91,7 +91,7 @@ These are only tested:
 - A likely mistake may leave a little unexplained: up to R100, and a tenth of the difference, on one of its tills. A misfiled bag is also suggested if one more of the till's bags, or all of them, would account for the rest. Mistakes that are only possible have to match to the cent.
 - A till that has no count or no sales gets no suggestions. The slip states its difference, and which of those it lacks.
 - Tills are numbered in order, up to 99, and only the last can be removed. Its own corrections go with it. A till that shares an accepted correction with another can't be removed until that's taken back.
-- A figure can be entered again after a correction has changed it. Until it's put back, the correction can't be taken back, and the slip lists it as changed again since. The same goes for adding or removing a bag just like one of the correction's, unless it was accepted in a version of the page that kept no tally of them.
+- A figure can be entered again after a correction has changed it. Until it's put back, the correction can't be taken back, and the slip lists it as changed again since. The same goes for adding or removing a bag that's now just like one of the correction's, unless it was accepted in a version of the page that kept no tally of them.
 - A number only follows a correction's bag if it's typed while the bag has the correction's amount. If it was typed over a changed amount, or in a version of the page that counted it as a change, clearing it and typing it again removes the remark.
 - Redo restores a correction that was accepted and then undone, without asking again.
 - A date may have two slips. The clerk is warned before closing the second.
