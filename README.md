@@ -10,16 +10,17 @@ It's written in Stet, whose pages are experimental. It has only been tried in Ch
 
 ## Questions for the owner
 
-- **Should the Float screen warn when the float, and not the drawer, is low on a coin under R1?** Those coins may be banked to make the amount exact, and the example's Till 4 banks all sixteen of its 50c coins that way. As before, the warning goes by what the drawer had, so it doesn't name 50c there.
+- **If the safe really has two bags with one number and amount, and a till lists only one, should adding the second be suggested?** It isn't, because accepting never lists a numbered bag twice. The second is stated as unlisted and the number is warned of, so the clerk can correct the number or enter the transfer by hand.
 
 ## Using it
 
 The first visit opens on an example day. Choose **Start my own cash-up** for a blank form. That asks first if anything has been entered in the example, since it's cleared along with any days closed from it.
 
 1. **Count** each drawer, and enter its float, sales, card total, cash back, refunds, rounding and transfers to the safe. Enter moves to the next field, and a number can be a sum such as `20+20+7`.
-2. **Explain.** The form knows thirteen kinds of mistake, such as a transfer on the wrong till, cash back that's also in the card total, or two swapped digits. Each suggestion shows what it would change and how to check it. Accept it or rule it out. Both can be reversed.
-3. **Float.** Choose an amount and a mix, and see how many of each note and coin to leave and to bank.
-4. **Slip.** Print it, and close the day. The slip goes under **Past days**, and each till starts the next day with what was left in it.
+2. **Safe.** Enter each bag that's really there, with its number and the amount written on it, and tick that the list is complete.
+3. **Explain.** The form knows sixteen kinds of mistake, such as a transfer on the wrong till, cash back that's also in the card total, or two swapped digits. Each suggestion shows what it would change and how to check it. Accept it or rule it out. Both can be reversed.
+4. **Float.** Choose an amount and a mix, and see how many of each note and coin to leave and to bank.
+5. **Slip.** Print it, and close the day. The slip goes under **Past days**, and each till starts the next day with what was left in it.
 
 ## Its rules
 
@@ -80,6 +81,26 @@ These are only tested:
 - How closely a float follows its mix.
 - Reading what's typed, the total in words, saving, that one tab doesn't erase another's work, Undo, that closing and reopening file each day once and in order, and everything that the screens and the slip show.
 
+## Checking the safe
+
+The safe's list is only ever typed in, and never filled in from the tills. The safe is *checked* while its tick is on, and later edits keep the tick. Each new day, and the example, starts empty and unticked.
+
+**Until it's checked,** its list changes no figure, suggestion or warning. If a till or the safe lists a bag with an amount, the slip and the question before closing say that the safe wasn't checked. A slip that was closed before there was a Safe step says nothing of it, unless that day is reopened.
+
+**Once it's checked,** each bag pairs with one till's entry at most, and each entry with one bag. Capitals are ignored, and so is anything with no amount. There are three rounds:
+
+1. The same number and amount.
+2. The same number, with different amounts.
+3. The same amount, where either or both have no number.
+
+Within a round, the entries are taken by till and then from the top, each with the first free bag that fits. **This only guesses which look-alike is missing.** If two tills list bags that look alike and the safe has one, the later till's is named, though it may be the other that has gone.
+
+- An entry with no bag is *missing*, a shortage in the safe. A bag with no entry is *unlisted*, a surplus. A pair whose amounts differ is short or over by the gap. None changes a drawer's difference. Each counts in the day's unexplained shortage or surplus, and is named on Safe, Explain and the slip, and before closing.
+- The deposit has the safe's bags and no others, in the safe's order and at its numbers and amounts. Each shows its till, or that it's unlisted. A number that's repeated in the safe is warned of.
+- Three more things are suggested, as likely, wherever one brings a till nearer to balancing: adding an unlisted bag to a till, changing an entry's amount to its bag's, and removing a missing entry. They replace the guesses at unwritten bags and at bags' mistyped amounts.
+- Nothing is offered or accepted that would increase the safe's shortage or its surplus, or list a numbered bag twice. No suggestion alters the safe's list.
+- One change gets one card, so a missing entry that's also a transfer entered twice is shown as that. A change that's ruled out stays out whatever the reason for it, even if that was before the safe was checked.
+
 ## What the brief left open
 
 - Expected cash is the opening float plus sales, less the card total, cash back, cash refunds, rounding and transfers. Sales are before refunds, and the card total is for goods alone.
@@ -87,7 +108,7 @@ These are only tested:
 - A comma or a point can mark the cents. `1,234` could mean two things, so it's refused.
 - Bags in the safe go to the bank sealed. The slip lists them by amount, apart from the counted denominations.
 - A suggestion only takes two numbered entries for one bag if their amounts and capitals match too. Otherwise the number may just be mistyped, so there's only the warning.
-- Every till has the same float, of up to R20 000, and drawers don't swap coins. The form says which coins are running low.
+- Every till has the same float, of up to R20 000, and drawers don't swap coins. The form says which notes and coins are running low, going by the float that's left, for coins under R1 too.
 - A likely mistake may leave a little unexplained: up to R100, and a tenth of the difference, on one of its tills. A misfiled bag is also suggested if one more of the till's bags, or all of them, would account for the rest. Mistakes that are only possible have to match to the cent.
 - A till that has no count or no sales gets no suggestions. The slip states its difference, and which of those it lacks.
 - Tills are numbered in order, up to 99, and only the last can be removed. Its own corrections go with it. A till that shares an accepted correction with another can't be removed until that's taken back.
