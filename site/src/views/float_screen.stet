@@ -62,7 +62,7 @@ view PlanForm(plan: Plan) {
 }
 
 view DrawerFloat(position: Size, drawer: Drawer, plan: Plan) {
-  live scarce = plan.scarce_in(drawer.till.counted)
+  live scarce = plan.scarce_in(drawer.retained)
 
   <section class="float panel" aria-label="Float for {till_name(position)}">
     <header>

@@ -19,13 +19,20 @@ test "each drawer is divided into a float and a deposit" {
 
   expect counts(tab, 1, "leave") == "0 1 4 12 20 25 40 35 24 25 30"
   expect counts(tab, 1, "bank") == "12 14 10 10 7 9 6 6 9 6 6"
-  expect shown(tab, ".caution") == ["Running low on R5, R2, 10c. Get change before opening."]
+  expect shown(tab, ".caution") == ["Running low on R5, R2, 50c, 10c. Get change before opening."]
 }
 
 test "the example's Till 4 keeps the coins that it's running low on" {
   tab = open_tab("/")
   open_step(tab, "Float")
   expect counts(tab, 4, "leave") == "0 1 8 12 18 6 14 18 0 20 0"
+}
+
+test "a small coin that's banked to make the amount exact is running low, though the drawer had it" {
+  tab = open_tab("/")
+  open_step(tab, "Float")
+  expect counts(tab, 4, "bank") == "7 9 4 3 0 0 0 1 16 3 0"
+  expect shown(tab, ".float:nth-of-type(4) .caution")[0].contains("50c")
 }
 
 test "the float follows the amount and the mix that the clerk chooses" {
