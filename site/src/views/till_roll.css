@@ -10,16 +10,21 @@
 
 h2 { padding-bottom: 0.6rem; border-bottom: 1px dashed var(--input) }
 
-.figure, .transfer { display: grid; align-items: center; gap: 0.4rem }
-.figure { grid-template-columns: 0.8rem minmax(0, 1fr) 9.25rem; font-weight: 500; line-height: 1.25 }
+.figure {
+  display: grid;
+  grid-template-columns: 0.8rem minmax(0, 1fr) 9.25rem;
+  align-items: center;
+  gap: 0.4rem;
+  font-weight: 500;
+  line-height: 1.25;
+}
+
 .figure :global(.amount) { grid-column: 3 }
 .figure small { display: block; color: var(--muted-foreground); font-size: 0.78rem; font-weight: 400 }
 .sign { color: var(--muted-foreground) }
 
-.transfer { grid-template-columns: minmax(0, 1fr) auto 9.25rem; padding-inline-start: 1.2rem }
-.transfer input { min-width: 0 }
+.roll :global(.transfer) { padding-inline-start: 1.2rem }
 .repeated { margin-inline-start: 1.2rem; font-size: 0.85rem }
-.transfer button { color: var(--muted-foreground) }
 
 .reckoning { display: grid; gap: 0.25rem; margin: 0.3rem 0 0; padding-top: 0.7rem; border-top: 1px dashed var(--input) }
 .reckoning div { display: flex; align-items: baseline; justify-content: space-between; padding-inline: 0.75rem }

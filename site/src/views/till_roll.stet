@@ -1,11 +1,11 @@
 // A till's figures, laid out like its printed report, with the reckoning at the foot.
 import icons { Icon }
-import widgets/dialog
 import ../day
 import ../money { rand }
 import ../repeats
 import ../till { Figure, Till, Transfer, max_transfers }
 import ../wording { repeat_text }
+import ./bag_row { BagRow }
 import ./fields { AmountField }
 
 pub view TillRoll(position: Size, till: Till) {
@@ -60,46 +60,17 @@ view Transfers(position: Size, transfers: [Transfer]) {
     </button>
   </div>
   for row, transfer in transfers key row {
-    <div class="transfer">
-      <span class="input">
-        <span aria-hidden="true">"Bag"</span>
-        <input
-          id="bag-{row}"
-          aria-label="Bag number of transfer {row + 1}"
-          placeholder="Number"
-          autocomplete="off"
-          value={transfer.bag}
-          on.change={day.set_bag_number(position, row, transfer, value)}
-          on.keydown.enter={Window.focus("transfer-{row}")}
-        />
-      </span>
-      <button
-        class="ghost icon small"
-        aria-label="Remove transfer {row + 1}"
-        on.click={remove(position, row, transfer)}
-      >
-        <Icon name={icons.trash_2}/>
-      </button>
-      <AmountField
-        id="transfer-{row}"
-        next="figure-{Figure.all.size}"
-        label="Transfer {row + 1}"
-        amount={transfer.amount}
-        on.enter={day.set_bag_amount(position, row, transfer, value)}
-      />
-    </div>
+    <BagRow
+      noun="Transfer"
+      row={row}
+      bag={transfer}
+      next="figure-{Figure.all.size}"
+      on.number={day.set_bag_number(position, row, transfer, value)}
+      on.amount={day.set_bag_amount(position, row, transfer, value)}
+      on.remove={day.remove_transfer(position, row, value)}
+    />
     if repeats.key_of(transfer) is some(number) and @repeated.get(number) is some(listings) {
       <p class="repeated" role="status">{repeat_text(listings)}</p>
     }
-  }
-}
-
-action remove(position: Size, row: Size, transfer: Transfer) {
-  skip if running
-
-  question = "Remove the transfer of {rand(transfer.amount)}?"
-  if transfer.amount == 0
-      or await dialog.confirm(question, accept: "Remove", is_destructive: true) {
-    day.remove_transfer(position, row, transfer)
   }
 }
