@@ -13,6 +13,7 @@ import ./views/count_screen { CountScreen }
 import ./views/explain_screen { ExplainScreen }
 import ./views/float_screen { FloatScreen }
 import ./views/past_screen { PastScreen }
+import ./views/safe_screen { SafeScreen }
 import ./views/slip_screen { SlipScreen }
 import ./views/steps { NextStep, StepTabs }
 import ./wording { confirmation_text, date_text }
@@ -26,14 +27,16 @@ claim before sheet.Sheet.accept(_, suggestion) {
 // No other code makes a correction's edits.
 claim never uses correction.Edit.apply except [sheet.Sheet.accept, sheet.Sheet.take_back]
 
-// Figures are only typed in on the Count screen.
+// A till's figures are only typed in on the Count screen, and the safe's on the Safe screen.
 claim never uses day.change_till except [CountScreen, day.set_remark]
 claim never uses day.set_bag_number except [CountScreen]
+claim never uses day.change_safe except [SafeScreen]
 
 // A new function that changes the form has to be added here, where it will be noticed.
 claim never uses day.change except [
   day.change_till,
   day.set_bag_number,
+  day.change_safe,
   day.add_till,
   day.remove_till,
   day.accept,
@@ -95,6 +98,10 @@ view Screen() {
   match steps.current {
     :count => {
       <CountScreen/>
+      <NextStep step={:safe}/>
+    }
+    :safe => {
+      <SafeScreen/>
       <NextStep step={:explain}/>
     }
     :explain => {

@@ -64,7 +64,7 @@ test "Undo can't erase another tab's entry that this one never heard of" {
 test "every screen fits a phone" {
   tab = open_tab("/")
   tab.resize(360, 740)
-  for step in ["Count", "Explain", "Float", "Slip", "Past days"] {
+  for step in ["Count", "Safe", "Explain", "Float", "Slip", "Past days"] {
     open_step(tab, step)
     expect not tab.overflows_horizontally(css("html"))
     expect not tab.overflows_horizontally(css(".steps"))

@@ -12,6 +12,7 @@ import ./explain
 import ./float
 import ./money { Amount }
 import ./numbering
+import ./safe { Safe }
 import ./sheet { Accepted, Heading, Sheet, max_tills }
 import ./slip { Slip }
 import ./till { Figure, Till, Transfer, max_transfers }
@@ -145,6 +146,24 @@ pub fn remove_transfer(position: Size, row: Size, transfer: Transfer) {
 pub fn set_remark(position: Size, remark: Str) {
   change_till(position, till => till.remark = remark.trim())
 }
+
+fn change_safe(make_change: pure fn(edit Safe)) { change(sheet => make_change(edit sheet.safe)) }
+
+pub fn add_safe_bag() { change_safe(safe => safe.bags.push(Transfer {})) }
+
+pub fn set_safe_bag_number(row: Size, seen: Transfer, number: Str) {
+  change_safe(safe => if safe.bags.get(row) == seen { safe.bags[row].bag = number.trim() })
+}
+
+pub fn set_safe_bag_amount(row: Size, seen: Transfer, amount: Amount) {
+  change_safe(safe => if safe.bags.get(row) == seen { safe.bags[row].amount = amount })
+}
+
+pub fn remove_safe_bag(row: Size, seen: Transfer) {
+  change_safe(safe => if safe.bags.get(row) == seen { _ = safe.bags.remove(row) })
+}
+
+pub fn tick_safe(is_checked: Bool) { change_safe(safe => safe.is_checked = is_checked) }
 
 pub fn accept(suggestion: Correction) {
   if not change(sheet => sheet.accept(suggestion)) {

@@ -13,6 +13,9 @@ type Control =
   | remove_bag
   | bag_number
   | bag_amount
+  | remove_safe_bag
+  | safe_bag_number
+  | safe_bag_amount
   | heading
   | close
   | reopen
@@ -33,6 +36,18 @@ fn operate(tab: BrowserTab, control: Control) {
     :remove_bag => tab.click("Remove transfer 1")
     :bag_number => enter(tab, "Bag number of transfer 1", "7")
     :bag_amount => enter(tab, "Transfer 1", "70")
+    :remove_safe_bag => {
+      open_step(tab, "Safe")
+      tab.click("Remove bag 1")
+    }
+    :safe_bag_number => {
+      open_step(tab, "Safe")
+      enter(tab, "Bag number of bag 1", "7")
+    }
+    :safe_bag_amount => {
+      open_step(tab, "Safe")
+      enter(tab, "Bag 1", "70")
+    }
     :heading => {
       open_step(tab, "Slip")
       enter(tab, "Store", "Corner Shop")
@@ -59,6 +74,9 @@ test "no control in a tab that has fallen behind erases what another tab has sav
   control = each(Control.all)
   tab = open_tab("/")
   close_day(tab)
+  open_step(tab, "Safe")
+  tab.click("Add a bag")
+  open_step(tab, "Count")
   tab.click("Add a transfer")
   enter(tab, "Sales", "10")
   tab.click("Undo")
@@ -66,6 +84,7 @@ test "no control in a tab that has fallen behind erases what another tab has sav
   var newer = saved_form(tab)
   newer.heading.seal = "A7"
   newer.tills[0].transfers[0] = Transfer { bag: "88", amount: 800 }
+  newer.safe.bags[0] = Transfer { bag: "88", amount: 800 }
   newer.tills[3].figures.sales = 600
   tab.store(:unsent, "cash-up", json.encode(newer), is_heard: false)
 

@@ -38,6 +38,16 @@ pub fn open_till(tab: BrowserTab, number: Int) {
 
 pub fn open_step(tab: BrowserTab, label: Str) { tab.click(role(:tab, label)) }
 
+pub const safe_tick = "That's every bag in the safe"
+
+pub fn add_to_safe(tab: BrowserTab, number: Str, amount: Str) {
+  open_step(tab, "Safe")
+  tab.click("Add a bag")
+  row = tab.count(css(".transfer"))
+  enter(tab, "Bag number of bag {row}", number)
+  enter(tab, "Bag {row}", amount)
+}
+
 // Accepts the suggestion that's at the top of the list.
 pub fn accept_first(tab: BrowserTab) {
   tab.click(css(".suggestion:first-of-type .accept"))
@@ -53,4 +63,10 @@ pub fn close_day(tab: BrowserTab) {
   ask_to_close(tab)
   tab.click("Close the day")
   expect becomes_true(5s, () => tab.is_visible("What's in the drawer"))
+}
+
+pub fn open_last_slip(tab: BrowserTab) {
+  open_step(tab, "Past days")
+  expect becomes_true(5s, () => tab.is_visible(css(".past-days .link")))
+  tab.click(css(".past-days .link"))
 }

@@ -5,6 +5,7 @@ import time
 import ./correction { Correction }
 import ./float
 import ./money { Rand }
+import ./safe { Safe }
 import ./till { Figure, Till, Transfer }
 
 pub const max_tills = 99
@@ -38,6 +39,7 @@ pub data Sheet {
   date: time.Date,
   heading: Heading = Heading {},
   tills: List<Till> = [Till {}],
+  safe: Safe = Safe {},
   plan: float.Plan = float.Plan {},
   // The suggestions that the clerk has accepted, oldest first, and those that they've ruled out.
   accepted: List<Accepted> = [],

@@ -4,6 +4,7 @@ import ./cash { Cash, Denomination }
 import ./correction { Correction }
 import ./float
 import ./money { Amount, Rand }
+import ./safe { Safe }
 import ./sheet { Heading, Sheet }
 import ./till { Figures, Till }
 
@@ -158,6 +159,7 @@ pub fn Slip.next_day(self) -> Sheet {
   // Nothing that was counted, banked or decided today is carried over.
   claim result.accepted.is_empty() and result.ruled_out.is_empty()
   claim every till in result.tills { till.counted == Cash {} and till.transfers.is_empty() }
+  claim result.safe.bags.is_empty() and not result.safe.is_checked
 
   Sheet {
     date: @sheet.date.plus_days(1) else @sheet.date,
@@ -165,6 +167,7 @@ pub fn Slip.next_day(self) -> Sheet {
     tills: @drawers.map(drawer => Till {
       figures: Figures { opening_float: drawer.retained.value() },
     }),
+    safe: Safe {},
     plan: @sheet.plan,
     is_example: @sheet.is_example,
   }

@@ -1,4 +1,4 @@
-// The second step, where the clerk goes through what might explain each difference.
+// The third step, where the clerk goes through what might explain each difference.
 import icons { Icon }
 import json
 import ../day

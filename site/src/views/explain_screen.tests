@@ -133,6 +133,7 @@ test "the form doesn't say that the drawers balance before they've been counted"
   open_step(tab, "Count")
   enter(tab, "Sales", "50")
   enter(tab, "R50 notes", "1")
+  tab.click("Check the safe")
   tab.click("Explain the differences")
   expect tab.is_visible("Every drawer balances")
 }

@@ -1,4 +1,4 @@
-// The third step, which shows what to leave in each drawer and what to take out for the bank.
+// The fourth step, which shows what to leave in each drawer and what to take out for the bank.
 import icons { Icon }
 import widgets/toasts
 import ../cash { Denomination }

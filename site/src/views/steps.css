@@ -26,5 +26,5 @@
 
 @media (max-width: 44rem) {
   .steps { order: 1; width: 100%; justify-content: space-between; gap: 0 }
-  .steps :global([role="tab"]) { min-height: 2.75rem; padding-inline: 0.35rem; font-size: 0.95rem }
+  .steps :global([role="tab"]) { min-height: 2.75rem; padding-inline: 0.2rem; font-size: 0.9rem }
 }

@@ -5,6 +5,7 @@ import ../day
 
 pub table Step | label: Str  | invitation: Str {
   count        | "Count"     | "Count the drawers"
+  safe         | "Safe"      | "Check the safe"
   explain      | "Explain"   | "Explain the differences"
   float        | "Float"     | "Make up tomorrow's change"
   slip         | "Slip"      | "See the deposit slip"
