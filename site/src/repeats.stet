@@ -37,7 +37,7 @@ pub fn find(tills: [Till]) -> Map<Text, List<Listing>> {
   found
 }
 
-fn listings_of(tills: [Till]) -> List<Listing> {
+pub fn listings_of(tills: [Till]) -> List<Listing> {
   claim every it in result {
     tills.get(it.till) is some(till) and till.transfers.has(it.bag)
   }
