@@ -3,8 +3,9 @@ import random
 import time
 import ./cash { Cash, Count, Denomination }
 import ./money { Amount }
+import ./safe { Safe }
 import ./sheet { Sheet }
-import ./till { Till, Transfer }
+import ./till { Figures, Till, Transfer }
 
 pub fn cash_of(pieces: [(Denomination, Count)]) -> Cash {
   var cash = Cash {}
@@ -15,6 +16,17 @@ pub fn cash_of(pieces: [(Denomination, Count)]) -> Cash {
 
 pub fn sheet_of(tills: List<Till>) -> Sheet {
   Sheet { date: time.Date.of(2027, 1, 8) else panic("that's a date"), tills }
+}
+
+pub fn bag(number: Str, amount: Amount) -> Transfer { Transfer { bag: number, amount } }
+
+// The drawer has twelve R100 notes, so it banks R200.
+pub fn till_with(sales: Amount, transfers: List<Transfer>) -> Till {
+  Till { figures: Figures { sales }, transfers, counted: cash_of([(:r100, 12)]) }
+}
+
+pub fn checked_day(tills: List<Till>, in_safe: List<Transfer>) -> Sheet {
+  Sheet { ..sheet_of(tills), safe: Safe { bags: in_safe, is_checked: true } }
 }
 
 const numbers: List<Text> = ["", "", "43", "44", "a7", "A7"]

@@ -1,9 +1,17 @@
 // Steps and questions that the page tests share.
+import json
 import test_tabs { BrowserTab, becomes_true, css, open_tab, role }
+import ./sheet { Sheet }
 
 pub fn open_blank_form() -> BrowserTab {
   tab = open_tab("/")
   tab.click("Start my own cash-up")
+  tab
+}
+
+pub fn open_day(saved: Sheet) -> BrowserTab {
+  tab = open_tab("/")
+  tab.store(:unsent, "cash-up", json.encode(saved))
   tab
 }
 

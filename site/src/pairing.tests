@@ -1,8 +1,6 @@
 import random
 import unicode
-import ./helpers { random_bags }
-
-fn bag(number: Str, amount: Amount) -> Transfer { Transfer { bag: number, amount } }
+import ./helpers { bag, random_bags }
 
 // The number of the entry that each bag gets, from one till's list.
 fn partners(entries: List<Transfer>, bags: [Transfer]) -> List<Text> {

@@ -1,7 +1,56 @@
-// The bags that the clerk has found in the safe.
+// The bags that the clerk has found in the safe, and where they don't agree with the tills.
 import json { Json }
-import ./till { Transfer }
+import ./money { Rand }
+import ./pairing { Found, pair }
+import ./repeats { Listing }
+import ./till { Till, Transfer }
 
 // `is_checked` is the clerk's tick to say that the list is complete.
 pub data Safe { bags: List<Transfer> = [], is_checked: Bool = false }
 pub Safe is Json
+
+pub type Mismatch =
+  | missing(entry: Listing)
+  | unlisted(bag: Transfer)
+  | unequal(entry: Listing, bag: Transfer)
+
+// This is negative for a shortage, and positive for a surplus.
+pub fn Mismatch.difference(self) -> Rand {
+  match self {
+    :missing(entry) => -entry.bag.amount
+    :unlisted(bag) => bag.amount
+    :unequal(entry, bag) => bag.amount - entry.bag.amount
+  }
+}
+
+pub fn Safe.mismatches(self, tills: [Till]) -> List<Mismatch> {
+  spec paired = pair(tills, @bags)
+
+  claim @is_checked or result.is_empty()
+  claim every it in result { it.difference() != 0 }
+
+  // Every entry or bag that doesn't agree is among them.
+  claim if @is_checked {
+    (every entry in paired.missing { result.has(:missing(entry)) }) and every it in paired.found {
+      match it.entry {
+        none => result.has(:unlisted(it.bag))
+        some(entry) => entry.bag.amount == it.bag.amount or result.has(:unequal(entry, it.bag))
+      }
+    }
+  }
+
+  // They account for every rand between what the tills list and what's there.
+  claim if @is_checked {
+    tills.sum(till => till.transferred()) + result.sum(it => it.difference())
+      == @bags.sum(bag => bag.amount)
+  }
+
+  if not @is_checked { return [] }
+  pairing = pair(tills, @bags)
+  pairing.missing.map(entry => Mismatch.missing(entry)) + pairing.found.filter_map(mismatch_of)
+}
+
+fn mismatch_of(found: Found) -> Mismatch? {
+  entry = found.entry else return :unlisted(found.bag)
+  if entry.bag.amount == found.bag.amount { none } else { :unequal(entry, found.bag) }
+}

@@ -5,7 +5,7 @@ import time
 import ./correction { Correction }
 import ./float
 import ./money { Rand }
-import ./safe { Safe }
+import ./safe { Mismatch, Safe }
 import ./till { Figure, Till, Transfer }
 
 pub const max_tills = 99
@@ -300,21 +300,45 @@ pub fn Sheet.remove_till(edit self, position: Size) -> Bool {
 // Shortages and surpluses are added up apart. There's no net figure, here or anywhere else.
 pub data Unexplained { short: Rand, over: Rand }
 
-pub fn Sheet.unexplained(self) -> Unexplained {
-  claim result.short == -@tills.filter(till => till.difference() < 0).sum(till => till.difference())
-  claim result.over == @tills.filter(till => till.difference() > 0).sum(till => till.difference())
+pub fn Sheet.mismatches(self) -> List<Mismatch> { @safe.mismatches(@tills) }
 
-  // No drawer's difference can be hidden, whatever the others hold.
-  claim every till in @tills { -result.short <= till.difference() <= result.over }
+pub fn Sheet.unexplained_in_safe(self) -> Unexplained {
+  spec all = @mismatches()
 
+  claim result.short == -all.filter(it => it.difference() < 0).sum(it => it.difference())
+  claim result.over == all.filter(it => it.difference() > 0).sum(it => it.difference())
+  claim every it in all { -result.short <= it.difference() <= result.over }
+
+  mismatches = @mismatches()
   Unexplained {
-    short: @tills.sum(till => till.shortage()),
-    over: @tills.sum(till => till.surplus()),
+    short: mismatches.sum(it => max(-it.difference(), 0)),
+    over: mismatches.sum(it => max(it.difference(), 0)),
+  }
+}
+
+pub fn Sheet.unexplained(self) -> Unexplained {
+  claim result.short
+    == @unexplained_in_safe().short
+      - @tills.filter(till => till.difference() < 0).sum(till => till.difference())
+  claim result.over
+    == @unexplained_in_safe().over
+      + @tills.filter(till => till.difference() > 0).sum(till => till.difference())
+
+  // No drawer's difference can be hidden, nor any bag's, whatever the others hold.
+  claim every till in @tills { -result.short <= till.difference() <= result.over }
+  claim every it in @mismatches() { -result.short <= it.difference() <= result.over }
+
+  in_safe = @unexplained_in_safe()
+  Unexplained {
+    short: @tills.sum(till => till.shortage()) + in_safe.short,
+    over: @tills.sum(till => till.surplus()) + in_safe.over,
   }
 }
 
 pub fn Sheet.is_balanced(self) -> Bool {
-  claim result == every till in @tills { till.counted.value() == till.expected() }
+  claim result
+    == (@mismatches().is_empty()
+      and every till in @tills { till.counted.value() == till.expected() })
 
   @unexplained() == Unexplained { short: 0, over: 0 }
 }

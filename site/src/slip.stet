@@ -35,17 +35,22 @@ pub fn Drawer.new(take till: Till, plan: float.Plan) -> Drawer {
 }
 
 // A slip keeps its floats, so one from a past day always shows what was really left in the drawers.
-pub type Slip { pub readonly sheet: Sheet, pub readonly drawers: List<Drawer> }
+pub type Slip {
+  pub readonly sheet: Sheet,
+  pub readonly drawers: List<Drawer>,
+  // This is false for a day that was closed before the form had a step for the safe.
+  pub readonly reports_on_safe: Bool = false,
+}
   claim @drawers.map(drawer => drawer.till) == @sheet.tills
 
 pub Slip is Json
 
 pub fn Slip.new(take sheet: Sheet) -> Slip {
-  claim result.sheet == sheet
+  claim result.sheet == sheet and result.reports_on_safe
   claim every drawer in result.drawers { drawer.retained == sheet.plan.choose(drawer.till.counted) }
 
   drawers = sheet.tills.map(till => Drawer(till, sheet.plan))
-  Slip { sheet, drawers }
+  Slip { sheet, drawers, reports_on_safe: true }
 }
 
 // The pieces of one denomination, over all the drawers. `amount` is what those deposited are worth.

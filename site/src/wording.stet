@@ -2,8 +2,9 @@
 import time
 import ./cash { Denomination }
 import ./correction { Cause, Correction, Edit }
-import ./money { rand }
+import ./money { difference_text, rand }
 import ./repeats { Listing }
+import ./safe { Mismatch }
 import ./sheet { Accepted, Sheet }
 import ./till { Till, Transfer }
 
@@ -22,7 +23,7 @@ pub fn status_text(till: Till) -> Text {
     :unused => "Nothing entered"
     :uncounted => "Not counted yet"
     :without_sales => "No sales entered"
-    :balanced | :short | :over => money.difference_text(till.difference())
+    :balanced | :short | :over => difference_text(till.difference())
   }
 }
 
@@ -40,6 +41,47 @@ pub fn repeat_text(listings: [Listing]) -> Text {
 
   entries = listings.map(it => "{rand(it.bag.amount)} on {till_name(it.till)}")
   "Bag {listings[0].bag.bag} is listed more than once: {entries.join(", ")}."
+}
+
+pub fn mismatch_text(mismatch: Mismatch) -> Text {
+  claim match mismatch {
+    :missing(entry) => result.starts_with(
+      "Missing: {bag_name(entry.bag)}, {rand(entry.bag.amount)}"
+    ) and result.contains(till_name(entry.till))
+    :unlisted(bag) => result.starts_with("Unlisted: {bag_name(bag)}, {rand(bag.amount)}")
+    :unequal(entry, bag) => result.starts_with(difference_text(bag.amount - entry.bag.amount))
+      and result.contains("{bag_name(bag)} is {rand(bag.amount)} in the safe")
+      and result.ends_with("{till_name(entry.till)} lists {rand(entry.bag.amount)}.")
+  }
+
+  match mismatch {
+    :missing(entry) => "Missing: {bag_name(entry.bag)}, {rand(entry.bag.amount)}, is on {till_name(entry.till)}'s list, but not in the safe."
+    :unlisted(bag) =>
+      "Unlisted: {bag_name(bag)}, {rand(bag.amount)}, is in the safe, but on no till's list."
+    :unequal(entry, bag) => "{difference_text(mismatch.difference())}: {bag_name(bag)} is {rand(bag.amount)} in the safe, but {till_name(entry.till)} lists {rand(entry.bag.amount)}."
+  }
+}
+
+const safe_agrees = "The safe was checked, and agrees with the tills."
+const safe_unchecked = "The safe wasn't checked."
+
+// All that there is to say about the safe, which is nothing if it's unchecked on a day with no
+// bags.
+pub fn safe_lines(sheet: Sheet) -> List<Text> {
+  spec has_a_bag = (any bag in sheet.safe.bags { bag.amount > 0 })
+    or any till in sheet.tills { till.transfers.any(bag => bag.amount > 0) }
+
+  claim sheet.safe.is_checked or result == if has_a_bag { [safe_unchecked] } else { [] }
+  claim if sheet.safe.is_checked and sheet.mismatches().is_empty() { result == [safe_agrees] }
+  claim sheet.mismatches().is_empty() or result == sheet.mismatches().map(mismatch_text)
+
+  if sheet.safe.is_checked {
+    mismatches = sheet.mismatches()
+    return if mismatches.is_empty() { [safe_agrees] } else { mismatches.map(mismatch_text) }
+  }
+
+  bags = sheet.safe.bags + sheet.tills.flat_map(till => till.transfers)
+  if bags.any(bag => bag.amount > 0) { [safe_unchecked] } else { [] }
 }
 
 // Names every figure that the edit would alter.

@@ -61,6 +61,13 @@ view NothingFound(sheet: Sheet) {
       <Icon name={icons.circle_check}/>
       <h3>"Every drawer balances"</h3>
       <p>"There's nothing to explain."</p>
+    } else if not sheet.mismatches().is_empty()
+        and sheet.tills.all(till => till.difference() == 0) {
+      <Icon name={icons.vault}/>
+      <h3>"The safe doesn't agree with the tills"</h3>
+      <p>
+        "No drawer accounts for it. Check the bags again, or it will be stated on the deposit slip."
+      </p>
     } else {
       <Icon name={icons.coins}/>
       <h3>"Finish the count first"</h3>

@@ -3,10 +3,21 @@ import icons { Icon }
 import ../day
 import ../safe { Safe }
 import ./bag_row { BagRow }
+import ./safe_report { SafeReport }
 
 pub view SafeScreen() {
   <div class="safe-screen">
     <BagList safe={day.sheet.safe}/>
+    <section class="panel" aria-live="polite">
+      <h2>"Against the tills"</h2>
+      if day.sheet.safe.is_checked {
+        <SafeReport sheet={day.sheet}/>
+      } else {
+        <p class="muted">
+          "Once the list is complete, tick it, and it will be set against the tills' transfers."
+        </p>
+      }
+    </section>
   </div>
 }
 

@@ -1,6 +1,8 @@
 import test_tabs { BrowserTab, css, open_tab }
+import ../helpers { bag, checked_day, till_with }
 import ../page_helpers {
-  add_to_safe, close_day, enter, open_blank_form, open_last_slip, open_step, safe_tick,
+  add_to_safe, ask_to_close, close_day, enter, open_blank_form, open_day, open_last_slip, open_step,
+  open_till, safe_tick, shown,
 }
 
 with test_tabs
@@ -83,4 +85,132 @@ test "two tabs can enter bags at once, and removing one that has gone doesn't ta
   other.click("Remove")
   tab.click("Remove")
   expect tab.count(css(".transfer")) == 1 and tab.value("Bag number of bag 1") == "59"
+}
+
+const agrees = "The safe was checked, and agrees with the tills."
+const unchecked = "The safe wasn't checked."
+
+// Expects Safe, Explain, the slip and the question before closing all to say this of the safe.
+fn expect_said(tab: BrowserTab, lines: [Text]) {
+  for step in ["Safe", "Explain", "Slip"] {
+    open_step(tab, step)
+    expect shown(tab, ".safe-report li") == lines
+  }
+
+  ask_to_close(tab)
+  expect shown(tab, "dialog")[0].contains(lines.join(" "))
+  tab.click("Cancel")
+}
+
+// The day's shortage and surplus, which Explain and the slip have to agree on.
+fn unexplained(tab: BrowserTab) -> List<Text> {
+  open_step(tab, "Explain")
+  totals = shown(tab, ".totals dd")
+  var stated = ["Unexplained shortage: {totals[0]}", "Unexplained surplus: {totals[1]}"].filter(
+    it => not it.ends_with(" R0.00")
+  )
+  if stated.is_empty() {
+    stated.push("There is no unexplained difference in any drawer.")
+  }
+
+  open_step(tab, "Slip")
+  expect shown(tab, ".statement strong") == stated
+  totals
+}
+
+test "the example's safe wasn't checked until its four bags are entered and ticked off" {
+  tab = open_tab("/")
+  for (number, amount) in [("4471", "3000"), ("4472", "2500"), ("4473", "2000"), ("4474", "2000")] {
+    ask_to_close(tab)
+    expect shown(tab, ".safe-report li") == [unchecked] and tab.has_text(css("dialog"), unchecked)
+    tab.click("Cancel")
+    add_to_safe(tab, number, amount)
+    expect shown(tab, ".leads-count") == ["3"]
+  }
+
+  tab.click(safe_tick)
+  expect_said(tab, [agrees])
+  expect unexplained(tab) == ["R2 193.70", "R2 000.00"]
+}
+
+test "an unchecked safe is only mentioned once it, or a till, lists a bag with an amount" {
+  tab = open_blank_form()
+  tab.click("Add a transfer")
+  add_to_safe(tab, "58", "")
+  ask_to_close(tab)
+  expect shown(tab, ".safe-report").is_empty() and not tab.has_text(css("dialog"), "safe")
+  tab.click("Cancel")
+
+  add_to_safe(tab, "59", "500")
+  expect unexplained(tab) == ["R0.00", "R0.00"] and shown(tab, ".safe-report li") == [unchecked]
+}
+
+test "a missing bag is a shortage though its drawer balances, on a past slip too, until unticked" {
+  missing = "Missing: bag 43, R1 500.00, is on Till 1's list, but not in the safe."
+  tab = open_day(checked_day([till_with(2_700, [bag("43", 1_500)])], []))
+  expect shown(tab, ".verdict") == ["Balanced"]
+  expect_said(tab, [missing])
+  expect unexplained(tab) == ["R1 500.00", "R0.00"]
+  open_step(tab, "Explain")
+  expect tab.is_visible("The safe doesn't agree with the tills")
+
+  close_day(tab)
+  open_last_slip(tab)
+  expect shown(tab, ".safe-report li") == [missing]
+  expect shown(tab, ".statement strong") == ["Unexplained shortage: R1 500.00"]
+
+  tab.click("Reopen this day")
+  tab.click("Reopen")
+  open_step(tab, "Safe")
+  tab.click(safe_tick)
+  expect unexplained(tab) == ["R0.00", "R0.00"] and shown(tab, ".safe-report li") == [unchecked]
+}
+
+test "a bag that holds more than its entry is over by the gap, beside its drawer's shortage" {
+  tab = open_day(checked_day([till_with(2_700, [bag("a7", 1_050)])], [bag("A7", 1_500)]))
+  expect_said(tab, ["R450.00 over: bag A7 is R1 500.00 in the safe, but Till 1 lists R1 050.00."])
+  expect unexplained(tab) == ["R450.00", "R450.00"]
+}
+
+test "a bag that holds less than its entry is short by the gap, though its drawer balances" {
+  tab = open_day(checked_day([till_with(2_700, [bag("a7", 1_500)])], [bag("A7", 1_400)]))
+  expect_said(tab, ["R100.00 short: bag A7 is R1 400.00 in the safe, but Till 1 lists R1 500.00."])
+  expect unexplained(tab) == ["R100.00", "R0.00"]
+}
+
+test "an unlisted bag doesn't make up for a missing one, until its entry is renumbered" {
+  missing = "Missing: bag 43, R1 500.00, is on Till 2's list, but not in the safe."
+  till = till_with(2_700, [bag("43", 1_500)])
+  tab = open_day(checked_day([till, till], [bag("43", 1_500)]))
+  expect_said(tab, [missing])
+  expect unexplained(tab) == ["R1 500.00", "R0.00"]
+  expect shown(tab, ".repeated")
+    == ["Bag 43 is listed more than once: R1 500.00 on Till 1, R1 500.00 on Till 2."]
+
+  add_to_safe(tab, "44", "1500")
+  expect_said(tab, [missing, "Unlisted: bag 44, R1 500.00, is in the safe, but on no till's list."])
+  expect unexplained(tab) == ["R1 500.00", "R1 500.00"]
+
+  open_step(tab, "Count")
+  open_till(tab, 2)
+  enter(tab, "Bag number of transfer 1", "44")
+  expect_said(tab, [agrees])
+  expect unexplained(tab) == ["R0.00", "R0.00"]
+}
+
+// This is just what the page filed before it had a Safe step.
+const earlier_slip = `{"sheet":{"date":"2027-01-08","heading":{"store":"","account":"","clerk":"","seal":""},"tills":[{"cashier":"","figures":{"opening_float":0.00,"sales":2700.00,"card":0.00,"cash_back":0.00,"refunds":0.00,"rounding":0.00},"transfers":[{"bag":"43","amount":1500.00}],"counted":{"pieces":[0,12,0,0,0,0,0,0,0,0,0]},"remark":""}],"plan":{"target":1000.00,"mix":"everyday"},"accepted":[],"ruled_out":[],"is_example":false},"drawers":[{"till":{"cashier":"","figures":{"opening_float":0.00,"sales":2700.00,"card":0.00,"cash_back":0.00,"refunds":0.00,"rounding":0.00},"transfers":[{"bag":"43","amount":1500.00}],"counted":{"pieces":[0,12,0,0,0,0,0,0,0,0,0]},"remark":""},"retained":{"pieces":[0,10,0,0,0,0,0,0,0,0,0]},"deposited":{"pieces":[0,2,0,0,0,0,0,0,0,0,0]}}]}`
+
+test "a slip that was already closed says nothing of the safe, unless it's reopened" {
+  tab = open_blank_form()
+  tab.store_file("closed days/000000-a", earlier_slip.bytes)
+  tab.reload()
+  open_last_slip(tab)
+  expect shown(tab, ".total dd") == ["R1 700.00"] and shown(tab, ".safe-report").is_empty()
+
+  tab.click("Reopen this day")
+  tab.click("Reopen")
+  close_day(tab)
+  open_last_slip(tab)
+  expect shown(tab, ".total dd") == ["R1 700.00"] and shown(tab, ".safe-report li") == [unchecked]
 }

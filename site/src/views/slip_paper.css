@@ -46,6 +46,7 @@ header dd { min-height: 1.5em; border-bottom: 1px dotted var(--input) }
 
 .statement { display: grid; gap: 0.1rem; margin-top: 0.6rem; padding: 0.6rem 0.8rem; border-left: 4px solid var(--tone); background: var(--tone-soft) }
 .statement strong { color: var(--tone); font-size: 1rem }
+.safe-heading { margin-top: 1.1rem }
 .corrections { padding-inline-start: 1.1rem }
 
 footer { display: grid; grid-template-columns: 1fr 1fr; gap: 2rem; margin-top: 1.75rem; break-inside: avoid }

@@ -7,7 +7,10 @@ import ../money { difference_text, rand }
 import ../repeats
 import ../sheet { Sheet }
 import ../slip { Slip }
-import ../wording { bag_name, date_text, record_text, repeat_text, status_text, till_name }
+import ../wording {
+  bag_name, date_text, record_text, repeat_text, safe_lines, status_text, till_name,
+}
+import ./safe_report { SafeReport }
 
 pub view SlipPaper(slip: Slip) {
   <article class="slip light" aria-label="Deposit slip">
@@ -28,6 +31,10 @@ pub view SlipPaper(slip: Slip) {
     <section>
       <h3>"Drawers"</h3>
       <Drawers slip={slip}/>
+      if slip.reports_on_safe and not safe_lines(slip.sheet).is_empty() {
+        <h3 class="safe-heading">"Safe"</h3>
+        <SafeReport sheet={slip.sheet}/>
+      }
       <Statement sheet={slip.sheet}/>
     </section>
     if not slip.sheet.accepted.is_empty() {

@@ -4,6 +4,7 @@
 .totals dd { margin: 0; font-size: 1.35rem; font-weight: 700 }
 
 p { margin: 0 }
+h3 { margin: 0; padding-top: 0.75rem; border-top: 1px solid var(--border); font-size: 1rem }
 .muted { font-size: 0.85rem }
 ul { display: grid; gap: 0.9rem; margin: 0; padding: 0; list-style: none }
 li { display: grid; gap: 0.4rem; margin: 0 }

@@ -4,6 +4,7 @@ import ../money { Rand, rand }
 import ../sheet { Sheet }
 import ../till { Till }
 import ../wording { status_text, till_name }
+import ./safe_report { SafeReport }
 
 pub view Standing(sheet: Sheet) {
   live unexplained = sheet.unexplained()
@@ -27,6 +28,10 @@ pub view Standing(sheet: Sheet) {
         <TillBar position={position} till={till} largest={@largest}/>
       }
     </ul>
+    if sheet.safe.is_checked {
+      <h3>"Safe"</h3>
+      <SafeReport sheet={sheet}/>
+    }
   </section>
 }
 
