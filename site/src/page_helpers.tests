@@ -62,6 +62,13 @@ pub fn accept_first(tab: BrowserTab) {
   tab.click("Yes, make the change")
 }
 
+// The slip's lines for sealed bags, each with its amount.
+pub fn banked_bags(tab: BrowserTab) -> List<Text> {
+  open_step(tab, "Slip")
+  (names, amounts) = (shown(tab, ".deposit dt"), shown(tab, ".deposit dd"))
+  List.filled_by(names.size, row => "{names[row]}: {amounts[row]}")[3..names.size - 2]
+}
+
 pub fn ask_to_close(tab: BrowserTab) {
   open_step(tab, "Slip")
   tab.click("Close the day…")

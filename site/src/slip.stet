@@ -4,6 +4,8 @@ import ./cash { Cash, Denomination }
 import ./correction { Correction }
 import ./float
 import ./money { Amount, Rand }
+import ./pairing { Found, pair }
+import ./repeats { listings_of }
 import ./safe { Safe }
 import ./sheet { Heading, Sheet }
 import ./till { Figures, Till }
@@ -93,13 +95,40 @@ pub fn Slip.from_drawers(self) -> Rand {
   @drawers.sum(drawer => drawer.deposited.value())
 }
 
+// The bags that go to the bank. Until the safe is checked, the tills' word is taken for them.
+pub fn Slip.bags(self) -> List<Found> {
+  spec listed = if @sheet.safe.is_checked {
+    @sheet.safe.bags
+  } else {
+    listings_of(@sheet.tills).map(it => it.bag)
+  }
+
+  // Each is banked once, at its own number and amount, and they add up to the slip's total for
+  // them.
+  claim result.map(it => it.bag) == listed.filter(bag => bag.amount > 0)
+  claim result.sum(it => it.bag.amount) == @from_safe()
+
+  if @sheet.safe.is_checked { return pair(@sheet.tills, @sheet.safe.bags).found }
+  listings_of(@sheet.tills)
+    .filter(entry => entry.bag.amount > 0)
+    .map(entry => Found { bag: entry.bag, entry })
+}
+
 // The bags in the safe are sealed, so they go to the bank without being counted again.
-pub fn Slip.from_safe(self) -> Rand { @sheet.tills.sum(till => till.transferred()) }
+pub fn Slip.from_safe(self) -> Rand {
+  if @sheet.safe.is_checked { return @sheet.safe.bags.sum(bag => bag.amount) }
+  @sheet.tills.sum(till => till.transferred())
+}
 
 pub fn Slip.deposit(self) -> Rand {
   // All the cash in the store is either banked or left in a drawer.
   claim result + @retained() == @counted() + @from_safe()
-  claim result - @from_drawers() == @sheet.tills.sum(till => till.transfers.sum(bag => bag.amount))
+  claim result - @from_drawers()
+    == if @sheet.safe.is_checked {
+      @sheet.safe.bags.sum(bag => bag.amount)
+    } else {
+      @sheet.tills.sum(till => till.transfers.sum(bag => bag.amount))
+    }
 
   @from_drawers() + @from_safe()
 }
@@ -117,7 +146,7 @@ pub proof fn lines_make_the_totals(slip: Slip) {
 // `Sheet.accept` and `Sheet.take_back` both claim what the first two lines require.
 pub proof fn an_exchange_keeps_the_deposit(earlier: Sheet, later: Sheet, correction: Correction) {
   require correction.turns(earlier.tills, later.tills)
-  require later.plan == earlier.plan
+  require later.plan == earlier.plan and later.safe == earlier.safe
   require correction.is_exchange()
   claim Slip(later).from_safe() == Slip(earlier).from_safe()
   claim Slip(later).deposit() == Slip(earlier).deposit()

@@ -1,6 +1,6 @@
 import test_tabs { BrowserTab, css, open_tab }
 import ../page_helpers {
-  accept_first, enter, open_blank_form, open_misfiled_day, open_step, open_till, shown,
+  accept_first, banked_bags, enter, open_blank_form, open_misfiled_day, open_step, open_till, shown,
 }
 
 with test_tabs
@@ -194,13 +194,6 @@ fn open_numbered_addition() -> BrowserTab {
   open_step(tab, "Count")
   enter(tab, "Bag number of transfer 1", "58")
   tab
-}
-
-// The slip's lines for sealed bags, each with its amount.
-fn banked_bags(tab: BrowserTab) -> List<Text> {
-  open_step(tab, "Slip")
-  (names, amounts) = (shown(tab, ".deposit dt"), shown(tab, ".deposit dd"))
-  List.filled_by(names.size, row => "{names[row]}: {amounts[row]}")[3..names.size - 2]
 }
 
 test "numbering a bag that a correction added is no change, and Take back removes it" {

@@ -1,8 +1,8 @@
 import test_tabs { BrowserTab, css, open_tab }
 import ../helpers { bag, checked_day, till_with }
 import ../page_helpers {
-  add_to_safe, ask_to_close, close_day, enter, open_blank_form, open_day, open_last_slip, open_step,
-  open_till, safe_tick, shown,
+  add_to_safe, ask_to_close, banked_bags, close_day, enter, open_blank_form, open_day,
+  open_last_slip, open_step, open_till, safe_tick, shown,
 }
 
 with test_tabs
@@ -118,6 +118,11 @@ fn unexplained(tab: BrowserTab) -> List<Text> {
   totals
 }
 
+fn deposit(tab: BrowserTab) -> Text {
+  open_step(tab, "Slip")
+  shown(tab, ".total dd")[0]
+}
+
 test "the example's safe wasn't checked until its four bags are entered and ticked off" {
   tab = open_tab("/")
   for (number, amount) in [("4471", "3000"), ("4472", "2500"), ("4473", "2000"), ("4474", "2000")] {
@@ -130,7 +135,7 @@ test "the example's safe wasn't checked until its four bags are entered and tick
 
   tab.click(safe_tick)
   expect_said(tab, [agrees])
-  expect unexplained(tab) == ["R2 193.70", "R2 000.00"]
+  expect unexplained(tab) == ["R2 193.70", "R2 000.00"] and deposit(tab) == "R22 430.30"
 }
 
 test "an unchecked safe is only mentioned once it, or a till, lists a bag with an amount" {
@@ -143,6 +148,7 @@ test "an unchecked safe is only mentioned once it, or a till, lists a bag with a
 
   add_to_safe(tab, "59", "500")
   expect unexplained(tab) == ["R0.00", "R0.00"] and shown(tab, ".safe-report li") == [unchecked]
+  expect banked_bags(tab).is_empty() and deposit(tab) == "R0.00"
 }
 
 test "a missing bag is a shortage though its drawer balances, on a past slip too, until unticked" {
@@ -151,6 +157,7 @@ test "a missing bag is a shortage though its drawer balances, on a past slip too
   expect shown(tab, ".verdict") == ["Balanced"]
   expect_said(tab, [missing])
   expect unexplained(tab) == ["R1 500.00", "R0.00"]
+  expect banked_bags(tab).is_empty() and deposit(tab) == "R200.00"
   open_step(tab, "Explain")
   expect tab.is_visible("The safe doesn't agree with the tills")
 
@@ -158,24 +165,30 @@ test "a missing bag is a shortage though its drawer balances, on a past slip too
   open_last_slip(tab)
   expect shown(tab, ".safe-report li") == [missing]
   expect shown(tab, ".statement strong") == ["Unexplained shortage: R1 500.00"]
+  expect shown(tab, ".total dd") == ["R200.00"]
+  tab.click("All past days")
+  expect shown(tab, ".past-days tbody tr > *")[2..] == ["R200.00", "R1 500.00", "–"]
+  open_last_slip(tab)
 
   tab.click("Reopen this day")
   tab.click("Reopen")
   open_step(tab, "Safe")
   tab.click(safe_tick)
   expect unexplained(tab) == ["R0.00", "R0.00"] and shown(tab, ".safe-report li") == [unchecked]
+  expect banked_bags(tab) == ["Till 1, bag 43: R1 500.00"] and deposit(tab) == "R1 700.00"
 }
 
 test "a bag that holds more than its entry is over by the gap, beside its drawer's shortage" {
   tab = open_day(checked_day([till_with(2_700, [bag("a7", 1_050)])], [bag("A7", 1_500)]))
   expect_said(tab, ["R450.00 over: bag A7 is R1 500.00 in the safe, but Till 1 lists R1 050.00."])
   expect unexplained(tab) == ["R450.00", "R450.00"]
+  expect banked_bags(tab) == ["Till 1, bag A7: R1 500.00"] and deposit(tab) == "R1 700.00"
 }
 
 test "a bag that holds less than its entry is short by the gap, though its drawer balances" {
   tab = open_day(checked_day([till_with(2_700, [bag("a7", 1_500)])], [bag("A7", 1_400)]))
   expect_said(tab, ["R100.00 short: bag A7 is R1 400.00 in the safe, but Till 1 lists R1 500.00."])
-  expect unexplained(tab) == ["R100.00", "R0.00"]
+  expect unexplained(tab) == ["R100.00", "R0.00"] and deposit(tab) == "R1 600.00"
 }
 
 test "an unlisted bag doesn't make up for a missing one, until its entry is renumbered" {
@@ -183,19 +196,33 @@ test "an unlisted bag doesn't make up for a missing one, until its entry is renu
   till = till_with(2_700, [bag("43", 1_500)])
   tab = open_day(checked_day([till, till], [bag("43", 1_500)]))
   expect_said(tab, [missing])
-  expect unexplained(tab) == ["R1 500.00", "R0.00"]
+  expect unexplained(tab) == ["R1 500.00", "R0.00"] and deposit(tab) == "R1 900.00"
   expect shown(tab, ".repeated")
     == ["Bag 43 is listed more than once: R1 500.00 on Till 1, R1 500.00 on Till 2."]
 
   add_to_safe(tab, "44", "1500")
   expect_said(tab, [missing, "Unlisted: bag 44, R1 500.00, is in the safe, but on no till's list."])
-  expect unexplained(tab) == ["R1 500.00", "R1 500.00"]
+  expect unexplained(tab) == ["R1 500.00", "R1 500.00"] and deposit(tab) == "R3 400.00"
+  expect banked_bags(tab) == ["Till 1, bag 43: R1 500.00", "Unlisted, bag 44: R1 500.00"]
 
   open_step(tab, "Count")
   open_till(tab, 2)
   enter(tab, "Bag number of transfer 1", "44")
   expect_said(tab, [agrees])
   expect unexplained(tab) == ["R0.00", "R0.00"]
+}
+
+test "an unnumbered entry takes a bag that no number claims, which is banked by its own number" {
+  tab = open_day(
+    checked_day([till_with(4_200, [bag("", 1_500), bag("12", 1_500)])], [bag("12", 1_500)])
+  )
+
+  expect_said(tab, [
+    "Missing: unnumbered bag, R1 500.00, is on Till 1's list, but not in the safe.",
+  ])
+  add_to_safe(tab, "13", "1500")
+  expect unexplained(tab) == ["R0.00", "R0.00"] and deposit(tab) == "R3 200.00"
+  expect banked_bags(tab) == ["Till 1, bag 12: R1 500.00", "Till 1, bag 13: R1 500.00"]
 }
 
 // This is just what the page filed before it had a Safe step.

@@ -107,13 +107,9 @@ view Deposit(slip: Slip) {
     <div><dt>"Counted in the drawers"</dt><dd>{rand(slip.counted())}</dd></div>
     <div><dt>"Less floats retained"</dt><dd>{rand(slip.retained())}</dd></div>
     <div class="subtotal"><dt>"Notes and coins"</dt><dd>{rand(slip.from_drawers())}</dd></div>
-    for position, till in slip.sheet.tills key position {
-      for row, transfer in till.transfers key row {
-        if transfer.amount == 0 { continue }
-        <div>
-          <dt>"{till_name(position)}, {bag_name(transfer)}"</dt><dd>{rand(transfer.amount)}</dd>
-        </div>
-      }
+    for row, banked in slip.bags() key row {
+      source = banked.entry.map(it => till_name(it.till)) else "Unlisted"
+      <div><dt>"{source}, {bag_name(banked.bag)}"</dt><dd>{rand(banked.bag.amount)}</dd></div>
     }
     <div class="subtotal">
       <dt>"Sealed bags from the safe"</dt><dd>{rand(slip.from_safe())}</dd>
