@@ -23,17 +23,28 @@ pub fn find(tills: [Till]) -> Map<Text, List<Listing>> {
     listings == listings_of(tills).filter(it => key_of(it.bag) == key)
   }
 
-  all = listings_of(tills)
-  var found = Map<Text, List<Listing>>()
-  for done, listing in all {
+  repeated(listings_of(tills), it => key_of(it.bag))
+}
+
+// The same for one list of bags, such as the safe's.
+pub fn find_among(bags: [Transfer]) -> Map<Text, List<Transfer>> {
+  claim every key: Text { result.has(key) == (bags.count(bag => key_of(bag) == key) > 1) }
+  claim every key, alike in result { alike == bags.filter(bag => key_of(bag) == key) }
+
+  repeated(bags, bag => key_of(bag))
+}
+
+fn repeated<T: Equal + Copy>(all: [T], key_for: pure fn(T) -> Text?) -> Map<Text, List<T>> {
+  var found = Map<Text, List<T>>()
+  for done, item in all {
     invariant every key: Text {
-      (found.get(key) else []) == all[..done].filter(it => key_of(it.bag) == key)
+      (found.get(key) else []) == all[..done].filter(it => key_for(it) == key)
     }
 
-    if key_of(listing.bag) is some(key) { found.get_or_insert(key, []).push(listing) }
+    if key_for(item) is some(key) { found.get_or_insert(key, []).push(item) }
   }
 
-  found.retain((_, listings) => listings.size > 1)
+  found.retain((_, items) => items.size > 1)
   found
 }
 

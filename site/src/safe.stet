@@ -9,6 +9,11 @@ import ./till { Till, Transfer }
 pub data Safe { bags: List<Transfer> = [], is_checked: Bool = false }
 pub Safe is Json
 
+// The bags of each number that's in the safe more than once, by its key.
+pub fn Safe.repeats(self) -> Map<Text, List<Transfer>> {
+  if @is_checked { repeats.find_among(@bags) } else { Map() }
+}
+
 pub type Mismatch =
   | missing(entry: Listing)
   | unlisted(bag: Transfer)

@@ -43,6 +43,15 @@ pub fn repeat_text(listings: [Listing]) -> Text {
   "Bag {listings[0].bag.bag} is listed more than once: {entries.join(", ")}."
 }
 
+pub fn safe_repeat_text(bags: [Transfer]) -> Text {
+  require not bags.is_empty()
+  claim result.starts_with("Bag {bags[0].bag} is in the safe ")
+  claim every bag in bags { result.contains(rand(bag.amount)) }
+
+  times = if bags.size == 2 { "twice" } else { "{bags.size} times" }
+  "Bag {bags[0].bag} is in the safe {times}: {bags.map(bag => rand(bag.amount)).join(", ")}."
+}
+
 pub fn mismatch_text(mismatch: Mismatch) -> Text {
   claim match mismatch {
     :missing(entry) => result.starts_with(

@@ -1,7 +1,9 @@
 // The second step, where the clerk enters the bags that are really in the safe.
 import icons { Icon }
 import ../day
+import ../repeats
 import ../safe { Safe }
+import ../wording { safe_repeat_text }
 import ./bag_row { BagRow }
 import ./safe_report { SafeReport }
 
@@ -22,6 +24,8 @@ pub view SafeScreen() {
 }
 
 view BagList(safe: Safe) {
+  live repeated = safe.repeats()
+
   fn add() {
     Window.focus("bag-{safe.bags.size}")
     day.add_safe_bag()
@@ -44,6 +48,9 @@ view BagList(safe: Safe) {
         on.amount={day.set_safe_bag_amount(row, bag, value)}
         on.remove={day.remove_safe_bag(row, value)}
       />
+      if repeats.key_of(bag) is some(number) and @repeated.get(number) is some(bags) {
+        <p class="repeated" role="status">{safe_repeat_text(bags)}</p>
+      }
     }
     <button id="add-bag" on.click={add()}><Icon name={icons.plus}/> "Add a bag"</button>
     <label class="tick">

@@ -225,6 +225,32 @@ test "an unnumbered entry takes a bag that no number claims, which is banked by 
   expect banked_bags(tab) == ["Till 1, bag 12: R1 500.00", "Till 1, bag 13: R1 500.00"]
 }
 
+test "a number that's in a checked safe twice is warned of, and changes no figure" {
+  warning = "Bag 12 is in the safe twice: R1 500.00, R1 500.00."
+  till = till_with(4_200, [bag("", 1_500), bag("12", 1_500)])
+  tab = open_day(checked_day([till], [bag("12", 1_500), bag("13", 1_500)]))
+  open_step(tab, "Safe")
+  expect shown(tab, ".repeated").is_empty()
+  enter(tab, "Bag number of bag 2", "12")
+  expect shown(tab, ".transfer + .repeated") == [warning, warning]
+  expect unexplained(tab) == ["R0.00", "R0.00"] and deposit(tab) == "R3 200.00"
+  ask_to_close(tab)
+  expect shown(tab, ".slip .repeated") == [warning] and shown(tab, "dialog")[0].contains(warning)
+  tab.click("Cancel")
+
+  open_step(tab, "Safe")
+  tab.click(safe_tick)
+  ask_to_close(tab)
+  expect shown(tab, ".repeated").is_empty() and not tab.has_text(css("dialog"), "twice")
+}
+
+test "the safe's warning ignores capitals, and bags with no number or no amount" {
+  bags = [bag("a7", 500), bag("", 5), bag("A7", 600), bag("", 5), bag("a7", 0), bag("A7", 700)]
+  tab = open_day(checked_day([till_with(1_200, [])], bags))
+  open_step(tab, "Slip")
+  expect shown(tab, ".repeated") == ["Bag a7 is in the safe 3 times: R500.00, R600.00, R700.00."]
+}
+
 // This is just what the page filed before it had a Safe step.
 const earlier_slip = `{"sheet":{"date":"2027-01-08","heading":{"store":"","account":"","clerk":"","seal":""},"tills":[{"cashier":"","figures":{"opening_float":0.00,"sales":2700.00,"card":0.00,"cash_back":0.00,"refunds":0.00,"rounding":0.00},"transfers":[{"bag":"43","amount":1500.00}],"counted":{"pieces":[0,12,0,0,0,0,0,0,0,0,0]},"remark":""}],"plan":{"target":1000.00,"mix":"everyday"},"accepted":[],"ruled_out":[],"is_example":false},"drawers":[{"till":{"cashier":"","figures":{"opening_float":0.00,"sales":2700.00,"card":0.00,"cash_back":0.00,"refunds":0.00,"rounding":0.00},"transfers":[{"bag":"43","amount":1500.00}],"counted":{"pieces":[0,12,0,0,0,0,0,0,0,0,0]},"remark":""},"retained":{"pieces":[0,10,0,0,0,0,0,0,0,0,0]},"deposited":{"pieces":[0,2,0,0,0,0,0,0,0,0,0]}}]}`
 

@@ -8,7 +8,7 @@ import ../repeats
 import ../sheet { Sheet }
 import ../slip { Slip }
 import ../wording {
-  bag_name, date_text, record_text, repeat_text, safe_lines, status_text, till_name,
+  bag_name, date_text, record_text, repeat_text, safe_lines, safe_repeat_text, status_text, till_name,
 }
 import ./safe_report { SafeReport }
 
@@ -27,6 +27,9 @@ pub view SlipPaper(slip: Slip) {
     </div>
     for number, listings in repeats.find(slip.sheet.tills) key number {
       <p class="repeated">{repeat_text(listings)}</p>
+    }
+    for number, bags in slip.sheet.safe.repeats() key number {
+      <p class="repeated">{safe_repeat_text(bags)}</p>
     }
     <section>
       <h3>"Drawers"</h3>

@@ -7,7 +7,7 @@ import ../day
 import ../repeats
 import ../sheet { Heading, Sheet }
 import ../slip { Slip }
-import ../wording { date_text, repeat_text, safe_lines, status_text, till_name }
+import ../wording { date_text, repeat_text, safe_lines, safe_repeat_text, status_text, till_name }
 import ./slip_paper { SlipPaper }
 import ./steps
 
@@ -89,6 +89,7 @@ fn loose_ends(sheet: Sheet) -> Text {
   if ends.is_empty() { ends.push("Every drawer balances.") }
   ends.append(safe_lines(sheet))
   for _, listings in repeats.find(sheet.tills) { ends.push(repeat_text(listings)) }
+  for _, bags in sheet.safe.repeats() { ends.push(safe_repeat_text(bags)) }
 
   if closed_days.slips.any((_, filed) => filed.sheet.date == sheet.date and filed.sheet != sheet) {
     ends.push("Past days already has a slip for this date, and will have two.")
