@@ -24,8 +24,13 @@ claim before sheet.Sheet.accept(_, suggestion) {
   dialog.confirm(detail: confirmation_text(suggestion)) returned true
 }
 
-// No other code makes a correction's edits.
-claim never uses correction.Edit.apply except [sheet.Sheet.accept, sheet.Sheet.take_back]
+// No other code makes a correction's edits. The last of these can only read the form, and returns
+// just two totals.
+claim never uses correction.Edit.apply except [
+  sheet.Sheet.accept,
+  sheet.Sheet.take_back,
+  sheet.Sheet.left_in_safe,
+]
 
 // A till's figures are only typed in on the Count screen, and the safe's on the Safe screen.
 claim never uses day.change_till except [CountScreen, day.set_remark]

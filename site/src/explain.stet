@@ -24,10 +24,17 @@ pub fn suggestions(sheet: Sheet) -> List<Correction> {
   // A difference only passes between tills with a bag or a figure that the clerk can go and check.
   claim every suggestion in result { suggestion.fixes.size == 1 or suggestion.is_exchange() }
 
+  // Nothing is offered that would increase the safe's shortage or its surplus.
+  claim every suggestion in result {
+    sheet.left_in_safe(suggestion).is_within(sheet.unexplained_in_safe())
+  }
+
+  in_safe = sheet.unexplained_in_safe()
   var found = List<Correction>()
   for guess in all_guesses(sheet) {
     if not guess.helps(sheet.tills) or not is_convincing(guess, sheet.tills) { continue }
-    if not sheet.ruled_out.has(guess) and not found.has(guess) { found.push(guess) }
+    if sheet.ruled_out.has(guess) or found.has(guess) { continue }
+    if sheet.left_in_safe(guess).is_within(in_safe) { found.push(guess) }
   }
 
   found.sorted_by(

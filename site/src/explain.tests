@@ -1,6 +1,6 @@
 import ./cash { Count, Denomination }
 import ./correction { Cause }
-import ./helpers { cash_of, sheet_of }
+import ./helpers { bag, cash_of, checked_day, sheet_of, till_with }
 import ./money { Amount }
 import ./till { Figure, Figures, Transfer }
 
@@ -110,12 +110,12 @@ test "two tills' unnumbered bags of one amount aren't taken for one" {
 // The second drawer has really lost as much as is in the bag, which either till may have sent.
 test "a bag that's listed twice isn't moved to cover another drawer's loss" {
   var sheet = true_day()
-  bag = copy sheet.tills[each(0, 1)].transfers[0]
-  sheet.tills[0].transfers.push(bag)
-  sheet.tills[1].figures.sales += bag.amount
+  twice = copy sheet.tills[each(0, 1)].transfers[0]
+  sheet.tills[0].transfers.push(twice)
+  sheet.tills[1].figures.sales += twice.amount
   expect causes(sheet) == [:entered_twice, :unlisted_transfer]
   expect sheet.accept(suggestions(sheet)[0])
-  expect sheet.tills.map(till => till.difference()) == [0, -bag.amount]
+  expect sheet.tills.map(till => till.difference()) == [0, -twice.amount]
 }
 
 test "a misfiled transfer is still found when both drawers are a few rand out" {
@@ -310,4 +310,27 @@ test "a shortage isn't put down to more than R20 of rounding, or to a bag of les
   expect explains_shortage(:unlisted_transfer, 500)
   expect not explains_shortage(:unlisted_transfer, 400)
   expect not explains_shortage(:unlisted_transfer, 550)
+}
+
+test "a transfer isn't taken to be entered twice if the safe has both bags" {
+  bags = [bag("", 500), bag("", 500)]
+  var sheet = checked_day([till_with(1_700, bags)], bags)
+  expect causes(sheet).is_empty()
+
+  sheet.safe.is_checked = false
+  expect causes(sheet) == [:entered_twice]
+  stale = copy suggestions(sheet)[0]
+  sheet.safe.is_checked = true
+  expect not sheet.accept(stale)
+}
+
+// Moved to the first till, the unnumbered entry would take the one bag that bag 7's entry can have.
+test "a bag isn't moved if the others would then pair worse" {
+  tills = [
+    till_with(1_700, []),
+    till_with(1_700, [bag("7", 500)]),
+    till_with(1_200, [bag("", 500)]),
+  ]
+  expect not causes(checked_day(tills, [bag("", 500), bag("8", 500)])).has(:wrong_till)
+  expect causes(checked_day(tills, [bag("8", 500), bag("", 500)])).has(:wrong_till)
 }

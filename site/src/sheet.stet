@@ -84,7 +84,9 @@ pub fn Sheet.is_in_force(self, entry: Accepted) -> Bool {
 
 // Returns false, and changes nothing, if the figures have moved on since it was suggested.
 pub fn Sheet.accept(edit self, correction: Correction) -> Bool {
-  claim result == correction.helps(old @tills)
+  claim result
+    == (correction.helps(old @tills)
+      and (old @left_in_safe(correction)).is_within(old @unexplained_in_safe()))
   claim if not result { identical(self, old self) }
 
   // The figures that it names change as it says, and nothing else on the sheet does.
@@ -116,6 +118,11 @@ pub fn Sheet.accept(edit self, correction: Correction) -> Bool {
       or @tills[position].difference().abs() < till.difference().abs()
   }
 
+  // Nor is a drawer's difference passed on to the safe, whose list stays as the clerk entered it.
+  claim @safe == old @safe
+  claim @unexplained_in_safe().short <= old @unexplained_in_safe().short
+  claim @unexplained_in_safe().over <= old @unexplained_in_safe().over
+
   // A seal's number belongs to one bag, so no till is credited with a bag that's also listed
   // somewhere else.
   claim if result {
@@ -127,6 +134,7 @@ pub fn Sheet.accept(edit self, correction: Correction) -> Bool {
   }
 
   if not correction.helps(@tills) { return false }
+  if not @left_in_safe(correction).is_within(@unexplained_in_safe()) { return false }
   entry = Accepted { suggestion: format.Flat(correction), tallies: @tallies_for(correction) }
   correction.apply(edit @tills)
   @accepted.push(entry)
@@ -300,6 +308,10 @@ pub fn Sheet.remove_till(edit self, position: Size) -> Bool {
 // Shortages and surpluses are added up apart. There's no net figure, here or anywhere else.
 pub data Unexplained { short: Rand, over: Rand }
 
+pub fn Unexplained.is_within(self, limit: Unexplained) -> Bool {
+  @short <= limit.short and @over <= limit.over
+}
+
 pub fn Sheet.mismatches(self) -> List<Mismatch> { @safe.mismatches(@tills) }
 
 pub fn Sheet.unexplained_in_safe(self) -> Unexplained {
@@ -314,6 +326,17 @@ pub fn Sheet.unexplained_in_safe(self) -> Unexplained {
     short: mismatches.sum(it => max(-it.difference(), 0)),
     over: mismatches.sum(it => max(it.difference(), 0)),
   }
+}
+
+// What would be unexplained in the safe after a correction. Changing one entry can change how the
+// others pair, so it's tried on a copy.
+pub fn Sheet.left_in_safe(self, correction: Correction) -> Unexplained {
+  require correction.fits(@tills)
+
+  if not @safe.is_checked { return Unexplained { short: 0, over: 0 } }
+  var tried = copy self
+  correction.apply(edit tried.tills)
+  tried.unexplained_in_safe()
 }
 
 pub fn Sheet.unexplained(self) -> Unexplained {
