@@ -10,6 +10,9 @@ import ./till { Figure, Till, Transfer, max_transfers, times_listed }
 pub table Cause      | title: Str                                 | needs_exact_match: Bool {
   wrong_till         | "Transfer recorded against the wrong till" | false
   entered_twice      | "Transfer entered twice"                   | false
+  unlisted_bag       | "Bag in the safe that no till lists"       | false
+  bag_amount         | "Transfer's amount isn't its bag's"        | false
+  missing_bag        | "Transfer with no bag in the safe"         | false
   swapped_totals     | "Two tills' totals swapped"                | false
   cash_back_twice    | "Cash back is also in the card total"      | false
   forgotten_float    | "Opening float left out"                   | false
@@ -24,6 +27,9 @@ pub table Cause      | title: Str                                 | needs_exact_
 }
 
 pub Cause is Json
+
+// Whether checking the safe is what shows it, and not just the size of a drawer's difference.
+pub fn Cause.is_shown_by_safe(self) -> Bool { self is :unlisted_bag | :bag_amount | :missing_bag }
 
 // Each edit says what it expects to find, so it can't be made to a figure that has since changed.
 // A transfer that's added has no `from`, and one that's removed has no `to`.

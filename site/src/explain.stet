@@ -29,11 +29,19 @@ pub fn suggestions(sheet: Sheet) -> List<Correction> {
     sheet.left_in_safe(suggestion).is_within(sheet.unexplained_in_safe())
   }
 
+  // Once the safe is checked, one change gets one card, and stays ruled out whatever its cause.
+  claim if sheet.safe.is_checked {
+    every suggestion in result {
+      result.count(it => it.fixes == suggestion.fixes) == 1
+        and sheet.ruled_out.all(it => it.fixes != suggestion.fixes)
+    }
+  }
+
   in_safe = sheet.unexplained_in_safe()
   var found = List<Correction>()
   for guess in all_guesses(sheet) {
     if not guess.helps(sheet.tills) or not is_convincing(guess, sheet.tills) { continue }
-    if sheet.ruled_out.has(guess) or found.has(guess) { continue }
+    if is_among(guess, sheet.ruled_out, sheet) or is_among(guess, found, sheet) { continue }
     if sheet.left_in_safe(guess).is_within(in_safe) { found.push(guess) }
   }
 
@@ -44,6 +52,11 @@ pub fn suggestions(sheet: Sheet) -> List<Correction> {
       Int(it.cause),
     )
   )
+}
+
+// A checked safe can give a second reason for a change that was already guessed at.
+fn is_among(guess: Correction, others: [Correction], sheet: Sheet) -> Bool {
+  if sheet.safe.is_checked { others.any(it => it.fixes == guess.fixes) } else { others.has(guess) }
 }
 
 spec fn is_about_finished_tills(correction: Correction, tills: [Till]) -> Bool {
@@ -57,10 +70,13 @@ fn all_guesses(sheet: Sheet) -> List<Correction> {
   claim every guess in result { guess.fixes.size == 1 or guess.is_exchange() }
   claim every guess in result { is_about_finished_tills(guess, sheet.tills) }
 
+  mismatches = sheet.mismatches()
   var found = List<Correction>()
   for position, till in sheet.tills {
     if not is_out(till) { continue }
-    for (cause, change) in guesses.at_one_till(sheet.tills, position, sheet.plan.target) {
+    own = guesses.at_one_till(sheet.tills, position, sheet.plan.target)
+      .filter(it => not (sheet.safe.is_checked and guesses.is_settled_by_safe(it)))
+    for (cause, change) in own + mismatches.filter_map(it => guesses.from_safe(it, position)) {
       found.push(Correction { cause, fixes: [Fix { till: position, change }] })
     }
 
@@ -77,6 +93,7 @@ fn all_guesses(sheet: Sheet) -> List<Correction> {
 fn is_out(till: Till) -> Bool { till.status() is :short | :over }
 
 fn is_convincing(guess: Correction, tills: [Till]) -> Bool {
+  if guess.cause.is_shown_by_safe() { return true }
   if guess.cause.needs_exact_match { return guess.fixes.all(fix => fix.left_over(tills) == 0) }
   guess.fixes.any(fix => is_slight(fix.left_over(tills), tills[fix.till].difference()))
     or (guess.cause == :wrong_till and has_other_misfiled_bags(guess.fixes[0], tills))

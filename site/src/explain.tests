@@ -1,7 +1,9 @@
+import random
 import ./cash { Count, Denomination }
-import ./correction { Cause }
-import ./helpers { bag, cash_of, checked_day, sheet_of, till_with }
+import ./correction { Cause, Edit }
+import ./helpers { bag, cash_of, checked_day, random_bags, sheet_of, till_with }
 import ./money { Amount }
+import ./slip { Slip }
 import ./till { Figure, Figures, Transfer }
 
 // Two tills that balance. Each test makes a mistake in them, and expects to have it found.
@@ -333,4 +335,92 @@ test "a bag isn't moved if the others would then pair worse" {
   ]
   expect not causes(checked_day(tills, [bag("", 500), bag("8", 500)])).has(:wrong_till)
   expect causes(checked_day(tills, [bag("8", 500), bag("", 500)])).has(:wrong_till)
+}
+
+test "what the safe shows is suggested however much it leaves over, if the till comes nearer" {
+  expect causes(checked_day([till_with(9_999, [])], [bag("58", 500)])) == [:unlisted_bag]
+  expect causes(checked_day([till_with(1_450.01, [])], [bag("58", 500)])) == [:unlisted_bag]
+  expect causes(checked_day([till_with(1_450, [])], [bag("58", 500)])).is_empty()
+  expect causes(checked_day([till_with(9_999, [bag("7", 5)])], [bag("7", 6)])) == [:bag_amount]
+  expect causes(checked_day([till_with(9_999, [bag("7", 6)])], [bag("7", 5)])).is_empty()
+  expect causes(checked_day([till_with(3, [bag("7", 5)])], [])) == [:missing_bag]
+  expect causes(checked_day([till_with(9_999, [bag("7", 5)])], [])).is_empty()
+}
+
+test "a half-entered till gets nothing from the safe" {
+  uncounted = Till { figures: Figures { sales: 500 } }
+  expect causes(checked_day([uncounted, till_with(0, [bag("9", 700)])], [bag("58", 500)]))
+    .is_empty()
+}
+
+test "a bag's amount isn't guessed at once the safe is checked, but a figure's still is" {
+  var sheet = checked_day([till_with(2_700, [bag("7", 1_050)]), till_with(2_100, [])], [])
+  expect causes(sheet) == [:swapped_digits] and suggestions(sheet)[0].changes(1)
+  sheet.safe.is_checked = false
+  expect causes(sheet) == [:swapped_digits, :swapped_digits, :unlisted_transfer]
+}
+
+test "a missing entry that was entered twice gets one card, and none once that's ruled out" {
+  var sheet = checked_day([till_with(1_700, [bag("7", 500), bag("7", 500)])], [bag("7", 500)])
+  expect causes(sheet) == [:entered_twice]
+  sheet.rule_out(copy suggestions(sheet)[0])
+  expect causes(sheet).is_empty()
+  sheet.reconsider(copy sheet.ruled_out[0])
+  expect causes(sheet) == [:entered_twice]
+}
+
+test "a second bag with one number and amount isn't added, since that would list it twice" {
+  tills = [till_with(1_700, [bag("7", 500)]), till_with(1_700, [])]
+  expect causes(checked_day(tills, [bag("7", 500), bag("7", 500)])).is_empty()
+  expect causes(checked_day(tills, [bag("7", 500), bag("8", 500)])) == [:unlisted_bag]
+}
+
+// The changes that would make one till's list agree with the safe, taken from the ticket's words.
+fn remedies(sheet: Sheet, position: Size) -> List<Edit> {
+  var edits = List<Edit>()
+  for mismatch in sheet.mismatches() {
+    if mismatch is :unlisted(found) { edits.push(:transfer(none, found)) }
+    if mismatch is :unequal(entry, found) and entry.till == position {
+      edits.push(:transfer(entry.bag, bag(entry.bag.bag, found.amount)))
+    }
+
+    if mismatch is :missing(entry) and entry.till == position {
+      edits.push(:transfer(entry.bag, none))
+    }
+  }
+
+  edits
+}
+
+test "on any day, each remedy that can be accepted has one likely card, and none moves the deposit" (
+  seed: u32,
+) {
+  var rng = random.new(seed)
+  tills = List.filled_by(3, _ => {
+    sales = Amount(Rand.units(120_000 + 50_000 * rng.below(6) + 340 * rng.below(2)))
+    till_with(sales, random_bags(edit rng, 3))
+  })
+
+  sheet = checked_day(tills, random_bags(edit rng, 6))
+  offered = suggestions(sheet)
+  for position in 0..3 {
+    for change in remedies(sheet, position) {
+      fixes: List<Fix> = [Fix { till: position, change }]
+      var tried = copy sheet
+      cards = offered.filter(it => it.fixes == fixes)
+      expect cards.size
+        == if tried.accept(Correction { cause: :missing_bag, fixes }) { 1 } else { 0 }
+      expect cards.all(it => not it.cause.needs_exact_match)
+    }
+  }
+
+  for suggestion in offered {
+    var changed = copy sheet
+    expect changed.accept(suggestion) and changed.safe == sheet.safe
+    (was, now) = (sheet.unexplained_in_safe(), changed.unexplained_in_safe())
+    expect now.short <= was.short and now.over <= was.over
+    expect Slip(changed).from_safe() == Slip(sheet).from_safe()
+    expect changed.take_back(changed.accepted[0])
+    expect changed.tills.map(it => it.difference()) == sheet.tills.map(it => it.difference())
+  }
 }

@@ -3,6 +3,7 @@
 import ./cash { Cash, Count, Denomination }
 import ./correction { Cause, Correction, Edit, Fix }
 import ./money { Amount, Rand }
+import ./safe { Mismatch }
 import ./till { Figure, Till, Transfer, times_listed }
 
 pub type Guess = (Cause, Edit)
@@ -14,6 +15,22 @@ pub fn at_one_till(tills: [Till], position: Size, usual_float: Amount) -> List<G
     + typing_slips(till)
     + counting_slips(till.counted)
     + transfer_slips(till, tills)
+}
+
+// How a till's list could be made to agree with the safe. An unlisted bag could be any till's.
+pub fn from_safe(mismatch: Mismatch, position: Size) -> Guess? {
+  match mismatch {
+    :unlisted(bag) => (:unlisted_bag, :transfer(none, bag))
+    :unequal(entry, bag) if entry.till == position =>
+      (:bag_amount, :transfer(entry.bag, Transfer { ..entry.bag, amount: bag.amount }))
+    :missing(entry) if entry.till == position => (:missing_bag, :transfer(entry.bag, none))
+    else => none
+  }
+}
+
+// Once the safe is checked, there's no need to guess which bags there are, or what's in them.
+pub fn is_settled_by_safe(guess: Guess) -> Bool {
+  guess is (:unlisted_transfer | :swapped_digits | :slipped_point, :transfer(_, _))
 }
 
 pub fn between(tills: [Till], first: Size, second: Size) -> List<Correction> {

@@ -28,7 +28,10 @@ pub fn find(tills: [Till]) -> Map<Text, List<Listing>> {
 
 // The same for one list of bags, such as the safe's.
 pub fn find_among(bags: [Transfer]) -> Map<Text, List<Transfer>> {
-  claim every key: Text { result.has(key) == (bags.count(bag => key_of(bag) == key) > 1) }
+  claim every key: Text {
+    result.has(key) == (bags.count(bag => key_of(bag) == key) > 1)
+  }
+
   claim every key, alike in result { alike == bags.filter(bag => key_of(bag) == key) }
 
   repeated(bags, bag => key_of(bag))

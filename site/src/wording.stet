@@ -166,6 +166,9 @@ pub table how_to_check(cause: Cause) -> Str {
   :miscounted                       => "Count that slot again."
   :forgotten_rounding               => "Look for this amount on the Z report's line for rounding."
   :unlisted_transfer                => "Look in the safe for a bag of this amount that isn't on any till's list."
+  :unlisted_bag                     => "See which cashier signed this bag."
+  :bag_amount                       => "Read the amount on the bag again, and ask the cashier what went into it."
+  :missing_bag                      => "Ask the cashier whether this bag was ever sealed. If it was, it's lost, and its entry should stay."
 }
 
 expect edit_text(:figure(:card, 81, 18)) == "Card total: R81.00 → R18.00"

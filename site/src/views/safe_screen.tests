@@ -1,7 +1,7 @@
 import test_tabs { BrowserTab, css, open_tab }
 import ../helpers { bag, checked_day, till_with }
 import ../page_helpers {
-  add_to_safe, ask_to_close, banked_bags, close_day, enter, open_blank_form, open_day,
+  accept_first, add_to_safe, ask_to_close, banked_bags, close_day, enter, open_blank_form, open_day,
   open_last_slip, open_step, open_till, safe_tick, shown,
 }
 
@@ -118,6 +118,11 @@ fn unexplained(tab: BrowserTab) -> List<Text> {
   totals
 }
 
+fn offered(tab: BrowserTab) -> List<Text> {
+  open_step(tab, "Explain")
+  shown(tab, ".fix")
+}
+
 fn deposit(tab: BrowserTab) -> Text {
   open_step(tab, "Slip")
   shown(tab, ".total dd")[0]
@@ -136,6 +141,9 @@ test "the example's safe wasn't checked until its four bags are entered and tick
   tab.click(safe_tick)
   expect_said(tab, [agrees])
   expect unexplained(tab) == ["R2 193.70", "R2 000.00"] and deposit(tab) == "R22 430.30"
+  open_step(tab, "Explain")
+  expect shown(tab, ".suggestion h3")
+    == ["Transfer recorded against the wrong till", "Two digits swapped"]
 }
 
 test "an unchecked safe is only mentioned once it, or a till, lists a bag with an amount" {
@@ -158,8 +166,7 @@ test "a missing bag is a shortage though its drawer balances, on a past slip too
   expect_said(tab, [missing])
   expect unexplained(tab) == ["R1 500.00", "R0.00"]
   expect banked_bags(tab).is_empty() and deposit(tab) == "R200.00"
-  open_step(tab, "Explain")
-  expect tab.is_visible("The safe doesn't agree with the tills")
+  expect offered(tab).is_empty() and tab.is_visible("The safe doesn't agree with the tills")
 
   close_day(tab)
   open_last_slip(tab)
@@ -183,12 +190,17 @@ test "a bag that holds more than its entry is over by the gap, beside its drawer
   expect_said(tab, ["R450.00 over: bag A7 is R1 500.00 in the safe, but Till 1 lists R1 050.00."])
   expect unexplained(tab) == ["R450.00", "R450.00"]
   expect banked_bags(tab) == ["Till 1, bag A7: R1 500.00"] and deposit(tab) == "R1 700.00"
+
+  expect offered(tab) == ["Till 1 Change bag a7: R1 050.00 → R1 500.00 R450.00 short → Balanced"]
+  accept_first(tab)
+  expect unexplained(tab) == ["R0.00", "R0.00"] and deposit(tab) == "R1 700.00"
 }
 
 test "a bag that holds less than its entry is short by the gap, though its drawer balances" {
   tab = open_day(checked_day([till_with(2_700, [bag("a7", 1_500)])], [bag("A7", 1_400)]))
   expect_said(tab, ["R100.00 short: bag A7 is R1 400.00 in the safe, but Till 1 lists R1 500.00."])
   expect unexplained(tab) == ["R100.00", "R0.00"] and deposit(tab) == "R1 600.00"
+  expect offered(tab).is_empty()
 }
 
 test "an unlisted bag doesn't make up for a missing one, until its entry is renumbered" {
@@ -249,6 +261,60 @@ test "the safe's warning ignores capitals, and bags with no number or no amount"
   tab = open_day(checked_day([till_with(1_200, [])], bags))
   open_step(tab, "Slip")
   expect shown(tab, ".repeated") == ["Bag a7 is in the safe 3 times: R500.00, R600.00, R700.00."]
+}
+
+test "an unlisted bag is added to a drawer that's also a few rand out, and can be taken back" {
+  tab = open_day(checked_day([till_with(2_703.40, [])], [bag("58", 1_500)]))
+  expect unexplained(tab) == ["R1 503.40", "R1 500.00"] and deposit(tab) == "R1 700.00"
+  expect offered(tab) == ["Till 1 Add bag 58, R1 500.00 R1 503.40 short → R3.40 short"]
+  expect shown(tab, ".suggestion .badge") == ["Likely"]
+  accept_first(tab)
+  expect unexplained(tab) == ["R3.40", "R0.00"] and deposit(tab) == "R1 700.00"
+  expect shown(tab, ".corrections li")
+    == ["Bag in the safe that no till lists. Till 1 – Add bag 58, R1 500.00."]
+
+  tab.reload()
+  open_step(tab, "Explain")
+  tab.click("Take back")
+  expect unexplained(tab) == ["R1 503.40", "R1 500.00"]
+  expect banked_bags(tab) == ["Unlisted, bag 58: R1 500.00"] and deposit(tab) == "R1 700.00"
+}
+
+test "a drawer's surplus doesn't cancel a missing bag until its entry is removed" {
+  tab = open_day(checked_day([till_with(1_200, [bag("9", 500)])], []))
+  expect unexplained(tab) == ["R500.00", "R500.00"] and deposit(tab) == "R200.00"
+  expect offered(tab) == ["Till 1 Remove bag 9, R500.00 R500.00 over → Balanced"]
+  accept_first(tab)
+  expect unexplained(tab) == ["R0.00", "R0.00"] and deposit(tab) == "R200.00"
+}
+
+test "two unlisted bags are each suggested, and are accepted in either order" {
+  tab = open_day(checked_day([till_with(3_700, [])], [bag("60", 1_500), bag("61", 1_000)]))
+  expect offered(tab) == [
+    "Till 1 Add bag 60, R1 500.00 R2 500.00 short → R1 000.00 short",
+    "Till 1 Add bag 61, R1 000.00 R2 500.00 short → R1 500.00 short",
+  ]
+
+  for card in [each(1, 2), 1] {
+    expect deposit(tab) == "R2 700.00"
+    open_step(tab, "Explain")
+    tab.click(css(".suggestion:nth-of-type({card}) .accept"))
+    tab.click("Yes, make the change")
+  }
+
+  expect unexplained(tab) == ["R0.00", "R0.00"] and deposit(tab) == "R2 700.00"
+}
+
+test "a bag isn't added to a till if another tab takes it off the safe's list during the question" {
+  (tab, other) = (open_day(checked_day([till_with(2_700, [])], [bag("58", 1_500)])), open_tab("/"))
+  open_step(tab, "Explain")
+  tab.click("Accept…")
+  open_step(other, "Safe")
+  other.click("Remove bag 1")
+  other.click("Remove")
+  tab.click("Yes, make the change")
+  expect tab.has_text(css(".toasts"), "Nothing was changed")
+  expect shown(tab, ".standing .verdict") == ["R1 500.00 short"]
 }
 
 // This is just what the page filed before it had a Safe step.

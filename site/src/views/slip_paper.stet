@@ -8,7 +8,8 @@ import ../repeats
 import ../sheet { Sheet }
 import ../slip { Slip }
 import ../wording {
-  bag_name, date_text, record_text, repeat_text, safe_lines, safe_repeat_text, status_text, till_name,
+  bag_name, date_text, record_text, repeat_text, safe_lines, safe_repeat_text, status_text,
+  till_name,
 }
 import ./safe_report { SafeReport }
 
