@@ -97,7 +97,8 @@ pub spec fn Edit.turns(self, earlier: Till, later: Till) -> Bool {
   }
 }
 
-pub fn Edit.apply(self, edit till: Till) {
+// Of several bags that look alike, it takes the top one unless it `takes_last`.
+pub fn Edit.apply(self, edit till: Till, takes_last: Bool = false) {
   require @fits(till)
   claim @turns(old till, till)
   claim till.difference() == old till.difference() + @effect()
@@ -109,7 +110,13 @@ pub fn Edit.apply(self, edit till: Till) {
     :figure(figure, _, to) => till.figures.set(figure, to)
     :count(_, to) => till.counted = to
     :transfer(from, to) => {
-      position = till.transfers.find_where(transfer => transfer == from) else till.transfers.size
+      found = if takes_last {
+        till.transfers.find_last_where(transfer => transfer == from)
+      } else {
+        till.transfers.find_where(transfer => transfer == from)
+      }
+
+      position = found else till.transfers.size
       if from is not none { _ = till.transfers.remove(position) }
       if to is some(transfer) { till.transfers.insert(position, transfer) }
     }
@@ -236,7 +243,8 @@ pub fn Correction.apply(self, edit tills: List<Till>) {
       == times_listed(old tills, bag) + @fixes.sum(fix => fix.change.listings_added(bag))
   }
 
-  @fixes[0].change.apply(edit tills[@fixes[0].till])
+  // Entries are paired from the top, so a missing one is below any look-alike that has a bag.
+  @fixes[0].change.apply(edit tills[@fixes[0].till], takes_last: @cause == :missing_bag)
   if @fixes.get(1) is some(fix) { fix.change.apply(edit tills[fix.till]) }
 }
 

@@ -424,3 +424,12 @@ test "on any day, each remedy that can be accepted has one likely card, and none
     expect changed.tills.map(it => it.difference()) == sheet.tills.map(it => it.difference())
   }
 }
+
+// Were the top entry for bag 7 removed, the unnumbered entry would take its bag.
+test "of two entries that look alike, the one that's missing is the one that's removed" {
+  till = till_with(2_200, [bag("7", 500), bag("", 500), bag("7", 500)])
+  var sheet = checked_day([till], [bag("", 500), bag("8", 500)])
+  expect causes(sheet) == [:missing_bag]
+  expect sheet.accept(suggestions(sheet)[0]) and sheet.is_balanced()
+  expect sheet.take_back(sheet.accepted[0]) and sheet.tills == [till]
+}
