@@ -1,10 +1,13 @@
 // Pairs the tills' entries with the bags that are in the safe.
-import ./money { Amount }
+import ./money { Amount, Rand }
 import ./repeats { Listing, key_of, listings_of }
 import ./till { Till, Transfer }
 
 // A bag in the safe, with the entry that's taken to be its own.
 pub data Found { bag: Transfer, entry: Listing? = none }
+
+// The amount that a till has for this bag.
+pub spec fn Found.listed_at(self) -> Rand { @entry?.bag.amount else 0 }
 
 // `missing` has the entries that have no bag.
 pub data Pairing { found: List<Found>, missing: List<Listing> }
@@ -19,6 +22,11 @@ pub fn pair(tills: [Till], bags: [Transfer]) -> Pairing {
       == if entry.bag.amount > 0 { listings_of(tills).count_of(entry) } else { 0 }
   }
 
+  claim result.found.sum(it => it.listed_at()) + result.missing.sum(it => it.bag.amount)
+    == tills.sum(till => till.transferred())
+
+  claim every entry in result.missing { entry.bag.amount > 0 }
+
   // A bag never stands in for one with another number, and nothing is left over that could pair.
   claim every it in result.found {
     if it.entry is some(entry) { could_be_one_bag(entry.bag, it.bag) }
@@ -31,10 +39,20 @@ pub fn pair(tills: [Till], bags: [Transfer]) -> Pairing {
   }
 
   var found = bags.filter(bag => bag.amount > 0).map(bag => Found { bag })
-  var waiting = listings_of(tills).filter(entry => entry.bag.amount > 0)
-  for round in Round.all { waiting = pair_round(round, waiting, edit found) }
+  entries = listings_of(tills).filter(entry => entry.bag.amount > 0)
+  after_first = pair_round(:same_number_and_amount, entries, edit found)
+  spec first = found
+  after_second = pair_round(:same_number, after_first, edit found)
+  spec second = found
+  missing = pair_round(:same_amount, after_second, edit found)
 
-  Pairing { found, missing: waiting }
+  // What's left over at the end was left over in every round.
+  prove every entry in missing { after_second.has(entry) and after_first.has(entry) }
+  prove every row, it in found {
+    it.entry is not none or (first[row] == it and second[row] == it)
+  }
+
+  Pairing { found, missing }
 }
 
 spec fn could_be_one_bag(entry: Transfer, bag: Transfer) -> Bool {
@@ -42,8 +60,39 @@ spec fn could_be_one_bag(entry: Transfer, bag: Transfer) -> Bool {
   key_of(entry) == key_of(bag)
 }
 
+// The round in which two that could be one bag are paired.
+spec fn round_for(entry: Transfer, bag: Transfer) -> Round {
+  if entry.bag.is_empty() or bag.bag.is_empty() { return :same_amount }
+  if entry.amount == bag.amount { :same_number_and_amount } else { :same_number }
+}
+
 // Gives each entry in turn the first free bag that fits, and returns those that get none.
 fn pair_round(round: Round, entries: [Listing], edit found: List<Found>) -> List<Listing> {
+  proved require entries.all(it => it.bag.amount > 0) and found.all(it => it.bag.amount > 0)
+  claim found.size == old found.size
+  claim every row, was in old found {
+    found[row].bag == was.bag and match found[row].entry {
+      none => was.entry is none
+      some(entry) => was.entry == entry or could_be_one_bag(entry.bag, was.bag)
+    }
+  }
+
+  claim every entry: Listing {
+    found.count(it => it.entry == entry) + result.count_of(entry)
+      == old found.count(it => it.entry == entry) + entries.count_of(entry)
+  }
+
+  claim found.sum(it => it.listed_at()) + result.sum(it => it.bag.amount)
+    == old found.sum(it => it.listed_at()) + entries.sum(it => it.bag.amount)
+
+  claim every entry in result {
+    entries.has(entry) and every it in found {
+      it.entry is not none
+        or round != round_for(entry.bag, it.bag)
+        or not could_be_one_bag(entry.bag, it.bag)
+    }
+  }
+
   labels = found.map(it => label_of(it.bag))
   var left = List<Listing>()
   for entry in entries {

@@ -65,6 +65,8 @@ pub fn listings_of(tills: [Till]) -> List<Listing> {
     every bag in till.transfers { result.has(Listing { till: position, bag }) }
   }
 
+  claim result.sum(it => it.bag.amount) == tills.sum(till => till.transferred())
+
   var all = List<Listing>()
   for position, till in tills {
     all.append(till.transfers.map(bag => Listing { till: position, bag }))

@@ -52,7 +52,18 @@ pub fn Safe.mismatches(self, tills: [Till]) -> List<Mismatch> {
 
   if not @is_checked { return [] }
   pairing = pair(tills, @bags)
-  pairing.missing.map(entry => Mismatch.missing(entry)) + pairing.found.filter_map(mismatch_of)
+  proof gaps_add_up(pairing.found)
+  missing = pairing.missing.map(entry => Mismatch.missing(entry))
+  prove missing.sum(it => it.difference()) == -pairing.missing.sum(it => it.bag.amount)
+  prove pairing.found.sum(it => it.bag.amount) == @bags.sum(bag => bag.amount)
+  missing + pairing.found.filter_map(mismatch_of)
+}
+
+proof fn gaps_add_up(found: [Found]) {
+  claim found.filter_map(mismatch_of).sum(it => it.difference())
+    == found.sum(it => it.bag.amount) - found.sum(it => it.listed_at())
+
+  if found.size > 0 { gaps_add_up(found[..found.size - 1]) }
 }
 
 fn mismatch_of(found: Found) -> Mismatch? {

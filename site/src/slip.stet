@@ -109,9 +109,9 @@ pub fn Slip.bags(self) -> List<Found> {
   claim result.sum(it => it.bag.amount) == @from_safe()
 
   if @sheet.safe.is_checked { return pair(@sheet.tills, @sheet.safe.bags).found }
-  listings_of(@sheet.tills)
-    .filter(entry => entry.bag.amount > 0)
-    .map(entry => Found { bag: entry.bag, entry })
+  entries = listings_of(@sheet.tills).filter(entry => entry.bag.amount > 0)
+  prove entries.sum(it => it.bag.amount) == @sheet.tills.sum(till => till.transferred())
+  entries.map(entry => Found { bag: entry.bag, entry })
 }
 
 // The bags in the safe are sealed, so they go to the bank without being counted again.
