@@ -3,6 +3,7 @@ import ./cash { Cash }
 import ./correction { Correction, Fix }
 import ./guesses
 import ./money { Rand }
+import ./safe { Mismatch }
 import ./sheet { Sheet }
 import ./till { Till }
 
@@ -73,10 +74,12 @@ fn all_guesses(sheet: Sheet) -> List<Correction> {
   mismatches = sheet.mismatches()
   var found = List<Correction>()
   for position, till in sheet.tills {
+    invariant every guess in found { is_about_finished_tills(guess, sheet.tills) }
+
     if not is_out(till) { continue }
-    own = guesses.at_one_till(sheet.tills, position, sheet.plan.target)
-      .filter(it => not (sheet.safe.is_checked and guesses.is_settled_by_safe(it)))
-    for (cause, change) in own + mismatches.filter_map(it => guesses.from_safe(it, position)) {
+    for (cause, change) in guesses_at(sheet, position, mismatches) {
+      invariant every guess in found { is_about_finished_tills(guess, sheet.tills) }
+
       found.push(Correction { cause, fixes: [Fix { till: position, change }] })
     }
 
@@ -88,6 +91,13 @@ fn all_guesses(sheet: Sheet) -> List<Correction> {
   }
 
   found
+}
+
+fn guesses_at(sheet: Sheet, position: Size, mismatches: [Mismatch]) -> List<guesses.Guess> {
+  own = guesses.at_one_till(sheet.tills, position, sheet.plan.target)
+  if not sheet.safe.is_checked { return own }
+  own.filter(it => not guesses.is_settled_by_safe(it))
+    + mismatches.filter_map(it => guesses.from_safe(it, position))
 }
 
 fn is_out(till: Till) -> Bool { till.status() is :short | :over }

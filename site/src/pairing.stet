@@ -22,6 +22,7 @@ pub fn pair(tills: [Till], bags: [Transfer]) -> Pairing {
       == if entry.bag.amount > 0 { listings_of(tills).count_of(entry) } else { 0 }
   }
 
+  claim result.found.sum(it => it.bag.amount) == bags.sum(bag => bag.amount)
   claim result.found.sum(it => it.listed_at()) + result.missing.sum(it => it.bag.amount)
     == tills.sum(till => till.transferred())
 

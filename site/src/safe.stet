@@ -55,7 +55,6 @@ pub fn Safe.mismatches(self, tills: [Till]) -> List<Mismatch> {
   proof gaps_add_up(pairing.found)
   missing = pairing.missing.map(entry => Mismatch.missing(entry))
   prove missing.sum(it => it.difference()) == -pairing.missing.sum(it => it.bag.amount)
-  prove pairing.found.sum(it => it.bag.amount) == @bags.sum(bag => bag.amount)
   missing + pairing.found.filter_map(mismatch_of)
 }
 
