@@ -82,9 +82,15 @@ action remove_till(position: Size, till: Till) {
   skip if running
 
   if day.sheet.shares_a_correction(position) { return say_why_it_stays(position) }
+  in_safe = if day.sheet.safe.is_checked {
+    " Any bags in the safe will still be banked."
+  } else {
+    ""
+  }
+
   is_sure = await dialog.confirm(
     "Remove {till_name(position)}?",
-    detail: "Its count, figures, transfers and corrections will be left off the deposit slip.",
+    detail: "Its count, figures, transfers and corrections will be left off the deposit slip.{in_safe}",
     accept: "Remove",
     is_destructive: true,
   )

@@ -52,17 +52,19 @@ pub view ExplainScreen() {
 }
 
 view NothingFound(sheet: Sheet) {
+  live do_drawers_balance = sheet.tills.all(till => till.difference() == 0)
+    and sheet.tills.any(till => till.status() == :balanced)
+
   <div class="nothing-found panel">
     if sheet.tills.any(till => till.status() is :short | :over) {
       <Icon name={icons.search_x}/>
       <h3>"No other mistake fits"</h3>
       <p>"Count again if you haven't yet. Whatever is left will be stated on the deposit slip."</p>
-    } else if sheet.is_balanced() and sheet.tills.any(till => till.status() == :balanced) {
+    } else if @do_drawers_balance and sheet.is_balanced() {
       <Icon name={icons.circle_check}/>
       <h3>"Every drawer balances"</h3>
       <p>"There's nothing to explain."</p>
-    } else if not sheet.mismatches().is_empty()
-        and sheet.tills.all(till => till.difference() == 0) {
+    } else if @do_drawers_balance {
       <Icon name={icons.vault}/>
       <h3>"The safe doesn't agree with the tills"</h3>
       <p>

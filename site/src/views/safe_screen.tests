@@ -317,6 +317,23 @@ test "a bag isn't added to a till if another tab takes it off the safe's list du
   expect shown(tab, ".standing .verdict") == ["R1 500.00 short"]
 }
 
+test "a safe that's checked before any drawer is counted only gets the advice to finish counting" {
+  tab = open_blank_form()
+  add_to_safe(tab, "58", "500")
+  tab.click(safe_tick)
+  expect offered(tab).is_empty() and tab.is_visible("Finish the count first")
+}
+
+test "a removed till's bag stays in the safe, and is banked as unlisted" {
+  tills = [till_with(1_200, []), till_with(1_700, [bag("58", 500)])]
+  tab = open_day(checked_day(tills, [bag("58", 500)]))
+  open_till(tab, 2)
+  tab.click("Remove Till 2")
+  expect tab.has_text(css("dialog"), "Any bags in the safe will still be banked.")
+  tab.click("Remove")
+  expect banked_bags(tab) == ["Unlisted, bag 58: R500.00"]
+}
+
 // This is just what the page filed before it had a Safe step.
 const earlier_slip = `{"sheet":{"date":"2027-01-08","heading":{"store":"","account":"","clerk":"","seal":""},"tills":[{"cashier":"","figures":{"opening_float":0.00,"sales":2700.00,"card":0.00,"cash_back":0.00,"refunds":0.00,"rounding":0.00},"transfers":[{"bag":"43","amount":1500.00}],"counted":{"pieces":[0,12,0,0,0,0,0,0,0,0,0]},"remark":""}],"plan":{"target":1000.00,"mix":"everyday"},"accepted":[],"ruled_out":[],"is_example":false},"drawers":[{"till":{"cashier":"","figures":{"opening_float":0.00,"sales":2700.00,"card":0.00,"cash_back":0.00,"refunds":0.00,"rounding":0.00},"transfers":[{"bag":"43","amount":1500.00}],"counted":{"pieces":[0,12,0,0,0,0,0,0,0,0,0]},"remark":""},"retained":{"pieces":[0,10,0,0,0,0,0,0,0,0,0]},"deposited":{"pieces":[0,2,0,0,0,0,0,0,0,0,0]}}]}`
 
