@@ -30,7 +30,7 @@ A proof here is about calls that return. Those about the whole page (`app.stet`)
 
 - It holds for each drawer and for the slip's lines, and neither part is negative.
 - The lines add up to the slip's totals for what was counted, what's retained, and notes and coins.
-- The total deposit is all the counted cash and safe bags, less the floats.
+- The total deposit is all the counted cash and bags, less the floats. The bags are the safe's once it's checked, and the tills' until then.
 
 A past day's slip is checked against the first of those whenever it's read from the browser. **Past days** says how many slips couldn't be read.
 
@@ -38,12 +38,12 @@ A past day's slip is checked against the first of those whenever it's read from 
 
 **A suggestion never alters a figure until the clerk accepts it.** Suggestions are found by a function that can only read the form. These are proved:
 
-- The page accepts a suggestion only after a yes to a question that describes that same suggestion. No other code makes a correction's edits, apart from taking one back (`app.stet`).
+- The page accepts a suggestion only after a yes to a question that describes that same suggestion. No other code makes a correction's edits, apart from taking one back, and trying one on a copy to see what it would leave in the safe (`app.stet`).
 - That question names each till, and each figure, count or bag that would change, with what it is and what it would become (`wording.stet`). How an amount, a bag's name or a till's number is spelled is only tested.
-- Accepting changes just those figures, as it says, and adds the correction to the record. Nothing else changes, except perhaps the order of a till's bags. Ruling one out changes no figure (`sheet.stet`).
+- Accepting changes just those figures, as it says, and adds the correction to the record. Nothing else changes, except perhaps the order of a till's bags. So the safe's list never does. Ruling one out changes no figure (`sheet.stet`).
 - Taking a correction back works just when it's on the record and the tills still hold what it put there, which is always so straight after accepting. It reverses those changes exactly, and takes that one entry off the record. Whatever was typed after accepting it, each of its bags is then on that till's list as often as it was before (`sheet.stet`). That last proof leaves out numbering one of its bags or a look-alike, which is described below.
 
-The compiler keeps the functions that enter typed figures to the Count screen, and `app.stet` lists those that may change the form at all. A claim can't name the browser's storage, so new code in `day.stet` or `closed_days.stet` that went straight to it would get round these claims.
+The compiler keeps the functions that enter typed figures to the Count screen, and those for the safe to the Safe screen, and `app.stet` lists those that may change the form at all. A claim can't name the browser's storage, so new code in `day.stet` or `closed_days.stet` that went straight to it would get round these claims.
 
 **Giving an unnumbered bag its number doesn't change a correction.** The slip lists the correction as it was accepted, with no remark. Take back removes a bag that was added, and returns any other with its number. Such a number can be retyped or cleared too. Changing the bag's amount or removing it is still a change, and so is altering a number that the bag already had when the correction was accepted.
 
@@ -51,10 +51,19 @@ Look-alike bags are told apart by their order: **each bag joins the bottom of it
 
 It's proved that entering a number changes nothing else in the tills, nor what the record says was accepted. It's proved too that numbering an unnumbered bag leaves a correction standing, unless a later correction names a bag just like its own, or the number makes a second bag just like its own (`numbering.stet`). Several corrections of look-alike bags, retyping a number, and which bag goes back are only tested.
 
-**One drawer's surplus never silently cancels another's shortage.** These are proved:
+**Once the safe is checked, the slip banks exactly the bags in it, each once, and states every entry or bag that doesn't agree.** These are proved:
 
-- Shortages and surpluses are totalled apart, and the day balances only if every drawer does (`sheet.stet`).
-- Accepting a suggestion brings each till that it changes nearer to balancing, by just what its edit is worth (`sheet.stet`).
+- The slip's bags are the safe's that have an amount, in their order and at their own numbers and amounts, and they add up to its total for them (`slip.stet`).
+- Each entry with an amount has one bag or is missing. A pair has one number, or else one amount and a number lacking. No missing entry could pair with an unlisted bag (`pairing.stet`).
+- Each missing entry, unlisted bag and unequal pair is reported, and together they account for every rand between the tills' lists and the safe's (`safe.stet`).
+- The words for each name its bag, amounts and any till. The safe is said to agree just when it's checked and there are none (`wording.stet`).
+
+Which of several possible pairs is made, by round and by order, is only tested, against a plain model. So is that capitals are ignored, and that the screens and the slip show those bags and words.
+
+**No surplus, in the safe or a drawer, silently cancels a shortage in either.** These are proved:
+
+- Shortages and surpluses are totalled apart, drawer by drawer and bag by bag. The day balances only if every drawer does, and a checked safe agrees (`sheet.stet`).
+- Accepting a suggestion brings each till that it changes nearer to balancing, by just what its edit is worth. It never increases the safe's shortage or its surplus, and nothing is offered that would (`sheet.stet`, `explain.stet`).
 - A suggestion that involves two tills either moves one bag unchanged or swaps one figure (`explain.stet`). Accepting it, or taking it back, leaves the total deposit as it was (`slip.stet`).
 - Accepting never gives a till a numbered bag that's also listed somewhere else with that amount (`sheet.stet`). Bags with no number can't be told apart, so that leaves them out.
 - A till that shares an accepted correction can't be removed. No entry or decision on any screen leaves a correction on the record without its tills (`sheet.stet`, `app.stet`). Undo, Redo and reopening are outside that proof, since they put back a whole earlier form.
@@ -64,19 +73,19 @@ It's proved that entering a number changes nothing else in the tills, nor what t
 
 - Each drawer of a new slip keeps that much, from its own pieces, and is never over the amount asked for.
 - No other choice that keeps that much comes closer, and none of the same amount has fewer R200 notes.
-- The next day expects just what was left in the drawer, and begins with no count, bags or corrections.
+- The next day expects just what was left in the drawer, and begins with no count, bags or corrections, and with the safe unticked.
 
 The Float screen says how far a float is under, and how much of that is to keep the change. The closest that the drawer could otherwise come is proved, and the words are only tested. A closed day keeps the floats that it had. If it's reopened, they're chosen afresh.
 
-**No slip banks two entries with one bag number without saying so.** A number belongs to one bag, so one that's listed more than once gets a warning, on one till or several and whatever the amounts. Capitals are ignored, and entries with no number or no amount are left out. The warning is at each such entry on the Count screen, on the slip and in the question before closing. It changes no figure, and the day can still be closed.
+**No slip banks two entries with one bag number without saying so.** A number belongs to one bag, so one that's listed more than once gets a warning, on one till or several and whatever the amounts. Capitals are ignored, and entries with no number or no amount are left out. The warning is at each such entry on the Count screen, on the slip and in the question before closing. It changes no figure, and the day can still be closed. A number that's repeated in a checked safe is warned of in the same way, with its entries on the Safe screen.
 
-It's proved that just the repeated numbers are found, with all their entries (`repeats.stet`), and that the warning's words name the number and each entry's till and amount (`wording.stet`). That capitals are ignored, and that the screens and the slip show those words, is only tested.
+It's proved that just the repeated numbers are found, with all their entries (`repeats.stet`), and that the warning's words name the number and each entry's amount and any till (`wording.stet`). That capitals are ignored, and that the screens and the slip show those words, is only tested.
 
 It's also proved that a till is removed, a day closed or reopened, a slip deleted or a changed example cleared only after a confirmation was answered yes. Undo and Redo don't ask. What those confirmations say isn't proved.
 
 These are only tested:
 
-- That any mistake is found at all, which ones, their order, and how much a likely one may leave over. What's proved is that a half-entered till gets no suggestions, and that one which is only possible matches to the cent.
+- That any mistake is found at all, which ones, their order, and how much a likely one may leave over. What's proved is that a half-entered till gets no suggestions, that one which is only possible matches to the cent, and that once the safe is checked, no change gets two cards or comes back after it's ruled out.
 - That one yes accepts its suggestion only once.
 - How closely a float follows its mix.
 - Reading what's typed, the total in words, saving, that one tab doesn't erase another's work, Undo, that closing and reopening file each day once and in order, and everything that the screens and the slip show.
@@ -93,7 +102,7 @@ The safe's list is only ever typed in, and never filled in from the tills. The s
 2. The same number, with different amounts.
 3. The same amount, where either or both have no number.
 
-Within a round, the entries are taken by till and then from the top, each with the first free bag that fits. **This only guesses which look-alike is missing.** If two tills list bags that look alike and the safe has one, the later till's is named, though it may be the other that has gone.
+Within a round, the entries are taken by till and then from the top, each with the first free bag that fits. **This only guesses which look-alike is missing.** If two tills list bags that look alike and the safe has one, the later till's is named, though it may be the other that has gone. Take back returns a bag to the bottom of its till's list, which can change the guess.
 
 - An entry with no bag is *missing*, a shortage in the safe. A bag with no entry is *unlisted*, a surplus. A pair whose amounts differ is short or over by the gap. None changes a drawer's difference. Each counts in the day's unexplained shortage or surplus, and is named on Safe, Explain and the slip, and before closing.
 - The deposit has the safe's bags and no others, in the safe's order and at its numbers and amounts. Each shows its till, or that it's unlisted. A number that's repeated in the safe is warned of.
@@ -106,10 +115,10 @@ Within a round, the entries are taken by till and then from the top, each with t
 - Expected cash is the opening float plus sales, less the card total, cash back, cash refunds, rounding and transfers. Sales are before refunds, and the card total is for goods alone.
 - The smallest coin is 10c. There's no slot for old 5c coins.
 - A comma or a point can mark the cents. `1,234` could mean two things, so it's refused.
-- Bags in the safe go to the bank sealed. The slip lists them by amount, apart from the counted denominations.
+- Bags in the safe go to the bank sealed. The slip lists them by amount, apart from the counted denominations. A till lists up to 99, and the safe's list has no limit.
 - A suggestion only takes two numbered entries for one bag if their amounts and capitals match too. Otherwise the number may just be mistyped, so there's only the warning.
 - Every till has the same float, of up to R20 000, and drawers don't swap coins. The form says which notes and coins are running low, going by the float that's left, for coins under R1 too.
-- A likely mistake may leave a little unexplained: up to R100, and a tenth of the difference, on one of its tills. A misfiled bag is also suggested if one more of the till's bags, or all of them, would account for the rest. Mistakes that are only possible have to match to the cent.
+- A likely mistake that the safe doesn't show may leave a little unexplained: up to R100, and a tenth of the difference, on one of its tills. A misfiled bag is also suggested if one more of the till's bags, or all of them, would account for the rest. Mistakes that are only possible have to match to the cent.
 - A till that has no count or no sales gets no suggestions. The slip states its difference, and which of those it lacks.
 - Tills are numbered in order, up to 99, and only the last can be removed. Its own corrections go with it. A till that shares an accepted correction with another can't be removed until that's taken back.
 - A figure can be entered again after a correction has changed it. Until it's put back, the correction can't be taken back, and the slip lists it as changed again since. The same goes for adding or removing a bag that's now just like one of the correction's, unless it was accepted in a version of the page that kept no tally of them.
@@ -121,6 +130,6 @@ Within a round, the entries are taken by till and then from the top, each with t
 
 ## The code
 
-It's all in `site/src`. The rules have no state or views: `money`, `cash`, `typing`, `till`, `sheet`, `correction`, `numbering`, `guesses`, `explain`, `repeats`, `reach`, `float`, `slip` and `wording`. `day` and `closed_days` hold what's saved, `app` is the frame, and `views/` has the screens.
+It's all in `site/src`. The rules have no state or views: `money`, `cash`, `typing`, `till`, `safe`, `pairing`, `sheet`, `correction`, `numbering`, `guesses`, `explain`, `repeats`, `reach`, `float`, `slip` and `wording`. `day` and `closed_days` hold what's saved, `app` is the frame, and `views/` has the screens.
 
 The page uses Stet's look, tabs, dialog, toasts, tooltips, icons, undo and data_table. It leaves two parts that might have fitted. data_table's grid isn't used for the count, which is laid out as the drawer in front of the clerk and takes sums. widgets/shortcuts isn't used because Enter is the only key, and the focus is nearly always in a field.
