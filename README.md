@@ -10,7 +10,7 @@ It's written in Stet, whose pages are experimental. It has only been tried in Ch
 
 ## Questions for the owner
 
-- **If the safe really has two bags with one number and amount, and a till lists only one, should adding the second be suggested?** It isn't, because accepting never lists a numbered bag twice. The second is stated as unlisted and the number is warned of, so the clerk can correct the number or enter the transfer by hand.
+- **Should By cashier also give the net figure for someone who was short on some drawers and over on others?** It doesn't. The ticket asks what the drawers were out by "in all", but one drawer's surplus must never silently cancel another's shortage. So R20 short on Monday and R20 over on Tuesday reads "R20.00 short and R20.00 over", not "Balanced", and the row is placed by its R20 shortage.
 
 ## Using it
 
@@ -21,6 +21,8 @@ The first visit opens on an example day. Choose **Start my own cash-up** for a b
 3. **Explain.** The form knows sixteen kinds of mistake, such as a transfer on the wrong till, cash back that's also in the card total, or two swapped digits. Each suggestion shows what it would change and how to check it. Accept it or rule it out. Both can be reversed.
 4. **Float.** Choose an amount and a mix, and see how many of each note and coin to leave and to bank.
 5. **Slip.** Print it, and close the day. The slip goes under **Past days**, and each till starts the next day with what was left in it.
+
+Below the list of past days, **By cashier** adds up each cashier's differences for a month.
 
 ## Its rules
 
@@ -108,7 +110,19 @@ Within a round, the entries are taken by till and then from the top, each with t
 - The deposit has the safe's bags and no others, in the safe's order and at its numbers and amounts. Each shows its till, or that it's unlisted. A number that's repeated in the safe is warned of.
 - Three more things are suggested, as likely, wherever one brings a till nearer to balancing: adding an unlisted bag to a till, changing an entry's amount to its bag's, and removing a missing entry. They replace the guesses at unwritten bags and at bags' mistyped amounts.
 - Nothing is offered or accepted that would increase the safe's shortage or its surplus, or list a numbered bag twice. No suggestion alters the safe's list.
+- So if the safe has two bags with one number and amount, and a till lists one, adding the second isn't suggested. It's stated as unlisted, and the number is warned of.
 - One change gets one card, so a missing entry that's also a transfer entered twice is shown as that. A change that's ruled out stays out whatever the reason for it, even if that was before the safe was checked.
+
+## By cashier
+
+The table is for one calendar month, going by the trading day. Any month with a readable closed day can be chosen, and it opens on the latest. With no such day, there's no table. Looking at it, or choosing a month, changes no slip and no figure.
+
+- Each drawer on the month's readable slips counts once, in one row, as its slip states it. That includes both slips of a date, and days closed before there was a table. The open day doesn't count, nor does a reopened one until it's closed again.
+- A till that the slip marks "Nothing entered" is left out, even if it has a name. One that's "Not counted yet" or has "No sales entered" counts, at the difference on its slip. So a till that stood idle, with its float carried over and not counted, is short by that float.
+- The safe's own differences are left out, and the page says so.
+- Names that differ only in capitals are one person. Drawers with no name share the row "No name", which is in italics to tell it from a name that was typed.
+- A cashier's shortages and surpluses are added up apart, and a row that has both states both. "Balanced" means that every one of its drawers balanced.
+- The largest shortage comes first, whatever the row's surplus. Rows with the same shortage, or with none, go by name, ignoring capitals and accents. "No name" goes under N.
 
 ## What the brief left open
 
