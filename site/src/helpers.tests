@@ -25,6 +25,13 @@ pub fn till_with(sales: Amount, transfers: List<Transfer>) -> Till {
   Till { figures: Figures { sales }, transfers, counted: cash_of([(:r100, 12)]) }
 }
 
+// R1 220 of sales makes the drawer R20 short.
+pub fn worked_by(cashier: Str, sales: Amount) -> Till { Till { ..till_with(sales, []), cashier } }
+
+pub fn day_on(date: Str, tills: List<Till>) -> Sheet {
+  Sheet { date: time.Date.parse(date) else panic("that's a date"), tills }
+}
+
 pub fn checked_day(tills: List<Till>, in_safe: List<Transfer>) -> Sheet {
   Sheet { ..sheet_of(tills), safe: Safe { bags: in_safe, is_checked: true } }
 }
