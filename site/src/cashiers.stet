@@ -1,4 +1,5 @@
 // Adds up each cashier's differences over a month's closed slips.
+import fields
 import time { YearMonth }
 import unicode
 import extra/text_order
@@ -9,6 +10,7 @@ import ./till { Till }
 // One cashier's month. `person` is what their name is compared by, and is empty if they have none.
 // The shortages and the surpluses are added up apart, so that neither hides the other.
 pub data Total { person: Text, name: Text, drawers: Int = 0, short: Rand = 0, over: Rand = 0 }
+pub Total is fields.Fields
 
 // What the row states, each negative for a shortage as a till's difference is.
 pub fn Total.differences(self) -> List<Rand> {

@@ -13,6 +13,8 @@ pub fn till_name(position: Size) -> Text { "Till {position + 1}" }
 // South Africans put the day first, whatever language the browser happens to be set to.
 pub fn date_text(date: time.Date) -> Text { "{date.day} {months[date.month - 1]} {date.year}" }
 
+pub fn month_text(month: time.YearMonth) -> Text { "{months[month.month - 1]} {month.year}" }
+
 const months: List<Text> = [
   "January", "February", "March", "April", "May", "June", "July", "August", "September", "October",
   "November", "December",

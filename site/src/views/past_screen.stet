@@ -10,6 +10,7 @@ import ../day
 import ../money { Rand, rand }
 import ../slip { Slip }
 import ../wording { date_text }
+import ./by_cashier { ByCashier }
 import ./slip_paper { SlipPaper }
 import ./steps
 
@@ -19,10 +20,14 @@ pub DayRow is fields.Fields
 pub view PastScreen() {
   var opened: Text? = none
 
+  // This is kept here, so that it outlasts a look at one of the slips.
+  var month: time.YearMonth? = none
+
   if @opened is some(filed_as) and closed_days.slips.get(filed_as) is some(slip) {
     <PastSlip filed_as={filed_as} slip={slip} on.close={@opened = none}/>
   } else {
     <DayList on.open={@opened = value}/>
+    <ByCashier slips={closed_days.slips.values()} chosen={edit @month}/>
   }
 }
 
