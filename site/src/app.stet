@@ -62,6 +62,12 @@ claim never uses day.replace_form except [
   day.go_back_to,
 ]
 
+// Only these parts of the page change the form or a filed slip. By cashier isn't among them, so
+// looking at it or choosing a month changes nothing.
+claim never uses day.change except [CountScreen, SafeScreen, ExplainScreen, FloatScreen, SlipScreen]
+claim never uses day.replace_form except [Tools, ExampleNotice, SlipScreen, past_screen.PastSlip]
+claim never uses closed_days.discard except [ExampleNotice, SlipScreen, past_screen.PastSlip]
+
 // No entry or decision, on any screen, leaves a correction on the record without its tills.
 claim before day.undo_step(was, now) {
   if was.has_each_corrected_till() { now.has_each_corrected_till() }

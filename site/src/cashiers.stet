@@ -9,17 +9,27 @@ import ./till { Till }
 
 // One cashier's month. `person` is what their name is compared by, and is empty if they have none.
 // The shortages and the surpluses are added up apart, so that neither hides the other.
-pub data Total { person: Text, name: Text, drawers: Int = 0, short: Rand = 0, over: Rand = 0 }
+pub data Total { person: Text, name: Text, drawers: Int, short: Rand, over: Rand }
 pub Total is fields.Fields
 
 // What the row states, each negative for a shortage as a till's difference is.
 pub fn Total.differences(self) -> List<Rand> {
+  // Neither figure is left out or set against the other, so only a clean month reads as balanced.
+  claim @short == 0 or result.has(-@short)
+  claim @over == 0 or result.has(@over)
+  claim result.sum() == @over - @short
+  claim result.has(0) == (@short == 0 and @over == 0)
+
   if @short == 0 { return [@over] }
   if @over == 0 { [-@short] } else { [-@short, @over] }
 }
 
 // The months that have a slip, latest first.
 pub fn months_of(slips: [Slip]) -> List<YearMonth> {
+  claim every month: YearMonth {
+    result.has(month) == any slip in slips { is_in(slip, month) }
+  }
+
   var months = List<YearMonth>()
   for slip in slips {
     month = slip.sheet.date.year_month()
@@ -29,13 +39,61 @@ pub fn months_of(slips: [Slip]) -> List<YearMonth> {
   months.sorted().reversed()
 }
 
+fn person_at(till: Till) -> Text { unicode.name_key(till.cashier) }
+
+spec fn is_in(slip: Slip, month: YearMonth) -> Bool {
+  slip.sheet.date.year == month.year and slip.sheet.date.month == month.month
+}
+
+// The drawers that count. It's the tills on a slip that hold its accepted corrections.
+spec fn drawers_in(slips: [Slip], month: YearMonth) -> [Till] {
+  slips
+    .filter(slip => is_in(slip, month))
+    .flat_map(slip => slip.sheet.tills.filter(till => till.status() != :unused))
+}
+
+spec fn is_total_of(total: Total, drawers: [Till]) -> Bool {
+  own = drawers.filter(till => person_at(till) == total.person)
+  total.drawers == own.size
+    and total.short == own.sum(till => till.shortage())
+    and total.over == own.sum(till => till.surplus())
+    and any till in own {
+      total.name == if total.person == "" { "No name" } else { till.cashier }
+    }
+}
+
 pub fn totals_for(slips: [Slip], month: YearMonth) -> List<Total> {
-  var totals = add_up(worked_in(slips, month)).values()
+  spec drawers = drawers_in(slips, month)
+
+  // Each drawer has one row, and a row has its own cashier's drawers and no others.
+  claim every till in drawers {
+    any total in result { total.person == person_at(till) }
+  }
+
+  claim result.all_distinct(total => total.person)
+  claim every total in result { is_total_of(total, drawers) }
+
+  // However the names fall, no drawer is lost or counted twice, and no rand of a shortage is.
+  claim result.sum(total => total.drawers) == drawers.size
+  claim result.sum(total => total.short) == drawers.sum(till => till.shortage())
+
+  // No drawer's shortage or surplus is hidden by the cashier's other drawers.
+  claim every total in result {
+    every till in drawers {
+      person_at(till) != total.person or -total.short <= till.difference() <= total.over
+    }
+  }
+
+  claim every row in 1..result.size { result[row - 1].short >= result[row].short }
+
+  var totals = add_up(worked_in(slips, month))
   totals.sort_by(total => (-total.short, text_order.sort_key(total.name), total.person))
   totals
 }
 
 fn worked_in(slips: [Slip], month: YearMonth) -> List<Till> {
+  claim result == drawers_in(slips, month)
+
   var worked = List<Till>()
   for slip in slips {
     if slip.sheet.date.year_month() == month {
@@ -46,18 +104,41 @@ fn worked_in(slips: [Slip], month: YearMonth) -> List<Till> {
   worked
 }
 
-fn person_at(till: Till) -> Text { unicode.name_key(till.cashier) }
-
-fn add_up(tills: [Till]) -> Map<Text, Total> {
-  var totals = Map<Text, Total>()
-  for till in tills {
-    person = person_at(till)
-    name = if person.is_empty() { "No name" } else { till.cashier }
-    edit total = totals.get_or_insert(person, Total { person, name })
-    total.drawers += 1
-    total.short += till.shortage()
-    total.over += till.surplus()
+fn add_up(drawers: [Till]) -> List<Total> {
+  claim every till in drawers {
+    any total in result { total.person == person_at(till) }
   }
 
+  claim result.all_distinct(total => total.person)
+  claim every total in result { is_total_of(total, drawers) }
+  claim result.sum(total => total.drawers) == drawers.size
+  claim result.sum(total => total.short) == drawers.sum(till => till.shortage())
+
+  by_person = drawers.group_by(till => person_at(till))
+  proof sum_by_groups(drawers, till => person_at(till), by_person, _ => 1)
+  proof sum_by_groups(drawers, till => person_at(till), by_person, till => till.shortage().units)
+  totals = by_person.map((person, own) => total_of(person, own))
+  spec groups = by_person.entry_list()
+  prove every row, total in totals {
+    total.person == groups[row].key
+      and total.drawers == groups[row].value.size
+      and total.short == groups[row].value.sum(till => till.shortage())
+  }
+
+  prove totals.sum(it => it.drawers) == groups.sum(it => it.value.sum(_ => 1))
+  prove totals.sum(it => it.short.units)
+    == groups.sum(it => it.value.sum(till => till.shortage().units))
   totals
+}
+
+fn total_of(person: Str, own: [Till]) -> Total {
+  require not own.is_empty()
+
+  Total {
+    person,
+    name: if person.is_empty() { "No name" } else { own[0].cashier },
+    drawers: own.size,
+    short: own.sum(till => till.shortage()),
+    over: own.sum(till => till.surplus()),
+  }
 }

@@ -49,7 +49,8 @@ test "a half-entered till counts as its slip states it, and one with only a name
 test "a bag that's missing, unlisted or of another amount is no cashier's difference" {
   till = till_with(3_200, [bag("43", 1_500), bag("44", 500)])
   slip = Slip(checked_day([till], [bag("44", 400), bag("45", 70)]))
-  expect totals_for([slip], january) == [Total { person: "", name: "No name", drawers: 1 }]
+  expect totals_for([slip], january)
+    == [Total { person: "", name: "No name", drawers: 1, short: 0, over: 0 }]
 }
 
 test "each month is offered once, latest first, whatever order its days were closed in" {
