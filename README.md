@@ -83,6 +83,15 @@ The Float screen says how far a float is under, and how much of that is to keep 
 
 It's proved that just the repeated numbers are found, with all their entries (`repeats.stet`), and that the warning's words name the number and each entry's amount and any till (`wording.stet`). That capitals are ignored, and that the screens and the slip show those words, is only tested.
 
+**By cashier counts each of the month's drawers once, in one row, and no other drawer.** For the slips that it's given, these are proved (`cashiers.stet`):
+
+- A month can be chosen just when a slip's trading day is in it.
+- Each of that month's drawers has one row, unless it has nothing entered. A row's count, shortage and surplus are those of its own cashier's drawers, with nothing from the safe.
+- No drawer's shortage or surplus is hidden by the cashier's others. A row's differences include both totals, and are zero only if both are.
+- The largest shortage comes first.
+
+The compiler checks that nothing in the table calls the functions that change the form, or that file or delete a slip (`app.stet`). It's only tested that the table is given just the readable closed slips, that capitals are ignored, that ties go by name, which month it opens on, and what it shows.
+
 It's also proved that a till is removed, a day closed or reopened, a slip deleted or a changed example cleared only after a confirmation was answered yes. Undo and Redo don't ask. What those confirmations say isn't proved.
 
 These are only tested:
@@ -115,7 +124,7 @@ Within a round, the entries are taken by till and then from the top, each with t
 
 ## By cashier
 
-The table is for one calendar month, going by the trading day. Any month with a readable closed day can be chosen, and it opens on the latest. With no such day, there's no table. Looking at it, or choosing a month, changes no slip and no figure.
+The table is for one calendar month, going by the trading day. Any month with a readable closed day can be chosen, and it opens on the latest. The choice is kept while a slip is looked at, but not after leaving Past days. With no such day, there's no table. Looking at it, or choosing a month, changes no slip and no figure.
 
 - Each drawer on the month's readable slips counts once, in one row, as its slip states it. That includes both slips of a date, and days closed before there was a table. The open day doesn't count, nor does a reopened one until it's closed again.
 - A till that the slip marks "Nothing entered" is left out, even if it has a name. One that's "Not counted yet" or has "No sales entered" counts, at the difference on its slip. So a till that stood idle, with its float carried over and not counted, is short by that float.
@@ -144,6 +153,6 @@ The table is for one calendar month, going by the trading day. Any month with a 
 
 ## The code
 
-It's all in `site/src`. The rules have no state or views: `money`, `cash`, `typing`, `till`, `safe`, `pairing`, `sheet`, `correction`, `numbering`, `guesses`, `explain`, `repeats`, `reach`, `float`, `slip` and `wording`. `day` and `closed_days` hold what's saved, `app` is the frame, and `views/` has the screens.
+It's all in `site/src`. The rules have no state or views: `money`, `cash`, `typing`, `till`, `safe`, `pairing`, `sheet`, `correction`, `numbering`, `guesses`, `explain`, `repeats`, `reach`, `float`, `slip`, `cashiers` and `wording`. `day` and `closed_days` hold what's saved, `app` is the frame, and `views/` has the screens.
 
 The page uses Stet's look, tabs, dialog, toasts, tooltips, icons, undo and data_table. It leaves two parts that might have fitted. data_table's grid isn't used for the count, which is laid out as the drawer in front of the clerk and takes sums. widgets/shortcuts isn't used because Enter is the only key, and the focus is nearly always in a field.

@@ -115,9 +115,11 @@ fn add_up(drawers: [Till]) -> List<Total> {
   claim result.sum(total => total.short) == drawers.sum(till => till.shortage())
 
   by_person = drawers.group_by(till => person_at(till))
+  totals = by_person.map((person, own) => total_of(person, own))
+
+  // Each row adds up one group, and the groups between them hold every drawer.
   proof sum_by_groups(drawers, till => person_at(till), by_person, _ => 1)
   proof sum_by_groups(drawers, till => person_at(till), by_person, till => till.shortage().units)
-  totals = by_person.map((person, own) => total_of(person, own))
   spec groups = by_person.entry_list()
   prove every row, total in totals {
     total.person == groups[row].key
