@@ -26,7 +26,13 @@ Below the list of past days, **By cashier** adds up each cashier's differences f
 
 ## Its rules
 
-A proof here is about calls that return. Those about the whole page (`app.stet`) also rest on Stet's experimental model of pages. No proof says what a screen draws, so page tests read the figures back.
+Each rule is in bold, with what's proved about it below. These limits apply to them all:
+
+- **What the screens and the slip show is only tested.** Page tests read the figures and words back.
+- **Whether two bag numbers, or two cashiers' names, are the same is only tested.** That covers both ignoring capitals and keeping different ones apart.
+- A proof is about code that runs to its end, so it doesn't rule out a crash. Those about the whole page (`app.stet`) also rest on Stet's experimental model of pages.
+
+REVIEWS.md has the bugs that a review found.
 
 **For every denomination, the deposit plus the cash retained equals what was counted.** These are proved (`slip.stet`):
 
@@ -36,16 +42,23 @@ A proof here is about calls that return. Those about the whole page (`app.stet`)
 
 A past day's slip is checked against the first of those whenever it's read from the browser. **Past days** says how many slips couldn't be read.
 
-**Each shortage or surplus is the count less the expected cash.** It's proved that expected cash is the sum under "What the brief left open", with the signs that the form's table of figures gives, and that each note and coin is worth what its label says. So is that sales, refunds and transfers which are truly recorded never move a till's difference, while a loss moves it by just that much (`till.stet`, `cash.stet`).
+**Each shortage or surplus is the count less the expected cash.** These are proved (`till.stet`, `cash.stet`):
+
+- Expected cash is the sum under "What the brief left open", with the signs that the form shows.
+- Each note and coin is worth what its label says.
+- Sales, refunds and transfers that are truly recorded never move a till's difference. A loss moves it by just the amount lost.
 
 **A suggestion never alters a figure until the clerk accepts it.** Suggestions are found by a function that can only read the form. These are proved:
 
 - The page accepts a suggestion only after a yes to a question that describes that same suggestion. No other code makes a correction's edits, apart from taking one back, and trying one on a copy to see what it would leave in the safe (`app.stet`).
 - That question names each till, and each figure, count or bag that would change, with what it is and what it would become (`wording.stet`). How an amount, a bag's name or a till's number is spelled is only tested.
 - Accepting changes just those figures, as it says, and adds the correction to the record. Nothing else changes, except perhaps the order of a till's bags. So the safe's list never does. Ruling one out changes no figure (`sheet.stet`).
-- Taking a correction back works just when it's on the record and the tills still hold what it put there, which is always so straight after accepting. It reverses those changes exactly, and takes that one entry off the record. Whatever was typed after accepting it, each of its bags is then on that till's list as often as it was before (`sheet.stet`). That last proof leaves out numbering one of its bags or a look-alike, which is described below.
+- A correction can be taken back as long as the tills still hold what it put there, and not otherwise. That's always so straight after accepting. Take back reverses its changes, and takes that one entry off the record (`sheet.stet`).
+- Take back neither loses nor repeats one of the correction's bags, whatever was typed since (`sheet.stet`). That proof leaves out other corrections made meanwhile, and numbering the bag or a look-alike.
 
-The compiler keeps the functions that enter typed figures to the Count screen, and those for the safe to the Safe screen, and `app.stet` lists those that may change the form at all. A claim can't name the browser's storage, so new code in `day.stet` or `closed_days.stet` that went straight to it would get round these claims.
+Take back doesn't restore the order of a till's bags. If some look alike, they may then pair differently with a checked safe's, which can change the safe's shortage and surplus.
+
+The compiler checks that a till's figures are typed only on the Count screen, and the safe's only on the Safe screen. `app.stet` lists the functions that may change the form. New code in `day.stet` or `closed_days.stet` that went straight to the browser's storage would get round these checks.
 
 **Giving an unnumbered bag its number doesn't change a correction.** The slip lists the correction as it was accepted, with no remark. Take back removes a bag that was added, and returns any other with its number. Such a number can be retyped or cleared too. Changing the bag's amount or removing it is still a change, and so is altering a number that the bag already had when the correction was accepted.
 
@@ -56,20 +69,20 @@ It's proved that entering a number changes nothing else in the tills, nor what t
 **Once the safe is checked, the slip banks exactly the bags in it, each once, and states every entry or bag that doesn't agree.** These are proved:
 
 - The slip's bags are the safe's that have an amount, in their order and at their own numbers and amounts, and they add up to its total for them (`slip.stet`).
-- Each entry with an amount has one bag or is missing. A pair has one number, or else one amount and a number lacking. No missing entry could pair with an unlisted bag (`pairing.stet`).
+- Each entry with an amount has one bag or is missing. An entry and its bag have the same number, or the same amount if either has no number. No missing entry could pair with an unlisted bag (`pairing.stet`).
 - Each missing entry, unlisted bag and unequal pair is reported, and together they account for every rand between the tills' lists and the safe's (`safe.stet`).
 - The words for each name its bag, amounts and any till. The safe is said to agree just when it's checked and there are none (`wording.stet`).
 
-Which of several possible pairs is made, by round and by order, is only tested, against a plain model. So is that capitals are ignored, and that the screens and the slip show those bags and words.
+Which of several possible pairs is made is only tested. So is the step that passes what was found on to the day's totals, the suggestions and the safe's report. The next rule's proofs about the safe rely on that step too.
 
 **No surplus, in the safe or a drawer, silently cancels a shortage in either.** These are proved:
 
 - Shortages and surpluses are totalled apart, drawer by drawer and bag by bag. The day balances only if every drawer does, and a checked safe agrees (`sheet.stet`).
 - Accepting a suggestion brings each till that it changes nearer to balancing, by just what its edit is worth. It never increases the safe's shortage or its surplus, and nothing is offered that would (`sheet.stet`, `explain.stet`).
 - A suggestion that involves two tills either moves one bag unchanged or swaps one figure (`explain.stet`). Accepting it, or taking it back, leaves the total deposit as it was (`slip.stet`).
-- Accepting never gives a till a numbered bag that's also listed somewhere else with that amount (`sheet.stet`). Bags with no number can't be told apart, so that leaves them out.
+- Accepting never gives a till a bag that's already listed with just that number and amount (`sheet.stet`). **This doesn't cover an entry with no number, or with other capitals,** so one bag can end up listed as both "a7" and "A7".
 - A till that shares an accepted correction can't be removed. No entry or decision on any screen leaves a correction on the record without its tills (`sheet.stet`, `app.stet`). Undo, Redo and reopening are outside that proof, since they put back a whole earlier form.
-- The words for an accepted correction say so if the tills no longer hold what it put there (`wording.stet`). That the slip prints those words is only tested. This also marks a correction that lost its till in an earlier version of the page.
+- The words for an accepted correction say so if the tills no longer hold what it put there (`wording.stet`). This also marks a correction that lost its till in an earlier version of the page.
 
 **A note, or a coin of R1 or more, is never banked if that leaves the float running low on it.** The float keeps enough of each, or all that the drawer has if that's fewer. Enough is half of what the mix asks for, rounded up: for an Everyday float of R1 000, 1 R100, 2 R50, 6 R20, 10 R10, 13 R5, 20 R2 and 18 R1. Coins under R1 may be banked to make the amount exact. These are proved (`float.stet`, `slip.stet`):
 
@@ -81,25 +94,28 @@ The Float screen says how far a float is under, and how much of that is to keep 
 
 **No slip banks two entries with one bag number without saying so.** A number belongs to one bag, so one that's listed more than once gets a warning, on one till or several and whatever the amounts. Capitals are ignored, and entries with no number or no amount are left out. The warning is at each such entry on the Count screen, on the slip and in the question before closing. It changes no figure, and the day can still be closed. A number that's repeated in a checked safe is warned of in the same way, with its entries on the Safe screen.
 
-It's proved that just the repeated numbers are found, with all their entries (`repeats.stet`), and that the warning's words name the number and each entry's amount and any till (`wording.stet`). That capitals are ignored, and that the screens and the slip show those words, is only tested.
+It's proved that the search finds just the repeated numbers, with all their entries (`repeats.stet`), and that the warning names the number and each entry's amount and any till (`wording.stet`). It's only tested that a checked safe's list is searched.
 
 **By cashier counts each of the month's drawers once, in one row, and no other drawer.** For the slips that it's given, these are proved (`cashiers.stet`):
 
 - A month can be chosen just when a slip's trading day is in it.
-- Each of that month's drawers has one row, unless it has nothing entered. A row's count, shortage and surplus are those of its own cashier's drawers, with nothing from the safe.
-- No drawer's shortage or surplus is hidden by the cashier's others. A row's differences include both totals, and are zero only if both are.
+- Each of that month's drawers counts in one row, unless it's marked "Nothing entered". A drawer that's short or over is never marked so.
+- A row's count, shortage and surplus are those of its own cashier's drawers, with nothing from the safe.
+- No drawer's shortage or surplus is hidden by the cashier's others. A row keeps both totals, and balances only if both are zero.
 - The largest shortage comes first.
 
-The compiler checks that nothing in the table calls the functions that change the form, or that file or delete a slip (`app.stet`). It's only tested that the table is given just the readable closed slips, that capitals are ignored, that ties go by name, which month it opens on, and what it shows.
+The compiler checks that nothing in the table calls the functions that change the form, or that file or delete a slip (`app.stet`). It's only tested that the table is given just the readable closed slips, that a balanced drawer isn't taken for "Nothing entered", that ties go by name, and which month it opens on.
 
-It's also proved that a till is removed, a day closed or reopened, a slip deleted or a changed example cleared only after a confirmation was answered yes. Undo and Redo don't ask. What those confirmations say isn't proved.
+**The form asks before it removes a till, closes or reopens a day, deletes a slip or clears a changed example.** It's proved that each comes after a yes, but not what the question says (`app.stet`). Undo and Redo don't ask. Closing a day also deletes any earlier slip that's the same in every detail, taking it for a closing that was cut short. The question doesn't mention that.
+
+Three more things are proved about suggestions (`explain.stet`). A half-entered till gets none. One that's marked "Possible" matches to the cent. Once the safe is checked, no change gets two cards, or comes back after it's ruled out.
 
 These are only tested:
 
-- That any mistake is found at all, which ones, their order, and how much a likely one may leave over. What's proved is that a half-entered till gets no suggestions, that one which is only possible matches to the cent, and that once the safe is checked, no change gets two cards or comes back after it's ruled out.
+- That any mistake is found at all, which ones, their order, and how much a likely one may leave over.
 - That one yes accepts its suggestion only once.
 - How closely a float follows its mix.
-- Reading what's typed, the total in words, saving, that one tab doesn't erase another's work, Undo, that closing and reopening file each day once and in order, and everything that the screens and the slip show.
+- Reading what's typed, the total in words, saving, that one tab doesn't erase another's work, Undo, and that closing and reopening file each day once and in order.
 
 ## Checking the safe
 
@@ -119,7 +135,7 @@ Within a round, the entries are taken by till and then from the top, each with t
 - The deposit has the safe's bags and no others, in the safe's order and at its numbers and amounts. Each shows its till, or that it's unlisted. A number that's repeated in the safe is warned of.
 - Three more things are suggested, as likely, wherever one brings a till nearer to balancing: adding an unlisted bag to a till, changing an entry's amount to its bag's, and removing a missing entry. They replace the guesses at unwritten bags and at bags' mistyped amounts.
 - Nothing is offered or accepted that would increase the safe's shortage or its surplus, or list a numbered bag twice. No suggestion alters the safe's list.
-- So if the safe has two bags with one number and amount, and a till lists one, adding the second isn't suggested. It's stated as unlisted, and the number is warned of.
+- So if the safe has two bags with one number and amount, and a till lists one, adding the second isn't suggested. It's stated as unlisted, and the number is warned of. The page doesn't yet keep to this if the capitals differ, or if the till's entry has no number (bug 1 in REVIEWS.md).
 - One change gets one card, so a missing entry that's also a transfer entered twice is shown as that. A change that's ruled out stays out whatever the reason for it, even if that was before the safe was checked.
 
 ## By cashier
