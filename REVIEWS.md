@@ -35,3 +35,41 @@ Each of these looks deliberate, or is a gap that README.md names. I saw each, an
 - **Saving.** A day closed by an earlier version, a slip that doesn't add up, a failed save and its retry, and 36 kills of the browser while closing or reopening. No day was lost. A kill in the first 30 ms or so can leave a day both filed and open.
 - **Two tabs.** By cashier follows another tab's closing. Two tabs that close one day within 2 ms can file it twice, which no hand could do. From 5 ms apart, it was filed once.
 - **Size.** With 99 tills of 99 bags and a checked safe, an entry took about 3 s. With 1 825 closed days, a reload and Past days took about 1 s.
+
+## 9 January 2027, a second review, of commit 6f4a5da
+
+I looked where the review above didn't, and found three more bugs, each seen in the built page in Chromium. None changes the total deposit. The numbers carry on from those above. Again each drawer holds 12 R100 notes unless it says otherwise, and anything not named is zero.
+
+### Bugs
+
+**3. Entering any other slot makes a corrected count look tampered with.** A till has sales of R1 300. Accept "Count out by one", which is "R100 notes: 12 → 13". Then enter one 10c coin that had been overlooked.
+
+- *Right:* no remark, and Take back returns the R100 notes to 12 and leaves the coin. The drawer still has 13, the only figure that the correction named. README.md says that a correction can be taken back "as long as the tills still hold what it put there", and calls that proved.
+- *Seen:* Take back is refused. The slip, and the closed one under Past days, says "R100 notes: 12 → 13. Its figures have been changed again since." That's untrue, and it's the remark that the owner has said reads as tampering.
+- Ruling out goes wrong in the same way. Give the drawer one R10 note too, with sales of R1 310, and tick the empty safe. Rule out "R100 notes: 12 → 13", and then recount the R10 note as two R5 coins. The same change is offered again, while it's still listed under Ruled out. README.md calls it proved that, once the safe is checked, no change comes back after it's ruled out.
+
+**4. Take back can change the amount of the wrong bag.** A till has sales of R4 200 and lists two unnumbered bags, R1 050 and below it R1 500. Accept "Change unnumbered bag: R1 050.00 → R1 500.00", which changes the top row. Number the top bag 58 and the other 59, and take the correction back.
+
+- *Right:* bag 58 is R1 050 and bag 59 is R1 500, as they were entered. README.md says that numbering doesn't change a correction, and that Take back returns the bag with its number. Its rule for look-alikes doesn't excuse this: it says that a correction's bag joins the bottom of the list, but this one stayed on top.
+- *Seen:* with no warning, the slip banks bag 58 at R1 500.00 and bag 59 at R1 050.00, so both lines are wrong. Checking the safe with the true amounts then gives a R450 shortage and a R450 surplus.
+- If bag 58 is typed back to R1 050 by hand instead, the slip still lists the correction with no remark, though it has been undone.
+
+**5. Numbering a bag can still mark a correction as changed.** This one is rare. Till 1 has sales of R3 750 and no bags. Till 2 has sales of R1 200 and two unnumbered bags of R1 500. Accept moving each to Till 1, and then "R1 500.00 → R1 050.00" there. Both tills balance, and no correction has a remark. Number Till 1's R1 500 bag 59.
+
+- *Right:* still no remark, since "giving an unnumbered bag its number doesn't change a correction". README.md leaves this case out of the proof, but not out of the rule.
+- *Seen:* the slip says of the first move, "Its figures have been changed again since."
+
+### For the owner to decide
+
+7. **The float banks small coins that it's then low on, when the amount doesn't need that.** A drawer has 40 of everything, but 14 20c coins. For an Everyday float of R1 000 it leaves 10 of them, banks 4, and says "Running low on 20c. Get change before opening." Leaving all 14, and eight fewer 10c coins, is also exactly R1 000 and low on nothing. README.md only says that these coins may be banked "to make the amount exact". About 1 in 25 of my random drawers with that float had enough of a coin, and was needlessly left low on it.
+8. **A bag that's recorded against an idle till isn't found, and the only suggestion banks it twice.** Till 1 has sales of R2 700 and no bag. Till 2 sold nothing, holds just its R1 000 opening float, and lists Till 1's bag 43 of R1 500. A till with no sales gets no suggestions, so the only card is "Transfer not written down". Accepting it raises the deposit from R1 700 to R3 200. The slip does state a R1 500 surplus, but the question before closing says only "Till 2: No sales entered" and that the safe wasn't checked. With bag 43 in a checked safe instead, Explain says "No other mistake fits".
+9. **A narrow slip names no cashier.** On a phone, and in the print layout at the width of A5, the Drawers table has no Cashier or Retained column. So the slip doesn't say who was short.
+10. **On a screen 320 pixels wide, the safe's bag numbers can't be read.** The field shows less than one digit. At 360, four digits fit.
+
+### What else I tried
+
+- **Corrections.** 60 000 random runs of accepting the form's own suggestions, numbering look-alike bags and taking back, in a scratch test. Three showed bug 5. Every correction could be taken back, latest first, and each till then had its first difference.
+- **Floats.** 2 970 random drawers, over all three mixes, read from the Float screen. Each added up, none was over its amount, and none banked a note or a coin of R1 or more that it was low on.
+- **Upgrades.** An open form with a correction, and a closed day, from each of three earlier builds. All read back with the same figures. A tab that still ran the old build was refused its save, and erased nothing.
+- **Entry.** Holding Enter on Accept, double clicks on it and on its question, closing with a half-typed seal, impossible dates, names such as `__proto__`, a saved form cut short, and coming Back to the page after another tab had closed the day. Also three time zones, dark mode, and sorting 30 past days.
+- **Many suggestions.** With a checked safe full of bags that no till lists, an entry took 0.1 s for 12 tills and 96 bags, and 6 s for 40 tills and 600 bags, which gave 24 000 cards. Floats of R20 000 for 99 tills took 4 s.
