@@ -85,3 +85,10 @@ pub fn open_last_slip(tab: BrowserTab) {
   expect becomes_true(5s, () => tab.is_visible(css(".past-days .link")))
   tab.click(css(".past-days .link"))
 }
+
+// Each row of By cashier, such as "Sipho, 1, Balanced".
+pub fn cashier_rows(tab: BrowserTab) -> List<Text> {
+  open_step(tab, "Past days")
+  expect becomes_true(5s, () => tab.is_visible("By cashier"))
+  shown(tab, ".by-cashier tbody tr > *").chunks(3).map(cells => cells.join(", "))
+}

@@ -1,5 +1,7 @@
 import test_tabs { BrowserTab, becomes_true, css, open_tab, wait }
-import ../page_helpers { ask_to_close, close_day, enter, open_blank_form, open_step, shown }
+import ../page_helpers {
+  ask_to_close, cashier_rows, close_day, enter, open_blank_form, open_step, shown,
+}
 
 with test_tabs
 
@@ -148,6 +150,53 @@ test "a reopening that can't be saved leaves the form as it was, so the day isn'
   expect past_days(tab) == ["1 March 2027", "28 February 2027"]
   tab.click("1 March 2027")
   expect shown(tab, ".deposit dd")[0] == "R850.00"
+}
+
+fn close_with_sales(tab: BrowserTab, date: Str, sales: Str) {
+  for (label, text) in [
+    ("Cashier", "Sipho"),
+    ("Opening float", ""),
+    ("R100 notes", "12"),
+    ("Sales", sales),
+  ] {
+    enter(tab, label, text)
+  }
+
+  open_step(tab, "Slip")
+  enter(tab, "Trading day", date)
+  close_day(tab)
+}
+
+fn expect_no_reopening(tab: BrowserTab, date: Str) {
+  open_step(tab, "Past days")
+  expect becomes_true(5s, () => tab.is_visible(css(".past-days .link", text: date)))
+  tab.click(css(".past-days .link", text: date))
+  expect not tab.is_visible("Reopen this day")
+  expect tab.has_text(css("aside"), "Close that day first")
+}
+
+test "no other day can be reopened until a reopened one is closed, in any tab and on any date" {
+  set_time_limit(120s)
+  tab = open_blank_form()
+  close_with_sales(tab, "2027-01-04", "1220")
+  close_with_sales(tab, "2027-01-05", "1250")
+  begin_reopening(tab, "5 January 2027")
+  tab.click("Reopen")
+  expect_no_reopening(tab, "4 January 2027")
+  tab.reload()
+  expect_no_reopening(tab, "4 January 2027")
+
+  open_step(tab, "Slip")
+  enter(tab, "Trading day", "2027-01-06")
+  expect_no_reopening(open_tab("/"), "4 January 2027")
+  enter(tab, "Trading day", "2027-01-05")
+
+  close_day(tab)
+  expect past_days(tab) == ["5 January 2027", "4 January 2027"]
+  expect cashier_rows(tab) == ["Sipho, 2, R70.00 short"]
+  begin_reopening(tab, "5 January 2027")
+  tab.click("Reopen")
+  expect tab.value("Sales") == "1\u{a0}250.00"
 }
 
 // The form and the slips are saved apart, so closing or reopening can be left half done.
