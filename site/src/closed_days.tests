@@ -1,8 +1,9 @@
 import json
-import test_tabs { becomes_true, css, open_tab }
+import random
+import test_tabs { BrowserTab, becomes_true, css, open_tab, wait }
 import time
 import ./example { example_day }
-import ./page_helpers { close_day, open_step, shown }
+import ./page_helpers { close_day, enter, open_blank_form, open_step, shown }
 
 with test_tabs
 
@@ -32,4 +33,54 @@ test "whatever became of earlier slips, each is listed or reported, and a new on
 
   tab.click("1 March 2027")
   expect tab.is_visible("Reopen this day")
+}
+
+type Step = close | reopen | reload | change_date | undo
+
+// Reopens whichever day the page lets the clerk reopen, if there is one.
+fn try_reopening(tab: BrowserTab) {
+  open_step(tab, "Past days")
+  for row in 1..=tab.count(css(".past-days .link")) {
+    tab.click(css(".past-days tbody tr:nth-of-type({row}) .link"))
+    if tab.is_visible("Reopen this day") {
+      tab.click("Reopen this day")
+      return tab.click("Reopen")
+    }
+
+    tab.click("All past days")
+  }
+}
+
+test "whatever is closed and reopened, each day that was closed is either filed or on the form" {
+  set_time_limit(120s)
+  var rng = random.new(each(2, 3))
+  tabs = [open_blank_form(), open_tab("/")]
+
+  // Each day is known by its clerk's name.
+  var closed = List<Text>()
+  for step in List.filled(3, Step.close) + List.filled_by(10, _ => Step.all[rng.below(5)]) {
+    tab = tabs[rng.below(2)]
+    open_step(tab, "Slip")
+    match step {
+      :close => {
+        if tab.value("Cash clerk") == "" {
+          closed.push("Clerk {closed.size}")
+          enter(tab, "Cash clerk", closed[closed.size - 1])
+        }
+
+        close_day(tab)
+      }
+      :reopen => try_reopening(tab)
+      :reload => tab.reload()
+      :change_date => enter(tab, "Trading day", "2027-03-0{rng.below(3) + 1}")
+      :undo => if tab.is_enabled("Undo") { tab.click("Undo") }
+    }
+
+    // This lets the toasts go, which would pile up over the button that closes the day.
+    wait(6s)
+    open_step(tab, "Slip")
+    on_form = [tab.value("Cash clerk")].filter(name => name != "")
+    open_step(tab, "Past days")
+    expect (shown(tab, ".past-days tbody tr > :nth-child(2)") + on_form).sorted() == closed.sorted()
+  }
 }
