@@ -106,6 +106,10 @@ It's proved that the search finds just the repeated numbers, with all their entr
 
 The compiler checks that nothing in the table calls the functions that change the form, or that file or delete a slip (`app.stet`). It's only tested that the table is given just the readable closed slips, that a balanced drawer isn't taken for "Nothing entered", that ties go by name, and which month it opens on.
 
+**Reopening never loses a day that has been closed.** A reopened day leaves Past days, so the form is its only copy. Until it's closed again no other day can be reopened, and each past slip says to close it first. That lasts through a reload, in any tab, and if the form's date is changed.
+
+It's proved that reopening marks the form, and never replaces one that's marked, and that no entry or decision takes the mark off, short of blanking the form, as leaving the example does (`app.stet`). Saving the mark, and Undo, are only tested. A day that an earlier version of the page left reopened has no mark, so close it before reopening another.
+
 **The form asks before it removes a till, closes or reopens a day, deletes a slip or clears a changed example.** It's proved that each comes after a yes, but not what the question says (`app.stet`). Undo and Redo don't ask. Closing a day also deletes any earlier slip that's the same in every detail, taking it for a closing that was cut short. The question doesn't mention that.
 
 Three more things are proved about suggestions (`explain.stet`). A half-entered till gets none. One that's marked "Possible" matches to the cent. Once the safe is checked, no change gets two cards, or comes back after it's ruled out.

@@ -9,6 +9,7 @@ import ./correction
 import ./day
 import ./example { example_day }
 import ./sheet
+import ./slip
 import ./views/count_screen { CountScreen }
 import ./views/explain_screen { ExplainScreen }
 import ./views/float_screen { FloatScreen }
@@ -71,6 +72,16 @@ claim never uses closed_days.discard except [ExampleNotice, SlipScreen, past_scr
 // No entry or decision, on any screen, leaves a correction on the record without its tills.
 claim before day.undo_step(was, now) {
   if was.has_each_corrected_till() { now.has_each_corrected_till() }
+}
+
+// A reopened day is marked as one, and only gives way to another day by being closed.
+claim before day.change_day(seen, wanted) {
+  slip.Slip.next_day called or (wanted.is_reopened and not seen.is_reopened)
+}
+
+// No entry or decision takes the mark off, short of blanking the form to leave the example.
+claim before day.undo_step(was, now) {
+  now.is_reopened == was.is_reopened or now == sheet.Sheet { date: now.date }
 }
 
 // A till is only removed, and a day only closed or reopened, after a yes.

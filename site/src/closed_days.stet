@@ -32,7 +32,7 @@ pub fn close(slip: Slip) -> Bool {
   if not @records.has_failed and day.move_on(slip) {
     // A closing that was cut short may have filed this very form already.
     for other_key, other in copy @slips {
-      if other_key != filed_as and other.sheet == slip.sheet { discard(other_key) }
+      if other_key != filed_as and other.is_of(slip.sheet) { discard(other_key) }
     }
 
     return true

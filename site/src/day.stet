@@ -199,7 +199,9 @@ pub fn change_heading(make_change: pure fn(edit Heading)) {
 
 pub fn move_on(slip: Slip) -> Bool { change_day(slip.sheet, slip.next_day()) }
 
-pub fn go_back_to(earlier: Sheet, seen: Sheet) -> Bool { change_day(seen, earlier) }
+pub fn go_back_to(earlier: Sheet, seen: Sheet) -> Bool {
+  not seen.is_reopened and change_day(seen, Sheet { ..earlier, is_reopened: true })
+}
 
 // Returns false, with the form as it was, if that isn't the one that was seen or the new day can't
 // be saved.

@@ -45,6 +45,8 @@ pub data Sheet {
   accepted: List<Accepted> = [],
   ruled_out: List<Correction> = [],
   is_example: Bool = false,
+  // A day that's reopened leaves Past days, so the form is then the only copy of it.
+  is_reopened: Bool = false,
 } where 1 <= tills.size <= max_tills
 
 pub Sheet is Json

@@ -55,6 +55,11 @@ pub fn Slip.new(take sheet: Sheet) -> Slip {
   Slip { sheet, drawers, reports_on_safe: true }
 }
 
+// Whether the slip has just this form's entries, which reopening doesn't alter.
+pub fn Slip.is_of(self, form: Sheet) -> Bool {
+  Sheet { ..@sheet, is_reopened: form.is_reopened } == form
+}
+
 // The pieces of one denomination, over all the drawers. `amount` is what those deposited are worth.
 pub data Line { counted: Int, retained: Int, deposited: Int, amount: Rand }
 
@@ -194,6 +199,7 @@ pub fn Slip.next_day(self) -> Sheet {
   claim result.accepted.is_empty() and result.ruled_out.is_empty()
   claim every till in result.tills { till.counted == Cash {} and till.transfers.is_empty() }
   claim result.safe.bags.is_empty() and not result.safe.is_checked
+  claim not result.is_reopened
 
   Sheet {
     date: @sheet.date.plus_days(1) else @sheet.date,

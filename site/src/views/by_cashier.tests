@@ -2,8 +2,8 @@ import json
 import test_tabs { BrowserTab, becomes_true, css, open_tab }
 import ../helpers { bag, checked_day, day_on, till_with, worked_by }
 import ../page_helpers {
-  accept_first, cashier_rows, close_day, enter, open_blank_form, open_day, open_last_slip, open_step, open_till,
-  shown,
+  accept_first, cashier_rows, close_day, enter, open_blank_form, open_day, open_last_slip,
+  open_step, open_till, shown,
 }
 import ../sheet { Sheet }
 import ../till { Till }
@@ -141,7 +141,8 @@ test "a slip from before the Safe step counts, and one that can't be read is onl
 
 test "a month with nothing entered can be chosen, and says so" {
   tab = open_with_closed([day_on("2027-01-04", [Till { cashier: "Anna" }])])
-  expect cashier_rows(tab).is_empty() and tab.is_visible("Nothing was entered on any till this month.")
+  expect cashier_rows(tab).is_empty()
+    and tab.is_visible("Nothing was entered on any till this month.")
   expect months(tab) == ["January 2027"]
 }
 
@@ -154,7 +155,8 @@ test "every cashier is shown, however many there are" {
     ),
   )
 
-  expect cashier_rows(open_with_closed(days)) == List.filled_by(120, row => "Temp {row + 1}, 1, Balanced")
+  expect cashier_rows(open_with_closed(days))
+    == List.filled_by(120, row => "Temp {row + 1}, 1, Balanced")
 }
 
 // February was closed first, so January's is the day that can be reopened.

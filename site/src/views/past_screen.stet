@@ -103,7 +103,11 @@ view PastSlip(filed_as: Str, slip: Slip, on.close) {
       <button class="primary" autofocus on.click={Window.print()}>
         <Icon name={icons.printer}/> "Print the slip"
       </button>
-      if closed_days.latest == filed_as {
+      if day.sheet.is_reopened {
+        <p class="muted">
+          "The form holds a reopened day, {date_text(day.sheet.date)}. Close that day first, since no other can be reopened until then."
+        </p>
+      } else if closed_days.latest == filed_as {
         <button on.click={ask_to_reopen(filed_as)}>"Reopen this day"</button>
       }
       <button class="ghost" on.click={on.close()}>"All past days"</button>

@@ -127,6 +127,19 @@ test "a day isn't reopened if another tab closes the next one while the clerk is
   expect past_days(tab) == ["1 March 2027", "28 February 2027"]
 }
 
+test "a day that two tabs ask to reopen is reopened once, and keeps what's entered in it" {
+  (tab, other) = (open_small_day(), open_tab("/"))
+  close_day(tab)
+  close_day(tab)
+  begin_reopening(tab, "1 March 2027")
+  begin_reopening(other, "1 March 2027")
+  tab.click("Reopen")
+  enter(tab, "R10 notes", "85")
+  other.click("Reopen")
+  expect other.has_text(css(".toasts"), "The day wasn't reopened")
+  expect tab.value("R10 notes") == "85" and past_days(tab) == ["28 February 2027"]
+}
+
 test "a day keeps its slip if it's reopened and the form can't be saved" {
   tab = open_small_day()
   close_day(tab)
@@ -207,7 +220,7 @@ test "whatever goes wrong in closing or reopening, each day ends up filed just o
   (is_reopening, mishap) = (each(false, true), each(Mishap.all))
   tab = open_tab("/")
   enter(tab, "Cashier", "Lerato")
-  first_day = tab.stored(:unsent, "cash-up")
+  first_day = tab.stored(:unsent, "cash-up")?.replace(`"is_reopened":false`, `"is_reopened":true`)
   close_day(tab)
   second_day = tab.stored(:unsent, "cash-up") else panic("closing saves the form")
 

@@ -91,7 +91,9 @@ fn loose_ends(sheet: Sheet) -> Text {
   for _, listings in repeats.find(sheet.tills) { ends.push(repeat_text(listings)) }
   for _, bags in sheet.safe.repeats() { ends.push(safe_repeat_text(bags)) }
 
-  if closed_days.slips.any((_, filed) => filed.sheet.date == sheet.date and filed.sheet != sheet) {
+  if closed_days.slips.any(
+    (_, filed) => filed.sheet.date == sheet.date and not filed.is_of(sheet)
+  ) {
     ends.push("Past days already has a slip for this date, and will have two.")
   }
 
