@@ -8,10 +8,6 @@ It's written in Stet, whose pages are experimental. It has only been tried in Ch
     stet test
     stet prove
 
-## Questions for the owner
-
-- **Should By cashier also give the net figure for someone who was short on some drawers and over on others?** It doesn't. The ticket asks what the drawers were out by "in all", but one drawer's surplus must never silently cancel another's shortage. So R20 short on Monday and R20 over on Tuesday reads "R20.00 short and R20.00 over", not "Balanced", and the row is placed by its R20 shortage.
-
 ## Using it
 
 The first visit opens on an example day. Choose **Start my own cash-up** for a blank form. That asks first if anything has been entered in the example, since it's cleared along with any days closed from it.
@@ -150,7 +146,7 @@ The table is for one calendar month, going by the trading day. Any month with a 
 - A till that the slip marks "Nothing entered" is left out, even if it has a name. One that's "Not counted yet" or has "No sales entered" counts, at the difference on its slip. So a till that stood idle, with its float carried over and not counted, is short by that float.
 - The safe's own differences are left out, and the page says so.
 - Names that differ only in capitals are one person. Drawers with no name share the row "No name", which is in italics to tell it from a name that was typed.
-- A cashier's shortages and surpluses are added up apart, and a row that has both states both. "Balanced" means that every one of its drawers balanced.
+- A cashier's shortages and surpluses are added up apart, and a row that has both states both, with no net figure. "Balanced" means that every one of its drawers balanced.
 - The largest shortage comes first, whatever the row's surplus. Rows with the same shortage, or with none, go by name, ignoring capitals and accents. "No name" goes under N.
 
 ## What the brief left open
