@@ -1,0 +1,73 @@
+// What each screen says of a till that nobody opened.
+import test_tabs { BrowserTab, css }
+import ../helpers { day_on, worked_by }
+import ../page_helpers {
+  ask_to_close, cashier_rows, close_day, enter, open_day, open_step, open_till, shown,
+}
+import ../till { Figures, Till }
+
+with test_tabs
+
+const no_difference = "There is no unexplained difference in any drawer."
+const not_used = "Till 2: Not used. Its float of R850.00 wasn't counted."
+
+fn open_day_with_idle_till() -> BrowserTab {
+  worked = Till { ..worked_by("Sipho", 0), figures: Figures { opening_float: 1_000, sales: 200 } }
+  open_day(day_on("2027-01-04", [worked, Till { figures: Figures { opening_float: 850 } }]))
+}
+
+fn opening_floats(tab: BrowserTab) -> List<Text> {
+  open_step(tab, "Count")
+  var floats = List<Text>()
+  for number in 1..=2 {
+    open_till(tab, number)
+    floats.push(tab.value("Opening float").replace("\u{a0}", " "))
+  }
+
+  floats
+}
+
+fn expect_idle_till_is_carried_over(tab: BrowserTab) {
+  ask_to_close(tab)
+  expect shown(tab, ".deposit dd") == ["R1 200.00", "R1 000.00", "R200.00", "R0.00", "R200.00"]
+  expect shown(tab, ".statement > *") == [no_difference, not_used]
+  expect tab.has_text(css("dialog"), not_used)
+  tab.click("Cancel")
+
+  close_day(tab)
+  expect cashier_rows(tab) == ["Sipho, 1, Balanced"] and shown(tab, ".past-days .verdict") == []
+  expect opening_floats(tab) == ["1 000.00", "850.00"]
+}
+
+test "a till with only a float isn't short, is named as not used, and keeps that float" {
+  tab = open_day_with_idle_till()
+  expect_idle_till_is_carried_over(tab)
+
+  open_step(tab, "Slip")
+  expect shown(tab, ".total dd") == ["R0.00"]
+    and shown(tab, ".statement > *")
+      == [no_difference, "Till 1: Not used. Its float of R1 000.00 wasn't counted.", not_used]
+  close_day(tab)
+  expect cashier_rows(tab) == ["Sipho, 1, Balanced"]
+  expect opening_floats(tab) == ["1 000.00", "850.00"]
+}
+
+test "a till with a float and a count was used, and opens with what was counted" {
+  tab = open_day_with_idle_till()
+  open_till(tab, 2)
+  enter(tab, "R100 notes", "8")
+  open_step(tab, "Slip")
+  expect shown(tab, ".statement > *")
+    == ["Unexplained shortage: R50.00", "Till 2: No sales entered."]
+  close_day(tab)
+  expect opening_floats(tab) == ["1 000.00", "800.00"]
+}
+
+test "a till with a float and sales was used, and is short until it's counted" {
+  tab = open_day_with_idle_till()
+  open_till(tab, 2)
+  enter(tab, "Sales", "50")
+  open_step(tab, "Slip")
+  expect shown(tab, ".statement > *")
+    == ["Unexplained shortage: R900.00", "Till 2: Not counted yet."]
+}
