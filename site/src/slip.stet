@@ -195,6 +195,13 @@ pub fn Slip.next_day(self) -> Sheet {
     till.expected() == @drawers[position].retained.value()
   }
 
+  // A till that nobody opened doesn't lose a cent of its float overnight.
+  claim every position, till in @sheet.tills {
+    if till.has_only_a_float() {
+      result.tills[position].figures.opening_float == till.figures.opening_float
+    }
+  }
+
   // Nothing that was counted, banked or decided today is carried over.
   claim result.accepted.is_empty() and result.ruled_out.is_empty()
   claim every till in result.tills { till.counted == Cash {} and till.transfers.is_empty() }

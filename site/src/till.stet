@@ -1,6 +1,6 @@
 // One till's day: what should be in its drawer, and what is.
 import json { Json }
-import ./cash { Cash }
+import ./cash { Cash, Denomination }
 import ./money { Amount, Rand }
 
 // The totals that the clerk copies from the till's report and the card machine. Those that
@@ -93,11 +93,19 @@ pub fn Till.expected(self) -> Rand {
   taken_in - @figures.cash_back - @figures.refunds - @transferred()
 }
 
+// Whether it has an opening float, but no count, no other figure and no bag with an amount.
+pub spec fn Till.has_only_a_float(self) -> Bool {
+  (every it: Denomination { @counted.count(it) == 0 })
+    and (every it: Figure { (@figures.get(it) > 0) == (it == :opening_float) })
+    and every bag in @transfers { bag.amount == 0 }
+}
+
 // This is negative for a shortage, and positive for a surplus.
 pub fn Till.difference(self) -> Rand {
   claim never panics
   claim result.abs() <= 2_000_000_000
   claim @expected() + result == @counted.value()
+  claim if @has_only_a_float() { result == 0 }
 
   @counted.value() - @expected()
 }
