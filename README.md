@@ -38,11 +38,17 @@ REVIEWS.md has the bugs that a review found.
 
 A past day's slip is checked against the first of those whenever it's read from the browser. **Past days** says how many slips couldn't be read.
 
-**Each shortage or surplus is the count less the expected cash.** These are proved (`till.stet`, `cash.stet`):
+**Each shortage or surplus is the count less the expected cash,** unless the till is Not used. These are proved (`till.stet`, `cash.stet`):
 
 - Expected cash is the sum under "What the brief left open", with the signs that the form shows.
 - Each note and coin is worth what its label says.
-- Sales, refunds and transfers that are truly recorded never move a till's difference. A loss moves it by just the amount lost.
+- Sales, refunds and transfers that are truly recorded never move the gap between the two. A loss moves it by just the amount lost.
+
+**A till that's Not used keeps its float to the cent, and no slip has one without saying so.** A till is Not used if it has an opening float, but no count, no other figure and no bag with an amount, whatever its name or remark. It's neither short nor over, and By cashier leaves it out. Its float is in neither the cash counted, the cash retained nor the deposit. The slip and the question before closing name it, give the amount and say that it wasn't counted.
+
+**The form can't tell a till that nobody opened from an idle drawer that was emptied.** That loss only shows once the drawer is counted. A count of nothing is no count, so put in a remark if you find one empty.
+
+It's proved that just those tills are Not used, that each has no difference and begins the next day with the same float (`till.stet`, `slip.stet`), and that the words for one have its name and amount (`wording.stet`). A slip that was closed before there was this rule keeps the shortage that it stated, in By cashier too, unless the day is reopened. That's only tested.
 
 **A suggestion never alters a figure until the clerk accepts it.** Suggestions are found by a function that can only read the form. These are proved:
 
@@ -73,7 +79,7 @@ Which of several possible pairs is made is only tested. So is the step that pass
 
 **No surplus, in the safe or a drawer, silently cancels a shortage in either.** These are proved:
 
-- Shortages and surpluses are totalled apart, drawer by drawer and bag by bag. The day balances only if every drawer does, and a checked safe agrees (`sheet.stet`).
+- Shortages and surpluses are totalled apart, drawer by drawer and bag by bag. The day balances only if every drawer that was used does, and a checked safe agrees (`sheet.stet`, `slip.stet`).
 - Accepting a suggestion brings each till that it changes nearer to balancing, by just what its edit is worth. It never increases the safe's shortage or its surplus, and nothing is offered that would (`sheet.stet`, `explain.stet`).
 - A suggestion that involves two tills either moves one bag unchanged or swaps one figure (`explain.stet`). Accepting it, or taking it back, leaves the total deposit as it was (`slip.stet`).
 - Accepting never gives a till a bag that's already listed with just that number and amount (`sheet.stet`). **This doesn't cover an entry with no number, or with other capitals,** so one bag can end up listed as both "a7" and "A7".
@@ -84,7 +90,7 @@ Which of several possible pairs is made is only tested. So is the step that pass
 
 - Each drawer of a new slip keeps that much, from its own pieces, and is never over the amount asked for.
 - No other choice that keeps that much comes closer, and none of the same amount has fewer R200 notes.
-- The next day expects just what was left in the drawer, and begins with no count, bags or corrections, and with the safe unticked.
+- The next day expects just what was left in each drawer that was used, and begins with no count, bags or corrections, and with the safe unticked.
 
 The Float screen says how far a float is under, and how much of that is to keep the change. The closest that the drawer could otherwise come is proved, and the words are only tested. A closed day keeps the floats that it had. If it's reopened, they're chosen afresh.
 
@@ -95,7 +101,7 @@ It's proved that the search finds just the repeated numbers, with all their entr
 **By cashier counts each of the month's drawers once, in one row, and no other drawer.** For the slips that it's given, these are proved (`cashiers.stet`):
 
 - A month can be chosen just when a slip's trading day is in it.
-- Each of that month's drawers counts in one row, unless it's marked "Nothing entered". A drawer that's short or over is never marked so.
+- Each of that month's drawers counts in one row, unless it's marked "Nothing entered" or "Not used". A drawer that's short or over is never marked so.
 - A row's count, shortage and surplus are those of its own cashier's drawers, with nothing from the safe.
 - No drawer's shortage or surplus is hidden by the cashier's others. A row keeps both totals, and balances only if both are zero.
 - The largest shortage comes first.
@@ -143,7 +149,7 @@ Within a round, the entries are taken by till and then from the top, each with t
 The table is for one calendar month, going by the trading day. Any month with a readable closed day can be chosen, and it opens on the latest. The choice is kept while a slip is looked at, but not after leaving Past days. With no such day, there's no table. Looking at it, or choosing a month, changes no slip and no figure.
 
 - Each drawer on the month's readable slips counts once, in one row, as its slip states it. That includes both slips of a date, and days closed before there was a table. The open day doesn't count, nor does a reopened one until it's closed again.
-- A till that the slip marks "Nothing entered" is left out, even if it has a name. One that's "Not counted yet" or has "No sales entered" counts, at the difference on its slip. So a till that stood idle, with its float carried over and not counted, is short by that float.
+- A till that the slip marks "Nothing entered" or "Not used" is left out, even if it has a name. One that's "Not counted yet" or has "No sales entered" counts, at the difference on its slip.
 - The safe's own differences are left out, and the page says so.
 - Names that differ only in capitals are one person. Drawers with no name share the row "No name", which is in italics to tell it from a name that was typed.
 - A cashier's shortages and surpluses are added up apart, and a row that has both states both, with no net figure. "Balanced" means that every one of its drawers balanced.
@@ -158,7 +164,7 @@ The table is for one calendar month, going by the trading day. Any month with a 
 - A suggestion only takes two numbered entries for one bag if their amounts and capitals match too. Otherwise the number may just be mistyped, so there's only the warning.
 - Every till has the same float, of up to R20 000, and drawers don't swap coins. The form says which notes and coins are running low, going by the float that's left, for coins under R1 too.
 - A likely mistake that the safe doesn't show may leave a little unexplained: up to R100, and a tenth of the difference, on one of its tills. A misfiled bag is also suggested if one more of the till's bags, or all of them, would account for the rest. Mistakes that are only possible have to match to the cent.
-- A till that has no count or no sales gets no suggestions. The slip states its difference, and which of those it lacks.
+- A till that has no count or no sales gets no suggestions. Unless it's Not used, the slip states its difference, and which of those it lacks.
 - Tills are numbered in order, up to 99, and only the last can be removed. Its own corrections go with it. A till that shares an accepted correction with another can't be removed until that's taken back.
 - A figure can be entered again after a correction has changed it. Until it's put back, the correction can't be taken back, and the slip lists it as changed again since. The same goes for adding or removing a bag that's now just like one of the correction's, unless it was accepted in a version of the page that kept no tally of them.
 - A number only follows a correction's bag if it's typed while the bag has the correction's amount. If it was typed over a changed amount, or in a version of the page that counted it as a change, clearing it and typing it again removes the remark.

@@ -4,8 +4,7 @@ import time { YearMonth }
 import unicode
 import extra/text_order
 import ./money { Rand }
-import ./slip { Slip }
-import ./till { Till }
+import ./slip { Drawer, Slip }
 
 // One cashier's month. `person` is what their name is compared by, and is empty if they have none.
 // The shortages and the surpluses are added up apart, so that neither hides the other.
@@ -39,26 +38,26 @@ pub fn months_of(slips: [Slip]) -> List<YearMonth> {
   months.sorted().reversed()
 }
 
-fn person_at(till: Till) -> Text { unicode.name_key(till.cashier) }
+fn person_at(drawer: Drawer) -> Text { unicode.name_key(drawer.till.cashier) }
 
 spec fn is_in(slip: Slip, month: YearMonth) -> Bool {
   slip.sheet.date.year == month.year and slip.sheet.date.month == month.month
 }
 
-// The drawers that count. It's the tills on a slip that hold its accepted corrections.
-spec fn drawers_in(slips: [Slip], month: YearMonth) -> [Till] {
+// The drawers that count.
+spec fn drawers_in(slips: [Slip], month: YearMonth) -> [Drawer] {
   slips
     .filter(slip => is_in(slip, month))
-    .flat_map(slip => slip.sheet.tills.filter(till => till.status() != :unused))
+    .flat_map(slip => slip.drawers.filter(drawer => drawer.status() is not :blank | :idle))
 }
 
-spec fn is_total_of(total: Total, drawers: [Till]) -> Bool {
-  own = drawers.filter(till => person_at(till) == total.person)
+spec fn is_total_of(total: Total, drawers: [Drawer]) -> Bool {
+  own = drawers.filter(drawer => person_at(drawer) == total.person)
   total.drawers == own.size
-    and total.short == own.sum(till => till.shortage())
-    and total.over == own.sum(till => till.surplus())
-    and any till in own {
-      total.name == if total.person == "" { "No name" } else { till.cashier }
+    and total.short == own.sum(drawer => drawer.shortage())
+    and total.over == own.sum(drawer => drawer.surplus())
+    and any drawer in own {
+      total.name == if total.person == "" { "No name" } else { drawer.till.cashier }
     }
 }
 
@@ -66,8 +65,8 @@ pub fn totals_for(slips: [Slip], month: YearMonth) -> List<Total> {
   spec drawers = drawers_in(slips, month)
 
   // Each drawer has one row, and a row has its own cashier's drawers and no others.
-  claim every till in drawers {
-    any total in result { total.person == person_at(till) }
+  claim every drawer in drawers {
+    any total in result { total.person == person_at(drawer) }
   }
 
   claim result.all_distinct(total => total.person)
@@ -75,12 +74,12 @@ pub fn totals_for(slips: [Slip], month: YearMonth) -> List<Total> {
 
   // However the names fall, no drawer is lost or counted twice, and no rand of a shortage is.
   claim result.sum(total => total.drawers) == drawers.size
-  claim result.sum(total => total.short) == drawers.sum(till => till.shortage())
+  claim result.sum(total => total.short) == drawers.sum(drawer => drawer.shortage())
 
   // No drawer's shortage or surplus is hidden by the cashier's other drawers.
   claim every total in result {
-    every till in drawers {
-      person_at(till) != total.person or -total.short <= till.difference() <= total.over
+    every drawer in drawers {
+      person_at(drawer) != total.person or -total.short <= drawer.difference() <= total.over
     }
   }
 
@@ -91,56 +90,61 @@ pub fn totals_for(slips: [Slip], month: YearMonth) -> List<Total> {
   totals
 }
 
-fn worked_in(slips: [Slip], month: YearMonth) -> List<Till> {
+fn worked_in(slips: [Slip], month: YearMonth) -> List<Drawer> {
   claim result == drawers_in(slips, month)
 
-  var worked = List<Till>()
+  var worked = List<Drawer>()
   for slip in slips {
     if slip.sheet.date.year_month() == month {
-      worked.append(slip.sheet.tills.filter(till => till.status() != :unused))
+      worked.append(slip.drawers.filter(drawer => drawer.status() is not :blank | :idle))
     }
   }
 
   worked
 }
 
-fn add_up(drawers: [Till]) -> List<Total> {
-  claim every till in drawers {
-    any total in result { total.person == person_at(till) }
+fn add_up(drawers: [Drawer]) -> List<Total> {
+  claim every drawer in drawers {
+    any total in result { total.person == person_at(drawer) }
   }
 
   claim result.all_distinct(total => total.person)
   claim every total in result { is_total_of(total, drawers) }
   claim result.sum(total => total.drawers) == drawers.size
-  claim result.sum(total => total.short) == drawers.sum(till => till.shortage())
+  claim result.sum(total => total.short) == drawers.sum(drawer => drawer.shortage())
 
-  by_person = drawers.group_by(till => person_at(till))
+  by_person = drawers.group_by(drawer => person_at(drawer))
   totals = by_person.map((person, own) => total_of(person, own))
 
   // Each row adds up one group, and the groups between them hold every drawer.
-  proof sum_by_groups(drawers, till => person_at(till), by_person, _ => 1)
-  proof sum_by_groups(drawers, till => person_at(till), by_person, till => till.shortage().units)
+  proof sum_by_groups(drawers, drawer => person_at(drawer), by_person, _ => 1)
+  proof sum_by_groups(
+    drawers,
+    drawer => person_at(drawer),
+    by_person,
+    drawer => drawer.shortage().units,
+  )
   spec groups = by_person.entry_list()
   prove every row, total in totals {
     total.person == groups[row].key
       and total.drawers == groups[row].value.size
-      and total.short == groups[row].value.sum(till => till.shortage())
+      and total.short == groups[row].value.sum(drawer => drawer.shortage())
   }
 
   prove totals.sum(it => it.drawers) == groups.sum(it => it.value.sum(_ => 1))
   prove totals.sum(it => it.short.units)
-    == groups.sum(it => it.value.sum(till => till.shortage().units))
+    == groups.sum(it => it.value.sum(drawer => drawer.shortage().units))
   totals
 }
 
-fn total_of(person: Str, own: [Till]) -> Total {
+fn total_of(person: Str, own: [Drawer]) -> Total {
   require not own.is_empty()
 
   Total {
     person,
-    name: if person.is_empty() { "No name" } else { own[0].cashier },
+    name: if person.is_empty() { "No name" } else { own[0].till.cashier },
     drawers: own.size,
-    short: own.sum(till => till.shortage()),
-    over: own.sum(till => till.surplus()),
+    short: own.sum(drawer => drawer.shortage()),
+    over: own.sum(drawer => drawer.surplus()),
   }
 }

@@ -1,7 +1,7 @@
 import random
 import ./helpers { bag, checked_day, day_on, till_with, worked_by }
 import ./money { Amount }
-import ./till { Figures }
+import ./till { Figures, Till }
 
 const january = YearMonth { year: 2027, month: 1 }
 
@@ -38,12 +38,13 @@ test "capitals don't make a second person, but another accent does, and so does 
     == [("No name", 2, [0]), ("No name", 1, [0]), ("Rene", 1, [0]), ("René", 2, [0])]
 }
 
-test "a half-entered till counts as its slip states it, and one with only a name doesn't" {
+test "a half-entered till counts as its slip states it, and one with only a name or a float doesn't" {
   expect rows_of([
     Till { cashier: "Anna", remark: "Off sick" },
-    Till { figures: Figures { opening_float: 850 } },
+    Till { cashier: "Pieter", figures: Figures { opening_float: 850 } },
+    Till { figures: Figures { opening_float: 850, sales: 50 } },
     worked_by("Zola", 0),
-  ]) == [("No name", 1, [-850]), ("Zola", 1, [1_200])]
+  ]) == [("No name", 1, [-900]), ("Zola", 1, [1_200])]
 }
 
 test "a bag that's missing, unlisted or of another amount is no cashier's difference" {

@@ -101,7 +101,7 @@ pub spec fn Edit.turns(self, earlier: Till, later: Till) -> Bool {
 pub fn Edit.apply(self, edit till: Till, takes_last: Bool = false) {
   require @fits(till)
   claim @turns(old till, till)
-  claim till.difference() == old till.difference() + @effect()
+  claim till.gap() == old till.gap() + @effect()
   claim every bag: Transfer {
     till.transfers.count_of(bag) == old till.transfers.count_of(bag) + @listings_added(bag)
   }
@@ -157,7 +157,7 @@ pub fn Fix.left_over(self, tills: [Till]) -> Rand {
   require @till < tills.size
   claim never panics
 
-  tills[@till].difference() + @change.effect()
+  tills[@till].gap() + @change.effect()
 }
 
 // A mistake is either in one till or between two.
@@ -230,7 +230,7 @@ pub spec fn Correction.turns(self, earlier: [Till], later: [Till]) -> Bool {
 pub fn Correction.apply(self, edit tills: List<Till>) {
   require @fits(tills)
   claim @turns(old tills, tills)
-  claim every fix in @fixes { tills[fix.till].difference() == fix.left_over(old tills) }
+  claim every fix in @fixes { tills[fix.till].gap() == fix.left_over(old tills) }
   claim every position, till in tills {
     every bag: Transfer {
       till.transfers.count_of(bag)

@@ -110,7 +110,7 @@ pub fn Sheet.accept(edit self, correction: Correction) -> Bool {
   }
 
   claim if result {
-    every fix in correction.fixes { @tills[fix.till].difference() == fix.left_over(old @tills) }
+    every fix in correction.fixes { @tills[fix.till].gap() == fix.left_over(old @tills) }
   }
 
   // No drawer is made to look worse so that another can look better.
@@ -155,7 +155,7 @@ pub fn Sheet.take_back(edit self, entry: Accepted) -> Bool {
   claim if result { correction.turns(@tills, old @tills) }
   claim identical(self, Sheet { ..old self, tills: @tills, accepted: @accepted })
   claim if result {
-    every fix in correction.fixes { fix.left_over(@tills) == (old @tills)[fix.till].difference() }
+    every fix in correction.fixes { fix.left_over(@tills) == (old @tills)[fix.till].gap() }
   }
 
   // It comes off the record once, and the others stay.
@@ -362,8 +362,9 @@ pub fn Sheet.unexplained(self) -> Unexplained {
 
 pub fn Sheet.is_balanced(self) -> Bool {
   claim result
-    == (@mismatches().is_empty()
-      and every till in @tills { till.counted.value() == till.expected() })
+    == (@mismatches().is_empty() and every till in @tills {
+      till.has_only_a_float() or till.counted.value() == till.expected()
+    })
 
   @unexplained() == Unexplained { short: 0, over: 0 }
 }

@@ -7,15 +7,18 @@ import ./money { Amount, Rand }
 import ./pairing { Found, pair }
 import ./repeats { listings_of }
 import ./safe { Safe }
-import ./sheet { Heading, Sheet }
-import ./till { Figures, Till }
+import ./sheet { Heading, Sheet, Unexplained }
+import ./till { Figures, Status, Till }
 
 // A till, with its count divided between the morning's float and the bank.
 pub type Drawer {
   pub readonly till: Till,
   pub readonly retained: Cash,
   pub readonly deposited: Cash,
+  // A slip that was closed before the form knew of idle tills has each one short by its float.
+  pub readonly is_idle: Bool = false,
 }
+  claim not @is_idle or @till.is_idle()
   claim Denomination.all.all(
     it => @deposited.count(it) + @retained.count(it) == @till.counted.count(it)
   )
@@ -24,6 +27,8 @@ pub Drawer is Json
 
 pub fn Drawer.new(take till: Till, plan: float.Plan) -> Drawer {
   claim result.till == till
+  claim result.is_idle == till.has_only_a_float()
+  claim result.difference() == till.difference() and result.status() == till.status()
   claim result.retained == plan.choose(till.counted)
 
   // A note, or a coin of R1 or more, is never banked if that leaves the float running low on it.
@@ -33,7 +38,31 @@ pub fn Drawer.new(take till: Till, plan: float.Plan) -> Drawer {
 
   retained = plan.choose(till.counted)
   deposited = till.counted.without(retained)
-  Drawer { till, retained, deposited }
+  Drawer { is_idle: till.is_idle(), till, retained, deposited }
+}
+
+// What the drawer holds overnight.
+fn Drawer.left_in(self) -> Amount {
+  if @till.is_idle() { @till.figures.opening_float } else { @retained.value() }
+}
+
+// A slip goes by these and not by its tills', so that a closed one keeps what it stated.
+pub fn Drawer.difference(self) -> Rand {
+  claim never panics
+  claim result.abs() <= 2_000_000_000
+
+  if @is_idle { 0 } else { @till.gap() }
+}
+
+pub fn Drawer.shortage(self) -> Rand { max(-@difference(), 0) }
+
+pub fn Drawer.surplus(self) -> Rand { max(@difference(), 0) }
+
+pub fn Drawer.status(self) -> Status {
+  claim (result is :blank | :idle | :balanced) == (@difference() == 0)
+  claim (result == :idle) == @is_idle
+
+  if @till.is_idle() and not @is_idle { :uncounted } else { @till.status() }
 }
 
 // A slip keeps its floats, so one from a past day always shows what was really left in the drawers.
@@ -50,6 +79,7 @@ pub Slip is Json
 pub fn Slip.new(take sheet: Sheet) -> Slip {
   claim result.sheet == sheet and result.reports_on_safe
   claim every drawer in result.drawers { drawer.retained == sheet.plan.choose(drawer.till.counted) }
+  claim every drawer in result.drawers { drawer.is_idle == drawer.till.has_only_a_float() }
 
   drawers = sheet.tills.map(till => Drawer(till, sheet.plan))
   Slip { sheet, drawers, reports_on_safe: true }
@@ -58,6 +88,31 @@ pub fn Slip.new(take sheet: Sheet) -> Slip {
 // Whether the slip has just this form's entries, which reopening doesn't alter.
 pub fn Slip.is_of(self, form: Sheet) -> Bool {
   Sheet { ..@sheet, is_reopened: form.is_reopened } == form
+}
+
+pub fn Slip.unexplained(self) -> Unexplained {
+  spec in_safe = @sheet.unexplained_in_safe()
+
+  claim result.short
+    == in_safe.short - @drawers.filter(it => it.difference() < 0).sum(it => it.difference())
+  claim result.over
+    == in_safe.over + @drawers.filter(it => it.difference() > 0).sum(it => it.difference())
+
+  // No drawer's difference can be hidden, nor any bag's, whatever the others hold.
+  claim every drawer in @drawers { -result.short <= drawer.difference() <= result.over }
+  claim every it in @sheet.mismatches() { -result.short <= it.difference() <= result.over }
+
+  Unexplained { short, over } = @sheet.unexplained_in_safe()
+  Unexplained {
+    short: short + @drawers.sum(drawer => drawer.shortage()),
+    over: over + @drawers.sum(drawer => drawer.surplus()),
+  }
+}
+
+pub fn Slip.is_balanced(self) -> Bool {
+  claim result == (@sheet.mismatches().is_empty() and every it in @drawers { it.difference() == 0 })
+
+  @unexplained() == Unexplained { short: 0, over: 0 }
 }
 
 // The pieces of one denomination, over all the drawers. `amount` is what those deposited are worth.
@@ -192,14 +247,13 @@ proof fn an_exchange_keeps_the_bags(earlier: [Till], later: [Till], correction: 
 pub fn Slip.next_day(self) -> Sheet {
   claim result.tills.size == @drawers.size
   claim every position, till in result.tills {
-    till.expected() == @drawers[position].retained.value()
+    @sheet.tills[position].has_only_a_float()
+      or till.expected() == @drawers[position].retained.value()
   }
 
   // A till that nobody opened doesn't lose a cent of its float overnight.
   claim every position, till in @sheet.tills {
-    if till.has_only_a_float() {
-      result.tills[position].figures.opening_float == till.figures.opening_float
-    }
+    if till.has_only_a_float() { result.tills[position].figures == till.figures }
   }
 
   // Nothing that was counted, banked or decided today is carried over.
@@ -211,9 +265,7 @@ pub fn Slip.next_day(self) -> Sheet {
   Sheet {
     date: @sheet.date.plus_days(1) else @sheet.date,
     heading: Heading { store: @sheet.heading.store, account: @sheet.heading.account },
-    tills: @drawers.map(drawer => Till {
-      figures: Figures { opening_float: drawer.retained.value() },
-    }),
+    tills: @drawers.map(drawer => Till { figures: Figures { opening_float: drawer.left_in() } }),
     safe: Safe {},
     plan: @sheet.plan,
     is_example: @sheet.is_example,

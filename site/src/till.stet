@@ -100,14 +100,32 @@ pub spec fn Till.has_only_a_float(self) -> Bool {
     and every bag in @transfers { bag.amount == 0 }
 }
 
+// Nobody opened it, so it's taken to hold its float still. The form calls it "Not used".
+pub fn Till.is_idle(self) -> Bool {
+  claim result == @has_only_a_float()
+
+  @figures.opening_float > 0
+    and @figures == Figures { opening_float: @figures.opening_float }
+    and @counted == Cash {}
+    and @transferred() == 0
+}
+
+// The count less the expected cash, even if the drawer was never opened.
+pub fn Till.gap(self) -> Rand {
+  claim never panics
+  claim result.abs() <= 2_000_000_000
+  claim @expected() + result == @counted.value()
+
+  @counted.value() - @expected()
+}
+
 // This is negative for a shortage, and positive for a surplus.
 pub fn Till.difference(self) -> Rand {
   claim never panics
   claim result.abs() <= 2_000_000_000
-  claim @expected() + result == @counted.value()
-  claim if @has_only_a_float() { result == 0 }
+  claim if @has_only_a_float() { result == 0 } else { @expected() + result == @counted.value() }
 
-  @counted.value() - @expected()
+  if @is_idle() { 0 } else { @gap() }
 }
 
 pub fn Till.shortage(self) -> Rand { max(-@difference(), 0) }
@@ -115,14 +133,16 @@ pub fn Till.shortage(self) -> Rand { max(-@difference(), 0) }
 pub fn Till.surplus(self) -> Rand { max(@difference(), 0) }
 
 // A till that has no count or no sales is probably only half entered.
-pub type Status = unused | uncounted | without_sales | balanced | short | over
+pub type Status = blank | idle | uncounted | without_sales | balanced | short | over
 
 pub fn Till.status(self) -> Status {
-  claim (result is :unused | :balanced) == (@difference() == 0)
+  claim (result is :blank | :idle | :balanced) == (@difference() == 0)
+  claim (result == :idle) == @has_only_a_float()
   claim if result == :short { @counted.value() < @expected() }
   claim if result == :over { @counted.value() > @expected() }
 
-  if @counted == Cash {} and @figures == Figures {} and @transferred() == 0 { return :unused }
+  if @counted == Cash {} and @figures == Figures {} and @transferred() == 0 { return :blank }
+  if @is_idle() { return :idle }
   if @difference() == 0 { return :balanced }
   if @counted == Cash {} { return :uncounted }
   if @figures.sales == 0 { return :without_sales }
@@ -130,7 +150,7 @@ pub fn Till.status(self) -> Status {
 }
 
 // An honest cashier is never blamed, and nothing hides a loss. Whatever is sold, refunded or sent
-// to the safe between two counts, the difference moves by just the cash that went missing.
+// to the safe between two counts, the gap moves by just the cash that went missing.
 pub proof fn only_a_loss_shows(earlier: Till, later: Till, bags: [Transfer], trade: Trade) {
   spec was = earlier.figures
   spec now = later.figures
@@ -147,7 +167,7 @@ pub proof fn only_a_loss_shows(earlier: Till, later: Till, bags: [Transfer], tra
 
   require later.counted.value() == earlier.counted.value() + trade.paid_in_cash - taken_out
 
-  claim later.difference() == earlier.difference() - trade.lost
+  claim later.gap() == earlier.gap() - trade.lost
 }
 
 // What really happened at a till, whatever its report says.

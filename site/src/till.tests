@@ -30,7 +30,7 @@ test "a missing note is a shortage, and an extra coin is a surplus" {
 }
 
 test "a half-entered till says which half is missing" {
-  expect Till {}.status() == :unused
+  expect Till {}.status() == :blank
   expect Till { ..busy_till(), counted: Cash {} }.status() == :uncounted
   expect Till { counted: busy_till().counted }.status() == :without_sales
 }
@@ -39,4 +39,22 @@ test "each figure moves what's expected in the way that its row says" (figure: F
   var till = Till {}
   till.figures.set(figure, 7)
   expect till.expected() == if figure.adds_cash { 7 } else { -7 }
+}
+
+test "a till with a float is idle whatever its name or remark, until anything else is entered" {
+  idle = Till {
+    cashier: "Anna",
+    figures: Figures { opening_float: 850.05 },
+    transfers: [Transfer { bag: "7" }],
+    remark: "Off sick",
+  }
+
+  expect (idle.status(), idle.shortage(), idle.surplus()) == (:idle, 0, 0)
+  expect Till { ..idle, transfers: [Transfer { amount: 50 }] }.shortage() == 800.05
+  expect Till { ..idle, counted: Cash { pieces: [1; 11] } }.status() == :without_sales
+  for figure in Figure.all[1..] {
+    var till = copy idle
+    till.figures.set(figure, 0.01)
+    expect till.status() == :uncounted
+  }
 }

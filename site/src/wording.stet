@@ -2,11 +2,12 @@
 import time
 import ./cash { Denomination }
 import ./correction { Cause, Correction, Edit }
-import ./money { difference_text, rand }
+import ./money { Rand, difference_text, rand }
 import ./repeats { Listing }
 import ./safe { Mismatch }
 import ./sheet { Accepted, Sheet }
-import ./till { Till, Transfer }
+import ./slip { Drawer }
+import ./till { Status, Till, Transfer }
 
 pub fn till_name(position: Size) -> Text { "Till {position + 1}" }
 
@@ -20,13 +21,35 @@ const months: List<Text> = [
   "November", "December",
 ]
 
-pub fn status_text(till: Till) -> Text {
-  match till.status() {
-    :unused => "Nothing entered"
+pub fn status_text(till: Till) -> Text { verdict(till.status(), till.difference()) }
+
+fn verdict(status: Status, difference: Rand) -> Text {
+  match status {
+    :blank => "Nothing entered"
+    :idle => "Not used"
     :uncounted => "Not counted yet"
     :without_sales => "No sales entered"
-    :balanced | :short | :over => difference_text(till.difference())
+    :balanced | :short | :over => difference_text(difference)
   }
+}
+
+// What goes under the heading "Difference", where an idle till mustn't read as balanced.
+pub fn difference_cell(status: Status, difference: Rand) -> Text {
+  if status == :idle { verdict(status, difference) } else { difference_text(difference) }
+}
+
+// What the slip and the question before closing say of a drawer.
+pub fn drawer_text(position: Size, drawer: Drawer) -> Text {
+  claim result.starts_with("{till_name(position)}: ")
+  claim if drawer.is_idle {
+    result.ends_with(
+      "Not used. Its float of {rand(drawer.till.figures.opening_float)} wasn't counted."
+    )
+  }
+
+  text = "{till_name(position)}: {verdict(drawer.status(), drawer.difference())}."
+  if not drawer.is_idle { return text }
+  "{text} Its float of {rand(drawer.till.figures.opening_float)} wasn't counted."
 }
 
 pub fn bag_name(transfer: Transfer) -> Text {

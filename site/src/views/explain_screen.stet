@@ -62,7 +62,11 @@ view NothingFound(sheet: Sheet) {
       <p>"Count again if you haven't yet. Whatever is left will be stated on the deposit slip."</p>
     } else if @do_drawers_balance and sheet.is_balanced() {
       <Icon name={icons.circle_check}/>
-      <h3>"Every drawer balances"</h3>
+      if sheet.tills.any(till => till.is_idle()) {
+        <h3>"Every drawer that was used balances"</h3>
+      } else {
+        <h3>"Every drawer balances"</h3>
+      }
       <p>"There's nothing to explain."</p>
     } else if @do_drawers_balance {
       <Icon name={icons.vault}/>

@@ -67,11 +67,19 @@ view DrawerFloat(position: Size, drawer: Drawer, plan: Plan) {
   <section class="float panel" aria-label="Float for {till_name(position)}">
     <header>
       <h3>{till_name(position)} " " <small>{drawer.till.cashier}</small></h3>
-      <p class="division">
-        "Leave " <strong>{rand(drawer.retained.value())}</strong>
-        " and bank " <strong>{rand(drawer.deposited.value())}</strong>
-      </p>
+      if not drawer.is_idle {
+        <p class="division">
+          "Leave " <strong>{rand(drawer.retained.value())}</strong>
+          " and bank " <strong>{rand(drawer.deposited.value())}</strong>
+        </p>
+      }
     </header>
+    if drawer.is_idle {
+      <p class="muted">
+        "Not used. Leave its float of {rand(drawer.till.figures.opening_float)} as it is."
+      </p>
+      return
+    }
     if drawer.till.counted.value() == 0 {
       <p class="muted">"Nothing has been counted in this drawer."</p>
       return

@@ -76,7 +76,7 @@ view DayList(on.open: Text) {
 }
 
 fn row_for(filed_as: Str, slip: Slip) -> DayRow {
-  unexplained = slip.sheet.unexplained()
+  unexplained = slip.unexplained()
   DayRow {
     filed_as,
     date: slip.sheet.date,

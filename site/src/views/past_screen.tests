@@ -45,6 +45,7 @@ test "the clerk is told what's unexplained or uncounted before closing, and can 
   expect tab.is_visible("When you close a day, its slip is kept here.")
 
   close_day(tab)
+  enter(tab, "Sales", "50")
   ask_to_close(tab)
   expect tab.has_text(css("dialog"), "Till 1: Not counted yet.")
 }

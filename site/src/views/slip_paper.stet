@@ -3,13 +3,13 @@ import fields
 import extra/data_table
 import ../cash { Denomination }
 import ../in_words { in_words }
-import ../money { difference_text, rand }
+import ../money { rand }
 import ../repeats
 import ../sheet { Sheet }
 import ../slip { Slip }
 import ../wording {
-  bag_name, date_text, record_text, repeat_text, safe_lines, safe_repeat_text, status_text,
-  till_name,
+  bag_name, date_text, difference_cell, drawer_text, record_text, repeat_text, safe_lines,
+  safe_repeat_text, till_name,
 }
 import ./safe_report { SafeReport }
 
@@ -39,7 +39,7 @@ pub view SlipPaper(slip: Slip) {
         <h3 class="safe-heading">"Safe"</h3>
         <SafeReport sheet={slip.sheet}/>
       }
-      <Statement sheet={slip.sheet}/>
+      <Statement slip={slip}/>
     </section>
     if not slip.sheet.accepted.is_empty() {
       <section>
@@ -143,7 +143,7 @@ view Drawers(slip: Slip) {
       expected: rand(drawer.till.expected()),
       counted: rand(drawer.till.counted.value()),
       retained: rand(drawer.retained.value()),
-      difference: difference_text(drawer.till.difference()),
+      difference: difference_cell(drawer.status(), drawer.difference()),
     }
   })
 
@@ -165,11 +165,11 @@ view Drawers(slip: Slip) {
   <data_table.Table class="drawers" table={@table} label="Drawers" cards={false}/>
 }
 
-view Statement(sheet: Sheet) {
-  live unexplained = sheet.unexplained()
+view Statement(slip: Slip) {
+  live unexplained = slip.unexplained()
 
-  <div class="statement" data-status={if sheet.is_balanced() { "balanced" } else { "short" }}>
-    if sheet.is_balanced() {
+  <div class="statement" data-status={if slip.is_balanced() { "balanced" } else { "short" }}>
+    if slip.is_balanced() {
       <strong>"There is no unexplained difference in any drawer."</strong>
     }
     if @unexplained.short > 0 {
@@ -178,11 +178,13 @@ view Statement(sheet: Sheet) {
     if @unexplained.over > 0 {
       <strong>"Unexplained surplus: {rand(@unexplained.over)}"</strong>
     }
-    for position, till in sheet.tills key position {
-      if till.status() is :unused | :uncounted | :without_sales {
-        <p>"{till_name(position)}: {status_text(till)}."</p>
+    for position, drawer in slip.drawers key position {
+      if drawer.status() is :blank | :idle | :uncounted | :without_sales {
+        <p>{drawer_text(position, drawer)}</p>
       }
-      if not till.remark.is_empty() { <p>"{till_name(position)}: “{till.remark}”"</p> }
+      if not drawer.till.remark.is_empty() {
+        <p>"{till_name(position)}: “{drawer.till.remark}”"</p>
+      }
     }
   </div>
 }

@@ -5,9 +5,9 @@ import widgets/toasts
 import ../closed_days
 import ../day
 import ../repeats
-import ../sheet { Heading, Sheet }
+import ../sheet { Heading }
 import ../slip { Slip }
-import ../wording { date_text, repeat_text, safe_lines, safe_repeat_text, status_text, till_name }
+import ../wording { date_text, drawer_text, repeat_text, safe_lines, safe_repeat_text }
 import ./slip_paper { SlipPaper }
 import ./steps
 
@@ -72,18 +72,18 @@ action ask_to_close(slip: Slip) {
   skip if running
 
   date = date_text(slip.sheet.date)
-  is_sure =
-    await dialog.confirm("Close {date}?", detail: loose_ends(slip.sheet), accept: "Close the day")
+  is_sure = await dialog.confirm("Close {date}?", detail: loose_ends(slip), accept: "Close the day")
   if is_sure and await closed_days.close(slip) {
     toasts.show("{date} is closed. Its slip is under Past days.", kind: :success)
     steps.go_to(:count)
   }
 }
 
-fn loose_ends(sheet: Sheet) -> Text {
+fn loose_ends(slip: Slip) -> Text {
+  sheet = slip.sheet
   var ends = List<Text>()
-  for position, till in sheet.tills {
-    if till.status() != :balanced { ends.push("{till_name(position)}: {status_text(till)}.") }
+  for position, drawer in slip.drawers {
+    if drawer.status() != :balanced { ends.push(drawer_text(position, drawer)) }
   }
 
   if ends.is_empty() { ends.push("Every drawer balances.") }

@@ -13,11 +13,11 @@ pub view Standing(sheet: Sheet) {
   <section class="standing panel">
     <h2>"Still unexplained"</h2>
     <dl class="totals">
-      <div data-status={if @unexplained.short > 0 { "short" } else { "unused" }}>
+      <div data-status={if @unexplained.short > 0 { "short" } else { "blank" }}>
         <dt>"Short"</dt>
         <dd>{rand(@unexplained.short)}</dd>
       </div>
-      <div data-status={if @unexplained.over > 0 { "over" } else { "unused" }}>
+      <div data-status={if @unexplained.over > 0 { "over" } else { "blank" }}>
         <dt>"Over"</dt>
         <dd>{rand(@unexplained.over)}</dd>
       </div>
@@ -49,7 +49,7 @@ view TillBar(position: Size, till: Till, largest: Rand) {
         ></div>
       }
     </div>
-    if till.difference() != 0 or not till.remark.is_empty() {
+    if till.gap() != 0 or not till.remark.is_empty() {
       <input
         aria-label="Remark on {till_name(position)}"
         placeholder="Add a remark for the slip"

@@ -4,7 +4,7 @@ import ../day
 import ../money { rand }
 import ../repeats
 import ../till { Figure, Till, Transfer, max_transfers }
-import ../wording { repeat_text }
+import ../wording { difference_cell, repeat_text }
 import ./bag_row { BagRow }
 import ./fields { AmountField }
 
@@ -32,7 +32,7 @@ pub view TillRoll(position: Size, till: Till) {
       <div><dt>"Counted"</dt> <dd>{rand(till.counted.value())}</dd></div>
       <div class="outcome" data-status={till.status()} role="status">
         <dt>"Difference"</dt>
-        <dd>{money.difference_text(till.difference())}</dd>
+        <dd>{difference_cell(till.status(), till.difference())}</dd>
       </div>
     </dl>
   </section>
