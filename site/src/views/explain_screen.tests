@@ -1,6 +1,8 @@
 import test_tabs { BrowserTab, css, open_tab }
+import ../helpers { cash_of, sheet_of, till_with }
 import ../page_helpers {
-  accept_first, banked_bags, enter, open_blank_form, open_misfiled_day, open_step, open_till, shown,
+  accept_first, banked_bags, enter, open_blank_form, open_day, open_misfiled_day, open_step,
+  open_till, safe_tick, shown,
 }
 
 with test_tabs
@@ -239,4 +241,68 @@ test "numbering a bag that a correction moved is no change, and it goes back wit
   open_step(tab, "Explain")
   tab.click("Take back")
   expect banked_bags(tab) == ["Till 1, bag 58: R1 500.00"]
+}
+
+const recount = "Till 1 – R100 notes: 12 → 13."
+
+// An R200 note among the R100s would fit too, and its card comes first.
+fn accept_recount(tab: BrowserTab) {
+  tab.click(css(".suggestion:nth-of-type(2) .accept"))
+  tab.click("Yes, make the change")
+}
+
+fn open_corrected_count() -> BrowserTab {
+  tab = open_day(sheet_of([till_with(1_300, [])]))
+  open_step(tab, "Explain")
+  accept_recount(tab)
+  open_step(tab, "Count")
+  tab
+}
+
+test "entering another slot doesn't mark a corrected count, and Take back leaves that slot alone" {
+  tab = open_corrected_count()
+  enter(tab, "10c coins", "1")
+  expect shown(tab, ".verdict") == ["R0.10 over"]
+  open_step(tab, "Slip")
+  expect shown(tab, ".corrections li") == ["Count out by one. {recount}"]
+
+  open_step(tab, "Explain")
+  tab.click("Take back")
+  expect verdicts(tab) == ["R99.90 short"]
+  open_step(tab, "Count")
+  expect tab.value("R100 notes") == "12" and tab.value("10c coins") == "1"
+}
+
+test "entering the corrected slot again is a change" {
+  tab = open_corrected_count()
+  enter(tab, "R100 notes", "14")
+  open_step(tab, "Explain")
+  tab.click("Take back")
+  expect tab.has_text(css(".toasts"), "That can't be taken back")
+  open_step(tab, "Slip")
+  expect shown(tab, ".corrections li")
+    == ["Count out by one. {recount} Its figures have been changed again since."]
+}
+
+test "a count that's ruled out stays out when other slots are recounted, until it's reconsidered" {
+  cards: List<Text> = ["A note or coin in the wrong slot", "Count out by one"]
+  var sheet = sheet_of([till_with(1_310, [])])
+  sheet.tills[0].counted = cash_of([(:r100, 12), (:r10, 1)])
+  tab = open_day(sheet)
+  open_step(tab, "Safe")
+  if each(false, true) { tab.click(safe_tick) }
+  open_step(tab, "Explain")
+  expect shown(tab, ".suggestion h3") == cards
+  tab.click(css(".suggestion:nth-of-type(2) .ghost"))
+
+  open_step(tab, "Count")
+  enter(tab, "R10 notes", "")
+  enter(tab, "R5 coins", "2")
+  open_step(tab, "Explain")
+  expect shown(tab, ".suggestion h3") == cards[..1] and shown(tab, ".ruled-out small") == [recount]
+
+  tab.click("Reconsider")
+  expect shown(tab, ".suggestion h3") == cards
+  accept_recount(tab)
+  expect verdicts(tab) == ["Balanced"] and shown(tab, ".accepted small") == [recount]
 }
