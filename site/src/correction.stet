@@ -1,7 +1,7 @@
 // A correction is a description of a change to some tills. It's only data, so finding one and
 // showing it can't alter a figure.
 import json { Json }
-import ./cash { Cash }
+import ./cash { Cash, Denomination }
 import ./money { Amount, Rand }
 import ./till { Figure, Till, Transfer, max_transfers, times_listed }
 
@@ -70,6 +70,16 @@ pub fn Edit.bags(self) -> List<Transfer> {
 fn Edit.listings_added(self, bag: Transfer) -> Int {
   :transfer(from, to) = self else return 0
   (if to == bag { 1 } else { 0 }) - (if from == bag { 1 } else { 0 })
+}
+
+// Whether two edits would be read out alike, whatever else their drawers held.
+pub spec fn Edit.reads_as(self, other: Edit) -> Bool {
+  (:count(from, to), :count(other_from, other_to)) = (self, other) else return self == other
+  every slot: Denomination {
+    if from.count(slot) != to.count(slot) or other_from.count(slot) != other_to.count(slot) {
+      from.count(slot) == other_from.count(slot) and to.count(slot) == other_to.count(slot)
+    }
+  }
 }
 
 // Whether the edit is the whole difference between the two tills, apart from the order of the bags.
@@ -177,6 +187,12 @@ pub spec fn Correction.is_exchange(self) -> Bool {
   }
 }
 
+pub spec fn Correction.reads_as(self, other: Correction) -> Bool {
+  @fixes.size == other.fixes.size and every at, fix in @fixes {
+    fix.till == other.fixes[at].till and fix.change.reads_as(other.fixes[at].change)
+  }
+}
+
 pub fn Correction.changes(self, position: Size) -> Bool { @fixes.any(fix => fix.till == position) }
 
 pub fn Correction.bags(self) -> List<Transfer> { @fixes.flat_map(fix => fix.change.bags()) }
@@ -258,7 +274,9 @@ pub fn Correction.is_reversible(self, tills: [Till]) -> Bool {
   claim result == every fix in @fixes {
     tills.get(fix.till) is some(till) and match fix.change {
       :figure(figure, _, to) => till.figures.get(figure) == to
-      :count(_, to) => till.counted == to
+      :count(from, to) => every slot: Denomination {
+        from.count(slot) == to.count(slot) or till.counted.count(slot) == to.count(slot)
+      }
       :transfer(_, some(to)) => till.transfers.has(to)
       :transfer(_, none) => till.transfers.size < max_transfers
     }

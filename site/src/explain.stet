@@ -10,7 +10,11 @@ import ./till { Till }
 // Returns the corrections that would explain a difference, with the likeliest first.
 pub fn suggestions(sheet: Sheet) -> List<Correction> {
   claim every suggestion in result { suggestion.helps(sheet.tills) }
-  claim every suggestion in result { not sheet.ruled_out.has(suggestion) }
+
+  // What's ruled out stays out, whatever is entered in the slots that it doesn't name.
+  claim every suggestion in result {
+    every it in sheet.ruled_out { it.cause != suggestion.cause or not it.reads_as(suggestion) }
+  }
 
   // A drawer that hasn't been counted, or has no sales, is left alone.
   claim every suggestion in result { is_about_finished_tills(suggestion, sheet.tills) }
@@ -34,7 +38,7 @@ pub fn suggestions(sheet: Sheet) -> List<Correction> {
   claim if sheet.safe.is_checked {
     every suggestion in result {
       result.count(it => it.fixes == suggestion.fixes) == 1
-        and sheet.ruled_out.all(it => it.fixes != suggestion.fixes)
+        and every it in sheet.ruled_out { not it.reads_as(suggestion) }
     }
   }
 
