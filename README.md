@@ -114,7 +114,7 @@ It's proved that reopening marks the form, and never replaces one that's marked,
 
 **The form asks before it removes a till, closes or reopens a day, deletes a slip or clears a changed example.** It's proved that each comes after a yes, but not what the question says (`app.stet`). Undo and Redo don't ask. Closing a day also deletes any earlier slip that's the same in every detail, taking it for a closing that was cut short. The question doesn't mention that.
 
-Three more things are proved about suggestions (`explain.stet`). A half-entered till gets none. One that's marked "Possible" matches to the cent. Once the safe is checked, no change gets two cards, or comes back after it's ruled out.
+Four more things are proved about suggestions (`explain.stet`). A half-entered till gets none. One that's marked "Possible" matches to the cent. One that's ruled out doesn't come back, whatever is entered in slots that it doesn't name. Once the safe is checked, no change gets two cards, or comes back for another reason.
 
 These are only tested:
 
@@ -166,6 +166,7 @@ The table is for one calendar month, going by the trading day. Any month with a 
 - A likely mistake that the safe doesn't show may leave a little unexplained: up to R100, and a tenth of the difference, on one of its tills. A misfiled bag is also suggested if one more of the till's bags, or all of them, would account for the rest. Mistakes that are only possible have to match to the cent.
 - A till that has no count or no sales gets no suggestions. Unless it's Not used, the slip states its difference, and which of those it lacks.
 - Tills are numbered in order, up to 99, and only the last can be removed. Its own corrections go with it. A till that shares an accepted correction with another can't be removed until that's taken back.
+- A correction of a count concerns only the slots that it names. Changing others gives no remark, Take back returns just its own, and one that's ruled out stays out.
 - A figure can be entered again after a correction has changed it. Until it's put back, the correction can't be taken back, and the slip lists it as changed again since. The same goes for adding or removing a bag that's now just like one of the correction's, unless it was accepted in a version of the page that kept no tally of them.
 - A number only follows a correction's bag if it's typed while the bag has the correction's amount. If it was typed over a changed amount, or in a version of the page that counted it as a change, clearing it and typing it again removes the remark.
 - Redo restores a correction that was accepted and then undone, without asking again.

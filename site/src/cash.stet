@@ -79,6 +79,45 @@ pub fn Cash.without(self, part: Cash) -> Cash {
   rest
 }
 
+// Whether it has what `from` has, in each slot where `to` differs from that.
+pub fn Cash.is_ready_for(self, from: Cash, to: Cash) -> Bool {
+  claim result == every it: Denomination {
+    from.count(it) == to.count(it) or @count(it) == from.count(it)
+  }
+
+  Denomination.all.all(it => from.count(it) == to.count(it) or @count(it) == from.count(it))
+}
+
+pub fn Cash.recounted(self, from: Cash, to: Cash) -> Cash {
+  require @is_ready_for(from, to)
+  claim every it: Denomination {
+    result.count(it) == @count(it) + to.count(it) - from.count(it)
+  }
+
+  claim result.value() == @value() + to.value() - from.value()
+
+  var cash = Cash {}
+  for it in Denomination.all {
+    cash.set(it, if from.count(it) == to.count(it) { @count(it) } else { to.count(it) })
+  }
+
+  cash
+}
+
+// Just the slots in which the two piles differ.
+pub fn Cash.where_unlike(self, other: Cash) -> Cash {
+  claim every it: Denomination {
+    result.count(it) == if @count(it) == other.count(it) { 0 } else { @count(it) }
+  }
+
+  var unlike = Cash {}
+  for it in Denomination.all {
+    if @count(it) != other.count(it) { unlike.set(it, @count(it)) }
+  }
+
+  unlike
+}
+
 expect Cash {}.value() == 0
 expect Cash { pieces: [1; 11] }.value() == 388.80
 expect Cash { pieces: [1, 2, 3, 4, 5, 6, 7, 8, 9, 10, 11] }.value() == 739.60

@@ -32,7 +32,8 @@ pub Cause is Json
 pub fn Cause.is_shown_by_safe(self) -> Bool { self is :unlisted_bag | :bag_amount | :missing_bag }
 
 // Each edit says what it expects to find, so it can't be made to a figure that has since changed.
-// A transfer that's added has no `from`, and one that's removed has no `to`.
+// A transfer that's added has no `from`, and one that's removed has no `to`. A count concerns only
+// the slots in which the two differ.
 pub type Edit =
   | figure(figure: Figure, from: Amount, to: Amount)
   | count(from: Cash, to: Cash)
@@ -43,7 +44,7 @@ pub Edit is Json
 pub fn Edit.fits(self, till: Till) -> Bool {
   match self {
     :figure(figure, from, _) => till.figures.get(figure) == from
-    :count(from, _) => till.counted == from
+    :count(from, to) => till.counted.is_ready_for(from, to)
     :transfer(some(from), _) => till.transfers.has(from)
     :transfer(none, _) => till.transfers.size < max_transfers
   }
@@ -82,6 +83,12 @@ pub spec fn Edit.reads_as(self, other: Edit) -> Bool {
   }
 }
 
+// The same edit, with nothing in the slots that it doesn't concern.
+fn Edit.trimmed(self) -> Edit {
+  :count(from, to) = self else return self
+  :count(from.where_unlike(to), to.where_unlike(from))
+}
+
 // Whether the edit is the whole difference between the two tills, apart from the order of the bags.
 pub spec fn Edit.turns(self, earlier: Till, later: Till) -> Bool {
   if later.cashier != earlier.cashier or later.remark != earlier.remark { return false }
@@ -95,8 +102,14 @@ pub spec fn Edit.turns(self, earlier: Till, later: Till) -> Bool {
       }
     :count(from, to) => later.figures == earlier.figures
       and later.transfers == earlier.transfers
-      and earlier.counted == from
-      and later.counted == to
+      and every slot: Denomination {
+        (was, now) = (earlier.counted.count(slot), later.counted.count(slot))
+        if from.count(slot) == to.count(slot) {
+          now == was
+        } else {
+          was == from.count(slot) and now == to.count(slot)
+        }
+      }
     :transfer(from, to) => later.figures == earlier.figures
       and later.counted == earlier.counted
       and later.transferred() - earlier.transferred() == (to?.amount else 0) - (from?.amount else 0)
@@ -118,7 +131,7 @@ pub fn Edit.apply(self, edit till: Till, takes_last: Bool = false) {
 
   match self {
     :figure(figure, _, to) => till.figures.set(figure, to)
-    :count(_, to) => till.counted = to
+    :count(from, to) => till.counted = till.counted.recounted(from, to)
     :transfer(from, to) => {
       found = if takes_last {
         till.transfers.find_last_where(transfer => transfer == from)
@@ -191,6 +204,22 @@ pub spec fn Correction.reads_as(self, other: Correction) -> Bool {
   @fixes.size == other.fixes.size and every at, fix in @fixes {
     fix.till == other.fixes[at].till and fix.change.reads_as(other.fixes[at].change)
   }
+}
+
+// Whether the two make one change, for whatever cause.
+pub fn Correction.is_like(self, other: Correction) -> Bool {
+  claim result == @reads_as(other)
+
+  @trimmed_fixes() == other.trimmed_fixes()
+}
+
+fn Correction.trimmed_fixes(self) -> List<Fix> {
+  @fixes.map(fix => Fix { ..fix, change: fix.change.trimmed() })
+}
+
+// Whether the two are one suggestion, though other slots may have been recounted in between.
+pub fn Correction.is_same_as(self, other: Correction) -> Bool {
+  @cause == other.cause and @is_like(other)
 }
 
 pub fn Correction.changes(self, position: Size) -> Bool { @fixes.any(fix => fix.till == position) }

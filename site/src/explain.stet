@@ -46,7 +46,7 @@ pub fn suggestions(sheet: Sheet) -> List<Correction> {
   var found = List<Correction>()
   for guess in all_guesses(sheet) {
     if not guess.helps(sheet.tills) or not is_convincing(guess, sheet.tills) { continue }
-    if is_among(guess, sheet.ruled_out, sheet) or is_among(guess, found, sheet) { continue }
+    if is_ruled_out(guess, sheet) or is_among(guess, found, sheet) { continue }
     if sheet.left_in_safe(guess).is_within(in_safe) { found.push(guess) }
   }
 
@@ -62,6 +62,14 @@ pub fn suggestions(sheet: Sheet) -> List<Correction> {
 // A checked safe can give a second reason for a change that was already guessed at.
 fn is_among(guess: Correction, others: [Correction], sheet: Sheet) -> Bool {
   if sheet.safe.is_checked { others.any(it => it.fixes == guess.fixes) } else { others.has(guess) }
+}
+
+fn is_ruled_out(guess: Correction, sheet: Sheet) -> Bool {
+  sheet.ruled_out.any(it => if sheet.safe.is_checked {
+    it.is_like(guess)
+  } else {
+    it.is_same_as(guess)
+  })
 }
 
 spec fn is_about_finished_tills(correction: Correction, tills: [Till]) -> Bool {

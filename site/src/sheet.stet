@@ -2,6 +2,7 @@
 import format
 import json { Json }
 import time
+import ./cash { Denomination }
 import ./correction { Correction }
 import ./float
 import ./money { Rand }
@@ -179,7 +180,9 @@ pub fn nothing_is_lost_by_accepting(sheet: Sheet, correction: Correction) -> Pro
 
   var changed = copy sheet
   if not changed.accept(correction) { return proof_only(true) }
+  spec corrected = changed.tills
   is_taken_back = changed.take_back(copy changed.accepted[sheet.accepted.size])
+  proof has_one_origin(correction, changed.tills, sheet.tills, corrected)
   proof_only(
     is_taken_back
       and changed.accepted == sheet.accepted
@@ -230,10 +233,15 @@ pub fn taking_back_restores_each_bag(
   )
 }
 
+proof fn has_one_origin(correction: Correction, tills: [Till], others: [Till], later: [Till]) {
+  require correction.turns(tills, later) and correction.turns(others, later)
+  claim have_the_same_figures(tills, others)
+}
+
 spec fn have_the_same_figures(tills: [Till], others: [Till]) -> Bool {
   tills.size == others.size and every position, till in tills {
     other = others[position]
-    till.counted == other.counted
+    (every slot: Denomination { till.counted.count(slot) == other.counted.count(slot) })
       and (every figure: Figure { till.figures.get(figure) == other.figures.get(figure) })
       and every bag: Transfer {
         till.transfers.count_of(bag) == other.transfers.count_of(bag)
@@ -244,20 +252,23 @@ spec fn have_the_same_figures(tills: [Till], others: [Till]) -> Bool {
 // Ruling a suggestion out, or thinking again, alters no figure.
 pub fn Sheet.rule_out(edit self, suggestion: Correction) {
   claim identical(self, Sheet { ..old self, ruled_out: @ruled_out })
-  claim every other: Correction {
-    @ruled_out.has(other) == (other == suggestion or old @ruled_out.has(other))
-  }
+  claim @ruled_out
+    == if old @ruled_out.any(it => it.is_same_as(suggestion)) {
+      old @ruled_out
+    } else {
+      old @ruled_out + [suggestion]
+    }
 
-  if not @ruled_out.has(suggestion) { @ruled_out.push(suggestion) }
+  if not @ruled_out.any(it => it.is_same_as(suggestion)) { @ruled_out.push(suggestion) }
 }
 
 pub fn Sheet.reconsider(edit self, suggestion: Correction) {
   claim identical(self, Sheet { ..old self, ruled_out: @ruled_out })
   claim every other: Correction {
-    @ruled_out.has(other) == (other != suggestion and old @ruled_out.has(other))
+    @ruled_out.has(other) == (not other.is_same_as(suggestion) and old @ruled_out.has(other))
   }
 
-  @ruled_out.retain(other => other != suggestion)
+  @ruled_out.retain(other => not other.is_same_as(suggestion))
 }
 
 pub spec fn Sheet.has_each_corrected_till(self) -> Bool {

@@ -1,4 +1,5 @@
 import json
+import ./cash { Cash }
 import ./correction { Fix }
 import ./helpers { cash_of, sheet_of }
 import ./money { Amount }
@@ -131,6 +132,36 @@ test "a till's own corrections go with it, so a new till in its place doesn't in
   expect sheet.accepted.map(it => it.correction()) == [fix_sales(0, 800, 1_300)]
   expect sheet.ruled_out == [fix_sales(0, 800, 80)]
   expect not sheet.remove_till(0)
+}
+
+fn recount(from: Cash, to: Cash) -> Correction {
+  Correction { cause: :miscounted, fixes: [Fix { till: 1, change: :count(from, to) }] }
+}
+
+test "corrections of two slots both stand, and are taken back in either order" {
+  var sheet = misfiled_day()
+  (first, second) = (cash_of([(:r100, 2)]), cash_of([(:r100, 2), (:r20, 1)]))
+  expect sheet.accept(recount(cash_of([(:r100, 1)]), first))
+    and sheet.accept(recount(first, second))
+  expect sheet.take_back(sheet.accepted[each(0, 1)]) and sheet.take_back(sheet.accepted[0])
+  expect sheet == misfiled_day()
+}
+
+// An earlier version of the page could list one count twice, and a tab that's behind can offer it.
+test "a count is ruled out once, and reconsidered at one go, whatever the other slots held" {
+  (early, late) = (
+    recount(cash_of([(:r100, 1)]), cash_of([(:r100, 2)])),
+    recount(cash_of([(:r100, 1), (:r5, 2)]), cash_of([(:r100, 2), (:r5, 2)])),
+  )
+
+  another = recount(cash_of([(:r100, 2)]), cash_of([(:r100, 3)]))
+  var sheet = misfiled_day()
+  for suggestion in [early, late, another] { sheet.rule_out(suggestion) }
+
+  expect sheet.ruled_out == [early, another]
+  sheet.ruled_out.push(late)
+  sheet.reconsider(early)
+  expect sheet.ruled_out == [another]
 }
 
 test "a surplus doesn't cancel an equal shortage" {
