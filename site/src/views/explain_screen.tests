@@ -1,5 +1,5 @@
 import test_tabs { BrowserTab, css, open_tab }
-import ../helpers { cash_of, sheet_of, till_with }
+import ../helpers { bag, cash_of, sheet_of, till_with }
 import ../page_helpers {
   accept_first, banked_bags, enter, open_blank_form, open_day, open_misfiled_day, open_step,
   open_till, safe_tick, shown,
@@ -241,6 +241,35 @@ test "numbering a bag that a correction moved is no change, and it goes back wit
   open_step(tab, "Explain")
   tab.click("Take back")
   expect banked_bags(tab) == ["Till 1, bag 58: R1 500.00"]
+}
+
+// The top bag is corrected to the amount of the one below it, and then both are numbered.
+fn open_corrected_bag() -> BrowserTab {
+  tab = open_day(sheet_of([till_with(4_200, [bag("", 1_050), bag("", 1_500)])]))
+  open_step(tab, "Explain")
+  expect shown(tab, ".fix")[0].contains("R1 050.00 → R1 500.00")
+  accept_first(tab)
+  open_step(tab, "Count")
+  enter(tab, "Bag number of transfer 1", "58")
+  enter(tab, "Bag number of transfer 2", "59")
+  tab
+}
+
+test "Take back changes the bag whose amount was corrected, and not one that it came to look like" {
+  tab = open_corrected_bag()
+  tab.reload()
+  open_step(tab, "Explain")
+  tab.click("Take back")
+  expect banked_bags(tab) == ["Till 1, bag 58: R1 050.00", "Till 1, bag 59: R1 500.00"]
+  expect shown(tab, ".statement > *") == ["Unexplained shortage: R450.00"]
+}
+
+test "the slip's remark goes by the bag whose amount was corrected" {
+  (row, is_marked) = each((1, true), (2, false))
+  tab = open_corrected_bag()
+  enter(tab, "Transfer {row}", "1050")
+  open_step(tab, "Slip")
+  expect tab.has_text(css(".corrections li"), "have been changed again since") == is_marked
 }
 
 const recount = "Till 1 – R100 notes: 12 → 13."
