@@ -35,13 +35,13 @@ claim never uses correction.Edit.apply except [
 
 // A till's figures are only typed in on the Count screen, and the safe's on the Safe screen.
 claim never uses day.change_till except [CountScreen, day.set_remark]
-claim never uses day.set_bag_number except [CountScreen]
+claim never uses day.change_bag except [CountScreen]
 claim never uses day.change_safe except [SafeScreen]
 
 // A new function that changes the form has to be added here, where it will be noticed.
 claim never uses day.change except [
   day.change_till,
-  day.set_bag_number,
+  day.change_bag,
   day.change_safe,
   day.add_till,
   day.remove_till,

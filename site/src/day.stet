@@ -5,6 +5,7 @@ import storage
 import time
 import extra/undo
 import widgets/toasts
+import ./bags
 import ./cash { Count, Denomination }
 import ./correction { Correction }
 import ./example { example_day }
@@ -125,22 +126,23 @@ pub fn add_transfer(position: Size) {
   })
 }
 
-pub fn set_bag_number(position: Size, row: Size, seen: Transfer, number: Str) {
+// A correction has to follow its bag, so these changes are made to the whole sheet.
+fn change_bag(position: Size, row: Size, seen: Transfer, make_change: pure fn(edit Sheet)) {
   change(sheet => if sheet.tills.get(position) is some(till) and till.transfers.get(row) == seen {
-    numbering.set_number(edit sheet, position, row, number.trim())
+    make_change(edit sheet)
   })
+}
+
+pub fn set_bag_number(position: Size, row: Size, seen: Transfer, number: Str) {
+  change_bag(position, row, seen, sheet => numbering.set_number(edit sheet, position, row, number.trim()))
 }
 
 pub fn set_bag_amount(position: Size, row: Size, seen: Transfer, amount: Amount) {
-  change_till(position, till => if till.transfers.get(row) == seen {
-    till.transfers[row].amount = amount
-  })
+  change_bag(position, row, seen, sheet => bags.set_amount(edit sheet, position, row, amount))
 }
 
-pub fn remove_transfer(position: Size, row: Size, transfer: Transfer) {
-  change_till(position, till => if till.transfers.get(row) == transfer {
-    _ = till.transfers.remove(row)
-  })
+pub fn remove_transfer(position: Size, row: Size, seen: Transfer) {
+  change_bag(position, row, seen, sheet => bags.remove(edit sheet, position, row))
 }
 
 pub fn set_remark(position: Size, remark: Str) {

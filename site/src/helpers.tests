@@ -2,6 +2,7 @@
 import random
 import time
 import ./cash { Cash, Count, Denomination }
+import ./correction { Correction, Fix }
 import ./money { Amount }
 import ./safe { Safe }
 import ./sheet { Sheet }
@@ -34,6 +35,21 @@ pub fn day_on(date: Str, tills: List<Till>) -> Sheet {
 
 pub fn checked_day(tills: List<Till>, in_safe: List<Transfer>) -> Sheet {
   Sheet { ..sheet_of(tills), safe: Safe { bags: in_safe, is_checked: true } }
+}
+
+// Sets each till's sales so that the correction would balance it, and accepts that.
+pub fn accept(edit sheet: Sheet, correction: Correction) {
+  for fix in correction.fixes {
+    edit till = sheet.tills[fix.till]
+    till.figures.sales = Amount(till.transferred() + fix.change.effect())
+  }
+
+  expect sheet.accept(correction)
+}
+
+pub fn move_of(moved: Transfer, from: Size, to: Size) -> Correction {
+  taken = Fix { till: from, change: :transfer(moved, none) }
+  Correction { cause: :wrong_till, fixes: [taken, Fix { till: to, change: :transfer(none, moved) }] }
 }
 
 const numbers: List<Text> = ["", "", "43", "44", "a7", "A7"]

@@ -1,27 +1,11 @@
 import json
 import ./correction { Correction, Edit, Fix }
-import ./helpers { sheet_of }
-import ./money { Amount }
+import ./helpers { accept, move_of, sheet_of }
 
 const plain = Transfer { amount: 500 }
 
-// Sets each till's sales so that the correction would balance it, and accepts that.
-fn accept(edit sheet: Sheet, correction: Correction) {
-  for fix in correction.fixes {
-    edit till = sheet.tills[fix.till]
-    till.figures.sales = Amount(till.transferred() + fix.change.effect())
-  }
-
-  expect sheet.accept(correction)
-}
-
 fn addition(till: Size) -> Correction {
   Correction { cause: :unlisted_transfer, fixes: [Fix { till, change: :transfer(none, plain) }] }
-}
-
-fn move_of(bag: Transfer, from: Size, to: Size) -> Correction {
-  taken = Fix { till: from, change: :transfer(bag, none) }
-  Correction { cause: :wrong_till, fixes: [taken, Fix { till: to, change: :transfer(none, bag) }] }
 }
 
 // Each till begins with this many unnumbered bags, which all look alike.

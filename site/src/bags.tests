@@ -1,0 +1,129 @@
+import random
+import ./correction { Correction, Edit, Fix }
+import ./helpers { accept, move_of, sheet_of }
+import ./numbering { set_number }
+import ./till { Till, Transfer }
+
+fn correction_of(till: Size, change: Edit) -> Correction {
+  Correction { cause: :swapped_digits, fixes: [Fix { till, change }] }
+}
+
+// The model tells bags apart by a serial number, which the page doesn't have.
+data Known { serial: Int, bag: Transfer }
+
+// What a correction did to one bag, as a till and an amount before and after.
+data Made { serial: Int, from: (Size, Amount)?, to: (Size, Amount)?, bag: Transfer }
+
+data Model { lists: List<List<Known>>, record: List<Made> = [] }
+
+// A correction takes the top look-alike that no other has changed, or else the top one.
+fn Model.row_like(self, till: Size, bag: Transfer) -> Size {
+  @lists[till].find_where(it => it.bag == bag and @record.all(made => made.serial != it.serial))
+    else (@lists[till].find_where(it => it.bag == bag) else panic("the bag is listed"))
+}
+
+// Gives the bag a till and an amount, or takes it off the lists. It keeps its row on its own till.
+fn Model.put(edit self, known: Known, place: (Size, Amount)?) {
+  for till in 0..@lists.size {
+    row = @lists[till].find_where(it => it.serial == known.serial) else continue
+    if place is some((to, amount)) and to == till {
+      @lists[till][row].bag.amount = amount
+      return
+    }
+
+    _ = @lists[till].remove(row)
+  }
+
+  if place is some((to, amount)) {
+    @lists[to].push(Known { ..known, bag: Transfer { ..known.bag, amount } })
+  }
+}
+
+// The correction's bag, if it's as the correction left it.
+fn Model.left_by(self, made: Made) -> Known? {
+  (till, amount) = made.to else return Known { serial: made.serial, bag: made.bag }
+  @lists[till].first_where(
+    it => it.serial == made.serial
+      and it.bag.amount == amount
+      and (made.bag.bag == "" or it.bag.bag == made.bag.bag)
+  )
+}
+
+type Step = correct | add | move | drop | take_back | enter | retype | number | remove
+
+const amounts: List<Amount> = [500, 500, 1_050]
+
+test "whatever is done to look-alike bags, a correction goes by its own bag and no other" (
+  seed: u32,
+) {
+  var rng = random.new(seed)
+  var model = Model { lists: List.filled(2, List<Known>()) }
+  var sheet = sheet_of(List.filled(2, Till {}))
+
+  // A bag that's typed in may be one that has left that list, come back. Other tests cover that.
+  var has_lost_a_bag = [false, false]
+  for serial in 0..40 {
+    (till, amount) = (Size(rng.below(2)), amounts[rng.below(3)])
+    row = rng.below(max(model.lists[till].size, 1))
+    step = if model.lists[till].is_empty() { Step.add } else { Step.all[rng.below(Step.all.size)] }
+    fresh = Known { serial, bag: Transfer { amount } }
+    match step {
+      :add => {
+        accept(edit sheet, correction_of(till, :transfer(none, fresh.bag)))
+        model.put(fresh, (till, amount))
+        model.record.push(Made { serial, from: none, to: (till, amount), bag: fresh.bag })
+      }
+      :correct | :move | :drop => {
+        known = copy model.lists[till][model.row_like(till, model.lists[till][row].bag)]
+        (bag, other) = (known.bag, Size(1 - till))
+        if step == :correct and amount == bag.amount { continue }
+        to: (Size, Amount)? = match step {
+          :correct => (till, amount)
+          :move => (other, bag.amount)
+          else => none
+        }
+
+        accept(edit sheet, match step {
+          :correct => correction_of(till, :transfer(bag, Transfer { ..bag, amount }))
+          :move => move_of(bag, till, other)
+          else => correction_of(till, :transfer(bag, none))
+        })
+
+        model.put(known, to)
+        model.record.push(Made { serial: known.serial, from: (till, bag.amount), to, bag })
+        has_lost_a_bag[till] = has_lost_a_bag[till] or step != :correct
+      }
+      :take_back => {
+        if model.record.is_empty() { continue }
+        place = rng.below(model.record.size)
+        known = model.left_by(model.record[place]) else continue
+        expect sheet.take_back(copy sheet.accepted[place])
+        model.put(known, model.record.remove(place).from)
+      }
+      :enter => {
+        if has_lost_a_bag[till] { continue }
+        sheet.tills[till].transfers.push(Transfer {})
+        set_amount(edit sheet, till, model.lists[till].size, amount)
+        model.put(fresh, (till, amount))
+      }
+      :retype => {
+        if has_lost_a_bag[till] { continue }
+        set_amount(edit sheet, till, row, amount)
+        model.lists[till][row].bag.amount = amount
+      }
+      :number => {
+        set_number(edit sheet, till, row, "{serial}")
+        model.lists[till][row].bag.bag = "{serial}"
+      }
+      :remove => {
+        remove(edit sheet, till, row)
+        _ = model.lists[till].remove(row)
+        has_lost_a_bag[till] = true
+      }
+    }
+
+    expect sheet.tills.map(it => it.transfers) == model.lists.map(list => list.map(it => it.bag))
+    expect sheet.accepted.map(it => sheet.is_in_force(it))
+      == model.record.map(it => model.left_by(it) is not none)
+  }
+}
