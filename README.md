@@ -54,19 +54,29 @@ It's proved that just those tills are Not used, that each has no difference and 
 
 - The page accepts a suggestion only after a yes to a question that describes that same suggestion. No other code makes a correction's edits, apart from taking one back, and trying one on a copy to see what it would leave in the safe (`app.stet`).
 - That question names each till, and each figure, count or bag that would change, with what it is and what it would become (`wording.stet`). How an amount, a bag's name or a till's number is spelled is only tested.
-- Accepting changes just those figures, as it says, and adds the correction to the record. Nothing else changes, except perhaps the order of a till's bags. So the safe's list never does. Ruling one out changes no figure (`sheet.stet`).
+- Accepting changes just those figures, as it says, and adds the correction to the record. Nothing else changes, not even the order of a till's other bags. So the safe's list never does. Ruling one out changes no figure (`sheet.stet`).
 - A correction can be taken back as long as the tills still hold what it put there, and not otherwise. That's always so straight after accepting. Take back reverses its changes, and takes that one entry off the record (`sheet.stet`).
-- Take back neither loses nor repeats one of the correction's bags, whatever was typed since (`sheet.stet`). That proof leaves out other corrections made meanwhile, and numbering the bag or a look-alike.
+- Take back doesn't repeat a bag that the correction took off a list, whatever was typed since (`sheet.stet`). That proof leaves out other corrections made meanwhile, and numbering the bag or a look-alike.
 
-Take back doesn't restore the order of a till's bags. If some look alike, they may then pair differently with a checked safe's, which can change the safe's shortage and surplus.
+A bag that Take back returns to a till joins the bottom of its list. If some look alike, they may then pair differently with a checked safe's, which can change the safe's shortage and surplus.
 
 The compiler checks that a till's figures are typed only on the Count screen, and the safe's only on the Safe screen. `app.stet` lists the functions that may change the form. New code in `day.stet` or `closed_days.stet` that went straight to the browser's storage would get round these checks.
 
-**Giving an unnumbered bag its number doesn't change a correction.** The slip lists the correction as it was accepted, with no remark. Take back removes a bag that was added, and returns any other with its number. Such a number can be retyped or cleared too. Changing the bag's amount or removing it is still a change, and so is altering a number that the bag already had when the correction was accepted.
+**Take back, and the remark that figures have changed, go by just the slots and bags that the correction changed.**
 
-Look-alike bags are told apart by their order: **each bag joins the bottom of its till's list**, so a correction's bag is the one below those that the till already had, and above any that came later.
+- A correction of a count concerns only the slots that it names. Changing others gives no remark, and Take back returns just its own.
+- A bag whose amount is corrected keeps its place in the list, and one that's added or moved joins the bottom. The correction follows that very bag, whatever becomes of the others. Changing its amount or removing it is a change, even by a later correction.
+- Of several bags that look alike, a correction takes the top one that no other correction has changed, or else the top one. A missing entry is the bottom one.
+- A bag that the clerk removed is back once it's entered on that till again, with its number and amount. One with no number has to be a new entry.
+- Entering a bag on the list that a correction took it off is a change too. With no number, any new look-alike there is taken for it.
 
-It's proved that entering a number changes nothing else in the tills, nor what the record says was accepted. It's proved too that numbering an unnumbered bag leaves a correction standing, unless a later correction names a bag just like its own, or the number makes a second bag just like its own (`numbering.stet`). Several corrections of look-alike bags, retyping a number, and which bag goes back are only tested.
+It's proved that a count stands or falls by its own slots (`correction.stet`), that Take back changes the row that the correction has followed and no other (`sheet.stet`), and that retyping or removing one bag loses no other correction its bag, and never goes unnoticed by its own (`bags.stet`). That a correction keeps to its bag through other corrections, which look-alike it takes, and a bag's coming back are only tested.
+
+A correction that was accepted in an earlier version of the page doesn't know its row. It counts the bags that look like its own, so adding or removing one is a change, and **Take back may still take the wrong one**.
+
+**Giving an unnumbered bag its number doesn't change a correction.** The slip lists the correction as it was accepted, with no remark. Take back removes a bag that was added, and returns any other with its number. Such a number can be retyped or cleared too. Altering a number that the bag already had when the correction was accepted is a change.
+
+It's proved that entering a number changes nothing else in the tills, nor what the record says was accepted. It's proved too that numbering an unnumbered bag leaves a correction standing, unless the number makes a bag just like one that it took off a list (`numbering.stet`). For an earlier version's correction, that leaves out any look-alike that the number makes, or that a later correction names. Retyping a number is only tested.
 
 **Once the safe is checked, the slip banks exactly the bags in it, each once, and states every entry or bag that doesn't agree.** These are proved:
 
@@ -166,9 +176,7 @@ The table is for one calendar month, going by the trading day. Any month with a 
 - A likely mistake that the safe doesn't show may leave a little unexplained: up to R100, and a tenth of the difference, on one of its tills. A misfiled bag is also suggested if one more of the till's bags, or all of them, would account for the rest. Mistakes that are only possible have to match to the cent.
 - A till that has no count or no sales gets no suggestions. Unless it's Not used, the slip states its difference, and which of those it lacks.
 - Tills are numbered in order, up to 99, and only the last can be removed. Its own corrections go with it. A till that shares an accepted correction with another can't be removed until that's taken back.
-- A correction of a count concerns only the slots that it names. Changing others gives no remark, Take back returns just its own, and one that's ruled out stays out.
-- A figure can be entered again after a correction has changed it. Until it's put back, the correction can't be taken back, and the slip lists it as changed again since. The same goes for adding or removing a bag that's now just like one of the correction's, unless it was accepted in a version of the page that kept no tally of them.
-- A number only follows a correction's bag if it's typed while the bag has the correction's amount. If it was typed over a changed amount, or in a version of the page that counted it as a change, clearing it and typing it again removes the remark.
+- A figure can be entered again after a correction has changed it. Until it's put back, the correction can't be taken back, and the slip lists it as changed again since.
 - Redo restores a correction that was accepted and then undone, without asking again.
 - A date may have two slips. The clerk is warned before closing the second.
 - Only the latest closed day can be reopened, and not if its slip can't be read.
@@ -176,6 +184,6 @@ The table is for one calendar month, going by the trading day. Any month with a 
 
 ## The code
 
-It's all in `site/src`. The rules have no state or views: `money`, `cash`, `typing`, `till`, `safe`, `pairing`, `sheet`, `correction`, `numbering`, `guesses`, `explain`, `repeats`, `reach`, `float`, `slip`, `cashiers` and `wording`. `day` and `closed_days` hold what's saved, `app` is the frame, and `views/` has the screens.
+It's all in `site/src`. The rules have no state or views: `money`, `cash`, `typing`, `till`, `safe`, `pairing`, `sheet`, `correction`, `spot`, `bags`, `numbering`, `guesses`, `explain`, `repeats`, `reach`, `float`, `slip`, `cashiers` and `wording`. `day` and `closed_days` hold what's saved, `app` is the frame, and `views/` has the screens.
 
 The page uses Stet's look, tabs, dialog, toasts, tooltips, icons, undo and data_table. It leaves two parts that might have fitted. data_table's grid isn't used for the count, which is laid out as the drawer in front of the clerk and takes sums. widgets/shortcuts isn't used because Enter is the only key, and the focus is nearly always in a field.

@@ -2,10 +2,85 @@ import random
 import ./correction { Correction, Edit, Fix }
 import ./helpers { accept, move_of, sheet_of }
 import ./numbering { set_number }
+import ./sheet { Accepted, Tally }
 import ./till { Till, Transfer }
 
 fn correction_of(till: Size, change: Edit) -> Correction {
   Correction { cause: :swapped_digits, fixes: [Fix { till, change }] }
+}
+
+const typed = Transfer { amount: 1_050 }
+const meant = Transfer { amount: 1_500 }
+
+// The bag in the middle is corrected, and then looks like the one below it.
+fn corrected_day() -> Sheet {
+  var sheet = sheet_of([Till { transfers: [Transfer { amount: 700 }, typed, meant] }, Till {}])
+  accept(edit sheet, correction_of(0, :transfer(typed, meant)))
+  sheet
+}
+
+fn enter(edit sheet: Sheet, till: Size, number: Str, amount: Amount) {
+  row = sheet.tills[till].transfers.size
+  sheet.tills[till].transfers.push(Transfer {})
+  set_number(edit sheet, till, row, number)
+  set_amount(edit sheet, till, row, amount)
+}
+
+test "a corrected bag is still the one that's taken back once a bag above or below it has gone" {
+  (row, is_moved) = (each(0, 2), each(false, true))
+  var sheet = corrected_day()
+  if is_moved {
+    accept(edit sheet, move_of(sheet.tills[0].transfers[row], 0, 1))
+  } else {
+    remove(edit sheet, 0, row)
+  }
+
+  expect sheet.take_back(sheet.accepted[0])
+  expect sheet.tills[0].transfers.map(it => it.amount)
+    == if row == 0 { [1_050, 1_500] } else { [700, 1_050] }
+}
+
+test "a correction's bag that's removed can be entered again, but no other is retyped into it" {
+  var sheet = corrected_day()
+  remove(edit sheet, 0, 1)
+  set_amount(edit sheet, 0, 0, 1_500)
+  enter(edit sheet, 1, "", 1_500)
+  enter(edit sheet, 0, "61", 1_500)
+  expect not sheet.is_in_force(sheet.accepted[0])
+
+  enter(edit sheet, 0, "", 1_500)
+  expect sheet.take_back(sheet.accepted[0])
+  expect sheet.tills[0].transfers == [meant, meant, Transfer { ..meant, bag: "61" }, typed]
+}
+
+test "a removed bag that had a number is back as soon as an entry has that number and amount" {
+  var sheet = corrected_day()
+  set_number(edit sheet, 0, 1, "58")
+  remove(edit sheet, 0, 1)
+  enter(edit sheet, 0, "", 1_500)
+  expect not sheet.is_in_force(sheet.accepted[0])
+  set_number(edit sheet, 0, 2, "58")
+  expect sheet.take_back(sheet.accepted[0])
+  expect sheet.tills[0].transfers[1..] == [meant, Transfer { ..typed, bag: "58" }]
+}
+
+test "a look-alike on the list that a bag was taken off may be that bag, even with no number" {
+  var sheet = corrected_day()
+  accept(edit sheet, each(move_of(meant, 0, 1), correction_of(0, :transfer(meant, none))))
+  enter(edit sheet, 0, "", 1_500)
+  expect sheet.accepted.map(it => sheet.is_in_force(it)) == [true, false]
+  set_number(edit sheet, 0, 2, "59")
+  expect sheet.accepted.all(it => sheet.is_in_force(it))
+}
+
+test "a correction that an earlier version saved, with no spot, goes by its tallies" {
+  var sheet = corrected_day()
+  tallies = [Tally { till: 0, bag: typed, entries: 1 }, Tally { till: 0, bag: meant, entries: 1 }]
+  sheet.accepted = [Accepted { ..sheet.accepted[0], spot: none, tallies }]
+  set_amount(edit sheet, 0, 1, 1_400)
+  expect not sheet.is_in_force(sheet.accepted[0])
+  set_amount(edit sheet, 0, 1, 1_500)
+  expect sheet.take_back(sheet.accepted[0]) and sheet.tills[0].transfers[1..] == [typed, meant]
 }
 
 // The model tells bags apart by a serial number, which the page doesn't have.
@@ -95,15 +170,19 @@ test "whatever is done to look-alike bags, a correction goes by its own bag and 
       }
       :take_back => {
         if model.record.is_empty() { continue }
-        place = rng.below(model.record.size)
+
+        // Of two that made one change to one bag, it's the later that comes off the record.
+        entry = copy sheet.accepted[rng.below(model.record.size)]
+        place = sheet.accepted.find_last_where(it => it == entry) else panic("it's on the record")
         known = model.left_by(model.record[place]) else continue
-        expect sheet.take_back(copy sheet.accepted[place])
-        model.put(known, model.record.remove(place).from)
+        expect sheet.take_back(entry)
+        made = model.record.remove(place)
+        model.put(known, made.from)
+        if (made.from, made.to) is (none, some((last, _))) { has_lost_a_bag[last] = true }
       }
       :enter => {
         if has_lost_a_bag[till] { continue }
-        sheet.tills[till].transfers.push(Transfer {})
-        set_amount(edit sheet, till, model.lists[till].size, amount)
+        enter(edit sheet, till, "", amount)
         model.put(fresh, (till, amount))
       }
       :retype => {

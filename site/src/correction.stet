@@ -3,6 +3,7 @@
 import json { Json }
 import ./cash { Cash, Denomination }
 import ./money { Amount, Rand }
+import ./spot { Spot }
 import ./till { Figure, Till, Transfer, max_transfers, times_listed }
 
 // The mistakes that the form looks for, with the likeliest first. `needs_exact_match` marks those
@@ -120,9 +121,25 @@ pub spec fn Edit.turns(self, earlier: Till, later: Till) -> Bool {
   }
 }
 
-// Of several bags that look alike, it takes the top one unless it `takes_last`.
-pub fn Edit.apply(self, edit till: Till, takes_last: Bool = false) {
+// The bags that a list has once the edit is made at this row.
+pub spec fn Edit.made_at(self, bags: [Transfer], row: Size) -> [Transfer] {
+  match self {
+    :transfer(some(_), some(to)) => bags[..row] + [to] + bags[row + 1..]
+    :transfer(some(_), none) => bags.without(row)
+    :transfer(none, some(to)) => bags + [to]
+    else => bags
+  }
+}
+
+pub fn Edit.apply(self, edit till: Till, row: Size) {
   require @fits(till)
+  require if self is :transfer(some(from), _) {
+    till.transfers.get(row) == from
+  } else {
+    row == till.transfers.size
+  }
+
+  claim till.transfers == @made_at(old till.transfers, row)
   claim @turns(old till, till)
   claim till.gap() == old till.gap() + @effect()
   claim every bag: Transfer {
@@ -133,15 +150,8 @@ pub fn Edit.apply(self, edit till: Till, takes_last: Bool = false) {
     :figure(figure, _, to) => till.figures.set(figure, to)
     :count(from, to) => till.counted = till.counted.recounted(from, to)
     :transfer(from, to) => {
-      found = if takes_last {
-        till.transfers.find_last_where(transfer => transfer == from)
-      } else {
-        till.transfers.find_where(transfer => transfer == from)
-      }
-
-      position = found else till.transfers.size
-      if from is not none { _ = till.transfers.remove(position) }
-      if to is some(transfer) { till.transfers.insert(position, transfer) }
+      if from is not none { _ = till.transfers.remove(row) }
+      if to is some(transfer) { till.transfers.insert(row, transfer) }
     }
   }
 }
@@ -169,6 +179,17 @@ pub data Fix { till: Size, change: Edit }
 pub Fix is Json
 
 pub fn Fix.fits(self, tills: [Till]) -> Bool { @till < tills.size and @change.fits(tills[@till]) }
+
+// The row that the fix is made at. Of several bags that look alike, it takes the one at `spot`, or
+// else the top one. A bag that's added joins the bottom of the list.
+pub fn Fix.row(self, tills: [Till], spot: Spot?) -> Size {
+  require @fits(tills)
+
+  bags = tills[@till].transfers
+  :transfer(some(from), _) = @change else return bags.size
+  if spot is some(:listed(till, row)) and till == @till and bags.get(row) == from { return row }
+  bags.find(from) else panic("a fix that fits has its bag listed")
+}
 
 // Whether it brings its own till nearer to balancing, whatever happens to the others.
 pub fn Fix.helps(self, tills: [Till]) -> Bool {
@@ -240,6 +261,28 @@ pub fn Correction.taken(self) -> (Size, Transfer)? {
   none
 }
 
+// The bag that the correction puts on a list, with that list's till.
+pub fn Correction.given(self) -> (Size, Transfer)? {
+  fix = try @fixes.first_where(it => it.change is :transfer(_, some(_)))
+  if fix.change is :transfer(_, some(bag)) { (fix.till, bag) } else { none }
+}
+
+// Where the correction would find its bag.
+pub fn Correction.source(self, tills: [Till], spot: Spot?) -> Spot? {
+  require @fits(tills)
+
+  fix = try @fixes.first_where(it => it.change is :transfer(some(_), _))
+  :listed(fix.till, fix.row(tills, spot))
+}
+
+// Where it would leave that bag.
+pub fn Correction.destination(self, tills: [Till], spot: Spot?) -> Spot? {
+  require @fits(tills)
+
+  fix = try @fixes.first_where(it => it.change is :transfer(_, some(_)))
+  :listed(fix.till, fix.row(tills, spot))
+}
+
 // The same correction, as it would be if its bag had this number.
 pub fn Correction.numbered(self, number: Str) -> Correction {
   Correction {
@@ -261,6 +304,14 @@ fn Correction.would_repeat_a_bag(self, fix: Fix, tills: [Till]) -> Bool {
     and times_listed(tills, given) + @fixes.sum(it => it.change.listings_added(given)) > 1
 }
 
+pub spec fn Correction.lists_its_bags_once(self, tills: [Till]) -> Bool {
+  every fix in @fixes {
+    if fix.change is :transfer(_, some(given)) and not given.bag.is_empty() {
+      tills.sum(till => till.transfers.count_of(given)) == 1
+    }
+  }
+}
+
 // Whether each fix has been made to its own till, and no other till has been touched.
 pub spec fn Correction.turns(self, earlier: [Till], later: [Till]) -> Bool {
   later.size == earlier.size
@@ -272,9 +323,18 @@ pub spec fn Correction.turns(self, earlier: [Till], later: [Till]) -> Bool {
     }
 }
 
-pub fn Correction.apply(self, edit tills: List<Till>) {
+// Whether each fix has been made at its row, and every other bag is as it was, in its order.
+pub spec fn Correction.is_made_at(self, spot: Spot?, earlier: [Till], later: [Till]) -> Bool {
+  every fix in @fixes {
+    later[fix.till].transfers
+      == fix.change.made_at(earlier[fix.till].transfers, fix.row(earlier, spot))
+  }
+}
+
+pub fn Correction.apply(self, edit tills: List<Till>, spot: Spot?) {
   require @fits(tills)
   claim @turns(old tills, tills)
+  claim @is_made_at(spot, old tills, tills)
   claim every fix in @fixes { tills[fix.till].gap() == fix.left_over(old tills) }
   claim every position, till in tills {
     every bag: Transfer {
@@ -288,9 +348,9 @@ pub fn Correction.apply(self, edit tills: List<Till>) {
       == times_listed(old tills, bag) + @fixes.sum(fix => fix.change.listings_added(bag))
   }
 
-  // Entries are paired from the top, so a missing one is below any look-alike that has a bag.
-  @fixes[0].change.apply(edit tills[@fixes[0].till], takes_last: @cause == :missing_bag)
-  if @fixes.get(1) is some(fix) { fix.change.apply(edit tills[fix.till]) }
+  rows = @fixes.map(fix => fix.row(tills, spot))
+  @fixes[0].change.apply(edit tills[@fixes[0].till], rows[0])
+  if @fixes.get(1) is some(fix) { fix.change.apply(edit tills[fix.till], rows[1]) }
 }
 
 // What the correction adds to the number of times that one till lists this bag.

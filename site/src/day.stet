@@ -134,7 +134,12 @@ fn change_bag(position: Size, row: Size, seen: Transfer, make_change: pure fn(ed
 }
 
 pub fn set_bag_number(position: Size, row: Size, seen: Transfer, number: Str) {
-  change_bag(position, row, seen, sheet => numbering.set_number(edit sheet, position, row, number.trim()))
+  change_bag(
+    position,
+    row,
+    seen,
+    sheet => numbering.set_number(edit sheet, position, row, number.trim()),
+  )
 }
 
 pub fn set_bag_amount(position: Size, row: Size, seen: Transfer, amount: Amount) {

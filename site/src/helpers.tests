@@ -49,7 +49,10 @@ pub fn accept(edit sheet: Sheet, correction: Correction) {
 
 pub fn move_of(moved: Transfer, from: Size, to: Size) -> Correction {
   taken = Fix { till: from, change: :transfer(moved, none) }
-  Correction { cause: :wrong_till, fixes: [taken, Fix { till: to, change: :transfer(none, moved) }] }
+  Correction {
+    cause: :wrong_till,
+    fixes: [taken, Fix { till: to, change: :transfer(none, moved) }],
+  }
 }
 
 const numbers: List<Text> = ["", "", "43", "44", "a7", "A7"]

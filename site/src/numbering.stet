@@ -1,6 +1,8 @@
 // Enters a bag's number, which says more about the same bag and doesn't make it another.
 import format
+import ./bags
 import ./sheet { Accepted, Sheet, Tally }
+import ./spot { Spot }
 import ./till { Till, Transfer }
 
 pub fn set_number(edit sheet: Sheet, position: Size, row: Size, number: Str) {
@@ -11,11 +13,11 @@ pub fn set_number(edit sheet: Sheet, position: Size, row: Size, number: Str) {
   // Just that number changes in the tills.
   claim sheet.tills.size == old sheet.tills.size
   claim every other, till in old sheet.tills {
-    bags = sheet.tills[other].transfers
-    identical(sheet.tills[other], Till { ..till, transfers: bags })
-      and bags.size == till.transfers.size
+    listed = sheet.tills[other].transfers
+    identical(sheet.tills[other], Till { ..till, transfers: listed })
+      and listed.size == till.transfers.size
       and every at, bag in till.transfers {
-        bags[at] == if other == position and at == row { now } else { bag }
+        listed[at] == if other == position and at == row { now } else { bag }
       }
   }
 
@@ -33,7 +35,7 @@ pub fn set_number(edit sheet: Sheet, position: Size, row: Size, number: Str) {
   claim every place, entry in old sheet.accepted {
     if was.bag.is_empty()
         and (old sheet).is_in_force(entry)
-        and has_the_last_word(old sheet.accepted, place)
+        and can_be_followed(old sheet.accepted, place)
         and entry.tallies.all(tally => tally.bag != now) {
       sheet.is_in_force(sheet.accepted[place])
     }
@@ -41,23 +43,24 @@ pub fn set_number(edit sheet: Sheet, position: Size, row: Size, number: Str) {
 
   if sheet.tills[position].transfers[row].bag == number { return }
   before = copy sheet
-  bringers = corrections_that_brought(before, position, row)
+  is_its_bag =
+    List.filled_by(before.accepted.size, place => follows_number(before, place, position, row))
   sheet.tills[position].transfers[row].bag = number
   sheet.accepted = List.filled_by(before.accepted.size, place => {
     entry = before.accepted[place]
-    if bringers.has(place) { numbered(entry, number) } else { entry }
+    if is_its_bag[place] { numbered(entry, number, :listed(position, row)) } else { entry }
   })
 
   // The tallies are brought up to date, so that they don't take this for a bag that has gone.
   after = copy sheet
   sheet.accepted = List.filled_by(after.accepted.size, place => {
     entry = after.accepted[place]
-    tallies = if bringers.has(place) {
+    tallies = if is_its_bag[place] {
       after.tallies_for(entry.correction())
     } else {
       entry.tallies.map(tally => {
         stays = tally.till >= after.tills.size
-          or (bringers.is_empty() and is_noticed(before, entry, tally, position, row, number))
+          or (not is_its_bag.has(true) and is_noticed(before, entry, tally, position, row, number))
         if stays { tally } else { carried_over(tally, before, after) }
       })
     }
@@ -72,8 +75,9 @@ pub fn set_number(edit sheet: Sheet, position: Size, row: Size, number: Str) {
   prove every place, entry in before.accepted {
     if was.bag.is_empty()
         and before.is_in_force(entry)
-        and has_the_last_word(before.accepted, place) {
+        and can_be_followed(before.accepted, place) {
       after.accepted[place].correction().is_reversible(after.tills)
+        and after.has_bag_of(after.accepted[place])
     }
   }
 
@@ -81,17 +85,18 @@ pub fn set_number(edit sheet: Sheet, position: Size, row: Size, number: Str) {
     if was.bag.is_empty()
         and before.is_in_force(entry)
         and entry.tallies.all(tally => tally.bag != now) {
-      every tally in sheet.accepted[place].tallies {
-        tally.till < after.tills.size and after.entries_of(tally.till, tally.bag) == tally.entries
-      }
+      every tally in sheet.accepted[place].tallies { after.keeps_to(sheet.accepted[place], tally) }
     }
   }
+
+  if not number.is_empty() { bags.notice_return(edit sheet, position, row) }
 }
 
-fn numbered(entry: Accepted, number: Str) -> Accepted {
+fn numbered(entry: Accepted, number: Str, spot: Spot) -> Accepted {
   Accepted {
     ..entry,
     suggestion: format.Flat(entry.correction().numbered(number)),
+    spot,
     before_numbering: entry.as_accepted(),
   }
 }
@@ -104,81 +109,44 @@ fn carried_over(tally: Tally, earlier: Sheet, later: Sheet) -> Tally {
   }
 }
 
-// Returns the places on the record of the corrections that brought an entry to its till as an
-// unnumbered bag, latest first. There are several if one correction passed on another's bag.
-fn corrections_that_brought(sheet: Sheet, position: Size, row: Size) -> List<Size> {
-  spec listed = sheet.tills[position].transfers[row]
-  spec below = listed_below(sheet.tills[position], row, listed)
-
-  claim every it in result {
-    it < sheet.accepted.size and has_its_tills(sheet, sheet.accepted[it])
-  }
-
-  claim every place in 0..sheet.accepted.size {
-    if has_the_last_word(sheet.accepted, place) {
-      result.has(place) == has_brought(sheet, place, position, listed, below)
-    }
-  }
-
-  var found = List<Size>()
-  var till = position, bag = sheet.tills[position].transfers[row]
-  var came_after = listed_below(sheet.tills[position], row, bag)
-  for place, entry in reverse sheet.accepted {
-    invariant every it in found {
-      place <= it < sheet.accepted.size and has_its_tills(sheet, sheet.accepted[it])
-    }
-
-    invariant if found.is_empty() {
-      till == position and bag == listed and came_after == below
-    } else {
-      sheet.accepted[found[0]].correction().bags().has(listed)
-        and sheet.accepted[found[found.size - 1]].correction().bags().has(bag)
-    }
-
-    invariant every done in place..sheet.accepted.size {
-      if has_the_last_word(sheet.accepted, done) {
-        found.has(done) == has_brought(sheet, done, position, listed, below)
-      }
-    }
-
-    if not has_brought(sheet, place, till, bag, came_after) { continue }
-    found.push(place)
-    prove sheet.accepted[found[0]].correction().bags().has(listed)
-
-    // A correction takes the top one of its look-alikes, so all the others came after it.
-    source = entry.correction().taken() else break
-    (till, bag) = source
-    came_after = sheet.tills[till].transfers.count(it => it == bag)
-      + sheet.accepted[place + 1..].count(it => it.correction().taken() == source)
-  }
-
-  found
-}
-
-// Each bag joins the bottom of its till's list, so a correction's is told from its look-alikes by
-// how many of them came after it.
-fn has_brought(sheet: Sheet, place: Size, till: Size, bag: Transfer, came_after: Int) -> Bool {
+// Whether this entry is a correction's bag, and had no number when that was accepted.
+fn follows_number(sheet: Sheet, place: Size, position: Size, row: Size) -> Bool {
   require place < sheet.accepted.size
+  require position < sheet.tills.size and row < sheet.tills[position].transfers.size
   spec correction = sheet.accepted[place].correction()
+  spec listed = sheet.tills[position].transfers[row]
 
-  claim if result { correction.gives(till, bag) and correction.bags().has(bag) }
-  claim if bag.bag.is_empty()
+  claim if result { has_its_tills(sheet, sheet.accepted[place]) }
+  claim if listed.bag.is_empty()
       and sheet.is_in_force(sheet.accepted[place])
-      and has_the_last_word(sheet.accepted, place) {
-    result == (correction.gives(till, bag) and came_after == 0)
+      and can_be_followed(sheet.accepted, place) {
+    result
+      == (correction.gives(position, listed) and match sheet.accepted[place].spot {
+        some(spot) => spot == :listed(position, row)
+        none => listed_below(sheet.tills[position], row, listed) == 0
+      })
   }
 
   entry = sheet.accepted[place]
-  if not entry.correction().gives(till, bag) { return false }
-  if not was_unnumbered(entry, bag) or not has_its_tills(sheet, entry) { return false }
-  tally = entry.tallies.first_where(it => it.till == till and it.bag == bag)
-  by_hand = tally.map(it => entered_since(sheet, it)) else 0
-  later = sheet.accepted[place + 1..]
-  prove if has_the_last_word(sheet.accepted, place) {
-    correction.bags().has(bag) and every it in later { not it.correction().gives(till, bag) }
+  if not has_its_tills(sheet, entry) { return false }
+  if entry.spot is some(spot) {
+    (_, given) = entry.correction().given() else return false
+    return spot == :listed(position, row) and was_unnumbered(entry, given)
   }
 
-  came_after == by_hand + later.count(it => it.correction().gives(till, bag))
+  // An earlier version of the page saved no spot. Most bags join the bottom of their till's list,
+  // so its bag is told from look-alikes by how many of them came after it.
+  bag = sheet.tills[position].transfers[row]
+  if not entry.correction().gives(position, bag) or not was_unnumbered(entry, bag) { return false }
+  tally = entry.tallies.first_where(it => it.till == position and it.bag == bag)
+  by_hand = tally.map(it => entered_since(sheet, it)) else 0
+  later = sheet.accepted[place + 1..]
+  prove if can_be_followed(sheet.accepted, place) {
+    correction.bags().has(bag) and every it in later { not it.correction().gives(position, bag) }
+  }
+
+  listed_below(sheet.tills[position], row, bag)
+    == by_hand + later.count(it => it.correction().gives(position, bag))
 }
 
 // An earlier version of the page could leave a correction without one of them.
@@ -220,14 +188,14 @@ fn entered_since(sheet: Sheet, tally: Tally) -> Int {
   sheet.entries_of(tally.till, tally.bag) - tally.entries
 }
 
-// Whether a correction is of a kind that the form suggests, and no later one names a bag like its
-// own.
-spec fn has_the_last_word(accepted: [Accepted], place: Size) -> Bool {
+// Whether a correction is of a kind that the form suggests, and either knows where its bag is, or
+// has no later one that names a bag like its own.
+spec fn can_be_followed(accepted: [Accepted], place: Size) -> Bool {
   require place < accepted.size
 
   correction = accepted[place].correction()
   (correction.fixes.size == 1 or correction.is_exchange())
-    and every later in accepted[place + 1..] {
+    and (accepted[place].spot is not none or every later in accepted[place + 1..] {
       every bag in correction.bags() { not later.correction().bags().has(bag) }
-    }
+    })
 }

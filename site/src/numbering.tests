@@ -50,7 +50,7 @@ test "a look-alike that's added by hand is told from the correction's, whichever
   var sheet = sheet_with([0])
   accept(edit sheet, addition(0))
   sheet.tills[0].transfers.push(plain)
-  expect not all_stand(sheet)
+  expect all_stand(sheet)
   for row in each([0, 1], [1, 0]) { set_number(edit sheet, 0, row, "{58 + row}") }
 
   expect sheet.take_back(sheet.accepted[0]) and numbers(sheet) == [["59"]]
@@ -82,7 +82,7 @@ test "a numbered bag's amount counts as a change until it's put back" {
 test "once a correction's bag is removed, numbering another doesn't stand in for it" {
   var sheet = moved_day()
   set_number(edit sheet, 1, 1, each("", "58"))
-  sheet.tills[1].transfers.truncate(1)
+  bags.remove(edit sheet, 1, 1)
   set_number(edit sheet, 1, 0, "60")
   sheet.tills[1].transfers.push(Transfer { bag: "61", amount: 500 })
   expect not sheet.take_back(sheet.accepted[0])

@@ -7,6 +7,7 @@ import ./correction { Correction }
 import ./float
 import ./money { Rand }
 import ./safe { Mismatch, Safe }
+import ./spot { Spot }
 import ./till { Figure, Till, Transfer }
 
 pub const max_tills = 99
@@ -19,10 +20,12 @@ pub Heading is Json
 pub data Tally { till: Size, bag: Transfer, entries: Int }
 pub Tally is Json
 
-// A correction that's on the record. Bags can look alike, so only a tally of each one that it names
-// can show that one has since been added or removed by hand. Earlier versions saved no tallies.
+// A correction that's on the record.
 pub data Accepted {
   suggestion: format.Flat<Correction>,
+  // Where its bag is now. Earlier versions saved no spot, and tallied each bag that it names.
+  spot: Spot? = none,
+  // Only a tally can show that a bag which it took off a list has been entered there again.
   tallies: List<Tally> = [],
   // If its bag has been numbered since, `suggestion` has that number, and this is how it was
   // before.
@@ -63,26 +66,109 @@ pub fn Sheet.entries_of(self, position: Size, bag: Transfer) -> Int {
     - @accepted.sum(it => it.correction().listings_added(position, bag))
 }
 
-fn Sheet.matches(self, tally: Tally) -> Bool {
-  tally.till < @tills.size and @entries_of(tally.till, tally.bag) == tally.entries
-}
-
 pub fn Sheet.tallies_for(self, correction: Correction) -> List<Tally> {
   require correction.fixes.all(fix => fix.till < @tills.size)
-  claim every tally in result { @matches(tally) }
+  claim every it in result {
+    it.till < @tills.size and @entries_of(it.till, it.bag) == it.entries
+  }
+
   claim every fix in correction.fixes {
-    every bag in fix.change.bags() {
+    if fix.change is :transfer(some(bag), none) {
       result.has(Tally { till: fix.till, bag, entries: @entries_of(fix.till, bag) })
     }
   }
 
-  correction.fixes.flat_map(fix => fix.change.bags()
-    .map(bag => Tally { till: fix.till, bag, entries: @entries_of(fix.till, bag) }))
+  correction.fixes.filter_map(fix => {
+    :transfer(some(bag), none) = fix.change else return none
+    Tally { till: fix.till, bag, entries: @entries_of(fix.till, bag) }
+  })
+}
+
+pub fn Sheet.keeps_to(self, entry: Accepted, tally: Tally) -> Bool {
+  if tally.till >= @tills.size { return false }
+  entries = @entries_of(tally.till, tally.bag)
+  if entry.spot is none { entries == tally.entries } else { entries <= tally.entries }
+}
+
+// Whether the very bag that a correction put on a list is still there, as it left it.
+pub fn Sheet.has_bag_of(self, entry: Accepted) -> Bool {
+  (some(spot), some((position, bag))) = (entry.spot, entry.correction().given()) else return true
+  :listed(till, row) = spot else return false
+  till == position and till < @tills.size and @tills[till].transfers.get(row) == bag
 }
 
 // Whether the tills still hold what an accepted correction left in them.
 pub fn Sheet.is_in_force(self, entry: Accepted) -> Bool {
-  entry.correction().is_reversible(@tills) and entry.tallies.all(tally => @matches(tally))
+  entry.correction().is_reversible(@tills)
+    and @has_bag_of(entry)
+    and entry.tallies.all(tally => @keeps_to(entry, tally))
+}
+
+pub fn Sheet.has_corrected(self, spot: Spot) -> Bool { @accepted.any(it => it.spot == spot) }
+
+// Which of several look-alike bags a new correction should take, where that isn't the top one.
+fn Sheet.spot_for(self, correction: Correction) -> Spot? {
+  require correction.fits(@tills)
+
+  (position, bag) = try correction.taken()
+  bags = @tills[position].transfers
+
+  // Entries are paired from the top, so a missing one is below any look-alike that has a bag.
+  if correction.cause == :missing_bag {
+    return :listed(position, try bags.find_last_where(it => it == bag))
+  }
+
+  for row, it in bags {
+    if it == bag and not @has_corrected(:listed(position, row)) { return :listed(position, row) }
+  }
+
+  none
+}
+
+// A spot for one more bag that leaves the lists.
+pub fn Sheet.spot_aside(self) -> Spot {
+  claim result is :removed(_)
+
+  serials =
+    @accepted.filter_map(it => if it.spot is some(:removed(serial)) { serial } else { none })
+  :removed((serials.max() else 0) + 1)
+}
+
+// Keeps each correction with its own bag, when the one at `from` goes to `to`.
+pub fn Sheet.follow(edit self, from: Spot, to: Spot) {
+  claim identical(self, Sheet { ..old self, accepted: @accepted })
+  claim @accepted.size == old @accepted.size
+  claim every place, entry in old @accepted {
+    @accepted[place] == Accepted { ..entry, spot: entry.spot.map(it => it.after(from, to)) }
+  }
+
+  claim every position in 0..@tills.size {
+    every bag: Transfer { @entries_of(position, bag) == old @entries_of(position, bag) }
+  }
+
+  @accepted =
+    @accepted.map(entry => Accepted { ..entry, spot: entry.spot.map(it => it.after(from, to)) })
+}
+
+// Follows the bags through a correction that's about to be made, and returns where its own will be.
+fn Sheet.follow_edits(edit self, correction: Correction, spot: Spot?) -> Spot? {
+  require correction.fits(@tills)
+  claim identical(self, Sheet { ..old self, accepted: @accepted })
+  claim record_of(@accepted) == record_of(old @accepted)
+  claim correction.given() is none or result == correction.destination(@tills, spot)
+  claim every position in 0..@tills.size {
+    every bag: Transfer { @entries_of(position, bag) == old @entries_of(position, bag) }
+  }
+
+  source = correction.source(@tills, spot) else spot
+  destination = correction.destination(@tills, spot) else source.map(_ => @spot_aside())
+  if (source, destination) is (some(from), some(to)) { @follow(from, to) }
+  destination
+}
+
+// What the record says, without where its bags have since gone.
+pub spec fn record_of(accepted: [Accepted]) -> [Accepted] {
+  accepted.map(it => Accepted { ..it, spot: none })
 }
 
 // Returns false, and changes nothing, if the figures have moved on since it was suggested.
@@ -94,6 +180,10 @@ pub fn Sheet.accept(edit self, correction: Correction) -> Bool {
 
   // The figures that it names change as it says, and nothing else on the sheet does.
   claim if result { correction.turns(old @tills, @tills) }
+  claim if result {
+    correction.is_made_at(old @spot_for(correction), old @tills, @tills)
+  }
+
   claim identical(self, Sheet { ..old self, tills: @tills, accepted: @accepted })
 
   claim every position in 0..@tills.size {
@@ -103,7 +193,7 @@ pub fn Sheet.accept(edit self, correction: Correction) -> Bool {
   // It goes on the record, and it leaves each till with the difference that was promised.
   claim if result {
     entry = @accepted[old @accepted.size]
-    @accepted == old @accepted + [entry]
+    record_of(@accepted) == record_of(old @accepted + [entry])
       and entry.correction() == correction
       and entry.as_accepted() == correction
       and entry.tallies == old @tallies_for(correction)
@@ -128,20 +218,40 @@ pub fn Sheet.accept(edit self, correction: Correction) -> Bool {
 
   // A seal's number belongs to one bag, so no till is credited with a bag that's also listed
   // somewhere else.
-  claim if result {
-    every fix in correction.fixes {
-      if fix.change is :transfer(_, some(given)) and not given.bag.is_empty() {
-        @tills.sum(till => till.transfers.count_of(given)) == 1
-      }
-    }
-  }
+  claim if result { correction.lists_its_bags_once(@tills) }
 
   if not correction.helps(@tills) { return false }
   if not @left_in_safe(correction).is_within(@unexplained_in_safe()) { return false }
-  entry = Accepted { suggestion: format.Flat(correction), tallies: @tallies_for(correction) }
-  correction.apply(edit @tills)
-  @accepted.push(entry)
+  @make(correction)
   true
+}
+
+// Makes a correction's edits, and puts it on the record.
+fn Sheet.make(edit self, correction: Correction) {
+  require correction.fits(@tills)
+  claim every position in 0..@tills.size {
+    every bag: Transfer { @entries_of(position, bag) == old @entries_of(position, bag) }
+  }
+
+  claim @is_in_force(@accepted[old @accepted.size])
+  claim if correction.helps(old @tills) { correction.lists_its_bags_once(@tills) }
+
+  tallies = @tallies_for(correction)
+  chosen = @spot_for(correction)
+  spot = @follow_edits(correction, chosen)
+  spec followed = self
+  correction.apply(edit @tills, chosen)
+  @accepted.push(Accepted { suggestion: format.Flat(correction), spot, tallies })
+  spec entry = @accepted[followed.accepted.size]
+  prove every position in 0..@tills.size {
+    every bag: Transfer {
+      @entries_of(position, bag) == followed.entries_of(position, bag)
+    }
+  }
+
+  prove correction.is_reversible(@tills)
+  prove @has_bag_of(entry)
+  prove every tally in entry.tallies { @keeps_to(entry, tally) }
 }
 
 // Puts back the figures that a correction replaced. Returns false, and changes nothing, if they've
@@ -159,17 +269,25 @@ pub fn Sheet.take_back(edit self, entry: Accepted) -> Bool {
     every fix in correction.fixes { fix.left_over(@tills) == (old @tills)[fix.till].gap() }
   }
 
+  // It changes the correction's own bag, and not one that looks like it.
+  claim if result and entry.spot is not none {
+    correction.reversed().is_made_at(entry.spot, old @tills, @tills)
+  }
+
   // It comes off the record once, and the others stay.
   claim if result {
     any position, other in old @accepted {
-      other == entry and @accepted == (old @accepted).without(position)
+      other == entry and record_of(@accepted) == record_of((old @accepted).without(position))
     }
   }
 
   position = @accepted.find_last_where(it => it == entry) else return false
   if not @is_in_force(entry) { return false }
-  entry.correction().reversed().apply(edit @tills)
+  reversed = entry.correction().reversed()
   _ = @accepted.remove(position)
+  chosen = entry.spot else @spot_for(reversed)
+  _ = @follow_edits(reversed, chosen)
+  reversed.apply(edit @tills, chosen)
   true
 }
 
@@ -185,14 +303,14 @@ pub fn nothing_is_lost_by_accepting(sheet: Sheet, correction: Correction) -> Pro
   proof has_one_origin(correction, changed.tills, sheet.tills, corrected)
   proof_only(
     is_taken_back
-      and changed.accepted == sheet.accepted
+      and record_of(changed.accepted) == record_of(sheet.accepted)
       and have_the_same_figures(changed.tills, sheet.tills)
   )
 }
 
-// Whatever the clerk enters after accepting a correction, taking it back neither loses nor repeats
-// one of its bags. It's refused unless each would be listed as often as it was before.
-pub fn taking_back_restores_each_bag(
+// Whatever the clerk enters after accepting a correction, taking it back doesn't repeat a bag that
+// it took off a list. It's refused if that would be listed more often than it was before.
+pub fn taking_back_repeats_no_bag(
   sheet: Sheet,
   correction: Correction,
   entered: Sheet,
@@ -207,27 +325,24 @@ pub fn taking_back_restores_each_bag(
   spec before = changed
   if not changed.take_back(entry) { return proof_only(true) }
 
-  // The tallies matched, so the bags were just as accepting had left them.
+  // The tallies were kept to, so the bag hadn't been entered again.
   prove every fix in correction.fixes {
-    every bag in fix.change.bags() {
-      before.entries_of(fix.till, bag) == sheet.entries_of(fix.till, bag)
+    if fix.change is :transfer(some(bag), none) {
+      before.entries_of(fix.till, bag) <= sheet.entries_of(fix.till, bag)
     }
   }
 
   prove every fix in correction.fixes {
-    every bag in fix.change.bags() {
-      before.tills[fix.till].transfers.count_of(bag)
-        == sheet.tills[fix.till].transfers.count_of(bag) + correction.listings_added(fix.till, bag)
+    if fix.change is :transfer(some(bag), none) {
+      before.tills[fix.till].transfers.count_of(bag) < sheet.tills[fix.till].transfers.count_of(bag)
     }
   }
 
   proof_only(
     every fix in correction.fixes {
-      every bag: Transfer {
-        if fix.change is :transfer(from, to) and (from == bag or to == bag) {
-          changed.tills[fix.till].transfers.count_of(bag)
-            == sheet.tills[fix.till].transfers.count_of(bag)
-        }
+      if fix.change is :transfer(some(bag), none) {
+        changed.tills[fix.till].transfers.count_of(bag)
+          <= sheet.tills[fix.till].transfers.count_of(bag)
       }
     }
   )
@@ -348,7 +463,7 @@ pub fn Sheet.left_in_safe(self, correction: Correction) -> Unexplained {
 
   if not @safe.is_checked { return Unexplained { short: 0, over: 0 } }
   var tried = copy self
-  correction.apply(edit tried.tills)
+  correction.apply(edit tried.tills, @spot_for(correction))
   tried.unexplained_in_safe()
 }
 
