@@ -305,6 +305,26 @@ test "two unlisted bags are each suggested, and are accepted in either order" {
   expect unexplained(tab) == ["R0.00", "R0.00"] and deposit(tab) == "R2 700.00"
 }
 
+test "the second of two bags with one number and amount is stated and warned of, but not suggested" {
+  (listed, first, second) = each(("a7", "A7", "A7"), ("A7", "A7", "a7"), ("", "43", "43"))
+  till = till_with(4_200, [bag(listed, 1_500)])
+  tab = open_day(checked_day([till], [bag(first, 1_500), bag(second, 1_500)]))
+  expect offered(tab) == []
+  expect unexplained(tab) == ["R1 500.00", "R1 500.00"] and deposit(tab) == "R3 200.00"
+  expect shown(tab, ".safe-report li")
+    == ["Unlisted: bag {second}, R1 500.00, is in the safe, but on no till's list."]
+  expect shown(tab, ".repeated") == ["Bag {first} is in the safe twice: R1 500.00, R1 500.00."]
+}
+
+test "either of two such bags can be added to a till that lists neither, but not then the other" {
+  tab = open_day(checked_day([till_with(4_200, [])], [bag("A7", 1_500), bag("a7", 1_500)]))
+  expect offered(tab)
+    == ["A7", "a7"].map(it => "Till 1 Add bag {it}, R1 500.00 R3 000.00 short → R1 500.00 short")
+  tab.click(css(".suggestion:nth-of-type({each(1, 2)}) .accept"))
+  tab.click("Yes, make the change")
+  expect offered(tab) == [] and unexplained(tab) == ["R1 500.00", "R1 500.00"]
+}
+
 test "a bag isn't added to a till if another tab takes it off the safe's list during the question" {
   (tab, other) = (open_day(checked_day([till_with(2_700, [])], [bag("58", 1_500)])), open_tab("/"))
   open_step(tab, "Explain")
