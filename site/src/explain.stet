@@ -34,6 +34,9 @@ pub fn suggestions(sheet: Sheet) -> List<Correction> {
     sheet.left_in_safe(suggestion).is_within(sheet.unexplained_in_safe())
   }
 
+  // Two bags with one number and amount may be one bag entered twice, so only one is ever added.
+  claim every suggestion in result { not sheet.would_credit_a_second(suggestion) }
+
   // Once the safe is checked, one change gets one card, and stays ruled out whatever its cause.
   claim if sheet.safe.is_checked {
     every suggestion in result {

@@ -6,6 +6,8 @@ import ./cash { Denomination }
 import ./correction { Correction }
 import ./float
 import ./money { Rand }
+import ./pairing { pair }
+import ./repeats { key_of }
 import ./safe { Mismatch, Safe }
 import ./spot { Spot }
 import ./till { Figure, Till, Transfer }
@@ -175,6 +177,7 @@ pub spec fn record_of(accepted: [Accepted]) -> [Accepted] {
 pub fn Sheet.accept(edit self, correction: Correction) -> Bool {
   claim result
     == (correction.helps(old @tills)
+      and not old @would_credit_a_second(correction)
       and (old @left_in_safe(correction)).is_within(old @unexplained_in_safe()))
   claim if not result { identical(self, old self) }
 
@@ -453,6 +456,15 @@ pub fn Sheet.unexplained_in_safe(self) -> Unexplained {
   Unexplained {
     short: mismatches.sum(it => max(-it.difference(), 0)),
     over: mismatches.sum(it => max(it.difference(), 0)),
+  }
+}
+
+// Whether it adds a numbered bag, when an entry already pairs with one of that number and amount.
+pub spec fn Sheet.would_credit_a_second(self, correction: Correction) -> Bool {
+  if not @safe.is_checked or correction.taken() is not none { return false }
+  (_, added) = correction.given() else return false
+  key_of(added) is not none and any it in pair(@tills, @safe.bags).found {
+    it.entry is not none and it.bag.amount == added.amount and key_of(it.bag) == key_of(added)
   }
 }
 
