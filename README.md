@@ -92,7 +92,7 @@ Which of several possible pairs is made is only tested. So is the step that pass
 - Shortages and surpluses are totalled apart, drawer by drawer and bag by bag. The day balances only if every drawer that was used does, and a checked safe agrees (`sheet.stet`, `slip.stet`).
 - Accepting a suggestion brings each till that it changes nearer to balancing, by just what its edit is worth. It never increases the safe's shortage or its surplus, and nothing is offered that would (`sheet.stet`, `explain.stet`).
 - A suggestion that involves two tills either moves one bag unchanged or swaps one figure (`explain.stet`). Accepting it, or taking it back, leaves the total deposit as it was (`slip.stet`).
-- Accepting never gives a till a bag that's already listed with just that number and amount (`sheet.stet`). **This doesn't cover an entry with no number, or with other capitals,** so one bag can end up listed as both "a7" and "A7".
+- Accepting never gives a till a bag that's already listed with just that number and amount. Once an entry pairs with a bag in a checked safe, no other bag of that number and amount is offered or added, whatever the capitals, and even if the entry has no number (`sheet.stet`, `explain.stet`). **Moving a bag or changing its amount still goes by the capitals,** so one bag can end up listed as both "a7" and "A7".
 - A till that shares an accepted correction can't be removed. No entry or decision on any screen leaves a correction on the record without its tills (`sheet.stet`, `app.stet`). Undo, Redo and reopening are outside that proof, since they put back a whole earlier form.
 - The words for an accepted correction say so if the tills no longer hold what it put there (`wording.stet`). This also marks a correction that lost its till in an earlier version of the page.
 
@@ -151,7 +151,7 @@ Within a round, the entries are taken by till and then from the top, each with t
 - The deposit has the safe's bags and no others, in the safe's order and at its numbers and amounts. Each shows its till, or that it's unlisted. A number that's repeated in the safe is warned of.
 - Three more things are suggested, as likely, wherever one brings a till nearer to balancing: adding an unlisted bag to a till, changing an entry's amount to its bag's, and removing a missing entry. They replace the guesses at unwritten bags and at bags' mistyped amounts.
 - Nothing is offered or accepted that would increase the safe's shortage or its surplus, or list a numbered bag twice. No suggestion alters the safe's list.
-- So if the safe has two bags with one number and amount, and a till lists one, adding the second isn't suggested. It's stated as unlisted, and the number is warned of. The page doesn't yet keep to this if the capitals differ, or if the till's entry has no number (bug 1 in REVIEWS.md).
+- If the safe has two bags with one number and amount, and a till's entry pairs with one, adding the other is never suggested. It's stated as unlisted, and the number is warned of. Until an entry pairs with one, either can be added.
 - One change gets one card, so a missing entry that's also a transfer entered twice is shown as that. A change that's ruled out stays out whatever the reason for it, even if that was before the safe was checked.
 
 ## By cashier

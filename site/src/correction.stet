@@ -3,6 +3,7 @@
 import json { Json }
 import ./cash { Cash, Denomination }
 import ./money { Amount, Rand }
+import ./repeats { key_of }
 import ./spot { Spot }
 import ./till { Figure, Till, Transfer, max_transfers, times_listed }
 
@@ -265,6 +266,13 @@ pub fn Correction.taken(self) -> (Size, Transfer)? {
 pub fn Correction.given(self) -> (Size, Transfer)? {
   fix = try @fixes.first_where(it => it.change is :transfer(_, some(_)))
   if fix.change is :transfer(_, some(bag)) { (fix.till, bag) } else { none }
+}
+
+// Whether it adds a bag with the number and amount of one of these, whatever the capitals.
+pub fn Correction.adds_one_like(self, bags: [Transfer]) -> Bool {
+  (none, some((_, added))) = (@taken(), @given()) else return false
+  number = key_of(added) else return false
+  bags.any(bag => bag.amount == added.amount and key_of(bag) == number)
 }
 
 // Where the correction would find its bag.

@@ -46,9 +46,13 @@ pub fn suggestions(sheet: Sheet) -> List<Correction> {
   }
 
   in_safe = sheet.unexplained_in_safe()
+  paired = sheet.safe.paired_bags(sheet.tills)
   var found = List<Correction>()
   for guess in all_guesses(sheet) {
+    invariant every it in found { not sheet.would_credit_a_second(it) }
+
     if not guess.helps(sheet.tills) or not is_convincing(guess, sheet.tills) { continue }
+    if guess.adds_one_like(paired) { continue }
     if is_ruled_out(guess, sheet) or is_among(guess, found, sheet) { continue }
     if sheet.left_in_safe(guess).is_within(in_safe) { found.push(guess) }
   }

@@ -375,6 +375,19 @@ test "a second bag with one number and amount isn't added, since that would list
   expect causes(checked_day(tills, [bag("7", 500), bag("8", 500)])) == [:unlisted_bag]
 }
 
+test "nor is it added beside an entry of another amount, or accepted from a card that's out of date" {
+  bags = [bag("A7", 500), bag("a7", 500)]
+  var sheet = checked_day([till_with(1_700, []), till_with(1_700, [])], bags)
+  stale = copy suggestions(sheet)[0]
+  sheet.tills[1].transfers = [each(bag("a7", 500), bag("a7", 400), bag("", 500))]
+  expect not causes(sheet).has(:unlisted_bag) and not sheet.accept(stale)
+}
+
+test "a second bag is still added if it has another amount, or if neither has a number" {
+  (first, second) = each((bag("a7", 500), bag("A7", 600)), (bag("", 500), bag("", 500)))
+  expect causes(checked_day([till_with(2_300, [first])], [first, second])) == [:unlisted_bag]
+}
+
 // The changes that would make one till's list agree with the safe, taken from the ticket's words.
 fn remedies(sheet: Sheet, position: Size) -> List<Edit> {
   var edits = List<Edit>()

@@ -14,6 +14,16 @@ pub fn Safe.repeats(self) -> Map<Text, List<Transfer>> {
   if @is_checked { repeats.find_among(@bags) } else { Map() }
 }
 
+// The bags that a till's entry is taken to be, which are none until the safe is checked.
+pub fn Safe.paired_bags(self, tills: [Till]) -> List<Transfer> {
+  claim if @is_checked {
+    every it in pair(tills, @bags).found { it.entry is none or result.has(it.bag) }
+  }
+
+  if not @is_checked { return [] }
+  pair(tills, @bags).found.filter(it => it.entry is not none).map(it => it.bag)
+}
+
 pub type Mismatch =
   | missing(entry: Listing)
   | unlisted(bag: Transfer)

@@ -224,6 +224,7 @@ pub fn Sheet.accept(edit self, correction: Correction) -> Bool {
   claim if result { correction.lists_its_bags_once(@tills) }
 
   if not correction.helps(@tills) { return false }
+  if correction.adds_one_like(@safe.paired_bags(@tills)) { return false }
   if not @left_in_safe(correction).is_within(@unexplained_in_safe()) { return false }
   @make(correction)
   true
