@@ -169,7 +169,7 @@ fn Sheet.follow_edits(edit self, correction: Correction, spot: Spot?) -> Spot? {
 }
 
 // What the record says, without where its bags have since gone.
-pub spec fn record_of(accepted: [Accepted]) -> [Accepted] {
+spec fn record_of(accepted: [Accepted]) -> [Accepted] {
   accepted.map(it => Accepted { ..it, spot: none })
 }
 
@@ -223,6 +223,8 @@ pub fn Sheet.accept(edit self, correction: Correction) -> Bool {
   // somewhere else.
   claim if result { correction.lists_its_bags_once(@tills) }
 
+  claim if old @has_each_corrected_till() { @has_each_corrected_till() }
+
   if not correction.helps(@tills) { return false }
   if correction.adds_one_like(@safe.paired_bags(@tills)) { return false }
   if not @left_in_safe(correction).is_within(@unexplained_in_safe()) { return false }
@@ -238,6 +240,7 @@ fn Sheet.make(edit self, correction: Correction) {
   }
 
   claim @is_in_force(@accepted[old @accepted.size])
+  claim if old @has_each_corrected_till() { @has_each_corrected_till() }
   claim if correction.helps(old @tills) { correction.lists_its_bags_once(@tills) }
 
   tallies = @tallies_for(correction)
@@ -284,6 +287,8 @@ pub fn Sheet.take_back(edit self, entry: Accepted) -> Bool {
       other == entry and record_of(@accepted) == record_of((old @accepted).without(position))
     }
   }
+
+  claim if old @has_each_corrected_till() { @has_each_corrected_till() }
 
   position = @accepted.find_last_where(it => it == entry) else return false
   if not @is_in_force(entry) { return false }
