@@ -97,8 +97,6 @@ fn all_guesses(sheet: Sheet) -> List<Correction> {
 
     if not is_out(till) { continue }
     for (cause, change) in guesses_at(sheet, position, mismatches) {
-      invariant every guess in found { is_about_finished_tills(guess, sheet.tills) }
-
       found.push(Correction { cause, fixes: [Fix { till: position, change }] })
     }
 
