@@ -268,9 +268,14 @@ pub fn Correction.given(self) -> (Size, Transfer)? {
   if fix.change is :transfer(_, some(bag)) { (fix.till, bag) } else { none }
 }
 
+// The bag that the correction adds, as opposed to one that it moves or changes.
+pub fn Correction.added(self) -> Transfer? {
+  if (@taken(), @given()) is (none, some((_, bag))) { bag } else { none }
+}
+
 // Whether it adds a bag with the number and amount of one of these, whatever the capitals.
 pub fn Correction.adds_one_like(self, bags: [Transfer]) -> Bool {
-  (none, some((_, added))) = (@taken(), @given()) else return false
+  added = @added() else return false
   number = key_of(added) else return false
   bags.any(bag => bag.amount == added.amount and key_of(bag) == number)
 }

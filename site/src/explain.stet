@@ -46,9 +46,17 @@ pub fn suggestions(sheet: Sheet) -> List<Correction> {
   }
 
   in_safe = sheet.unexplained_in_safe()
-  paired = sheet.safe.paired_bags(sheet.tills)
+  guessed = all_guesses(sheet)
+
+  // Pairing a full safe is slow, and most days have no bag to add.
+  paired = if guessed.any(it => it.added() is not none) {
+    sheet.safe.paired_bags(sheet.tills)
+  } else {
+    []
+  }
+
   var found = List<Correction>()
-  for guess in all_guesses(sheet) {
+  for guess in guessed {
     invariant every it in found { not sheet.would_credit_a_second(it) }
 
     if not guess.helps(sheet.tills) or not is_convincing(guess, sheet.tills) { continue }
