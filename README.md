@@ -8,6 +8,10 @@ It's written in Stet, whose pages are experimental. It has only been tried in Ch
     stet test
     stet prove
 
+## Questions for the owner
+
+- **Should an unnumbered entry ever pair with the second of two bags with one number and amount?** It does, by the third round of pairing. Say that a till lists one unnumbered bag, and the safe has bag 43 twice and then an unnumbered bag, all of R1 500. Adding bag 43 isn't suggested, but adding the unnumbered bag is. That new entry pairs with the second 43, so the unnumbered bag is suggested again, and the till can end up credited with all three. The repeated number is still warned of.
+
 ## Using it
 
 The first visit opens on an example day. Choose **Start my own cash-up** for a blank form. That asks first if anything has been entered in the example, since it's cleared along with any days closed from it.
@@ -28,7 +32,7 @@ Each rule is in bold, with what's proved about it below. These limits apply to t
 - **Whether two bag numbers, or two cashiers' names, are the same is only tested.** That covers both ignoring capitals and keeping different ones apart.
 - A proof is about code that runs to its end, so it doesn't rule out a crash. Those about the whole page (`app.stet`) also rest on Stet's experimental model of pages.
 
-REVIEWS.md has the bugs that a review found.
+REVIEWS.md has the bugs that reviews found, and says which are still open.
 
 **For every denomination, the deposit plus the cash retained equals what was counted.** These are proved (`slip.stet`):
 
@@ -70,9 +74,9 @@ The compiler checks that a till's figures are typed only on the Count screen, an
 - A bag that the clerk removed is back once it's entered on that till again, with its number and amount. One with no number has to be a new entry.
 - Entering a bag on the list that a correction took it off is a change too. With no number, any new look-alike there is taken for it.
 
-It's proved that a count stands or falls by its own slots (`correction.stet`), that Take back changes the row that the correction has followed and no other (`sheet.stet`), and that retyping or removing one bag loses no other correction its bag, and never goes unnoticed by its own (`bags.stet`). That a correction keeps to its bag through other corrections, which look-alike it takes, and a bag's coming back are only tested.
+It's proved that a count stands or falls by its own slots (`correction.stet`), that Take back changes the row that the correction has followed and no other (`sheet.stet`), and that changing one bag's amount, or removing it, loses no other correction its bag, and never goes unnoticed by its own (`bags.stet`). That a correction keeps to its bag through other corrections, which look-alike it takes, and a bag's coming back are only tested.
 
-A correction that was accepted in an earlier version of the page doesn't know its row. It counts the bags that look like its own, so adding or removing one is a change, and **Take back may still take the wrong one**.
+A correction that was accepted in an earlier version of the page doesn't know its row. It counts the bags that look like its own, so adding or removing one is a change, and **Take back may still take the wrong one**. If numbering its bag gives a remark, clearing the number removes it.
 
 **Giving an unnumbered bag its number doesn't change a correction.** The slip lists the correction as it was accepted, with no remark. Take back removes a bag that was added, and returns any other with its number. Such a number can be retyped or cleared too. Altering a number that the bag already had when the correction was accepted is a change.
 

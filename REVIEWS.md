@@ -1,5 +1,7 @@
 # Reviews
 
+Bugs 1, 3 and 4 have since been fixed, and so have the owner's cases 1 and 2. In bug 5, numbering the bag no longer changes anything, but the first move gets its remark as soon as the later correction changes its bag's amount. Bug 2 and the owner's other cases are still open.
+
 ## 9 January 2027, of commit 68f5ef6
 
 I drove the built page in Chromium, and found two bugs. In the cases below, each drawer that's used holds 12 R100 notes, and anything not named is zero.
