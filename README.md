@@ -8,10 +8,6 @@ It's written in Stet, whose pages are experimental. It has only been tried in Ch
     stet test
     stet prove
 
-## Questions for the owner
-
-- **Should an unnumbered entry ever pair with the second of two bags with one number and amount?** It does, by the third round of pairing. Say that a till lists one unnumbered bag, and the safe has bag 43 twice and then an unnumbered bag, all of R1 500. Adding bag 43 isn't suggested, but adding the unnumbered bag is. That new entry pairs with the second 43, so the unnumbered bag is suggested again, and the till can end up credited with all three. The repeated number is still warned of.
-
 ## Using it
 
 The first visit opens on an example day. Choose **Start my own cash-up** for a blank form. That asks first if anything has been entered in the example, since it's cleared along with any days closed from it.
@@ -32,8 +28,6 @@ Each rule is in bold, with what's proved about it below. These limits apply to t
 - **Whether two bag numbers, or two cashiers' names, are the same is only tested.** That covers both ignoring capitals and keeping different ones apart.
 - A proof is about code that runs to its end, so it doesn't rule out a crash. Those about the whole page (`app.stet`) also rest on Stet's experimental model of pages.
 
-REVIEWS.md has the bugs that reviews found, and says which are still open.
-
 **For every denomination, the deposit plus the cash retained equals what was counted.** These are proved (`slip.stet`):
 
 - It holds for each drawer and for the slip's lines, and neither part is negative.
@@ -50,8 +44,6 @@ A past day's slip is checked against the first of those whenever it's read from 
 
 **A till that's Not used keeps its float to the cent, and no slip has one without saying so.** A till is Not used if it has an opening float, but no count, no other figure and no bag with an amount, whatever its name or remark. It's neither short nor over, and By cashier leaves it out. Its float is in neither the cash counted, the cash retained nor the deposit. The slip and the question before closing name it, give the amount and say that it wasn't counted.
 
-**The form can't tell a till that nobody opened from an idle drawer that was emptied.** That loss only shows once the drawer is counted. A count of nothing is no count, so put in a remark if you find one empty.
-
 It's proved that just those tills are Not used, that each has no difference and begins the next day with the same float (`till.stet`, `slip.stet`), and that the words for one have its name and amount (`wording.stet`). A slip that was closed before there was this rule keeps the shortage that it stated, in By cashier too, unless the day is reopened. That's only tested.
 
 **A suggestion never alters a figure until the clerk accepts it.** Suggestions are found by a function that can only read the form. These are proved:
@@ -61,8 +53,6 @@ It's proved that just those tills are Not used, that each has no difference and 
 - Accepting changes just those figures, as it says, and adds the correction to the record. Nothing else changes, not even the order of a till's other bags. So the safe's list never does. Ruling one out changes no figure (`sheet.stet`).
 - A correction can be taken back as long as the tills still hold what it put there, and not otherwise. That's always so straight after accepting. Take back reverses its changes, and takes that one entry off the record (`sheet.stet`).
 - Take back doesn't repeat a bag that the correction took off a list, whatever was typed since (`sheet.stet`). That proof leaves out other corrections made meanwhile, and numbering the bag or a look-alike.
-
-A bag that Take back returns to a till joins the bottom of its list. If some look alike, they may then pair differently with a checked safe's, which can change the safe's shortage and surplus.
 
 The compiler checks that a till's figures are typed only on the Count screen, and the safe's only on the Safe screen. `app.stet` lists the functions that may change the form. New code in `day.stet` or `closed_days.stet` that went straight to the browser's storage would get round these checks.
 
@@ -96,7 +86,7 @@ Which of several possible pairs is made is only tested. So is the step that pass
 - Shortages and surpluses are totalled apart, drawer by drawer and bag by bag. The day balances only if every drawer that was used does, and a checked safe agrees (`sheet.stet`, `slip.stet`).
 - Accepting a suggestion brings each till that it changes nearer to balancing, by just what its edit is worth. It never increases the safe's shortage or its surplus, and nothing is offered that would (`sheet.stet`, `explain.stet`).
 - A suggestion that involves two tills either moves one bag unchanged or swaps one figure (`explain.stet`). Accepting it, or taking it back, leaves the total deposit as it was (`slip.stet`).
-- Accepting never gives a till a bag that's already listed with just that number and amount. Once an entry pairs with a bag in a checked safe, no other bag of that number and amount is offered or added, whatever the capitals, and even if the entry has no number (`sheet.stet`, `explain.stet`). **Moving a bag or changing its amount still goes by the capitals,** so one bag can end up listed as both "a7" and "A7".
+- Accepting never gives a till a bag that's already listed with just that number and amount. Once an entry pairs with a bag in a checked safe, no other bag of that number and amount is offered or added, whatever the capitals, and even if the entry has no number (`sheet.stet`, `explain.stet`).
 - A till that shares an accepted correction can't be removed. No entry or decision on any screen leaves a correction on the record without its tills (`sheet.stet`, `app.stet`). Undo, Redo and reopening are outside that proof, since they put back a whole earlier form.
 - The words for an accepted correction say so if the tills no longer hold what it put there (`wording.stet`). This also marks a correction that lost its till in an earlier version of the page.
 
@@ -126,7 +116,7 @@ The compiler checks that nothing in the table calls the functions that change th
 
 It's proved that reopening marks the form, and never replaces one that's marked, and that no entry or decision takes the mark off, short of blanking the form, as leaving the example does (`app.stet`). Saving the mark, and Undo, are only tested. A day that an earlier version of the page left reopened has no mark, so close it before reopening another.
 
-**The form asks before it removes a till, closes or reopens a day, deletes a slip or clears a changed example.** It's proved that each comes after a yes, but not what the question says (`app.stet`). Undo and Redo don't ask. Closing a day also deletes any earlier slip that's the same in every detail, taking it for a closing that was cut short. The question doesn't mention that.
+**The form asks before it removes a till, closes or reopens a day, deletes a slip or clears a changed example.** It's proved that each comes after a yes, but not what the question says (`app.stet`). Undo and Redo don't ask.
 
 Four more things are proved about suggestions (`explain.stet`). A half-entered till gets none. One that's marked "Possible" matches to the cent. One that's ruled out doesn't come back, whatever is entered in slots that it doesn't name. Once the safe is checked, no change gets two cards, or comes back for another reason.
 
@@ -185,6 +175,20 @@ The table is for one calendar month, going by the trading day. Any month with a 
 - A date may have two slips. The clerk is warned before closing the second.
 - Only the latest closed day can be reopened, and not if its slip can't be read.
 - A field is saved at Enter, or when the cursor leaves it. Until then, a reload loses what's in it.
+
+## Limits that a clerk could meet
+
+- **A bag that's listed twice can be moved to cover a real loss,** if it has no number or is listed as both "a7" and "A7". Moving a bag, or changing its amount, goes by the capitals.
+- **A bag that's listed on a till with no sales isn't traced.** Until the safe is checked, the only suggestion is "Transfer not written down", which banks it twice.
+- **An unnumbered entry may pair with the second of two bags that have one number and amount,** so a till can be credited with both. The number is warned of.
+- **Pairing only guesses which of two look-alike bags is missing.** Take back can reorder a list, so even accepting and taking straight back can change the safe's shortage and surplus.
+- **An extra zero can be called "Two digits swapped",** as when R1 000 is typed for R100.
+- **An idle drawer that was emptied looks like one that nobody opened,** until it's counted. A count of nothing is no count, so put in a remark if you find one empty.
+- **The float may bank coins under R1 that it's then low on,** even where the amount could be exact without that.
+- **A slip that's the same in every detail as an earlier one replaces it,** with no warning, since it's taken for a closing that was cut short.
+- **One cashier can have two rows that look the same,** if the name was typed with other spacing or another kind of apostrophe.
+- **If the browser refuses to read the closed days, Past days shows none and gives no warning.** They aren't lost, so reload the page.
+- **Narrow screens and paper lose detail.** On a phone or at the width of A5, the slip's Drawers table has no Cashier or Retained column. At 320 pixels, the safe's bag numbers can't be read.
 
 ## The code
 
