@@ -3,7 +3,9 @@ import random
 import test_tabs { BrowserTab, becomes_true, css, open_tab, wait }
 import time
 import ./example { example_day }
-import ./page_helpers { close_day, enter, open_blank_form, open_step, shown }
+import ./page_helpers {
+  close_day, enter, open_blank_form, open_step, reopen_this_day, shown, store_slip,
+}
 
 with test_tabs
 
@@ -16,11 +18,7 @@ test "whatever became of earlier slips, each is listed or reported, and a new on
   for serial, fate in fates {
     slip = Slip(example_day(time.Date.of(2027, 2, serial + 1) else panic("that's a date")))
     saved = if fate == :kept { json.encode(slip) } else { "damaged" }
-
-    // A z sorts after any key's random end, so a serial number that's used again always loses.
-    if fate != :removed {
-      tab.store_file("closed days/{serial.zero_pad(6)}-z", saved.bytes)
-    }
+    if fate != :removed { store_slip(tab, serial, saved) }
   }
 
   tab.reload()
@@ -42,11 +40,7 @@ fn try_reopening(tab: BrowserTab) {
   open_step(tab, "Past days")
   for row in 1..=tab.count(css(".past-days .link")) {
     tab.click(css(".past-days tbody tr:nth-of-type({row}) .link"))
-    if tab.is_visible("Reopen this day") {
-      tab.click("Reopen this day")
-      return tab.click("Reopen")
-    }
-
+    if tab.is_visible("Reopen this day") { return reopen_this_day(tab) }
     tab.click("All past days")
   }
 }

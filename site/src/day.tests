@@ -1,6 +1,8 @@
 import json
 import test_tabs { BrowserTab, open_tab }
-import ./page_helpers { ask_to_close, close_day, enter, open_step, open_till }
+import ./page_helpers {
+  ask_to_close, close_day, enter, open_slip, open_step, open_till, reopen_this_day,
+}
 
 with test_tabs
 
@@ -57,10 +59,8 @@ fn operate(tab: BrowserTab, control: Control) {
       tab.click("Close the day")
     }
     :reopen => {
-      open_step(tab, "Past days")
-      tab.click("1 March 2027")
-      tab.click("Reopen this day")
-      tab.click("Reopen")
+      open_slip(tab, "1 March 2027")
+      reopen_this_day(tab)
     }
   }
 }

@@ -2,8 +2,8 @@ import json
 import test_tabs { BrowserTab, becomes_true, css, open_tab }
 import ../helpers { bag, checked_day, day_on, till_with, worked_by }
 import ../page_helpers {
-  accept_first, cashier_rows, close_day, enter, open_blank_form, open_day, open_last_slip,
-  open_step, open_till, shown,
+  accept_card, cashier_rows, close_day, enter_day, open_blank_form, open_day, open_last_slip,
+  open_step, open_with_slips, reopen_this_day, shown, slip_file, store_slip,
 }
 import ../sheet { Sheet }
 import ../till { Till }
@@ -12,29 +12,8 @@ with test_tabs
 
 fn months(tab: BrowserTab) -> List<Text> { shown(tab, ".by-cashier option") }
 
-// Each drawer is a cashier and their sales, and has twelve R100 notes and no opening float.
-fn enter_day(tab: BrowserTab, date: Str, drawers: [(Text, Text)]) {
-  open_step(tab, "Slip")
-  enter(tab, "Trading day", date)
-  open_step(tab, "Count")
-  for position, (cashier, sales) in drawers {
-    if position == tab.count(css(".till-picker [role=tab]")) { tab.click("Add a till") }
-    open_till(tab, position + 1)
-    enter(tab, "Cashier", cashier)
-    enter(tab, "Opening float", "")
-    enter(tab, "R100 notes", "12")
-    enter(tab, "Sales", sales)
-  }
-}
-
 fn open_with_closed(days: List<Sheet>) -> BrowserTab {
-  tab = open_blank_form()
-  for serial, day in days {
-    tab.store_file("closed days/{serial.zero_pad(6)}-a", json.encode(Slip(day)).bytes)
-  }
-
-  tab.reload()
-  tab
+  open_with_slips(days.map(day => json.encode(Slip(day))))
 }
 
 test "the example counts once it's closed, not while it's reopened, and then as it was corrected" {
@@ -53,14 +32,13 @@ test "the example counts once it's closed, not while it's reopened, and then as 
   expect shown(tab, ".by-cashier thead th") == ["Cashier", "Drawers", "Difference"]
 
   open_last_slip(tab)
-  tab.click("Reopen this day")
-  tab.click("Reopen")
+  reopen_this_day(tab)
   open_step(tab, "Past days")
   expect not tab.is_visible("By cashier")
 
   open_step(tab, "Explain")
-  accept_first(tab)
-  accept_first(tab)
+  accept_card(tab, 1)
+  accept_card(tab, 1)
   close_day(tab)
   expect cashier_rows(tab) == [
     "Pieter, 1, R13.70 short",
@@ -123,9 +101,7 @@ test "a cashier who was short one day and as much over the next isn't called bal
 }
 
 test "a slip from before the Safe step counts, and one that can't be read is only warned of" {
-  tab = open_blank_form()
-  tab.store_file("closed days/000000-a", "damaged".bytes)
-  tab.reload()
+  tab = open_with_slips(["damaged"])
   open_step(tab, "Past days")
   expect becomes_true(5s, () => tab.has_text(css(".past-days"), "1 closed day couldn't be read"))
   expect not tab.is_visible("By cashier")
@@ -134,7 +110,7 @@ test "a slip from before the Safe step counts, and one that can't be read is onl
     .replace(`,"reports_on_safe":true`, "")
     .replace(`"safe":{"bags":[],"is_checked":false},`, "")
   expect not earlier.contains("safe")
-  tab.store_file("closed days/000001-a", earlier.bytes)
+  store_slip(tab, 1, earlier)
   expect cashier_rows(tab) == ["Pieter, 1, R20.00 short"] and months(tab) == ["December 2026"]
   expect tab.has_text(css(".past-days"), "1 closed day couldn't be read")
 }
@@ -168,7 +144,7 @@ fn open_two_months() -> BrowserTab {
 }
 
 fn all_saved(tab: BrowserTab) -> List<Text?> {
-  slips = ["000000-a", "000001-a"].map(key => tab.stored_file("closed days/{key}")?.text())
+  slips = [0, 1].map(serial => tab.stored_file(slip_file(serial))?.text())
   slips + [tab.stored(:unsent, "cash-up")]
 }
 
@@ -193,8 +169,7 @@ test "the chosen month outlasts a look at a slip, but not another tab's reopenin
   other = open_tab("/")
   expect cashier_rows(other) == ["Thandi, 1, R5.00 over"]
   other.click("31 January 2027")
-  other.click("Reopen this day")
-  other.click("Reopen")
+  reopen_this_day(other)
   expect becomes_true(5s, () => months(tab) == ["February 2027"])
   expect cashier_rows(tab) == ["Thandi, 1, R5.00 over"] and tab.value("Month") == "2027-02"
 }

@@ -1,6 +1,6 @@
 import test_tabs { BrowserTab, css, open_tab }
 import ../page_helpers {
-  accept_first, enter, open_blank_form, open_misfiled_day, open_step, open_till, shown,
+  accept_card, add_transfer, enter, open_blank_form, open_misfiled_day, open_step, open_till, shown,
 }
 
 with test_tabs
@@ -96,10 +96,8 @@ test "a transfer or a till is only removed once the clerk agrees" {
 
 test "each entry of a number that one till repeats has a warning, once it has an amount" {
   tab = open_blank_form()
-  for row, (number, amount) in [("7", "500"), ("8", "500"), ("7", "")] {
-    tab.click("Add a transfer")
-    enter(tab, "Bag number of transfer {row + 1}", number)
-    enter(tab, "Transfer {row + 1}", amount)
+  for (number, amount) in [("7", "500"), ("8", "500"), ("7", "")] {
+    add_transfer(tab, number, amount)
   }
 
   expect shown(tab, ".repeated").is_empty()
@@ -114,7 +112,7 @@ fn till_names(tab: BrowserTab) -> List<Text> { shown(tab, ".till-picker strong")
 test "a till that was given a bag by a suggestion stays until that's taken back" {
   tab = open_misfiled_day()
   open_step(tab, "Explain")
-  accept_first(tab)
+  accept_card(tab, 1)
   open_step(tab, "Count")
   tab.click("Remove Till 2")
   expect tab.has_text(css(".toasts"), "Till 2 can't be removed")
@@ -135,7 +133,7 @@ test "a till isn't removed if another tab gives it a bag while the clerk is bein
   (tab, other) = (open_misfiled_day(), open_tab("/"))
   tab.click("Remove Till 2")
   open_step(other, "Explain")
-  accept_first(other)
+  accept_card(other, 1)
   tab.click("Remove")
   expect tab.has_text(css(".toasts"), "Till 2 can't be removed")
   expect shown(tab, ".verdict") == ["Balanced", "Balanced"]

@@ -1,8 +1,8 @@
 import test_tabs { BrowserTab, css, open_tab }
 import ../helpers { bag, cash_of, sheet_of, till_with }
 import ../page_helpers {
-  accept_first, banked_bags, enter, open_blank_form, open_day, open_misfiled_day, open_step,
-  open_till, safe_tick, shown,
+  accept_card, add_transfer, banked_bags, enter, enter_till, open_blank_form, open_day,
+  open_misfiled_day, open_step, open_till, safe_tick, shown,
 }
 
 with test_tabs
@@ -63,9 +63,9 @@ test "one yes moves one bag, though a second like it could follow" {
   tab.click("Add a transfer")
   enter(tab, "Transfer 2", "250")
   open_step(tab, "Explain")
-  accept_first(tab)
+  accept_card(tab, 1)
   expect verdicts(tab) == ["R250.00 over", "R250.00 short"]
-  accept_first(tab)
+  accept_card(tab, 1)
   expect verdicts(tab) == ["Balanced", "Balanced"]
 }
 
@@ -96,8 +96,8 @@ test "nothing changes when a suggestion is declined, escaped from or ruled out" 
 
 test "accepting changes the tills' own figures, and leaves a true shortage standing" {
   tab = open_example()
-  accept_first(tab)
-  accept_first(tab)
+  accept_card(tab, 1)
+  accept_card(tab, 1)
   expect verdicts(tab) == ["Balanced", "Balanced", "Balanced", "R13.70 short"]
   expect shown(tab, ".totals dd") == ["R13.70", "R0.00"]
   expect tab.is_visible("No other mistake fits")
@@ -109,7 +109,7 @@ test "accepting changes the tills' own figures, and leaves a true shortage stand
 
 test "an accepted correction can be taken back, even after a reload" {
   tab = open_example()
-  accept_first(tab)
+  accept_card(tab, 1)
   tab.reload()
   open_step(tab, "Explain")
   expect shown(tab, ".accepted small")
@@ -146,8 +146,8 @@ test "a double click decides only one suggestion" {
   expect verdicts(tab) == as_entered
   if tab.is_visible("Not yet") { tab.click("Not yet") }
 
-  accept_first(tab)
-  accept_first(tab)
+  accept_card(tab, 1)
+  accept_card(tab, 1)
   tab.double_click(css(".accepted li:first-of-type button"))
   expect tab.count(css(".accepted li")) == 1
   tab.double_click(css(".suggestion:first-of-type .ghost"))
@@ -156,7 +156,7 @@ test "a double click decides only one suggestion" {
 
 test "a correction isn't taken back over a figure that has been entered again" {
   tab = open_example()
-  accept_first(tab)
+  accept_card(tab, 1)
   open_step(tab, "Count")
   open_till(tab, 2)
   enter(tab, "Transfer 2", "1990")
@@ -170,12 +170,10 @@ test "a correction isn't taken back over a figure that has been entered again" {
 test "a moved bag that's added to its old till again marks the move, and isn't taken back twice" {
   tab = open_misfiled_day()
   open_step(tab, "Explain")
-  accept_first(tab)
+  accept_card(tab, 1)
   open_step(tab, "Count")
   open_till(tab, 1)
-  tab.click("Add a transfer")
-  enter(tab, "Bag number of transfer 1", "41")
-  enter(tab, "Transfer 1", "500")
+  add_transfer(tab, "41", "500")
   open_step(tab, "Explain")
   tab.click("Take back")
   expect verdicts(tab) == ["R500.00 over", "Balanced"]
@@ -189,10 +187,9 @@ test "a moved bag that's added to its old till again marks the move, and isn't t
 // Accepts "Transfer not written down" for R1 500, and numbers that bag 58.
 fn open_numbered_addition() -> BrowserTab {
   tab = open_blank_form()
-  enter(tab, "R100 notes", "12")
-  enter(tab, "Sales", "2700")
+  enter_till(tab, "2700")
   open_step(tab, "Explain")
-  accept_first(tab)
+  accept_card(tab, 1)
   open_step(tab, "Count")
   enter(tab, "Bag number of transfer 1", "58")
   tab
@@ -227,10 +224,9 @@ test "numbering a bag that a correction moved is no change, and it goes back wit
   tab.click("Add a transfer")
   enter(tab, "Transfer 1", "1500")
   tab.click("Add a till")
-  enter(tab, "R100 notes", "12")
-  enter(tab, "Sales", "2700")
+  enter_till(tab, "2700")
   open_step(tab, "Explain")
-  accept_first(tab)
+  accept_card(tab, 1)
   open_step(tab, "Count")
   enter(tab, "Bag number of transfer 1", "58")
   expect banked_bags(tab) == ["Till 2, bag 58: R1 500.00"]
@@ -248,7 +244,7 @@ fn open_corrected_bag() -> BrowserTab {
   tab = open_day(sheet_of([till_with(4_200, [bag("", 1_050), bag("", 1_500)])]))
   open_step(tab, "Explain")
   expect shown(tab, ".fix")[0].contains("R1 050.00 → R1 500.00")
-  accept_first(tab)
+  accept_card(tab, 1)
   open_step(tab, "Count")
   enter(tab, "Bag number of transfer 1", "58")
   enter(tab, "Bag number of transfer 2", "59")
@@ -275,15 +271,12 @@ test "the slip's remark goes by the bag whose amount was corrected" {
 const recount = "Till 1 – R100 notes: 12 → 13."
 
 // An R200 note among the R100s would fit too, and its card comes first.
-fn accept_recount(tab: BrowserTab) {
-  tab.click(css(".suggestion:nth-of-type(2) .accept"))
-  tab.click("Yes, make the change")
-}
+const recount_card = 2
 
 fn open_corrected_count() -> BrowserTab {
   tab = open_day(sheet_of([till_with(1_300, [])]))
   open_step(tab, "Explain")
-  accept_recount(tab)
+  accept_card(tab, recount_card)
   open_step(tab, "Count")
   tab
 }
@@ -322,7 +315,7 @@ test "a count that's ruled out stays out when other slots are recounted, until i
   if each(false, true) { tab.click(safe_tick) }
   open_step(tab, "Explain")
   expect shown(tab, ".suggestion h3") == cards
-  tab.click(css(".suggestion:nth-of-type(2) .ghost"))
+  tab.click(css(".suggestion:nth-of-type({recount_card}) .ghost"))
 
   open_step(tab, "Count")
   enter(tab, "R10 notes", "")
@@ -332,6 +325,6 @@ test "a count that's ruled out stays out when other slots are recounted, until i
 
   tab.click("Reconsider")
   expect shown(tab, ".suggestion h3") == cards
-  accept_recount(tab)
+  accept_card(tab, recount_card)
   expect verdicts(tab) == ["Balanced"] and shown(tab, ".accepted small") == [recount]
 }

@@ -2,8 +2,8 @@
 import test_tabs { BrowserTab, css }
 import ../helpers { day_on, worked_by }
 import ../page_helpers {
-  ask_to_close, cashier_rows, close_day, enter, open_blank_form, open_day, open_last_slip,
-  open_step, open_till, shown,
+  ask_to_close, cashier_rows, close_day, enter, open_day, open_last_slip, open_step, open_till,
+  open_with_slips, reopen_this_day, shown,
 }
 import ../till { Figures, Till }
 
@@ -95,9 +95,7 @@ test "every screen calls an idle till not used, and none says to empty it" {
 const earlier_slip = `{"sheet":{"date":"2027-01-04","heading":{"store":"","account":"","clerk":"","seal":""},"tills":[{"cashier":"Sipho","figures":{"opening_float":1000.00,"sales":200.00,"card":0.00,"cash_back":0.00,"refunds":0.00,"rounding":0.00},"transfers":[],"counted":{"pieces":[0,12,0,0,0,0,0,0,0,0,0]},"remark":""},{"cashier":"","figures":{"opening_float":850.00,"sales":0.00,"card":0.00,"cash_back":0.00,"refunds":0.00,"rounding":0.00},"transfers":[],"counted":{"pieces":[0,0,0,0,0,0,0,0,0,0,0]},"remark":""}],"safe":{"bags":[],"is_checked":false},"plan":{"target":1000.00,"mix":"everyday"},"accepted":[],"ruled_out":[],"is_example":false},"drawers":[{"till":{"cashier":"Sipho","figures":{"opening_float":1000.00,"sales":200.00,"card":0.00,"cash_back":0.00,"refunds":0.00,"rounding":0.00},"transfers":[],"counted":{"pieces":[0,12,0,0,0,0,0,0,0,0,0]},"remark":""},"retained":{"pieces":[0,10,0,0,0,0,0,0,0,0,0]},"deposited":{"pieces":[0,2,0,0,0,0,0,0,0,0,0]}},{"till":{"cashier":"","figures":{"opening_float":850.00,"sales":0.00,"card":0.00,"cash_back":0.00,"refunds":0.00,"rounding":0.00},"transfers":[],"counted":{"pieces":[0,0,0,0,0,0,0,0,0,0,0]},"remark":""},"retained":{"pieces":[0,0,0,0,0,0,0,0,0,0,0]},"deposited":{"pieces":[0,0,0,0,0,0,0,0,0,0,0]}}],"reports_on_safe":true}`
 
 test "a slip that was already closed still has its idle till short, unless it's reopened" {
-  tab = open_blank_form()
-  tab.store_file("closed days/000000-a", earlier_slip.bytes)
-  tab.reload()
+  tab = open_with_slips([earlier_slip])
   expect cashier_rows(tab) == ["No name, 1, R850.00 short", "Sipho, 1, Balanced"]
   expect shown(tab, ".past-days .verdict") == ["R850.00"]
   open_last_slip(tab)
@@ -105,8 +103,7 @@ test "a slip that was already closed still has its idle till short, unless it's 
   expect shown(tab, ".statement > *")
     == ["Unexplained shortage: R850.00", "Till 2: Not counted yet."]
 
-  tab.click("Reopen this day")
-  tab.click("Reopen")
+  reopen_this_day(tab)
   expect_idle_till_is_carried_over(tab)
   open_last_slip(tab)
   expect shown(tab, ".statement > *") == [no_difference, not_used]

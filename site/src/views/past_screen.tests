@@ -1,6 +1,7 @@
 import test_tabs { BrowserTab, becomes_true, css, open_tab, wait }
 import ../page_helpers {
-  ask_to_close, cashier_rows, close_day, enter, open_blank_form, open_step, shown,
+  ask_to_close, ask_to_reopen, cashier_rows, close_day, enter, enter_day, open_blank_form,
+  open_slip, open_step, reopen_this_day, shown, store_slip,
 }
 
 with test_tabs
@@ -77,8 +78,7 @@ test "only the latest day can be reopened, and it comes back as it was" {
 
   tab.click("All past days")
   tab.click("1 March 2027")
-  tab.click("Reopen this day")
-  tab.click("Reopen")
+  reopen_this_day(tab)
   expect tab.value("R10 notes") == "85"
   open_step(tab, "Past days")
   expect shown(tab, ".past-days .link") == ["28 February 2027"]
@@ -104,13 +104,6 @@ test "a day that can't be stored stays open" {
   expect shown(tab, ".total dd") == ["R600.00"]
 }
 
-fn begin_reopening(tab: BrowserTab, date: Str) {
-  open_step(tab, "Past days")
-  expect becomes_true(5s, () => tab.is_visible(date))
-  tab.click(date)
-  tab.click("Reopen this day")
-}
-
 fn past_days(tab: BrowserTab) -> List<Text> {
   tab.reload()
   open_step(tab, "Past days")
@@ -121,7 +114,7 @@ fn past_days(tab: BrowserTab) -> List<Text> {
 test "a day isn't reopened if another tab closes the next one while the clerk is being asked" {
   (tab, other) = (open_small_day(), open_tab("/"))
   close_day(tab)
-  begin_reopening(tab, "28 February 2027")
+  ask_to_reopen(tab, "28 February 2027")
   close_day(other)
   tab.click("Reopen")
   expect tab.is_visible("2 March 2027")
@@ -132,8 +125,8 @@ test "a day that two tabs ask to reopen is reopened once, and keeps what's enter
   (tab, other) = (open_small_day(), open_tab("/"))
   close_day(tab)
   close_day(tab)
-  begin_reopening(tab, "1 March 2027")
-  begin_reopening(other, "1 March 2027")
+  ask_to_reopen(tab, "1 March 2027")
+  ask_to_reopen(other, "1 March 2027")
   tab.click("Reopen")
   enter(tab, "R10 notes", "85")
   other.click("Reopen")
@@ -144,7 +137,7 @@ test "a day that two tabs ask to reopen is reopened once, and keeps what's enter
 test "a day keeps its slip if it's reopened and the form can't be saved" {
   tab = open_small_day()
   close_day(tab)
-  begin_reopening(tab, "28 February 2027")
+  ask_to_reopen(tab, "28 February 2027")
   tab.set_storage_full(true)
   tab.click("Reopen")
   tab.set_storage_full(false)
@@ -155,7 +148,7 @@ test "a reopening that can't be saved leaves the form as it was, so the day isn'
   tab = open_small_day()
   close_day(tab)
   enter(tab, "R10 notes", "85")
-  begin_reopening(tab, "28 February 2027")
+  ask_to_reopen(tab, "28 February 2027")
   tab.set_storage_full(true)
   tab.click("Reopen")
   expect tab.has_text(css(".toasts"), "The day wasn't reopened")
@@ -166,25 +159,8 @@ test "a reopening that can't be saved leaves the form as it was, so the day isn'
   expect shown(tab, ".deposit dd")[0] == "R850.00"
 }
 
-fn close_with_sales(tab: BrowserTab, date: Str, sales: Str) {
-  for (label, text) in [
-    ("Cashier", "Sipho"),
-    ("Opening float", ""),
-    ("R100 notes", "12"),
-    ("Sales", sales),
-  ] {
-    enter(tab, label, text)
-  }
-
-  open_step(tab, "Slip")
-  enter(tab, "Trading day", date)
-  close_day(tab)
-}
-
 fn expect_no_reopening(tab: BrowserTab, date: Str) {
-  open_step(tab, "Past days")
-  expect becomes_true(5s, () => tab.is_visible(css(".past-days .link", text: date)))
-  tab.click(css(".past-days .link", text: date))
+  open_slip(tab, date)
   expect not tab.is_visible("Reopen this day")
   expect tab.has_text(css("aside"), "Close that day first")
 }
@@ -192,10 +168,12 @@ fn expect_no_reopening(tab: BrowserTab, date: Str) {
 test "no other day can be reopened until a reopened one is closed, in any tab and on any date" {
   set_time_limit(120s)
   tab = open_blank_form()
-  close_with_sales(tab, "2027-01-04", "1220")
-  close_with_sales(tab, "2027-01-05", "1250")
-  begin_reopening(tab, "5 January 2027")
-  tab.click("Reopen")
+  enter_day(tab, "2027-01-04", [("Sipho", "1220")])
+  close_day(tab)
+  enter_day(tab, "2027-01-05", [("Sipho", "1250")])
+  close_day(tab)
+  open_slip(tab, "5 January 2027")
+  reopen_this_day(tab)
   expect_no_reopening(tab, "4 January 2027")
   tab.reload()
   expect_no_reopening(tab, "4 January 2027")
@@ -208,8 +186,8 @@ test "no other day can be reopened until a reopened one is closed, in any tab an
   close_day(tab)
   expect past_days(tab) == ["5 January 2027", "4 January 2027"]
   expect cashier_rows(tab) == ["Sipho, 2, R70.00 short"]
-  begin_reopening(tab, "5 January 2027")
-  tab.click("Reopen")
+  open_slip(tab, "5 January 2027")
+  reopen_this_day(tab)
   expect tab.value("Sales") == "1\u{a0}250.00"
 }
 
@@ -233,7 +211,7 @@ test "whatever goes wrong in closing or reopening, each day ends up filed just o
     tab.store(:unsent, "cash-up", second_day.replace("Protea", "Aloe"))
   }
 
-  if is_reopening { begin_reopening(tab, "1 March 2027") } else { ask_to_close(tab) }
+  if is_reopening { ask_to_reopen(tab, "1 March 2027") } else { ask_to_close(tab) }
   tab.set_storage_full(mishap == :full_disk)
 
   // Killed half way, either one leaves the day both filed and on the form.
@@ -256,7 +234,7 @@ test "whatever goes wrong in closing or reopening, each day ends up filed just o
 test "slips that can't be read aren't passed over in silence, and don't upset the order" {
   tab = open_small_day()
   close_day(tab)
-  for key in ["000001-a", "000002-b"] { tab.store_file("closed days/{key}", "damaged".bytes) }
+  for serial in [1, 2] { store_slip(tab, serial, "damaged") }
 
   expect past_days(tab) == ["28 February 2027"]
   expect tab.has_text(css(".past-days"), "2 closed days couldn't be read")
@@ -264,7 +242,7 @@ test "slips that can't be read aren't passed over in silence, and don't upset th
   expect not tab.is_visible("Reopen this day")
 
   close_day(tab)
-  begin_reopening(tab, "1 March 2027")
+  ask_to_reopen(tab, "1 March 2027")
   expect tab.is_visible("Reopen this day?")
 }
 

@@ -1,8 +1,8 @@
 import test_tabs { BrowserTab, css, open_tab }
 import ../helpers { bag, checked_day, till_with }
 import ../page_helpers {
-  accept_first, add_to_safe, ask_to_close, banked_bags, close_day, enter, open_blank_form, open_day,
-  open_last_slip, open_step, open_till, safe_tick, shown,
+  accept_card, add_to_safe, ask_to_close, banked_bags, close_day, enter, open_blank_form, open_day,
+  open_last_slip, open_step, open_till, open_with_slips, reopen_this_day, safe_tick, shown,
 }
 
 with test_tabs
@@ -70,8 +70,7 @@ test "a new day's safe is empty and unticked, and a reopened day has its own bac
   expect is_empty_and_unticked(tab)
 
   open_last_slip(tab)
-  tab.click("Reopen this day")
-  tab.click("Reopen")
+  reopen_this_day(tab)
   open_step(tab, "Safe")
   expect tab.is_checked(safe_tick) and tab.value("Bag number of bag 1") == "58"
 }
@@ -177,8 +176,7 @@ test "a missing bag is a shortage though its drawer balances, on a past slip too
   expect shown(tab, ".past-days tbody tr > *")[2..] == ["R200.00", "R1 500.00", "–"]
   open_last_slip(tab)
 
-  tab.click("Reopen this day")
-  tab.click("Reopen")
+  reopen_this_day(tab)
   open_step(tab, "Safe")
   tab.click(safe_tick)
   expect unexplained(tab) == ["R0.00", "R0.00"] and shown(tab, ".safe-report li") == [unchecked]
@@ -192,7 +190,7 @@ test "a bag that holds more than its entry is over by the gap, beside its drawer
   expect banked_bags(tab) == ["Till 1, bag A7: R1 500.00"] and deposit(tab) == "R1 700.00"
 
   expect offered(tab) == ["Till 1 Change bag a7: R1 050.00 → R1 500.00 R450.00 short → Balanced"]
-  accept_first(tab)
+  accept_card(tab, 1)
   expect unexplained(tab) == ["R0.00", "R0.00"] and deposit(tab) == "R1 700.00"
 }
 
@@ -268,7 +266,7 @@ test "an unlisted bag is added to a drawer that's also a few rand out, and can b
   expect unexplained(tab) == ["R1 503.40", "R1 500.00"] and deposit(tab) == "R1 700.00"
   expect offered(tab) == ["Till 1 Add bag 58, R1 500.00 R1 503.40 short → R3.40 short"]
   expect shown(tab, ".suggestion .badge") == ["Likely"]
-  accept_first(tab)
+  accept_card(tab, 1)
   expect unexplained(tab) == ["R3.40", "R0.00"] and deposit(tab) == "R1 700.00"
   expect shown(tab, ".corrections li")
     == ["Bag in the safe that no till lists. Till 1 – Add bag 58, R1 500.00."]
@@ -284,7 +282,7 @@ test "a drawer's surplus doesn't cancel a missing bag until its entry is removed
   tab = open_day(checked_day([till_with(1_200, [bag("9", 500)])], []))
   expect unexplained(tab) == ["R500.00", "R500.00"] and deposit(tab) == "R200.00"
   expect offered(tab) == ["Till 1 Remove bag 9, R500.00 R500.00 over → Balanced"]
-  accept_first(tab)
+  accept_card(tab, 1)
   expect unexplained(tab) == ["R0.00", "R0.00"] and deposit(tab) == "R200.00"
 }
 
@@ -298,8 +296,7 @@ test "two unlisted bags are each suggested, and are accepted in either order" {
   for card in [each(1, 2), 1] {
     expect deposit(tab) == "R2 700.00"
     open_step(tab, "Explain")
-    tab.click(css(".suggestion:nth-of-type({card}) .accept"))
-    tab.click("Yes, make the change")
+    accept_card(tab, card)
   }
 
   expect unexplained(tab) == ["R0.00", "R0.00"] and deposit(tab) == "R2 700.00"
@@ -320,8 +317,7 @@ test "either of two such bags can be added to a till that lists neither, but not
   tab = open_day(checked_day([till_with(4_200, [])], [bag("A7", 1_500), bag("a7", 1_500)]))
   expect offered(tab)
     == ["A7", "a7"].map(it => "Till 1 Add bag {it}, R1 500.00 R3 000.00 short → R1 500.00 short")
-  tab.click(css(".suggestion:nth-of-type({each(1, 2)}) .accept"))
-  tab.click("Yes, make the change")
+  accept_card(tab, each(1, 2))
   expect offered(tab) == [] and unexplained(tab) == ["R1 500.00", "R1 500.00"]
 }
 
@@ -358,14 +354,11 @@ test "a removed till's bag stays in the safe, and is banked as unlisted" {
 const earlier_slip = `{"sheet":{"date":"2027-01-08","heading":{"store":"","account":"","clerk":"","seal":""},"tills":[{"cashier":"","figures":{"opening_float":0.00,"sales":2700.00,"card":0.00,"cash_back":0.00,"refunds":0.00,"rounding":0.00},"transfers":[{"bag":"43","amount":1500.00}],"counted":{"pieces":[0,12,0,0,0,0,0,0,0,0,0]},"remark":""}],"plan":{"target":1000.00,"mix":"everyday"},"accepted":[],"ruled_out":[],"is_example":false},"drawers":[{"till":{"cashier":"","figures":{"opening_float":0.00,"sales":2700.00,"card":0.00,"cash_back":0.00,"refunds":0.00,"rounding":0.00},"transfers":[{"bag":"43","amount":1500.00}],"counted":{"pieces":[0,12,0,0,0,0,0,0,0,0,0]},"remark":""},"retained":{"pieces":[0,10,0,0,0,0,0,0,0,0,0]},"deposited":{"pieces":[0,2,0,0,0,0,0,0,0,0,0]}}]}`
 
 test "a slip that was already closed says nothing of the safe, unless it's reopened" {
-  tab = open_blank_form()
-  tab.store_file("closed days/000000-a", earlier_slip.bytes)
-  tab.reload()
+  tab = open_with_slips([earlier_slip])
   open_last_slip(tab)
   expect shown(tab, ".total dd") == ["R1 700.00"] and shown(tab, ".safe-report").is_empty()
 
-  tab.click("Reopen this day")
-  tab.click("Reopen")
+  reopen_this_day(tab)
   close_day(tab)
   open_last_slip(tab)
   expect shown(tab, ".total dd") == ["R1 700.00"] and shown(tab, ".safe-report li") == [unchecked]

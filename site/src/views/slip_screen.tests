@@ -8,8 +8,8 @@ import ../explain
 import ../helpers { sheet_of }
 import ../money { Amount }
 import ../page_helpers {
-  accept_first, ask_to_close, close_day, enter, open_blank_form, open_misfiled_day, open_step,
-  open_till, shown,
+  accept_card, add_transfer, ask_to_close, close_day, enter, enter_till, open_blank_form,
+  open_last_slip, open_misfiled_day, open_step, open_till, shown,
 }
 import ../till { Till, Transfer }
 
@@ -59,8 +59,8 @@ test "the slip states each drawer's difference, and doesn't net one against anot
 test "accepted corrections and the clerk's remarks are on the slip" {
   tab = open_tab("/")
   open_step(tab, "Explain")
-  accept_first(tab)
-  accept_first(tab)
+  accept_card(tab, 1)
+  accept_card(tab, 1)
   enter(tab, "Remark on Till 4", "Counted twice")
   open_step(tab, "Slip")
   expect shown(tab, ".statement > *") == ["Unexplained shortage: R13.70", "Till 4: “Counted twice”"]
@@ -73,7 +73,7 @@ test "accepted corrections and the clerk's remarks are on the slip" {
 test "a bag that's moved to another till is still banked, and only once" {
   tab = open_tab("/")
   open_step(tab, "Explain")
-  accept_first(tab)
+  accept_card(tab, 1)
   open_step(tab, "Slip")
   expect shown(tab, ".deposit dt")[3..7]
     == ["Till 1, bag 4471", "Till 2, bag 4472", "Till 2, bag 4473", "Till 3, bag 4474"]
@@ -84,7 +84,7 @@ test "the slip says so if a moved bag has since been removed by hand, until that
   move = "Transfer recorded against the wrong till. Till 1 – Remove bag 41, R500.00. Till 2 – Add bag 41, R500.00."
   tab = open_misfiled_day()
   open_step(tab, "Explain")
-  accept_first(tab)
+  accept_card(tab, 1)
   open_step(tab, "Count")
   tab.click("Remove transfer 1")
   tab.click("Remove")
@@ -169,11 +169,8 @@ fn open_tills_with_bags(tills: [(Str, Str, Str)]) -> BrowserTab {
   tab = open_blank_form()
   for position, (sales, number, amount) in tills {
     if position > 0 { tab.click("Add a till") }
-    enter(tab, "R100 notes", "12")
-    enter(tab, "Sales", sales)
-    tab.click("Add a transfer")
-    enter(tab, "Bag number of transfer 1", number)
-    enter(tab, "Transfer 1", amount)
+    enter_till(tab, sales)
+    add_transfer(tab, number, amount)
   }
 
   tab
@@ -197,9 +194,7 @@ test "a bag that two balanced tills list is warned of everywhere, and the day ca
   tab.click("Cancel")
 
   close_day(tab)
-  open_step(tab, "Past days")
-  expect becomes_true(5s, () => tab.is_visible(css(".past-days .link")))
-  tab.click(css(".past-days .link"))
+  open_last_slip(tab)
   expect shown(tab, ".slip .repeated") == [warning] and shown(tab, ".total dd") == ["R3 400.00"]
 }
 
