@@ -104,6 +104,36 @@ pub fn accept_card(tab: BrowserTab, number: Int) {
   tab.click("Yes, make the change")
 }
 
+pub fn take_back(tab: BrowserTab) {
+  open_step(tab, "Explain")
+  tab.click("Take back")
+}
+
+// Each change that's suggested, with what it would leave.
+pub fn offered(tab: BrowserTab) -> List<Text> {
+  open_step(tab, "Explain")
+  shown(tab, ".fix")
+}
+
+pub fn deposit(tab: BrowserTab) -> Text {
+  open_step(tab, "Slip")
+  shown(tab, ".total dd")[0]
+}
+
+// What the slip says of each correction that was accepted.
+pub fn corrections(tab: BrowserTab) -> List<Text> {
+  open_step(tab, "Slip")
+  shown(tab, ".corrections li")
+}
+
+pub const remark = "Its figures have been changed again since."
+
+// What the slip states below its table of drawers.
+pub fn statement(tab: BrowserTab) -> List<Text> {
+  open_step(tab, "Slip")
+  shown(tab, ".statement > *")
+}
+
 // The slip's lines for sealed bags, each with its amount.
 pub fn banked_bags(tab: BrowserTab) -> List<Text> {
   open_step(tab, "Slip")

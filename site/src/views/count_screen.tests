@@ -1,6 +1,7 @@
 import test_tabs { BrowserTab, css, open_tab }
 import ../page_helpers {
   accept_card, add_transfer, enter, open_blank_form, open_misfiled_day, open_step, open_till, shown,
+  take_back,
 }
 
 with test_tabs
@@ -118,8 +119,7 @@ test "a till that was given a bag by a suggestion stays until that's taken back"
   expect tab.has_text(css(".toasts"), "Till 2 can't be removed")
   expect not tab.is_visible("Remove Till 2?") and till_names(tab) == ["Till 1", "Till 2"]
 
-  open_step(tab, "Explain")
-  tab.click("Take back")
+  take_back(tab)
   open_step(tab, "Count")
   tab.click("Remove Till 2")
   tab.click("Remove")

@@ -1,8 +1,10 @@
+import json
 import test_tabs { BrowserTab, css, open_tab }
 import ../helpers { bag, cash_of, sheet_of, till_with }
 import ../page_helpers {
-  accept_card, add_transfer, banked_bags, enter, enter_till, open_blank_form, open_day,
-  open_misfiled_day, open_step, open_till, safe_tick, shown,
+  accept_card, add_transfer, banked_bags, corrections, deposit, enter, enter_till, offered,
+  open_blank_form, open_day, open_misfiled_day, open_step, open_till, remark, safe_tick, shown,
+  statement, take_back,
 }
 
 with test_tabs
@@ -161,7 +163,7 @@ test "a correction isn't taken back over a figure that has been entered again" {
   open_till(tab, 2)
   enter(tab, "Transfer 2", "1990")
   open_step(tab, "Explain")
-  expect tab.has_text(css(".accepted small"), "Its figures have been changed again since.")
+  expect tab.has_text(css(".accepted small"), remark)
   tab.click("Take back")
   expect tab.has_text(css(".toasts"), "That can't be taken back")
   expect verdicts(tab)[..2] == ["Balanced", "R10.00 short"]
@@ -174,14 +176,13 @@ test "a moved bag that's added to its old till again marks the move, and isn't t
   open_step(tab, "Count")
   open_till(tab, 1)
   add_transfer(tab, "41", "500")
-  open_step(tab, "Explain")
-  tab.click("Take back")
+  take_back(tab)
   expect verdicts(tab) == ["R500.00 over", "Balanced"]
   expect tab.has_text(css(".toasts"), "That can't be taken back")
 
   tab.reload()
   open_step(tab, "Slip")
-  expect tab.has_text(css(".corrections li"), "Its figures have been changed again since.")
+  expect tab.has_text(css(".corrections li"), remark)
 }
 
 // Accepts "Transfer not written down" for R1 500, and numbers that bag 58.
@@ -202,19 +203,17 @@ test "numbering a bag that a correction added is no change, and Take back remove
   expect shown(tab, ".corrections li")
     == ["Transfer not written down. Till 1 – Add unnumbered bag, R1 500.00."]
 
-  open_step(tab, "Explain")
-  tab.click("Take back")
+  take_back(tab)
   expect verdicts(tab) == ["R1 500.00 short"] and banked_bags(tab).is_empty()
 }
 
 test "changing that bag's amount as well is a change" {
   tab = open_numbered_addition()
   enter(tab, "Transfer 1", "1400")
-  open_step(tab, "Explain")
-  tab.click("Take back")
+  take_back(tab)
   expect tab.has_text(css(".toasts"), "That can't be taken back")
   expect banked_bags(tab) == ["Till 1, bag 58: R1 400.00"]
-  expect tab.has_text(css(".corrections li"), "Its figures have been changed again since.")
+  expect tab.has_text(css(".corrections li"), remark)
 }
 
 test "numbering a bag that a correction moved is no change, and it goes back with its number" {
@@ -234,8 +233,7 @@ test "numbering a bag that a correction moved is no change, and it goes back wit
     "Transfer recorded against the wrong till. Till 1 – Remove unnumbered bag, R1 500.00. Till 2 – Add unnumbered bag, R1 500.00.",
   ]
 
-  open_step(tab, "Explain")
-  tab.click("Take back")
+  take_back(tab)
   expect banked_bags(tab) == ["Till 1, bag 58: R1 500.00"]
 }
 
@@ -254,8 +252,7 @@ fn open_corrected_bag() -> BrowserTab {
 test "Take back changes the bag whose amount was corrected, and not one that it came to look like" {
   tab = open_corrected_bag()
   tab.reload()
-  open_step(tab, "Explain")
-  tab.click("Take back")
+  take_back(tab)
   expect banked_bags(tab) == ["Till 1, bag 58: R1 050.00", "Till 1, bag 59: R1 500.00"]
   expect shown(tab, ".statement > *") == ["Unexplained shortage: R450.00"]
 }
@@ -285,11 +282,9 @@ test "entering another slot doesn't mark a corrected count, and Take back leaves
   tab = open_corrected_count()
   enter(tab, "10c coins", "1")
   expect shown(tab, ".verdict") == ["R0.10 over"]
-  open_step(tab, "Slip")
-  expect shown(tab, ".corrections li") == ["Count out by one. {recount}"]
+  expect corrections(tab) == ["Count out by one. {recount}"]
 
-  open_step(tab, "Explain")
-  tab.click("Take back")
+  take_back(tab)
   expect verdicts(tab) == ["R99.90 short"]
   open_step(tab, "Count")
   expect tab.value("R100 notes") == "12" and tab.value("10c coins") == "1"
@@ -298,12 +293,9 @@ test "entering another slot doesn't mark a corrected count, and Take back leaves
 test "entering the corrected slot again is a change" {
   tab = open_corrected_count()
   enter(tab, "R100 notes", "14")
-  open_step(tab, "Explain")
-  tab.click("Take back")
+  take_back(tab)
   expect tab.has_text(css(".toasts"), "That can't be taken back")
-  open_step(tab, "Slip")
-  expect shown(tab, ".corrections li")
-    == ["Count out by one. {recount} Its figures have been changed again since."]
+  expect corrections(tab) == ["Count out by one. {recount} {remark}"]
 }
 
 test "a count that's ruled out stays out when other slots are recounted, until it's reconsidered" {
@@ -327,4 +319,83 @@ test "a count that's ruled out stays out when other slots are recounted, until i
   expect shown(tab, ".suggestion h3") == cards
   accept_card(tab, recount_card)
   expect verdicts(tab) == ["Balanced"] and shown(tab, ".accepted small") == [recount]
+}
+
+test "a correction of two slots is marked while either differs, and goes back beside a third" {
+  moved = "A note or coin in the wrong slot. Till 1 – R200 notes: 0 → 1, R100 notes: 12 → 11."
+  tab = open_day(sheet_of([till_with(1_300, [])]))
+  open_step(tab, "Explain")
+  accept_card(tab, 1)
+  open_step(tab, "Count")
+  enter(tab, "R200 notes", "2")
+  expect corrections(tab) == ["{moved} {remark}"]
+  take_back(tab)
+  expect tab.has_text(css(".toasts"), "That can't be taken back")
+
+  open_step(tab, "Count")
+  enter(tab, "R200 notes", "1")
+  enter(tab, "R50 notes", "1")
+  expect shown(tab, ".verdict") == ["R50.00 over"] and corrections(tab) == [moved]
+
+  take_back(tab)
+  expect verdicts(tab) == ["R50.00 short"]
+  open_step(tab, "Count")
+  expect (tab.value("R200 notes"), tab.value("R100 notes"), tab.value("R50 notes"))
+    == ("", "12", "1")
+}
+
+test "a swap of sales stands when a card total is changed, and never moves the deposit" {
+  var sheet = sheet_of([till_with(2_000, []), till_with(1_500, [])])
+  sheet.tills[0].figures.card = 300
+  sheet.tills[1].figures.card = 800
+  tab = open_day(sheet)
+  expect deposit(tab) == "R400.00"
+  expect offered(tab) == [
+    "Till 1 Sales: R2 000.00 → R1 500.00 R500.00 short → Balanced",
+    "Till 2 Sales: R1 500.00 → R2 000.00 R500.00 over → Balanced",
+    "Till 1 Card total: R300.00 → R800.00 R500.00 short → Balanced",
+    "Till 2 Card total: R800.00 → R300.00 R500.00 over → Balanced",
+    "Till 1 Add unnumbered bag, R500.00 R500.00 short → Balanced",
+  ]
+
+  accept_card(tab, 1)
+  expect verdicts(tab) == ["Balanced", "Balanced"] and deposit(tab) == "R400.00"
+  open_step(tab, "Count")
+  open_till(tab, 2)
+  tab.click("Remove Till 2")
+  expect tab.has_text(css(".toasts"), "Till 2 can't be removed")
+
+  enter(tab, "Card total", "350")
+  expect statement(tab) == ["Unexplained shortage: R450.00"] and deposit(tab) == "R400.00"
+  expect corrections(tab) == [
+    "Two tills' totals swapped. Till 1 – Sales: R2 000.00 → R1 500.00. Till 2 – Sales: R1 500.00 → R2 000.00.",
+  ]
+
+  take_back(tab)
+  expect statement(tab) == ["Unexplained shortage: R500.00", "Unexplained surplus: R50.00"]
+  expect deposit(tab) == "R400.00"
+}
+
+// This is how the page saved a correction before corrections knew their rows.
+const old_addition = `{"cause":"unlisted_transfer","fixes":[{"till":0,"change":{"transfer":[null,{"bag":"","amount":1500.00}]}}],"tallies":[{"till":0,"bag":{"bag":"","amount":1500.00},"entries":0}]}`
+
+test "an earlier version's correction is marked by a look-alike, until that's numbered" {
+  added = "Transfer not written down. Till 1 – Add unnumbered bag, R1 500.00."
+  saved = json.encode(sheet_of([till_with(2_700, [bag("", 1_500)])]))
+  tab = open_tab("/")
+  tab.store(:unsent, "cash-up", saved.replace(`"accepted":[]`, `"accepted":[` + old_addition + "]"))
+  expect corrections(tab) == [added]
+
+  open_step(tab, "Count")
+  add_transfer(tab, "", "1500")
+  expect corrections(tab) == ["{added} {remark}"]
+  for (row, number) in [(2, "59"), (1, "58")] {
+    open_step(tab, "Count")
+    enter(tab, "Bag number of transfer {row}", number)
+    expect corrections(tab) == [added]
+  }
+
+  take_back(tab)
+  expect verdicts(tab) == ["Balanced"]
+  expect banked_bags(tab) == ["Till 1, bag 59: R1 500.00"] and deposit(tab) == "R1 700.00"
 }

@@ -2,8 +2,8 @@
 import test_tabs { BrowserTab, css }
 import ../helpers { day_on, worked_by }
 import ../page_helpers {
-  ask_to_close, cashier_rows, close_day, enter, open_day, open_last_slip, open_step, open_till,
-  open_with_slips, reopen_this_day, shown,
+  ask_to_close, cashier_rows, close_day, deposit, enter, open_day, open_last_slip, open_step,
+  open_till, open_with_slips, remark, reopen_this_day, shown, statement,
 }
 import ../till { Figures, Till }
 
@@ -57,9 +57,7 @@ test "a till with a float and a count was used, and opens with what was counted"
   tab = open_day_with_idle_till()
   open_till(tab, 2)
   enter(tab, "R100 notes", "8")
-  open_step(tab, "Slip")
-  expect shown(tab, ".statement > *")
-    == ["Unexplained shortage: R50.00", "Till 2: No sales entered."]
+  expect statement(tab) == ["Unexplained shortage: R50.00", "Till 2: No sales entered."]
   close_day(tab)
   expect opening_floats(tab) == ["1 000.00", "800.00"]
 }
@@ -68,9 +66,7 @@ test "a till with a float and sales was used, and is short until it's counted" {
   tab = open_day_with_idle_till()
   open_till(tab, 2)
   enter(tab, "Sales", "50")
-  open_step(tab, "Slip")
-  expect shown(tab, ".statement > *")
-    == ["Unexplained shortage: R900.00", "Till 2: Not counted yet."]
+  expect statement(tab) == ["Unexplained shortage: R900.00", "Till 2: Not counted yet."]
 }
 
 test "every screen calls an idle till not used, and none says to empty it" {
@@ -89,6 +85,21 @@ test "every screen calls an idle till not used, and none says to empty it" {
   expect shown(tab, ".drawers tbody tr > *")[6..]
     == ["Till 2", "", "R850.00", "R0.00", "R0.00", "Not used"]
   expect shown(tab, ".statement p") == [not_used, "Till 2: “Being repaired”"]
+}
+
+test "a day on which no till was used banks nothing, and its float goes into the new year" {
+  var sheet = day_on("2027-12-31", [Till { figures: Figures { opening_float: 2_500.05 } }])
+  sheet.plan.target = 500
+  tab = open_day(sheet)
+  open_step(tab, "Explain")
+  expect tab.is_visible("Finish the count first")
+  open_step(tab, "Float")
+  expect shown(tab, ".float .muted") == ["Not used. Leave its float of R2 500.05 as it is."]
+  expect deposit(tab) == "R0.00"
+
+  close_day(tab)
+  expect tab.is_visible("1 January 2028") and tab.value("Opening float") == "2\u{a0}500.05"
+  expect cashier_rows(tab) == [] and shown(tab, ".by-cashier option") == ["December 2027"]
 }
 
 // This is just what the page filed for that day before it knew of idle tills.

@@ -1,7 +1,7 @@
 import test_tabs { BrowserTab, becomes_true, css, open_tab, wait }
 import ../page_helpers {
-  ask_to_close, ask_to_reopen, cashier_rows, close_day, enter, enter_day, open_blank_form,
-  open_slip, open_step, reopen_this_day, shown, store_slip,
+  ask_to_close, ask_to_reopen, cashier_rows, close_day, enter, enter_day, enter_till,
+  open_blank_form, open_last_slip, open_slip, open_step, reopen_this_day, shown, store_slip,
 }
 
 with test_tabs
@@ -286,4 +286,21 @@ test "example days don't stay among the store's own" {
   tab.click("Clear it")
   open_step(tab, "Past days")
   expect tab.count(css(".past-days .link")) == 0
+}
+
+test "a reopened example is cleared after a yes, and the clerk's own day can then be reopened" {
+  tab = open_tab("/")
+  close_day(tab)
+  open_last_slip(tab)
+  reopen_this_day(tab)
+  tab.click("Start my own cash-up")
+  tab.click("Clear it")
+  enter_till(tab, "1220")
+  close_day(tab)
+  open_step(tab, "Past days")
+  expect shown(tab, ".past-days tbody tr > *") == ["1 March 2027", "", "R200.00", "R20.00", "–"]
+
+  open_last_slip(tab)
+  reopen_this_day(tab)
+  expect shown(tab, ".verdict") == ["R20.00 short"]
 }

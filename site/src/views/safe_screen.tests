@@ -1,8 +1,9 @@
 import test_tabs { BrowserTab, css, open_tab }
 import ../helpers { bag, checked_day, till_with }
 import ../page_helpers {
-  accept_card, add_to_safe, ask_to_close, banked_bags, close_day, enter, open_blank_form, open_day,
-  open_last_slip, open_step, open_till, open_with_slips, reopen_this_day, safe_tick, shown,
+  accept_card, add_to_safe, ask_to_close, banked_bags, close_day, deposit, enter, offered,
+  open_blank_form, open_day, open_last_slip, open_step, open_till, open_with_slips, remark,
+  reopen_this_day, safe_tick, shown, take_back,
 }
 
 with test_tabs
@@ -115,16 +116,6 @@ fn unexplained(tab: BrowserTab) -> List<Text> {
   open_step(tab, "Slip")
   expect shown(tab, ".statement strong") == stated
   totals
-}
-
-fn offered(tab: BrowserTab) -> List<Text> {
-  open_step(tab, "Explain")
-  shown(tab, ".fix")
-}
-
-fn deposit(tab: BrowserTab) -> Text {
-  open_step(tab, "Slip")
-  shown(tab, ".total dd")[0]
 }
 
 test "the example's safe wasn't checked until its four bags are entered and ticked off" {
@@ -272,8 +263,7 @@ test "an unlisted bag is added to a drawer that's also a few rand out, and can b
     == ["Bag in the safe that no till lists. Till 1 – Add bag 58, R1 500.00."]
 
   tab.reload()
-  open_step(tab, "Explain")
-  tab.click("Take back")
+  take_back(tab)
   expect unexplained(tab) == ["R1 503.40", "R1 500.00"]
   expect banked_bags(tab) == ["Unlisted, bag 58: R1 500.00"] and deposit(tab) == "R1 700.00"
 }
@@ -319,6 +309,18 @@ test "either of two such bags can be added to a till that lists neither, but not
     == ["A7", "a7"].map(it => "Till 1 Add bag {it}, R1 500.00 R3 000.00 short → R1 500.00 short")
   accept_card(tab, each(1, 2))
   expect offered(tab) == [] and unexplained(tab) == ["R1 500.00", "R1 500.00"]
+}
+
+test "an unnumbered entry may pair with the second of two such bags, and the number is warned of" {
+  bags = [bag("43", 1_500), bag("43", 1_500), bag("", 1_500)]
+  tab = open_day(checked_day([till_with(5_700, [bag("", 1_500)])], bags))
+  for shift in ["R3 000.00 short → R1 500.00 short", "R1 500.00 short → Balanced"] {
+    expect offered(tab) == ["Till 1 Add unnumbered bag, R1 500.00 {shift}"]
+    accept_card(tab, 1)
+  }
+
+  expect shown(tab, ".standing .verdict") == ["Balanced"] and deposit(tab) == "R4 700.00"
+  expect shown(tab, ".repeated") == ["Bag 43 is in the safe twice: R1 500.00, R1 500.00."]
 }
 
 test "a bag isn't added to a till if another tab takes it off the safe's list during the question" {

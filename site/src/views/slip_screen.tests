@@ -5,13 +5,16 @@ import time
 import unicode
 import ../example { example_day }
 import ../explain
-import ../helpers { sheet_of }
+import ../helpers { bag, day_on, sheet_of, till_with }
 import ../money { Amount }
 import ../page_helpers {
-  accept_card, add_transfer, ask_to_close, close_day, enter, enter_till, open_blank_form,
-  open_last_slip, open_misfiled_day, open_step, open_till, shown,
+  accept_card, add_transfer, ask_to_close, close_day, corrections, deposit, enter, enter_till,
+  open_blank_form, open_last_slip, open_misfiled_day, open_step, open_till, open_with_slips, remark,
+  shown, statement,
 }
-import ../till { Till, Transfer }
+import ../safe { Safe }
+import ../sheet { Sheet }
+import ../till { Figures, Till, Transfer }
 
 with test_tabs
 
@@ -62,8 +65,7 @@ test "accepted corrections and the clerk's remarks are on the slip" {
   accept_card(tab, 1)
   accept_card(tab, 1)
   enter(tab, "Remark on Till 4", "Counted twice")
-  open_step(tab, "Slip")
-  expect shown(tab, ".statement > *") == ["Unexplained shortage: R13.70", "Till 4: “Counted twice”"]
+  expect statement(tab) == ["Unexplained shortage: R13.70", "Till 4: “Counted twice”"]
   expect shown(tab, ".corrections li") == [
     "Transfer recorded against the wrong till. Till 1 – Remove bag 4473, R2 000.00. Till 2 – Add bag 4473, R2 000.00.",
     "Two digits swapped. Till 3 – Card total: R6 138.75 → R6 318.75.",
@@ -88,8 +90,7 @@ test "the slip says so if a moved bag has since been removed by hand, until that
   open_step(tab, "Count")
   tab.click("Remove transfer 1")
   tab.click("Remove")
-  open_step(tab, "Slip")
-  expect shown(tab, ".corrections li") == ["{move} Its figures have been changed again since."]
+  expect corrections(tab) == ["{move} {remark}"]
   expect shown(tab, ".statement > *") == ["Unexplained shortage: R500.00"]
 
   tab.click("Undo")
@@ -108,20 +109,17 @@ test "a saved day whose correction has lost its till still opens, and its slip s
   tab.reload()
   open_step(tab, "Slip")
   expect column(tab, "drawers", 2) == "Thandi"
-  expect tab.has_text(css(".corrections li"), "Its figures have been changed again since.")
+  expect tab.has_text(css(".corrections li"), remark)
 }
 
 test "a drawer that wasn't counted is stated as short, and as not counted" {
   tab = open_blank_form()
-  open_step(tab, "Slip")
-  expect shown(tab, ".statement > *")
+  expect statement(tab)
     == ["There is no unexplained difference in any drawer.", "Till 1: Nothing entered."]
 
   open_step(tab, "Count")
   enter(tab, "Sales", "300")
-  open_step(tab, "Slip")
-  expect shown(tab, ".statement > *")
-    == ["Unexplained shortage: R300.00", "Till 1: Not counted yet."]
+  expect statement(tab) == ["Unexplained shortage: R300.00", "Till 1: Not counted yet."]
 }
 
 test "a store with many tills has them all on the slip" {
@@ -252,4 +250,29 @@ test "whatever bags a slip banks, it names every number that's among them twice,
 
     expect shown(tab, ".slip .repeated") == wanted
   }
+}
+
+test "the question before closing has the drawers, the safe, the repeats and the date, in that order" {
+  tills: List<Till> = [
+    till_with(2_720, [bag("43", 1_500)]),
+    till_with(2_700, [bag("43", 1_500)]),
+    Till { figures: Figures { opening_float: 850 } },
+  ]
+
+  safe = Safe { bags: [bag("43", 1_500), bag("43", 1_500), bag("58", 500)], is_checked: true }
+  tab = open_with_slips([json.encode(Slip(day_on("2027-01-04", [till_with(1_200, [])])))])
+  tab.store(:unsent, "cash-up", json.encode(Sheet { ..day_on("2027-01-04", tills), safe }))
+  lines: List<Text> = [
+    "Till 1: R20.00 short.",
+    "Till 3: Not used. Its float of R850.00 wasn't counted.",
+    "Unlisted: bag 58, R500.00, is in the safe, but on no till's list.",
+    "Bag 43 is listed more than once: R1 500.00 on Till 1, R1 500.00 on Till 2.",
+    "Bag 43 is in the safe twice: R1 500.00, R1 500.00.",
+    "Past days already has a slip for this date, and will have two.",
+  ]
+
+  expect statement(tab)[..2] == ["Unexplained shortage: R20.00", "Unexplained surplus: R500.00"]
+  expect deposit(tab) == "R3 900.00" and shown(tab, ".slip .repeated") == lines[3..5]
+  ask_to_close(tab)
+  expect shown(tab, "dialog p") == [lines.join(" ")]
 }
