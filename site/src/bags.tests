@@ -1,13 +1,8 @@
 import random
-import ./correction { Correction, Edit, Fix }
-import ./helpers { accept, move_of, sheet_of }
+import ./helpers { accept_as_needed, correction_of, enter_bag, move_of, sheet_of }
 import ./numbering { set_number }
 import ./sheet { Accepted, Tally }
 import ./till { Till, Transfer }
-
-fn correction_of(till: Size, change: Edit) -> Correction {
-  Correction { cause: :swapped_digits, fixes: [Fix { till, change }] }
-}
 
 const typed = Transfer { amount: 1_050 }
 const meant = Transfer { amount: 1_500 }
@@ -15,22 +10,15 @@ const meant = Transfer { amount: 1_500 }
 // The bag in the middle is corrected, and then looks like the one below it.
 fn corrected_day() -> Sheet {
   var sheet = sheet_of([Till { transfers: [Transfer { amount: 700 }, typed, meant] }, Till {}])
-  accept(edit sheet, correction_of(0, :transfer(typed, meant)))
+  accept_as_needed(edit sheet, correction_of(:swapped_digits, 0, :transfer(typed, meant)))
   sheet
-}
-
-fn enter(edit sheet: Sheet, till: Size, number: Str, amount: Amount) {
-  row = sheet.tills[till].transfers.size
-  sheet.tills[till].transfers.push(Transfer {})
-  set_number(edit sheet, till, row, number)
-  set_amount(edit sheet, till, row, amount)
 }
 
 test "a corrected bag is still the one that's taken back once a bag above or below it has gone" {
   (row, is_moved) = (each(0, 2), each(false, true))
   var sheet = corrected_day()
   if is_moved {
-    accept(edit sheet, move_of(sheet.tills[0].transfers[row], 0, 1))
+    accept_as_needed(edit sheet, move_of(sheet.tills[0].transfers[row], 0, 1))
   } else {
     remove(edit sheet, 0, row)
   }
@@ -44,11 +32,11 @@ test "a correction's bag that's removed can be entered again, but no other is re
   var sheet = corrected_day()
   remove(edit sheet, 0, 1)
   set_amount(edit sheet, 0, 0, 1_500)
-  enter(edit sheet, 1, "", 1_500)
-  enter(edit sheet, 0, "61", 1_500)
+  enter_bag(edit sheet, 1, "", 1_500)
+  enter_bag(edit sheet, 0, "61", 1_500)
   expect not sheet.is_in_force(sheet.accepted[0])
 
-  enter(edit sheet, 0, "", 1_500)
+  enter_bag(edit sheet, 0, "", 1_500)
   expect sheet.take_back(sheet.accepted[0])
   expect sheet.tills[0].transfers == [meant, meant, Transfer { ..meant, bag: "61" }, typed]
 }
@@ -57,7 +45,7 @@ test "a removed bag that had a number is back as soon as an entry has that numbe
   var sheet = corrected_day()
   set_number(edit sheet, 0, 1, "58")
   remove(edit sheet, 0, 1)
-  enter(edit sheet, 0, "", 1_500)
+  enter_bag(edit sheet, 0, "", 1_500)
   expect not sheet.is_in_force(sheet.accepted[0])
   set_number(edit sheet, 0, 2, "58")
   expect sheet.take_back(sheet.accepted[0])
@@ -66,8 +54,11 @@ test "a removed bag that had a number is back as soon as an entry has that numbe
 
 test "a look-alike on the list that a bag was taken off may be that bag, even with no number" {
   var sheet = corrected_day()
-  accept(edit sheet, each(move_of(meant, 0, 1), correction_of(0, :transfer(meant, none))))
-  enter(edit sheet, 0, "", 1_500)
+  accept_as_needed(
+    edit sheet,
+    each(move_of(meant, 0, 1), correction_of(:entered_twice, 0, :transfer(meant, none))),
+  )
+  enter_bag(edit sheet, 0, "", 1_500)
   expect sheet.accepted.map(it => sheet.is_in_force(it)) == [true, false]
   set_number(edit sheet, 0, 2, "59")
   expect sheet.accepted.all(it => sheet.is_in_force(it))
@@ -144,7 +135,10 @@ test "whatever is done to look-alike bags, a correction goes by its own bag and 
     fresh = Known { serial, bag: Transfer { amount } }
     match step {
       :add => {
-        accept(edit sheet, correction_of(till, :transfer(none, fresh.bag)))
+        accept_as_needed(
+          edit sheet,
+          correction_of(:unlisted_transfer, till, :transfer(none, fresh.bag)),
+        )
         model.put(fresh, (till, amount))
         model.record.push(Made { serial, from: none, to: (till, amount), bag: fresh.bag })
       }
@@ -158,10 +152,11 @@ test "whatever is done to look-alike bags, a correction goes by its own bag and 
           else => none
         }
 
-        accept(edit sheet, match step {
-          :correct => correction_of(till, :transfer(bag, Transfer { ..bag, amount }))
+        accept_as_needed(edit sheet, match step {
+          :correct =>
+            correction_of(:swapped_digits, till, :transfer(bag, Transfer { ..bag, amount }))
           :move => move_of(bag, till, other)
-          else => correction_of(till, :transfer(bag, none))
+          else => correction_of(:entered_twice, till, :transfer(bag, none))
         })
 
         model.put(known, to)
@@ -182,7 +177,7 @@ test "whatever is done to look-alike bags, a correction goes by its own bag and 
       }
       :enter => {
         if has_lost_a_bag[till] { continue }
-        enter(edit sheet, till, "", amount)
+        enter_bag(edit sheet, till, "", amount)
         model.put(fresh, (till, amount))
       }
       :retype => {

@@ -1,9 +1,11 @@
 // Builds the days that the tests of the rules share.
 import random
 import time
+import ./bags
 import ./cash { Cash, Count, Denomination }
-import ./correction { Correction, Fix }
+import ./correction { Cause, Correction, Edit, Fix }
 import ./money { Amount }
+import ./numbering
 import ./safe { Safe }
 import ./sheet { Sheet }
 import ./till { Figures, Till, Transfer }
@@ -38,13 +40,25 @@ pub fn checked_day(tills: List<Till>, in_safe: List<Transfer>) -> Sheet {
 }
 
 // Sets each till's sales so that the correction would balance it, and accepts that.
-pub fn accept(edit sheet: Sheet, correction: Correction) {
+pub fn accept_as_needed(edit sheet: Sheet, correction: Correction) {
   for fix in correction.fixes {
     edit till = sheet.tills[fix.till]
     till.figures.sales = Amount(till.transferred() + fix.change.effect())
   }
 
   expect sheet.accept(correction)
+}
+
+// Adds a bag to a till's list as the Count screen does, one field at a time.
+pub fn enter_bag(edit sheet: Sheet, till: Size, number: Str, amount: Amount) {
+  row = sheet.tills[till].transfers.size
+  sheet.tills[till].transfers.push(Transfer {})
+  numbering.set_number(edit sheet, till, row, number)
+  bags.set_amount(edit sheet, till, row, amount)
+}
+
+pub fn correction_of(cause: Cause, till: Size, change: Edit) -> Correction {
+  Correction { cause, fixes: [Fix { till, change }] }
 }
 
 pub fn move_of(moved: Transfer, from: Size, to: Size) -> Correction {

@@ -1,11 +1,11 @@
 import json
 import ./correction { Correction, Edit, Fix }
-import ./helpers { accept, move_of, sheet_of }
+import ./helpers { accept_as_needed, correction_of, enter_bag, move_of, sheet_of }
 
 const plain = Transfer { amount: 500 }
 
 fn addition(till: Size) -> Correction {
-  Correction { cause: :unlisted_transfer, fixes: [Fix { till, change: :transfer(none, plain) }] }
+  correction_of(:unlisted_transfer, till, :transfer(none, plain))
 }
 
 // Each till begins with this many unnumbered bags, which all look alike.
@@ -22,7 +22,7 @@ fn all_stand(sheet: Sheet) -> Bool { sheet.accepted.all(it => sheet.is_in_force(
 // One of the first till's two bags has been moved to the second, which has one of its own above it.
 fn moved_day() -> Sheet {
   var sheet = sheet_with([2, 1])
-  accept(edit sheet, move_of(plain, 0, 1))
+  accept_as_needed(edit sheet, move_of(plain, 0, 1))
   sheet
 }
 
@@ -48,8 +48,8 @@ test "a number that was given since can be cleared again" {
 
 test "a look-alike that's added by hand is told from the correction's, whichever is numbered first" {
   var sheet = sheet_with([0])
-  accept(edit sheet, addition(0))
-  sheet.tills[0].transfers.push(plain)
+  accept_as_needed(edit sheet, addition(0))
+  enter_bag(edit sheet, 0, "", 500)
   expect all_stand(sheet)
   for row in each([0, 1], [1, 0]) { set_number(edit sheet, 0, row, "{58 + row}") }
 
@@ -58,7 +58,7 @@ test "a look-alike that's added by hand is told from the correction's, whichever
 
 test "a number that's typed on two bags by mistake marks no correction" {
   var sheet = sheet_with([2, 1])
-  for _ in 0..2 { accept(edit sheet, move_of(plain, 0, 1)) }
+  for _ in 0..2 { accept_as_needed(edit sheet, move_of(plain, 0, 1)) }
 
   for row in each([0, 1, 2], [2, 1, 0]) {
     set_number(edit sheet, 1, row, "58")
@@ -73,9 +73,9 @@ test "a number that's typed on two bags by mistake marks no correction" {
 test "a numbered bag's amount counts as a change until it's put back" {
   var sheet = moved_day()
   set_number(edit sheet, 1, 1, "58")
-  sheet.tills[1].transfers[1].amount = 400
+  bags.set_amount(edit sheet, 1, 1, 400)
   expect not all_stand(sheet)
-  sheet.tills[1].transfers[1].amount = 500
+  bags.set_amount(edit sheet, 1, 1, 500)
   expect all_stand(sheet)
 }
 
@@ -84,14 +84,14 @@ test "once a correction's bag is removed, numbering another doesn't stand in for
   set_number(edit sheet, 1, 1, each("", "58"))
   bags.remove(edit sheet, 1, 1)
   set_number(edit sheet, 1, 0, "60")
-  sheet.tills[1].transfers.push(Transfer { bag: "61", amount: 500 })
+  enter_bag(edit sheet, 1, "61", 500)
   expect not sheet.take_back(sheet.accepted[0])
 }
 
 test "a moved bag that's listed on its old till again under its new number marks the move" {
   var sheet = moved_day()
   set_number(edit sheet, 1, 1, "58")
-  sheet.tills[0].transfers.push(plain)
+  enter_bag(edit sheet, 0, "", 500)
   expect all_stand(sheet)
   set_number(edit sheet, 0, 1, "58")
   expect not sheet.take_back(sheet.accepted[0])
@@ -100,7 +100,7 @@ test "a moved bag that's listed on its old till again under its new number marks
 test "changing the number that a bag had when it was moved is still a change" {
   var sheet = sheet_with([1, 0])
   set_number(edit sheet, 0, 0, "41")
-  accept(edit sheet, move_of(Transfer { ..plain, bag: "41" }, 0, 1))
+  accept_as_needed(edit sheet, move_of(Transfer { ..plain, bag: "41" }, 0, 1))
   set_number(edit sheet, 1, 0, each("42", ""))
   expect not all_stand(sheet)
   set_number(edit sheet, 1, 0, "41")
@@ -110,7 +110,7 @@ test "changing the number that a bag had when it was moved is still a change" {
 test "a bag whose amount was corrected can be numbered too" {
   var sheet = sheet_with([1])
   change = Edit.transfer(plain, Transfer { amount: 5_000 })
-  accept(edit sheet, Correction { cause: :slipped_point, fixes: [Fix { till: 0, change }] })
+  accept_as_needed(edit sheet, correction_of(:slipped_point, 0, change))
   set_number(edit sheet, 0, 0, "58")
   expect sheet.take_back(sheet.accepted[0])
   expect sheet.tills[0].transfers == [Transfer { bag: "58", amount: 500 }]
@@ -139,13 +139,13 @@ test "however look-alike bags are added, moved and numbered, each goes back with
   for serial, step in steps[..min(steps.size, 30)] {
     match step {
       :add(till) => {
-        accept(edit sheet, addition(till))
+        accept_as_needed(edit sheet, addition(till))
         model[till].push(Known { home: none })
       }
       :move(from, to) => {
         row = model[from].find_where(it => it.number.is_empty()) else continue
         if from == to { continue }
-        accept(edit sheet, move_of(plain, from, to))
+        accept_as_needed(edit sheet, move_of(plain, from, to))
         bag = model[from].remove(row)
         model[to].push(bag)
       }

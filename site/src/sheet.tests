@@ -1,28 +1,18 @@
 import json
+import ./bags
 import ./cash { Cash }
 import ./correction { Fix }
-import ./helpers { cash_of, sheet_of }
+import ./helpers { bag, cash_of, correction_of, enter_bag, move_of, sheet_of }
 import ./money { Amount }
 import ./till { Figures }
 
-const bag = Transfer { bag: "41", amount: 500 }
-
-const move_bag = move_of(bag)
-
-fn move_of(moved: Transfer) -> Correction {
-  Correction {
-    cause: :wrong_till,
-    fixes: [
-      Fix { till: 0, change: :transfer(moved, none) },
-      Fix { till: 1, change: :transfer(none, moved) },
-    ],
-  }
-}
+const misfiled = bag("41", 500)
+const move_bag = move_of(misfiled, 0, 1)
 
 // The first till is R500 over and the second is R520 short.
 fn misfiled_day() -> Sheet {
   sheet_of([
-    Till { figures: Figures { sales: 800 }, transfers: [bag], counted: cash_of([(:r200, 4)]) },
+    Till { figures: Figures { sales: 800 }, transfers: [misfiled], counted: cash_of([(:r200, 4)]) },
     Till { figures: Figures { sales: 620 }, counted: cash_of([(:r100, 1)]) },
   ])
 }
@@ -30,7 +20,7 @@ fn misfiled_day() -> Sheet {
 test "accepting a correction moves the transfer, and leaves the rest of the shortage" {
   var sheet = misfiled_day()
   expect sheet.accept(move_bag)
-  expect sheet.tills.map(till => till.transfers) == [[], [bag]]
+  expect sheet.tills.map(till => till.transfers) == [[], [misfiled]]
   expect sheet.tills.map(till => till.difference()) == [0, -20]
   expect sheet.accepted.map(it => it.correction()) == [move_bag]
 }
@@ -40,7 +30,7 @@ test "a correction can't be accepted twice, or once its figure has changed" {
   expect sheet.accept(move_bag) and not sheet.accept(move_bag)
 
   sheet = misfiled_day()
-  sheet.tills[0].transfers[0].amount = 400
+  bags.set_amount(edit sheet, 0, 0, 400)
   expect not sheet.accept(move_bag)
 }
 
@@ -62,8 +52,10 @@ test "taking a correction back restores the day, and works only once" {
 test "a correction isn't taken back over a later entry, or from a till that has gone" {
   var sheet = misfiled_day()
   expect sheet.accept(move_bag)
-  sheet.tills[1].transfers[0].amount = 520
+  bags.set_amount(edit sheet, 1, 0, 520)
   expect not sheet.take_back(sheet.accepted[0])
+
+  // Only an earlier version of the page could remove this till.
   sheet.tills.truncate(1)
   expect not sheet.take_back(sheet.accepted[0])
 }
@@ -74,17 +66,18 @@ test "taking a move back doesn't take a till's own bag in place of one that has 
   sheet.tills[0].transfers = [plain]
   sheet.tills[1].transfers = [plain]
   sheet.tills[1].figures.sales += 500
-  expect sheet.accept(move_of(plain))
-  sheet.tills[1].transfers.truncate(1)
+  expect sheet.accept(move_of(plain, 0, 1))
+  bags.remove(edit sheet, 1, 1)
   expect not sheet.take_back(sheet.accepted[0])
 }
 
 test "a bag that's added again only holds up its correction until it's removed again" {
   var sheet = misfiled_day()
   expect sheet.accept(move_bag)
-  sheet.tills[0].transfers = [bag, Transfer { bag: "42", amount: 500 }]
+  for number in ["41", "42"] { enter_bag(edit sheet, 0, number, 500) }
+
   expect not sheet.is_in_force(sheet.accepted[0])
-  _ = sheet.tills[0].transfers.remove(0)
+  bags.remove(edit sheet, 0, 0)
   expect sheet.take_back(sheet.accepted[0])
 }
 
@@ -93,7 +86,7 @@ test "two moves of bags that look alike both stand, and are taken back in either
   plain = Transfer { amount: 250 }
   sheet.tills[0].transfers = [plain, plain]
   entered = copy sheet
-  expect sheet.accept(move_of(plain)) and sheet.accept(move_of(plain))
+  expect sheet.accept(move_of(plain, 0, 1)) and sheet.accept(move_of(plain, 0, 1))
   expect sheet.accepted.all(it => sheet.is_in_force(it))
   expect sheet.take_back(sheet.accepted[each(0, 1)]) and sheet.take_back(sheet.accepted[0])
   expect sheet == entered
@@ -110,18 +103,13 @@ test "neither till of a moved bag can be removed until the move is taken back" {
   for (from, to) in [(0, 1), (1, 0)] {
     var sheet = misfiled_day()
     sheet.tills.swap(0, from)
-    move = Correction {
-      ..move_bag,
-      fixes: [Fix { ..move_bag.fixes[0], till: from }, Fix { ..move_bag.fixes[1], till: to }],
-    }
-
-    expect sheet.accept(move) and not sheet.remove_till(1)
+    expect sheet.accept(move_of(misfiled, from, to)) and not sheet.remove_till(1)
     expect sheet.take_back(sheet.accepted[0]) and sheet.remove_till(1)
   }
 }
 
 fn fix_sales(till: Size, from: Amount, to: Amount) -> Correction {
-  Correction { cause: :swapped_digits, fixes: [Fix { till, change: :figure(:sales, from, to) }] }
+  correction_of(:swapped_digits, till, :figure(:sales, from, to))
 }
 
 test "a till's own corrections go with it, so a new till in its place doesn't inherit them" {
@@ -134,9 +122,7 @@ test "a till's own corrections go with it, so a new till in its place doesn't in
   expect not sheet.remove_till(0)
 }
 
-fn recount(from: Cash, to: Cash) -> Correction {
-  Correction { cause: :miscounted, fixes: [Fix { till: 1, change: :count(from, to) }] }
-}
+fn recount(from: Cash, to: Cash) -> Correction { correction_of(:miscounted, 1, :count(from, to)) }
 
 test "corrections of two slots both stand, and are taken back in either order" {
   var sheet = misfiled_day()
