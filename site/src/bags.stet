@@ -19,7 +19,7 @@ pub fn set_amount(edit sheet: Sheet, position: Size, row: Size, amount: Amount) 
   sheet.tills[position].transfers[row].amount = amount
 
   // An unnumbered bag that already had an amount is another bag, whatever it comes to look like.
-  if was.amount == 0 or not was.bag.is_empty() { notice_return(edit sheet, position, row) }
+  if was.amount == 0 or not was.number.is_empty() { notice_return(edit sheet, position, row) }
 }
 
 pub fn remove(edit sheet: Sheet, position: Size, row: Size) {

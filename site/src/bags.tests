@@ -38,7 +38,7 @@ test "a correction's bag that's removed can be entered again, but no other is re
 
   enter_bag(edit sheet, 0, "", 1_500)
   expect sheet.take_back(sheet.accepted[0])
-  expect sheet.tills[0].transfers == [meant, meant, Transfer { ..meant, bag: "61" }, typed]
+  expect sheet.tills[0].transfers == [meant, meant, Transfer { ..meant, number: "61" }, typed]
 }
 
 test "a removed bag that had a number is back as soon as an entry has that number and amount" {
@@ -49,7 +49,7 @@ test "a removed bag that had a number is back as soon as an entry has that numbe
   expect not sheet.is_in_force(sheet.accepted[0])
   set_number(edit sheet, 0, 2, "58")
   expect sheet.take_back(sheet.accepted[0])
-  expect sheet.tills[0].transfers[1..] == [meant, Transfer { ..typed, bag: "58" }]
+  expect sheet.tills[0].transfers[1..] == [meant, Transfer { ..typed, number: "58" }]
 }
 
 test "a look-alike on the list that a bag was taken off may be that bag, even with no number" {
@@ -111,7 +111,7 @@ fn Model.left_by(self, made: Made) -> Known? {
   @lists[till].first_where(
     it => it.serial == made.serial
       and it.bag.amount == amount
-      and (made.bag.bag == "" or it.bag.bag == made.bag.bag)
+      and (made.bag.number == "" or it.bag.number == made.bag.number)
   )
 }
 
@@ -187,7 +187,7 @@ test "whatever is done to look-alike bags, a correction goes by its own bag and 
       }
       :number => {
         set_number(edit sheet, till, row, "{serial}")
-        model.lists[till][row].bag.bag = "{serial}"
+        model.lists[till][row].bag.number = "{serial}"
       }
       :remove => {
         remove(edit sheet, till, row)

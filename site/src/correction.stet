@@ -170,8 +170,8 @@ pub fn Edit.reversed(self) -> Edit {
 fn Edit.numbered(self, number: Str) -> Edit {
   :transfer(from, to) = self else return self
   :transfer(
-    from.map(it => Transfer { ..it, bag: number }),
-    to.map(it => Transfer { ..it, bag: number }),
+    from.map(it => Transfer { ..it, number: number }),
+    to.map(it => Transfer { ..it, number: number }),
   )
 }
 
@@ -313,13 +313,13 @@ pub fn Correction.helps(self, tills: [Till]) -> Bool {
 // A drawer that's credited with a second entry for one bag only seems nearer to balancing.
 fn Correction.would_repeat_a_bag(self, fix: Fix, tills: [Till]) -> Bool {
   :transfer(_, some(given)) = fix.change else return false
-  not given.bag.is_empty()
+  not given.number.is_empty()
     and times_listed(tills, given) + @fixes.sum(it => it.change.listings_added(given)) > 1
 }
 
 pub spec fn Correction.lists_its_bags_once(self, tills: [Till]) -> Bool {
   every fix in @fixes {
-    if fix.change is :transfer(_, some(given)) and not given.bag.is_empty() {
+    if fix.change is :transfer(_, some(given)) and not given.number.is_empty() {
       tills.sum(till => till.transfers.count_of(given)) == 1
     }
   }

@@ -159,7 +159,7 @@ fn change_safe(make_change: pure fn(edit Safe)) { change(sheet => make_change(ed
 pub fn add_safe_bag() { change_safe(safe => safe.bags.push(Transfer {})) }
 
 pub fn set_safe_bag_number(row: Size, seen: Transfer, number: Str) {
-  change_safe(safe => if safe.bags.get(row) == seen { safe.bags[row].bag = number.trim() })
+  change_safe(safe => if safe.bags.get(row) == seen { safe.bags[row].number = number.trim() })
 }
 
 pub fn set_safe_bag_amount(row: Size, seen: Transfer, amount: Amount) {

@@ -83,8 +83,8 @@ test "no control in a tab that has fallen behind erases what another tab has sav
 
   var newer = saved_form(tab)
   newer.heading.seal = "A7"
-  newer.tills[0].transfers[0] = Transfer { bag: "88", amount: 800 }
-  newer.safe.bags[0] = Transfer { bag: "88", amount: 800 }
+  newer.tills[0].transfers[0] = Transfer { number: "88", amount: 800 }
+  newer.safe.bags[0] = Transfer { number: "88", amount: 800 }
   newer.tills[3].figures.sales = 600
   tab.store(:unsent, "cash-up", json.encode(newer), is_heard: false)
 

@@ -29,7 +29,10 @@ fn thandi() -> Till {
       refunds: 64.90,
       rounding: 4.15,
     },
-    transfers: [Transfer { bag: "4471", amount: 3_000 }, Transfer { bag: "4473", amount: 2_000 }],
+    transfers: [
+      Transfer { number: "4471", amount: 3_000 },
+      Transfer { number: "4473", amount: 2_000 },
+    ],
     counted: Cash { pieces: [12, 15, 14, 22, 27, 34, 46, 41, 33, 31, 36] },
   }
 }
@@ -44,7 +47,7 @@ fn sipho() -> Till {
       cash_back: 400,
       rounding: 3.65,
     },
-    transfers: [Transfer { bag: "4472", amount: 2_500 }],
+    transfers: [Transfer { number: "4472", amount: 2_500 }],
     counted: Cash { pieces: [6, 11, 13, 19, 24, 31, 48, 38, 28, 33, 30] },
   }
 }
@@ -61,7 +64,7 @@ fn fatima() -> Till {
       refunds: 129.90,
       rounding: 2.85,
     },
-    transfers: [Transfer { bag: "4474", amount: 2_000 }],
+    transfers: [Transfer { number: "4474", amount: 2_000 }],
     counted: Cash { pieces: [8, 9, 11, 16, 21, 26, 37, 33, 27, 26, 31] },
   }
 }

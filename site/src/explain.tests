@@ -18,12 +18,15 @@ fn true_day() -> Sheet {
         refunds: 84.90,
         rounding: 3.55,
       },
-      transfers: [Transfer { bag: "41", amount: 2_000 }, Transfer { bag: "42", amount: 3_100 }],
+      transfers: [
+        Transfer { number: "41", amount: 2_000 },
+        Transfer { number: "42", amount: 3_100 },
+      ],
       counted: cash_of([(:r200, 7), (:r100, 4), (:r50, 9), (:r20, 3), (:r5, 4), (:r2, 1)]),
     },
     Till {
       figures: Figures { opening_float: 1_000, sales: 7_725, card: 3_965, cash_back: 200 },
-      transfers: [Transfer { bag: "43", amount: 1_500 }],
+      transfers: [Transfer { number: "43", amount: 1_500 }],
       counted: cash_of([(:r200, 11), (:r100, 8), (:r20, 3)]),
     },
   ])
@@ -48,7 +51,7 @@ test "mistakes with transfers are found" {
   expect_found(:wrong_till, tills => tills[1].transfers.push(tills[0].transfers.remove(1)))
   expect_found(:wrong_till, tills => tills[0].transfers.push(tills[1].transfers.remove(0)))
   expect_found(:entered_twice, tills => tills[1].transfers.push(Transfer {
-    bag: "43",
+    number: "43",
     amount: 1_500,
   }))
 
@@ -98,13 +101,13 @@ test "a small shortage isn't put down to rounding if the sales had no odd cents"
 
 test "two bags with their own numbers aren't taken for one" {
   var sheet = true_day()
-  sheet.tills[1].transfers.push(Transfer { bag: "44", amount: 1_500 })
+  sheet.tills[1].transfers.push(Transfer { number: "44", amount: 1_500 })
   expect causes(sheet).is_empty()
 }
 
 test "two tills' unnumbered bags of one amount aren't taken for one" {
   var sheet = true_day()
-  sheet.tills[1].transfers[0].bag = ""
+  sheet.tills[1].transfers[0].number = ""
   sheet.tills[0].transfers.push(Transfer { amount: 1_500 })
   expect causes(sheet).is_empty()
 }
@@ -186,7 +189,7 @@ test "a misfiled bag of any size is found, and all that's suggested can be taken
   amount = Rand.units(cents)
   var sheet = true_day()
   sheet.tills[0].figures.sales += amount
-  sheet.tills[1].transfers.push(Transfer { bag: "99", amount })
+  sheet.tills[1].transfers.push(Transfer { number: "99", amount })
   expect causes(sheet).first() == Cause.wrong_till
 
   for suggestion in suggestions(sheet) {
@@ -255,7 +258,7 @@ test "a slip in counting is found in any slot, whichever way it goes" {
 // second is short.
 fn is_move_suggested(amount: Amount, first_extra: Rand, second_loss: Rand) -> Bool {
   var sheet = true_day()
-  sheet.tills[0].transfers.push(Transfer { bag: "99", amount })
+  sheet.tills[0].transfers.push(Transfer { number: "99", amount })
   sheet.tills[0].figures.sales -= first_extra
   sheet.tills[1].figures.sales += amount + second_loss
   causes(sheet).has(:wrong_till)
@@ -270,7 +273,7 @@ test "a likely mistake may leave up to R100, and a tenth of the difference, on o
 
 test "of two likely mistakes, the one that leaves less unexplained comes first" {
   var sheet = true_day()
-  sheet.tills[0].transfers.push(Transfer { bag: "98", amount: 4_000 })
+  sheet.tills[0].transfers.push(Transfer { number: "98", amount: 4_000 })
   sheet.tills[0].figures.sales += 7
   sheet.tills[1].figures.sales += 4_000
   sheet.tills.push(true_day().tills[1])
@@ -394,7 +397,7 @@ fn remedies(sheet: Sheet, position: Size) -> List<Edit> {
   for mismatch in sheet.mismatches() {
     if mismatch is :unlisted(found) { edits.push(:transfer(none, found)) }
     if mismatch is :unequal(entry, found) and entry.till == position {
-      edits.push(:transfer(entry.bag, bag(entry.bag.bag, found.amount)))
+      edits.push(:transfer(entry.bag, bag(entry.bag.number, found.amount)))
     }
 
     if mismatch is :missing(entry) and entry.till == position {

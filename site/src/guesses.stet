@@ -152,7 +152,7 @@ fn transfer_slips(till: Till, tills: [Till]) -> List<Guess> {
   var found = List<Guess>()
   for position, transfer in till.transfers {
     // Only its number shows that a bag is also on another till's list.
-    if not transfer.bag.is_empty() and times_listed(tills, transfer) > 1 {
+    if not transfer.number.is_empty() and times_listed(tills, transfer) > 1 {
       found.push((:entered_twice, :transfer(transfer, none)))
     }
 
@@ -160,7 +160,7 @@ fn transfer_slips(till: Till, tills: [Till]) -> List<Guess> {
       if not could_be_one_bag(earlier, transfer) { continue }
 
       // The entry that has the bag's number is the one to keep.
-      spare = if earlier.bag.is_empty() { earlier } else { transfer }
+      spare = if earlier.number.is_empty() { earlier } else { transfer }
       found.push((:entered_twice, :transfer(spare, none)))
     }
   }
@@ -174,5 +174,5 @@ fn transfer_slips(till: Till, tills: [Till]) -> List<Guess> {
 }
 
 fn could_be_one_bag(a: Transfer, b: Transfer) -> Bool {
-  a.amount == b.amount and (a.bag == b.bag or a.bag.is_empty() or b.bag.is_empty())
+  a.amount == b.amount and (a.number == b.number or a.number.is_empty() or b.number.is_empty())
 }

@@ -21,7 +21,7 @@ pub fn sheet_of(tills: List<Till>) -> Sheet {
   Sheet { date: time.Date.of(2027, 1, 8) else panic("that's a date"), tills }
 }
 
-pub fn bag(number: Str, amount: Amount) -> Transfer { Transfer { bag: number, amount } }
+pub fn bag(number: Str, amount: Amount) -> Transfer { Transfer { number: number, amount } }
 
 // The drawer has twelve R100 notes, so it banks R200.
 pub fn till_with(sales: Amount, transfers: List<Transfer>) -> Till {
@@ -75,7 +75,7 @@ const amounts: List<Amount> = [0, 500, 500, 500, 1_050, 1_500]
 // There are few numbers and amounts to choose from, so that many of the bags look alike.
 pub fn random_bags(edit rng: random.Rng, most: Size) -> List<Transfer> {
   List.filled_by(rng.below(most + 1), _ => Transfer {
-    bag: numbers[rng.below(numbers.size)],
+    number: numbers[rng.below(numbers.size)],
     amount: amounts[rng.below(amounts.size)],
   })
 }

@@ -8,7 +8,7 @@ import ./till { Till, Transfer }
 pub fn set_number(edit sheet: Sheet, position: Size, row: Size, number: Str) {
   require position < sheet.tills.size and row < sheet.tills[position].transfers.size
   spec was = (old sheet).tills[position].transfers[row]
-  spec now = Transfer { ..was, bag: number }
+  spec now = Transfer { ..was, number: number }
 
   // Just that number changes in the tills.
   claim sheet.tills.size == old sheet.tills.size
@@ -33,7 +33,7 @@ pub fn set_number(edit sheet: Sheet, position: Size, row: Size, number: Str) {
 
   // Giving a bag its number never makes a correction look tampered with.
   claim every place, entry in old sheet.accepted {
-    if was.bag.is_empty()
+    if was.number.is_empty()
         and (old sheet).is_in_force(entry)
         and can_be_followed(old sheet.accepted, place)
         and entry.tallies.all(tally => tally.bag != now) {
@@ -41,11 +41,11 @@ pub fn set_number(edit sheet: Sheet, position: Size, row: Size, number: Str) {
     }
   }
 
-  if sheet.tills[position].transfers[row].bag == number { return }
+  if sheet.tills[position].transfers[row].number == number { return }
   before = copy sheet
   is_its_bag =
     List.filled_by(before.accepted.size, place => follows_number(before, place, position, row))
-  sheet.tills[position].transfers[row].bag = number
+  sheet.tills[position].transfers[row].number = number
   sheet.accepted = List.filled_by(before.accepted.size, place => {
     entry = before.accepted[place]
     if is_its_bag[place] { numbered(entry, number, :listed(position, row)) } else { entry }
@@ -73,7 +73,7 @@ pub fn set_number(edit sheet: Sheet, position: Size, row: Size, number: Str) {
   }
 
   prove every place, entry in before.accepted {
-    if was.bag.is_empty()
+    if was.number.is_empty()
         and before.is_in_force(entry)
         and can_be_followed(before.accepted, place) {
       after.accepted[place].correction().is_reversible(after.tills)
@@ -82,7 +82,7 @@ pub fn set_number(edit sheet: Sheet, position: Size, row: Size, number: Str) {
   }
 
   prove every place, entry in before.accepted {
-    if was.bag.is_empty()
+    if was.number.is_empty()
         and before.is_in_force(entry)
         and entry.tallies.all(tally => tally.bag != now) {
       every tally in sheet.accepted[place].tallies { after.keeps_to(sheet.accepted[place], tally) }
@@ -117,7 +117,7 @@ fn follows_number(sheet: Sheet, place: Size, position: Size, row: Size) -> Bool 
   spec listed = sheet.tills[position].transfers[row]
 
   claim if result { has_its_tills(sheet, sheet.accepted[place]) }
-  claim if listed.bag.is_empty()
+  claim if listed.number.is_empty()
       and sheet.is_in_force(sheet.accepted[place])
       and can_be_followed(sheet.accepted, place) {
     result
@@ -177,7 +177,7 @@ fn is_noticed(
 }
 
 fn was_unnumbered(entry: Accepted, bag: Transfer) -> Bool {
-  bag.bag.is_empty() or entry.before_numbering is not none
+  bag.number.is_empty() or entry.before_numbering is not none
 }
 
 fn listed_below(till: Till, row: Size, bag: Transfer) -> Int {

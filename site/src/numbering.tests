@@ -14,7 +14,7 @@ fn sheet_with(bags: [Size]) -> Sheet {
 }
 
 fn numbers(sheet: Sheet) -> List<List<Text>> {
-  sheet.tills.map(till => till.transfers.map(it => it.bag).sorted())
+  sheet.tills.map(till => till.transfers.map(it => it.number).sorted())
 }
 
 fn all_stand(sheet: Sheet) -> Bool { sheet.accepted.all(it => sheet.is_in_force(it)) }
@@ -100,7 +100,7 @@ test "a moved bag that's listed on its old till again under its new number marks
 test "changing the number that a bag had when it was moved is still a change" {
   var sheet = sheet_with([1, 0])
   set_number(edit sheet, 0, 0, "41")
-  accept_as_needed(edit sheet, move_of(Transfer { ..plain, bag: "41" }, 0, 1))
+  accept_as_needed(edit sheet, move_of(Transfer { ..plain, number: "41" }, 0, 1))
   set_number(edit sheet, 1, 0, each("42", ""))
   expect not all_stand(sheet)
   set_number(edit sheet, 1, 0, "41")
@@ -113,7 +113,7 @@ test "a bag whose amount was corrected can be numbered too" {
   accept_as_needed(edit sheet, correction_of(:slipped_point, 0, change))
   set_number(edit sheet, 0, 0, "58")
   expect sheet.take_back(sheet.accepted[0])
-  expect sheet.tills[0].transfers == [Transfer { bag: "58", amount: 500 }]
+  expect sheet.tills[0].transfers == [Transfer { number: "58", amount: 500 }]
 }
 
 test "a bag can be numbered though an earlier version saved its correction, with no tallies" {

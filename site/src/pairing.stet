@@ -57,13 +57,13 @@ pub fn pair(tills: [Till], bags: [Transfer]) -> Pairing {
 }
 
 spec fn could_be_one_bag(entry: Transfer, bag: Transfer) -> Bool {
-  if entry.bag.is_empty() or bag.bag.is_empty() { return entry.amount == bag.amount }
+  if entry.number.is_empty() or bag.number.is_empty() { return entry.amount == bag.amount }
   key_of(entry) == key_of(bag)
 }
 
 // The round in which two that could be one bag are paired.
 spec fn round_for(entry: Transfer, bag: Transfer) -> Round {
-  if entry.bag.is_empty() or bag.bag.is_empty() { return :same_amount }
+  if entry.number.is_empty() or bag.number.is_empty() { return :same_amount }
   if entry.amount == bag.amount { :same_number_and_amount } else { :same_number }
 }
 

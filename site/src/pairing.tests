@@ -4,7 +4,7 @@ import ./helpers { bag, random_bags }
 
 // The number of the entry that each bag gets, from one till's list.
 fn partners(entries: List<Transfer>, bags: [Transfer]) -> List<Text> {
-  pair([Till { transfers: entries }], bags).found.map(it => it.entry?.bag.bag else "unlisted")
+  pair([Till { transfers: entries }], bags).found.map(it => it.entry?.bag.number else "unlisted")
 }
 
 test "the same number and amount comes before the same number, whatever the capitals" {
@@ -50,9 +50,9 @@ fn model(tills: [Till], bags: [Transfer]) -> Pairing {
   for row, entry in entries {
     for place, it in found {
       is_same_amount = entry.bag.amount == it.bag.amount
-      if entry.bag.bag == "" or it.bag.bag == "" {
+      if entry.bag.number == "" or it.bag.number == "" {
         if is_same_amount { ranked.push((3, row, place)) }
-      } else if unicode.equals_no_case(entry.bag.bag, it.bag.bag) {
+      } else if unicode.equals_no_case(entry.bag.number, it.bag.number) {
         ranked.push((if is_same_amount { 1 } else { 2 }, row, place))
       }
     }

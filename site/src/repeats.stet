@@ -7,9 +7,9 @@ pub data Listing { till: Size, bag: Transfer }
 
 // What a bag's number is compared by. An entry with no number or no amount isn't compared.
 pub fn key_of(bag: Transfer) -> Text? {
-  claim (result is none) == (bag.bag.is_empty() or bag.amount == 0)
+  claim (result is none) == (bag.number.is_empty() or bag.amount == 0)
 
-  if bag.bag.is_empty() or bag.amount == 0 { none } else { unicode.name_key(bag.bag) }
+  if bag.number.is_empty() or bag.amount == 0 { none } else { unicode.name_key(bag.number) }
 }
 
 // Returns all the entries of each repeated number, by its key.

@@ -53,9 +53,9 @@ pub fn Figures.set(edit self, figure: Figure, amount: Amount) {
   }
 }
 
-// Cash that went from the drawer to the safe during the day. `bag` is the number on its seal.
-pub data Transfer { bag: Text = "", amount: Amount = 0 }
-pub Transfer is Json
+// Cash that went from the drawer to the safe during the day. `number` is the one on its bag's seal.
+pub data Transfer { number: Text = "", amount: Amount = 0 }
+pub Transfer is Json { number as "bag" }
 
 pub const max_transfers = 99
 

@@ -45,7 +45,7 @@ test "a till with a float is idle whatever its name or remark, until anything el
   idle = Till {
     cashier: "Anna",
     figures: Figures { opening_float: 850.05 },
-    transfers: [Transfer { bag: "7" }],
+    transfers: [Transfer { number: "7" }],
     remark: "Off sick",
   }
 

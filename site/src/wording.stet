@@ -53,28 +53,28 @@ pub fn drawer_text(position: Size, drawer: Drawer) -> Text {
 }
 
 pub fn bag_name(transfer: Transfer) -> Text {
-  if transfer.bag.is_empty() { "unnumbered bag" } else { "bag {transfer.bag}" }
+  if transfer.number.is_empty() { "unnumbered bag" } else { "bag {transfer.number}" }
 }
 
 // Warns of the entries that share a number, which is spelled as the first of them has it.
 pub fn repeat_text(listings: [Listing]) -> Text {
   require not listings.is_empty()
-  claim result.starts_with("Bag {listings[0].bag.bag} ")
+  claim result.starts_with("Bag {listings[0].bag.number} ")
   claim every it in listings {
     result.contains("{rand(it.bag.amount)} on {till_name(it.till)}")
   }
 
   entries = listings.map(it => "{rand(it.bag.amount)} on {till_name(it.till)}")
-  "Bag {listings[0].bag.bag} is listed more than once: {entries.join(", ")}."
+  "Bag {listings[0].bag.number} is listed more than once: {entries.join(", ")}."
 }
 
 pub fn safe_repeat_text(bags: [Transfer]) -> Text {
   require not bags.is_empty()
-  claim result.starts_with("Bag {bags[0].bag} is in the safe ")
+  claim result.starts_with("Bag {bags[0].number} is in the safe ")
   claim every bag in bags { result.contains(rand(bag.amount)) }
 
   times = if bags.size == 2 { "twice" } else { "{bags.size} times" }
-  "Bag {bags[0].bag} is in the safe {times}: {bags.map(bag => rand(bag.amount)).join(", ")}."
+  "Bag {bags[0].number} is in the safe {times}: {bags.map(bag => rand(bag.amount)).join(", ")}."
 }
 
 pub fn mismatch_text(mismatch: Mismatch) -> Text {
@@ -129,7 +129,7 @@ pub fn edit_text(change: Edit) -> Text {
     :transfer(some(from), some(to)) => result.starts_with("Change {bag_name(from)}")
       and result.contains("{rand(from.amount)} → ")
       and result.ends_with(rand(to.amount))
-      and (to.bag == from.bag or result.ends_with("{bag_name(to)}, {rand(to.amount)}"))
+      and (to.number == from.number or result.ends_with("{bag_name(to)}, {rand(to.amount)}"))
     :transfer(some(bag), none) =>
       result.starts_with("Remove {bag_name(bag)}") and result.ends_with(rand(bag.amount))
     :transfer(none, some(bag)) =>
@@ -143,7 +143,7 @@ pub fn edit_text(change: Edit) -> Text {
       .filter(it => from.count(it) != to.count(it))
       .map(it => "{it.plural()}: {from.count(it)} → {to.count(it)}")
       .join(", ")
-    :transfer(some(from), some(to)) if from.bag == to.bag =>
+    :transfer(some(from), some(to)) if from.number == to.number =>
       "Change {bag_name(from)}: {rand(from.amount)} → {rand(to.amount)}"
     :transfer(some(from), some(to)) =>
       "Change {bag_name(from)}, {rand(from.amount)} → {bag_name(to)}, {rand(to.amount)}"
@@ -201,7 +201,7 @@ expect edit_text(:figure(:card, 81, 18)) == "Card total: R81.00 → R18.00"
 expect edit_text(:transfer(Transfer { amount: 5 }, Transfer { amount: 50 }))
   == "Change unnumbered bag: R5.00 → R50.00"
 
-expect edit_text(:transfer(Transfer { bag: "7", amount: 5 }, Transfer { amount: 5 }))
+expect edit_text(:transfer(Transfer { number: "7", amount: 5 }, Transfer { amount: 5 }))
   == "Change bag 7, R5.00 → unnumbered bag, R5.00"
 
 expect edit_text(

@@ -32,7 +32,7 @@ pub view BagRow(
         aria-label="Bag number of {noun.lower_ascii()} {row + 1}"
         placeholder="Number"
         autocomplete="off"
-        value={bag.bag}
+        value={bag.number}
         on.change={on.number(value)}
         on.keydown.enter={Window.focus("transfer-{row}")}
       />

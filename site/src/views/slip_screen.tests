@@ -225,7 +225,7 @@ test "whatever bags a slip banks, it names every number that's among them twice,
   for _ in 0..25 {
     var tills = List.filled(3, Till {})
     for _ in 0..rng.below(9) {
-      bag = Transfer { bag: numbers[rng.below(numbers.size)], amount: amounts[rng.below(4)] }
+      bag = Transfer { number: numbers[rng.below(numbers.size)], amount: amounts[rng.below(4)] }
       tills[rng.below(3)].transfers.push(bag)
     }
 
@@ -240,7 +240,7 @@ test "whatever bags a slip banks, it names every number that's among them twice,
     }
 
     expect banked.size
-      == tills.sum(it => it.transfers.count(bag => bag.bag != "" and bag.amount > 0))
+      == tills.sum(it => it.transfers.count(bag => bag.number != "" and bag.amount > 0))
     var wanted = List<Text>()
     for entry in banked {
       alike = banked.filter(it => unicode.equals_no_case(it.0, entry.0))
