@@ -8,10 +8,10 @@ pub fn set_amount(edit sheet: Sheet, position: Size, row: Size, amount: Amount) 
   require position < sheet.tills.size and row < sheet.tills[position].transfers.size
 
   // No correction loses its bag because another is changed, and none goes on as if its own wasn't.
-  claim every place, entry in old sheet.accepted {
-    if (old sheet).has_bag_of(entry) and entry.correction().given() is some((_, bag)) {
+  claim every place, accepted in old sheet.accepted {
+    if (old sheet).has_bag_of(accepted) and accepted.correction().given() is some((_, bag)) {
       sheet.has_bag_of(sheet.accepted[place])
-        == (entry.spot != Spot.listed(position, row) or amount == bag.amount)
+        == (accepted.spot != Spot.listed(position, row) or amount == bag.amount)
     }
   }
 
@@ -26,9 +26,9 @@ pub fn remove(edit sheet: Sheet, position: Size, row: Size) {
   require position < sheet.tills.size and row < sheet.tills[position].transfers.size
 
   // The same goes for removing a bag.
-  claim every place, entry in old sheet.accepted {
-    if (old sheet).has_bag_of(entry) and entry.correction().given() is not none {
-      sheet.has_bag_of(sheet.accepted[place]) == (entry.spot != Spot.listed(position, row))
+  claim every place, accepted in old sheet.accepted {
+    if (old sheet).has_bag_of(accepted) and accepted.correction().given() is not none {
+      sheet.has_bag_of(sheet.accepted[place]) == (accepted.spot != Spot.listed(position, row))
     }
   }
 
@@ -41,10 +41,10 @@ pub fn notice_return(edit sheet: Sheet, position: Size, row: Size) {
   require position < sheet.tills.size and row < sheet.tills[position].transfers.size
   claim identical(sheet, Sheet { ..old sheet, accepted: sheet.accepted })
   claim sheet.accepted.size == old sheet.accepted.size
-  claim every place, entry in old sheet.accepted {
+  claim every place, accepted in old sheet.accepted {
     now = sheet.accepted[place]
-    now == Accepted { ..entry, spot: now.spot }
-      and if (old sheet).is_in_force(entry) { sheet.is_in_force(now) }
+    now == Accepted { ..accepted, spot: now.spot }
+      and if (old sheet).is_in_force(accepted) { sheet.is_in_force(now) }
   }
 
   here = Spot.listed(position, row)
@@ -57,11 +57,11 @@ fn removed_like(sheet: Sheet, position: Size, row: Size) -> Spot? {
   claim result is none or result is some(:removed(_))
 
   bag = sheet.tills[position].transfers[row]
-  for place, entry in reverse sheet.accepted {
-    if entry.spot is some(:removed(_))
-        and entry.correction().gives(position, bag)
-        and sheet.accepted[place + 1..].all(later => later.spot != entry.spot) {
-      return entry.spot
+  for place, accepted in reverse sheet.accepted {
+    if accepted.spot is some(:removed(_))
+        and accepted.correction().gives(position, bag)
+        and sheet.accepted[place + 1..].all(later => later.spot != accepted.spot) {
+      return accepted.spot
     }
   }
 

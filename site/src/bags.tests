@@ -167,10 +167,11 @@ test "whatever is done to look-alike bags, a correction goes by its own bag and 
         if model.record.is_empty() { continue }
 
         // Of two that made one change to one bag, it's the later that comes off the record.
-        entry = copy sheet.accepted[rng.below(model.record.size)]
-        place = sheet.accepted.find_last_where(it => it == entry) else panic("it's on the record")
+        accepted = copy sheet.accepted[rng.below(model.record.size)]
+        place =
+          sheet.accepted.find_last_where(it => it == accepted) else panic("it's on the record")
         known = model.left_by(model.record[place]) else continue
-        expect sheet.take_back(entry)
+        expect sheet.take_back(accepted)
         made = model.record.remove(place)
         model.put(known, made.from)
         if (made.from, made.to) is (none, some((last, _))) { has_lost_a_bag[last] = true }

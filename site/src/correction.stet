@@ -3,7 +3,6 @@
 import json { Json }
 import ./cash { Cash, Denomination }
 import ./money { Amount, Rand }
-import ./repeats { key_of }
 import ./spot { Spot }
 import ./till { Figure, Till, Transfer, max_transfers, times_listed }
 
@@ -228,8 +227,8 @@ pub spec fn Correction.reads_as(self, other: Correction) -> Bool {
   }
 }
 
-// Whether the two make one change, for whatever cause.
-pub fn Correction.is_like(self, other: Correction) -> Bool {
+// Whether the two make one change, for whatever cause, and whatever the other slots held.
+pub fn Correction.makes_same_change(self, other: Correction) -> Bool {
   claim result == @reads_as(other)
 
   @trimmed_fixes() == other.trimmed_fixes()
@@ -239,9 +238,9 @@ fn Correction.trimmed_fixes(self) -> List<Fix> {
   @fixes.map(fix => Fix { ..fix, change: fix.change.trimmed() })
 }
 
-// Whether the two are one suggestion, though other slots may have been recounted in between.
-pub fn Correction.is_same_as(self, other: Correction) -> Bool {
-  @cause == other.cause and @is_like(other)
+// Whether they make it for the same cause too.
+pub fn Correction.is_same_suggestion(self, other: Correction) -> Bool {
+  @cause == other.cause and @makes_same_change(other)
 }
 
 pub fn Correction.changes(self, position: Size) -> Bool { @fixes.any(fix => fix.till == position) }
@@ -276,8 +275,8 @@ pub fn Correction.added(self) -> Transfer? {
 // Whether it adds a bag with the number and amount of one of these, whatever the capitals.
 pub fn Correction.adds_one_like(self, bags: [Transfer]) -> Bool {
   added = @added() else return false
-  number = key_of(added) else return false
-  bags.any(bag => bag.amount == added.amount and key_of(bag) == number)
+  number = added.number_key() else return false
+  bags.any(bag => bag.amount == added.amount and bag.number_key() == number)
 }
 
 // Where the correction would find its bag.

@@ -181,8 +181,8 @@ pub fn accept(suggestion: Correction) {
   }
 }
 
-pub fn take_back(entry: Accepted) {
-  if not change(sheet => sheet.take_back(entry)) {
+pub fn take_back(accepted: Accepted) {
+  if not change(sheet => sheet.take_back(accepted)) {
     toasts.show(
       "That can't be taken back, because its figures have been changed again since.",
       kind: :warning,

@@ -81,9 +81,9 @@ fn is_among(guess: Correction, others: [Correction], sheet: Sheet) -> Bool {
 
 fn is_ruled_out(guess: Correction, sheet: Sheet) -> Bool {
   sheet.ruled_out.any(it => if sheet.safe.is_checked {
-    it.is_like(guess)
+    it.makes_same_change(guess)
   } else {
-    it.is_same_as(guess)
+    it.is_same_suggestion(guess)
   })
 }
 

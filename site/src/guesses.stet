@@ -157,7 +157,7 @@ fn transfer_slips(till: Till, tills: [Till]) -> List<Guess> {
     }
 
     for earlier in till.transfers[..position] {
-      if not could_be_one_bag(earlier, transfer) { continue }
+      if not may_be_entered_twice(earlier, transfer) { continue }
 
       // The entry that has the bag's number is the one to keep.
       spare = if earlier.number.is_empty() { earlier } else { transfer }
@@ -173,6 +173,7 @@ fn transfer_slips(till: Till, tills: [Till]) -> List<Guess> {
   found
 }
 
-fn could_be_one_bag(a: Transfer, b: Transfer) -> Bool {
+// Whether two entries on one till may be a single bag. Unlike pairing, this goes by the capitals.
+fn may_be_entered_twice(a: Transfer, b: Transfer) -> Bool {
   a.amount == b.amount and (a.number == b.number or a.number.is_empty() or b.number.is_empty())
 }

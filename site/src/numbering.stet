@@ -25,18 +25,18 @@ pub fn set_number(edit sheet: Sheet, position: Size, row: Size, number: Str) {
 
   // The record still says just what the clerk accepted.
   claim sheet.accepted.size == old sheet.accepted.size
-  claim every place, entry in old sheet.accepted {
-    sheet.accepted[place].as_accepted() == entry.as_accepted()
+  claim every place, accepted in old sheet.accepted {
+    sheet.accepted[place].as_accepted() == accepted.as_accepted()
   }
 
   claim if old sheet.has_each_corrected_till() { sheet.has_each_corrected_till() }
 
   // Giving a bag its number never makes a correction look tampered with.
-  claim every place, entry in old sheet.accepted {
+  claim every place, accepted in old sheet.accepted {
     if was.number.is_empty()
-        and (old sheet).is_in_force(entry)
+        and (old sheet).is_in_force(accepted)
         and can_be_followed(old sheet.accepted, place)
-        and entry.tallies.all(tally => tally.bag != now) {
+        and accepted.tallies.all(tally => tally.bag != now) {
       sheet.is_in_force(sheet.accepted[place])
     }
   }
@@ -47,44 +47,47 @@ pub fn set_number(edit sheet: Sheet, position: Size, row: Size, number: Str) {
     List.filled_by(before.accepted.size, place => follows_number(before, place, position, row))
   sheet.tills[position].transfers[row].number = number
   sheet.accepted = List.filled_by(before.accepted.size, place => {
-    entry = before.accepted[place]
-    if is_its_bag[place] { numbered(entry, number, :listed(position, row)) } else { entry }
+    accepted = before.accepted[place]
+    if is_its_bag[place] { numbered(accepted, number, :listed(position, row)) } else { accepted }
   })
 
   // The tallies are brought up to date, so that they don't take this for a bag that has gone.
   after = copy sheet
   sheet.accepted = List.filled_by(after.accepted.size, place => {
-    entry = after.accepted[place]
+    accepted = after.accepted[place]
     tallies = if is_its_bag[place] {
-      after.tallies_for(entry.correction())
+      after.tallies_for(accepted.correction())
     } else {
-      entry.tallies.map(tally => {
+      accepted.tallies.map(tally => {
         stays = tally.till >= after.tills.size
-          or (not is_its_bag.has(true) and is_noticed(before, entry, tally, position, row, number))
+          or (not is_its_bag.has(true)
+            and is_noticed(before, accepted, tally, position, row, number))
         if stays { tally } else { carried_over(tally, before, after) }
       })
     }
 
-    Accepted { ..entry, tallies }
+    Accepted { ..accepted, tallies }
   })
 
   prove every till in 0..after.tills.size {
-    every bag: Transfer { sheet.entries_of(till, bag) == after.entries_of(till, bag) }
+    every bag: Transfer {
+      sheet.times_entered(till, bag) == after.times_entered(till, bag)
+    }
   }
 
-  prove every place, entry in before.accepted {
+  prove every place, accepted in before.accepted {
     if was.number.is_empty()
-        and before.is_in_force(entry)
+        and before.is_in_force(accepted)
         and can_be_followed(before.accepted, place) {
       after.accepted[place].correction().is_reversible(after.tills)
         and after.has_bag_of(after.accepted[place])
     }
   }
 
-  prove every place, entry in before.accepted {
+  prove every place, accepted in before.accepted {
     if was.number.is_empty()
-        and before.is_in_force(entry)
-        and entry.tallies.all(tally => tally.bag != now) {
+        and before.is_in_force(accepted)
+        and accepted.tallies.all(tally => tally.bag != now) {
       every tally in sheet.accepted[place].tallies { after.keeps_to(sheet.accepted[place], tally) }
     }
   }
@@ -92,12 +95,12 @@ pub fn set_number(edit sheet: Sheet, position: Size, row: Size, number: Str) {
   if not number.is_empty() { bags.notice_return(edit sheet, position, row) }
 }
 
-fn numbered(entry: Accepted, number: Str, spot: Spot) -> Accepted {
+fn numbered(accepted: Accepted, number: Str, spot: Spot) -> Accepted {
   Accepted {
-    ..entry,
-    suggestion: format.Flat(entry.correction().numbered(number)),
+    ..accepted,
+    suggestion: format.Flat(accepted.correction().numbered(number)),
     spot,
-    before_numbering: entry.as_accepted(),
+    before_numbering: accepted.as_accepted(),
   }
 }
 
@@ -105,7 +108,7 @@ fn numbered(entry: Accepted, number: Str, spot: Spot) -> Accepted {
 fn carried_over(tally: Tally, earlier: Sheet, later: Sheet) -> Tally {
   Tally {
     ..tally,
-    entries: later.entries_of(tally.till, tally.bag) - entered_since(earlier, tally),
+    entries: later.times_entered(tally.till, tally.bag) - entered_since(earlier, tally),
   }
 }
 
@@ -127,18 +130,21 @@ fn follows_number(sheet: Sheet, place: Size, position: Size, row: Size) -> Bool 
       })
   }
 
-  entry = sheet.accepted[place]
-  if not has_its_tills(sheet, entry) { return false }
-  if entry.spot is some(spot) {
-    (_, given) = entry.correction().given() else return false
-    return spot == :listed(position, row) and was_unnumbered(entry, given)
+  accepted = sheet.accepted[place]
+  if not has_its_tills(sheet, accepted) { return false }
+  if accepted.spot is some(spot) {
+    (_, given) = accepted.correction().given() else return false
+    return spot == :listed(position, row) and was_unnumbered(accepted, given)
   }
 
   // An earlier version of the page saved no spot. Most bags join the bottom of their till's list,
   // so its bag is told from look-alikes by how many of them came after it.
   bag = sheet.tills[position].transfers[row]
-  if not entry.correction().gives(position, bag) or not was_unnumbered(entry, bag) { return false }
-  tally = entry.tallies.first_where(it => it.till == position and it.bag == bag)
+  if not accepted.correction().gives(position, bag) or not was_unnumbered(accepted, bag) {
+    return false
+  }
+
+  tally = accepted.tallies.first_where(it => it.till == position and it.bag == bag)
   by_hand = tally.map(it => entered_since(sheet, it)) else 0
   later = sheet.accepted[place + 1..]
   prove if can_be_followed(sheet.accepted, place) {
@@ -150,21 +156,21 @@ fn follows_number(sheet: Sheet, place: Size, position: Size, row: Size) -> Bool 
 }
 
 // An earlier version of the page could leave a correction without one of them.
-fn has_its_tills(sheet: Sheet, entry: Accepted) -> Bool {
-  entry.correction().fixes.all(fix => fix.till < sheet.tills.size)
+fn has_its_tills(sheet: Sheet, accepted: Accepted) -> Bool {
+  accepted.correction().fixes.all(fix => fix.till < sheet.tills.size)
 }
 
 // Whether a tally should count a new number, on a bag that no correction brought, as one of its
 // bags being added or removed by hand.
 fn is_noticed(
   sheet: Sheet,
-  entry: Accepted,
+  accepted: Accepted,
   tally: Tally,
   position: Size,
   row: Size,
   number: Str,
 ) -> Bool {
-  if not was_unnumbered(entry, tally.bag) { return true }
+  if not was_unnumbered(accepted, tally.bag) { return true }
   till = sheet.tills[position]
   below = listed_below(till, row, tally.bag)
 
@@ -176,8 +182,8 @@ fn is_noticed(
   entered_since(sheet, tally) != 0 or (not number.is_empty() and below == 0)
 }
 
-fn was_unnumbered(entry: Accepted, bag: Transfer) -> Bool {
-  bag.number.is_empty() or entry.before_numbering is not none
+fn was_unnumbered(accepted: Accepted, bag: Transfer) -> Bool {
+  bag.number.is_empty() or accepted.before_numbering is not none
 }
 
 fn listed_below(till: Till, row: Size, bag: Transfer) -> Int {
@@ -185,17 +191,17 @@ fn listed_below(till: Till, row: Size, bag: Transfer) -> Int {
 }
 
 fn entered_since(sheet: Sheet, tally: Tally) -> Int {
-  sheet.entries_of(tally.till, tally.bag) - tally.entries
+  sheet.times_entered(tally.till, tally.bag) - tally.entries
 }
 
 // Whether a correction is of a kind that the form suggests, and either knows where its bag is, or
 // has no later one that names a bag like its own.
-spec fn can_be_followed(accepted: [Accepted], place: Size) -> Bool {
-  require place < accepted.size
+spec fn can_be_followed(record: [Accepted], place: Size) -> Bool {
+  require place < record.size
 
-  correction = accepted[place].correction()
+  correction = record[place].correction()
   (correction.fixes.size == 1 or correction.is_exchange())
-    and (accepted[place].spot is not none or every later in accepted[place + 1..] {
+    and (record[place].spot is not none or every later in record[place + 1..] {
       every bag in correction.bags() { not later.correction().bags().has(bag) }
     })
 }

@@ -158,7 +158,7 @@ test "however look-alike bags are added, moved and numbered, each goes back with
     }
   }
 
-  while sheet.accepted.last() is some(entry) { expect sheet.take_back(copy entry) }
+  while sheet.accepted.last() is some(accepted) { expect sheet.take_back(copy accepted) }
 
   bags = model.flat_map(it => it)
   expect numbers(sheet)

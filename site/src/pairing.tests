@@ -26,22 +26,22 @@ test "anything with no amount is left out" {
   expect pair([Till { transfers: [bag("7", 0), bag("8", 100)] }], [bag("7", 100), bag("8", 0)])
     == Pairing {
       found: [Found { bag: bag("7", 100) }],
-      missing: [Listing { till: 0, bag: bag("8", 100) }],
+      missing: [Entry { till: 0, bag: bag("8", 100) }],
     }
 }
 
 test "of two tills' look-alikes, the later till's is taken to be missing" {
   alike = bag(each("", "43"), 1_500)
   expect pair(List.filled(2, Till { transfers: [alike] }), [alike]).missing
-    == [Listing { till: 1, bag: alike }]
+    == [Entry { till: 1, bag: alike }]
 }
 
 // Ranks every possible pair by its round, its entry and its bag, and takes them in that order.
 fn model(tills: [Till], bags: [Transfer]) -> Pairing {
-  var entries = List<Listing>()
+  var entries = List<Entry>()
   for position, till in tills {
     for it in till.transfers {
-      if it.amount != 0 { entries.push(Listing { till: position, bag: it }) }
+      if it.amount != 0 { entries.push(Entry { till: position, bag: it }) }
     }
   }
 
@@ -65,7 +65,7 @@ fn model(tills: [Till], bags: [Transfer]) -> Pairing {
     found[place].entry = entries[row]
   }
 
-  var missing = List<Listing>()
+  var missing = List<Entry>()
   for row, entry in entries {
     if not has_bag[row] { missing.push(entry) }
   }

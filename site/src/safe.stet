@@ -1,8 +1,9 @@
 // The bags that the clerk has found in the safe, and where they don't agree with the tills.
 import json { Json }
+import ./entry { Entry }
 import ./money { Rand }
 import ./pairing { Found, pair }
-import ./repeats { Listing }
+import ./repeats
 import ./till { Till, Transfer }
 
 // `is_checked` is the clerk's tick to say that the list is complete.
@@ -25,9 +26,9 @@ pub fn Safe.paired_bags(self, tills: [Till]) -> List<Transfer> {
 }
 
 pub type Mismatch =
-  | missing(entry: Listing)
+  | missing(entry: Entry)
   | unlisted(bag: Transfer)
-  | unequal(entry: Listing, bag: Transfer)
+  | unequal(entry: Entry, bag: Transfer)
 
 // This is negative for a shortage, and positive for a surplus.
 pub fn Mismatch.difference(self) -> Rand {

@@ -7,7 +7,6 @@ import ./correction { Correction }
 import ./float
 import ./money { Rand }
 import ./pairing { pair }
-import ./repeats { key_of }
 import ./safe { Mismatch, Safe }
 import ./spot { Spot }
 import ./till { Figure, Till, Transfer }
@@ -59,7 +58,7 @@ pub Sheet is Json
 
 // How many times the till would list the bag if no correction had been accepted. So only the
 // clerk's own entries change this.
-pub fn Sheet.entries_of(self, position: Size, bag: Transfer) -> Int {
+pub fn Sheet.times_entered(self, position: Size, bag: Transfer) -> Int {
   claim result
     == @tills[position].transfers.count_of(bag)
       - @accepted.sum(it => it.correction().listings_added(position, bag))
@@ -71,39 +70,40 @@ pub fn Sheet.entries_of(self, position: Size, bag: Transfer) -> Int {
 pub fn Sheet.tallies_for(self, correction: Correction) -> List<Tally> {
   require correction.fixes.all(fix => fix.till < @tills.size)
   claim every it in result {
-    it.till < @tills.size and @entries_of(it.till, it.bag) == it.entries
+    it.till < @tills.size and @times_entered(it.till, it.bag) == it.entries
   }
 
   claim every fix in correction.fixes {
     if fix.change is :transfer(some(bag), none) {
-      result.has(Tally { till: fix.till, bag, entries: @entries_of(fix.till, bag) })
+      result.has(Tally { till: fix.till, bag, entries: @times_entered(fix.till, bag) })
     }
   }
 
   correction.fixes.filter_map(fix => {
     :transfer(some(bag), none) = fix.change else return none
-    Tally { till: fix.till, bag, entries: @entries_of(fix.till, bag) }
+    Tally { till: fix.till, bag, entries: @times_entered(fix.till, bag) }
   })
 }
 
-pub fn Sheet.keeps_to(self, entry: Accepted, tally: Tally) -> Bool {
+pub fn Sheet.keeps_to(self, accepted: Accepted, tally: Tally) -> Bool {
   if tally.till >= @tills.size { return false }
-  entries = @entries_of(tally.till, tally.bag)
-  if entry.spot is none { entries == tally.entries } else { entries <= tally.entries }
+  entries = @times_entered(tally.till, tally.bag)
+  if accepted.spot is none { entries == tally.entries } else { entries <= tally.entries }
 }
 
 // Whether the very bag that a correction put on a list is still there, as it left it.
-pub fn Sheet.has_bag_of(self, entry: Accepted) -> Bool {
-  (some(spot), some((position, bag))) = (entry.spot, entry.correction().given()) else return true
+pub fn Sheet.has_bag_of(self, accepted: Accepted) -> Bool {
+  (some(spot), some((position, bag))) =
+    (accepted.spot, accepted.correction().given()) else return true
   :listed(till, row) = spot else return false
   till == position and till < @tills.size and @tills[till].transfers.get(row) == bag
 }
 
 // Whether the tills still hold what an accepted correction left in them.
-pub fn Sheet.is_in_force(self, entry: Accepted) -> Bool {
-  entry.correction().is_reversible(@tills)
-    and @has_bag_of(entry)
-    and entry.tallies.all(tally => @keeps_to(entry, tally))
+pub fn Sheet.is_in_force(self, accepted: Accepted) -> Bool {
+  accepted.correction().is_reversible(@tills)
+    and @has_bag_of(accepted)
+    and accepted.tallies.all(tally => @keeps_to(accepted, tally))
 }
 
 pub fn Sheet.has_corrected(self, spot: Spot) -> Bool { @accepted.any(it => it.spot == spot) }
@@ -140,16 +140,20 @@ pub fn Sheet.spot_aside(self) -> Spot {
 pub fn Sheet.follow(edit self, from: Spot, to: Spot) {
   claim identical(self, Sheet { ..old self, accepted: @accepted })
   claim @accepted.size == old @accepted.size
-  claim every place, entry in old @accepted {
-    @accepted[place] == Accepted { ..entry, spot: entry.spot.map(it => it.after(from, to)) }
+  claim every place, accepted in old @accepted {
+    @accepted[place] == Accepted { ..accepted, spot: accepted.spot.map(it => it.after(from, to)) }
   }
 
   claim every position in 0..@tills.size {
-    every bag: Transfer { @entries_of(position, bag) == old @entries_of(position, bag) }
+    every bag: Transfer {
+      @times_entered(position, bag) == old @times_entered(position, bag)
+    }
   }
 
-  @accepted =
-    @accepted.map(entry => Accepted { ..entry, spot: entry.spot.map(it => it.after(from, to)) })
+  @accepted = @accepted.map(accepted => Accepted {
+    ..accepted,
+    spot: accepted.spot.map(it => it.after(from, to)),
+  })
 }
 
 // Follows the bags through a correction that's about to be made, and returns where its own will be.
@@ -159,7 +163,9 @@ fn Sheet.follow_edits(edit self, correction: Correction, spot: Spot?) -> Spot? {
   claim record_of(@accepted) == record_of(old @accepted)
   claim correction.given() is none or result == correction.destination(@tills, spot)
   claim every position in 0..@tills.size {
-    every bag: Transfer { @entries_of(position, bag) == old @entries_of(position, bag) }
+    every bag: Transfer {
+      @times_entered(position, bag) == old @times_entered(position, bag)
+    }
   }
 
   source = correction.source(@tills, spot) else spot
@@ -169,11 +175,14 @@ fn Sheet.follow_edits(edit self, correction: Correction, spot: Spot?) -> Spot? {
 }
 
 // What the record says, without where its bags have since gone.
-spec fn record_of(accepted: [Accepted]) -> [Accepted] {
-  accepted.map(it => Accepted { ..it, spot: none })
+spec fn record_of(record: [Accepted]) -> [Accepted] {
+  record.map(it => Accepted { ..it, spot: none })
 }
 
-// Returns false, and changes nothing, if the figures have moved on since it was suggested.
+// Returns false, and changes nothing, if the correction:
+// - no longer fits the figures, or wouldn't bring each of its tills nearer to balancing;
+// - would list a numbered bag twice, or credit the second of two such bags in the safe; or
+// - would increase the safe's shortage or its surplus.
 pub fn Sheet.accept(edit self, correction: Correction) -> Bool {
   claim result
     == (correction.helps(old @tills)
@@ -190,17 +199,19 @@ pub fn Sheet.accept(edit self, correction: Correction) -> Bool {
   claim identical(self, Sheet { ..old self, tills: @tills, accepted: @accepted })
 
   claim every position in 0..@tills.size {
-    every bag: Transfer { @entries_of(position, bag) == old @entries_of(position, bag) }
+    every bag: Transfer {
+      @times_entered(position, bag) == old @times_entered(position, bag)
+    }
   }
 
   // It goes on the record, and it leaves each till with the difference that was promised.
   claim if result {
-    entry = @accepted[old @accepted.size]
-    record_of(@accepted) == record_of(old @accepted + [entry])
-      and entry.correction() == correction
-      and entry.as_accepted() == correction
-      and entry.tallies == old @tallies_for(correction)
-      and @is_in_force(entry)
+    accepted = @accepted[old @accepted.size]
+    record_of(@accepted) == record_of(old @accepted + [accepted])
+      and accepted.correction() == correction
+      and accepted.as_accepted() == correction
+      and accepted.tallies == old @tallies_for(correction)
+      and @is_in_force(accepted)
   }
 
   claim if result {
@@ -236,7 +247,9 @@ pub fn Sheet.accept(edit self, correction: Correction) -> Bool {
 fn Sheet.make(edit self, correction: Correction) {
   require correction.fits(@tills)
   claim every position in 0..@tills.size {
-    every bag: Transfer { @entries_of(position, bag) == old @entries_of(position, bag) }
+    every bag: Transfer {
+      @times_entered(position, bag) == old @times_entered(position, bag)
+    }
   }
 
   claim @is_in_force(@accepted[old @accepted.size])
@@ -249,24 +262,24 @@ fn Sheet.make(edit self, correction: Correction) {
   spec followed = self
   correction.apply(edit @tills, chosen)
   @accepted.push(Accepted { suggestion: format.Flat(correction), spot, tallies })
-  spec entry = @accepted[followed.accepted.size]
+  spec accepted = @accepted[followed.accepted.size]
   prove every position in 0..@tills.size {
     every bag: Transfer {
-      @entries_of(position, bag) == followed.entries_of(position, bag)
+      @times_entered(position, bag) == followed.times_entered(position, bag)
     }
   }
 
   prove correction.is_reversible(@tills)
-  prove @has_bag_of(entry)
-  prove every tally in entry.tallies { @keeps_to(entry, tally) }
+  prove @has_bag_of(accepted)
+  prove every tally in accepted.tallies { @keeps_to(accepted, tally) }
 }
 
 // Puts back the figures that a correction replaced. Returns false, and changes nothing, if they've
 // been changed again since.
-pub fn Sheet.take_back(edit self, entry: Accepted) -> Bool {
-  spec correction = entry.correction()
+pub fn Sheet.take_back(edit self, accepted: Accepted) -> Bool {
+  spec correction = accepted.correction()
 
-  claim result == (old @accepted.has(entry) and old @is_in_force(entry))
+  claim result == (old @accepted.has(accepted) and old @is_in_force(accepted))
   claim if not result { identical(self, old self) }
 
   // It's the exact reverse of accepting, so each till has its difference back.
@@ -277,24 +290,24 @@ pub fn Sheet.take_back(edit self, entry: Accepted) -> Bool {
   }
 
   // It changes the correction's own bag, and not one that looks like it.
-  claim if result and entry.spot is not none {
-    correction.reversed().is_made_at(entry.spot, old @tills, @tills)
+  claim if result and accepted.spot is not none {
+    correction.reversed().is_made_at(accepted.spot, old @tills, @tills)
   }
 
   // It comes off the record once, and the others stay.
   claim if result {
     any position, other in old @accepted {
-      other == entry and record_of(@accepted) == record_of((old @accepted).without(position))
+      other == accepted and record_of(@accepted) == record_of((old @accepted).without(position))
     }
   }
 
   claim if old @has_each_corrected_till() { @has_each_corrected_till() }
 
-  position = @accepted.find_last_where(it => it == entry) else return false
-  if not @is_in_force(entry) { return false }
-  reversed = entry.correction().reversed()
+  position = @accepted.find_last_where(it => it == accepted) else return false
+  if not @is_in_force(accepted) { return false }
+  reversed = accepted.correction().reversed()
   _ = @accepted.remove(position)
-  chosen = entry.spot else @spot_for(reversed)
+  chosen = accepted.spot else @spot_for(reversed)
   _ = @follow_edits(reversed, chosen)
   reversed.apply(edit @tills, chosen)
   true
@@ -328,16 +341,16 @@ pub fn taking_back_repeats_no_bag(
 
   var changed = copy sheet
   if not changed.accept(correction) { return proof_only(true) }
-  entry = copy changed.accepted[sheet.accepted.size]
-  prove entry.tallies == sheet.tallies_for(correction)
+  accepted = copy changed.accepted[sheet.accepted.size]
+  prove accepted.tallies == sheet.tallies_for(correction)
   changed.tills = entered.tills
   spec before = changed
-  if not changed.take_back(entry) { return proof_only(true) }
+  if not changed.take_back(accepted) { return proof_only(true) }
 
   // The tallies were kept to, so the bag hadn't been entered again.
   prove every fix in correction.fixes {
     if fix.change is :transfer(some(bag), none) {
-      before.entries_of(fix.till, bag) <= sheet.entries_of(fix.till, bag)
+      before.times_entered(fix.till, bag) <= sheet.times_entered(fix.till, bag)
     }
   }
 
@@ -377,35 +390,36 @@ spec fn have_the_same_figures(tills: [Till], others: [Till]) -> Bool {
 pub fn Sheet.rule_out(edit self, suggestion: Correction) {
   claim identical(self, Sheet { ..old self, ruled_out: @ruled_out })
   claim @ruled_out
-    == if old @ruled_out.any(it => it.is_same_as(suggestion)) {
+    == if old @ruled_out.any(it => it.is_same_suggestion(suggestion)) {
       old @ruled_out
     } else {
       old @ruled_out + [suggestion]
     }
 
-  if not @ruled_out.any(it => it.is_same_as(suggestion)) { @ruled_out.push(suggestion) }
+  if not @ruled_out.any(it => it.is_same_suggestion(suggestion)) { @ruled_out.push(suggestion) }
 }
 
 pub fn Sheet.reconsider(edit self, suggestion: Correction) {
   claim identical(self, Sheet { ..old self, ruled_out: @ruled_out })
   claim every other: Correction {
-    @ruled_out.has(other) == (not other.is_same_as(suggestion) and old @ruled_out.has(other))
+    @ruled_out.has(other)
+      == (not other.is_same_suggestion(suggestion) and old @ruled_out.has(other))
   }
 
-  @ruled_out.retain(other => not other.is_same_as(suggestion))
+  @ruled_out.retain(other => not other.is_same_suggestion(suggestion))
 }
 
 pub spec fn Sheet.has_each_corrected_till(self) -> Bool {
-  every entry in @accepted {
-    every fix in entry.correction().fixes { fix.till < @tills.size }
+  every accepted in @accepted {
+    every fix in accepted.correction().fixes { fix.till < @tills.size }
   }
 }
 
 // Whether an accepted correction is between this till and another.
 pub fn Sheet.shares_a_correction(self, position: Size) -> Bool {
-  claim result == any entry in @accepted {
-    entry.correction().fixes.any(fix => fix.till == position)
-      and entry.correction().fixes.any(fix => fix.till != position)
+  claim result == any accepted in @accepted {
+    accepted.correction().fixes.any(fix => fix.till == position)
+      and accepted.correction().fixes.any(fix => fix.till != position)
   }
 
   @accepted.any(it => it.correction().fixes.size > 1 and it.correction().changes(position))
@@ -427,18 +441,18 @@ pub fn Sheet.remove_till(edit self, position: Size) -> Bool {
 
   // No decision outlives its till, and no correction to a till that stays is dropped.
   claim if result {
-    @accepted == old @accepted.filter(entry => not entry.correction().changes(position))
-      and @ruled_out == old @ruled_out.filter(entry => not entry.changes(position))
+    @accepted == old @accepted.filter(accepted => not accepted.correction().changes(position))
+      and @ruled_out == old @ruled_out.filter(it => not it.changes(position))
   }
 
-  claim every entry in old @accepted {
-    if entry.correction().fixes.any(fix => fix.till != position) { @accepted.has(entry) }
+  claim every accepted in old @accepted {
+    if accepted.correction().fixes.any(fix => fix.till != position) { @accepted.has(accepted) }
   }
 
   if position == 0 or position != @tills.size - 1 or @shares_a_correction(position) { return false }
   @tills.truncate(position)
-  @accepted.retain(entry => not entry.correction().changes(position))
-  @ruled_out.retain(entry => not entry.changes(position))
+  @accepted.retain(accepted => not accepted.correction().changes(position))
+  @ruled_out.retain(it => not it.changes(position))
   true
 }
 
@@ -469,8 +483,10 @@ pub fn Sheet.unexplained_in_safe(self) -> Unexplained {
 pub spec fn Sheet.would_credit_a_second(self, correction: Correction) -> Bool {
   if not @safe.is_checked or correction.taken() is not none { return false }
   (_, added) = correction.given() else return false
-  key_of(added) is not none and any it in pair(@tills, @safe.bags).found {
-    it.entry is not none and it.bag.amount == added.amount and key_of(it.bag) == key_of(added)
+  added.number_key() is not none and any it in pair(@tills, @safe.bags).found {
+    it.entry is not none
+      and it.bag.amount == added.amount
+      and it.bag.number_key() == added.number_key()
   }
 }
 

@@ -43,10 +43,10 @@ test "a correction is refused if it would push a balanced till into surplus" {
 test "taking a correction back restores the day, and works only once" {
   var sheet = misfiled_day()
   expect sheet.accept(move_bag)
-  entry = copy sheet.accepted[0]
-  expect sheet.take_back(entry)
+  accepted = copy sheet.accepted[0]
+  expect sheet.take_back(accepted)
   expect sheet == misfiled_day()
-  expect not sheet.take_back(entry)
+  expect not sheet.take_back(accepted)
 }
 
 test "a correction isn't taken back over a later entry, or from a till that has gone" {

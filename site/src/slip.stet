@@ -2,10 +2,10 @@
 import json { Json }
 import ./cash { Cash, Denomination }
 import ./correction { Correction }
+import ./entry { entries_on }
 import ./float
 import ./money { Amount, Rand }
 import ./pairing { Found, pair }
-import ./repeats { listings_of }
 import ./safe { Safe }
 import ./sheet { Heading, Sheet, Unexplained }
 import ./till { Figures, Status, Till }
@@ -160,7 +160,7 @@ pub fn Slip.bags(self) -> List<Found> {
   spec listed = if @sheet.safe.is_checked {
     @sheet.safe.bags
   } else {
-    listings_of(@sheet.tills).map(it => it.bag)
+    entries_on(@sheet.tills).map(it => it.bag)
   }
 
   // Each is banked once, at its own number and amount, and they add up to the slip's total for
@@ -169,7 +169,7 @@ pub fn Slip.bags(self) -> List<Found> {
   claim result.sum(it => it.bag.amount) == @from_safe()
 
   if @sheet.safe.is_checked { return pair(@sheet.tills, @sheet.safe.bags).found }
-  entries = listings_of(@sheet.tills).filter(entry => entry.bag.amount > 0)
+  entries = entries_on(@sheet.tills).filter(entry => entry.bag.amount > 0)
   prove entries.sum(it => it.bag.amount) == @sheet.tills.sum(till => till.transferred())
   entries.map(entry => Found { bag: entry.bag, entry })
 }

@@ -1,5 +1,6 @@
 // One till's day: what should be in its drawer, and what is.
 import json { Json }
+import unicode
 import ./cash { Cash, Denomination }
 import ./money { Amount, Rand }
 
@@ -56,6 +57,13 @@ pub fn Figures.set(edit self, figure: Figure, amount: Amount) {
 // Cash that went from the drawer to the safe during the day. `number` is the one on its bag's seal.
 pub data Transfer { number: Text = "", amount: Amount = 0 }
 pub Transfer is Json { number as "bag" }
+
+// What a bag's number is compared by. A bag with no number or no amount isn't compared.
+pub fn Transfer.number_key(self) -> Text? {
+  claim (result is none) == (@number.is_empty() or @amount == 0)
+
+  if @number.is_empty() or @amount == 0 { none } else { unicode.name_key(@number) }
+}
 
 pub const max_transfers = 99
 

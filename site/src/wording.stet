@@ -2,8 +2,8 @@
 import time
 import ./cash { Denomination }
 import ./correction { Cause, Correction, Edit }
+import ./entry { Entry }
 import ./money { Rand, difference_text, rand }
-import ./repeats { Listing }
 import ./safe { Mismatch }
 import ./sheet { Accepted, Sheet }
 import ./slip { Drawer }
@@ -57,15 +57,15 @@ pub fn bag_name(transfer: Transfer) -> Text {
 }
 
 // Warns of the entries that share a number, which is spelled as the first of them has it.
-pub fn repeat_text(listings: [Listing]) -> Text {
-  require not listings.is_empty()
-  claim result.starts_with("Bag {listings[0].bag.number} ")
-  claim every it in listings {
+pub fn repeat_text(entries: [Entry]) -> Text {
+  require not entries.is_empty()
+  claim result.starts_with("Bag {entries[0].bag.number} ")
+  claim every it in entries {
     result.contains("{rand(it.bag.amount)} on {till_name(it.till)}")
   }
 
-  entries = listings.map(it => "{rand(it.bag.amount)} on {till_name(it.till)}")
-  "Bag {listings[0].bag.number} is listed more than once: {entries.join(", ")}."
+  places = entries.map(it => "{rand(it.bag.amount)} on {till_name(it.till)}")
+  "Bag {entries[0].bag.number} is listed more than once: {places.join(", ")}."
 }
 
 pub fn safe_repeat_text(bags: [Transfer]) -> Text {
@@ -161,12 +161,12 @@ const changed_since = "Its figures have been changed again since."
 
 // An accepted correction stays on the record when the clerk enters its figures again, but it's not
 // passed off as what the tills now hold.
-pub fn record_text(entry: Accepted, sheet: Sheet) -> Text {
-  claim result.starts_with(correction_text(entry.as_accepted()))
-  claim sheet.is_in_force(entry) or result.ends_with(changed_since)
+pub fn record_text(accepted: Accepted, sheet: Sheet) -> Text {
+  claim result.starts_with(correction_text(accepted.as_accepted()))
+  claim sheet.is_in_force(accepted) or result.ends_with(changed_since)
 
-  text = correction_text(entry.as_accepted())
-  if sheet.is_in_force(entry) { text } else { "{text} {changed_since}" }
+  text = correction_text(accepted.as_accepted())
+  if sheet.is_in_force(accepted) { text } else { "{text} {changed_since}" }
 }
 
 // What the clerk reads before saying yes to a suggestion.

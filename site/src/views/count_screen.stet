@@ -7,7 +7,7 @@ import ../day
 import ../sheet { max_tills }
 import ../till { Till }
 import ../wording { status_text, till_name }
-import ./drawer { Drawer }
+import ./drawer_count { DrawerCount }
 import ./till_roll { TillRoll }
 
 var chosen: Size = 0
@@ -43,7 +43,7 @@ pub view CountScreen() {
 view TillForm(position: Size, till: Till) {
   <div class="till-form">
     <div class="stack">
-      <Drawer position={position} counted={till.counted}/>
+      <DrawerCount position={position} counted={till.counted}/>
       <div class="row">
         <label class="cashier">
           "Cashier"

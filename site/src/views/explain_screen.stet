@@ -24,12 +24,12 @@ pub view ExplainScreen() {
       if not day.sheet.accepted.is_empty() {
         <h2>"Accepted"</h2>
         <ul class="accepted">
-          for row, entry in day.sheet.accepted key row {
+          for row, accepted in day.sheet.accepted key row {
             <Decided
-              title={entry.correction().cause.title}
-              text={record_text(entry, day.sheet)}
+              title={accepted.correction().cause.title}
+              text={record_text(accepted, day.sheet)}
               button="Take back"
-              on.reverse={day.take_back(entry)}
+              on.reverse={day.take_back(accepted)}
             />
           }
         </ul>

@@ -19,7 +19,7 @@ pub view AmountField(label: Str, amount: Amount, on.enter: Amount, next: Str, ..
 
   <span class="input amount">
     <span aria-hidden="true">"R"</span>
-    <Entry
+    <TextField
       aria-label={label}
       inputmode="decimal"
       placeholder="0.00"
@@ -42,7 +42,7 @@ pub view CountField(label: Str, count: Count, on.enter: Count, next: Str, ...inp
     refuse(text, label, "Type how many there are, from 0 to 9999.")
   }
 
-  <Entry
+  <TextField
     aria-label={label}
     inputmode="numeric"
     placeholder="0"
@@ -60,7 +60,7 @@ fn refuse(text: Str, label: Str, advice: Str) {
 
 // The text is selected on arrival, so a recount replaces the old number and doesn't join it.
 // Enter's default is prevented, or it would also press a button that it has moved to.
-view Entry(text: Str, next: Str, on.enter: Text, ...input) {
+view TextField(text: Str, next: Str, on.enter: Text, ...input) {
   <input
     autocomplete="off"
     enterkeyhint="next"

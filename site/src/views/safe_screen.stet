@@ -1,7 +1,6 @@
 // The second step, where the clerk enters the bags that are really in the safe.
 import icons { Icon }
 import ../day
-import ../repeats
 import ../safe { Safe }
 import ../wording { safe_repeat_text }
 import ./bag_row { BagRow }
@@ -48,7 +47,7 @@ view BagList(safe: Safe) {
         on.amount={day.set_safe_bag_amount(row, bag, value)}
         on.remove={day.remove_safe_bag(row, value)}
       />
-      if repeats.key_of(bag) is some(number) and @repeated.get(number) is some(bags) {
+      if bag.number_key() is some(number) and @repeated.get(number) is some(bags) {
         <p class="repeated" role="status">{safe_repeat_text(bags)}</p>
       }
     }

@@ -26,8 +26,8 @@ pub view SlipPaper(slip: Slip) {
         <Deposit slip={slip}/>
       </section>
     </div>
-    for number, listings in repeats.find(slip.sheet.tills) key number {
-      <p class="repeated">{repeat_text(listings)}</p>
+    for number, entries in repeats.find(slip.sheet.tills) key number {
+      <p class="repeated">{repeat_text(entries)}</p>
     }
     for number, bags in slip.sheet.safe.repeats() key number {
       <p class="repeated">{safe_repeat_text(bags)}</p>
@@ -45,10 +45,10 @@ pub view SlipPaper(slip: Slip) {
       <section>
         <h3>"Corrections that the clerk accepted"</h3>
         <ul class="corrections">
-          for row, entry in slip.sheet.accepted key row {
+          for row, accepted in slip.sheet.accepted key row {
             <li>
-              <strong>"{entry.correction().cause.title}. "</strong>
-              {record_text(entry, slip.sheet)}
+              <strong>"{accepted.correction().cause.title}. "</strong>
+              {record_text(accepted, slip.sheet)}
             </li>
           }
         </ul>

@@ -88,7 +88,7 @@ fn loose_ends(slip: Slip) -> Text {
 
   if ends.is_empty() { ends.push("Every drawer balances.") }
   ends.append(safe_lines(sheet))
-  for _, listings in repeats.find(sheet.tills) { ends.push(repeat_text(listings)) }
+  for _, entries in repeats.find(sheet.tills) { ends.push(repeat_text(entries)) }
   for _, bags in sheet.safe.repeats() { ends.push(safe_repeat_text(bags)) }
 
   if closed_days.slips.any(

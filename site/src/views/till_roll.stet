@@ -69,8 +69,8 @@ view Transfers(position: Size, transfers: [Transfer]) {
       on.amount={day.set_bag_amount(position, row, transfer, value)}
       on.remove={day.remove_transfer(position, row, value)}
     />
-    if repeats.key_of(transfer) is some(number) and @repeated.get(number) is some(listings) {
-      <p class="repeated" role="status">{repeat_text(listings)}</p>
+    if transfer.number_key() is some(number) and @repeated.get(number) is some(entries) {
+      <p class="repeated" role="status">{repeat_text(entries)}</p>
     }
   }
 }

@@ -5,7 +5,7 @@ import ../money { rand }
 import ./fields { CountField }
 import ./pieces { Stack }
 
-pub view Drawer(position: Size, counted: Cash) {
+pub view DrawerCount(position: Size, counted: Cash) {
   <section class="drawer dark" aria-label="Count">
     <header>
       <h2>"What's in the drawer"</h2>
