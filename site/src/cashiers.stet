@@ -48,14 +48,14 @@ spec fn is_in(slip: Slip, month: YearMonth) -> Bool {
 spec fn drawers_in(slips: [Slip], month: YearMonth) -> [Drawer] {
   slips
     .filter(slip => is_in(slip, month))
-    .flat_map(slip => slip.drawers.filter(drawer => drawer.status() is not :blank | :idle))
+    .flat_map(slip => slip.drawers.filter(drawer => drawer.outcome().status is not :blank | :idle))
 }
 
 spec fn is_total_of(total: Total, drawers: [Drawer]) -> Bool {
   own = drawers.filter(drawer => person_at(drawer) == total.person)
   total.drawers == own.size
-    and total.short == own.sum(drawer => drawer.shortage())
-    and total.over == own.sum(drawer => drawer.surplus())
+    and total.short == own.sum(drawer => drawer.outcome().shortage())
+    and total.over == own.sum(drawer => drawer.outcome().surplus())
     and any drawer in own {
       total.name == if total.person == "" { "No name" } else { drawer.till.cashier }
     }
@@ -74,12 +74,12 @@ pub fn totals_for(slips: [Slip], month: YearMonth) -> List<Total> {
 
   // However the names fall, no drawer is lost or counted twice, and no rand of a shortage is.
   claim result.sum(total => total.drawers) == drawers.size
-  claim result.sum(total => total.short) == drawers.sum(drawer => drawer.shortage())
+  claim result.sum(total => total.short) == drawers.sum(drawer => drawer.outcome().shortage())
 
   // No drawer's shortage or surplus is hidden by the cashier's other drawers.
   claim every total in result {
     every drawer in drawers {
-      person_at(drawer) != total.person or -total.short <= drawer.difference() <= total.over
+      person_at(drawer) != total.person or -total.short <= drawer.outcome().difference <= total.over
     }
   }
 
@@ -96,7 +96,7 @@ fn worked_in(slips: [Slip], month: YearMonth) -> List<Drawer> {
   var worked = List<Drawer>()
   for slip in slips {
     if slip.sheet.date.year_month() == month {
-      worked.append(slip.drawers.filter(drawer => drawer.status() is not :blank | :idle))
+      worked.append(slip.drawers.filter(drawer => drawer.outcome().status is not :blank | :idle))
     }
   }
 
@@ -111,7 +111,7 @@ fn add_up(drawers: [Drawer]) -> List<Total> {
   claim result.all_distinct(total => total.person)
   claim every total in result { is_total_of(total, drawers) }
   claim result.sum(total => total.drawers) == drawers.size
-  claim result.sum(total => total.short) == drawers.sum(drawer => drawer.shortage())
+  claim result.sum(total => total.short) == drawers.sum(drawer => drawer.outcome().shortage())
 
   by_person = drawers.group_by(drawer => person_at(drawer))
   totals = by_person.map((person, own) => total_of(person, own))
@@ -122,18 +122,18 @@ fn add_up(drawers: [Drawer]) -> List<Total> {
     drawers,
     drawer => person_at(drawer),
     by_person,
-    drawer => drawer.shortage().units,
+    drawer => drawer.outcome().shortage().units,
   )
   spec groups = by_person.entry_list()
   prove every row, total in totals {
     total.person == groups[row].key
       and total.drawers == groups[row].value.size
-      and total.short == groups[row].value.sum(drawer => drawer.shortage())
+      and total.short == groups[row].value.sum(drawer => drawer.outcome().shortage())
   }
 
   prove totals.sum(it => it.drawers) == groups.sum(it => it.value.sum(_ => 1))
   prove totals.sum(it => it.short.units)
-    == groups.sum(it => it.value.sum(drawer => drawer.shortage().units))
+    == groups.sum(it => it.value.sum(drawer => drawer.outcome().shortage().units))
   totals
 }
 
@@ -144,7 +144,7 @@ fn total_of(person: Str, own: [Drawer]) -> Total {
     person,
     name: if person.is_empty() { "No name" } else { own[0].till.cashier },
     drawers: own.size,
-    short: own.sum(drawer => drawer.shortage()),
-    over: own.sum(drawer => drawer.surplus()),
+    short: own.sum(drawer => drawer.outcome().shortage()),
+    over: own.sum(drawer => drawer.outcome().surplus()),
   }
 }

@@ -51,7 +51,7 @@ pub fn Edit.fits(self, till: Till) -> Bool {
   }
 }
 
-// What the edit adds to a till's difference.
+// What the edit adds to a till's gap.
 pub fn Edit.effect(self) -> Rand {
   match self {
     :figure(figure, from, to) => if figure.adds_cash { from - to } else { to - from }
@@ -193,10 +193,10 @@ pub fn Fix.row(self, tills: [Till], spot: Spot?) -> Size {
 
 // Whether it brings its own till nearer to balancing, whatever happens to the others.
 pub fn Fix.helps(self, tills: [Till]) -> Bool {
-  @fits(tills) and @left_over(tills).abs() < tills[@till].difference().abs()
+  @fits(tills) and @left_over(tills).abs() < tills[@till].outcome().difference.abs()
 }
 
-// The difference that the till would be left with.
+// The gap that the till would be left with.
 pub fn Fix.left_over(self, tills: [Till]) -> Rand {
   require @till < tills.size
   claim never panics

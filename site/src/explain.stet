@@ -125,12 +125,12 @@ fn guesses_at(sheet: Sheet, position: Size, mismatches: [Mismatch]) -> List<gues
     + mismatches.filter_map(it => guesses.from_safe(it, position))
 }
 
-fn is_out(till: Till) -> Bool { till.status() is :short | :over }
+fn is_out(till: Till) -> Bool { till.outcome().status is :short | :over }
 
 fn is_convincing(guess: Correction, tills: [Till]) -> Bool {
   if guess.cause.is_shown_by_safe() { return true }
   if guess.cause.needs_exact_match { return guess.fixes.all(fix => fix.left_over(tills) == 0) }
-  guess.fixes.any(fix => is_slight(fix.left_over(tills), tills[fix.till].difference()))
+  guess.fixes.any(fix => is_slight(fix.left_over(tills), tills[fix.till].outcome().difference))
     or (guess.cause == :wrong_till and has_other_misfiled_bags(guess.fixes[0], tills))
 }
 
@@ -148,6 +148,7 @@ fn has_other_misfiled_bags(removal: Fix, tills: [Till]) -> Bool {
   // Another bag may look just like this one, so only one entry is left out.
   row = till.transfers.find(bag) else return false
   others = till.transfers[..row] + till.transfers[row + 1..]
-  is_slight(till.difference() - till.transferred(), till.difference())
-    or others.any(other => is_slight(removal.left_over(tills) - other.amount, till.difference()))
+  difference = till.outcome().difference
+  is_slight(difference - till.transferred(), difference)
+    or others.any(other => is_slight(removal.left_over(tills) - other.amount, difference))
 }

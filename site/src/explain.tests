@@ -1,7 +1,7 @@
 import random
 import ./cash { Count, Denomination }
 import ./correction { Cause, Edit }
-import ./helpers { bag, cash_of, checked_day, random_bags, sheet_of, till_with }
+import ./helpers { bag, cash_of, checked_day, differences, random_bags, sheet_of, till_with }
 import ./money { Amount }
 import ./slip { Slip }
 import ./till { Figure, Figures, Transfer }
@@ -43,7 +43,7 @@ fn expect_found(cause: Cause, make_mistake: fn(edit List<Till>)) {
 }
 
 test "a day that balances has nothing to explain" {
-  expect true_day().tills.all(till => till.status() == :balanced)
+  expect true_day().tills.all(till => till.outcome().status == :balanced)
   expect causes(true_day()).is_empty()
 }
 
@@ -120,7 +120,7 @@ test "a bag that's listed twice isn't moved to cover another drawer's loss" {
   sheet.tills[1].figures.sales += twice.amount
   expect causes(sheet) == [:entered_twice, :unlisted_transfer]
   expect sheet.accept(suggestions(sheet)[0])
-  expect sheet.tills.map(till => till.difference()) == [0, -twice.amount]
+  expect differences(sheet) == [0, -twice.amount]
 }
 
 test "a misfiled transfer is still found when both drawers are a few rand out" {
@@ -129,7 +129,7 @@ test "a misfiled transfer is still found when both drawers are a few rand out" {
   sheet.tills[0].figures.sales += 7
   sheet.tills[1].figures.sales += 13
   expect sheet.accept(suggestions(sheet)[0])
-  expect sheet.tills.map(till => till.difference()) == [-7, -13]
+  expect differences(sheet) == [-7, -13]
 }
 
 test "two misfiled bags are found one after the other" {
@@ -139,7 +139,7 @@ test "two misfiled bags are found one after the other" {
   expect causes(sheet) == [:wrong_till, :wrong_till, :unlisted_transfer]
   for _ in 0..2 { expect sheet.accept(suggestions(sheet)[0]) }
 
-  expect sheet.tills.map(till => till.difference()) == [0, 0]
+  expect differences(sheet) == [0, 0]
 }
 
 test "a till whose bags are all misfiled has them found" {
@@ -195,7 +195,7 @@ test "a misfiled bag of any size is found, and all that's suggested can be taken
   for suggestion in suggestions(sheet) {
     var changed = copy sheet
     expect changed.accept(suggestion) and changed.take_back(changed.accepted[0])
-    expect changed.tills.map(till => till.difference()) == [-amount, amount]
+    expect differences(changed) == [-amount, amount]
   }
 }
 
@@ -218,7 +218,7 @@ test "any two neighbouring digits that are swapped in any figure are found" {
     rounding: 3.65,
   }
 
-  truth.tills[0].figures.sales += truth.tills[0].difference()
+  truth.tills[0].figures.sales += truth.tills[0].outcome().difference
   for figure in Figure.all {
     digits = "{truth.tills[0].figures.get(figure).units}"
     for at in 1..digits.size {
@@ -437,7 +437,7 @@ test "on any day, each remedy that can be accepted has one likely card, and none
     expect now.short <= was.short and now.over <= was.over
     expect Slip(changed).from_safe() == Slip(sheet).from_safe()
     expect changed.take_back(changed.accepted[0])
-    expect changed.tills.map(it => it.difference()) == sheet.tills.map(it => it.difference())
+    expect differences(changed) == differences(sheet)
   }
 }
 

@@ -76,8 +76,8 @@ fn misread_totals(till: Till, usual_float: Amount) -> List<Guess> {
 
   // Odd cents are the sign of this, since no drawer can hold them.
   has_odd_cents = till.expected().units % 10 != 0
-  if figures.rounding == 0 and has_odd_cents and till.shortage() <= most_rounding {
-    found.push((:forgotten_rounding, :figure(:rounding, 0, till.shortage())))
+  if figures.rounding == 0 and has_odd_cents and till.outcome().shortage() <= most_rounding {
+    found.push((:forgotten_rounding, :figure(:rounding, 0, till.outcome().shortage())))
   }
 
   found
@@ -165,7 +165,7 @@ fn transfer_slips(till: Till, tills: [Till]) -> List<Guess> {
     }
   }
 
-  amount = Amount.of(till.shortage()) else return found
+  amount = Amount.of(till.outcome().shortage()) else return found
   if amount >= smallest_transfer and amount.units % 10_000 == 0 {
     found.push((:unlisted_transfer, :transfer(none, Transfer { amount })))
   }

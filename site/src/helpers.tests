@@ -4,7 +4,7 @@ import time
 import ./bags
 import ./cash { Cash, Count, Denomination }
 import ./correction { Cause, Correction, Edit, Fix }
-import ./money { Amount }
+import ./money { Amount, Rand }
 import ./numbering
 import ./safe { Safe }
 import ./sheet { Sheet }
@@ -37,6 +37,10 @@ pub fn day_on(date: Str, tills: List<Till>) -> Sheet {
 
 pub fn checked_day(tills: List<Till>, in_safe: List<Transfer>) -> Sheet {
   Sheet { ..sheet_of(tills), safe: Safe { bags: in_safe, is_checked: true } }
+}
+
+pub fn differences(sheet: Sheet) -> List<Rand> {
+  sheet.tills.map(till => till.outcome().difference)
 }
 
 // Sets each till's sales so that the correction would balance it, and accepts that.

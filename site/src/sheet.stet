@@ -204,7 +204,7 @@ pub fn Sheet.accept(edit self, correction: Correction) -> Bool {
     }
   }
 
-  // It goes on the record, and it leaves each till with the difference that was promised.
+  // It goes on the record, and it leaves each till with the gap that was promised.
   claim if result {
     accepted = @accepted[old @accepted.size]
     record_of(@accepted) == record_of(old @accepted + [accepted])
@@ -222,7 +222,7 @@ pub fn Sheet.accept(edit self, correction: Correction) -> Bool {
   claim @tills.size == old @tills.size
   claim every position, till in old @tills {
     identical(@tills[position], till)
-      or @tills[position].difference().abs() < till.difference().abs()
+      or @tills[position].outcome().difference.abs() < till.outcome().difference.abs()
   }
 
   // Nor is a drawer's difference passed on to the safe, whose list stays as the clerk entered it.
@@ -282,7 +282,7 @@ pub fn Sheet.take_back(edit self, accepted: Accepted) -> Bool {
   claim result == (old @accepted.has(accepted) and old @is_in_force(accepted))
   claim if not result { identical(self, old self) }
 
-  // It's the exact reverse of accepting, so each till has its difference back.
+  // It's the exact reverse of accepting, so each till has its gap back.
   claim if result { correction.turns(@tills, old @tills) }
   claim identical(self, Sheet { ..old self, tills: @tills, accepted: @accepted })
   claim if result {
@@ -504,19 +504,19 @@ pub fn Sheet.left_in_safe(self, correction: Correction) -> Unexplained {
 pub fn Sheet.unexplained(self) -> Unexplained {
   claim result.short
     == @unexplained_in_safe().short
-      - @tills.filter(till => till.difference() < 0).sum(till => till.difference())
+      - @tills.filter(till => till.outcome().difference < 0).sum(till => till.outcome().difference)
   claim result.over
     == @unexplained_in_safe().over
-      + @tills.filter(till => till.difference() > 0).sum(till => till.difference())
+      + @tills.filter(till => till.outcome().difference > 0).sum(till => till.outcome().difference)
 
   // No drawer's difference can be hidden, nor any bag's, whatever the others hold.
-  claim every till in @tills { -result.short <= till.difference() <= result.over }
+  claim every till in @tills { -result.short <= till.outcome().difference <= result.over }
   claim every it in @mismatches() { -result.short <= it.difference() <= result.over }
 
   in_safe = @unexplained_in_safe()
   Unexplained {
-    short: @tills.sum(till => till.shortage()) + in_safe.short,
-    over: @tills.sum(till => till.surplus()) + in_safe.over,
+    short: @tills.sum(till => till.outcome().shortage()) + in_safe.short,
+    over: @tills.sum(till => till.outcome().surplus()) + in_safe.over,
   }
 }
 

@@ -2,7 +2,7 @@ import json
 import ./bags
 import ./cash { Cash }
 import ./correction { Fix }
-import ./helpers { bag, cash_of, correction_of, enter_bag, move_of, sheet_of }
+import ./helpers { bag, cash_of, correction_of, differences, enter_bag, move_of, sheet_of }
 import ./money { Amount }
 import ./till { Figures }
 
@@ -21,7 +21,7 @@ test "accepting a correction moves the transfer, and leaves the rest of the shor
   var sheet = misfiled_day()
   expect sheet.accept(move_bag)
   expect sheet.tills.map(till => till.transfers) == [[], [misfiled]]
-  expect sheet.tills.map(till => till.difference()) == [0, -20]
+  expect differences(sheet) == [0, -20]
   expect sheet.accepted.map(it => it.correction()) == [move_bag]
 }
 

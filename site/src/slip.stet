@@ -5,17 +5,18 @@ import ./correction { Correction }
 import ./entry { entries_on }
 import ./float
 import ./money { Amount, Rand }
+import ./outcome { Outcome }
 import ./pairing { Found, pair }
 import ./safe { Safe }
 import ./sheet { Heading, Sheet, Unexplained }
-import ./till { Figures, Status, Till }
+import ./till { Figures, Till }
 
 // A till, with its count divided between the morning's float and the bank.
 pub type Drawer {
   pub readonly till: Till,
   pub readonly retained: Cash,
   pub readonly deposited: Cash,
-  // A slip that was closed before the form knew of idle tills has each one short by its float.
+  // Whether the slip states it as "Not used".
   pub readonly is_idle: Bool = false,
 }
   claim not @is_idle or @till.is_idle()
@@ -28,7 +29,7 @@ pub Drawer is Json
 pub fn Drawer.new(take till: Till, plan: float.Plan) -> Drawer {
   claim result.till == till
   claim result.is_idle == till.has_only_a_float()
-  claim result.difference() == till.difference() and result.status() == till.status()
+  claim result.outcome() == till.outcome()
   claim result.retained == plan.choose(till.counted)
 
   // A note, or a coin of R1 or more, is never banked if that leaves the float running low on it.
@@ -41,28 +42,24 @@ pub fn Drawer.new(take till: Till, plan: float.Plan) -> Drawer {
   Drawer { is_idle: till.is_idle(), till, retained, deposited }
 }
 
-// What the drawer holds overnight.
+// What the slip states, which a closed one has to go on stating.
+pub fn Drawer.outcome(self) -> Outcome {
+  claim never panics
+  claim result.difference.abs() <= 2_000_000_000
+  claim result.is_consistent()
+  claim (result.status == :idle) == @is_idle
+
+  outcome = @till.outcome()
+  if outcome.status != :idle or @is_idle { return outcome }
+
+  // A slip that was closed before the form knew of idle tills has each one short by its float.
+  Outcome { status: :uncounted, difference: @till.gap() }
+}
+
+// What the drawer holds overnight. This asks the till and not `is_idle`, since a float that nobody
+// touched is still there, even if an old slip calls it short.
 fn Drawer.left_in(self) -> Amount {
   if @till.is_idle() { @till.figures.opening_float } else { @retained.value() }
-}
-
-// A slip goes by these and not by its tills', so that a closed one keeps what it stated.
-pub fn Drawer.difference(self) -> Rand {
-  claim never panics
-  claim result.abs() <= 2_000_000_000
-
-  if @is_idle { 0 } else { @till.gap() }
-}
-
-pub fn Drawer.shortage(self) -> Rand { max(-@difference(), 0) }
-
-pub fn Drawer.surplus(self) -> Rand { max(@difference(), 0) }
-
-pub fn Drawer.status(self) -> Status {
-  claim (result is :blank | :idle | :balanced) == (@difference() == 0)
-  claim (result == :idle) == @is_idle
-
-  if @till.is_idle() and not @is_idle { :uncounted } else { @till.status() }
 }
 
 // A slip keeps its floats, so one from a past day always shows what was really left in the drawers.
@@ -94,23 +91,29 @@ pub fn Slip.unexplained(self) -> Unexplained {
   spec in_safe = @sheet.unexplained_in_safe()
 
   claim result.short
-    == in_safe.short - @drawers.filter(it => it.difference() < 0).sum(it => it.difference())
+    == in_safe.short - @drawers
+      .filter(drawer => drawer.outcome().difference < 0)
+      .sum(drawer => drawer.outcome().difference)
   claim result.over
-    == in_safe.over + @drawers.filter(it => it.difference() > 0).sum(it => it.difference())
+    == in_safe.over + @drawers
+      .filter(drawer => drawer.outcome().difference > 0)
+      .sum(drawer => drawer.outcome().difference)
 
   // No drawer's difference can be hidden, nor any bag's, whatever the others hold.
-  claim every drawer in @drawers { -result.short <= drawer.difference() <= result.over }
+  claim every drawer in @drawers { -result.short <= drawer.outcome().difference <= result.over }
   claim every it in @sheet.mismatches() { -result.short <= it.difference() <= result.over }
 
   Unexplained { short, over } = @sheet.unexplained_in_safe()
   Unexplained {
-    short: short + @drawers.sum(drawer => drawer.shortage()),
-    over: over + @drawers.sum(drawer => drawer.surplus()),
+    short: short + @drawers.sum(drawer => drawer.outcome().shortage()),
+    over: over + @drawers.sum(drawer => drawer.outcome().surplus()),
   }
 }
 
 pub fn Slip.is_balanced(self) -> Bool {
-  claim result == (@sheet.mismatches().is_empty() and every it in @drawers { it.difference() == 0 })
+  claim result
+    == (@sheet.mismatches().is_empty()
+      and every drawer in @drawers { drawer.outcome().difference == 0 })
 
   @unexplained() == Unexplained { short: 0, over: 0 }
 }

@@ -3,6 +3,7 @@ import json { Json }
 import unicode
 import ./cash { Cash, Denomination }
 import ./money { Amount, Rand }
+import ./outcome { Outcome, Status }
 
 // The totals that the clerk copies from the till's report and the card machine. Those that
 // `adds_cash` put money into the drawer, and the rest never reached it or took money out.
@@ -127,34 +128,38 @@ pub fn Till.gap(self) -> Rand {
   @counted.value() - @expected()
 }
 
-// This is negative for a shortage, and positive for a surplus.
-pub fn Till.difference(self) -> Rand {
+// The difference is the gap, unless the till is idle.
+pub fn Till.outcome(self) -> Outcome {
   claim never panics
-  claim result.abs() <= 2_000_000_000
-  claim if @has_only_a_float() { result == 0 } else { @expected() + result == @counted.value() }
+  claim result.difference.abs() <= 2_000_000_000
+  claim if @has_only_a_float() {
+    result.difference == 0
+  } else {
+    @expected() + result.difference == @counted.value()
+  }
 
-  if @is_idle() { 0 } else { @gap() }
+  claim result.is_consistent()
+  claim (result.status == :idle) == @has_only_a_float()
+  claim if result.status == :short { @counted.value() < @expected() }
+  claim if result.status == :over { @counted.value() > @expected() }
+
+  if @is_idle() { return Outcome { status: :idle, difference: 0 } }
+  gap = @gap()
+  Outcome { status: @status_with(gap), difference: gap }
 }
 
-pub fn Till.shortage(self) -> Rand { max(-@difference(), 0) }
+fn Till.status_with(self, gap: Rand) -> Status {
+  if gap == 0 {
+    return if @is_blank() { :blank } else { :balanced }
+  }
 
-pub fn Till.surplus(self) -> Rand { max(@difference(), 0) }
-
-// A till that has no count or no sales is probably only half entered.
-pub type Status = blank | idle | uncounted | without_sales | balanced | short | over
-
-pub fn Till.status(self) -> Status {
-  claim (result is :blank | :idle | :balanced) == (@difference() == 0)
-  claim (result == :idle) == @has_only_a_float()
-  claim if result == :short { @counted.value() < @expected() }
-  claim if result == :over { @counted.value() > @expected() }
-
-  if @counted == Cash {} and @figures == Figures {} and @transferred() == 0 { return :blank }
-  if @is_idle() { return :idle }
-  if @difference() == 0 { return :balanced }
   if @counted == Cash {} { return :uncounted }
   if @figures.sales == 0 { return :without_sales }
-  if @difference() < 0 { :short } else { :over }
+  if gap < 0 { :short } else { :over }
+}
+
+fn Till.is_blank(self) -> Bool {
+  @counted == Cash {} and @figures == Figures {} and @transferred() == 0
 }
 
 // An honest cashier is never blamed, and nothing hides a loss. Whatever is sold, refunded or sent

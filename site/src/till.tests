@@ -14,25 +14,30 @@ fn busy_till() -> Till {
   }
 }
 
+fn stated(till: Till) -> (Status, Rand, Rand) {
+  outcome = till.outcome()
+  (outcome.status, outcome.shortage(), outcome.surplus())
+}
+
 test "a drawer should hold its float and its cash sales, less all that was paid out" {
   expect busy_till().expected() == 2_320
-  expect busy_till().status() == :balanced
+  expect busy_till().outcome().status == :balanced
 }
 
 test "a missing note is a shortage, and an extra coin is a surplus" {
   var till = busy_till()
   till.counted.set(:r20, 0)
-  expect (till.status(), till.shortage(), till.surplus()) == (:short, 20, 0)
+  expect stated(till) == (:short, 20, 0)
 
   till = busy_till()
   till.counted.set(:c10, 1)
-  expect (till.status(), till.shortage(), till.surplus()) == (:over, 0, 0.10)
+  expect stated(till) == (:over, 0, 0.10)
 }
 
 test "a half-entered till says which half is missing" {
-  expect Till {}.status() == :blank
-  expect Till { ..busy_till(), counted: Cash {} }.status() == :uncounted
-  expect Till { counted: busy_till().counted }.status() == :without_sales
+  expect Till {}.outcome().status == :blank
+  expect Till { ..busy_till(), counted: Cash {} }.outcome().status == :uncounted
+  expect Till { counted: busy_till().counted }.outcome().status == :without_sales
 }
 
 test "each figure moves what's expected in the way that its row says" (figure: Figure) {
@@ -49,12 +54,12 @@ test "a till with a float is idle whatever its name or remark, until anything el
     remark: "Off sick",
   }
 
-  expect (idle.status(), idle.shortage(), idle.surplus()) == (:idle, 0, 0)
-  expect Till { ..idle, transfers: [Transfer { amount: 50 }] }.shortage() == 800.05
-  expect Till { ..idle, counted: Cash { pieces: [1; 11] } }.status() == :without_sales
+  expect stated(idle) == (:idle, 0, 0)
+  expect Till { ..idle, transfers: [Transfer { amount: 50 }] }.outcome().shortage() == 800.05
+  expect Till { ..idle, counted: Cash { pieces: [1; 11] } }.outcome().status == :without_sales
   for figure in Figure.all[1..] {
     var till = copy idle
     till.figures.set(figure, 0.01)
-    expect till.status() == :uncounted
+    expect till.outcome().status == :uncounted
   }
 }

@@ -3,11 +3,12 @@ import time
 import ./cash { Denomination }
 import ./correction { Cause, Correction, Edit }
 import ./entry { Entry }
-import ./money { Rand, difference_text, rand }
+import ./money { difference_text, rand }
+import ./outcome { Outcome }
 import ./safe { Mismatch }
 import ./sheet { Accepted, Sheet }
 import ./slip { Drawer }
-import ./till { Status, Till, Transfer }
+import ./till { Transfer }
 
 pub fn till_name(position: Size) -> Text { "Till {position + 1}" }
 
@@ -21,25 +22,26 @@ const months: List<Text> = [
   "November", "December",
 ]
 
-pub fn status_text(till: Till) -> Text { verdict(till.status(), till.difference()) }
-
-fn verdict(status: Status, difference: Rand) -> Text {
-  match status {
+// A drawer's outcome is worded in three ways. This is the label beside a till's name, on Count and
+// Explain, which says what a half-entered till lacks.
+pub fn outcome_label(outcome: Outcome) -> Text {
+  match outcome.status {
     :blank => "Nothing entered"
     :idle => "Not used"
     :uncounted => "Not counted yet"
     :without_sales => "No sales entered"
-    :balanced | :short | :over => difference_text(difference)
+    :balanced | :short | :over => difference_text(outcome.difference)
   }
 }
 
-// What goes under the heading "Difference", where an idle till mustn't read as balanced.
-pub fn difference_cell(status: Status, difference: Rand) -> Text {
-  if status == :idle { verdict(status, difference) } else { difference_text(difference) }
+// This is the figure under the heading "Difference", on Count and the slip. A half-entered till has
+// its amount there too, but an idle one mustn't read as balanced.
+pub fn outcome_figure(outcome: Outcome) -> Text {
+  if outcome.status == :idle { outcome_label(outcome) } else { difference_text(outcome.difference) }
 }
 
-// What the slip and the question before closing say of a drawer.
-pub fn drawer_text(position: Size, drawer: Drawer) -> Text {
+// This is the sentence at the foot of the slip, and in the question before closing.
+pub fn outcome_sentence(position: Size, drawer: Drawer) -> Text {
   claim result.starts_with("{till_name(position)}: ")
   claim if drawer.is_idle {
     result.ends_with(
@@ -47,7 +49,7 @@ pub fn drawer_text(position: Size, drawer: Drawer) -> Text {
     )
   }
 
-  text = "{till_name(position)}: {verdict(drawer.status(), drawer.difference())}."
+  text = "{till_name(position)}: {outcome_label(drawer.outcome())}."
   if not drawer.is_idle { return text }
   "{text} Its float of {rand(drawer.till.figures.opening_float)} wasn't counted."
 }

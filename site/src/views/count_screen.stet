@@ -6,7 +6,7 @@ import widgets/toasts
 import ../day
 import ../sheet { max_tills }
 import ../till { Till }
-import ../wording { status_text, till_name }
+import ../wording { outcome_label, till_name }
 import ./drawer_count { DrawerCount }
 import ./till_roll { TillRoll }
 
@@ -26,8 +26,9 @@ pub view CountScreen() {
     >
       view label(position) {
         till = @tills.get(position) else return
+        outcome = till.outcome()
         <strong>{till_name(position)} " " <small>{till.cashier}</small></strong>
-        <span class="verdict" data-status={till.status()}>{status_text(till)}</span>
+        <span class="verdict" data-status={outcome.status}>{outcome_label(outcome)}</span>
       }
     </tabs.Tabs>
     <button class="ghost" disabled={@tills.size >= max_tills} on.click={add_till()}>

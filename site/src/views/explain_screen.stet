@@ -52,11 +52,11 @@ pub view ExplainScreen() {
 }
 
 view NothingFound(sheet: Sheet) {
-  live do_drawers_balance = sheet.tills.all(till => till.difference() == 0)
-    and sheet.tills.any(till => till.status() == :balanced)
+  live do_drawers_balance = sheet.tills.all(till => till.outcome().difference == 0)
+    and sheet.tills.any(till => till.outcome().status == :balanced)
 
   <div class="nothing-found panel">
-    if sheet.tills.any(till => till.status() is :short | :over) {
+    if sheet.tills.any(till => till.outcome().status is :short | :over) {
       <Icon name={icons.search_x}/>
       <h3>"No other mistake fits"</h3>
       <p>"Count again if you haven't yet. Whatever is left will be stated on the deposit slip."</p>

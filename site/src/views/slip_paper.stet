@@ -8,7 +8,7 @@ import ../repeats
 import ../sheet { Sheet }
 import ../slip { Slip }
 import ../wording {
-  bag_name, date_text, difference_cell, drawer_text, record_text, repeat_text, safe_lines,
+  bag_name, date_text, outcome_figure, outcome_sentence, record_text, repeat_text, safe_lines,
   safe_repeat_text, till_name,
 }
 import ./safe_report { SafeReport }
@@ -143,7 +143,7 @@ view Drawers(slip: Slip) {
       expected: rand(drawer.till.expected()),
       counted: rand(drawer.till.counted.value()),
       retained: rand(drawer.retained.value()),
-      difference: difference_cell(drawer.status(), drawer.difference()),
+      difference: outcome_figure(drawer.outcome()),
     }
   })
 
@@ -179,8 +179,8 @@ view Statement(slip: Slip) {
       <strong>"Unexplained surplus: {rand(@unexplained.over)}"</strong>
     }
     for position, drawer in slip.drawers key position {
-      if drawer.status() is :blank | :idle | :uncounted | :without_sales {
-        <p>{drawer_text(position, drawer)}</p>
+      if drawer.outcome().status is :blank | :idle | :uncounted | :without_sales {
+        <p>{outcome_sentence(position, drawer)}</p>
       }
       if not drawer.till.remark.is_empty() {
         <p>"{till_name(position)}: “{drawer.till.remark}”"</p>

@@ -7,7 +7,7 @@ import ../day
 import ../repeats
 import ../sheet { Heading }
 import ../slip { Slip }
-import ../wording { date_text, drawer_text, repeat_text, safe_lines, safe_repeat_text }
+import ../wording { date_text, outcome_sentence, repeat_text, safe_lines, safe_repeat_text }
 import ./slip_paper { SlipPaper }
 import ./steps
 
@@ -83,7 +83,7 @@ fn loose_ends(slip: Slip) -> Text {
   sheet = slip.sheet
   var ends = List<Text>()
   for position, drawer in slip.drawers {
-    if drawer.status() != :balanced { ends.push(drawer_text(position, drawer)) }
+    if drawer.outcome().status != :balanced { ends.push(outcome_sentence(position, drawer)) }
   }
 
   if ends.is_empty() { ends.push("Every drawer balances.") }

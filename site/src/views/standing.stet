@@ -3,12 +3,12 @@ import ../day
 import ../money { Rand, rand }
 import ../sheet { Sheet }
 import ../till { Till }
-import ../wording { status_text, till_name }
+import ../wording { outcome_label, till_name }
 import ./safe_report { SafeReport }
 
 pub view Standing(sheet: Sheet) {
   live unexplained = sheet.unexplained()
-  live largest = sheet.tills.map(till => till.difference().abs()).max() else 0
+  live largest = sheet.tills.map(till => till.outcome().difference.abs()).max() else 0
 
   <section class="standing panel">
     <h2>"Still unexplained"</h2>
@@ -36,20 +36,23 @@ pub view Standing(sheet: Sheet) {
 }
 
 view TillBar(position: Size, till: Till, largest: Rand) {
-  <li data-status={till.status()}>
+  live outcome = till.outcome()
+
+  <li data-status={@outcome.status}>
     <p>
       <strong>{till_name(position)} " " <small>{till.cashier}</small></strong>
-      <span class="verdict">{status_text(till)}</span>
+      <span class="verdict">{outcome_label(@outcome)}</span>
     </p>
     <div class="track" aria-hidden="true">
-      if till.difference() != 0 {
+      if @outcome.difference != 0 {
         <div
-          class={if till.difference() < 0 { "bar to-left" } else { "bar to-right" }}
-          style.width="{till.difference().abs().units * 50 / largest.units}%"
+          class={if @outcome.difference < 0 { "bar to-left" } else { "bar to-right" }}
+          style.width="{@outcome.difference.abs().units * 50 / largest.units}%"
         ></div>
       }
     </div>
-    if till.gap() != 0 or not till.remark.is_empty() {
+    // An idle till has no difference, but a remark is the only way to say that it was found empty.
+    if @outcome.status is not :blank | :balanced or not till.remark.is_empty() {
       <input
         aria-label="Remark on {till_name(position)}"
         placeholder="Add a remark for the slip"

@@ -25,7 +25,7 @@ pub view Suggestion(suggestion: Correction, tills: [Till]) {
         <span>{edit_text(fix.change)}</span>
         " "
         <span class="shift">
-          <Difference amount={till.difference()}/>
+          <Difference amount={till.outcome().difference}/>
           " → "
           <Difference amount={fix.left_over(tills)}/>
         </span>

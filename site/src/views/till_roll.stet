@@ -4,7 +4,7 @@ import ../day
 import ../money { rand }
 import ../repeats
 import ../till { Figure, Till, Transfer, max_transfers }
-import ../wording { difference_cell, repeat_text }
+import ../wording { outcome_figure, repeat_text }
 import ./bag_row { BagRow }
 import ./fields { AmountField }
 
@@ -30,9 +30,9 @@ pub view TillRoll(position: Size, till: Till) {
     <dl class="reckoning">
       <div><dt>"Expected"</dt> <dd>{rand(till.expected())}</dd></div>
       <div><dt>"Counted"</dt> <dd>{rand(till.counted.value())}</dd></div>
-      <div class="outcome" data-status={till.status()} role="status">
+      <div class="outcome" data-status={till.outcome().status} role="status">
         <dt>"Difference"</dt>
-        <dd>{difference_cell(till.status(), till.difference())}</dd>
+        <dd>{outcome_figure(till.outcome())}</dd>
       </div>
     </dl>
   </section>
