@@ -6,6 +6,7 @@ import ./money { Rand }
 import ./safe { Mismatch }
 import ./sheet { Sheet }
 import ./till { Till }
+import ./totals
 
 // Returns the corrections that would explain a difference, with the likeliest first.
 pub fn suggestions(sheet: Sheet) -> List<Correction> {
@@ -31,7 +32,7 @@ pub fn suggestions(sheet: Sheet) -> List<Correction> {
 
   // Nothing is offered that would increase the safe's shortage or its surplus.
   claim every suggestion in result {
-    sheet.left_in_safe(suggestion).is_within(sheet.unexplained_in_safe())
+    sheet.left_in_safe(suggestion).is_within(totals.in_safe(sheet))
   }
 
   // Two bags with one number and amount may be one bag entered twice, so only one is ever added.
@@ -45,7 +46,7 @@ pub fn suggestions(sheet: Sheet) -> List<Correction> {
     }
   }
 
-  in_safe = sheet.unexplained_in_safe()
+  in_safe = totals.in_safe(sheet)
   guessed = all_guesses(sheet)
 
   // Pairing a full safe is slow, and most days have no bag to add.

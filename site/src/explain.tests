@@ -159,7 +159,7 @@ test "two misfiled bags that look alike are found among a till's own" {
     expect sheet.accept(suggestions(sheet)[0])
   }
 
-  expect sheet.is_balanced()
+  expect totals.on_form(sheet) == totals.nothing
 }
 
 test "a surplus and a shortage that merely match aren't set against each other" {
@@ -433,7 +433,7 @@ test "on any day, each remedy that can be accepted has one likely card, and none
   for suggestion in offered {
     var changed = copy sheet
     expect changed.accept(suggestion) and changed.safe == sheet.safe
-    (was, now) = (sheet.unexplained_in_safe(), changed.unexplained_in_safe())
+    (was, now) = (totals.in_safe(sheet), totals.in_safe(changed))
     expect now.short <= was.short and now.over <= was.over
     expect Slip(changed).from_safe() == Slip(sheet).from_safe()
     expect changed.take_back(changed.accepted[0])
@@ -446,6 +446,6 @@ test "of two entries that look alike, the one that's missing is the one that's r
   till = till_with(2_200, [bag("7", 500), bag("", 500), bag("7", 500)])
   var sheet = checked_day([till], [bag("", 500), bag("8", 500)])
   expect causes(sheet) == [:missing_bag]
-  expect sheet.accept(suggestions(sheet)[0]) and sheet.is_balanced()
+  expect sheet.accept(suggestions(sheet)[0]) and totals.on_form(sheet) == totals.nothing
   expect sheet.take_back(sheet.accepted[0]) and sheet.tills == [till]
 }

@@ -5,11 +5,11 @@ import time
 import ./cash { Denomination }
 import ./correction { Correction }
 import ./float
-import ./money { Rand }
 import ./pairing { pair }
 import ./safe { Mismatch, Safe }
 import ./spot { Spot }
 import ./till { Figure, Till, Transfer }
+import ./totals { Unexplained }
 
 pub const max_tills = 99
 
@@ -187,7 +187,7 @@ pub fn Sheet.accept(edit self, correction: Correction) -> Bool {
   claim result
     == (correction.helps(old @tills)
       and not old @would_credit_a_second(correction)
-      and (old @left_in_safe(correction)).is_within(old @unexplained_in_safe()))
+      and (old @left_in_safe(correction)).is_within(totals.in_safe(old self)))
   claim if not result { identical(self, old self) }
 
   // The figures that it names change as it says, and nothing else on the sheet does.
@@ -227,8 +227,8 @@ pub fn Sheet.accept(edit self, correction: Correction) -> Bool {
 
   // Nor is a drawer's difference passed on to the safe, whose list stays as the clerk entered it.
   claim @safe == old @safe
-  claim @unexplained_in_safe().short <= old @unexplained_in_safe().short
-  claim @unexplained_in_safe().over <= old @unexplained_in_safe().over
+  claim totals.in_safe(self).short <= totals.in_safe(old self).short
+  claim totals.in_safe(self).over <= totals.in_safe(old self).over
 
   // A seal's number belongs to one bag, so no till is credited with a bag that's also listed
   // somewhere else.
@@ -238,7 +238,7 @@ pub fn Sheet.accept(edit self, correction: Correction) -> Bool {
 
   if not correction.helps(@tills) { return false }
   if correction.adds_one_like(@safe.paired_bags(@tills)) { return false }
-  if not @left_in_safe(correction).is_within(@unexplained_in_safe()) { return false }
+  if not @left_in_safe(correction).is_within(totals.in_safe(self)) { return false }
   @make(correction)
   true
 }
@@ -456,28 +456,7 @@ pub fn Sheet.remove_till(edit self, position: Size) -> Bool {
   true
 }
 
-// Shortages and surpluses are added up apart. There's no net figure, here or anywhere else.
-pub data Unexplained { short: Rand, over: Rand }
-
-pub fn Unexplained.is_within(self, limit: Unexplained) -> Bool {
-  @short <= limit.short and @over <= limit.over
-}
-
 pub fn Sheet.mismatches(self) -> List<Mismatch> { @safe.mismatches(@tills) }
-
-pub fn Sheet.unexplained_in_safe(self) -> Unexplained {
-  spec all = @mismatches()
-
-  claim result.short == -all.filter(it => it.difference() < 0).sum(it => it.difference())
-  claim result.over == all.filter(it => it.difference() > 0).sum(it => it.difference())
-  claim every it in all { -result.short <= it.difference() <= result.over }
-
-  mismatches = @mismatches()
-  Unexplained {
-    short: mismatches.sum(it => max(-it.difference(), 0)),
-    over: mismatches.sum(it => max(it.difference(), 0)),
-  }
-}
 
 // Whether it adds a numbered bag, when an entry already pairs with one of that number and amount.
 pub spec fn Sheet.would_credit_a_second(self, correction: Correction) -> Bool {
@@ -495,36 +474,8 @@ pub spec fn Sheet.would_credit_a_second(self, correction: Correction) -> Bool {
 pub fn Sheet.left_in_safe(self, correction: Correction) -> Unexplained {
   require correction.fits(@tills)
 
-  if not @safe.is_checked { return Unexplained { short: 0, over: 0 } }
+  if not @safe.is_checked { return totals.nothing }
   var tried = copy self
   correction.apply(edit tried.tills, @spot_for(correction))
-  tried.unexplained_in_safe()
-}
-
-pub fn Sheet.unexplained(self) -> Unexplained {
-  claim result.short
-    == @unexplained_in_safe().short
-      - @tills.filter(till => till.outcome().difference < 0).sum(till => till.outcome().difference)
-  claim result.over
-    == @unexplained_in_safe().over
-      + @tills.filter(till => till.outcome().difference > 0).sum(till => till.outcome().difference)
-
-  // No drawer's difference can be hidden, nor any bag's, whatever the others hold.
-  claim every till in @tills { -result.short <= till.outcome().difference <= result.over }
-  claim every it in @mismatches() { -result.short <= it.difference() <= result.over }
-
-  in_safe = @unexplained_in_safe()
-  Unexplained {
-    short: @tills.sum(till => till.outcome().shortage()) + in_safe.short,
-    over: @tills.sum(till => till.outcome().surplus()) + in_safe.over,
-  }
-}
-
-pub fn Sheet.is_balanced(self) -> Bool {
-  claim result
-    == (@mismatches().is_empty() and every till in @tills {
-      till.has_only_a_float() or till.counted.value() == till.expected()
-    })
-
-  @unexplained() == Unexplained { short: 0, over: 0 }
+  totals.in_safe(tried)
 }

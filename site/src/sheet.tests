@@ -153,7 +153,7 @@ test "a count is ruled out once, and reconsidered at one go, whatever the other 
 test "a surplus doesn't cancel an equal shortage" {
   var sheet = misfiled_day()
   sheet.tills[1].figures.sales = 600
-  expect sheet.unexplained() == Unexplained { short: 500, over: 500 }
-  expect not sheet.is_balanced()
-  expect sheet.accept(move_bag) and sheet.is_balanced()
+  expect totals.on_form(sheet) == Unexplained { short: 500, over: 500 }
+  expect totals.on_form(sheet) != totals.nothing
+  expect sheet.accept(move_bag) and totals.on_form(sheet) == totals.nothing
 }

@@ -8,8 +8,9 @@ import ./money { Amount, Rand }
 import ./outcome { Outcome }
 import ./pairing { Found, pair }
 import ./safe { Safe }
-import ./sheet { Heading, Sheet, Unexplained }
+import ./sheet { Heading, Sheet }
 import ./till { Figures, Till }
+import ./totals { Unexplained }
 
 // A till, with its count divided between the morning's float and the bank.
 pub type Drawer {
@@ -88,34 +89,9 @@ pub fn Slip.is_of(self, form: Sheet) -> Bool {
 }
 
 pub fn Slip.unexplained(self) -> Unexplained {
-  spec in_safe = @sheet.unexplained_in_safe()
+  claim result.is_total_of(@drawers.map(drawer => drawer.outcome()), @sheet.mismatches())
 
-  claim result.short
-    == in_safe.short - @drawers
-      .filter(drawer => drawer.outcome().difference < 0)
-      .sum(drawer => drawer.outcome().difference)
-  claim result.over
-    == in_safe.over + @drawers
-      .filter(drawer => drawer.outcome().difference > 0)
-      .sum(drawer => drawer.outcome().difference)
-
-  // No drawer's difference can be hidden, nor any bag's, whatever the others hold.
-  claim every drawer in @drawers { -result.short <= drawer.outcome().difference <= result.over }
-  claim every it in @sheet.mismatches() { -result.short <= it.difference() <= result.over }
-
-  Unexplained { short, over } = @sheet.unexplained_in_safe()
-  Unexplained {
-    short: short + @drawers.sum(drawer => drawer.outcome().shortage()),
-    over: over + @drawers.sum(drawer => drawer.outcome().surplus()),
-  }
-}
-
-pub fn Slip.is_balanced(self) -> Bool {
-  claim result
-    == (@sheet.mismatches().is_empty()
-      and every drawer in @drawers { drawer.outcome().difference == 0 })
-
-  @unexplained() == Unexplained { short: 0, over: 0 }
+  totals.add_up(@drawers.map(drawer => drawer.outcome()), @sheet.mismatches())
 }
 
 // The pieces of one denomination, over all the drawers. `amount` is what those deposited are worth.

@@ -3,6 +3,7 @@ import icons { Icon }
 import json
 import ../day
 import ../sheet { Sheet }
+import ../totals
 import ../wording { correction_text, record_text }
 import ./standing { Standing }
 import ./suggestions { Decided, Suggestion }
@@ -60,7 +61,7 @@ view NothingFound(sheet: Sheet) {
       <Icon name={icons.search_x}/>
       <h3>"No other mistake fits"</h3>
       <p>"Count again if you haven't yet. Whatever is left will be stated on the deposit slip."</p>
-    } else if @do_drawers_balance and sheet.is_balanced() {
+    } else if @do_drawers_balance and totals.on_form(sheet) == totals.nothing {
       <Icon name={icons.circle_check}/>
       if sheet.tills.any(till => till.is_idle()) {
         <h3>"Every drawer that was used balances"</h3>

@@ -65,8 +65,8 @@ view DayList(on.open: Text) {
             {date_text(row.date)}
           </button>
           "deposit" => "{rand(row.deposit)}"
-          "short" => <Unexplained amount={row.short} status="short"/>
-          "over" => <Unexplained amount={row.over} status="over"/>
+          "short" => <UnexplainedCell amount={row.short} status="short"/>
+          "over" => <UnexplainedCell amount={row.over} status="over"/>
           else => "{row.clerk}"
         }
       }
@@ -87,7 +87,7 @@ fn row_for(filed_as: Str, slip: Slip) -> DayRow {
   }
 }
 
-view Unexplained(amount: Rand, status: Literal) {
+view UnexplainedCell(amount: Rand, status: Literal) {
   if amount == 0 {
     "–"
   } else {

@@ -7,6 +7,7 @@ import ../money { rand }
 import ../repeats
 import ../sheet { Sheet }
 import ../slip { Slip }
+import ../totals
 import ../wording {
   bag_name, date_text, outcome_figure, outcome_sentence, record_text, repeat_text, safe_lines,
   safe_repeat_text, till_name,
@@ -167,9 +168,10 @@ view Drawers(slip: Slip) {
 
 view Statement(slip: Slip) {
   live unexplained = slip.unexplained()
+  live is_balanced = @unexplained == totals.nothing
 
-  <div class="statement" data-status={if slip.is_balanced() { "balanced" } else { "short" }}>
-    if slip.is_balanced() {
+  <div class="statement" data-status={if @is_balanced { "balanced" } else { "short" }}>
+    if @is_balanced {
       <strong>"There is no unexplained difference in any drawer."</strong>
     }
     if @unexplained.short > 0 {

@@ -3,11 +3,12 @@ import ../day
 import ../money { Rand, rand }
 import ../sheet { Sheet }
 import ../till { Till }
+import ../totals
 import ../wording { outcome_label, till_name }
 import ./safe_report { SafeReport }
 
 pub view Standing(sheet: Sheet) {
-  live unexplained = sheet.unexplained()
+  live unexplained = totals.on_form(sheet)
   live largest = sheet.tills.map(till => till.outcome().difference.abs()).max() else 0
 
   <section class="standing panel">

@@ -1,0 +1,55 @@
+// What's unexplained in a day. Shortages and surpluses are added up apart, and there's no net
+// figure, here or anywhere else.
+import ./money { Rand }
+import ./outcome { Outcome }
+import ./safe { Mismatch }
+import ./sheet { Sheet }
+
+pub data Unexplained { short: Rand, over: Rand }
+
+pub const nothing = Unexplained { short: 0, over: 0 }
+
+pub fn Unexplained.is_within(self, limit: Unexplained) -> Bool {
+  @short <= limit.short and @over <= limit.over
+}
+
+pub spec fn Unexplained.is_total_of(self, drawers: [Outcome], mismatches: [Mismatch]) -> Bool {
+  shortages = drawers.filter(it => it.difference < 0).sum(it => it.difference)
+    + mismatches.filter(it => it.difference() < 0).sum(it => it.difference())
+  surpluses = drawers.filter(it => it.difference > 0).sum(it => it.difference)
+    + mismatches.filter(it => it.difference() > 0).sum(it => it.difference())
+
+  // No drawer's difference can be hidden, nor any bag's, whatever the others hold.
+  is_nothing_hidden = (every it in drawers { -@short <= it.difference <= @over })
+    and every it in mismatches { -@short <= it.difference() <= @over }
+
+  // So the day balances just when every drawer does, and the safe agrees.
+  is_balanced = mismatches.is_empty() and every it in drawers { it.difference == 0 }
+
+  @short == -shortages
+    and @over == surpluses
+    and is_nothing_hidden
+    and (self == nothing) == is_balanced
+}
+
+pub fn add_up(drawers: [Outcome], mismatches: [Mismatch]) -> Unexplained {
+  proved require mismatches.all(it => it.difference() != 0)
+  claim result.is_total_of(drawers, mismatches)
+
+  Unexplained {
+    short: drawers.sum(it => it.shortage()) + mismatches.sum(it => max(-it.difference(), 0)),
+    over: drawers.sum(it => it.surplus()) + mismatches.sum(it => max(it.difference(), 0)),
+  }
+}
+
+pub fn in_safe(sheet: Sheet) -> Unexplained {
+  claim result.is_total_of([], sheet.mismatches())
+
+  add_up([], sheet.mismatches())
+}
+
+pub fn on_form(sheet: Sheet) -> Unexplained {
+  claim result.is_total_of(sheet.tills.map(till => till.outcome()), sheet.mismatches())
+
+  add_up(sheet.tills.map(till => till.outcome()), sheet.mismatches())
+}
