@@ -5,6 +5,7 @@ import ./correction { Cause, Correction, Edit }
 import ./entry { Entry }
 import ./money { difference_text, rand }
 import ./outcome { Outcome }
+import ./repeats
 import ./safe { Mismatch }
 import ./sheet { Accepted, Sheet }
 import ./slip { Drawer }
@@ -77,6 +78,12 @@ pub fn safe_repeat_text(bags: [Transfer]) -> Text {
 
   times = if bags.size == 2 { "twice" } else { "{bags.size} times" }
   "Bag {bags[0].number} is in the safe {times}: {bags.map(bag => rand(bag.amount)).join(", ")}."
+}
+
+// The warnings on the slip and in the question before closing: the tills', and then the safe's.
+pub fn repeat_warnings(sheet: Sheet) -> List<Text> {
+  repeats.find(sheet.tills).map((_, entries) => repeat_text(entries))
+    + sheet.safe.repeats().map((_, bags) => safe_repeat_text(bags))
 }
 
 pub fn mismatch_text(mismatch: Mismatch) -> Text {

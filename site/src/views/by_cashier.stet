@@ -2,9 +2,9 @@
 import time { YearMonth }
 import extra/data_table
 import ../cashiers { Total }
-import ../money { Rand, difference_text }
 import ../slip { Slip }
 import ../wording { month_text }
+import ./difference { Difference }
 
 pub view ByCashier(slips: [Slip], edit chosen: YearMonth?) {
   live months = cashiers.months_of(slips)
@@ -53,22 +53,11 @@ view Totals(totals: List<Total>) {
       match field {
         "name" => <span class.nameless={total.person.is_empty()}>{total.name}</span>
         "drawers" => "{total.drawers}"
-        else => <Differences differences={total.differences()}/>
+        else => for position, amount in total.differences() key position {
+          if position > 0 { " and " }
+          <Difference amount={amount}/>
+        }
       }
     }
   </data_table.Table>
-}
-
-view Differences(differences: List<Rand>) {
-  for position, difference in differences key position {
-    if position > 0 { " and " }
-    <span
-      class="verdict"
-      data-status={
-        if difference < 0 { "short" } else if difference > 0 { "over" } else { "balanced" }
-      }
-    >
-      {difference_text(difference)}
-    </span>
-  }
 }

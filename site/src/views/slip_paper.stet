@@ -4,13 +4,12 @@ import extra/data_table
 import ../cash { Denomination }
 import ../in_words { in_words }
 import ../money { rand }
-import ../repeats
 import ../sheet { Sheet }
 import ../slip { Slip }
 import ../totals
 import ../wording {
-  bag_name, date_text, outcome_figure, outcome_sentence, record_text, repeat_text, safe_lines,
-  safe_repeat_text, till_name,
+  bag_name, date_text, outcome_figure, outcome_sentence, record_text, repeat_warnings, safe_lines,
+  till_name,
 }
 import ./safe_report { SafeReport }
 
@@ -27,12 +26,7 @@ pub view SlipPaper(slip: Slip) {
         <Deposit slip={slip}/>
       </section>
     </div>
-    for number, entries in repeats.find(slip.sheet.tills) key number {
-      <p class="repeated">{repeat_text(entries)}</p>
-    }
-    for number, bags in slip.sheet.safe.repeats() key number {
-      <p class="repeated">{safe_repeat_text(bags)}</p>
-    }
+    for row, warning in repeat_warnings(slip.sheet) key row { <p class="repeated">{warning}</p> }
     <section>
       <h3>"Drawers"</h3>
       <Drawers slip={slip}/>

@@ -4,10 +4,9 @@ import widgets/dialog
 import widgets/toasts
 import ../closed_days
 import ../day
-import ../repeats
 import ../sheet { Heading }
 import ../slip { Slip }
-import ../wording { date_text, outcome_sentence, repeat_text, safe_lines, safe_repeat_text }
+import ../wording { date_text, outcome_sentence, repeat_warnings, safe_lines }
 import ./slip_paper { SlipPaper }
 import ./steps
 
@@ -88,8 +87,7 @@ fn loose_ends(slip: Slip) -> Text {
 
   if ends.is_empty() { ends.push("Every drawer balances.") }
   ends.append(safe_lines(sheet))
-  for _, entries in repeats.find(sheet.tills) { ends.push(repeat_text(entries)) }
-  for _, bags in sheet.safe.repeats() { ends.push(safe_repeat_text(bags)) }
+  ends.append(repeat_warnings(sheet))
 
   if closed_days.slips.any(
     (_, filed) => filed.sheet.date == sheet.date and not filed.is_of(sheet)

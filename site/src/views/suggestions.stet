@@ -3,9 +3,9 @@ import icons { Icon }
 import widgets/dialog
 import ../correction { Correction }
 import ../day
-import ../money { Rand, difference_text }
 import ../till { Till }
 import ../wording { confirmation_text, edit_text, how_to_check, till_name }
+import ./difference { Difference }
 
 pub view Suggestion(suggestion: Correction, tills: [Till]) {
   <li class="suggestion">
@@ -37,15 +37,6 @@ pub view Suggestion(suggestion: Correction, tills: [Till]) {
       <button class="accept" on.click={ask_to_accept(suggestion)}>"Accept…"</button>
     </footer>
   </li>
-}
-
-view Difference(amount: Rand) {
-  <span
-    class="verdict"
-    data-status={if amount == 0 { "balanced" } else if amount < 0 { "short" } else { "over" }}
-  >
-    {difference_text(amount)}
-  </span>
 }
 
 // Asking first also stops a double click from accepting the card that moves up into this one's
