@@ -5,11 +5,11 @@ import widgets/tabs
 import widgets/toasts
 import widgets/tooltips
 import ./closed_days
-import ./correction
 import ./day
 import ./example { example_day }
 import ./sheet
 import ./slip
+import ./till_edit
 import ./views/count_screen { CountScreen }
 import ./views/explain_screen { ExplainScreen }
 import ./views/float_screen { FloatScreen }
@@ -27,7 +27,7 @@ claim before sheet.Sheet.accept(_, suggestion) {
 
 // No other code makes a correction's edits. The last of these can only read the form, and returns
 // just two totals.
-claim never uses correction.Edit.apply except [
+claim never uses till_edit.Edit.apply except [
   sheet.Sheet.accept,
   sheet.Sheet.take_back,
   sheet.Sheet.left_in_safe,

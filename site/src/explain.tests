@@ -1,10 +1,11 @@
 import random
 import ./cash { Count, Denomination }
-import ./correction { Cause, Edit }
+import ./cause { Cause }
 import ./helpers { bag, cash_of, checked_day, differences, random_bags, sheet_of, till_with }
 import ./money { Amount }
 import ./slip { Slip }
 import ./till { Figure, Figures, Transfer }
+import ./till_edit { Edit }
 
 // Two tills that balance. Each test makes a mistake in them, and expects to have it found.
 fn true_day() -> Sheet {

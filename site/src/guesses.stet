@@ -1,10 +1,12 @@
 // Lists the mistakes that could have been made at a till or between two. These are only guesses,
 // and explain.stet decides which of them fit the differences.
 import ./cash { Cash, Count, Denomination }
-import ./correction { Cause, Correction, Edit, Fix }
+import ./cause { Cause }
+import ./correction { Correction, Fix }
 import ./money { Amount, Rand }
 import ./safe { Mismatch }
 import ./till { Figure, Till, Transfer, times_listed }
+import ./till_edit { Edit }
 
 pub type Guess = (Cause, Edit)
 

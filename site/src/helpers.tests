@@ -3,12 +3,14 @@ import random
 import time
 import ./bags
 import ./cash { Cash, Count, Denomination }
-import ./correction { Cause, Correction, Edit, Fix }
+import ./cause { Cause }
+import ./correction { Correction, Fix }
 import ./money { Amount, Rand }
 import ./numbering
 import ./safe { Safe }
 import ./sheet { Sheet }
 import ./till { Figures, Till, Transfer }
+import ./till_edit { Edit }
 
 pub fn cash_of(pieces: [(Denomination, Count)]) -> Cash {
   var cash = Cash {}

@@ -1,6 +1,7 @@
 import json
-import ./correction { Correction, Edit, Fix }
+import ./correction { Correction, Fix }
 import ./helpers { accept_as_needed, correction_of, enter_bag, move_of, sheet_of }
+import ./till_edit { Edit }
 
 const plain = Transfer { amount: 500 }
 

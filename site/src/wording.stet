@@ -1,7 +1,8 @@
 // Puts tills and corrections into words, for the screens and the slip alike.
 import time
 import ./cash { Denomination }
-import ./correction { Cause, Correction, Edit }
+import ./cause { Cause }
+import ./correction { Correction }
 import ./entry { Entry }
 import ./money { difference_text, rand }
 import ./outcome { Outcome }
@@ -10,6 +11,7 @@ import ./safe { Mismatch }
 import ./sheet { Accepted, Sheet }
 import ./slip { Drawer }
 import ./till { Transfer }
+import ./till_edit { Edit }
 
 pub fn till_name(position: Size) -> Text { "Till {position + 1}" }
 
