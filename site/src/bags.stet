@@ -1,5 +1,6 @@
 // The clerk's own changes to the bags on a till's list, through which each correction keeps hold
 // of its own.
+import ./entry { Entry }
 import ./money { Amount }
 import ./sheet { Accepted, Sheet }
 import ./spot { Spot }
@@ -9,9 +10,9 @@ pub fn set_amount(edit sheet: Sheet, position: Size, row: Size, amount: Amount) 
 
   // No correction loses its bag because another is changed, and none goes on as if its own wasn't.
   claim every place, accepted in old sheet.accepted {
-    if (old sheet).has_bag_of(accepted) and accepted.correction().given() is some((_, bag)) {
+    if (old sheet).has_bag_of(accepted) and accepted.correction().entry_on(:given) is some(given) {
       sheet.has_bag_of(sheet.accepted[place])
-        == (accepted.spot != Spot.listed(position, row) or amount == bag.amount)
+        == (accepted.spot != Spot.listed(position, row) or amount == given.bag.amount)
     }
   }
 
@@ -27,7 +28,7 @@ pub fn remove(edit sheet: Sheet, position: Size, row: Size) {
 
   // The same goes for removing a bag.
   claim every place, accepted in old sheet.accepted {
-    if (old sheet).has_bag_of(accepted) and accepted.correction().given() is not none {
+    if (old sheet).has_bag_of(accepted) and accepted.correction().entry_on(:given) is not none {
       sheet.has_bag_of(sheet.accepted[place]) == (accepted.spot != Spot.listed(position, row))
     }
   }
@@ -56,10 +57,10 @@ pub fn notice_return(edit sheet: Sheet, position: Size, row: Size) {
 fn removed_like(sheet: Sheet, position: Size, row: Size) -> Spot? {
   claim result is none or result is some(:removed(_))
 
-  bag = sheet.tills[position].transfers[row]
+  entry = Entry { till: position, bag: sheet.tills[position].transfers[row] }
   for place, accepted in reverse sheet.accepted {
     if accepted.spot is some(:removed(_))
-        and accepted.correction().gives(position, bag)
+        and accepted.correction().entry_on(:given) == entry
         and sheet.accepted[place + 1..].all(later => later.spot != accepted.spot) {
       return accepted.spot
     }

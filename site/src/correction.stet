@@ -3,10 +3,10 @@
 import json { Json }
 import ./cash { Denomination }
 import ./cause { Cause }
+import ./entry { Entry }
 import ./money { Rand }
-import ./spot { Spot }
 import ./till { Till, Transfer, max_transfers, times_listed }
-import ./till_edit { Edit }
+import ./till_edit { Edit, Side }
 
 // `till` is a position in the sheet's list.
 pub data Fix { till: Size, change: Edit }
@@ -14,14 +14,14 @@ pub Fix is Json
 
 pub fn Fix.fits(self, tills: [Till]) -> Bool { @till < tills.size and @change.fits(tills[@till]) }
 
-// The row that the fix is made at. Of several bags that look alike, it takes the one at `spot`, or
-// else the top one. A bag that's added joins the bottom of the list.
-pub fn Fix.row(self, tills: [Till], spot: Spot?) -> Size {
+// The row that the fix is made at. Of several bags that look alike, it takes the one in the
+// `chosen` row, or else the top one. A bag that's added joins the bottom of the list.
+pub fn Fix.row(self, tills: [Till], chosen: Size?) -> Size {
   require @fits(tills)
 
   bags = tills[@till].transfers
   :transfer(some(from), _) = @change else return bags.size
-  if spot is some(:listed(till, row)) and till == @till and bags.get(row) == from { return row }
+  if chosen is some(row) and bags.get(row) == from { return row }
   bags.find(from) else panic("a fix that fits has its bag listed")
 }
 
@@ -79,31 +79,21 @@ pub fn Correction.is_same_suggestion(self, other: Correction) -> Bool {
 
 pub fn Correction.changes(self, position: Size) -> Bool { @fixes.any(fix => fix.till == position) }
 
-pub fn Correction.bags(self) -> List<Transfer> { @fixes.flat_map(fix => fix.change.bags()) }
-
-// Whether the correction puts such a bag on this till's list.
-pub fn Correction.gives(self, position: Size, bag: Transfer) -> Bool {
-  @fixes.any(fix => fix.till == position and fix.change is :transfer(_, some(to)) and to == bag)
+// A correction that the form suggests concerns one bag at most, so only one fix takes it and only
+// one gives it.
+pub fn Correction.fix_on(self, side: Side) -> read Fix? {
+  @fixes.first_where(fix => fix.change.bag_on(side) is not none)
 }
 
-// The bag that the correction takes off a list, with that list's till.
-pub fn Correction.taken(self) -> (Size, Transfer)? {
-  for fix in @fixes {
-    if fix.change is :transfer(some(bag), _) { return (fix.till, bag) }
-  }
-
-  none
-}
-
-// The bag that the correction puts on a list, with that list's till.
-pub fn Correction.given(self) -> (Size, Transfer)? {
-  fix = try @fixes.first_where(it => it.change is :transfer(_, some(_)))
-  if fix.change is :transfer(_, some(bag)) { (fix.till, bag) } else { none }
+// The entry that the correction takes off a list, or the one that it puts on.
+pub fn Correction.entry_on(self, side: Side) -> Entry? {
+  fix = try @fix_on(side)
+  Entry { till: fix.till, bag: try fix.change.bag_on(side) }
 }
 
 // The bag that the correction adds, as opposed to one that it moves or changes.
 pub fn Correction.added(self) -> Transfer? {
-  if (@taken(), @given()) is (none, some((_, bag))) { bag } else { none }
+  if @fix_on(:taken) is none { @entry_on(:given)?.bag } else { none }
 }
 
 // Whether it adds a bag with the number and amount of one of these, whatever the capitals.
@@ -111,22 +101,6 @@ pub fn Correction.adds_one_like(self, bags: [Transfer]) -> Bool {
   added = @added() else return false
   number = added.number_key() else return false
   bags.any(bag => bag.amount == added.amount and bag.number_key() == number)
-}
-
-// Where the correction would find its bag.
-pub fn Correction.source(self, tills: [Till], spot: Spot?) -> Spot? {
-  require @fits(tills)
-
-  fix = try @fixes.first_where(it => it.change is :transfer(some(_), _))
-  :listed(fix.till, fix.row(tills, spot))
-}
-
-// Where it would leave that bag.
-pub fn Correction.destination(self, tills: [Till], spot: Spot?) -> Spot? {
-  require @fits(tills)
-
-  fix = try @fixes.first_where(it => it.change is :transfer(_, some(_)))
-  :listed(fix.till, fix.row(tills, spot))
 }
 
 // The same correction, as it would be if its bag had this number.
@@ -170,17 +144,17 @@ pub spec fn Correction.turns(self, earlier: [Till], later: [Till]) -> Bool {
 }
 
 // Whether each fix has been made at its row, and every other bag is as it was, in its order.
-pub spec fn Correction.is_made_at(self, spot: Spot?, earlier: [Till], later: [Till]) -> Bool {
+pub spec fn Correction.is_made_at(self, chosen: Size?, earlier: [Till], later: [Till]) -> Bool {
   every fix in @fixes {
     later[fix.till].transfers
-      == fix.change.made_at(earlier[fix.till].transfers, fix.row(earlier, spot))
+      == fix.change.made_at(earlier[fix.till].transfers, fix.row(earlier, chosen))
   }
 }
 
-pub fn Correction.apply(self, edit tills: List<Till>, spot: Spot?) {
+pub fn Correction.apply(self, edit tills: List<Till>, chosen: Size?) {
   require @fits(tills)
   claim @turns(old tills, tills)
-  claim @is_made_at(spot, old tills, tills)
+  claim @is_made_at(chosen, old tills, tills)
   claim every fix in @fixes { tills[fix.till].gap() == fix.left_over(old tills) }
   claim every position, till in tills {
     every bag: Transfer {
@@ -194,7 +168,7 @@ pub fn Correction.apply(self, edit tills: List<Till>, spot: Spot?) {
       == times_listed(old tills, bag) + @fixes.sum(fix => fix.change.listings_added(bag))
   }
 
-  rows = @fixes.map(fix => fix.row(tills, spot))
+  rows = @fixes.map(fix => fix.row(tills, chosen))
   @fixes[0].change.apply(edit tills[@fixes[0].till], rows[0])
   if @fixes.get(1) is some(fix) { fix.change.apply(edit tills[fix.till], rows[1]) }
 }

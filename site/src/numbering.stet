@@ -1,6 +1,7 @@
 // Enters a bag's number, which says more about the same bag and doesn't make it another.
 import format
 import ./bags
+import ./entry { Entry }
 import ./sheet { Accepted, Sheet, Tally }
 import ./spot { Spot }
 import ./till { Till, Transfer }
@@ -124,23 +125,25 @@ fn follows_number(sheet: Sheet, place: Size, position: Size, row: Size) -> Bool 
       and sheet.is_in_force(sheet.accepted[place])
       and can_be_followed(sheet.accepted, place) {
     result
-      == (correction.gives(position, listed) and match sheet.accepted[place].spot {
-        some(spot) => spot == :listed(position, row)
-        none => listed_below(sheet.tills[position], row, listed) == 0
-      })
+      == (correction.entry_on(:given) == Entry { till: position, bag: listed }
+        and match sheet.accepted[place].spot {
+          some(spot) => spot == :listed(position, row)
+          none => listed_below(sheet.tills[position], row, listed) == 0
+        })
   }
 
   accepted = sheet.accepted[place]
   if not has_its_tills(sheet, accepted) { return false }
   if accepted.spot is some(spot) {
-    (_, given) = accepted.correction().given() else return false
-    return spot == :listed(position, row) and was_unnumbered(accepted, given)
+    given = accepted.correction().entry_on(:given) else return false
+    return spot == :listed(position, row) and was_unnumbered(accepted, given.bag)
   }
 
   // An earlier version of the page saved no spot. Most bags join the bottom of their till's list,
   // so its bag is told from look-alikes by how many of them came after it.
   bag = sheet.tills[position].transfers[row]
-  if not accepted.correction().gives(position, bag) or not was_unnumbered(accepted, bag) {
+  entry = Entry { till: position, bag }
+  if accepted.correction().entry_on(:given) != entry or not was_unnumbered(accepted, bag) {
     return false
   }
 
@@ -148,11 +151,11 @@ fn follows_number(sheet: Sheet, place: Size, position: Size, row: Size) -> Bool 
   by_hand = tally.map(it => entered_since(sheet, it)) else 0
   later = sheet.accepted[place + 1..]
   prove if can_be_followed(sheet.accepted, place) {
-    correction.bags().has(bag) and every it in later { not it.correction().gives(position, bag) }
+    every it in later { it.correction().entry_on(:given) != entry }
   }
 
   listed_below(sheet.tills[position], row, bag)
-    == by_hand + later.count(it => it.correction().gives(position, bag))
+    == by_hand + later.count(it => it.correction().entry_on(:given) == entry)
 }
 
 // An earlier version of the page could leave a correction without one of them.
@@ -202,6 +205,7 @@ spec fn can_be_followed(record: [Accepted], place: Size) -> Bool {
   correction = record[place].correction()
   (correction.fixes.size == 1 or correction.is_exchange())
     and (record[place].spot is not none or every later in record[place + 1..] {
-      every bag in correction.bags() { not later.correction().bags().has(bag) }
+      correction.entry_on(:given) is none
+        or later.correction().entry_on(:given) != correction.entry_on(:given)
     })
 }

@@ -9,6 +9,7 @@ import ./pairing { pair }
 import ./safe { Mismatch, Safe }
 import ./spot { Spot }
 import ./till { Figure, Till, Transfer }
+import ./till_edit { Side }
 import ./totals { Unexplained }
 
 pub const max_tills = 99
@@ -93,10 +94,10 @@ pub fn Sheet.keeps_to(self, accepted: Accepted, tally: Tally) -> Bool {
 
 // Whether the very bag that a correction put on a list is still there, as it left it.
 pub fn Sheet.has_bag_of(self, accepted: Accepted) -> Bool {
-  (some(spot), some((position, bag))) =
-    (accepted.spot, accepted.correction().given()) else return true
+  spot = accepted.spot else return true
+  given = accepted.correction().entry_on(:given) else return true
   :listed(till, row) = spot else return false
-  till == position and till < @tills.size and @tills[till].transfers.get(row) == bag
+  till == given.till and till < @tills.size and @tills[till].transfers.get(row) == given.bag
 }
 
 // Whether the tills still hold what an accepted correction left in them.
@@ -109,19 +110,17 @@ pub fn Sheet.is_in_force(self, accepted: Accepted) -> Bool {
 pub fn Sheet.has_corrected(self, spot: Spot) -> Bool { @accepted.any(it => it.spot == spot) }
 
 // Which of several look-alike bags a new correction should take, where that isn't the top one.
-fn Sheet.spot_for(self, correction: Correction) -> Spot? {
+fn Sheet.row_for(self, correction: Correction) -> Size? {
   require correction.fits(@tills)
 
-  (position, bag) = try correction.taken()
-  bags = @tills[position].transfers
+  taken = try correction.entry_on(:taken)
+  bags = @tills[taken.till].transfers
 
   // Entries are paired from the top, so a missing one is below any look-alike that has a bag.
-  if correction.cause == :missing_bag {
-    return :listed(position, try bags.find_last_where(it => it == bag))
-  }
+  if correction.cause == :missing_bag { return bags.find_last_where(it => it == taken.bag) }
 
-  for row, it in bags {
-    if it == bag and not @has_corrected(:listed(position, row)) { return :listed(position, row) }
+  for row, bag in bags {
+    if bag == taken.bag and not @has_corrected(:listed(taken.till, row)) { return row }
   }
 
   none
@@ -157,21 +156,30 @@ pub fn Sheet.follow(edit self, from: Spot, to: Spot) {
 }
 
 // Follows the bags through a correction that's about to be made, and returns where its own will be.
-fn Sheet.follow_edits(edit self, correction: Correction, spot: Spot?) -> Spot? {
+// A bag that it brings back to the lists comes from `aside`.
+fn Sheet.follow_edits(edit self, correction: Correction, chosen: Size?, aside: Spot?) -> Spot? {
   require correction.fits(@tills)
   claim identical(self, Sheet { ..old self, accepted: @accepted })
   claim record_of(@accepted) == record_of(old @accepted)
-  claim correction.given() is none or result == correction.destination(@tills, spot)
+  claim correction.entry_on(:given) is none or result == spot_on(:given, correction, @tills, chosen)
   claim every position in 0..@tills.size {
     every bag: Transfer {
       @times_entered(position, bag) == old @times_entered(position, bag)
     }
   }
 
-  source = correction.source(@tills, spot) else spot
-  destination = correction.destination(@tills, spot) else source.map(_ => @spot_aside())
+  source = spot_on(:taken, correction, @tills, chosen) else aside
+  destination = spot_on(:given, correction, @tills, chosen) else source.map(_ => @spot_aside())
   if (source, destination) is (some(from), some(to)) { @follow(from, to) }
   destination
+}
+
+// Where a correction would find its bag, or leave it.
+fn spot_on(side: Side, correction: Correction, tills: [Till], chosen: Size?) -> Spot? {
+  require correction.fits(tills)
+
+  fix = try correction.fix_on(side)
+  :listed(fix.till, fix.row(tills, chosen))
 }
 
 // What the record says, without where its bags have since gone.
@@ -193,7 +201,7 @@ pub fn Sheet.accept(edit self, correction: Correction) -> Bool {
   // The figures that it names change as it says, and nothing else on the sheet does.
   claim if result { correction.turns(old @tills, @tills) }
   claim if result {
-    correction.is_made_at(old @spot_for(correction), old @tills, @tills)
+    correction.is_made_at(old @row_for(correction), old @tills, @tills)
   }
 
   claim identical(self, Sheet { ..old self, tills: @tills, accepted: @accepted })
@@ -257,8 +265,8 @@ fn Sheet.make(edit self, correction: Correction) {
   claim if correction.helps(old @tills) { correction.lists_its_bags_once(@tills) }
 
   tallies = @tallies_for(correction)
-  chosen = @spot_for(correction)
-  spot = @follow_edits(correction, chosen)
+  chosen = @row_for(correction)
+  spot = @follow_edits(correction, chosen, none)
   spec followed = self
   correction.apply(edit @tills, chosen)
   @accepted.push(Accepted { suggestion: format.Flat(correction), spot, tallies })
@@ -290,8 +298,8 @@ pub fn Sheet.take_back(edit self, accepted: Accepted) -> Bool {
   }
 
   // It changes the correction's own bag, and not one that looks like it.
-  claim if result and accepted.spot is not none {
-    correction.reversed().is_made_at(accepted.spot, old @tills, @tills)
+  claim if result and accepted.spot is some(spot) {
+    correction.reversed().is_made_at(spot.row(), old @tills, @tills)
   }
 
   // It comes off the record once, and the others stay.
@@ -307,8 +315,8 @@ pub fn Sheet.take_back(edit self, accepted: Accepted) -> Bool {
   if not @is_in_force(accepted) { return false }
   reversed = accepted.correction().reversed()
   _ = @accepted.remove(position)
-  chosen = accepted.spot else @spot_for(reversed)
-  _ = @follow_edits(reversed, chosen)
+  chosen = if accepted.spot is some(spot) { spot.row() } else { @row_for(reversed) }
+  _ = @follow_edits(reversed, chosen, accepted.spot)
   reversed.apply(edit @tills, chosen)
   true
 }
@@ -460,8 +468,8 @@ pub fn Sheet.mismatches(self) -> List<Mismatch> { @safe.mismatches(@tills) }
 
 // Whether it adds a numbered bag, when an entry already pairs with one of that number and amount.
 pub spec fn Sheet.would_credit_a_second(self, correction: Correction) -> Bool {
-  if not @safe.is_checked or correction.taken() is not none { return false }
-  (_, added) = correction.given() else return false
+  if not @safe.is_checked or correction.entry_on(:taken) is not none { return false }
+  added = correction.entry_on(:given)?.bag else return false
   added.number_key() is not none and any it in pair(@tills, @safe.bags).found {
     it.entry is not none
       and it.bag.amount == added.amount
@@ -476,6 +484,6 @@ pub fn Sheet.left_in_safe(self, correction: Correction) -> Unexplained {
 
   if not @safe.is_checked { return totals.nothing }
   var tried = copy self
-  correction.apply(edit tried.tills, @spot_for(correction))
+  correction.apply(edit tried.tills, @row_for(correction))
   totals.in_safe(tried)
 }

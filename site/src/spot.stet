@@ -5,6 +5,8 @@ import json { Json }
 pub type Spot = listed(till: Size, row: Size) | removed(serial: Int)
 pub Spot is Json
 
+pub fn Spot.row(self) -> Size? { if self is :listed(_, row) { row } else { none } }
+
 // Where this spot's bag is, once the bag at `from` has gone to `to`. Those below it move up.
 pub fn Spot.after(self, from: Spot, to: Spot) -> Spot {
   if self == from { return to }

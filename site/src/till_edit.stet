@@ -32,12 +32,12 @@ pub fn Edit.effect(self) -> Rand {
   }
 }
 
-pub fn Edit.bags(self) -> List<Transfer> {
-  match self {
-    :transfer(some(from), some(to)) => [from, to]
-    :transfer(some(bag), none) | :transfer(none, some(bag)) => [bag]
-    else => []
-  }
+// A bag is `taken` off a list, `given` to one, or both.
+pub type Side = taken | given
+
+pub fn Edit.bag_on(self, side: Side) -> Transfer? {
+  :transfer(from, to) = self else return none
+  if side == :taken { from } else { to }
 }
 
 // What the edit adds to the number of times that a till lists this bag.
