@@ -7,6 +7,7 @@ import widgets/tooltips
 import ./closed_days
 import ./day
 import ./example { example_day }
+import ./record/decisions
 import ./sheet
 import ./slip
 import ./till_edit
@@ -21,16 +22,16 @@ import ./wording { confirmation_text, date_text }
 
 // A suggestion alters a figure only after the clerk has said yes to a question that describes that
 // very suggestion.
-claim before sheet.Sheet.accept(_, suggestion) {
+claim before decisions.accept(_, suggestion) {
   dialog.confirm(detail: confirmation_text(suggestion)) returned true
 }
 
 // No other code makes a correction's edits. The last of these can only read the form, and returns
 // just two totals.
 claim never uses till_edit.Edit.apply except [
-  sheet.Sheet.accept,
-  sheet.Sheet.take_back,
-  sheet.Sheet.left_in_safe,
+  decisions.accept,
+  decisions.take_back,
+  decisions.left_in_safe,
 ]
 
 // A till's figures are only typed in on the Count screen, and the safe's on the Safe screen.

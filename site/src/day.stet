@@ -5,16 +5,18 @@ import storage
 import time
 import extra/undo
 import widgets/toasts
-import ./bags
 import ./cash { Count, Denomination }
 import ./correction { Correction }
 import ./example { example_day }
 import ./explain
 import ./float
 import ./money { Amount }
-import ./numbering
+import ./record/accepted { Accepted }
+import ./record/bags
+import ./record/decisions
+import ./record/numbering
 import ./safe { Safe }
-import ./sheet { Accepted, Heading, Sheet, max_tills }
+import ./sheet { Heading, Sheet, max_tills }
 import ./slip { Slip }
 import ./till { Figure, Till, Transfer, max_transfers }
 
@@ -173,7 +175,7 @@ pub fn remove_safe_bag(row: Size, seen: Transfer) {
 pub fn tick_safe(is_checked: Bool) { change_safe(safe => safe.is_checked = is_checked) }
 
 pub fn accept(suggestion: Correction) {
-  if not change(sheet => sheet.accept(suggestion)) {
+  if not change(sheet => decisions.accept(edit sheet, suggestion)) {
     toasts.show(
       "Nothing was changed, because the figures have moved on since that was suggested.",
       kind: :warning,
@@ -182,7 +184,7 @@ pub fn accept(suggestion: Correction) {
 }
 
 pub fn take_back(accepted: Accepted) {
-  if not change(sheet => sheet.take_back(accepted)) {
+  if not change(sheet => decisions.take_back(edit sheet, accepted)) {
     toasts.show(
       "That can't be taken back, because its figures have been changed again since.",
       kind: :warning,
@@ -190,9 +192,13 @@ pub fn take_back(accepted: Accepted) {
   }
 }
 
-pub fn rule_out(suggestion: Correction) { change(sheet => sheet.rule_out(suggestion)) }
+pub fn rule_out(suggestion: Correction) {
+  change(sheet => decisions.rule_out(edit sheet, suggestion))
+}
 
-pub fn reconsider(suggestion: Correction) { change(sheet => sheet.reconsider(suggestion)) }
+pub fn reconsider(suggestion: Correction) {
+  change(sheet => decisions.reconsider(edit sheet, suggestion))
+}
 
 pub fn set_float_target(target: float.Target) { change(sheet => sheet.plan.target = target) }
 

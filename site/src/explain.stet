@@ -3,6 +3,7 @@ import ./cash { Cash }
 import ./correction { Correction, Fix }
 import ./guesses
 import ./money { Rand }
+import ./record/decisions
 import ./safe { Mismatch }
 import ./sheet { Sheet }
 import ./till { Till }
@@ -32,11 +33,11 @@ pub fn suggestions(sheet: Sheet) -> List<Correction> {
 
   // Nothing is offered that would increase the safe's shortage or its surplus.
   claim every suggestion in result {
-    sheet.left_in_safe(suggestion).is_within(totals.in_safe(sheet))
+    decisions.left_in_safe(sheet, suggestion).is_within(totals.in_safe(sheet))
   }
 
   // Two bags with one number and amount may be one bag entered twice, so only one is ever added.
-  claim every suggestion in result { not sheet.would_credit_a_second(suggestion) }
+  claim every suggestion in result { not decisions.would_credit_a_second(sheet, suggestion) }
 
   // Once the safe is checked, one change gets one card, and stays ruled out whatever its cause.
   claim if sheet.safe.is_checked {
@@ -58,12 +59,12 @@ pub fn suggestions(sheet: Sheet) -> List<Correction> {
 
   var found = List<Correction>()
   for guess in guessed {
-    invariant every it in found { not sheet.would_credit_a_second(it) }
+    invariant every it in found { not decisions.would_credit_a_second(sheet, it) }
 
     if not guess.helps(sheet.tills) or not is_convincing(guess, sheet.tills) { continue }
     if guess.adds_one_like(paired) { continue }
     if is_ruled_out(guess, sheet) or is_among(guess, found, sheet) { continue }
-    if sheet.left_in_safe(guess).is_within(in_safe) { found.push(guess) }
+    if decisions.left_in_safe(sheet, guess).is_within(in_safe) { found.push(guess) }
   }
 
   found.sorted_by(

@@ -39,7 +39,7 @@ fn expect_found(cause: Cause, make_mistake: fn(edit List<Till>)) {
   var sheet = true_day()
   make_mistake(edit sheet.tills)
   expect causes(sheet).first() == cause
-  expect sheet.accept(suggestions(sheet)[0])
+  expect decisions.accept(edit sheet, suggestions(sheet)[0])
   expect sheet.tills == true_day().tills
 }
 
@@ -120,7 +120,7 @@ test "a bag that's listed twice isn't moved to cover another drawer's loss" {
   sheet.tills[0].transfers.push(twice)
   sheet.tills[1].figures.sales += twice.amount
   expect causes(sheet) == [:entered_twice, :unlisted_transfer]
-  expect sheet.accept(suggestions(sheet)[0])
+  expect decisions.accept(edit sheet, suggestions(sheet)[0])
   expect differences(sheet) == [0, -twice.amount]
 }
 
@@ -129,7 +129,7 @@ test "a misfiled transfer is still found when both drawers are a few rand out" {
   sheet.tills[0].transfers.push(sheet.tills[1].transfers.remove(0))
   sheet.tills[0].figures.sales += 7
   sheet.tills[1].figures.sales += 13
-  expect sheet.accept(suggestions(sheet)[0])
+  expect decisions.accept(edit sheet, suggestions(sheet)[0])
   expect differences(sheet) == [-7, -13]
 }
 
@@ -138,7 +138,7 @@ test "two misfiled bags are found one after the other" {
   sheet.tills[1].transfers.extend(true_day().tills[0].transfers)
   sheet.tills[0].transfers.clear()
   expect causes(sheet) == [:wrong_till, :wrong_till, :unlisted_transfer]
-  for _ in 0..2 { expect sheet.accept(suggestions(sheet)[0]) }
+  for _ in 0..2 { expect decisions.accept(edit sheet, suggestions(sheet)[0]) }
 
   expect differences(sheet) == [0, 0]
 }
@@ -157,7 +157,7 @@ test "two misfiled bags that look alike are found among a till's own" {
   sheet.tills[0].figures.sales += 1_000
   for _ in 0..2 {
     expect causes(sheet).first() == Cause.wrong_till
-    expect sheet.accept(suggestions(sheet)[0])
+    expect decisions.accept(edit sheet, suggestions(sheet)[0])
   }
 
   expect totals.on_form(sheet) == totals.nothing
@@ -195,7 +195,8 @@ test "a misfiled bag of any size is found, and all that's suggested can be taken
 
   for suggestion in suggestions(sheet) {
     var changed = copy sheet
-    expect changed.accept(suggestion) and changed.take_back(changed.accepted[0])
+    expect decisions.accept(edit changed, suggestion)
+      and decisions.take_back(edit changed, changed.accepted[0])
     expect differences(changed) == [-amount, amount]
   }
 }
@@ -204,7 +205,7 @@ test "a misfiled bag of any size is found, and all that's suggested can be taken
 fn can_restore(truth: Sheet, entered: Sheet) -> Bool {
   suggestions(entered).any(suggestion => {
     var changed = copy entered
-    changed.accept(suggestion) and changed.tills == truth.tills
+    decisions.accept(edit changed, suggestion) and changed.tills == truth.tills
   })
 }
 
@@ -327,7 +328,7 @@ test "a transfer isn't taken to be entered twice if the safe has both bags" {
   expect causes(sheet) == [:entered_twice]
   stale = copy suggestions(sheet)[0]
   sheet.safe.is_checked = true
-  expect not sheet.accept(stale)
+  expect not decisions.accept(edit sheet, stale)
 }
 
 // Moved to the first till, the unnumbered entry would take the one bag that bag 7's entry can have.
@@ -367,9 +368,9 @@ test "a bag's amount isn't guessed at once the safe is checked, but a figure's s
 test "a missing entry that was entered twice gets one card, and none once that's ruled out" {
   var sheet = checked_day([till_with(1_700, [bag("7", 500), bag("7", 500)])], [bag("7", 500)])
   expect causes(sheet) == [:entered_twice]
-  sheet.rule_out(copy suggestions(sheet)[0])
+  decisions.rule_out(edit sheet, copy suggestions(sheet)[0])
   expect causes(sheet).is_empty()
-  sheet.reconsider(copy sheet.ruled_out[0])
+  decisions.reconsider(edit sheet, copy sheet.ruled_out[0])
   expect causes(sheet) == [:entered_twice]
 }
 
@@ -384,7 +385,7 @@ test "nor is it added beside an entry of another amount, or accepted from a card
   var sheet = checked_day([till_with(1_700, []), till_with(1_700, [])], bags)
   stale = copy suggestions(sheet)[0]
   sheet.tills[1].transfers = [each(bag("a7", 500), bag("a7", 400), bag("", 500))]
-  expect not causes(sheet).has(:unlisted_bag) and not sheet.accept(stale)
+  expect not causes(sheet).has(:unlisted_bag) and not decisions.accept(edit sheet, stale)
 }
 
 test "a second bag is still added if it has another amount, or if neither has a number" {
@@ -426,18 +427,23 @@ test "on any day, each remedy that can be accepted has one likely card, and none
       var tried = copy sheet
       cards = offered.filter(it => it.fixes == fixes)
       expect cards.size
-        == if tried.accept(Correction { cause: :missing_bag, fixes }) { 1 } else { 0 }
+        == if decisions.accept(edit tried, Correction { cause: :missing_bag, fixes }) {
+          1
+        } else {
+          0
+        }
+
       expect cards.all(it => not it.cause.needs_exact_match)
     }
   }
 
   for suggestion in offered {
     var changed = copy sheet
-    expect changed.accept(suggestion) and changed.safe == sheet.safe
+    expect decisions.accept(edit changed, suggestion) and changed.safe == sheet.safe
     (was, now) = (totals.in_safe(sheet), totals.in_safe(changed))
     expect now.short <= was.short and now.over <= was.over
     expect Slip(changed).from_safe() == Slip(sheet).from_safe()
-    expect changed.take_back(changed.accepted[0])
+    expect decisions.take_back(edit changed, changed.accepted[0])
     expect differences(changed) == differences(sheet)
   }
 }
@@ -447,6 +453,7 @@ test "of two entries that look alike, the one that's missing is the one that's r
   till = till_with(2_200, [bag("7", 500), bag("", 500), bag("7", 500)])
   var sheet = checked_day([till], [bag("", 500), bag("8", 500)])
   expect causes(sheet) == [:missing_bag]
-  expect sheet.accept(suggestions(sheet)[0]) and totals.on_form(sheet) == totals.nothing
-  expect sheet.take_back(sheet.accepted[0]) and sheet.tills == [till]
+  expect decisions.accept(edit sheet, suggestions(sheet)[0])
+    and totals.on_form(sheet) == totals.nothing
+  expect decisions.take_back(edit sheet, sheet.accepted[0]) and sheet.tills == [till]
 }

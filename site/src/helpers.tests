@@ -1,12 +1,13 @@
 // Builds the days that the tests of the rules share.
 import random
 import time
-import ./bags
 import ./cash { Cash, Count, Denomination }
 import ./cause { Cause }
 import ./correction { Correction, Fix }
 import ./money { Amount, Rand }
-import ./numbering
+import ./record/bags
+import ./record/decisions
+import ./record/numbering
 import ./safe { Safe }
 import ./sheet { Sheet }
 import ./till { Figures, Till, Transfer }
@@ -52,7 +53,7 @@ pub fn accept_as_needed(edit sheet: Sheet, correction: Correction) {
     till.figures.sales = Amount(till.transferred() + fix.change.effect())
   }
 
-  expect sheet.accept(correction)
+  expect decisions.accept(edit sheet, correction)
 }
 
 // Adds a bag to a till's list as the Count screen does, one field at a time.

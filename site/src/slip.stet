@@ -182,7 +182,7 @@ pub proof fn lines_make_the_totals(slip: Slip) {
 }
 
 // Moving a bag or swapping a figure between tills doesn't change what goes to the bank.
-// `Sheet.accept` and `Sheet.take_back` both claim what the first two lines require.
+// `decisions.accept` and `decisions.take_back` both claim what the first two lines require.
 pub proof fn an_exchange_keeps_the_deposit(earlier: Sheet, later: Sheet, correction: Correction) {
   require correction.turns(earlier.tills, later.tills)
   require later.plan == earlier.plan and later.safe == earlier.safe

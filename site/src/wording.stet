@@ -6,9 +6,10 @@ import ./correction { Correction }
 import ./entry { Entry }
 import ./money { difference_text, rand }
 import ./outcome { Outcome }
+import ./record/accepted { Accepted }
 import ./repeats
 import ./safe { Mismatch }
-import ./sheet { Accepted, Sheet }
+import ./sheet { Sheet }
 import ./slip { Drawer }
 import ./till { Transfer }
 import ./till_edit { Edit }
@@ -174,10 +175,10 @@ const changed_since = "Its figures have been changed again since."
 // passed off as what the tills now hold.
 pub fn record_text(accepted: Accepted, sheet: Sheet) -> Text {
   claim result.starts_with(correction_text(accepted.as_accepted()))
-  claim sheet.is_in_force(accepted) or result.ends_with(changed_since)
+  claim accepted.is_in_force(sheet) or result.ends_with(changed_since)
 
   text = correction_text(accepted.as_accepted())
-  if sheet.is_in_force(accepted) { text } else { "{text} {changed_since}" }
+  if accepted.is_in_force(sheet) { text } else { "{text} {changed_since}" }
 }
 
 // What the clerk reads before saying yes to a suggestion.

@@ -12,6 +12,7 @@ import ../page_helpers {
   open_blank_form, open_last_slip, open_misfiled_day, open_step, open_till, open_with_slips, remark,
   shown, statement,
 }
+import ../record/decisions
 import ../safe { Safe }
 import ../sheet { Sheet }
 import ../till { Figures, Till, Transfer }
@@ -101,7 +102,7 @@ test "the slip says so if a moved bag has since been removed by hand, until that
 // browser.
 test "a saved day whose correction has lost its till still opens, and its slip says so" {
   var saved = example_day(time.Date.of(2027, 1, 8) else panic("that's a date"))
-  expect saved.accept(explain.suggestions(saved)[0])
+  expect decisions.accept(edit saved, explain.suggestions(saved)[0])
   saved.tills.truncate(1)
 
   tab = open_tab("/")

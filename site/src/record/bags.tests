@@ -1,8 +1,10 @@
 import random
-import ./helpers { accept_as_needed, correction_of, enter_bag, move_of, sheet_of }
+import ../helpers { accept_as_needed, correction_of, enter_bag, move_of, sheet_of }
+import ../till { Till, Transfer }
+import ./accepted { Accepted }
+import ./decisions
 import ./numbering { set_number }
-import ./sheet { Accepted, Tally }
-import ./till { Till, Transfer }
+import ./tally { Tally }
 
 const typed = Transfer { amount: 1_050 }
 const meant = Transfer { amount: 1_500 }
@@ -23,7 +25,7 @@ test "a corrected bag is still the one that's taken back once a bag above or bel
     remove(edit sheet, 0, row)
   }
 
-  expect sheet.take_back(sheet.accepted[0])
+  expect decisions.take_back(edit sheet, sheet.accepted[0])
   expect sheet.tills[0].transfers.map(it => it.amount)
     == if row == 0 { [1_050, 1_500] } else { [700, 1_050] }
 }
@@ -34,10 +36,10 @@ test "a correction's bag that's removed can be entered again, but no other is re
   set_amount(edit sheet, 0, 0, 1_500)
   enter_bag(edit sheet, 1, "", 1_500)
   enter_bag(edit sheet, 0, "61", 1_500)
-  expect not sheet.is_in_force(sheet.accepted[0])
+  expect not sheet.accepted[0].is_in_force(sheet)
 
   enter_bag(edit sheet, 0, "", 1_500)
-  expect sheet.take_back(sheet.accepted[0])
+  expect decisions.take_back(edit sheet, sheet.accepted[0])
   expect sheet.tills[0].transfers == [meant, meant, Transfer { ..meant, number: "61" }, typed]
 }
 
@@ -46,9 +48,9 @@ test "a removed bag that had a number is back as soon as an entry has that numbe
   set_number(edit sheet, 0, 1, "58")
   remove(edit sheet, 0, 1)
   enter_bag(edit sheet, 0, "", 1_500)
-  expect not sheet.is_in_force(sheet.accepted[0])
+  expect not sheet.accepted[0].is_in_force(sheet)
   set_number(edit sheet, 0, 2, "58")
-  expect sheet.take_back(sheet.accepted[0])
+  expect decisions.take_back(edit sheet, sheet.accepted[0])
   expect sheet.tills[0].transfers[1..] == [meant, Transfer { ..typed, number: "58" }]
 }
 
@@ -59,9 +61,9 @@ test "a look-alike on the list that a bag was taken off may be that bag, even wi
     each(move_of(meant, 0, 1), correction_of(:entered_twice, 0, :transfer(meant, none))),
   )
   enter_bag(edit sheet, 0, "", 1_500)
-  expect sheet.accepted.map(it => sheet.is_in_force(it)) == [true, false]
+  expect sheet.accepted.map(it => it.is_in_force(sheet)) == [true, false]
   set_number(edit sheet, 0, 2, "59")
-  expect sheet.accepted.all(it => sheet.is_in_force(it))
+  expect sheet.accepted.all(it => it.is_in_force(sheet))
 }
 
 test "a correction that an earlier version saved, with no spot, goes by its tallies" {
@@ -69,9 +71,10 @@ test "a correction that an earlier version saved, with no spot, goes by its tall
   tallies = [Tally { till: 0, bag: typed, entries: 1 }, Tally { till: 0, bag: meant, entries: 1 }]
   sheet.accepted = [Accepted { ..sheet.accepted[0], spot: none, tallies }]
   set_amount(edit sheet, 0, 1, 1_400)
-  expect not sheet.is_in_force(sheet.accepted[0])
+  expect not sheet.accepted[0].is_in_force(sheet)
   set_amount(edit sheet, 0, 1, 1_500)
-  expect sheet.take_back(sheet.accepted[0]) and sheet.tills[0].transfers[1..] == [typed, meant]
+  expect decisions.take_back(edit sheet, sheet.accepted[0])
+    and sheet.tills[0].transfers[1..] == [typed, meant]
 }
 
 // The model tells bags apart by a serial number, which the page doesn't have.
@@ -171,7 +174,7 @@ test "whatever is done to look-alike bags, a correction goes by its own bag and 
         place =
           sheet.accepted.find_last_where(it => it == accepted) else panic("it's on the record")
         known = model.left_by(model.record[place]) else continue
-        expect sheet.take_back(accepted)
+        expect decisions.take_back(edit sheet, accepted)
         made = model.record.remove(place)
         model.put(known, made.from)
         if (made.from, made.to) is (none, some((last, _))) { has_lost_a_bag[last] = true }
@@ -198,7 +201,7 @@ test "whatever is done to look-alike bags, a correction goes by its own bag and 
     }
 
     expect sheet.tills.map(it => it.transfers) == model.lists.map(list => list.map(it => it.bag))
-    expect sheet.accepted.map(it => sheet.is_in_force(it))
+    expect sheet.accepted.map(it => it.is_in_force(sheet))
       == model.record.map(it => model.left_by(it) is not none)
   }
 }

@@ -1,10 +1,11 @@
 // Enters a bag's number, which says more about the same bag and doesn't make it another.
 import format
-import ./bags
-import ./entry { Entry }
-import ./sheet { Accepted, Sheet, Tally }
-import ./spot { Spot }
-import ./till { Till, Transfer }
+import ../entry { Entry }
+import ../sheet { Sheet }
+import ../till { Till, Transfer }
+import ./accepted { Accepted }
+import ./following { Spot }
+import ./tally { Tally, times_entered }
 
 pub fn set_number(edit sheet: Sheet, position: Size, row: Size, number: Str) {
   require position < sheet.tills.size and row < sheet.tills[position].transfers.size
@@ -35,10 +36,10 @@ pub fn set_number(edit sheet: Sheet, position: Size, row: Size, number: Str) {
   // Giving a bag its number never makes a correction look tampered with.
   claim every place, accepted in old sheet.accepted {
     if was.number.is_empty()
-        and (old sheet).is_in_force(accepted)
+        and accepted.is_in_force(old sheet)
         and can_be_followed(old sheet.accepted, place)
         and accepted.tallies.all(tally => tally.bag != now) {
-      sheet.is_in_force(sheet.accepted[place])
+      sheet.accepted[place].is_in_force(sheet)
     }
   }
 
@@ -57,7 +58,7 @@ pub fn set_number(edit sheet: Sheet, position: Size, row: Size, number: Str) {
   sheet.accepted = List.filled_by(after.accepted.size, place => {
     accepted = after.accepted[place]
     tallies = if is_its_bag[place] {
-      after.tallies_for(accepted.correction())
+      following.tallies_for(after, accepted.correction())
     } else {
       accepted.tallies.map(tally => {
         stays = tally.till >= after.tills.size
@@ -72,28 +73,28 @@ pub fn set_number(edit sheet: Sheet, position: Size, row: Size, number: Str) {
 
   prove every till in 0..after.tills.size {
     every bag: Transfer {
-      sheet.times_entered(till, bag) == after.times_entered(till, bag)
+      times_entered(sheet, till, bag) == times_entered(after, till, bag)
     }
   }
 
   prove every place, accepted in before.accepted {
     if was.number.is_empty()
-        and before.is_in_force(accepted)
+        and accepted.is_in_force(before)
         and can_be_followed(before.accepted, place) {
       after.accepted[place].correction().is_reversible(after.tills)
-        and after.has_bag_of(after.accepted[place])
+        and after.accepted[place].has_its_bag(after)
     }
   }
 
   prove every place, accepted in before.accepted {
     if was.number.is_empty()
-        and before.is_in_force(accepted)
+        and accepted.is_in_force(before)
         and accepted.tallies.all(tally => tally.bag != now) {
-      every tally in sheet.accepted[place].tallies { after.keeps_to(sheet.accepted[place], tally) }
+      every tally in sheet.accepted[place].tallies { sheet.accepted[place].keeps_to(after, tally) }
     }
   }
 
-  if not number.is_empty() { bags.notice_return(edit sheet, position, row) }
+  if not number.is_empty() { following.notice_return(edit sheet, position, row) }
 }
 
 fn numbered(accepted: Accepted, number: Str, spot: Spot) -> Accepted {
@@ -109,7 +110,7 @@ fn numbered(accepted: Accepted, number: Str, spot: Spot) -> Accepted {
 fn carried_over(tally: Tally, earlier: Sheet, later: Sheet) -> Tally {
   Tally {
     ..tally,
-    entries: later.times_entered(tally.till, tally.bag) - entered_since(earlier, tally),
+    entries: times_entered(later, tally.till, tally.bag) - entered_since(earlier, tally),
   }
 }
 
@@ -122,7 +123,7 @@ fn follows_number(sheet: Sheet, place: Size, position: Size, row: Size) -> Bool 
 
   claim if result { has_its_tills(sheet, sheet.accepted[place]) }
   claim if listed.number.is_empty()
-      and sheet.is_in_force(sheet.accepted[place])
+      and sheet.accepted[place].is_in_force(sheet)
       and can_be_followed(sheet.accepted, place) {
     result
       == (correction.entry_on(:given) == Entry { till: position, bag: listed }
@@ -194,7 +195,7 @@ fn listed_below(till: Till, row: Size, bag: Transfer) -> Int {
 }
 
 fn entered_since(sheet: Sheet, tally: Tally) -> Int {
-  sheet.times_entered(tally.till, tally.bag) - tally.entries
+  times_entered(sheet, tally.till, tally.bag) - tally.entries
 }
 
 // Whether a correction is of a kind that the form suggests, and either knows where its bag is, or

@@ -1,7 +1,9 @@
 import json
-import ./correction { Correction, Fix }
-import ./helpers { accept_as_needed, correction_of, enter_bag, move_of, sheet_of }
-import ./till_edit { Edit }
+import ../correction { Correction, Fix }
+import ../helpers { accept_as_needed, correction_of, enter_bag, move_of, sheet_of }
+import ../till_edit { Edit }
+import ./bags
+import ./decisions
 
 const plain = Transfer { amount: 500 }
 
@@ -18,7 +20,7 @@ fn numbers(sheet: Sheet) -> List<List<Text>> {
   sheet.tills.map(till => till.transfers.map(it => it.number).sorted())
 }
 
-fn all_stand(sheet: Sheet) -> Bool { sheet.accepted.all(it => sheet.is_in_force(it)) }
+fn all_stand(sheet: Sheet) -> Bool { sheet.accepted.all(it => it.is_in_force(sheet)) }
 
 // One of the first till's two bags has been moved to the second, which has one of its own above it.
 fn moved_day() -> Sheet {
@@ -31,7 +33,7 @@ test "numbering any look-alike leaves a move standing, and only the bottom one's
   (till, row) = each((0, 0), (1, 0), (1, 1))
   var sheet = moved_day()
   set_number(edit sheet, till, row, "58")
-  expect sheet.take_back(sheet.accepted[0])
+  expect decisions.take_back(edit sheet, sheet.accepted[0])
   if (till, row) == (1, 0) {
     expect numbers(sheet) == [["", ""], ["58"]]
   } else {
@@ -44,7 +46,7 @@ test "a number that was given since can be cleared again" {
   var sheet = moved_day()
   set_number(edit sheet, till, row, "58")
   set_number(edit sheet, till, row, "")
-  expect sheet.take_back(sheet.accepted[0]) and numbers(sheet) == [["", ""], [""]]
+  expect decisions.take_back(edit sheet, sheet.accepted[0]) and numbers(sheet) == [["", ""], [""]]
 }
 
 test "a look-alike that's added by hand is told from the correction's, whichever is numbered first" {
@@ -54,7 +56,7 @@ test "a look-alike that's added by hand is told from the correction's, whichever
   expect all_stand(sheet)
   for row in each([0, 1], [1, 0]) { set_number(edit sheet, 0, row, "{58 + row}") }
 
-  expect sheet.take_back(sheet.accepted[0]) and numbers(sheet) == [["59"]]
+  expect decisions.take_back(edit sheet, sheet.accepted[0]) and numbers(sheet) == [["59"]]
 }
 
 test "a number that's typed on two bags by mistake marks no correction" {
@@ -68,7 +70,8 @@ test "a number that's typed on two bags by mistake marks no correction" {
 
   for row in 0..3 { set_number(edit sheet, 1, row, "{row}") }
 
-  expect sheet.take_back(sheet.accepted[0]) and numbers(sheet) == [["1"], ["0", "2"]]
+  expect decisions.take_back(edit sheet, sheet.accepted[0])
+    and numbers(sheet) == [["1"], ["0", "2"]]
 }
 
 test "a numbered bag's amount counts as a change until it's put back" {
@@ -86,7 +89,7 @@ test "once a correction's bag is removed, numbering another doesn't stand in for
   bags.remove(edit sheet, 1, 1)
   set_number(edit sheet, 1, 0, "60")
   enter_bag(edit sheet, 1, "61", 500)
-  expect not sheet.take_back(sheet.accepted[0])
+  expect not decisions.take_back(edit sheet, sheet.accepted[0])
 }
 
 test "a moved bag that's listed on its old till again under its new number marks the move" {
@@ -95,7 +98,7 @@ test "a moved bag that's listed on its old till again under its new number marks
   enter_bag(edit sheet, 0, "", 500)
   expect all_stand(sheet)
   set_number(edit sheet, 0, 1, "58")
-  expect not sheet.take_back(sheet.accepted[0])
+  expect not decisions.take_back(edit sheet, sheet.accepted[0])
 }
 
 test "changing the number that a bag had when it was moved is still a change" {
@@ -113,7 +116,7 @@ test "a bag whose amount was corrected can be numbered too" {
   change = Edit.transfer(plain, Transfer { amount: 5_000 })
   accept_as_needed(edit sheet, correction_of(:slipped_point, 0, change))
   set_number(edit sheet, 0, 0, "58")
-  expect sheet.take_back(sheet.accepted[0])
+  expect decisions.take_back(edit sheet, sheet.accepted[0])
   expect sheet.tills[0].transfers == [Transfer { number: "58", amount: 500 }]
 }
 
@@ -121,7 +124,7 @@ test "a bag can be numbered though an earlier version saved its correction, with
   var sheet = moved_day()
   sheet.accepted = [json.decode<Accepted>(json.encode(move_of(plain, 0, 1)))]
   set_number(edit sheet, 1, 1, "58")
-  expect sheet.take_back(sheet.accepted[0]) and numbers(sheet) == [["", "58"], [""]]
+  expect decisions.take_back(edit sheet, sheet.accepted[0]) and numbers(sheet) == [["", "58"], [""]]
 }
 
 type Place = Size where it < 3
@@ -159,7 +162,9 @@ test "however look-alike bags are added, moved and numbered, each goes back with
     }
   }
 
-  while sheet.accepted.last() is some(accepted) { expect sheet.take_back(copy accepted) }
+  while sheet.accepted.last() is some(accepted) {
+    expect decisions.take_back(edit sheet, copy accepted)
+  }
 
   bags = model.flat_map(it => it)
   expect numbers(sheet)
