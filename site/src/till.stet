@@ -81,6 +81,11 @@ pub Till is Json
 
 pub fn Till.transferred(self) -> Rand { @transfers.sum(transfer => transfer.amount) }
 
+// How many times the till lists such a bag below this row.
+pub fn Till.times_below(self, row: Size, bag: Transfer) -> Int {
+  @transfers[row + 1..].count(it => it == bag)
+}
+
 pub fn times_listed(tills: [Till], bag: Transfer) -> Int {
   claim result == tills.sum(till => till.transfers.count_of(bag))
 

@@ -9,10 +9,16 @@ pub fn set_amount(edit sheet: Sheet, position: Size, row: Size, amount: Amount) 
 
   // No correction loses its bag because another is changed, and none goes on as if its own wasn't.
   claim every place, accepted in old sheet.accepted {
-    if accepted.has_its_bag(old sheet) and accepted.correction().entry_on(:given) is some(given) {
-      sheet.accepted[place].has_its_bag(sheet)
+    if following.has_its_bag(old sheet, accepted)
+        and accepted.correction().entry_on(:given) is some(given) {
+      following.has_its_bag(sheet, sheet.accepted[place])
         == (accepted.spot != Spot.listed(position, row) or amount == given.bag.amount)
     }
+  }
+
+  // One that has no spot is left as it is.
+  claim every place, accepted in old sheet.accepted {
+    accepted.spot is not none or sheet.accepted[place] == accepted
   }
 
   was = copy sheet.tills[position].transfers[row]
@@ -29,9 +35,15 @@ pub fn remove(edit sheet: Sheet, position: Size, row: Size) {
 
   // The same goes for removing a bag.
   claim every place, accepted in old sheet.accepted {
-    if accepted.has_its_bag(old sheet) and accepted.correction().entry_on(:given) is not none {
-      sheet.accepted[place].has_its_bag(sheet) == (accepted.spot != Spot.listed(position, row))
+    if following.has_its_bag(old sheet, accepted)
+        and accepted.correction().entry_on(:given) is not none {
+      following.has_its_bag(sheet, sheet.accepted[place])
+        == (accepted.spot != Spot.listed(position, row))
     }
+  }
+
+  claim every place, accepted in old sheet.accepted {
+    accepted.spot is not none or sheet.accepted[place] == accepted
   }
 
   _ = sheet.tills[position].transfers.remove(row)

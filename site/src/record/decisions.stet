@@ -102,8 +102,8 @@ fn make(edit sheet: Sheet, correction: Correction) {
   }
 
   prove correction.is_reversible(sheet.tills)
-  prove accepted.has_its_bag(sheet)
-  prove every tally in accepted.tallies { accepted.keeps_to(sheet, tally) }
+  prove following.has_its_bag(sheet, accepted)
+  prove every tally in accepted.tallies { tally.entered_since(sheet) <= 0 }
 }
 
 // Puts back the figures that a correction replaced. Returns false, and changes nothing, if they've
@@ -142,7 +142,7 @@ pub fn take_back(edit sheet: Sheet, accepted: Accepted) -> Bool {
   if not accepted.is_in_force(sheet) { return false }
   reversed = accepted.correction().reversed()
   _ = sheet.accepted.remove(position)
-  chosen = if accepted.spot is some(spot) { spot.row() } else { following.row_for(sheet, reversed) }
+  chosen = accepted.row_to_take_back(sheet)
   _ = following.follow_edits(edit sheet, reversed, chosen, accepted.spot)
   reversed.apply(edit sheet.tills, chosen)
   true

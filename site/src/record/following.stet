@@ -26,6 +26,40 @@ pub fn Spot.after(self, from: Spot, to: Spot) -> Spot {
   }
 }
 
+// Whether a correction's bag is as it left it, and hasn't been entered again where it came from.
+pub fn is_untouched(sheet: Sheet, accepted: Accepted) -> Bool {
+  has_its_bag(sheet, accepted) and accepted.tallies.all(tally => tally.entered_since(sheet) <= 0)
+}
+
+// Whether the very bag that a correction put on a list is at its spot, unchanged.
+pub fn has_its_bag(sheet: Sheet, accepted: Accepted) -> Bool {
+  given = accepted.correction().entry_on(:given) else return true
+  some(:listed(till, row)) = accepted.spot else return false
+  till == given.till
+    and till < sheet.tills.size
+    and sheet.tills[till].transfers.get(row) == given.bag
+}
+
+// The list that a correction takes its bag off has no row to follow, so only a tally can show that
+// the bag has been entered there again.
+pub fn tallies_for(sheet: Sheet, correction: Correction) -> List<Tally> {
+  require correction.fixes.all(fix => fix.till < sheet.tills.size)
+  claim every it in result {
+    it.till < sheet.tills.size and times_entered(sheet, it.till, it.bag) == it.entries
+  }
+
+  claim every fix in correction.fixes {
+    if fix.change is :transfer(some(bag), none) {
+      result.has(Tally { till: fix.till, bag, entries: times_entered(sheet, fix.till, bag) })
+    }
+  }
+
+  correction.fixes.filter_map(fix => {
+    :transfer(some(bag), none) = fix.change else return none
+    Tally { till: fix.till, bag, entries: times_entered(sheet, fix.till, bag) }
+  })
+}
+
 fn has_corrected(sheet: Sheet, spot: Spot) -> Bool { sheet.accepted.any(it => it.spot == spot) }
 
 // Which of several look-alike bags a new correction should take, where that isn't the top one.
@@ -107,24 +141,6 @@ fn spot_on(side: Side, correction: Correction, tills: [Till], chosen: Size?) -> 
 
   fix = try correction.fix_on(side)
   :listed(fix.till, fix.row(tills, chosen))
-}
-
-pub fn tallies_for(sheet: Sheet, correction: Correction) -> List<Tally> {
-  require correction.fixes.all(fix => fix.till < sheet.tills.size)
-  claim every it in result {
-    it.till < sheet.tills.size and times_entered(sheet, it.till, it.bag) == it.entries
-  }
-
-  claim every fix in correction.fixes {
-    if fix.change is :transfer(some(bag), none) {
-      result.has(Tally { till: fix.till, bag, entries: times_entered(sheet, fix.till, bag) })
-    }
-  }
-
-  correction.fixes.filter_map(fix => {
-    :transfer(some(bag), none) = fix.change else return none
-    Tally { till: fix.till, bag, entries: times_entered(sheet, fix.till, bag) }
-  })
 }
 
 // Takes a bag that has just been entered for a correction's own, if the clerk removed one like it.

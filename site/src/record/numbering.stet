@@ -71,29 +71,6 @@ pub fn set_number(edit sheet: Sheet, position: Size, row: Size, number: Str) {
     Accepted { ..accepted, tallies }
   })
 
-  prove every till in 0..after.tills.size {
-    every bag: Transfer {
-      times_entered(sheet, till, bag) == times_entered(after, till, bag)
-    }
-  }
-
-  prove every place, accepted in before.accepted {
-    if was.number.is_empty()
-        and accepted.is_in_force(before)
-        and can_be_followed(before.accepted, place) {
-      after.accepted[place].correction().is_reversible(after.tills)
-        and after.accepted[place].has_its_bag(after)
-    }
-  }
-
-  prove every place, accepted in before.accepted {
-    if was.number.is_empty()
-        and accepted.is_in_force(before)
-        and accepted.tallies.all(tally => tally.bag != now) {
-      every tally in sheet.accepted[place].tallies { sheet.accepted[place].keeps_to(after, tally) }
-    }
-  }
-
   if not number.is_empty() { following.notice_return(edit sheet, position, row) }
 }
 
@@ -110,7 +87,7 @@ fn numbered(accepted: Accepted, number: Str, spot: Spot) -> Accepted {
 fn carried_over(tally: Tally, earlier: Sheet, later: Sheet) -> Tally {
   Tally {
     ..tally,
-    entries: times_entered(later, tally.till, tally.bag) - entered_since(earlier, tally),
+    entries: times_entered(later, tally.till, tally.bag) - tally.entered_since(earlier),
   }
 }
 
@@ -121,7 +98,6 @@ fn follows_number(sheet: Sheet, place: Size, position: Size, row: Size) -> Bool 
   spec correction = sheet.accepted[place].correction()
   spec listed = sheet.tills[position].transfers[row]
 
-  claim if result { has_its_tills(sheet, sheet.accepted[place]) }
   claim if listed.number.is_empty()
       and sheet.accepted[place].is_in_force(sheet)
       and can_be_followed(sheet.accepted, place) {
@@ -129,39 +105,14 @@ fn follows_number(sheet: Sheet, place: Size, position: Size, row: Size) -> Bool 
       == (correction.entry_on(:given) == Entry { till: position, bag: listed }
         and match sheet.accepted[place].spot {
           some(spot) => spot == :listed(position, row)
-          none => listed_below(sheet.tills[position], row, listed) == 0
+          none => sheet.tills[position].times_below(row, listed) == 0
         })
   }
 
   accepted = sheet.accepted[place]
-  if not has_its_tills(sheet, accepted) { return false }
-  if accepted.spot is some(spot) {
-    given = accepted.correction().entry_on(:given) else return false
-    return spot == :listed(position, row) and was_unnumbered(accepted, given.bag)
-  }
-
-  // An earlier version of the page saved no spot. Most bags join the bottom of their till's list,
-  // so its bag is told from look-alikes by how many of them came after it.
-  bag = sheet.tills[position].transfers[row]
-  entry = Entry { till: position, bag }
-  if accepted.correction().entry_on(:given) != entry or not was_unnumbered(accepted, bag) {
-    return false
-  }
-
-  tally = accepted.tallies.first_where(it => it.till == position and it.bag == bag)
-  by_hand = tally.map(it => entered_since(sheet, it)) else 0
-  later = sheet.accepted[place + 1..]
-  prove if can_be_followed(sheet.accepted, place) {
-    every it in later { it.correction().entry_on(:given) != entry }
-  }
-
-  listed_below(sheet.tills[position], row, bag)
-    == by_hand + later.count(it => it.correction().entry_on(:given) == entry)
-}
-
-// An earlier version of the page could leave a correction without one of them.
-fn has_its_tills(sheet: Sheet, accepted: Accepted) -> Bool {
-  accepted.correction().fixes.all(fix => fix.till < sheet.tills.size)
+  given = accepted.correction().entry_on(:given) else return false
+  was_unnumbered(accepted, given.bag)
+    and accepted.is_at(sheet, position, row, sheet.accepted[place + 1..])
 }
 
 // Whether a tally should count a new number, on a bag that no correction brought, as one of its
@@ -176,26 +127,18 @@ fn is_noticed(
 ) -> Bool {
   if not was_unnumbered(accepted, tally.bag) { return true }
   till = sheet.tills[position]
-  below = listed_below(till, row, tally.bag)
+  below = till.times_below(row, tally.bag)
 
   // A look-alike that was added by hand stops being one.
-  if tally.bag == till.transfers[row] { return below < entered_since(sheet, tally) }
+  if tally.bag == till.transfers[row] { return below < tally.entered_since(sheet) }
 
   // The bag becomes a look-alike. It may be a missing one come back, or a second entry for one that
   // has been numbered.
-  entered_since(sheet, tally) != 0 or (not number.is_empty() and below == 0)
+  tally.entered_since(sheet) != 0 or (not number.is_empty() and below == 0)
 }
 
 fn was_unnumbered(accepted: Accepted, bag: Transfer) -> Bool {
   bag.number.is_empty() or accepted.before_numbering is not none
-}
-
-fn listed_below(till: Till, row: Size, bag: Transfer) -> Int {
-  till.transfers[row + 1..].count(it => it == bag)
-}
-
-fn entered_since(sheet: Sheet, tally: Tally) -> Int {
-  times_entered(sheet, tally.till, tally.bag) - tally.entries
 }
 
 // Whether a correction is of a kind that the form suggests, and either knows where its bag is, or

@@ -1,4 +1,4 @@
-// Counts the bags that the clerk has entered on a list by hand.
+// A tally answers one question: how many entries of a bag has the clerk made since it was taken?
 import json { Json }
 import ../sheet { Sheet }
 import ../till { Transfer }
@@ -6,6 +6,11 @@ import ../till { Transfer }
 // How many times the clerk had entered a bag on a till's list.
 pub data Tally { till: Size, bag: Transfer, entries: Int }
 pub Tally is Json
+
+// This is negative if the clerk has removed more than they've added.
+pub fn Tally.entered_since(self, sheet: Sheet) -> Int {
+  times_entered(sheet, @till, @bag) - @entries
+}
 
 // How many times the till would list the bag if no correction had been accepted. So only the
 // clerk's own entries change this.
