@@ -3,14 +3,15 @@ import format
 import ../entry { Entry }
 import ../sheet { Sheet }
 import ../till { Till, Transfer }
+import ../till_edit { Edit }
 import ./accepted { Accepted }
-import ./following { Spot }
-import ./tally { Tally, times_entered }
+import ./following
+import ./tally { Tally }
 
 pub fn set_number(edit sheet: Sheet, position: Size, row: Size, number: Str) {
   require position < sheet.tills.size and row < sheet.tills[position].transfers.size
   spec was = (old sheet).tills[position].transfers[row]
-  spec now = Transfer { ..was, number: number }
+  spec now = Transfer { ..was, number }
 
   // Just that number changes in the tills.
   claim sheet.tills.size == old sheet.tills.size
@@ -44,51 +45,83 @@ pub fn set_number(edit sheet: Sheet, position: Size, row: Size, number: Str) {
   }
 
   if sheet.tills[position].transfers[row].number == number { return }
-  before = copy sheet
-  is_its_bag =
-    List.filled_by(before.accepted.size, place => follows_number(before, place, position, row))
+  sheet.accepted = Numbering(sheet, position, row, number).record()
   sheet.tills[position].transfers[row].number = number
-  sheet.accepted = List.filled_by(before.accepted.size, place => {
-    accepted = before.accepted[place]
-    if is_its_bag[place] { numbered(accepted, number, :listed(position, row)) } else { accepted }
-  })
-
-  // The tallies are brought up to date, so that they don't take this for a bag that has gone.
-  after = copy sheet
-  sheet.accepted = List.filled_by(after.accepted.size, place => {
-    accepted = after.accepted[place]
-    tallies = if is_its_bag[place] {
-      following.tallies_for(after, accepted.correction())
-    } else {
-      accepted.tallies.map(tally => {
-        stays = tally.till >= after.tills.size
-          or (not is_its_bag.has(true)
-            and is_noticed(before, accepted, tally, position, row, number))
-        if stays { tally } else { carried_over(tally, before, after) }
-      })
-    }
-
-    Accepted { ..accepted, tallies }
-  })
-
   if not number.is_empty() { following.notice_return(edit sheet, position, row) }
 }
 
-fn numbered(accepted: Accepted, number: Str, spot: Spot) -> Accepted {
+// A new number that's about to go on the entry in one row of a till's list.
+type Numbering {
+  sheet: read Sheet,
+  position: Size,
+  row: Size,
+  number: Str,
+  // Whether each correction on the record takes the number too.
+  is_followed_by: List<Bool>,
+}
+
+fn Numbering.new(sheet: Sheet, position: Size, row: Size, number: Str) -> Numbering {
+  is_followed_by =
+    List.filled_by(sheet.accepted.size, place => follows_number(sheet, place, position, row))
+  Numbering { sheet, position, row, number, is_followed_by }
+}
+
+fn Numbering.was(self) -> read Transfer { @sheet.tills[@position].transfers[@row] }
+
+// The record as it will be once the number is entered.
+fn Numbering.record(self) -> List<Accepted> {
+  List.filled_by(@sheet.accepted.size, place => {
+    accepted = @sheet.accepted[place]
+    if @is_followed_by[place] { return @numbered(accepted) }
+    tallies = accepted.tallies.map(it => if @is_noticed(accepted, it) { it } else { @carried(it) })
+    Accepted { ..accepted, tallies }
+  })
+}
+
+fn Numbering.numbered(self, accepted: Accepted) -> Accepted {
+  correction = accepted.correction().numbered(@number)
+  tallies = following.tallies_for(@sheet, correction).map(tally => @carried(tally))
   Accepted {
-    ..accepted,
-    suggestion: format.Flat(accepted.correction().numbered(number)),
-    spot,
+    suggestion: format.Flat(correction),
+    spot: :listed(@position, @row),
+    tallies,
     before_numbering: accepted.as_accepted(),
   }
 }
 
-// Returns a tally that's as far out on the later sheet as this one is on the earlier.
-fn carried_over(tally: Tally, earlier: Sheet, later: Sheet) -> Tally {
-  Tally {
-    ..tally,
-    entries: times_entered(later, tally.till, tally.bag) - tally.entered_since(earlier),
-  }
+// Moves a tally along with the number, so that it doesn't take that for a bag being added or
+// removed.
+fn Numbering.carried(self, tally: Tally) -> Tally {
+  Tally { ..tally, entries: tally.entries + @entries_added(tally.till, tally.bag) }
+}
+
+// What the number adds to `times_entered`.
+fn Numbering.entries_added(self, till: Size, bag: Transfer) -> Int {
+  change = Edit.transfer(@was(), Transfer { ..@was(), number: @number })
+  to_list = if till == @position { change.listings_added(bag) } else { 0 }
+  to_corrections = List.filled_by(@sheet.accepted.size, place => {
+    if not @is_followed_by[place] { return 0 }
+    correction = @sheet.accepted[place].correction()
+    correction.numbered(@number).listings_added(till, bag) - correction.listings_added(till, bag)
+  })
+
+  to_list - to_corrections.sum()
+}
+
+// Whether a tally should take the number for one of its bags being added or removed by hand. It
+// never does if the entry is a correction's own.
+fn Numbering.is_noticed(self, accepted: Accepted, tally: Tally) -> Bool {
+  if tally.till != @position or @is_followed_by.has(true) { return false }
+  if not was_unnumbered(accepted, tally.bag) { return true }
+  below = @sheet.tills[@position].times_below(@row, tally.bag)
+  by_hand = tally.entered_since(@sheet)
+
+  // A look-alike that was added by hand stops being one.
+  if tally.bag == @was() { return below < by_hand }
+
+  // The bag becomes a look-alike. It may be a missing one come back, or a second entry for one that
+  // has been numbered.
+  by_hand != 0 or (not @number.is_empty() and below == 0)
 }
 
 // Whether this entry is a correction's bag, and had no number when that was accepted.
@@ -113,28 +146,6 @@ fn follows_number(sheet: Sheet, place: Size, position: Size, row: Size) -> Bool 
   given = accepted.correction().entry_on(:given) else return false
   was_unnumbered(accepted, given.bag)
     and accepted.is_at(sheet, position, row, sheet.accepted[place + 1..])
-}
-
-// Whether a tally should count a new number, on a bag that no correction brought, as one of its
-// bags being added or removed by hand.
-fn is_noticed(
-  sheet: Sheet,
-  accepted: Accepted,
-  tally: Tally,
-  position: Size,
-  row: Size,
-  number: Str,
-) -> Bool {
-  if not was_unnumbered(accepted, tally.bag) { return true }
-  till = sheet.tills[position]
-  below = till.times_below(row, tally.bag)
-
-  // A look-alike that was added by hand stops being one.
-  if tally.bag == till.transfers[row] { return below < tally.entered_since(sheet) }
-
-  // The bag becomes a look-alike. It may be a missing one come back, or a second entry for one that
-  // has been numbered.
-  tally.entered_since(sheet) != 0 or (not number.is_empty() and below == 0)
 }
 
 fn was_unnumbered(accepted: Accepted, bag: Transfer) -> Bool {
