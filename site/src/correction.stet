@@ -85,7 +85,9 @@ pub fn Correction.fix_on(self, side: Side) -> read Fix? {
   @fixes.first_where(fix => fix.change.bag_on(side) is not none)
 }
 
-pub fn Correction.concerns_a_bag(self) -> Bool { Side.all.any(side => @fix_on(side) is not none) }
+pub fn Correction.concerns_a_bag(self) -> Bool {
+  @fix_on(:taken) is not none or @fix_on(:given) is not none
+}
 
 // The entry that the correction takes off a list, or the one that it puts on.
 pub fn Correction.entry_on(self, side: Side) -> Entry? {

@@ -14,20 +14,16 @@ pub fn Unexplained.is_within(self, limit: Unexplained) -> Bool {
 }
 
 pub spec fn Unexplained.is_total_of(self, drawers: [Outcome], mismatches: [Mismatch]) -> Bool {
-  shortages = drawers.filter(it => it.difference < 0).sum(it => it.difference)
-    + mismatches.filter(it => it.difference() < 0).sum(it => it.difference())
-  surpluses = drawers.filter(it => it.difference > 0).sum(it => it.difference)
-    + mismatches.filter(it => it.difference() > 0).sum(it => it.difference())
+  all = drawers.map(it => it.difference) + mismatches.map(it => it.difference())
 
   // No drawer's difference can be hidden, nor any bag's, whatever the others hold.
-  is_nothing_hidden = (every it in drawers { -@short <= it.difference <= @over })
-    and every it in mismatches { -@short <= it.difference() <= @over }
+  is_nothing_hidden = every it in all { -@short <= it <= @over }
 
   // So the day balances just when every drawer does, and the safe agrees.
   is_balanced = mismatches.is_empty() and every it in drawers { it.difference == 0 }
 
-  @short == -shortages
-    and @over == surpluses
+  @short == -all.filter(it => it < 0).sum()
+    and @over == all.filter(it => it > 0).sum()
     and is_nothing_hidden
     and (self == nothing) == is_balanced
 }
@@ -36,10 +32,15 @@ pub fn add_up(drawers: [Outcome], mismatches: [Mismatch]) -> Unexplained {
   proved require mismatches.all(it => it.difference() != 0)
   claim result.is_total_of(drawers, mismatches)
 
-  Unexplained {
-    short: drawers.sum(it => it.shortage()) + mismatches.sum(it => max(-it.difference(), 0)),
-    over: drawers.sum(it => it.surplus()) + mismatches.sum(it => max(it.difference(), 0)),
-  }
+  apart(drawers.map(it => it.difference) + mismatches.map(it => it.difference()))
+}
+
+fn apart(differences: [Rand]) -> Unexplained {
+  claim result.short == -differences.filter(it => it < 0).sum()
+  claim result.over == differences.filter(it => it > 0).sum()
+  claim every it in differences { -result.short <= it <= result.over }
+
+  Unexplained { short: differences.sum(it => max(-it, 0)), over: differences.sum(it => max(it, 0)) }
 }
 
 pub fn in_safe(sheet: Sheet) -> Unexplained {

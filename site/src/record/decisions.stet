@@ -103,7 +103,7 @@ fn make(edit sheet: Sheet, correction: Correction) {
 
   prove correction.is_reversible(sheet.tills)
   prove following.has_its_bag(sheet, accepted)
-  prove every tally in accepted.tallies { tally.entered_since(sheet) <= 0 }
+  prove every tally in accepted.tallies { tally.recount(sheet) <= tally.entries }
 }
 
 // Puts back the figures that a correction replaced. Returns false, and changes nothing, if they've
@@ -134,6 +134,10 @@ pub fn take_back(edit sheet: Sheet, accepted: Accepted) -> Bool {
       other == accepted
         and record_of(sheet.accepted) == record_of((old sheet.accepted).without(position))
     }
+  }
+
+  claim if result and (old sheet.accepted).last() == accepted {
+    record_of(sheet.accepted) == record_of((old sheet.accepted)[..old sheet.accepted.size - 1])
   }
 
   claim if old sheet.has_each_corrected_till() { sheet.has_each_corrected_till() }

@@ -28,7 +28,8 @@ pub fn Spot.after(self, from: Spot, to: Spot) -> Spot {
 
 // Whether a correction's bag is as it left it, and hasn't been entered again where it came from.
 pub fn is_untouched(sheet: Sheet, accepted: Accepted) -> Bool {
-  has_its_bag(sheet, accepted) and accepted.tallies.all(tally => tally.entered_since(sheet) <= 0)
+  has_its_bag(sheet, accepted)
+    and accepted.tallies.all(it => it.has_its_till(sheet) and it.recount(sheet) <= it.entries)
 }
 
 // Whether the very bag that a correction put on a list is at its spot, unchanged.

@@ -1,12 +1,13 @@
 // Enters a bag's number, which says more about the same bag and doesn't make it another.
 import format
+import ../correction { Correction }
 import ../entry { Entry }
 import ../sheet { Sheet }
 import ../till { Till, Transfer }
 import ../till_edit { Edit }
 import ./accepted { Accepted }
 import ./following
-import ./tally { Tally }
+import ./tally { Tally, times_entered }
 
 pub fn set_number(edit sheet: Sheet, position: Size, row: Size, number: Str) {
   require position < sheet.tills.size and row < sheet.tills[position].transfers.size
@@ -45,8 +46,73 @@ pub fn set_number(edit sheet: Sheet, position: Size, row: Size, number: Str) {
   }
 
   if sheet.tills[position].transfers[row].number == number { return }
-  sheet.accepted = Numbering(sheet, position, row, number).record()
+  numbering = Numbering(sheet, position, row, number)
+  spec plan = numbering
+  sheet.accepted = numbering.record()
   sheet.tills[position].transfers[row].number = number
+
+  prove every entry: Entry {
+    if entry.till < sheet.tills.size {
+      sheet.tills[entry.till].transfers.count_of(entry.bag)
+        == (old sheet).tills[entry.till].transfers.count_of(entry.bag)
+          + plan.added_to_list(entry.till, entry.bag)
+    }
+  }
+
+  prove every entry: Entry {
+    if entry.till < sheet.tills.size {
+      times_entered(sheet, entry.till, entry.bag)
+        == times_entered(old sheet, entry.till, entry.bag)
+          + plan.added_to_list(entry.till, entry.bag)
+          - plan.added_by_corrections(entry.till, entry.bag).sum()
+    }
+  }
+
+  prove every place, accepted in sheet.accepted {
+    if plan.numbered[place] is not none {
+      every it in accepted.tallies { it.has_its_till(sheet) and it.recount(sheet) == it.entries }
+    }
+  }
+
+  prove every place, accepted in old sheet.accepted {
+    if plan.numbered[place] is none and was.number.is_empty() {
+      sheet.accepted[place].tallies.size == accepted.tallies.size
+        and every at, it in accepted.tallies {
+          later = sheet.accepted[place].tallies[at]
+          if it.has_its_till(old sheet) and it.bag != now and it.recount(old sheet) <= it.entries {
+            later.has_its_till(sheet)
+              and later.recount(sheet) - later.entries == it.recount(old sheet) - it.entries
+          }
+        }
+    }
+  }
+
+  prove every place, accepted in old sheet.accepted {
+    if was.number.is_empty()
+        and accepted.is_in_force(old sheet)
+        and can_be_followed(old sheet.accepted, place) {
+      sheet.accepted[place].correction().is_reversible(sheet.tills)
+    }
+  }
+
+  prove every place, accepted in old sheet.accepted {
+    if was.number.is_empty()
+        and accepted.is_in_force(old sheet)
+        and can_be_followed(old sheet.accepted, place)
+        and sheet.accepted[place].spot is not none {
+      following.has_its_bag(sheet, sheet.accepted[place])
+    }
+  }
+
+  prove every place, accepted in old sheet.accepted {
+    if was.number.is_empty()
+        and accepted.is_in_force(old sheet)
+        and can_be_followed(old sheet.accepted, place)
+        and accepted.tallies.all(tally => tally.bag != now) {
+      sheet.accepted[place].is_in_force(sheet)
+    }
+  }
+
   if not number.is_empty() { following.notice_return(edit sheet, position, row) }
 }
 
@@ -55,73 +121,97 @@ type Numbering {
   sheet: read Sheet,
   position: Size,
   row: Size,
-  number: Str,
-  // Whether each correction on the record takes the number too.
-  is_followed_by: List<Bool>,
+  was: Transfer,
+  now: Transfer,
+  // What each correction on the record becomes, if it takes the number too.
+  numbered: List<Correction?>,
 }
+  claim @numbered.size == @sheet.accepted.size
 
 fn Numbering.new(sheet: Sheet, position: Size, row: Size, number: Str) -> Numbering {
-  is_followed_by =
-    List.filled_by(sheet.accepted.size, place => follows_number(sheet, place, position, row))
-  Numbering { sheet, position, row, number, is_followed_by }
-}
+  was = sheet.tills[position].transfers[row]
+  numbered = List.filled_by(sheet.accepted.size, place => {
+    if not follows_number(sheet, place, position, row) { return none }
+    some(sheet.accepted[place].correction().numbered(number))
+  })
 
-fn Numbering.was(self) -> read Transfer { @sheet.tills[@position].transfers[@row] }
+  Numbering { sheet, position, row, was, now: Transfer { ..was, number }, numbered }
+}
 
 // The record as it will be once the number is entered.
 fn Numbering.record(self) -> List<Accepted> {
-  List.filled_by(@sheet.accepted.size, place => {
-    accepted = @sheet.accepted[place]
-    if @is_followed_by[place] { return @numbered(accepted) }
-    tallies = accepted.tallies.map(it => if @is_noticed(accepted, it) { it } else { @carried(it) })
-    Accepted { ..accepted, tallies }
-  })
+  claim result.size == @sheet.accepted.size
+  claim every entry: Entry {
+    result.sum(it => it.correction().listings_added(entry.till, entry.bag))
+      == @sheet.accepted.sum(it => it.correction().listings_added(entry.till, entry.bag))
+        + @added_by_corrections(entry.till, entry.bag).sum()
+  }
+
+  record = List.filled_by(@sheet.accepted.size, place => @updated(place))
+  prove every entry: Entry {
+    record.sum(it => it.correction().listings_added(entry.till, entry.bag))
+      == @sheet.accepted.sum(it => it.correction().listings_added(entry.till, entry.bag))
+        + @added_by_corrections(entry.till, entry.bag).sum()
+  } by {
+    listings_add_up(@sheet.accepted, record, @added_by_corrections(entry.till, entry.bag), entry)
+  }
+
+  record
 }
 
-fn Numbering.numbered(self, accepted: Accepted) -> Accepted {
-  correction = accepted.correction().numbered(@number)
-  tallies = following.tallies_for(@sheet, correction).map(tally => @carried(tally))
-  Accepted {
-    suggestion: format.Flat(correction),
-    spot: :listed(@position, @row),
-    tallies,
-    before_numbering: accepted.as_accepted(),
+fn Numbering.updated(self, place: Size) -> Accepted {
+  accepted = @sheet.accepted[place]
+  if @numbered[place] is some(correction) {
+    return Accepted {
+      suggestion: format.Flat(correction),
+      spot: :listed(@position, @row),
+      tallies: following.tallies_for(@sheet, correction).map(tally => @carried(tally)),
+      before_numbering: accepted.as_accepted(),
+    }
   }
+
+  tallies = accepted.tallies.map(it => if @is_noticed(accepted, it) { it } else { @carried(it) })
+  Accepted { ..accepted, tallies }
 }
 
 // Moves a tally along with the number, so that it doesn't take that for a bag being added or
 // removed.
 fn Numbering.carried(self, tally: Tally) -> Tally {
-  Tally { ..tally, entries: tally.entries + @entries_added(tally.till, tally.bag) }
+  added = @added_to_list(tally.till, tally.bag) - @added_by_corrections(tally.till, tally.bag).sum()
+  Tally { ..tally, entries: tally.entries + added }
 }
 
-// What the number adds to `times_entered`.
-fn Numbering.entries_added(self, till: Size, bag: Transfer) -> Int {
-  change = Edit.transfer(@was(), Transfer { ..@was(), number: @number })
-  to_list = if till == @position { change.listings_added(bag) } else { 0 }
-  to_corrections = List.filled_by(@sheet.accepted.size, place => {
-    if not @is_followed_by[place] { return 0 }
-    correction = @sheet.accepted[place].correction()
-    correction.numbered(@number).listings_added(till, bag) - correction.listings_added(till, bag)
-  })
+// How many more times a till lists the bag, once the entry has the number.
+fn Numbering.added_to_list(self, till: Size, bag: Transfer) -> Int {
+  if till == @position { Edit.transfer(@was, @now).listings_added(bag) } else { 0 }
+}
 
-  to_list - to_corrections.sum()
+// How many more times each correction lists the bag on a till, once it has the number.
+fn Numbering.added_by_corrections(self, till: Size, bag: Transfer) -> List<Int> {
+  claim never panics
+  claim every it in result { -4 <= it <= 4 }
+
+  List.filled_by(@numbered.size, place => {
+    correction = @numbered[place] else return 0
+    correction.listings_added(till, bag)
+      - @sheet.accepted[place].correction().listings_added(till, bag)
+  })
 }
 
 // Whether a tally should take the number for one of its bags being added or removed by hand. It
 // never does if the entry is a correction's own.
 fn Numbering.is_noticed(self, accepted: Accepted, tally: Tally) -> Bool {
-  if tally.till != @position or @is_followed_by.has(true) { return false }
+  if tally.till != @position or @numbered.any(it => it is not none) { return false }
   if not was_unnumbered(accepted, tally.bag) { return true }
   below = @sheet.tills[@position].times_below(@row, tally.bag)
   by_hand = tally.entered_since(@sheet)
 
   // A look-alike that was added by hand stops being one.
-  if tally.bag == @was() { return below < by_hand }
+  if tally.bag == @was { return below < by_hand }
 
   // The bag becomes a look-alike. It may be a missing one come back, or a second entry for one that
   // has been numbered.
-  by_hand != 0 or (not @number.is_empty() and below == 0)
+  by_hand != 0 or (not @now.number.is_empty() and below == 0)
 }
 
 // Whether this entry is a correction's bag, and had no number when that was accepted.
@@ -163,4 +253,20 @@ spec fn can_be_followed(record: [Accepted], place: Size) -> Bool {
       correction.entry_on(:given) is none
         or later.correction().entry_on(:given) != correction.entry_on(:given)
     })
+}
+
+proof fn listings_add_up(earlier: [Accepted], later: [Accepted], added: [Int], entry: Entry) {
+  require earlier.size == added.size and later.size == added.size
+  require every place, more in added {
+    later[place].correction().listings_added(entry.till, entry.bag)
+      == earlier[place].correction().listings_added(entry.till, entry.bag) + more
+  }
+
+  claim later.sum(it => it.correction().listings_added(entry.till, entry.bag))
+    == earlier.sum(it => it.correction().listings_added(entry.till, entry.bag)) + added.sum()
+
+  last = added.size - 1
+  if last >= 0 {
+    listings_add_up(earlier[..last], later[..last], added[..last], entry)
+  }
 }

@@ -8,7 +8,7 @@ import ./following
 
 // It can't tell its bag from a look-alike, so adding or removing any of them is a change.
 pub fn is_untouched(sheet: Sheet, accepted: Accepted) -> Bool {
-  accepted.tallies.all(tally => tally.entered_since(sheet) == 0)
+  accepted.tallies.all(it => it.has_its_till(sheet) and it.recount(sheet) == it.entries)
 }
 
 // Take back chooses among look-alikes as a new correction would, and may choose the wrong one.

@@ -16,7 +16,11 @@ pub fn nothing_is_lost_by_accepting(sheet: Sheet, correction: Correction) -> Pro
   var changed = copy sheet
   if not decisions.accept(edit changed, correction) { return proof_only(true) }
   spec corrected = changed.tills
+  prove changed.accepted.size == sheet.accepted.size + 1
+  prove record_of(changed.accepted[..sheet.accepted.size]) == record_of(sheet.accepted)
   is_taken_back = decisions.take_back(edit changed, copy changed.accepted[sheet.accepted.size])
+  prove is_taken_back
+  prove record_of(changed.accepted) == record_of(sheet.accepted)
   proof has_one_origin(correction, changed.tills, sheet.tills, corrected)
   proof_only(
     is_taken_back
@@ -43,6 +47,12 @@ pub fn taking_back_repeats_no_bag(
   if not decisions.take_back(edit changed, accepted) { return proof_only(true) }
 
   // The tallies were kept to, so the bag hadn't been entered again.
+  prove if correction.concerns_a_bag() {
+    every tally in accepted.tallies {
+      tally.has_its_till(before) and tally.recount(before) <= tally.entries
+    }
+  }
+
   prove every fix in correction.fixes {
     if fix.change is :transfer(some(bag), none) {
       times_entered(before, fix.till, bag) <= times_entered(sheet, fix.till, bag)
