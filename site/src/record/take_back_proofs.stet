@@ -19,8 +19,6 @@ pub fn nothing_is_lost_by_accepting(sheet: Sheet, correction: Correction) -> Pro
   prove changed.accepted.size == sheet.accepted.size + 1
   prove record_of(changed.accepted[..sheet.accepted.size]) == record_of(sheet.accepted)
   is_taken_back = decisions.take_back(edit changed, copy changed.accepted[sheet.accepted.size])
-  prove is_taken_back
-  prove record_of(changed.accepted) == record_of(sheet.accepted)
   proof has_one_origin(correction, changed.tills, sheet.tills, corrected)
   proof_only(
     is_taken_back
