@@ -87,6 +87,7 @@ fn make(edit sheet: Sheet, correction: Correction) {
   claim sheet.accepted[old sheet.accepted.size].is_in_force(sheet)
   claim if old sheet.has_each_corrected_till() { sheet.has_each_corrected_till() }
   claim if correction.helps(old sheet.tills) { correction.lists_its_bags_once(sheet.tills) }
+  claim totals.in_safe(sheet) == left_in_safe(old sheet, correction)
 
   tallies = following.tallies_for(sheet, correction)
   chosen = following.row_for(sheet, correction)
@@ -136,6 +137,7 @@ pub fn take_back(edit sheet: Sheet, accepted: Accepted) -> Bool {
     }
   }
 
+  // Of two that are equal, it's the later that goes.
   claim if result and (old sheet.accepted).last() == accepted {
     record_of(sheet.accepted) == record_of((old sheet.accepted)[..old sheet.accepted.size - 1])
   }

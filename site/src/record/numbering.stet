@@ -36,46 +36,36 @@ pub fn set_number(edit sheet: Sheet, position: Size, row: Size, number: Str) {
   claim if old sheet.has_each_corrected_till() { sheet.has_each_corrected_till() }
 
   // Giving a bag its number never makes a correction look tampered with.
-  claim every place, accepted in old sheet.accepted {
-    if was.number.is_empty()
-        and accepted.is_in_force(old sheet)
-        and can_be_followed(old sheet.accepted, place)
-        and accepted.tallies.all(tally => tally.bag != now) {
-      sheet.accepted[place].is_in_force(sheet)
-    }
+  claim every place, accepted in sheet.accepted {
+    if is_covered(old sheet, place, was, now) { accepted.is_in_force(sheet) }
   }
 
   if sheet.tills[position].transfers[row].number == number { return }
   numbering = Numbering(sheet, position, row, number)
-  spec plan = numbering
+  spec planned = numbering
   sheet.accepted = numbering.record()
   sheet.tills[position].transfers[row].number = number
 
-  prove every entry: Entry {
-    if entry.till < sheet.tills.size {
-      sheet.tills[entry.till].transfers.count_of(entry.bag)
-        == (old sheet).tills[entry.till].transfers.count_of(entry.bag)
-          + plan.added_to_list(entry.till, entry.bag)
-    }
-  }
-
+  // Each count of entries has moved by just what `carried` adds to its tallies.
   prove every entry: Entry {
     if entry.till < sheet.tills.size {
       times_entered(sheet, entry.till, entry.bag)
         == times_entered(old sheet, entry.till, entry.bag)
-          + plan.added_to_list(entry.till, entry.bag)
-          - plan.added_by_corrections(entry.till, entry.bag).sum()
+          + planned.added_to_list(entry.till, entry.bag)
+          - planned.added_by_corrections(entry.till, entry.bag).sum()
     }
   }
 
+  // So a correction that took the number meets its new tallies, and any other is as far out as it
+  // was.
   prove every place, accepted in sheet.accepted {
-    if plan.numbered[place] is not none {
+    if planned.numbered[place] is not none {
       every it in accepted.tallies { it.has_its_till(sheet) and it.recount(sheet) == it.entries }
     }
   }
 
   prove every place, accepted in old sheet.accepted {
-    if plan.numbered[place] is none and was.number.is_empty() {
+    if planned.numbered[place] is none and was.number.is_empty() {
       sheet.accepted[place].tallies.size == accepted.tallies.size
         and every at, it in accepted.tallies {
           later = sheet.accepted[place].tallies[at]
@@ -87,30 +77,17 @@ pub fn set_number(edit sheet: Sheet, position: Size, row: Size, number: Str) {
     }
   }
 
-  prove every place, accepted in old sheet.accepted {
-    if was.number.is_empty()
-        and accepted.is_in_force(old sheet)
-        and can_be_followed(old sheet.accepted, place) {
-      sheet.accepted[place].correction().is_reversible(sheet.tills)
+  // And each still has its bag, under the new number if it's this one.
+  prove every place in 0..sheet.accepted.size {
+    if is_covered(old sheet, place, was, now) {
+      later = sheet.accepted[place]
+      later.correction().is_reversible(sheet.tills)
+        and (later.spot is none or following.has_its_bag(sheet, later))
     }
   }
 
-  prove every place, accepted in old sheet.accepted {
-    if was.number.is_empty()
-        and accepted.is_in_force(old sheet)
-        and can_be_followed(old sheet.accepted, place)
-        and sheet.accepted[place].spot is not none {
-      following.has_its_bag(sheet, sheet.accepted[place])
-    }
-  }
-
-  prove every place, accepted in old sheet.accepted {
-    if was.number.is_empty()
-        and accepted.is_in_force(old sheet)
-        and can_be_followed(old sheet.accepted, place)
-        and accepted.tallies.all(tally => tally.bag != now) {
-      sheet.accepted[place].is_in_force(sheet)
-    }
+  prove every place, accepted in sheet.accepted {
+    if is_covered(old sheet, place, was, now) { accepted.is_in_force(sheet) }
   }
 
   if not number.is_empty() { following.notice_return(edit sheet, position, row) }
@@ -159,6 +136,7 @@ fn Numbering.record(self) -> List<Accepted> {
   record
 }
 
+// A correction that takes the number has this spot from now on, even if it had none before.
 fn Numbering.updated(self, place: Size) -> Accepted {
   accepted = @sheet.accepted[place]
   if @numbered[place] is some(correction) {
@@ -242,8 +220,20 @@ fn was_unnumbered(accepted: Accepted, bag: Transfer) -> Bool {
   bag.number.is_empty() or accepted.before_numbering is not none
 }
 
+// Whether a correction stands, and an unnumbered bag gets a number that doesn't make it just like
+// one that the correction has tallied.
+spec fn is_covered(sheet: Sheet, place: Size, was: Transfer, now: Transfer) -> Bool {
+  require place < sheet.accepted.size
+
+  accepted = sheet.accepted[place]
+  was.number.is_empty()
+    and accepted.is_in_force(sheet)
+    and can_be_followed(sheet.accepted, place)
+    and accepted.tallies.all(tally => tally.bag != now)
+}
+
 // Whether a correction is of a kind that the form suggests, and either knows where its bag is, or
-// has no later one that names a bag like its own.
+// has no later one that put a look-alike on the same list.
 spec fn can_be_followed(record: [Accepted], place: Size) -> Bool {
   require place < record.size
 
