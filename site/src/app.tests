@@ -1,5 +1,8 @@
 import test_tabs { css, open_tab }
-import ./page_helpers { enter, open_blank_form, open_step, shown }
+import ./page_helpers {
+  accept_card, add_to_safe, close_day, corrections, deposit, enter, offered, open_blank_form,
+  open_step, open_till, safe_tick, shown, statement,
+}
 
 with test_tabs
 
@@ -12,6 +15,37 @@ test "the first visit shows an example day, which gives way to a blank form for 
   tab.reload()
   expect shown(tab, ".verdict") == ["Nothing entered"]
   expect not tab.is_visible("This is an example day.")
+}
+
+test "the example day is cashed up as README.md shows" {
+  set_time_limit(120s)
+  tab = open_tab("/")
+  for (number, amount) in [("4471", "3000"), ("4472", "2500"), ("4473", "2000"), ("4474", "2000")] {
+    add_to_safe(tab, number, amount)
+  }
+
+  tab.click(safe_tick)
+  expect tab.is_visible("The safe was checked, and agrees with the tills.")
+  expect offered(tab) == [
+    "Till 1 Remove bag 4473, R2 000.00 R2 000.00 over → Balanced",
+    "Till 2 Add bag 4473, R2 000.00 R2 000.00 short → Balanced",
+    "Till 3 Card total: R6 138.75 → R6 318.75 R180.00 short → Balanced",
+  ]
+  expect shown(tab, ".totals dd") == ["R2 193.70", "R2 000.00"]
+  for _ in 0..2 { accept_card(tab, 1) }
+
+  expect tab.is_visible("No other mistake fits")
+  open_step(tab, "Float")
+  expect shown(tab, ".division")[0] == "Leave R1 000.00 and bank R4 639.30"
+  expect tab.has_text(css(".float:nth-of-type(4) .caution"), "Running low on")
+
+  expect deposit(tab) == "R22 430.30" and shown(tab, ".subtotal dd") == ["R12 930.30", "R9 500.00"]
+  expect corrections(tab).size == 2 and statement(tab) == ["Unexplained shortage: R13.70"]
+  close_day(tab)
+  for number in 1..=4 {
+    open_till(tab, number)
+    expect tab.value("Opening float") == "1\u{a0}000.00"
+  }
 }
 
 test "an example that has been typed over is only cleared once the clerk agrees" {
