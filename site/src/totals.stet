@@ -32,15 +32,22 @@ pub fn add_up(drawers: [Outcome], mismatches: [Mismatch]) -> Unexplained {
   proved require mismatches.all(it => it.difference() != 0)
   claim result.is_total_of(drawers, mismatches)
 
-  apart(drawers.map(it => it.difference) + mismatches.map(it => it.difference()))
+  short = drawers.sum(it => it.shortage()) + mismatches.sum(it => max(-it.difference(), 0))
+  over = drawers.sum(it => it.surplus()) + mismatches.sum(it => max(it.difference(), 0))
+
+  spec all = drawers.map(it => it.difference) + mismatches.map(it => it.difference())
+  prove short == all.sum(it => max(-it, 0)) and over == all.sum(it => max(it, 0))
+  proof each_side_adds_up(all)
+  Unexplained { short, over }
 }
 
-fn apart(differences: [Rand]) -> Unexplained {
-  claim result.short == -differences.filter(it => it < 0).sum()
-  claim result.over == differences.filter(it => it > 0).sum()
-  claim every it in differences { -result.short <= it <= result.over }
+proof fn each_side_adds_up(differences: [Rand]) {
+  spec short = differences.sum(it => max(-it, 0))
+  spec over = differences.sum(it => max(it, 0))
 
-  Unexplained { short: differences.sum(it => max(-it, 0)), over: differences.sum(it => max(it, 0)) }
+  claim short == -differences.filter(it => it < 0).sum()
+  claim over == differences.filter(it => it > 0).sum()
+  claim every it in differences { -short <= it <= over }
 }
 
 pub fn in_safe(sheet: Sheet) -> Unexplained {

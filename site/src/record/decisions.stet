@@ -196,7 +196,7 @@ pub fn left_in_safe(sheet: Sheet, correction: Correction) -> Unexplained {
   require correction.fits(sheet.tills)
 
   if not sheet.safe.is_checked { return totals.nothing }
-  var tried = copy sheet
-  correction.apply(edit tried.tills, following.row_for(sheet, correction))
-  totals.in_safe(tried)
+  var tried = copy sheet.tills
+  correction.apply(edit tried, following.row_for(sheet, correction))
+  totals.add_up([], sheet.safe.mismatches(tried))
 }
